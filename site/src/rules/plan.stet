@@ -1,0 +1,79 @@
+// The patio as it's painted: a grid of square cells, with the house along its top edge.
+import json { Json }
+
+// The side of a cell. Every length in the rules is in centimeters, unless its name says otherwise.
+pub const cell_size = 10
+
+pub const fewest_cells = 20
+pub const most_cells = 120
+pub const tallest_bed = 150
+
+pub type CellCount = Int where fewest_cells <= it <= most_cells
+pub type Height = Int where 0 <= it <= tallest_bed
+pub type DoorCells = Int where 6 <= it <= fewest_cells
+
+pub type Ground = paving | gravel | lawn | steps | furniture | wall | bed(height: Height)
+pub Ground is Json
+
+// A cell may lie outside the plan, as when the chair would overhang the edge.
+pub data Cell { column: Int, row: Int }
+
+// The door takes up `cells` columns of the house's wall, starting at `column`.
+pub data Door { column: Size, cells: DoorCells }
+pub Door is Json
+
+pub type Plan {
+  pub readonly columns: CellCount,
+  pub readonly rows: CellCount,
+  pub readonly door: Door,
+  grid: List<List<Ground>>,
+}
+  claim @grid.size == @rows and every line in @grid { line.size == @columns }
+  claim @door.column + @door.cells <= @columns
+
+pub Plan is Json
+
+// A patio that's paved all over, with a 90 cm door in the middle of the house.
+pub fn Plan.new(columns: CellCount, rows: CellCount) -> Plan {
+  door = Door { column: (columns - 9) / 2, cells: 9 }
+  Plan { columns, rows, door, grid: List.filled(rows, List.filled(columns, Ground.paving)) }
+}
+
+pub fn Plan.has(self, cell: Cell) -> Bool { 0 <= cell.column < @columns and 0 <= cell.row < @rows }
+
+// Whatever lies beyond the patio's edge counts as a wall.
+pub fn Plan.at(self, cell: Cell) -> Ground {
+  if @has(cell) { @grid[cell.row][cell.column] } else { :wall }
+}
+
+// Every cell, a row at a time from the house outward.
+pub fn Plan.cells(self) -> List<Cell> {
+  List.filled_by(@columns * @rows, i => Cell { column: i % @columns, row: i / @columns })
+}
+
+pub fn Plan.paint(edit self, cells: [Cell], ground: Ground) {
+  claim @columns == old @columns and @rows == old @rows and @door == old @door
+  claim every cell: Cell {
+    @at(cell) == if @has(cell) and cells.has(cell) { ground } else { (old self).at(cell) }
+  }
+
+  for cell in cells {
+    if @has(cell) { @grid[cell.row][cell.column] = ground }
+  }
+}
+
+// Puts the door as near to `column` as the wall allows.
+pub fn Plan.place_door(edit self, column: Int, cells: DoorCells) {
+  @door = Door { column: column.clamp(0, @columns - cells), cells }
+}
+
+// The top left corner stays where it is, and any new ground is paved.
+pub fn Plan.resized(self, columns: CellCount, rows: CellCount) -> Plan {
+  var resized = Plan(columns, rows)
+  resized.place_door(@door.column, @door.cells)
+  for row in 0..min(rows, @rows) {
+    for column in 0..min(columns, @columns) { resized.grid[row][column] = @grid[row][column] }
+  }
+
+  resized
+}
