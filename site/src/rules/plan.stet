@@ -15,8 +15,10 @@ pub type DoorCells = Int where 6 <= it <= fewest_cells
 pub type Ground = paving | gravel | lawn | steps | furniture | wall | bed(height: Height)
 pub Ground is Json
 
-// A cell may lie outside the plan, as when the chair would overhang the edge.
-pub data Cell { column: Int, row: Int }
+// This goes far past the edges of the largest plan, since a chair or a brush may overhang them.
+pub type Coordinate = Int where -1000 <= it <= 1000
+
+pub data Cell { column: Coordinate, row: Coordinate }
 
 // The door takes up `cells` columns of the house's wall, starting at `column`.
 pub data Door { column: Size, cells: DoorCells }

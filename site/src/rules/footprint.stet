@@ -1,0 +1,81 @@
+// Which cells the chair overlaps as it stands, rolls and turns. A cell is given by the offset of
+// its center from the chair's. It counts if the chair overlaps any part of it, but not if the two
+// only touch, so a chair fits a gap of exactly its own width.
+import ./chair { Chair }
+import ./plan { cell_size }
+import ./pose { Direction, Heading, Move, Offset, direction, lattice_size, turned }
+
+const half_cell = cell_size / 2
+
+// This halves a size, and undoes the thousandths in a direction's length.
+const scale = 2000
+
+// Whether a point is inside the chair's rectangle.
+pub fn is_under(chair: Chair, heading: Heading, point: Offset) -> Bool {
+  facing = direction(heading)
+  scale * facing.ahead(point).abs() < chair.length * facing.length
+    and scale * facing.aside(point).abs() < chair.width * facing.length
+}
+
+pub fn stands_on(chair: Chair, heading: Heading, cell: Offset) -> Bool {
+  rolls_over(chair, direction(heading), Offset { x: 0, y: 0 }, cell)
+}
+
+// Whether the chair overlaps the cell at any time in a move. `circle` is its turning circle.
+pub fn sweeps(chair: Chair, circle: Int, heading: Heading, move: Move, cell: Offset) -> Bool {
+  if move.turn == 0 {
+    (x, y) = move.shift(heading)
+    shift = Offset { x: x * lattice_size, y: y * lattice_size }
+    return rolls_over(chair, direction(heading), shift, cell)
+  }
+
+  next = turned(heading, move.turn)
+  swings_over(chair, circle, direction(heading), direction(next), cell)
+    or stands_on(chair, next, cell)
+}
+
+// Two convex shapes are apart if their shadows on some line are. The lines worth trying are the
+// chair's two axes and the cell's two.
+fn rolls_over(chair: Chair, facing: Direction, shift: Offset, cell: Offset) -> Bool {
+  (length, width) = (chair.length * facing.length, chair.width * facing.length)
+  (x, y) = (facing.x.abs(), facing.y.abs())
+  cell_shadow = half_cell * (x + y)
+  squared = x * x + y * y
+  scale * gap(facing.ahead(cell), cell_shadow, facing.ahead(shift)) < length
+    and scale * gap(facing.aside(cell), cell_shadow, facing.aside(shift)) < width
+    and scale * squared * gap(cell.x, half_cell, shift.x) < length * x + width * y
+    and scale * squared * gap(cell.y, half_cell, shift.y) < length * y + width * x
+}
+
+// Along one line, how far a cell's shadow is from the chair's center as that goes from 0 to
+// `shift`.
+fn gap(center: Int, radius: Int, shift: Int) -> Int {
+  max(center - max(shift, 0), min(shift, 0) - center) - radius
+}
+
+// A turning chair takes up a strip of its own width, right across its turning circle. So a full
+// turn needs just that circle, and part of a turn needs part of it.
+fn swings_over(chair: Chair, circle: Int, from: Direction, to: Direction, cell: Offset) -> Bool {
+  side = side_of_strip(chair, from, cell)
+  is_in_circle(circle, cell) and (side == 0 or side != side_of_strip(chair, to, cell))
+}
+
+// It's -1 if the whole cell is to the left of the chair's track, 1 if it's to the right, or else 0.
+fn side_of_strip(chair: Chair, facing: Direction, cell: Offset) -> Int {
+  aside = facing.aside(cell)
+  clearance = aside.abs() - half_cell * (facing.x.abs() + facing.y.abs())
+  if scale * clearance < chair.width * facing.length { 0 } else { aside.clamp(-1, 1) }
+}
+
+pub fn is_in_circle(diameter: Int, cell: Offset) -> Bool {
+  x = max(cell.x.abs() - half_cell, 0)
+  y = max(cell.y.abs() - half_cell, 0)
+  4 * (x * x + y * y) < diameter * diameter
+}
+
+// If any point of a cell is under the chair, that cell counts.
+pub proof fn counts_the_whole_chair(chair: Chair, heading: Heading, point: Offset, cell: Offset) {
+  require (point.x - cell.x).abs() <= half_cell and (point.y - cell.y).abs() <= half_cell
+  require is_under(chair, heading, point)
+  claim stands_on(chair, heading, cell) by { cases heading }
+}

@@ -1,0 +1,68 @@
+import math
+import ./pose { Pose, heading_count }
+
+const manual = Chair {}
+
+fn nearby_cells() -> List<Offset> {
+  List.filled_by(900, i => Offset { x: (i % 30 - 15) * 10 + 5, y: (i / 30 - 15) * 10 + 5 })
+}
+
+test "a chair that fills its cells exactly overlaps no others" {
+  small = Chair { width: 60, length: 100 }
+  expect nearby_cells().count(cell => stands_on(small, 0, cell)) == 60
+  expect nearby_cells().count(cell => stands_on(Chair { ..small, width: 61 }, 4, cell)) == 80
+}
+
+test "a full turn sweeps the turning circle, and nothing else" {
+  for cell in nearby_cells() {
+    var is_swept = false
+    for heading in 0..heading_count {
+      if sweeps(manual, 150, heading, :turn_right, cell) { is_swept = true }
+    }
+
+    expect is_swept == is_in_circle(150, cell)
+  }
+}
+
+test "a chair needs at least its own diagonal to turn in" {
+  expect Chair { width: 90, length: 120, turning_space: 100 }.turning_circle() == 150
+  expect manual.turning_circle() == 150
+}
+
+fn angle(heading: Heading) -> F64 { F64(direction(heading).y).atan2(F64(direction(heading).x)) }
+
+// The center of the cell that a coordinate falls in.
+fn cell_center(coordinate: F64) -> Int {
+  (coordinate / 10.0).floor().to_int_clamped(-99, 99) * 10 + 5
+}
+
+// This plays each move out with ordinary trigonometry, and follows points all over the chair.
+test "no part of a moving chair leaves the cells that are counted" (
+  any_chair: Chair,
+  heading: Heading,
+  move: Move,
+) {
+  circle = any_chair.turning_circle()
+  (shift_x, shift_y) = move.shift(heading)
+  difference = angle(turned(heading, move.turn)) - angle(heading)
+  swing = difference - math.tau * (difference / math.tau).round()
+  for moment in 0..=12 {
+    done = F64(moment) / 12.0
+    facing = angle(heading) + swing * done
+    for i in 0..81 {
+      ahead = F64(i / 9 - 4) / 8.001 * F64(any_chair.length)
+      aside = F64(i % 9 - 4) / 8.001 * F64(any_chair.width)
+      x = F64(shift_x * 5) * done + ahead * facing.cos() - aside * facing.sin()
+      y = F64(shift_y * 5) * done + ahead * facing.sin() + aside * facing.cos()
+      cell = Offset { x: cell_center(x), y: cell_center(y) }
+      expect sweeps(any_chair, circle, heading, move, cell) or stands_on(any_chair, heading, cell)
+    }
+  }
+}
+
+test "edging over goes to the chair's own left or right" {
+  start = Pose { x: 20, y: 20, heading: 0 }
+  expect start.after(:edge_left) == Pose { x: 25, y: 19, heading: 0 }
+  expect start.after(:back_left) == Pose { x: 15, y: 19, heading: 0 }
+  expect start.after(:turn_left) == Pose { x: 20, y: 20, heading: 15 }
+}
