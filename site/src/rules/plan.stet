@@ -24,14 +24,11 @@ pub data Cell { column: Coordinate, row: Coordinate }
 pub data Door { column: Size, cells: DoorCells }
 pub Door is Json
 
-pub type Plan {
-  pub readonly columns: CellCount,
-  pub readonly rows: CellCount,
-  pub readonly door: Door,
-  grid: List<List<Ground>>,
-}
-  claim @grid.size == @rows and every line in @grid { line.size == @columns }
-  claim @door.column + @door.cells <= @columns
+// Its fields are public so that it can be copied to Wasm, where the survey runs.
+pub data Plan { columns: CellCount, rows: CellCount, door: Door, grid: List<List<Ground>> }
+  where grid.size == rows
+    and grid.all(line => line.size == columns)
+    and door.column + door.cells <= columns
 
 pub Plan is Json
 

@@ -1,0 +1,196 @@
+// Where one chair may stand and move on one plan. The spec functions give the rule, and a `Floor`
+// is proved to answer just as they do, only quickly.
+import ./chair { Chair, TurningSpace }
+import ./footprint { stands_on, sweeps }
+import ./plan { Cell, Plan, cell_size }
+import ./pose { Heading, Move, Offset, Pose, away_from_house, heading_count, lattice_size }
+
+part proofs/floor
+
+// The whole chair is on ground that it may roll on.
+pub spec fn is_clear(plan: Plan, chair: Chair, pose: Pose) -> Bool {
+  every cell: Cell {
+    if stands_on(chair, pose.heading, pose.offset_to(cell)) { chair.rolls_on(plan.at(cell)) }
+  }
+}
+
+// It stays on such ground all through a move.
+pub spec fn is_clear_move(floor: Floor, pose: Pose, move: Move) -> Bool {
+  every cell: Cell {
+    if sweeps(floor.chair, floor.circle, pose.heading, move, pose.offset_to(cell)) {
+      floor.chair.rolls_on(floor.plan.at(cell))
+    }
+  }
+}
+
+// The chair has just come straight out of the door, and its whole width fitted through.
+pub fn is_at_door(plan: Plan, chair: Chair, pose: Pose) -> Bool {
+  (left, right) = (plan.door.column * cell_size, (plan.door.column + plan.door.cells) * cell_size)
+  center = pose.x * lattice_size
+  pose.heading == away_from_house
+    and pose.y == chair.length.ceil_div(2 * lattice_size)
+    and 2 * (center - left) >= chair.width
+    and 2 * (right - center) >= chair.width
+}
+
+// No part of the chair gets further than this many cells from where its center began a move.
+const window = 17
+
+type Nearby = Int where -window <= it <= window
+
+// A cell, counted from the one that holds the chair's center.
+data Neighbor { right: Nearby, down: Nearby }
+
+// The cells that one move takes the chair onto, apart from those that it was on already.
+type Stencil = List<Neighbor>
+
+// Poses that differ by whole cells have the same stance, and share their stencils.
+const stance_count = 4 * heading_count
+type Stance = Int where 0 <= it < stance_count
+
+pub type Floor {
+  pub readonly plan: Plan,
+  pub readonly chair: Chair,
+  pub readonly circle: TurningSpace,
+  stencils: List<List<Stencil>>,
+}
+  claim @circle >= @chair.turning_space
+  claim @stencils.size == stance_count
+  claim every stance in 0..stance_count {
+    are_stencils(@stencils[stance], @chair, @circle, pose_of(stance))
+  }
+
+spec fn are_stencils(stencils: [Stencil], chair: Chair, circle: TurningSpace, pose: Pose) -> Bool {
+  stencils.size == Move.all.size and every move: Move {
+    every neighbor: Neighbor {
+      stencils[Int(move)].has(neighbor) == enters(chair, circle, pose, move, neighbor)
+    }
+  }
+}
+
+pub fn Floor.new(plan: Plan, chair: Chair) -> Floor {
+  claim result.plan == plan and result.chair == chair
+
+  circle = chair.turning_circle()
+  var stencils = List<List<Stencil>>()
+  for stance in 0..stance_count {
+    stencils.push(Move.all.map(move => stencil(chair, circle, pose_of(stance), move)))
+  }
+
+  Floor { plan, chair, circle, stencils }
+}
+
+fn stance_of(pose: Pose) -> Stance {
+  pose.heading * 4 + pose.y.floor_mod(2) * 2 + pose.x.floor_mod(2)
+}
+
+fn pose_of(stance: Stance) -> Pose {
+  Pose { x: stance % 2, y: stance / 2 % 2, heading: stance / 4 }
+}
+
+fn cell_by(pose: Pose, neighbor: Neighbor) -> Cell {
+  Cell { column: pose.x.floor_div(2) + neighbor.right, row: pose.y.floor_div(2) + neighbor.down }
+}
+
+fn enters(chair: Chair, circle: TurningSpace, pose: Pose, move: Move, neighbor: Neighbor) -> Bool {
+  offset = pose.offset_to(cell_by(pose, neighbor))
+  sweeps(chair, circle, pose.heading, move, offset) and not stands_on(chair, pose.heading, offset)
+}
+
+fn stencil(chair: Chair, circle: TurningSpace, pose: Pose, move: Move) -> Stencil {
+  claim every neighbor: Neighbor {
+    result.has(neighbor) == enters(chair, circle, pose, move, neighbor)
+  }
+
+  var neighbors = List<Neighbor>()
+  for down in -window..window + 1 {
+    invariant every other: Neighbor {
+      neighbors.has(other) == (other.down < down and enters(chair, circle, pose, move, other))
+    }
+
+    for right in -window..window + 1 {
+      invariant every other: Neighbor {
+        neighbors.has(other)
+          == ((other.down < down or other.down == down and other.right < right)
+            and enters(chair, circle, pose, move, other))
+      }
+
+      neighbor = Neighbor { right, down }
+      if enters(chair, circle, pose, move, neighbor) { neighbors.push(neighbor) }
+    }
+  }
+
+  neighbors
+}
+
+pub fn Floor.is_open(self, cell: Cell) -> Bool { @chair.rolls_on(@plan.at(cell)) }
+
+pub fn Floor.fits(self, pose: Pose) -> Bool {
+  claim result == is_clear(@plan, @chair, pose)
+
+  for down in -window..window + 1 {
+    for right in -window..window + 1 {
+      cell = cell_by(pose, Neighbor { right, down })
+      if stands_on(@chair, pose.heading, pose.offset_to(cell)) and not @is_open(cell) {
+        return false
+      }
+    }
+  }
+
+  true
+}
+
+pub fn Floor.allows(self, pose: Pose, move: Move) -> Bool {
+  proved require is_clear(@plan, @chair, pose)
+  claim result == is_clear_move(self, pose, move)
+
+  cells = @stencils[stance_of(pose)][Int(move)]
+  prove every neighbor: Neighbor {
+    cells.has(neighbor) == enters(@chair, @circle, pose, move, neighbor)
+  } by {
+    shares_offsets(pose, neighbor)
+  }
+
+  for neighbor in cells {
+    prove enters(@chair, @circle, pose, move, neighbor)
+    if not @is_open(cell_by(pose, neighbor)) { return false }
+  }
+
+  proof only_entered_cells_matter(self, pose, move)
+  true
+}
+
+// Every pose in which the chair can come out of the door.
+pub fn Floor.starts(self) -> List<Pose> {
+  claim every pose: Pose {
+    result.has(pose) == (is_at_door(@plan, @chair, pose) and is_clear(@plan, @chair, pose))
+  }
+
+  var poses = List<Pose>()
+  for x in 0..2 * @plan.columns {
+    invariant every other: Pose {
+      poses.has(other)
+        == (other.x < x and is_at_door(@plan, @chair, other) and is_clear(@plan, @chair, other))
+    }
+
+    pose = Pose { x, y: @chair.length.ceil_div(2 * lattice_size), heading: away_from_house }
+    if is_at_door(@plan, @chair, pose) and @fits(pose) { poses.push(pose) }
+  }
+
+  poses
+}
+
+// A move that's clear ends in a pose that's clear.
+pub proof fn lands_clear(floor: Floor, pose: Pose, move: Move, next: Pose) {
+  require is_clear_move(floor, pose, move) and pose.after(move) == next
+  claim is_clear(floor.plan, floor.chair, next)
+}
+
+// A chair that's clear has its center on the plan.
+pub proof fn stays_on_plan(plan: Plan, chair: Chair, pose: Pose) {
+  require is_clear(plan, chair, pose)
+  claim 0 <= pose.x < 2 * plan.columns and 0 <= pose.y < 2 * plan.rows
+
+  spec center = cell_by(pose, Neighbor { right: 0, down: 0 })
+  prove stands_on(chair, pose.heading, pose.offset_to(center))
+}

@@ -1,0 +1,28 @@
+import ./sketches { fill }
+
+// A chair 110 cm long, which faces away from the house with its toes 155 cm out.
+const parked = Pose { x: 30, y: 20, heading: away_from_house }
+
+test "one cell of steps under a corner of the chair is enough to stop it" {
+  var plan = Plan(30, 30)
+  fill(edit plan, :steps, 18, 16, 1, 1)
+  floor = Floor(plan, Chair {})
+  expect floor.fits(parked)
+  expect floor.fits(Pose { ..parked, y: 21 }) and not floor.fits(Pose { ..parked, y: 22 })
+}
+
+test "gravel and lawn are open only to a chair that can cross them" {
+  var plan = Plan(30, 30)
+  fill(edit plan, :gravel, 15, 10, 1, 1)
+  fill(edit plan, :lawn, 15, 11, 1, 1)
+  expect not Floor(plan, Chair { crosses_gravel: true }).fits(parked)
+  expect not Floor(plan, Chair { crosses_lawn: true }).fits(parked)
+  expect Floor(plan, Chair { crosses_gravel: true, crosses_lawn: true }).fits(parked)
+}
+
+test "the chair starts wherever its width fits the door" {
+  plan = Plan(30, 30)  // Its door is from 100 to 190 cm along the wall.
+  expect Floor(plan, Chair {}).starts().map(it => it.x * 5) == [135, 140, 145, 150, 155]
+  expect Floor(plan, Chair { width: 90 }).starts().map(it => it.x * 5) == [145]
+  expect Floor(plan, Chair { width: 91 }).starts() == []
+}

@@ -1,0 +1,45 @@
+part of floor
+
+spec fn neighbor_at(pose: Pose, cell: Cell) -> Neighbor {
+  Neighbor {
+    right: (cell.column - pose.x.floor_div(2)).clamp(-window, window),
+    down: (cell.row - pose.y.floor_div(2)).clamp(-window, window),
+  }
+}
+
+proof fn shares_offsets(pose: Pose, neighbor: Neighbor) {
+  spec model = pose_of(stance_of(pose))
+  claim model.heading == pose.heading
+  claim model.offset_to(cell_by(model, neighbor)) == pose.offset_to(cell_by(pose, neighbor))
+}
+
+proof fn stays_in_window(
+  chair: Chair,
+  circle: TurningSpace,
+  heading: Heading,
+  move: Move,
+  offset: Offset,
+) {
+  require sweeps(chair, circle, heading, move, offset)
+  claim offset.x.abs() <= window * cell_size and offset.y.abs() <= window * cell_size
+}
+
+proof fn only_entered_cells_matter(floor: Floor, pose: Pose, move: Move) {
+  require is_clear(floor.plan, floor.chair, pose)
+  require every neighbor: Neighbor {
+    if enters(floor.chair, floor.circle, pose, move, neighbor) {
+      floor.is_open(cell_by(pose, neighbor))
+    }
+  }
+
+  claim is_clear_move(floor, pose, move)
+
+  prove every cell: Cell {
+    if sweeps(floor.chair, floor.circle, pose.heading, move, pose.offset_to(cell)) {
+      floor.is_open(cell)
+    }
+  } by {
+    stays_in_window(floor.chair, floor.circle, pose.heading, move, pose.offset_to(cell))
+    prove cell_by(pose, neighbor_at(pose, cell)) == cell
+  }
+}
