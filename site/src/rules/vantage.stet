@@ -1,0 +1,141 @@
+// Looks outward from a cell for the nearest pose that puts the chair on it, or her hand in it.
+import ./chair { Chair }
+import ./floor { stays_on_plan }
+import ./footprint { is_under }
+import ./plan { Cell, Plan }
+import ./pose { Pose, heading_count, lattice_size }
+import ./reach { is_arm_free, is_at_arms_length, never_overstretches, reaches }
+import ./tour { Tour }
+
+pub type Goal = cover | reach
+
+// With `is_round_trip`, only poses that need no reversing will do, either there or back.
+pub data Errand { goal: Goal, cell: Cell, is_round_trip: Bool = false }
+
+pub spec fn serves(tour: Tour, errand: Errand, pose: Pose) -> Bool {
+  floor = tour.search.floor
+  (if errand.is_round_trip { tour.is_on_round_trip(pose) } else { tour.has(pose) })
+    and match errand.goal {
+      :cover => is_under(floor.chair, pose.heading, pose.offset_to(errand.cell))
+      :reach => reaches(floor.plan, floor.chair, pose, errand.cell)
+    }
+}
+
+// `visited` marks each point of the lattice that the chair's center gets to, whichever way it
+// faces.
+pub type Vantages { pub readonly tour: Tour, visited: List<List<Bool>> }
+  claim every stop in @tour.search.stops { is_marked(@visited, stop.pose.x, stop.pose.y) }
+
+fn is_marked(marks: [List<Bool>], x: Int, y: Int) -> Bool {
+  0 <= y < marks.size and 0 <= x < marks[y].size and marks[y][x]
+}
+
+pub fn Vantages.new(take tour: Tour) -> Vantages {
+  claim identical(result.tour, old tour)
+
+  floor = tour.search.floor
+  var visited = List.filled(2 * floor.plan.rows, List.filled(2 * floor.plan.columns, false))
+  for stop in tour.search.stops {
+    proof stays_on_plan(floor.plan, floor.chair, stop.pose)
+    visited[stop.pose.y][stop.pose.x] = true
+  }
+
+  Vantages { tour, visited }
+}
+
+pub fn Vantages.visits(self, x: Int, y: Int) -> Bool { is_marked(@visited, x, y) }
+
+// No pose that serves a goal is more than this many lattice steps from its cell.
+fn search_radius(chair: Chair, goal: Goal) -> Int {
+  span = match goal {
+    :cover => chair.length + chair.width
+    :reach => max(chair.length + 2 * chair.front_reach, chair.width + 2 * chair.side_reach)
+  }
+
+  span / (2 * lattice_size) + 1
+}
+
+pub fn Vantages.nearest(self, errand: Errand) -> Pose? {
+  proved require @tour.search.floor.plan.has(errand.cell)
+  claim if result is some(pose) { serves(@tour, errand, pose) }
+  claim if result is none {
+    every pose: Pose { not serves(@tour, errand, pose) }
+  }
+
+  (x, y) = (2 * errand.cell.column + 1, 2 * errand.cell.row + 1)
+  for ring in 0..search_radius(@tour.search.floor.chair, errand.goal) + 1 {
+    invariant every pose: Pose {
+      if (pose.x - x).abs() < ring and (pose.y - y).abs() < ring { not serves(@tour, errand, pose) }
+    }
+
+    for along in -ring..ring + 1 {
+      invariant every pose: Pose {
+        if (pose.x - x).abs() == ring and -ring <= pose.y - y < along
+            or (pose.y - y).abs() == ring and -ring <= pose.x - x < along {
+          not serves(@tour, errand, pose)
+        }
+      }
+
+      if @pose_at(x + along, y - ring, errand) is some(pose) { return pose }
+      if @pose_at(x + along, y + ring, errand) is some(pose) { return pose }
+      if @pose_at(x - ring, y + along, errand) is some(pose) { return pose }
+      if @pose_at(x + ring, y + along, errand) is some(pose) { return pose }
+    }
+  }
+
+  prove every pose: Pose { not serves(@tour, errand, pose) } by {
+    is_within_radius(@tour, errand, pose)
+  }
+
+  none
+}
+
+proof fn is_within_radius(tour: Tour, errand: Errand, pose: Pose) {
+  spec radius = search_radius(tour.search.floor.chair, errand.goal) * lattice_size
+  spec offset = pose.offset_to(errand.cell)
+  claim if serves(tour, errand, pose) { offset.x.abs() <= radius and offset.y.abs() <= radius }
+
+  if serves(tour, errand, pose) and errand.goal == :reach {
+    never_overstretches(tour.search.floor.chair, pose.heading, offset)
+  }
+}
+
+// Of the headings that serve the errand at one point, this gives the one that's quickest to get to.
+fn Vantages.pose_at(self, x: Int, y: Int, errand: Errand) -> Pose? {
+  claim if result is some(pose) { serves(@tour, errand, pose) }
+  claim if result is none {
+    every pose: Pose {
+      if pose.x == x and pose.y == y { not serves(@tour, errand, pose) }
+    }
+  }
+
+  if not @visits(x, y) { return none }
+  floor = @tour.search.floor
+  var best: Pose? = none, earliest = Int.max_value()
+  for heading in 0..heading_count {
+    pose = Pose { x, y, heading }
+    position = @tour.search.position(pose) else continue
+    if position < earliest and is_placed_for(@tour, errand, pose) {
+      (best, earliest) = (pose, position)
+    }
+  }
+
+  // What's in her arm's way doesn't depend on the heading, and is slow to find.
+  pose = try best
+  if errand.goal == :reach and not is_arm_free(floor.plan, floor.chair, pose, errand.cell) {
+    return none
+  }
+
+  pose
+}
+
+fn is_placed_for(tour: Tour, errand: Errand, pose: Pose) -> Bool {
+  chair = tour.search.floor.chair
+  offset = pose.offset_to(errand.cell)
+  is_near = match errand.goal {
+    :cover => is_under(chair, pose.heading, offset)
+    :reach => is_at_arms_length(chair, pose.heading, offset)
+  }
+
+  is_near and (not errand.is_round_trip or tour.is_on_round_trip(pose))
+}
