@@ -1,0 +1,46 @@
+// All that the page shows about one plan and one chair. This module runs as Wasm, in a worker.
+import ./chair { Chair }
+import ./floor { Floor }
+import ./plan { Cell, Ground, Height, Plan }
+import ./regions { Region, regions }
+import ./tour { Tour }
+import ./vantage { Vantages }
+import ./verdict { Tally, Verdict, is_right, judge }
+
+// A bed is a patch of soil that's all at one height.
+pub data Bed { height: Height, region: Region, tally: Tally }
+
+// It keeps the plan and the chair that it's about, since the page's may have changed since.
+pub data Survey { plan: Plan, chair: Chair, verdicts: List<Verdict>, soil: Tally, beds: List<Bed> }
+
+export fn survey(plan: Plan, chair: Chair) -> Survey {
+  spec cells = plan.cells()
+  claim result.plan == plan and result.chair == chair
+  claim result.verdicts.size == cells.size
+  claim every i, cell in cells { is_right(Tour(Floor(plan, chair)), cell, result.verdicts[i]) }
+  claim result.soil.reachable == result.verdicts.count(verdict => verdict == :reachable)
+  claim result.soil.reachable + result.soil.unreachable()
+    == cells.count(cell => plan.at(cell) is :bed(_))
+
+  vantages = Vantages(Tour(Floor(plan, chair)))
+  verdicts = plan.cells().map(cell => judge(vantages, cell))
+  Survey { plan, chair, verdicts, soil: Tally.of(verdicts), beds: beds(plan, verdicts) }
+}
+
+pub fn Survey.at(self, cell: Cell) -> Verdict { verdict_at(@plan, @verdicts, cell) }
+
+fn verdict_at(plan: Plan, verdicts: [Verdict], cell: Cell) -> Verdict {
+  if plan.has(cell) { verdicts[cell.row * plan.columns + cell.column] } else { :obstacle }
+}
+
+fn beds(plan: Plan, verdicts: [Verdict]) -> List<Bed> {
+  soil = plan.cells().filter(cell => plan.at(cell) is :bed(_))
+  regions(soil, cell => plan.at(cell)).map(region => {
+    :bed(height) = plan.at(region.cells[0]) else panic("these regions are all soil")
+    Bed {
+      height,
+      region,
+      tally: Tally.of(region.cells.map(cell => verdict_at(plan, verdicts, cell))),
+    }
+  })
+}

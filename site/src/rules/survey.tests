@@ -1,0 +1,69 @@
+import ./chair { HeightRange }
+import ./sketches { cell, covered_in, fill }
+
+// A path as wide as the chair runs 2 m from the door, with a bed 1 m deep along its right side.
+fn path_and_bed(height: Height) -> Plan {
+  var plan = covered_in(:lawn, 30, 20)
+  plan.place_door(2, 9)
+  fill(edit plan, :paving, 3, 0, 7, 20)
+  fill(edit plan, :bed(height), 10, 6, 10, 8)
+  plan
+}
+
+test "she reaches as far into a bed as her side reach goes" {
+  // The cells' centers are 5, 15, 25… cm from her wheel.
+  for (reach, columns) in [(0, 0), (4, 0), (5, 1), (54, 5), (55, 6), (100, 10)] {
+    soil = survey(path_and_bed(60), Chair { width: 70, side_reach: reach }).soil
+    expect soil == Tally { reachable: columns * 8, too_far: 80 - columns * 8 }
+  }
+}
+
+test "soil at either end of her height range counts, and soil outside it doesn't" {
+  gardener = Chair { width: 70, heights: HeightRange { lowest: 40, highest: 100 } }
+  expect survey(path_and_bed(39), gardener).soil == Tally { too_low: 80 }
+  expect survey(path_and_bed(40), gardener).soil == Tally { reachable: 48, too_far: 32 }
+  expect survey(path_and_bed(100), gardener).soil == Tally { reachable: 48, too_far: 32 }
+  expect survey(path_and_bed(101), gardener).soil == Tally { too_high: 80 }
+}
+
+test "paving beside a bed is no use if she can't get to it" {
+  var plan = path_and_bed(60)
+  fill(edit plan, :gravel, 3, 1, 7, 1)
+  blocked = survey(plan, Chair { width: 70 })
+  expect blocked.soil == Tally { too_far: 80 } and blocked.at(cell(6, 10)) == :cut_off
+  expect survey(plan, Chair { width: 70, crosses_gravel: true }).soil.reachable == 48
+}
+
+test "she can't reach through a fence" {
+  var plan = path_and_bed(60)
+  fill(edit plan, :wall, 10, 0, 1, 20)
+  expect survey(plan, Chair { width: 70 }).soil == Tally { too_far: 72 }
+}
+
+test "beds that touch are separate if their heights differ" {
+  var plan = path_and_bed(60)
+  fill(edit plan, :bed(20), 10, 14, 3, 2)
+  beds = survey(plan, Chair { width: 70 }).beds
+  expect beds.map(bed => (bed.height, bed.tally))
+    == [(60, Tally { reachable: 48, too_far: 32 }), (20, Tally { too_low: 6 })]
+}
+
+// A 2 m square by the door, and a path 90 cm wide that leads 2 m further.
+fn yard_and_alley() -> Plan {
+  var plan = covered_in(:wall, 20, 60)
+  fill(edit plan, :paving, 0, 0, 20, 20)
+  fill(edit plan, :paving, 5, 20, 9, 20)
+  plan
+}
+
+test "a narrow path is a dead end, until there's room to turn at its end" {
+  var plan = yard_and_alley()
+  expect survey(plan, Chair {}).at(cell(9, 10)) == :accessible
+  expect survey(plan, Chair {}).at(cell(9, 35)) == :dead_end
+
+  fill(edit plan, :paving, 2, 40, 14, 16)
+  expect survey(plan, Chair {}).at(cell(9, 35)) == :dead_end
+
+  fill(edit plan, :paving, 2, 40, 15, 16)
+  expect survey(plan, Chair {}).at(cell(9, 35)) == :accessible
+}

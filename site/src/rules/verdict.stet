@@ -1,0 +1,82 @@
+// What the page says of each cell, and the totals of its soil.
+import ./plan { Cell }
+import ./pose { Pose }
+import ./tour { Tour }
+import ./vantage { Errand, Vantages, serves }
+
+pub type Verdict =
+  | obstacle
+  // The chair could roll on these three kinds of cell.
+  | accessible
+  | dead_end
+  | cut_off
+  // The rest are soil.
+  | reachable
+  | too_far
+  | too_low
+  | too_high
+
+pub fn Verdict.is_soil(self) -> Bool { self is :reachable | :too_far | :too_low | :too_high }
+pub fn Verdict.is_visited(self) -> Bool { self is :accessible | :dead_end }
+
+spec fn is_possible(tour: Tour, errand: Errand) -> Bool {
+  any pose: Pose { serves(tour, errand, pose) }
+}
+
+pub spec fn is_right(tour: Tour, cell: Cell, verdict: Verdict) -> Bool {
+  ground = tour.search.floor.plan.at(cell)
+  chair = tour.search.floor.chair
+  (lowest, highest) = (chair.heights.lowest, chair.heights.highest)
+  is_covered = is_possible(tour, Errand { goal: :cover, cell })
+  is_passed = is_possible(tour, Errand { goal: :cover, cell, is_round_trip: true })
+  is_reached = is_possible(tour, Errand { goal: :reach, cell })
+  match verdict {
+    :obstacle => ground is not :bed(_) and not chair.rolls_on(ground)
+    :accessible => chair.rolls_on(ground) and is_covered and is_passed
+    :dead_end => chair.rolls_on(ground) and is_covered and not is_passed
+    :cut_off => chair.rolls_on(ground) and not is_covered
+    :reachable => ground is :bed(height) and lowest <= height <= highest and is_reached
+    :too_far => ground is :bed(height) and lowest <= height <= highest and not is_reached
+    :too_low => ground is :bed(height) and height < lowest
+    :too_high => ground is :bed(height) and height > highest
+  }
+}
+
+pub fn judge(vantages: Vantages, cell: Cell) -> Verdict {
+  proved require vantages.tour.search.floor.plan.has(cell)
+  claim is_right(vantages.tour, cell, result)
+
+  floor = vantages.tour.search.floor
+  if floor.plan.at(cell) is :bed(height) {
+    if height < floor.chair.heights.lowest { return :too_low }
+    if height > floor.chair.heights.highest { return :too_high }
+    return if vantages.nearest(Errand { goal: :reach, cell }) is none {
+      :too_far
+    } else {
+      :reachable
+    }
+  }
+
+  if not floor.is_open(cell) { return :obstacle }
+  if vantages.nearest(Errand { goal: :cover, cell }) is none { return :cut_off }
+  round_trip = vantages.nearest(Errand { goal: :cover, cell, is_round_trip: true })
+  if round_trip is none { :dead_end } else { :accessible }
+}
+
+// Numbers of cells of soil.
+pub data Tally { reachable: Int = 0, too_far: Int = 0, too_low: Int = 0, too_high: Int = 0 }
+
+pub fn Tally.of(verdicts: [Verdict]) -> Tally {
+  claim result.reachable == verdicts.count(verdict => verdict == :reachable)
+  claim result.reachable + result.unreachable() == verdicts.count(verdict => verdict.is_soil())
+
+  Tally {
+    reachable: verdicts.count(verdict => verdict == :reachable),
+    too_far: verdicts.count(verdict => verdict == :too_far),
+    too_low: verdicts.count(verdict => verdict == :too_low),
+    too_high: verdicts.count(verdict => verdict == :too_high),
+  }
+}
+
+pub fn Tally.unreachable(self) -> Int { @too_far + @too_low + @too_high }
+pub fn Tally.whole(self) -> Int { @reachable + @unreachable() }
