@@ -1,7 +1,7 @@
 // Where one chair may stand and move on one plan. The spec functions give the rule, and a `Floor`
 // is proved to answer just as they do, only quickly.
 import ./chair { Chair, TurningSpace }
-import ./footprint { stands_on, sweeps }
+import ./footprint { is_in_circle, stands_on, sweeps }
 import ./plan { Cell, Plan, cell_size }
 import ./pose { Heading, Move, Offset, Pose, away_from_house, heading_count, lattice_size }
 
@@ -157,6 +157,20 @@ pub fn Floor.allows(self, pose: Pose, move: Move) -> Bool {
   }
 
   proof only_entered_cells_matter(self, pose, move)
+  true
+}
+
+// Whether a circle lies wholly on open ground. Its center is measured from the plan's corner.
+pub fn Floor.has_room(self, center: Offset, diameter: Int) -> Bool {
+  (column, row) = (center.x.floor_div(cell_size), center.y.floor_div(cell_size))
+  span = diameter / (2 * cell_size) + 1
+  for y in row - span..row + span + 1 {
+    for x in column - span..column + span + 1 {
+      cell = Cell { column: x, row: y }
+      if not @is_open(cell) and is_in_circle(diameter, center.offset_to(cell)) { return false }
+    }
+  }
+
   true
 }
 

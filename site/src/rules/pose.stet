@@ -97,10 +97,15 @@ pub fn Pose.turned_around(self) -> Pose {
   Pose { ..self, heading: turned(@heading, heading_count / 2) }
 }
 
+// The chair's center, from the plan's top left corner.
+pub fn Pose.center(self) -> Offset { Offset { x: @x * lattice_size, y: @y * lattice_size } }
+
 // Where a cell's center lies, from the chair's center.
-pub fn Pose.offset_to(self, cell: Cell) -> Offset {
+pub fn Pose.offset_to(self, cell: Cell) -> Offset { @center().offset_to(cell) }
+
+pub fn Offset.offset_to(self, cell: Cell) -> Offset {
   Offset {
-    x: cell.column * cell_size + cell_size / 2 - @x * lattice_size,
-    y: cell.row * cell_size + cell_size / 2 - @y * lattice_size,
+    x: cell.column * cell_size + cell_size / 2 - @x,
+    y: cell.row * cell_size + cell_size / 2 - @y,
   }
 }

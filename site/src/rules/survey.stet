@@ -1,6 +1,7 @@
 // All that the page shows about one plan and one chair. This module runs as Wasm, in a worker.
 import ./chair { Chair }
 import ./floor { Floor }
+import ./pinches { Pinch, pinches }
 import ./plan { Cell, Ground, Height, Plan }
 import ./regions { Region, regions }
 import ./tour { Tour }
@@ -11,7 +12,14 @@ import ./verdict { Tally, Verdict, is_right, judge }
 pub data Bed { height: Height, region: Region, tally: Tally }
 
 // It keeps the plan and the chair that it's about, since the page's may have changed since.
-pub data Survey { plan: Plan, chair: Chair, verdicts: List<Verdict>, soil: Tally, beds: List<Bed> }
+pub data Survey {
+  plan: Plan,
+  chair: Chair,
+  verdicts: List<Verdict>,
+  soil: Tally,
+  beds: List<Bed>,
+  pinches: List<Pinch>,
+}
 
 export fn survey(plan: Plan, chair: Chair) -> Survey {
   spec cells = plan.cells()
@@ -24,7 +32,14 @@ export fn survey(plan: Plan, chair: Chair) -> Survey {
 
   vantages = Vantages(Tour(Floor(plan, chair)))
   verdicts = plan.cells().map(cell => judge(vantages, cell))
-  Survey { plan, chair, verdicts, soil: Tally.of(verdicts), beds: beds(plan, verdicts) }
+  Survey {
+    plan,
+    chair,
+    verdicts,
+    soil: Tally.of(verdicts),
+    beds: beds(plan, verdicts),
+    pinches: pinches(vantages),
+  }
 }
 
 pub fn Survey.at(self, cell: Cell) -> Verdict { verdict_at(@plan, @verdicts, cell) }

@@ -1,0 +1,80 @@
+// The gaps that matter to one chair: those that she can get to, and that stop her or nearly do.
+import ./gaps { Gap, gaps }
+import ./plan { Cell, Plan, cell_size }
+import ./pose { Offset, lattice_size }
+import ./vantage { Errand, Vantages }
+
+// A gap is tight unless it leaves 10 cm on each side, for her hands on the wheels.
+pub const elbow_room = 20
+
+// An `awkward` gap is wide enough, but the chair can't get lined up with it.
+pub type Squeeze = too_narrow | awkward | tight
+
+pub data Pinch { gap: Gap, squeeze: Squeeze, is_door: Bool = false }
+
+// Gaps whose middles are closer than this are one pinch point.
+const spacing = 60
+
+// The door comes first, and then the rest from the narrowest.
+pub fn pinches(vantages: Vantages) -> List<Pinch> {
+  floor = vantages.tour.search.floor
+  limit = floor.chair.width + elbow_room
+  var found = List<Pinch>()
+  door = doorway(floor.plan)
+  if door.width() < limit {
+    squeeze: Squeeze = if door.width() < floor.chair.width { :too_narrow } else { :tight }
+    found.push(Pinch { gap: door, squeeze, is_door: true })
+  }
+
+  for gap in gaps(floor, limit).sorted_by(gap => gap.width()) {
+    if found.any(pinch => are_close(pinch.gap.middle(), gap.middle(), spacing)) { continue }
+    if is_approached(vantages, gap) {
+      found.push(Pinch { gap, squeeze: squeeze_at(vantages, gap) })
+    }
+  }
+
+  found
+}
+
+fn doorway(plan: Plan) -> Gap {
+  Gap {
+    from: Offset { x: plan.door.column * cell_size, y: 0 },
+    to: Offset { x: (plan.door.column + plan.door.cells) * cell_size, y: 0 },
+  }
+}
+
+fn are_close(a: Offset, b: Offset, distance: Int) -> Bool {
+  (a.x - b.x).pow(2) + (a.y - b.y).pow(2) < distance * distance
+}
+
+// Whether she gets to within half a meter of either mouth of the gap, over open ground.
+fn is_approached(vantages: Vantages, gap: Gap) -> Bool {
+  middle = gap.middle()
+  for side in [-1, 1] {
+    for distance in 0..=gap.depth / 2 + 50 by lattice_size {
+      x = middle.x + side * distance * (gap.to.y - gap.from.y) / gap.width()
+      y = middle.y - side * distance * (gap.to.x - gap.from.x) / gap.width()
+      cell = Cell { column: x.floor_div(cell_size), row: y.floor_div(cell_size) }
+      if not vantages.tour.search.floor.is_open(cell) { break }
+      if vantages.nearest(Errand { goal: :cover, cell }) is not none { return true }
+    }
+  }
+
+  false
+}
+
+fn squeeze_at(vantages: Vantages, gap: Gap) -> Squeeze {
+  if gap.width() < vantages.tour.search.floor.chair.width { return :too_narrow }
+
+  // The chair is in the gap if its center is in the circle that spans it.
+  middle = gap.middle()
+  radius = gap.width() / 2
+  for y in (middle.y - radius) / lattice_size..=(middle.y + radius) / lattice_size {
+    for x in (middle.x - radius) / lattice_size..=(middle.x + radius) / lattice_size {
+      center = Offset { x: x * lattice_size, y: y * lattice_size }
+      if vantages.visits(x, y) and are_close(center, middle, radius) { return :tight }
+    }
+  }
+
+  :awkward
+}
