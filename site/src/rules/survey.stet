@@ -2,9 +2,11 @@
 import ./chair { Chair }
 import ./floor { Floor }
 import ./pinches { Pinch, pinches }
-import ./plan { Cell, Ground, Height, Plan }
+import ./plan { Cell, Ground, Height, Plan, cell_size }
+import ./pose { Offset }
 import ./regions { Region, regions }
 import ./tour { Tour }
+import ./turning { Turning, turning }
 import ./vantage { Vantages }
 import ./verdict { Tally, Verdict, is_right, judge }
 
@@ -19,6 +21,9 @@ pub data Survey {
   soil: Tally,
   beds: List<Bed>,
   pinches: List<Pinch>,
+  turning: Turning,
+  dead_ends: List<Region>,
+  cut_offs: List<Region>,
 }
 
 export fn survey(plan: Plan, chair: Chair) -> Survey {
@@ -39,6 +44,10 @@ export fn survey(plan: Plan, chair: Chair) -> Survey {
     soil: Tally.of(verdicts),
     beds: beds(plan, verdicts),
     pinches: pinches(vantages),
+    turning: turning(vantages),
+    dead_ends: patches(plan, verdicts, :dead_end).filter(region => holds_chair(vantages, region)),
+    cut_offs: patches(plan, verdicts, :cut_off)
+      .filter(region => is_roomy(vantages.tour.search.floor, region)),
   }
 }
 
@@ -58,4 +67,24 @@ fn beds(plan: Plan, verdicts: [Verdict]) -> List<Bed> {
       tally: Tally.of(region.cells.map(cell => verdict_at(plan, verdicts, cell))),
     }
   })
+}
+
+fn patches(plan: Plan, verdicts: [Verdict], verdict: Verdict) -> List<Region> {
+  regions(plan.cells().filter(cell => verdict_at(plan, verdicts, cell) == verdict), _ => true)
+}
+
+// She has to back out of every corner that her toes go into. It's only worth calling a dead end if
+// her seat goes in too.
+fn holds_chair(vantages: Vantages, region: Region) -> Bool {
+  region.cells.any(
+    cell => vantages.visits(2 * cell.column, 2 * cell.row)
+      or vantages.visits(2 * cell.column + 1, 2 * cell.row + 1)
+  )
+}
+
+// In the same way, a sliver along a wall isn't worth calling cut off.
+fn is_roomy(floor: Floor, region: Region) -> Bool {
+  region.cells.any(
+    cell => floor.has_room(Offset { x: cell.column * cell_size, y: cell.row * cell_size }, 50)
+  )
 }

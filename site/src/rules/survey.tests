@@ -67,3 +67,16 @@ test "a narrow path is a dead end, until there's room to turn at its end" {
   fill(edit plan, :paving, 2, 40, 15, 16)
   expect survey(plan, Chair {}).at(cell(9, 35)) == :accessible
 }
+
+test "an alley is listed as a dead end, and the corners of an open patio aren't" {
+  dead_ends = survey(yard_and_alley(), Chair {}).dead_ends
+  expect dead_ends.size == 1 and dead_ends[0].cells.has(cell(9, 39))
+  expect survey(Plan(40, 40), Chair {}).dead_ends == []
+}
+
+test "paving behind steps is listed as cut off" {
+  var plan = Plan(30, 40)
+  expect survey(plan, Chair {}).cut_offs == []
+  fill(edit plan, :steps, 0, 25, 30, 5)
+  expect survey(plan, Chair {}).cut_offs.map(region => region.cells.size) == [300]
+}

@@ -1,0 +1,20 @@
+import ./chair { Chair }
+import ./floor { Floor }
+import ./plan { Plan }
+import ./sketches { covered_in, fill }
+import ./tour { Tour }
+
+fn turning_in(plan: Plan) -> Turning { turning(Vantages(Tour(Floor(plan, Chair {})))) }
+
+test "a turning place needs the whole circle, and a way to get there" {
+  var plan = covered_in(:wall, 20, 50)
+  fill(edit plan, :paving, 2, 0, 15, 15)
+  fill(edit plan, :paving, 2, 30, 15, 15)
+  expect turning_in(plan).centers == [Offset { x: 95, y: 75 }]
+
+  fill(edit plan, :paving, 6, 15, 7, 15)
+  expect turning_in(plan).places.map(place => (place.x, place.y / 100)) == [(95, 0), (95, 3)]
+
+  fill(edit plan, :gravel, 2, 7, 1, 1)
+  expect turning_in(plan).places.map(place => (place.x, place.y / 100)) == [(95, 3)]
+}
