@@ -1,4 +1,4 @@
-import ./sketches { fill }
+import ./examples { fill }
 
 // A chair 110 cm long, which faces away from the house with its toes 155 cm out.
 const parked = Pose { x: 30, y: 20, heading: away_from_house }

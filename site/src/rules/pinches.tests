@@ -1,7 +1,8 @@
 import ./chair { Chair }
 import ./floor { Floor }
 import ./shapes
-import ./sketches { cell, covered_in, fill }
+import ./examples { fill }
+import ./sketches { cell, covered_in }
 import ./tour { Tour }
 
 // Each pinch point's squeeze, width and middle.

@@ -1,5 +1,6 @@
 import ./chair { HeightRange }
-import ./sketches { cell, fill }
+import ./examples { fill }
+import ./sketches { cell }
 
 // Her oval goes 80 cm ahead of her seat, and 90 cm to each side.
 const gardener = Chair { width: 60, length: 100, front_reach: 30, side_reach: 60 }

@@ -1,5 +1,6 @@
 import ./chair { HeightRange }
-import ./sketches { cell, covered_in, fill }
+import ./examples { fill }
+import ./sketches { cell, covered_in }
 
 // A path as wide as the chair runs 2 m from the door, with a bed 1 m deep along its right side.
 fn path_and_bed(height: Height) -> Plan {

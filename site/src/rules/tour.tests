@@ -1,6 +1,7 @@
 import ./chair { Chair }
 import ./plan { Plan }
-import ./sketches { covered_in, fill }
+import ./examples { fill }
+import ./sketches { covered_in }
 
 fn tour_of(plan: Plan, chair: Chair = Chair {}) -> Tour { Tour(Floor(plan, chair)) }
 

@@ -1,7 +1,8 @@
 import ./chair { Chair }
 import ./floor { Floor }
 import ./plan { Plan }
-import ./sketches { covered_in, fill }
+import ./examples { fill }
+import ./sketches { covered_in }
 import ./tour { Tour }
 
 fn turning_in(plan: Plan) -> Turning { turning(Vantages(Tour(Floor(plan, Chair {})))) }

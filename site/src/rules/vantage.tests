@@ -1,5 +1,6 @@
 import ./floor { Floor }
-import ./sketches { cell, covered_in, fill }
+import ./examples { fill }
+import ./sketches { cell, covered_in }
 
 // A path that runs straight out from the door, and is just as wide as the chair.
 fn on_path() -> Vantages {

@@ -1,0 +1,28 @@
+// The plan, with everything that's drawn on it.
+import ./drawing/ground
+import ./drawing/surround { Frame, Surround }
+import ./rules/examples { Example }
+import ./rules/plan { cell_size }
+
+live shown = Example.courtyard.plan()
+
+pub view Board() {
+  live frame = Frame.around(@shown)
+
+  <div class="board" style.--shape={@frame.width / @frame.height}>
+    <svg
+      id="plan"
+      viewBox="{@frame.left} {@frame.top} {@frame.width} {@frame.height}"
+      role="img"
+      aria-label="Patio plan"
+    >
+      // This cuts off the shadows at the fence.
+      <svg width={@shown.columns * cell_size} height={@shown.rows * cell_size}>
+        <ground.Surfaces plan={@shown}/>
+        <ground.Structures plan={@shown}/>
+        <ground.BedFrames plan={@shown}/>
+      </svg>
+      <Surround plan={@shown}/>
+    </svg>
+  </div>
+}
