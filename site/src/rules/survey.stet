@@ -6,7 +6,7 @@ import ./plan { Cell, Ground, Height, Plan, cell_size }
 import ./pose { Offset }
 import ./regions { Region, regions }
 import ./tour { Tour }
-import ./turning { Turning, turning }
+import ./turning { turning }
 import ./vantage { Vantages }
 import ./verdict { Tally, Verdict, is_right, judge }
 
@@ -21,7 +21,7 @@ pub data Survey {
   soil: Tally,
   beds: List<Bed>,
   pinches: List<Pinch>,
-  turning: Turning,
+  turning_places: List<Offset>,
   dead_ends: List<Region>,
   cut_offs: List<Region>,
 }
@@ -30,13 +30,17 @@ export fn survey(plan: Plan, chair: Chair) -> Survey {
   spec cells = plan.cells()
   claim result.plan == plan and result.chair == chair
   claim result.verdicts.size == cells.size
-  claim every i, cell in cells { is_right(Tour(Floor(plan, chair)), cell, result.verdicts[i]) }
+  claim every i, cell in cells {
+    is_right(Tour(Floor(plan, chair)), cell, result.verdicts[i] == :turning, result.verdicts[i])
+  }
+
   claim result.soil.reachable == result.verdicts.count(verdict => verdict == :reachable)
   claim result.soil.reachable + result.soil.unreachable()
     == cells.count(cell => plan.at(cell) is :bed(_))
 
   vantages = Vantages(Tour(Floor(plan, chair)))
-  verdicts = plan.cells().map(cell => judge(vantages, cell))
+  spaces = turning(vantages)
+  verdicts = plan.cells().map(cell => judge(vantages, cell, spaces.cells.has(cell)))
   Survey {
     plan,
     chair,
@@ -44,7 +48,7 @@ export fn survey(plan: Plan, chair: Chair) -> Survey {
     soil: Tally.of(verdicts),
     beds: beds(plan, verdicts),
     pinches: pinches(vantages),
-    turning: turning(vantages),
+    turning_places: spaces.places,
     dead_ends: patches(plan, verdicts, :dead_end).filter(region => holds_chair(vantages, region)),
     cut_offs: patches(plan, verdicts, :cut_off)
       .filter(region => is_roomy(vantages.tour.search.floor, region)),

@@ -59,7 +59,7 @@ fn yard_and_alley() -> Plan {
 
 test "a narrow path is a dead end, until there's room to turn at its end" {
   var plan = yard_and_alley()
-  expect survey(plan, Chair {}).at(cell(9, 10)) == :accessible
+  expect survey(plan, Chair {}).at(cell(9, 10)) == :turning
   expect survey(plan, Chair {}).at(cell(9, 35)) == :dead_end
 
   fill(edit plan, :paving, 2, 40, 14, 16)

@@ -2,7 +2,7 @@ import ./chair { Chair }
 import ./floor { Floor }
 import ./plan { Plan }
 import ./examples { fill }
-import ./sketches { covered_in }
+import ./sketches { cell, covered_in }
 import ./tour { Tour }
 
 fn turning_in(plan: Plan) -> Turning { turning(Vantages(Tour(Floor(plan, Chair {})))) }
@@ -11,7 +11,10 @@ test "a turning place needs the whole circle, and a way to get there" {
   var plan = covered_in(:wall, 20, 50)
   fill(edit plan, :paving, 2, 0, 15, 15)
   fill(edit plan, :paving, 2, 30, 15, 15)
-  expect turning_in(plan).centers == [Offset { x: 95, y: 75 }]
+  only = turning_in(plan)
+  expect only.places == [Offset { x: 95, y: 75 }]
+  expect only.cells.size == 177  // A circle 15 cells across has an area of 176.7.
+  expect only.cells.has(cell(2, 7)) and not only.cells.has(cell(2, 0))
 
   fill(edit plan, :paving, 6, 15, 7, 15)
   expect turning_in(plan).places.map(place => (place.x, place.y / 100)) == [(95, 0), (95, 3)]

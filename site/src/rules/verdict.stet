@@ -6,7 +6,8 @@ import ./vantage { Errand, Vantages, serves }
 
 pub type Verdict =
   | obstacle
-  // The chair could roll on these three kinds of cell.
+  // The chair could roll on these four kinds of cell.
+  | turning
   | accessible
   | dead_end
   | cut_off
@@ -17,13 +18,13 @@ pub type Verdict =
   | too_high
 
 pub fn Verdict.is_soil(self) -> Bool { self is :reachable | :too_far | :too_low | :too_high }
-pub fn Verdict.is_visited(self) -> Bool { self is :accessible | :dead_end }
+pub fn Verdict.is_visited(self) -> Bool { self is :turning | :accessible | :dead_end }
 
 spec fn is_possible(tour: Tour, errand: Errand) -> Bool {
   any pose: Pose { serves(tour, errand, pose) }
 }
 
-pub spec fn is_right(tour: Tour, cell: Cell, verdict: Verdict) -> Bool {
+pub spec fn is_right(tour: Tour, cell: Cell, can_turn: Bool, verdict: Verdict) -> Bool {
   ground = tour.search.floor.plan.at(cell)
   chair = tour.search.floor.chair
   (lowest, highest) = (chair.heights.lowest, chair.heights.highest)
@@ -32,8 +33,9 @@ pub spec fn is_right(tour: Tour, cell: Cell, verdict: Verdict) -> Bool {
   is_reached = is_possible(tour, Errand { goal: :reach, cell })
   match verdict {
     :obstacle => ground is not :bed(_) and not chair.rolls_on(ground)
-    :accessible => chair.rolls_on(ground) and is_covered and is_passed
-    :dead_end => chair.rolls_on(ground) and is_covered and not is_passed
+    :turning => chair.rolls_on(ground) and is_covered and can_turn
+    :accessible => chair.rolls_on(ground) and is_covered and not can_turn and is_passed
+    :dead_end => chair.rolls_on(ground) and is_covered and not can_turn and not is_passed
     :cut_off => chair.rolls_on(ground) and not is_covered
     :reachable => ground is :bed(height) and lowest <= height <= highest and is_reached
     :too_far => ground is :bed(height) and lowest <= height <= highest and not is_reached
@@ -42,9 +44,10 @@ pub spec fn is_right(tour: Tour, cell: Cell, verdict: Verdict) -> Bool {
   }
 }
 
-pub fn judge(vantages: Vantages, cell: Cell) -> Verdict {
+// `can_turn` says whether the cell is in one of her turning spaces.
+pub fn judge(vantages: Vantages, cell: Cell, can_turn: Bool) -> Verdict {
   proved require vantages.tour.search.floor.plan.has(cell)
-  claim is_right(vantages.tour, cell, result)
+  claim is_right(vantages.tour, cell, can_turn, result)
 
   floor = vantages.tour.search.floor
   if floor.plan.at(cell) is :bed(height) {
@@ -59,6 +62,7 @@ pub fn judge(vantages: Vantages, cell: Cell) -> Verdict {
 
   if not floor.is_open(cell) { return :obstacle }
   if vantages.nearest(Errand { goal: :cover, cell }) is none { return :cut_off }
+  if can_turn { return :turning }
   round_trip = vantages.nearest(Errand { goal: :cover, cell, is_round_trip: true })
   if round_trip is none { :dead_end } else { :accessible }
 }
