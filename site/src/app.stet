@@ -1,6 +1,10 @@
 import icons { Icon }
+import site
 import ./board { Board }
 import ./drawing/ground
+import ./drawing/shading
+
+const config = site.Config { base: "./", wasm: ["site/src/rules/survey"] }
 
 view Page() {
   <div class="app">
@@ -15,5 +19,6 @@ view Page() {
       <section class="workbench" aria-label="Your patio"><Board/></section>
     </main>
     <ground.Textures/>
+    <shading.Textures/>
   </div>
 }

@@ -1,4 +1,4 @@
-import test_tabs { css, open_tab }
+import test_tabs { css, open_tab, wait }
 
 with test_tabs
 
@@ -7,4 +7,13 @@ test "the page opens on the courtyard" {
   expect tab.is_visible(css("#plan"))
   expect tab.attribute(css(".door"), "transform") == "translate(120 0)"
   expect (tab.attribute(css("#plan .gravel"), "d") else "").starts_with("M480 220H720v10H480z")
+}
+
+test "the survey shades the plan" {
+  tab = open_tab("/")
+  wait(1s)
+
+  // The terrace below the steps is cut off, and its bed is too low.
+  expect (tab.attribute(css("#plan .cut-off"), "d") else "").contains("M500 450H720v10H500z")
+  expect (tab.attribute(css("#plan .out-of-reach"), "d") else "").contains("M500 460H720v10H500z")
 }

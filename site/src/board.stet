@@ -1,10 +1,12 @@
 // The plan, with everything that's drawn on it.
 import ./drawing/ground
 import ./drawing/surround { Frame, Surround }
-import ./rules/examples { Example }
+import ./drawing/shading
+import ./state/design
+import ./state/results
 import ./rules/plan { cell_size }
 
-live shown = Example.courtyard.plan()
+live shown = design.layout
 
 pub view Board() {
   live frame = Frame.around(@shown)
@@ -19,7 +21,9 @@ pub view Board() {
       // This cuts off the shadows at the fence.
       <svg width={@shown.columns * cell_size} height={@shown.rows * cell_size}>
         <ground.Surfaces plan={@shown}/>
+        if results.latest is some(found) { <shading.Travel found={found}/> }
         <ground.Structures plan={@shown}/>
+        if results.latest is some(found) { <shading.Soil found={found}/> }
         <ground.BedFrames plan={@shown}/>
       </svg>
       <Surround plan={@shown}/>

@@ -1,4 +1,4 @@
-body { background: var(--paper) }
+html, body { background: var(--paper) }
 
 .app { max-width: 110rem; margin: 0 auto; padding: 0 1.25rem 2rem }
 

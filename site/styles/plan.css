@@ -21,3 +21,19 @@
 .door rect { fill: #24618c }
 .door text { fill: white; font-weight: 600 }
 .scale { fill: var(--muted-foreground) }
+
+.turning { fill: #7cc0ea; opacity: .62 }
+.accessible { fill: #b6e2fb; opacity: .6 }
+.dead-end { fill: url(#dead-end) }
+.cut-off { fill: url(#cut-off) }
+.out-of-reach { fill: url(#out-of-reach) }
+
+.seedlings { fill: none; stroke: #8cc455; stroke-width: 3.5; stroke-linecap: round }
+.leaves { stroke: var(--leaf); stroke-width: 6; stroke-linecap: round }
+.leaves-1 { stroke: #8cc455 }
+.leaves-2 { stroke: #3f9152 }
+.leaves-3 { stroke: #74b36b }
+.bloom { stroke: #ffd84d; stroke-width: 5; stroke-linecap: round }
+.bloom-1 { stroke: #c6e48b }
+.bloom-2 { stroke: #fff6ec }
+.bloom-3 { stroke: #d9a7f0 }

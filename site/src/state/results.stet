@@ -1,0 +1,20 @@
+// Keeps a survey of the plan that's on the screen.
+import worker
+import ./design
+import ../rules/survey { Survey }
+
+// While a new survey is being made, this is still the one before.
+pub var latest: Survey? = none
+
+pub live is_current =
+  @latest is some(found) and found.plan == design.layout and found.chair == design.wheelchair
+
+// Changes that come during a survey wait for it to end, so that the shading keeps up with a drag.
+task keep_surveying {
+  loop {
+    await until not @is_current
+    (plan, chair) = (copy design.layout, copy design.wheelchair)
+    found = await worker.run(() => survey.survey(plan, chair))
+    @latest = found else survey.survey(plan, chair)
+  }
+}
