@@ -1,5 +1,6 @@
 @import "stet/look";
 @import "./styles/layout.css";
+@import "./styles/panels.css";
 @import "./styles/plan.css";
 
 @palette { color: #2f7046; gray: warm }

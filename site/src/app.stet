@@ -3,6 +3,8 @@ import site
 import ./board { Board }
 import ./drawing/ground
 import ./drawing/shading
+import ./panels/legend { Legend }
+import ./panels/report { Report }
 
 const config = site.Config { base: "./", wasm: ["site/src/rules/survey"] }
 
@@ -16,7 +18,8 @@ view Page() {
       </hgroup>
     </header>
     <main>
-      <section class="workbench" aria-label="Your patio"><Board/></section>
+      <section class="workbench" aria-label="Your patio"><Board/><Legend/></section>
+      <Report/>
     </main>
     <ground.Textures/>
     <shading.Textures/>

@@ -1,6 +1,7 @@
 // The plan, with everything that's drawn on it.
 import ./drawing/ground
 import ./drawing/surround { Frame, Surround }
+import ./drawing/markers
 import ./drawing/shading
 import ./state/design
 import ./state/results
@@ -27,6 +28,15 @@ pub view Board() {
         <ground.BedFrames plan={@shown}/>
       </svg>
       <Surround plan={@shown}/>
+      if results.latest is some(found) {
+        <markers.TurningCircles found={found} unit={@frame.unit}/>
+        <markers.Pins
+          found={found}
+          findings={results.findings}
+          pointed_out={results.pointed_out}
+          unit={@frame.unit}
+        />
+      }
     </svg>
   </div>
 }

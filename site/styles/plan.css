@@ -37,3 +37,17 @@
 .bloom-1 { stroke: #c6e48b }
 .bloom-2 { stroke: #fff6ec }
 .bloom-3 { stroke: #d9a7f0 }
+
+.turning-circle { fill: none; stroke: #24618c; stroke-width: 2.2; stroke-linecap: round; stroke-linejoin: round; opacity: .6 }
+.turning-circle circle { stroke-dasharray: 2 7 }
+
+.pin-blocked { --pin: #c0281a }
+.pin-tight { --pin: #a3308f }
+.pin-dead_end { --pin: #9a5b00 }
+.pin-cut_off { --pin: #57524b }
+.gap { stroke: #c0281a }
+.gap.tight { stroke: #a3308f }
+.marker { transition: scale .15s }
+.marker.pointed-out { scale: 1.7 }
+.marker circle { fill: var(--pin); stroke: white; stroke-width: 2 }
+.marker text { fill: white; font-size: 13px; font-weight: 700 }

@@ -29,18 +29,22 @@ fn disc(edit plan: Plan, ground: Ground, column: Int, row: Int, size: Int) {
   plan.paint(shapes.oval(Cell { column, row }, far_corner), ground)
 }
 
+fn table_for_two(edit plan: Plan, column: Int) {
+  fill(edit plan, :furniture, column, 2, 4, 4)
+  disc(edit plan, :furniture, column + 5, 0, 8)
+  fill(edit plan, :furniture, column + 14, 2, 4, 4)
+}
+
 fn courtyard() -> Plan {
   var plan = Plan(72, 52)
   plan.place_door(12, 9)
   fill(edit plan, :bed(70), 0, 10, 5, 29)
-  fill(edit plan, :bed(55), 0, 42, 42, 10)
+  fill(edit plan, :bed(55), 0, 42, 48, 10)
   fill(edit plan, :bed(75), 25, 25, 17, 9)
   fill(edit plan, :bed(80), 54, 0, 18, 6)
   fill(edit plan, :bed(80), 54, 15, 18, 7)
   disc(edit plan, :bed(120), 0, 0, 7)
-  disc(edit plan, :furniture, 32, 0, 10)
-  fill(edit plan, :furniture, 27, 2, 4, 5)
-  fill(edit plan, :furniture, 43, 2, 4, 5)
+  table_for_two(edit plan, 33)
   fill(edit plan, :gravel, 48, 22, 24, 8)
   fill(edit plan, :wall, 48, 30, 2, 22)
   fill(edit plan, :wall, 48, 30, 24, 2)
@@ -58,9 +62,7 @@ fn reworked() -> Plan {
   fill(edit plan, :bed(70), 67, 5, 5, 42)
   fill(edit plan, :bed(80), 49, 0, 18, 5)
   fill(edit plan, :bed(75), 21, 23, 30, 11)
-  disc(edit plan, :furniture, 32, 0, 10)
-  fill(edit plan, :furniture, 27, 2, 4, 5)
-  fill(edit plan, :furniture, 43, 2, 4, 5)
+  table_for_two(edit plan, 29)
   plan
 }
 

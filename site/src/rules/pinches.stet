@@ -27,7 +27,7 @@ pub fn pinches(vantages: Vantages) -> List<Pinch> {
   }
 
   for gap in gaps(floor, limit).sorted_by(gap => gap.width()) {
-    if found.any(pinch => are_close(pinch.gap.middle(), gap.middle(), spacing)) { continue }
+    if found.any(pinch => pinch.gap.middle().is_within(spacing, gap.middle())) { continue }
     if is_approached(vantages, gap) {
       found.push(Pinch { gap, squeeze: squeeze_at(vantages, gap) })
     }
@@ -41,10 +41,6 @@ fn doorway(plan: Plan) -> Gap {
     from: Offset { x: plan.door.column * cell_size, y: 0 },
     to: Offset { x: (plan.door.column + plan.door.cells) * cell_size, y: 0 },
   }
-}
-
-fn are_close(a: Offset, b: Offset, distance: Int) -> Bool {
-  (a.x - b.x).pow(2) + (a.y - b.y).pow(2) < distance * distance
 }
 
 // Whether she gets to within half a meter of either mouth of the gap, over open ground.
@@ -72,7 +68,7 @@ fn squeeze_at(vantages: Vantages, gap: Gap) -> Squeeze {
   for y in (middle.y - radius) / lattice_size..=(middle.y + radius) / lattice_size {
     for x in (middle.x - radius) / lattice_size..=(middle.x + radius) / lattice_size {
       center = Offset { x: x * lattice_size, y: y * lattice_size }
-      if vantages.visits(x, y) and are_close(center, middle, radius) { return :tight }
+      if vantages.visits(x, y) and center.is_within(radius, middle) { return :tight }
     }
   }
 

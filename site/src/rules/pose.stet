@@ -109,3 +109,10 @@ pub fn Offset.offset_to(self, cell: Cell) -> Offset {
     y: cell.row * cell_size + cell_size / 2 - @y,
   }
 }
+
+// A cell's center, from the plan's top left corner.
+pub fn center_of(cell: Cell) -> Offset { Offset { x: 0, y: 0 }.offset_to(cell) }
+
+pub fn Offset.is_within(self, distance: Int, other: Offset) -> Bool {
+  (@x - other.x).pow(2) + (@y - other.y).pow(2) < distance * distance
+}

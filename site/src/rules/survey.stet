@@ -3,7 +3,7 @@ import ./chair { Chair }
 import ./floor { Floor }
 import ./pinches { Pinch, pinches }
 import ./plan { Cell, Ground, Height, Plan, cell_size }
-import ./pose { Offset }
+import ./pose { Offset, center_of }
 import ./regions { Region, regions }
 import ./tour { Tour }
 import ./turning { turning }
@@ -86,9 +86,10 @@ fn holds_chair(vantages: Vantages, region: Region) -> Bool {
   )
 }
 
-// In the same way, a sliver along a wall isn't worth calling cut off.
+// In the same way, a strip that's narrower than the chair isn't worth calling cut off.
 fn is_roomy(floor: Floor, region: Region) -> Bool {
-  region.cells.any(
-    cell => floor.has_room(Offset { x: cell.column * cell_size, y: cell.row * cell_size }, 50)
-  )
+  region.cells.any(cell => {
+    corner = Offset { x: cell.column * cell_size, y: cell.row * cell_size }
+    floor.has_room(corner, floor.chair.width) or floor.has_room(center_of(cell), floor.chair.width)
+  })
 }

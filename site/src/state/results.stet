@@ -2,6 +2,7 @@
 import worker
 import ./design
 import ../rules/survey { Survey }
+import ../words { Finding }
 
 // While a new survey is being made, this is still the one before.
 pub var latest: Survey? = none
@@ -18,3 +19,10 @@ task keep_surveying {
     @latest = found else survey.survey(plan, chair)
   }
 }
+
+pub live findings: List<Finding> = if @latest is some(found) { words.findings(found) } else { [] }
+
+// The position of the finding that the pointer is on, in the list.
+pub var pointed_out: Int? = none
+
+pub fn point_out(position: Int?) { @pointed_out = position }

@@ -1,0 +1,41 @@
+// Helpers for using the page in tests.
+import json
+import test_tabs { BrowserTab, css, open_blank_tab, wait }
+import ./rules/chair { Chair }
+import ./rules/examples { fill }
+import ./rules/plan { Plan }
+import ./rules/sketches { covered_in }
+
+pub fn open_with(layout: Plan, gardener: Chair = Chair {}) -> BrowserTab {
+  tab = open_blank_tab()
+  tab.store(:local, "plan", json.encode(layout))
+  tab.store(:local, "chair", json.encode(gardener))
+  tab.visit("/")
+  settle()
+  tab
+}
+
+// Waits for the survey.
+pub fn settle() { wait(100ms) }
+
+pub fn text_of(tab: BrowserTab, selector: Str) -> Text { tab.texts(css(selector)).join(" | ") }
+
+// The path of one of the plan's layers.
+pub fn drawn(tab: BrowserTab, layer: Str) -> Text {
+  tab.attribute(css("#plan path.{layer}"), "d") else panic("that layer has no path")
+}
+
+// A 2 m square by the door, with an alley 70 cm wide and 2 m long that leads away from it. The
+// alley has a bed of 80 cells on its right, one of 12 that's too low and one of 6 that's too high.
+// In the far corner are 64 cells of paving, which are cut off.
+pub fn alley_garden() -> Plan {
+  var garden = covered_in(:lawn, 30, 50)
+  garden.place_door(5, 9)
+  fill(edit garden, :paving, 0, 0, 20, 20)
+  fill(edit garden, :paving, 6, 20, 7, 20)
+  fill(edit garden, :bed(60), 13, 27, 10, 8)
+  fill(edit garden, :bed(10), 3, 28, 3, 4)
+  fill(edit garden, :bed(130), 3, 33, 3, 2)
+  fill(edit garden, :paving, 22, 42, 8, 8)
+  garden
+}

@@ -1,0 +1,31 @@
+.panel { display: grid; gap: .65rem; margin: 0; padding: .9rem 1rem; border: 1px solid var(--border); border-radius: .75rem; background: var(--card) }
+.panel h2 { margin: 0; font-size: 1.1rem }
+.panel p { margin: 0 }
+.panel .alert { font-size: .875rem }
+
+.report { display: grid; gap: .75rem }
+/* A survey is nearly always over before this begins. */
+.report[aria-busy=true] { opacity: .55; transition: opacity .2s .4s }
+
+.total { display: grid; color: var(--muted-foreground) }
+.total strong { font: 700 2.4rem/1.1 var(--font-heading); color: var(--primary-text) }
+
+.share-bar { height: .6rem; overflow: hidden; border-radius: 1rem; background: #e3a38c }
+.share-bar div { height: 100%; background: #3f9152; transition: width .25s }
+
+.figures { display: grid; gap: .15rem; margin: 0; font-size: .9rem }
+.figures div { display: flex; justify-content: space-between; gap: 1rem }
+.figures dt { font-size: inherit; font-weight: 400; color: var(--muted-foreground) }
+.figures dd { margin: 0; font-variant-numeric: tabular-nums }
+
+.findings { display: grid; margin: 0 -.5rem; padding: .4rem 0 0; border-top: 1px solid var(--border); list-style: none }
+.findings li { display: flex; align-items: center; gap: .6rem; margin: 0; padding: .3rem .5rem; border-radius: .5rem; line-height: 1.25 }
+.findings li:hover { background: var(--muted) }
+.findings b { font-size: .9rem; font-weight: 600 }
+.findings small { display: block; color: var(--muted-foreground) }
+.pin { flex: none; display: grid; place-items: center; width: 1.55rem; height: 1.55rem; border-radius: 50%; background: var(--pin); color: white; font-size: .8rem; font-weight: 700 }
+.all-clear { display: flex; align-items: center; gap: .5rem; color: var(--primary-text); font-size: .9rem }
+
+.legend { display: flex; flex-wrap: wrap; justify-content: center; gap: .25rem .7rem; margin: 0; padding: 0; list-style: none; font-size: .78rem }
+.legend li { display: flex; align-items: center; gap: .3rem; margin: 0 }
+.swatch { flex: none; width: 1.15rem; height: 1.15rem; border-radius: .25rem; outline: 1px solid #0003; outline-offset: -1px }
