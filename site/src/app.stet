@@ -1,8 +1,11 @@
 import icons { Icon }
 import site
+import widgets/toasts
+import widgets/tooltips
 import ./board { Board }
 import ./drawing/ground
 import ./drawing/shading
+import ./panels/chair_form { ChairForm }
 import ./panels/legend { Legend }
 import ./panels/report { Report }
 
@@ -18,10 +21,13 @@ view Page() {
       </hgroup>
     </header>
     <main>
+      <ChairForm/>
       <section class="workbench" aria-label="Your patio"><Board/><Legend/></section>
       <Report/>
     </main>
     <ground.Textures/>
     <shading.Textures/>
+    <toasts.ToastList/>
+    <tooltips.Tooltips/>
   </div>
 }

@@ -29,3 +29,14 @@
 .legend { display: flex; flex-wrap: wrap; justify-content: center; gap: .25rem .7rem; margin: 0; padding: 0; list-style: none; font-size: .78rem }
 .legend li { display: flex; align-items: center; gap: .3rem; margin: 0 }
 .swatch { flex: none; width: 1.15rem; height: 1.15rem; border-radius: .25rem; outline: 1px solid #0003; outline-offset: -1px }
+
+.chair-form { gap: .5rem }
+.diagram { width: 100%; height: 8.5rem }
+.measure { display: grid; grid-template-columns: 1fr auto; align-items: center; gap: 0 .35rem; font-size: .9rem }
+.measure label { display: flex; align-items: center; justify-content: space-between; gap: .5rem; font-size: inherit }
+.measure label input { width: 3.4rem; min-height: 0; height: 1.85rem; padding: 0 .45rem; text-align: end }
+.measure > span { color: var(--muted-foreground) }
+.measure input[type=range] { grid-column: 1 / -1; width: 100%; margin: 0 }
+.heights p { display: flex; justify-content: space-between; margin-bottom: .2rem; font-size: .9rem }
+.heights span:first-child { font-weight: 500 }
+.surfaces { display: grid; gap: .45rem; margin-top: .25rem }

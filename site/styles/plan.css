@@ -51,3 +51,16 @@
 .marker.pointed-out { scale: 1.7 }
 .marker circle { fill: var(--pin); stroke: white; stroke-width: 2 }
 .marker text { fill: white; font-size: 13px; font-weight: 700 }
+
+.figure path { fill: none; stroke-linecap: round; stroke-linejoin: round }
+.figure .footprint { fill: #fff9; stroke: var(--ink); stroke-opacity: .35; stroke-width: 1 }
+.figure .frame { stroke: #7b8794; stroke-width: 3 }
+.figure .seat { fill: #39434d }
+.figure .wheels { stroke: var(--ink); stroke-width: 6 }
+.figure .shoes { stroke: #2f7046; stroke-width: 10 }
+.figure .legs { stroke: #4a6c9b; stroke-width: 13 }
+.figure .arms { stroke: #d9573b; stroke-width: 10 }
+.figure .hands { stroke: #f0c23c; stroke-width: 9 }
+.figure .hat { fill: #f1d9a0; stroke: #c9a95f }
+.figure .crown { fill: #e8c87e; stroke: #2f7046; stroke-width: 2 }
+.arms-length { fill: #d8f5a859; stroke: #3f9152; stroke-width: 2; stroke-dasharray: 5 4 }

@@ -9,3 +9,5 @@ live saved_chair = storage.slot("chair", Chair {})
 
 pub live layout: Plan = @saved_plan.value
 pub live wheelchair: Chair = @saved_chair.value
+
+pub fn set_chair(changed: Chair) { @saved_chair.set(changed) }

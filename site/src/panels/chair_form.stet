@@ -1,0 +1,137 @@
+// Where she enters her chair's measurements and her reach.
+import widgets/range_slider { Range }
+import widgets/toasts
+import ../drawing/wheelchair { Diagram }
+import ../rules/chair { Chair, HeightRange }
+import ../rules/plan { tallest_bed }
+import ../state/design
+
+// The limits are those of the chair's own types.
+table Measure   | label: Str      | least: Int | most: Int | hint: Str {
+  width         | "Chair width"   | 50         | 100       | "Across the wheels, with the hand rims"
+  length        | "Chair length"  | 70         | 160       | "From the back of the wheels to your toes"
+  turning_space | "Turning space" | 90         | 240       | "Across the circle that you turn around in"
+  front_reach   | "Front reach"   | 0          | 100       | "How far past your toes you can work"
+  side_reach    | "Side reach"    | 0          | 100       | "How far past a wheel you can work"
+}
+
+fn Measure.of(self, measured: Chair) -> Int {
+  match self {
+    :width => measured.width
+    :length => measured.length
+    :turning_space => measured.turning_space
+    :front_reach => measured.front_reach
+    :side_reach => measured.side_reach
+  }
+}
+
+fn enter(measure: Measure, centimeters: Int) {
+  if not measure.least <= centimeters <= measure.most {
+    toasts.show("{measure.label} can be from {measure.least} to {measure.most} cm.", kind: :warning)
+    return
+  }
+
+  var changed = copy design.wheelchair
+  match measure {
+    :width => changed.width = centimeters
+    :length => changed.length = centimeters
+    :turning_space => changed.turning_space = centimeters
+    :front_reach => changed.front_reach = centimeters
+    :side_reach => changed.side_reach = centimeters
+  }
+
+  design.set_chair(changed)
+}
+
+pub view ChairForm() {
+  live mine = design.wheelchair
+
+  <aside class="panel chair-form" aria-labelledby="chair-heading">
+    <h2 id="chair-heading">"Your chair and reach"</h2>
+    <Diagram measured={@mine}/>
+    for measure in Measure.all {
+      <MeasureField measure={measure} centimeters={measure.of(@mine)}/>
+      if measure == :turning_space and @mine.turning_circle() > @mine.turning_space {
+        <small class="warning" id="turning-note">
+          "A chair this size needs {@mine.turning_circle()} cm, so the plan uses that."
+        </small>
+      }
+    }
+    <HeightsField saved={@mine.heights}/>
+    <div class="surfaces">
+      <label>
+        <input
+          type="checkbox"
+          role="switch"
+          checked={@mine.crosses_gravel}
+          on.change={design.set_chair(Chair { ..@mine, crosses_gravel: checked })}
+        />
+        "I can cross gravel"
+      </label>
+      <label>
+        <input
+          type="checkbox"
+          role="switch"
+          checked={@mine.crosses_lawn}
+          on.change={design.set_chair(Chair { ..@mine, crosses_lawn: checked })}
+        />
+        "I can cross lawn"
+      </label>
+    </div>
+  </aside>
+}
+
+view MeasureField(measure: Measure, centimeters: Int) {
+  <div class="measure">
+    <label data-tip={measure.hint}>
+      <span>{measure.label}</span>
+      <input
+        inputmode="numeric"
+        aria-description="{measure.hint}, in centimeters"
+        value={centimeters}
+        on.change={enter(measure, value)}
+      />
+    </label>
+    <span aria-hidden="true">"cm"</span>
+    <input
+      type="range"
+      aria-label="{measure.label} slider"
+      min={measure.least}
+      max={measure.most}
+      value={centimeters}
+      on.input={enter(measure, value)}
+    />
+  </div>
+}
+
+view HeightsField(saved: HeightRange) {
+  var range = Range { low: saved.lowest, high: saved.highest }
+
+  // The slider needs a var of its own, which has to follow a file that's opened, or another tab.
+  task follow_saved {
+    restart on saved
+
+    @range = Range { low: saved.lowest, high: saved.highest }
+  }
+
+  fn save() {
+    heights = HeightRange { lowest: @range.low, highest: @range.high }
+    design.set_chair(Chair { ..design.wheelchair, heights })
+  }
+
+  <div class="heights">
+    <p>
+      <span>"Soil height"</span><span id="heights">"{saved.lowest} to {saved.highest} cm"</span>
+    </p>
+    <range_slider.Slider
+      aria-label="Soil height that you can work at"
+      low_label="Lowest soil"
+      high_label="Highest soil"
+      min={0}
+      max={tallest_bed}
+      step={5}
+      value={edit @range}
+      on.input={save()}
+    />
+  </div>
+}
