@@ -1,15 +1,16 @@
 // The plan, with everything that's drawn on it.
+import ./drawing/cursor
 import ./drawing/ground
 import ./drawing/surround { Frame, Surround }
 import ./drawing/markers
 import ./drawing/shading
-import ./state/design
+import ./state/painting
+import ./state/pointing
 import ./state/results
 import ./rules/plan { cell_size }
 
-live shown = design.layout
-
 pub view Board() {
+  live shown = painting.shown
   live frame = Frame.around(@shown)
 
   <div class="board" style.--shape={@frame.width / @frame.height}>
@@ -18,6 +19,11 @@ pub view Board() {
       viewBox="{@frame.left} {@frame.top} {@frame.width} {@frame.height}"
       role="img"
       aria-label="Patio plan"
+      on.pointerdown={pointing.press(event)}
+      on.pointermove={pointing.move(event)}
+      on.pointerup={pointing.release(event)}
+      on.pointercancel={pointing.cancel(event)}
+      on.pointerleave={pointing.leave()}
     >
       // This cuts off the shadows at the fence.
       <svg width={@shown.columns * cell_size} height={@shown.rows * cell_size}>
@@ -37,6 +43,19 @@ pub view Board() {
           unit={@frame.unit}
         />
       }
+      <Pointer unit={@frame.unit}/>
     </svg>
   </div>
+}
+
+view Pointer(unit: F64) {
+  if painting.under_way is some(:paint(stroke)) and stroke.shape != :brush {
+    <cursor.Bounds stroke={stroke} unit={unit}/>
+  } else if pointing.cursor is some(cell) {
+    <cursor.Cursor
+      cell={cell}
+      cells_across={if painting.shape == :brush { painting.brush_cells } else { 1 }}
+      unit={unit}
+    />
+  }
 }

@@ -18,6 +18,19 @@ pub fn open_with(layout: Plan, gardener: Chair = Chair {}) -> BrowserTab {
 // Waits for the survey.
 pub fn settle() { wait(100ms) }
 
+// Moves the pointer to the middle of a cell.
+pub fn point(tab: BrowserTab, column: Int, row: Int) {
+  tab.point_at(css("#plan"), F64(column * 10 + 5), F64(row * 10 + 5))
+}
+
+pub fn drag(tab: BrowserTab, from: (Int, Int), to: (Int, Int)) {
+  point(tab, from.0, from.1)
+  tab.pointer_down()
+  point(tab, to.0, to.1)
+  tab.pointer_up()
+  settle()
+}
+
 pub fn text_of(tab: BrowserTab, selector: Str) -> Text { tab.texts(css(selector)).join(" | ") }
 
 // The path of one of the plan's layers.

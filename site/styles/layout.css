@@ -10,3 +10,4 @@ html, body { background: var(--paper) }
 
 main { display: grid; grid-template-columns: 16rem minmax(0, 1fr) 18.5rem; gap: 1.25rem; align-items: start }
 .workbench { grid-column: 2; display: grid; grid-template-columns: minmax(0, 1fr); gap: .5rem }
+.actions { display: flex; flex-wrap: wrap; align-items: center; gap: .15rem }

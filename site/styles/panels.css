@@ -40,3 +40,12 @@
 .heights p { display: flex; justify-content: space-between; margin-bottom: .2rem; font-size: .9rem }
 .heights span:first-child { font-weight: 500 }
 .surfaces { display: grid; gap: .45rem; margin-top: .25rem }
+
+.tools { display: grid; grid-template-columns: repeat(auto-fit, minmax(4.2rem, 1fr)); gap: .3rem }
+.tools button { display: grid; justify-items: center; gap: .15rem; padding: .4rem .1rem .25rem; border: 1px solid var(--border); border-radius: .6rem; background: var(--card); font-size: .82rem; white-space: nowrap }
+.tools button:hover { border-color: var(--primary-text) }
+.tools button[aria-pressed=true] { border-color: var(--primary-text); box-shadow: 0 0 0 1.5px var(--primary-text); color: var(--primary-text); font-weight: 600 }
+.tools svg { width: 1.7rem; height: 1.7rem }
+.options { display: flex; flex-wrap: wrap; align-items: center; gap: .25rem 1.1rem; min-height: 2.3rem; font-size: .9rem }
+.option { display: flex; align-items: center; gap: .5rem; font-variant-numeric: tabular-nums }
+.option input { width: 7.5rem }

@@ -64,3 +64,9 @@
 .figure .hat { fill: #f1d9a0; stroke: #c9a95f }
 .figure .crown { fill: #e8c87e; stroke: #2f7046; stroke-width: 2 }
 .arms-length { fill: #d8f5a859; stroke: #3f9152; stroke-width: 2; stroke-dasharray: 5 4 }
+
+#plan { overflow: visible; cursor: crosshair; touch-action: pinch-zoom }
+.door { cursor: ew-resize }
+.cursor { fill: none; stroke: var(--ink); filter: drop-shadow(0 0 1px white) }
+.tag rect { fill: var(--ink); opacity: .88 }
+.tag text { fill: white; font-size: 13px; font-weight: 600 }

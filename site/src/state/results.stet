@@ -1,6 +1,7 @@
 // Keeps a survey of the plan that's on the screen.
 import worker
 import ./design
+import ./painting
 import ../rules/survey { Survey }
 import ../words { Finding }
 
@@ -8,13 +9,13 @@ import ../words { Finding }
 pub var latest: Survey? = none
 
 pub live is_current =
-  @latest is some(found) and found.plan == design.layout and found.chair == design.wheelchair
+  @latest is some(found) and found.plan == painting.shown and found.chair == design.wheelchair
 
 // Changes that come during a survey wait for it to end, so that the shading keeps up with a drag.
 task keep_surveying {
   loop {
     await until not @is_current
-    (plan, chair) = (copy design.layout, copy design.wheelchair)
+    (plan, chair) = (copy painting.shown, copy design.wheelchair)
     found = await worker.run(() => survey.survey(plan, chair))
     @latest = found else survey.survey(plan, chair)
   }

@@ -1,0 +1,123 @@
+import test_tabs { css, open_tab }
+import ./rules/plan { Plan }
+import ./visitor { drag, drawn, open_with, point, settle, text_of }
+
+with test_tabs
+
+test "a bed that's dragged out is planted as far as she can reach" {
+  tab = open_with(Plan(30, 30))
+  drag(tab, (29, 29), (0, 20))
+  expect drawn(tab, "bed-frame") == "M0 200H300M0 300H300M0 200V300M300 200V300"
+  expect text_of(tab, "#share").ends_with("of 3.00 m² of soil")
+  expect drawn(tab, "out-of-reach").ends_with("M0 290H300v10H0z")
+  expect not drawn(tab, "out-of-reach").contains(" 200H")
+}
+
+test "each tool paints its own ground" {
+  tab = open_with(Plan(30, 30))
+  for (tool, layer) in [
+    ("Gravel", "gravel"), ("Lawn", "lawn"), ("Steps", "steps"), ("Furniture", "furniture"),
+    ("Wall", "wall"),
+  ] {
+    tab.click(tool)
+    drag(tab, (2, 20), (4, 20))
+    expect drawn(tab, layer) == "M20 200H50v10H20z"
+  }
+
+  tab.click("Paving")
+  drag(tab, (3, 20), (3, 20))
+  expect drawn(tab, "wall") == "M20 200H30v10H20zM40 200H50v10H40z"
+}
+
+test "a bed takes the height that's set" {
+  tab = open_with(Plan(30, 30))
+  tab.type("Bed height", "105")
+  expect tab.has_text(css("#bed-height"), "Too high")
+  drag(tab, (0, 20), (4, 21))
+  expect text_of(tab, "#unreachable dd") == "0.00 m² | 0.00 m² | 0.10 m²"
+}
+
+test "an oval has no corners, and a brush follows the pointer" {
+  tab = open_with(Plan(30, 30))
+  tab.click("Oval")
+  drag(tab, (0, 20), (4, 24))
+  expect text_of(tab, "#usable") == "0.21 m²"
+
+  tab.click("Lawn")
+  tab.click("Brush")
+  tab.type("Brush width", "1")
+  point(tab, 10, 25)
+  tab.pointer_down()
+  point(tab, 14, 25)
+  point(tab, 14, 26)
+  tab.pointer_up()
+  expect drawn(tab, "lawn") == "M100 250H150v10H100zM140 260H150v10H140z"
+}
+
+test "a drag shows its size and its effect, and Escape takes it back" {
+  tab = open_with(Plan(30, 30))
+  point(tab, 0, 20)
+  tab.pointer_down()
+  point(tab, 11, 22)
+  settle()
+  expect text_of(tab, "#dragged-size") == "120 × 30 cm" and text_of(tab, "#usable") == "0.36 m²"
+
+  tab.press("escape")
+  point(tab, 15, 25)
+  tab.pointer_up()
+  settle()
+  expect text_of(tab, "#usable") == "0.00 m²" and tab.is_disabled("Undo")
+}
+
+test "a drag stops at the patio's edge" {
+  tab = open_with(Plan(30, 30))
+  drag(tab, (28, 28), (34, 32))
+  expect drawn(tab, "soil") == "M280 280H300v10H280zM280 290H300v10H280z"
+}
+
+test "a touch that's interrupted paints nothing" {
+  tab = open_with(Plan(30, 30))
+  tab.finger_down(css("#plan"), 25.0, 205.0)
+  tab.finger_move(css("#plan"), 95.0, 235.0)
+  expect tab.count(css("#plan path.soil")) == 1
+  tab.cancel_touch()
+  expect tab.count(css("#plan path.soil")) == 0
+
+  drag(tab, (2, 20), (3, 20))
+  expect drawn(tab, "soil") == "M20 200H40v10H20z"
+}
+
+test "Undo and Redo go a stroke at a time, and a stroke that changes nothing isn't one" {
+  tab = open_with(Plan(30, 30))
+  drag(tab, (0, 20), (4, 21))
+  drag(tab, (10, 20), (12, 20))
+  drag(tab, (10, 20), (12, 20))
+  tab.click("Undo")
+  settle()
+  expect text_of(tab, "#usable") == "0.10 m²"
+
+  tab.press("ctrl+z")
+  expect tab.is_disabled("Undo")
+  tab.click("Redo")
+  tab.press("ctrl+shift+z")
+  tab.reload()
+  settle()
+  expect text_of(tab, "#usable") == "0.13 m²"
+}
+
+test "Undo doesn't erase another tab's work" {
+  first = open_with(Plan(30, 30))
+  drag(first, (0, 20), (4, 21))
+  second = open_tab("/")
+  drag(second, (10, 20), (12, 20))
+  expect text_of(first, "#usable") == "0.13 m²" and first.is_disabled("Undo")
+}
+
+test "the door slides along the house" {
+  tab = open_with(Plan(30, 30))
+  drag(tab, (12, -1), (5, 3))
+  expect tab.attribute(css(".door"), "transform") == "translate(30 0)"
+  drag(tab, (4, -1), (40, -1))
+  expect tab.attribute(css(".door"), "transform") == "translate(210 0)"
+  expect tab.count(css("#plan path.soil")) == 0
+}
