@@ -3,10 +3,15 @@ import ./drawing/cursor
 import ./drawing/ground
 import ./drawing/surround { Frame, Surround }
 import ./drawing/markers
+import ./drawing/rider
 import ./drawing/shading
+import ./rules/trip { Placement }
+import ./state/design
 import ./state/painting
 import ./state/pointing
 import ./state/results
+import ./state/ride
+import ./words
 import ./rules/plan { cell_size }
 
 pub view Board() {
@@ -16,6 +21,7 @@ pub view Board() {
   <div class="board" style.--shape={@frame.width / @frame.height}>
     <svg
       id="plan"
+      class.riding={painting.tool == :ride}
       viewBox="{@frame.left} {@frame.top} {@frame.width} {@frame.height}"
       role="img"
       aria-label="Patio plan"
@@ -43,9 +49,32 @@ pub view Board() {
           unit={@frame.unit}
         />
       }
+      <Ride unit={@frame.unit}/>
       <Pointer unit={@frame.unit}/>
     </svg>
   </div>
+  <p class="readout">
+    if results.latest is some(found) and pointing.cursor is some(cell) {
+      {words.describe(found, cell)}
+    }
+  </p>
+}
+
+// The chair stays out of the way while she's painting.
+view Ride(unit: F64) {
+  live waiting = results.latest?.doorstep.map(pose => Placement.of(pose))
+
+  if painting.tool == :ride {
+    if ride.visit is some(visit) { <rider.Route visit={visit} unit={unit}/> }
+    if (ride.placement else @waiting) is some(placement) {
+      <rider.Rider
+        measured={design.wheelchair}
+        placement={placement}
+        is_reaching={ride.visit?.verdict == :reachable and not ride.is_rolling}
+      />
+    }
+    if ride.visit is some(visit) { <rider.Target visit={visit} unit={unit}/> }
+  }
 }
 
 view Pointer(unit: F64) {
@@ -54,7 +83,9 @@ view Pointer(unit: F64) {
   } else if pointing.cursor is some(cell) {
     <cursor.Cursor
       cell={cell}
-      cells_across={if painting.shape == :brush { painting.brush_cells } else { 1 }}
+      cells_across={
+        if painting.shape == :brush and painting.tool != :ride { painting.brush_cells } else { 1 }
+      }
       unit={unit}
     />
   }

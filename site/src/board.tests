@@ -1,11 +1,18 @@
-import test_tabs { css, open_tab }
+import test_tabs { BrowserTab, css, open_tab }
 import ./rules/plan { Plan }
 import ./visitor { drag, drawn, open_with, point, settle, text_of }
 
 with test_tabs
 
-test "a bed that's dragged out is planted as far as she can reach" {
+// A paved square of 3 m, with the bed tool in hand.
+fn ready_to_paint() -> BrowserTab {
   tab = open_with(Plan(30, 30))
+  tab.click("Bed")
+  tab
+}
+
+test "a bed that's dragged out is planted as far as she can reach" {
+  tab = ready_to_paint()
   drag(tab, (29, 29), (0, 20))
   expect drawn(tab, "bed-frame") == "M0 200H300M0 300H300M0 200V300M300 200V300"
   expect text_of(tab, "#share").ends_with("of 3.00 m² of soil")
@@ -14,7 +21,7 @@ test "a bed that's dragged out is planted as far as she can reach" {
 }
 
 test "each tool paints its own ground" {
-  tab = open_with(Plan(30, 30))
+  tab = ready_to_paint()
   for (tool, layer) in [
     ("Gravel", "gravel"), ("Lawn", "lawn"), ("Steps", "steps"), ("Furniture", "furniture"),
     ("Wall", "wall"),
@@ -30,7 +37,7 @@ test "each tool paints its own ground" {
 }
 
 test "a bed takes the height that's set" {
-  tab = open_with(Plan(30, 30))
+  tab = ready_to_paint()
   tab.type("Bed height", "105")
   expect tab.has_text(css("#bed-height"), "Too high")
   drag(tab, (0, 20), (4, 21))
@@ -38,7 +45,7 @@ test "a bed takes the height that's set" {
 }
 
 test "an oval has no corners, and a brush follows the pointer" {
-  tab = open_with(Plan(30, 30))
+  tab = ready_to_paint()
   tab.click("Oval")
   drag(tab, (0, 20), (4, 24))
   expect text_of(tab, "#usable") == "0.21 m²"
@@ -55,7 +62,7 @@ test "an oval has no corners, and a brush follows the pointer" {
 }
 
 test "a drag shows its size and its effect, and Escape takes it back" {
-  tab = open_with(Plan(30, 30))
+  tab = ready_to_paint()
   point(tab, 0, 20)
   tab.pointer_down()
   point(tab, 11, 22)
@@ -70,13 +77,13 @@ test "a drag shows its size and its effect, and Escape takes it back" {
 }
 
 test "a drag stops at the patio's edge" {
-  tab = open_with(Plan(30, 30))
+  tab = ready_to_paint()
   drag(tab, (28, 28), (34, 32))
   expect drawn(tab, "soil") == "M280 280H300v10H280zM280 290H300v10H280z"
 }
 
 test "a touch that's interrupted paints nothing" {
-  tab = open_with(Plan(30, 30))
+  tab = ready_to_paint()
   tab.finger_down(css("#plan"), 25.0, 205.0)
   tab.finger_move(css("#plan"), 95.0, 235.0)
   expect tab.count(css("#plan path.soil")) == 1
@@ -88,7 +95,7 @@ test "a touch that's interrupted paints nothing" {
 }
 
 test "Undo and Redo go a stroke at a time, and a stroke that changes nothing isn't one" {
-  tab = open_with(Plan(30, 30))
+  tab = ready_to_paint()
   drag(tab, (0, 20), (4, 21))
   drag(tab, (10, 20), (12, 20))
   drag(tab, (10, 20), (12, 20))
@@ -106,15 +113,16 @@ test "Undo and Redo go a stroke at a time, and a stroke that changes nothing isn
 }
 
 test "Undo doesn't erase another tab's work" {
-  first = open_with(Plan(30, 30))
+  first = ready_to_paint()
   drag(first, (0, 20), (4, 21))
   second = open_tab("/")
+  second.click("Bed")
   drag(second, (10, 20), (12, 20))
   expect text_of(first, "#usable") == "0.13 m²" and first.is_disabled("Undo")
 }
 
 test "the door slides along the house" {
-  tab = open_with(Plan(30, 30))
+  tab = ready_to_paint()
   drag(tab, (12, -1), (5, 3))
   expect tab.attribute(css(".door"), "transform") == "translate(30 0)"
   drag(tab, (4, -1), (40, -1))

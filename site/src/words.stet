@@ -1,9 +1,11 @@
 // How the page words its figures and findings.
+import ./rules/chair { Chair }
 import ./rules/pinches { Pinch }
+import ./rules/plan { Cell, Ground, cell_size }
 import ./rules/pose { Offset, center_of }
 import ./rules/regions { Region }
-import ./rules/survey { Survey }
-import ./rules/verdict { Tally }
+import ./rules/survey { Survey, Visit }
+import ./rules/verdict { Tally, Verdict }
 
 // A cell is a hundredth of a square meter, so this is exact, and the parts of a bed add up.
 pub fn area(cells: Int) -> Text { "{cells / 100}.{(cells % 100).zero_pad(2)} m²" }
@@ -13,6 +15,56 @@ pub fn meters(centimeters: Int) -> Text { "{(F64(centimeters) / 100.0).to_fixed(
 // It's rounded down, so that 100% means every cell.
 pub fn percent_reachable(tally: Tally) -> Int {
   if tally.whole() == 0 { 0 } else { 100 * tally.reachable / tally.whole() }
+}
+
+table ground_name(ground: Ground) -> Text {
+  :paving      => "Paving"
+  :gravel      => "Gravel"
+  :lawn        => "Lawn"
+  :steps       => "Steps"
+  :furniture   => "Furniture"
+  :wall        => "Wall"
+  :bed(height) => "Bed, {height} cm high"
+}
+
+table verdict_name(verdict: Verdict) -> Str {
+  :obstacle   => "in the way"
+  :turning    => "room to turn"
+  :accessible => "roll through"
+  :dead_end   => "needs reversing"
+  :cut_off    => "can't get there"
+  :reachable  => "in reach"
+  :too_far    => "too far to reach"
+  :too_low    => "too low"
+  :too_high   => "too high"
+}
+
+pub fn describe(found: Survey, cell: Cell) -> Text {
+  place = "{meters(cell.column * cell_size)} across, {meters(cell.row * cell_size)} out"
+  "{place} · {ground_name(found.plan.at(cell))} · {verdict_name(found.at(cell))}"
+}
+
+// `ground` is that of the cell that was picked.
+pub fn outcome(visit: Visit, ground: Ground, gardener: Chair) -> Text {
+  trip = visit.trip else return refusal(visit.verdict, ground, gardener)
+  success = if visit.verdict == :reachable { "You can reach this soil" } else { "You can get here" }
+  ride = "{success} after a {meters(trip.length())} ride"
+  if visit.is_round_trip { return "{ride}, and back, with no reversing." }
+  if trip.reverses() {
+    "{ride}, reversing where the line is orange."
+  } else {
+    "{ride}. You'd have to reverse to get back."
+  }
+}
+
+fn refusal(verdict: Verdict, ground: Ground, gardener: Chair) -> Text {
+  match (verdict, ground) {
+    (:too_far, _) => "This soil is too far from anywhere that your chair can go."
+    (:cut_off, _) => "Your whole chair can't get here from the door."
+    (_, :bed(height)) => "This soil is {height} cm high, and you can work from {gardener.heights.lowest} to {gardener.heights.highest} cm."
+    (_, :steps) => "Your chair can't go on these steps."
+    else => "Your chair can't go on this {ground_name(ground).lower_ascii()}."
+  }
 }
 
 pub type Kind = blocked | tight | dead_end | cut_off

@@ -70,3 +70,12 @@
 .cursor { fill: none; stroke: var(--ink); filter: drop-shadow(0 0 1px white) }
 .tag rect { fill: var(--ink); opacity: .88 }
 .tag text { fill: white; font-size: 13px; font-weight: 600 }
+
+#plan.riding { cursor: pointer; touch-action: manipulation }
+.route { fill: none; stroke: #17496e; stroke-linecap: round }
+.route.reversing { stroke: #c25400 }
+#rider { filter: drop-shadow(1px 2px 2px #0005) }
+.target { fill: none; stroke-width: 3.5; stroke-linecap: round; filter: drop-shadow(0 0 1.5px black) }
+.target circle { stroke: white }
+.target path { stroke: #c0281a; stroke-width: 4.5 }
+.target:has(path) { filter: drop-shadow(0 0 1.5px white) }

@@ -5,6 +5,8 @@ import ../rules/edits { Shape }
 import ../rules/plan { cell_size, tallest_bed }
 import ../state/design
 import ../state/painting { Tool }
+import ../state/ride
+import ../words
 
 pub view Toolbar() {
   <div class="tools" role="group" aria-label="Tools">
@@ -14,11 +16,28 @@ pub view Toolbar() {
         aria-pressed={painting.tool == tool}
         on.click={painting.choose_tool(tool)}
       >
-        <Swatch texture={tool.texture}/>{tool.label}
+        if tool.texture is some(texture) {
+          <Swatch texture={texture}/>
+        } else {
+          <Icon name={icons.accessibility}/>
+        }
+        {tool.label}
       </button>
     }
   </div>
-  <div class="options"><PaintOptions/></div>
+  <div class="options">
+    if painting.tool == :ride { <Outcome/> } else { <PaintOptions/> }
+  </div>
+}
+
+view Outcome() {
+  <p id="outcome" role="status">
+    if ride.visit is some(visit) {
+      {words.outcome(visit, design.layout.at(visit.cell), design.wheelchair)}
+    } else {
+      "Pick any spot on the plan to send the chair there, or choose something above to paint."
+    }
+  </p>
 }
 
 view PaintOptions() {

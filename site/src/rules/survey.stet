@@ -3,9 +3,10 @@ import ./chair { Chair }
 import ./floor { Floor }
 import ./pinches { Pinch, pinches }
 import ./plan { Cell, Ground, Height, Plan, cell_size }
-import ./pose { Offset, center_of }
+import ./pose { Offset, Pose, center_of }
 import ./regions { Region, regions }
 import ./tour { Tour }
+import ./trip { Trip, plan_trip }
 import ./turning { turning }
 import ./vantage { Vantages }
 import ./verdict { Tally, Verdict, is_right, judge }
@@ -24,6 +25,8 @@ pub data Survey {
   turning_places: List<Offset>,
   dead_ends: List<Region>,
   cut_offs: List<Region>,
+  // Where the chair waits, unless it can't get out of the door.
+  doorstep: Pose?,
 }
 
 export fn survey(plan: Plan, chair: Chair) -> Survey {
@@ -39,6 +42,7 @@ export fn survey(plan: Plan, chair: Chair) -> Survey {
     == cells.count(cell => plan.at(cell) is :bed(_))
 
   vantages = Vantages(Tour(Floor(plan, chair)))
+  starts = vantages.tour.search.floor.starts()
   spaces = turning(vantages)
   verdicts = plan.cells().map(cell => judge(vantages, cell, spaces.cells.has(cell)))
   Survey {
@@ -49,9 +53,34 @@ export fn survey(plan: Plan, chair: Chair) -> Survey {
     beds: beds(plan, verdicts),
     pinches: pinches(vantages),
     turning_places: spaces.places,
+    doorstep: starts.get(starts.size / 2),
     dead_ends: patches(plan, verdicts, :dead_end).filter(region => holds_chair(vantages, region)),
     cut_offs: patches(plan, verdicts, :cut_off)
       .filter(region => is_roomy(vantages.tour.search.floor, region)),
+  }
+}
+
+// What comes of sending the chair to a cell. There's a trip if she can get there, or reach it.
+pub data Visit { cell: Cell, verdict: Verdict, trip: Trip?, is_round_trip: Bool }
+
+export fn visit(plan: Plan, chair: Chair, cell: Cell) -> Visit {
+  if not plan.has(cell) {
+    return Visit { cell, verdict: :obstacle, trip: none, is_round_trip: false }
+  }
+
+  vantages = Vantages(Tour(Floor(plan, chair)))
+  verdict = judge(vantages, cell, false)
+  trip = match verdict {
+    :reachable => plan_trip(vantages, :reach, cell)
+    :turning | :accessible | :dead_end => plan_trip(vantages, :cover, cell)
+    :obstacle | :cut_off | :too_far | :too_low | :too_high => none
+  }
+
+  Visit {
+    cell,
+    verdict,
+    trip,
+    is_round_trip: trip is some(found) and vantages.tour.is_on_round_trip(found.end()),
   }
 }
 

@@ -3,17 +3,18 @@ import ./design
 import ../rules/edits { Edit, Shape, Stroke }
 import ../rules/plan { Cell, Ground, Height, Plan }
 
-pub table Tool | label: Str  | texture: Literal {
-  paving       | "Paving"    | "paving"
-  gravel       | "Gravel"    | "gravel"
-  lawn         | "Lawn"      | "lawn"
-  steps        | "Steps"     | "steps"
-  bed          | "Bed"       | "soil"
-  furniture    | "Furniture" | "furniture"
-  wall         | "Wall"      | "wall"
+pub table Tool | label: Str   | texture: Literal? {
+  ride         | "Try a spot" | none
+  paving       | "Paving"     | "paving"
+  gravel       | "Gravel"     | "gravel"
+  lawn         | "Lawn"       | "lawn"
+  steps        | "Steps"      | "steps"
+  bed          | "Bed"        | "soil"
+  furniture    | "Furniture"  | "furniture"
+  wall         | "Wall"       | "wall"
 }
 
-pub var tool = Tool.bed
+pub var tool = Tool.ride
 pub var shape = Shape.rectangle
 pub var bed_height: Height = 70
 pub var brush_cells = 3
@@ -41,8 +42,9 @@ pub fn choose_shape(chosen: Shape) {
 pub fn set_bed_height(height: Height) { @bed_height = height }
 pub fn set_brush_cells(cells: Int) { @brush_cells = cells }
 
-fn ground() -> Ground {
+fn ground() -> Ground? {
   match @tool {
+    :ride => none
     :paving => :paving
     :gravel => :gravel
     :lawn => :lawn
@@ -54,8 +56,9 @@ fn ground() -> Ground {
 }
 
 pub fn begin_stroke(cell: Cell) {
+  paint = ground() else return
   @under_way = :paint(Stroke {
-    ground: ground(),
+    ground: paint,
     shape: @shape,
     brush_cells: @brush_cells,
     start: cell,

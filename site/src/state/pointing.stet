@@ -1,6 +1,7 @@
-// Turns the pointer's events on the plan into edits.
+// Turns the pointer's events on the plan into edits and rides.
 import ./design
 import ./painting
+import ./ride
 import ../drawing/surround { Frame }
 import ../rules/plan { Cell, cell_size }
 
@@ -51,7 +52,11 @@ pub fn move(event: PointerEvent) {
 pub fn release(event: PointerEvent) {
   if @held_by != event.id { return }
   @held_by = none
-  painting.finish()
+  if painting.under_way is not none {
+    painting.finish()
+  } else if painting.tool == :ride and position(event).1 >= 0.0 {
+    ride.go_to(nearest_cell(event))
+  }
 }
 
 pub fn cancel(event: PointerEvent) {

@@ -1,0 +1,64 @@
+import test_tabs { BrowserTab, css, wait }
+import ../rules/chair { Chair }
+import ../visitor { alley_garden, drag, drawn, open_with, point, settle, text_of }
+
+with test_tabs
+
+fn send_to(tab: BrowserTab, column: Int, row: Int) {
+  point(tab, column, row)
+  tab.pointer_down()
+  tab.pointer_up()
+  settle()
+}
+
+fn rider(tab: BrowserTab) -> Text { tab.attribute(css("#rider"), "transform") else "" }
+
+test "the chair waits at the door, and rolls to the soil that's picked" {
+  tab = open_with(alley_garden(), gardener: Chair { width: 70 })
+  expect rider(tab) == "translate(95 55) rotate(90)"
+
+  send_to(tab, 18, 30)
+  expect rider(tab) != "translate(95 305) rotate(90)"
+  wait(2s)
+  expect rider(tab) == "translate(95 305) rotate(90)"
+  expect text_of(tab, "#outcome")
+    == "You can reach this soil after a 2.5 m ride. You'd have to reverse to get back."
+  expect drawn(tab, "reversing") == "" and tab.count(css("#plan .arms-length")) == 1
+}
+
+test "a spot that she can't get to says why" {
+  tab = open_with(alley_garden())
+  for (column, row, reason) in [
+    (22, 30, "This soil is too far from anywhere that your chair can go."),
+    (4, 29, "This soil is 10 cm high, and you can work from 40 to 100 cm."),
+    (4, 33, "This soil is 130 cm high, and you can work from 40 to 100 cm."),
+    (26, 46, "Your whole chair can't get here from the door."),
+    (26, 10, "Your chair can't go on this lawn."),
+  ] {
+    send_to(tab, column, row)
+    expect text_of(tab, "#outcome") == reason and tab.count(css(".route")) == 0
+  }
+}
+
+test "a second pick takes over from the first, and a change to the plan clears the route" {
+  tab = open_with(alley_garden())
+  send_to(tab, 9, 38)
+  send_to(tab, 9, 10)
+  wait(3s)
+  expect rider(tab) == "translate(95 105) rotate(90)"
+  expect text_of(tab, "#outcome")
+    == "You can get here after a 0.5 m ride, and back, with no reversing."
+
+  tab.click("Wall")
+  drag(tab, (0, 18), (3, 18))
+  tab.click("Try a spot")
+  expect tab.count(css(".route")) == 0 and rider(tab) == "translate(95 55) rotate(90)"
+}
+
+test "the line under the plan describes the cell that's pointed at" {
+  tab = open_with(alley_garden())
+  point(tab, 13, 30)
+  expect text_of(tab, ".readout") == "1.3 m across, 3.0 m out · Bed, 60 cm high · in reach"
+  point(tab, 9, 35)
+  expect text_of(tab, ".readout") == "0.9 m across, 3.5 m out · Paving · needs reversing"
+}
