@@ -57,16 +57,16 @@ pub fn turned(heading: Heading, notches: Int) -> Heading {
   (heading + notches).floor_mod(heading_count)
 }
 
-// A move rolls `strides` lattice steps, of which the last leans toward a neighboring heading if
-// the chair is edging over to one side. Or else it turns by one notch on the spot.
+// A move rolls up to `strides` lattice steps, of which the last leans toward a neighboring heading
+// if the chair is edging over to one side. Or else it turns by one notch on the spot.
 pub table Move | strides: Int | lean: Int | turn: Int {
-  roll         | 5            | 0         | 0
+  roll         | 9            | 0         | 0
   inch         | 1            | 0         | 0
   turn_left    | 0            | 0         | -1
   turn_right   | 0            | 0         | 1
   edge_left    | 4            | -1        | 0
   edge_right   | 4            | 1         | 0
-  roll_back    | -5           | 0         | 0
+  roll_back    | -9           | 0         | 0
   inch_back    | -1           | 0         | 0
   back_left    | -4           | 1         | 0
   back_right   | -4           | -1        | 0
@@ -74,12 +74,19 @@ pub table Move | strides: Int | lean: Int | turn: Int {
 
 pub fn Move.is_reversing(self) -> Bool { @strides < 0 }
 
+// In thousandths of a lattice step.
+const longest_roll = 9000
+
 // How far this move takes the chair's center, in lattice steps.
 pub fn Move.shift(self, heading: Heading) -> (Int, Int) {
   straight = direction(heading)
   leaning = direction(turned(heading, @lean))
+
+  // A slanting step is longer, so fewer are taken. Otherwise the route with the fewest moves would
+  // be a zigzag.
+  most = longest_roll / straight.length
   last = @strides.clamp(-1, 1)
-  others = @strides - last
+  others = @strides.clamp(-most, most) - last
   (others * straight.x + last * leaning.x, others * straight.y + last * leaning.y)
 }
 

@@ -62,8 +62,15 @@ test "a doorway that's blocked leads nowhere" {
 }
 
 test "a route takes no more moves than it needs" {
-  steps = tour_of(Plan(20, 20)).route_to(Pose { x: 19, y: 27, heading: 4 }) else panic("no route")
+  steps = tour_of(Plan(20, 20)).route_to(Pose { x: 19, y: 29, heading: 4 }) else panic("no route")
 
-  // It goes 16 lattice steps, and no move goes more than 5.
-  expect steps.size == 1 + 4 and steps[0].pose.y == 11
+  // It goes 18 lattice steps, and no move goes more than 9.
+  expect steps.size == 1 + 2 and steps[0].pose.y == 11
+}
+
+test "a route across open paving doesn't zigzag" {
+  var plan = Plan(70, 30)
+  plan.place_door(4, 9)
+  steps = tour_of(plan).route_to(Pose { x: 120, y: 20, heading: 0 }) else panic("no route")
+  expect steps.all(step => step.pose.y <= 22)
 }
