@@ -23,13 +23,17 @@ pub view Board() {
       id="plan"
       class.riding={painting.tool == :ride}
       viewBox="{@frame.left} {@frame.top} {@frame.width} {@frame.height}"
-      role="img"
+      role="application"
+      tabindex="0"
+      aria-describedby="plan-keys"
       aria-label="Patio plan"
       on.pointerdown={pointing.press(event)}
       on.pointermove={pointing.move(event)}
       on.pointerup={pointing.release(event)}
       on.pointercancel={pointing.cancel(event)}
       on.pointerleave={pointing.leave()}
+      on.keydown={pointing.hear(event)}
+      on.blur={pointing.lose_focus()}
     >
       // This cuts off the shadows at the fence.
       <svg width={@shown.columns * cell_size} height={@shown.rows * cell_size}>
@@ -52,8 +56,11 @@ pub view Board() {
       <Ride unit={@frame.unit}/>
       <Pointer unit={@frame.unit}/>
     </svg>
+    <p id="plan-keys">
+      "Arrows move, and Shift goes faster. Enter picks a spot, or starts and ends a stroke."
+    </p>
   </div>
-  <p class="readout">
+  <p class="readout" aria-live="polite">
     if results.latest is some(found) and pointing.cursor is some(cell) {
       {words.describe(found, cell)}
     }

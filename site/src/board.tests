@@ -129,3 +129,34 @@ test "the door slides along the house" {
   expect tab.attribute(css(".door"), "transform") == "translate(210 0)"
   expect tab.count(css("#plan path.soil")) == 0
 }
+
+fn press_each(tab: BrowserTab, keys: Str) {
+  for key in keys.words() { tab.press(key) }
+  settle()
+}
+
+test "the keyboard alone can paint a bed, and send the chair to it" {
+  tab = open_with(Plan(30, 30))
+  tab.focus(css("#plan"))
+  press_each(tab, "6 shift+down enter right right down enter")
+  expect drawn(tab, "bed-frame") == "M150 200H180M150 220H180M150 200V220M180 200V220"
+
+  press_each(tab, "1 space")
+  expect text_of(tab, "#outcome").starts_with("You can reach this soil")
+}
+
+test "the cursor stops at the edge, and a stroke that's left half done is dropped" {
+  tab = ready_to_paint()
+  tab.focus(css("#plan"))
+  press_each(tab, "enter shift+left shift+left shift+left shift+left")
+  expect text_of(tab, "#dragged-size") == "160 × 10 cm"
+
+  tab.focus("Chair width")
+  expect tab.count(css("#plan path.soil")) == 0 and tab.is_disabled("Undo")
+}
+
+test "typing a number in a field doesn't change the tool" {
+  tab = ready_to_paint()
+  tab.type("Chair width", "72")
+  expect text_of(tab, ".tools [aria-pressed=true]") == "Bed"
+}

@@ -79,3 +79,8 @@
 .target circle { stroke: white }
 .target path { stroke: #c0281a; stroke-width: 4.5 }
 .target:has(path) { filter: drop-shadow(0 0 1.5px white) }
+
+.board { position: relative }
+#plan:focus:not(:focus-visible) { outline: none }
+#plan-keys { display: none; position: absolute; inset: auto 0 0; width: fit-content; margin: 0 auto; padding: .15rem .6rem; border-radius: .4rem; background: var(--ink); color: white; font-size: .8rem; pointer-events: none }
+#plan:focus-visible + #plan-keys { display: block }

@@ -1,4 +1,4 @@
-// Turns the pointer's events on the plan into edits and rides.
+// Turns the pointer's and the keyboard's events on the plan into edits and rides.
 import ./design
 import ./painting
 import ./ride
@@ -10,6 +10,8 @@ pub var cursor: Cell? = none
 
 // The pointer that's down, so that a second finger doesn't take over its stroke.
 var held_by: Int? = none
+
+live is_keying_stroke = painting.under_way is not none and @held_by is none
 
 fn is_another_pointer(event: PointerEvent) -> Bool { @held_by is some(id) and id != event.id }
 
@@ -43,7 +45,7 @@ pub fn press(event: PointerEvent) {
 }
 
 pub fn move(event: PointerEvent) {
-  if is_another_pointer(event) { return }
+  if is_another_pointer(event) or @is_keying_stroke { return }
   cell = nearest_cell(event)
   @cursor = cell
   if @held_by is not none { painting.drag_to(cell) }
@@ -67,4 +69,52 @@ pub fn cancel(event: PointerEvent) {
 
 pub fn leave() {
   if painting.under_way is none { @cursor = none }
+}
+
+// The arrows move the cursor. Enter or Space sends the chair, or starts a stroke and then ends it.
+pub fn hear(event: KeyEvent) {
+  if @held_by is not none or event.ctrl or event.alt or event.meta { return }
+  cells = if event.shift { 5 } else { 1 }
+  match event.key {
+    "ArrowLeft" => nudge(-cells, 0)
+    "ArrowRight" => nudge(cells, 0)
+    "ArrowUp" => nudge(0, -cells)
+    "ArrowDown" => nudge(0, cells)
+    "Enter" | " " => if not event.repeat { act() }
+    else => return
+  }
+
+  event.prevent_default()
+}
+
+// The cursor starts in the middle, and is brought back if the patio has shrunk from under it.
+fn moved_cursor(right: Int, down: Int) -> Cell {
+  layout = design.layout
+  from = @cursor else Cell { column: layout.columns / 2, row: layout.rows / 2 }
+  Cell {
+    column: (from.column + right).clamp(0, layout.columns - 1),
+    row: (from.row + down).clamp(0, layout.rows - 1),
+  }
+}
+
+fn nudge(right: Int, down: Int) {
+  cell = moved_cursor(right, down)
+  @cursor = cell
+  painting.drag_to(cell)
+}
+
+fn act() {
+  cell = moved_cursor(0, 0)
+  @cursor = cell
+  if painting.under_way is not none {
+    painting.finish()
+  } else if painting.tool == :ride {
+    ride.go_to(cell)
+  } else {
+    painting.begin_stroke(cell)
+  }
+}
+
+pub fn lose_focus() {
+  if @is_keying_stroke { painting.abandon() }
 }
