@@ -5,11 +5,13 @@ import ./board { Board }
 import ./commands
 import ./drawing/ground
 import ./drawing/shading
+import ./panels/bed_table { BedTable }
 import ./panels/chair_form { ChairForm }
 import ./panels/legend { Legend }
 import ./panels/masthead { Masthead }
 import ./panels/report { Report }
 import ./panels/toolbar { Toolbar }
+import ./state/results
 
 const config = site.Config { base: "./", wasm: ["site/src/rules/survey"] }
 
@@ -20,6 +22,7 @@ view Page() {
       <ChairForm/>
       <section class="workbench" aria-label="Your patio"><Toolbar/><Board/><Legend/></section>
       <Report/>
+      if results.latest is some(found) { <BedTable beds={found.beds}/> }
     </main>
     <ground.Textures/>
     <shading.Textures/>

@@ -46,6 +46,7 @@ pub view Board() {
       <Surround plan={@shown}/>
       if results.latest is some(found) {
         <markers.TurningCircles found={found} unit={@frame.unit}/>
+        <markers.BedLabels found={found} unit={@frame.unit}/>
         <markers.Pins
           found={found}
           findings={results.findings}

@@ -17,6 +17,19 @@ pub fn percent_reachable(tally: Tally) -> Int {
   if tally.whole() == 0 { 0 } else { 100 * tally.reachable / tally.whole() }
 }
 
+// The names go from A to Z, and then from A2 to Z2.
+pub fn bed_name(position: Int) -> Text {
+  letter = "ABCDEFGHIJKLMNOPQRSTUVWXYZ"[position % 26..position % 26 + 1]
+  if position < 26 { letter } else { "{letter}{position / 26 + 1}" }
+}
+
+pub fn note(bed: Tally) -> Str {
+  if bed.too_low > 0 { return "Too low for you" }
+  if bed.too_high > 0 { return "Too high for you" }
+  if bed.reachable == 0 { return "You can't get close enough" }
+  if bed.too_far > 0 { "Part of it is too far" } else { "All in reach" }
+}
+
 table ground_name(ground: Ground) -> Text {
   :paving      => "Paving"
   :gravel      => "Gravel"

@@ -51,3 +51,8 @@
 .option input { width: 7.5rem }
 .options p { margin: 0 }
 .readout { min-height: 1.4rem; margin: 0; text-align: center; font-size: .85rem; color: var(--muted-foreground); font-variant-numeric: tabular-nums }
+
+.beds { --background: var(--card); grid-column: 1 / -1; grid-template-columns: minmax(0, 1fr) }
+.share { display: flex; justify-content: end; align-items: center; gap: .5rem; font-variant-numeric: tabular-nums }
+.share .share-bar { flex: none; width: 5rem }
+.share span { min-width: 2.6rem; text-align: end }

@@ -84,3 +84,7 @@
 #plan:focus:not(:focus-visible) { outline: none }
 #plan-keys { display: none; position: absolute; inset: auto 0 0; width: fit-content; margin: 0 auto; padding: .15rem .6rem; border-radius: .4rem; background: var(--ink); color: white; font-size: .8rem; pointer-events: none }
 #plan:focus-visible + #plan-keys { display: block }
+
+.bed-label rect { fill: #fffaf0; stroke: #a9773f }
+.bed-label text { fill: var(--ink); font-size: 11.5px }
+.bed-label tspan { font-weight: 700 }

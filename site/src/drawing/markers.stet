@@ -1,4 +1,5 @@
 // The labels on the plan. `unit` is the frame's, which keeps them one size on the screen.
+import ../rules/pose { center_of }
 import ../rules/survey { Survey }
 import ../words { Finding }
 
@@ -9,6 +10,18 @@ pub view TurningCircles(found: Survey, unit: F64) {
       <g transform="scale({unit})">
         <path d="M11 0a11 11 0 1 1-3.2-7.8L11-4.5M11-11v6.5h-6.5"/>
       </g>
+    </g>
+  }
+}
+
+// Each has the bed's name and height. A speck of soil gets none, since the label would hide it.
+pub view BedLabels(found: Survey, unit: F64) {
+  for i, bed in found.beds key i {
+    if bed.region.cells.size < 6 { continue }
+    place = center_of(bed.region.middle())
+    <g class="bed-label" transform="translate({place.x} {place.y}) scale({unit})">
+      <rect x="-21" y="-9" width="42" height="18" rx="5"/>
+      <text><tspan>{words.bed_name(i)}</tspan>" {bed.height}"</text>
     </g>
   }
 }
