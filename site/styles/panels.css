@@ -56,3 +56,7 @@
 .share { display: flex; justify-content: end; align-items: center; gap: .5rem; font-variant-numeric: tabular-nums }
 .share .share-bar { flex: none; width: 5rem }
 .share span { min-width: 2.6rem; text-align: end }
+
+.size-form { display: grid; gap: .7rem }
+.setting p { display: flex; justify-content: space-between; margin: 0; font-size: .9rem }
+.setting input { width: 100% }

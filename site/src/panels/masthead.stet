@@ -1,7 +1,12 @@
 // The page's title, and the buttons that act on the whole plan.
 import icons { Icon }
+import uploads
+import widgets/menus
+import ./size_form { SizeForm }
+import ../rules/examples { Example }
 import ../state/design
 import ../state/painting
+import ../state/plan_file
 
 pub view Masthead() {
   <header class="masthead">
@@ -29,6 +34,31 @@ pub view Masthead() {
       >
         <Icon name={icons.redo_2}/>
       </button>
+      <PlanButtons/>
     </div>
   </header>
+}
+
+view PlanButtons() {
+  <menus.Menu class="ghost">
+    view label() { <Icon name={icons.layout_template}/>"Start from…" }
+    for example in Example.all {
+      <menus.MenuItem on.click={painting.replace_plan(example.plan())}>
+        {example.title}
+      </menus.MenuItem>
+    }
+  </menus.Menu>
+  <menus.Popover class="ghost" popup_label="The patio's size and door">
+    view label() { <Icon name={icons.ruler}/>"Size and door" }
+    <SizeForm/>
+  </menus.Popover>
+  <uploads.FileButton
+    class="ghost"
+    accept=".json,application/json"
+    multiple={false}
+    on.files={for file in value { plan_file.open(file) }}
+  >
+    <Icon name={icons.folder_open}/>"Open"
+  </uploads.FileButton>
+  <button class="ghost" on.click={plan_file.download()}><Icon name={icons.download}/>"Save"</button>
 }

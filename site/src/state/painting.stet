@@ -85,6 +85,11 @@ pub fn finish() {
 
 pub fn abandon() { @under_way = none }
 
+pub fn replace_plan(replacement: Plan) {
+  abandon()
+  design.set_plan(replacement)
+}
+
 // In the middle of an edit, Undo takes back just that.
 pub fn undo() {
   if @under_way is none { design.undo_edit() } else { abandon() }

@@ -1,0 +1,76 @@
+import json
+import test_tabs { css, open_blank_tab, open_tab }
+import ../rules/chair { Chair }
+import ../rules/plan { Plan }
+import ../visitor { alley_garden, drawn, open_with, settle, text_of }
+
+with test_tabs
+
+test "an example replaces the plan but not her chair, and Undo brings her own plan back" {
+  tab = open_with(alley_garden(), gardener: Chair { width: 70 })
+  tab.click("Start from…")
+  tab.click("Empty patio")
+  settle()
+  expect tab.is_visible("Paint a bed to start growing.") and tab.value("Chair width") == "70"
+
+  tab.click("Undo")
+  settle()
+  expect text_of(tab, "#usable") == "0.48 m²"
+}
+
+test "a new size is used only once it's applied" {
+  tab = open_with(alley_garden())
+  tab.click("Size and door")
+  tab.type("Out from the house", "30")
+  tab.press("escape")
+  tab.click("Size and door")
+  expect tab.value("Out from the house") == "50" and tab.is_disabled("Undo")
+
+  tab.type("Along the house", "20")
+  tab.type("Out from the house", "30")
+  tab.type("Door's clear width", "12")
+  tab.type("Door from the left", "8")
+  expect tab.texts(css(".setting span:last-child")) == ["2.0 m", "3.0 m", "120 cm", "0.8 m"]
+  tab.click("Apply")
+  settle()
+
+  // What's left is 7 by 3 cells of one bed, and 3 by 2 of another.
+  expect text_of(tab, "#share").ends_with("of 0.27 m² of soil")
+  expect tab.attribute(css(".door"), "transform") == "translate(80 0)"
+  expect tab.attribute(css(".door rect"), "width") == "120"
+}
+
+test "a saved file opens in another browser, and offers its chair" {
+  home = open_with(alley_garden(), gardener: Chair { width: 70 })
+  home.click("Save")
+  saved = home.downloads()[0]
+
+  away = open_tab("/", browser: "laptop")
+  away.add_file(saved.name, "application/json", saved.body)
+  away.type(css("input[type=file]"), saved.name)
+  settle()
+  expect text_of(away, "#usable") == "0.40 m²" and away.value("Chair width") == "65"
+
+  away.click("Use that chair")
+  settle()
+  expect text_of(away, "#usable") == "0.48 m²"
+}
+
+test "a file that isn't a patio changes nothing" {
+  tab = open_with(alley_garden())
+  damaged =
+    `{"chair":{},"plan":` + json.encode(Plan(20, 20)).replace(`"rows":20`, `"rows":25`) + `}`
+  tab.add_file("damaged.json", "application/json", damaged.bytes)
+  tab.type(css("input[type=file]"), "damaged.json")
+  settle()
+  expect tab.is_visible("That isn't a patio that was saved from this page.")
+  expect text_of(tab, "#usable") == "0.40 m²" and tab.is_disabled("Undo")
+}
+
+test "the page opens on the courtyard if what's stored can't be read" {
+  tab = open_blank_tab()
+  tab.store(:local, "plan", "\{")
+  tab.store(:local, "chair", `{"width":5}`)
+  tab.visit("/")
+  expect drawn(tab, "gravel").starts_with("M480 220") and tab.value("Chair width") == "65"
+}
