@@ -11,7 +11,7 @@ test "the page opens on the courtyard" {
 
 test "the survey shades the plan" {
   tab = open_tab("/")
-  wait(1s)
+  wait(2s)
 
   // The terrace below the steps is cut off, and its bed is too low.
   expect (tab.attribute(css("#plan .cut-off"), "d") else "").contains("M500 450H720v10H500z")

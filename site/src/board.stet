@@ -11,6 +11,7 @@ import ./state/painting
 import ./state/pointing
 import ./state/results
 import ./state/ride
+import ./state/spread
 import ./words
 import ./rules/plan { cell_size }
 
@@ -38,13 +39,13 @@ pub view Board() {
       // This cuts off the shadows at the fence.
       <svg width={@shown.columns * cell_size} height={@shown.rows * cell_size}>
         <ground.Surfaces plan={@shown}/>
-        if results.latest is some(found) { <shading.Travel found={found}/> }
+        if spread.shaded is some(found) { <shading.Travel found={found}/> }
         <ground.Structures plan={@shown}/>
-        if results.latest is some(found) { <shading.Soil found={found}/> }
+        if spread.shaded is some(found) { <shading.Soil found={found}/> }
         <ground.BedFrames plan={@shown}/>
       </svg>
       <Surround plan={@shown}/>
-      if results.latest is some(found) {
+      if results.latest is some(found) and spread.is_over {
         <markers.TurningCircles found={found} unit={@frame.unit}/>
         <markers.BedLabels found={found} unit={@frame.unit}/>
         <markers.Pins

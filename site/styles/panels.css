@@ -49,7 +49,7 @@
 .options { display: flex; flex-wrap: wrap; align-items: center; gap: .25rem 1.1rem; min-height: 2.3rem; font-size: .9rem }
 .option { display: flex; align-items: center; gap: .5rem; font-variant-numeric: tabular-nums }
 .option input { width: 7.5rem }
-.options p { margin: 0 }
+.options p { flex: 1; margin: 0; line-height: 1.2 }
 .readout { min-height: 1.4rem; margin: 0; text-align: center; font-size: .85rem; color: var(--muted-foreground); font-variant-numeric: tabular-nums }
 
 .beds { --background: var(--card); grid-column: 1 / -1; grid-template-columns: minmax(0, 1fr) }

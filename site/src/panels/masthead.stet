@@ -7,6 +7,7 @@ import ../rules/examples { Example }
 import ../state/design
 import ../state/painting
 import ../state/plan_file
+import ../state/spread
 
 pub view Masthead() {
   <header class="masthead">
@@ -39,13 +40,16 @@ pub view Masthead() {
   </header>
 }
 
+fn start_from(example: Example) {
+  painting.replace_plan(example.plan())
+  spread.introduce()
+}
+
 view PlanButtons() {
   <menus.Menu class="ghost">
     view label() { <Icon name={icons.layout_template}/>"Start from…" }
     for example in Example.all {
-      <menus.MenuItem on.click={painting.replace_plan(example.plan())}>
-        {example.title}
-      </menus.MenuItem>
+      <menus.MenuItem on.click={start_from(example)}>{example.title}</menus.MenuItem>
     }
   </menus.Menu>
   <menus.Popover class="ghost" popup_label="The patio's size and door">

@@ -6,6 +6,7 @@ import ../rules/plan { cell_size, tallest_bed }
 import ../state/design
 import ../state/painting { Tool }
 import ../state/ride
+import ../state/spread
 import ../words
 
 pub view Toolbar() {
@@ -35,9 +36,16 @@ view Outcome() {
     if ride.visit is some(visit) {
       {words.outcome(visit, design.layout.at(visit.cell), design.wheelchair)}
     } else {
-      "Pick any spot on the plan to send the chair there, or choose something above to paint."
+      "Pick a spot to send the chair there, or choose something above to paint."
     }
   </p>
+  <button
+    class="ghost small"
+    data-tip="Watch the shading spread from the door"
+    on.click={spread.replay()}
+  >
+    <Icon name={icons.play}/>"Replay"
+  </button>
 }
 
 view PaintOptions() {

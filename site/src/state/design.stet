@@ -15,6 +15,7 @@ live saved_chair = storage.slot("chair", Chair {})
 
 pub live layout: Plan = @saved_plan.value
 pub live wheelchair: Chair = @saved_chair.value
+pub live is_first_visit = @saved_plan.found is none
 
 pub fn set_chair(changed: Chair) { @saved_chair.set(changed) }
 
