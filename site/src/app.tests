@@ -17,3 +17,20 @@ test "the survey shades the plan" {
   expect (tab.attribute(css("#plan .cut-off"), "d") else "").contains("M500 450H720v10H500z")
   expect (tab.attribute(css("#plan .out-of-reach"), "d") else "").contains("M500 460H720v10H500z")
 }
+
+test "the help opens and closes" {
+  tab = open_tab("/")
+  tab.click("How it works")
+  expect tab.has_text(css("dialog"), "only if the whole chair gets to it")
+  tab.click("Close")
+  expect tab.count(css("dialog")) == 0
+}
+
+test "the page fits a phone, a tablet and a laptop" {
+  tab = open_tab("/")
+  wait(2s)
+  for width in [360, 800, 1160] {
+    tab.resize(width, 800)
+    expect not tab.overflows_horizontally(css("html"))
+  }
+}

@@ -64,7 +64,7 @@ pub fn outcome(visit: Visit, ground: Ground, gardener: Chair) -> Text {
   ride = "{success} after a {meters(trip.length())} ride"
   if visit.is_round_trip { return "{ride}, and back, with no reversing." }
   if trip.reverses() {
-    "{ride}, reversing where the line is orange."
+    "{ride}, some of it in reverse."
   } else {
     "{ride}. You'd have to reverse to get back."
   }

@@ -52,11 +52,22 @@
 .options p { flex: 1; margin: 0; line-height: 1.2 }
 .readout { min-height: 1.4rem; margin: 0; text-align: center; font-size: .85rem; color: var(--muted-foreground); font-variant-numeric: tabular-nums }
 
-.beds { --background: var(--card); grid-column: 1 / -1; grid-template-columns: minmax(0, 1fr) }
-.share { display: flex; justify-content: end; align-items: center; gap: .5rem; font-variant-numeric: tabular-nums }
+.beds { --row-background: var(--card); grid-column: 1 / -1; grid-template-columns: minmax(0, 1fr) }
+.share { display: inline-flex; align-items: center; gap: .5rem; font-variant-numeric: tabular-nums }
 .share .share-bar { flex: none; width: 5rem }
 .share span { min-width: 2.6rem; text-align: end }
 
 .size-form { display: grid; gap: .7rem }
 .setting p { display: flex; justify-content: space-between; margin: 0; font-size: .9rem }
 .setting input { width: 100% }
+
+.help { width: min(38rem, 100% - 2rem); max-width: none }
+.help h2 { outline: none }
+.help h3 { margin: 1rem 0 .25rem; font-size: 1rem }
+.help p { margin-block: .5rem }
+
+@media (width < 38rem) {
+  .tools { grid-template-columns: repeat(4, 1fr) }
+  .options { min-height: 3.4rem }
+  .readout { font-size: .75rem }
+}

@@ -88,3 +88,9 @@
 .bed-label rect { fill: #fffaf0; stroke: #a9773f }
 .bed-label text { fill: var(--ink); font-size: 11.5px }
 .bed-label tspan { font-weight: 700 }
+
+/* The plan is drawn small on a phone, and its labels would be too small to read. */
+@media screen and (width < 38rem) {
+  .marker { scale: 1.6 }
+  .bed-label > *, .tag > * { scale: 1.45 }
+}

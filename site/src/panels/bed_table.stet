@@ -33,15 +33,15 @@ fn row_of(position: Int, bed: Bed) -> BedRow {
 pub view BedTable(beds: [Bed]) {
   live rows = List.filled_by(beds.size, i => row_of(i, beds[i]))
   live columns = [
-    data_table.column("name", "Name", width: 90),
+    data_table.column("name", "Name"),
     data_table.column("height", "Height", numeric: true),
     data_table.column("whole", "Soil", numeric: true),
     data_table.column("reachable", "In reach", numeric: true),
     data_table.column("unreachable", "Out of reach", numeric: true),
-    data_table.column("percent", "Usable", width: 180, numeric: true),
-    data_table.column("note", "Note", sortable: false, width: 240),
+    data_table.column("percent", "Usable", numeric: true),
+    data_table.column("note", "Note", sortable: false),
   ]
-  live table = data_table.table(@rows, row => row.name, @columns, is_paged: false)
+  live table = data_table.table(@rows, row => row.name, @columns)
 
   <section class="panel beds">
     <h2>"Bed by bed"</h2>
@@ -64,5 +64,6 @@ pub view BedTable(beds: [Bed]) {
         }
       }
     </data_table.Table>
+    if @table.page_count > 1 { <data_table.Footer table={@table}/> }
   </section>
 }

@@ -2,6 +2,7 @@
 import icons { Icon }
 import uploads
 import widgets/menus
+import ./help { Help }
 import ./size_form { SizeForm }
 import ../rules/examples { Example }
 import ../state/design
@@ -10,6 +11,8 @@ import ../state/plan_file
 import ../state/spread
 
 pub view Masthead() {
+  var shows_help = false
+
   <header class="masthead">
     <Icon name={icons.sprout}/>
     <hgroup>
@@ -36,7 +39,19 @@ pub view Masthead() {
         <Icon name={icons.redo_2}/>
       </button>
       <PlanButtons/>
+      <button class="ghost icon" aria-label="Print" data-tip="Print" on.click={Window.print()}>
+        <Icon name={icons.printer}/>
+      </button>
+      <button
+        class="ghost icon"
+        aria-label="How it works"
+        data-tip="How it works"
+        on.click={@shows_help = true}
+      >
+        <Icon name={icons.circle_question_mark}/>
+      </button>
     </div>
+    if @shows_help { <Help on.close={@shows_help = false}/> }
   </header>
 }
 
@@ -47,13 +62,17 @@ fn start_from(example: Example) {
 
 view PlanButtons() {
   <menus.Menu class="ghost">
-    view label() { <Icon name={icons.layout_template}/>"Start from…" }
+    view label() {
+      <Icon name={icons.layout_template}/><span class="caption">"Start from…"</span>
+    }
     for example in Example.all {
       <menus.MenuItem on.click={start_from(example)}>{example.title}</menus.MenuItem>
     }
   </menus.Menu>
   <menus.Popover class="ghost" popup_label="The patio's size and door">
-    view label() { <Icon name={icons.ruler}/>"Size and door" }
+    view label() {
+      <Icon name={icons.ruler}/><span class="caption">"Size and door"</span>
+    }
     <SizeForm/>
   </menus.Popover>
   <uploads.FileButton
@@ -62,7 +81,9 @@ view PlanButtons() {
     multiple={false}
     on.files={for file in value { plan_file.open(file) }}
   >
-    <Icon name={icons.folder_open}/>"Open"
+    <Icon name={icons.folder_open}/><span class="caption">"Open"</span>
   </uploads.FileButton>
-  <button class="ghost" on.click={plan_file.download()}><Icon name={icons.download}/>"Save"</button>
+  <button class="ghost" on.click={plan_file.download()}>
+    <Icon name={icons.download}/><span class="caption">"Save"</span>
+  </button>
 }

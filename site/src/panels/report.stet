@@ -55,7 +55,10 @@ view Travel(found: Survey) {
     <h2>"Getting around"</h2>
     <dl class="figures" id="travel">
       <Figure name="Ground you can get to" value={words.area(@visited)}/>
-      <Figure name="Places to turn around" value="{found.turning_places.size}"/>
+      <Figure
+        name="With room to turn"
+        value={words.area(found.verdicts.count(verdict => verdict == :turning))}
+      />
     </dl>
     if @visited == 0 {
       <p class="alert danger">

@@ -45,7 +45,9 @@ test "an empty patio has nothing to mend" {
   tab = open_with(Plan(30, 30), gardener: Chair { width: 60, length: 100 })
   expect tab.is_visible("Paint a bed to start growing.")
   expect tab.is_visible("No pinch points or dead ends.")
-  expect text_of(tab, "#travel div") == "Ground you can get to 9.00 m² | Places to turn around 1"
+
+  // The turning circle misses 12 cells in each corner.
+  expect text_of(tab, "#travel div") == "Ground you can get to 9.00 m² | With room to turn 8.52 m²"
   expect tab.count(css(".turning-circle")) == 1
 }
 
@@ -54,7 +56,8 @@ test "the page says when the chair can't get out, or can't turn" {
   fill(edit blocked, :steps, 0, 3, 30, 2)
   stuck = open_with(blocked)
   expect stuck.has_text(css(".alert"), "Your chair can't get out.")
-  expect text_of(stuck, "#travel div") == "Ground you can get to 0.00 m² | Places to turn around 0"
+  expect text_of(stuck, "#travel div")
+    == "Ground you can get to 0.00 m² | With room to turn 0.00 m²"
   stuck.close()
 
   cramped = open_with(alley_garden(), gardener: Chair { turning_space: 210 })

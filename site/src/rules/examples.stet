@@ -57,11 +57,16 @@ fn courtyard() -> Plan {
 fn reworked() -> Plan {
   var plan = Plan(72, 52)
   plan.place_door(12, 9)
-  fill(edit plan, :bed(70), 0, 0, 5, 47)
-  fill(edit plan, :bed(60), 5, 47, 62, 5)
-  fill(edit plan, :bed(70), 67, 5, 5, 42)
-  fill(edit plan, :bed(80), 49, 0, 18, 5)
-  fill(edit plan, :bed(75), 21, 23, 30, 11)
+
+  // The border's corners are left as gravel, since no soil there would be in reach.
+  fill(edit plan, :gravel, 0, 0, 72, 52)
+  fill(edit plan, :paving, 5, 0, 44, 5)
+  fill(edit plan, :paving, 5, 5, 62, 42)
+  fill(edit plan, :bed(70), 0, 2, 5, 43)
+  fill(edit plan, :bed(60), 7, 47, 58, 5)
+  fill(edit plan, :bed(70), 67, 7, 5, 38)
+  fill(edit plan, :bed(80), 49, 0, 16, 5)
+  fill(edit plan, :bed(75), 21, 24, 30, 10)
   table_for_two(edit plan, 29)
   plan
 }
