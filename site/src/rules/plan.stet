@@ -47,8 +47,16 @@ pub fn Plan.at(self, cell: Cell) -> Ground {
 
 // Every cell, a row at a time from the house outward.
 pub fn Plan.cells(self) -> List<Cell> {
+  claim result.size == @columns * @rows and every cell in result { @has(cell) }
+  claim every cell: Cell {
+    if @has(cell) { result.get(@position(cell)) == cell }
+  }
+
   List.filled_by(@columns * @rows, i => Cell { column: i % @columns, row: i / @columns })
 }
+
+// Where one of the plan's cells comes in `cells`.
+pub fn Plan.position(self, cell: Cell) -> Int { cell.row * @columns + cell.column }
 
 pub fn Plan.paint(edit self, cells: [Cell], ground: Ground) {
   claim @columns == old @columns and @rows == old @rows and @door == old @door

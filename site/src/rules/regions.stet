@@ -6,13 +6,35 @@ pub data Region { cells: List<Cell> } where cells.size > 0
 // Cells are in one region if they have the same key and are joined side to side. The regions come
 // in the order of their first cells.
 pub fn regions<K: Equal + Copy>(cells: [Cell], key_of: fn(Cell) -> K) -> List<Region> {
+  claim every region in result {
+    every cell in region.cells { cells.has(cell) }
+  }
+
+  claim result.sum(region => region.cells.size) == Set.of(cells).size
+
   var left = Set.of(cells), found = List<Region>()
-  for first in cells {
+  for i, first in cells {
+    invariant every cell in left { cells.has(cell) }
+    invariant every cell in cells[..i] { not left.has(cell) }
+    invariant found.sum(region => region.cells.size) + left.size == Set.of(cells).size
+    invariant every region in found {
+      every cell in region.cells { cells.has(cell) }
+    }
+
     if not left.has(first) { continue }
     left.swap_remove(first)
     var members: List<Cell> = [first], done = 0
+    spec before = left
     while done < members.size {
+      invariant members.size + left.size == before.size + 1 and members.size > 0
+      invariant (every cell in left { before.has(cell) })
+        and every cell in members { cells.has(cell) }
+
       for next in beside(members[done]) {
+        invariant members.size + left.size == before.size + 1 and members.size > 0
+        invariant (every cell in left { before.has(cell) })
+          and every cell in members { cells.has(cell) }
+
         if left.has(next) and key_of(next) == key_of(first) {
           left.swap_remove(next)
           members.push(next)

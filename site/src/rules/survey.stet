@@ -30,21 +30,25 @@ pub data Survey {
 }
 
 export fn survey(plan: Plan, chair: Chair) -> Survey {
-  spec cells = plan.cells()
   claim result.plan == plan and result.chair == chair
-  claim result.verdicts.size == cells.size
-  claim every i, cell in cells {
-    is_right(Tour(Floor(plan, chair)), cell, result.verdicts[i] == :turning, result.verdicts[i])
+
+  // Every cell's verdict follows the rules. Which cells are in a turning space is only tested.
+  claim every cell: Cell {
+    if plan.has(cell) {
+      is_right(Tour(Floor(plan, chair)), cell, result.at(cell) == :turning, result.at(cell))
+    }
   }
 
+  // The reachable and the unreachable soil add up, on the whole patio and in each bed.
   claim result.soil.reachable == result.verdicts.count(verdict => verdict == :reachable)
   claim result.soil.reachable + result.soil.unreachable()
-    == cells.count(cell => plan.at(cell) is :bed(_))
+    == plan.cells().count(cell => plan.at(cell) is :bed(_))
+  claim every bed in result.beds { adds_up(bed, plan, result.verdicts) }
 
   vantages = Vantages(Tour(Floor(plan, chair)))
   starts = vantages.tour.search.floor.starts()
   spaces = turning(vantages)
-  verdicts = plan.cells().map(cell => judge(vantages, cell, spaces.cells.has(cell)))
+  verdicts = judge_all(vantages, spaces.cells)
   Survey {
     plan,
     chair,
@@ -87,19 +91,52 @@ export fn visit(plan: Plan, chair: Chair, cell: Cell) -> Visit {
 pub fn Survey.at(self, cell: Cell) -> Verdict { verdict_at(@plan, @verdicts, cell) }
 
 fn verdict_at(plan: Plan, verdicts: [Verdict], cell: Cell) -> Verdict {
-  if plan.has(cell) { verdicts[cell.row * plan.columns + cell.column] } else { :obstacle }
+  if plan.has(cell) { verdicts[plan.position(cell)] } else { :obstacle }
+}
+
+fn judge_all(vantages: Vantages, turning_cells: Set<Cell>) -> List<Verdict> {
+  spec cells = vantages.tour.search.floor.plan.cells()
+  claim result.size == cells.size
+  claim every i, cell in cells {
+    is_right(vantages.tour, cell, result[i] == :turning, result[i])
+  }
+
+  claim result.count(verdict => verdict.is_soil())
+    == cells.count(cell => vantages.tour.search.floor.plan.at(cell) is :bed(_))
+
+  vantages.tour.search.floor.plan.cells()
+    .map(cell => judge(vantages, cell, turning_cells.has(cell)))
+}
+
+spec fn adds_up(bed: Bed, plan: Plan, verdicts: [Verdict]) -> Bool {
+  bed.tally.reachable
+      == bed.region.cells.count(cell => verdict_at(plan, verdicts, cell) == :reachable)
+    and bed.tally.reachable + bed.tally.unreachable() == bed.region.cells.size
 }
 
 fn beds(plan: Plan, verdicts: [Verdict]) -> List<Bed> {
+  proved require verdicts.size == plan.columns * plan.rows
+  proved require every cell: Cell {
+    if plan.at(cell) is :bed(_) { verdict_at(plan, verdicts, cell).is_soil() }
+  }
+
+  claim every bed in result { adds_up(bed, plan, verdicts) }
+
   soil = plan.cells().filter(cell => plan.at(cell) is :bed(_))
-  regions(soil, cell => plan.at(cell)).map(region => {
-    :bed(height) = plan.at(region.cells[0]) else panic("these regions are all soil")
-    Bed {
-      height,
-      region,
-      tally: Tally.of(region.cells.map(cell => verdict_at(plan, verdicts, cell))),
-    }
-  })
+  regions(soil, cell => plan.at(cell)).map(region => bed_of(region, plan, verdicts))
+}
+
+fn bed_of(region: Region, plan: Plan, verdicts: [Verdict]) -> Bed {
+  proved require verdicts.size == plan.columns * plan.rows
+  proved require every cell in region.cells { verdict_at(plan, verdicts, cell).is_soil() }
+  claim result.region == region and adds_up(result, plan, verdicts)
+
+  :bed(height) = plan.at(region.cells[0]) else panic("these regions are all soil")
+  Bed {
+    height,
+    region,
+    tally: Tally.of(region.cells.map(cell => verdict_at(plan, verdicts, cell))),
+  }
 }
 
 fn patches(plan: Plan, verdicts: [Verdict], verdict: Verdict) -> List<Region> {
