@@ -1,4 +1,6 @@
 import test_tabs { css, open_tab, wait }
+import ./rules/plan { Plan }
+import ./visitor { drag, open_with, text_of }
 
 with test_tabs
 
@@ -33,4 +35,21 @@ test "the page fits a phone, a tablet and a laptop" {
     tab.resize(width, 800)
     expect not tab.overflows_horizontally(css("html"))
   }
+}
+
+test "nothing breaks when it's used at random" {
+  set_time_limit(120s)
+  open_tab("/").run_random_steps(80)
+}
+
+test "the largest patio can be surveyed and painted" {
+  set_time_limit(120s)
+  tab = open_with(Plan(120, 120))
+  expect text_of(tab, "#travel dd").starts_with("144.00 m²")
+  tab.click(css(".tools button", text: "Bed"))
+  drag(tab, (0, 100), (119, 119))
+
+  // With her seat 35 cm from the bed, she reaches 5 of its 20 rows. In the fifth, her oval goes 34 cm
+  // ahead of her seat, which stops 55 cm from the fence. So she misses 2 cells at each end.
+  expect text_of(tab, "#usable") == "5.96 m²"
 }

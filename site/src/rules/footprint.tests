@@ -1,5 +1,7 @@
 import math
+import ./plan { Cell }
 import ./pose { Pose, heading_count }
+import ./shapes
 
 const manual = Chair {}
 
@@ -65,4 +67,29 @@ test "edging over goes to the chair's own left or right" {
   expect start.after(:edge_left) == Pose { x: 25, y: 19, heading: 0 }
   expect start.after(:back_left) == Pose { x: 15, y: 19, heading: 0 }
   expect start.after(:turn_left) == Pose { x: 20, y: 20, heading: 15 }
+}
+
+fn is_touched(any_chair: Chair, circle: Int, from: Pose, move: Move, cell: Cell) -> Bool {
+  offset = from.offset_to(cell)
+  sweeps(any_chair, circle, from.heading, move, offset)
+    or stands_on(any_chair, from.heading, offset)
+}
+
+// The tour relies on this to tell whether she can get back to the door without reversing.
+test "a forward move can be retraced by another, with the chair turned around" (
+  any_chair: Chair,
+  heading: Heading,
+  move: Move,
+) {
+  if move.is_reversing() { return }
+  circle = any_chair.turning_circle()
+  from = Pose { x: 1, y: 0, heading }
+  back = (from.after(move) else panic("it's near the origin")).turned_around()
+  retrace = Move.all.first_where(
+    other => not other.is_reversing() and back.after(other) == from.turned_around()
+  ) else panic("no move leads back")
+  for cell in shapes.rectangle(Cell { column: -17, row: -17 }, Cell { column: 17, row: 17 }) {
+    expect is_touched(any_chair, circle, from, move, cell)
+      == is_touched(any_chair, circle, back, retrace, cell)
+  }
 }

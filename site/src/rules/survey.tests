@@ -81,3 +81,49 @@ test "paving behind steps is listed as cut off" {
   fill(edit plan, :steps, 0, 25, 30, 5)
   expect survey(plan, Chair {}).cut_offs.map(region => region.cells.size) == [300]
 }
+
+type Spot = Int where 0 <= it < 26
+type Extent = Int where 1 <= it <= 12
+data Block { ground: Ground, column: Spot, row: Spot, width: Extent, depth: Extent }
+
+// The blocks start 1 m from the house, so that the chair can often get out.
+fn built_from(blocks: [Block]) -> Plan {
+  var plan = Plan(27, 32)
+  for block in blocks {
+    fill(edit plan, block.ground, block.column, block.row + 10, block.width, block.depth)
+  }
+
+  plan
+}
+
+test "the beds share out all of the soil" (blocks: [Block; 6], gardener: Chair) {
+  set_time_limit(120s)
+  found = survey(built_from(blocks), gardener)
+  expect found.beds.sum(bed => bed.region.cells.size) == found.soil.whole()
+  expect found.beds.sum(bed => bed.tally.reachable) == found.soil.reachable
+  for bed in found.beds {
+    expect bed.region.cells.all(it => found.plan.at(it) == :bed(bed.height))
+  }
+}
+
+test "a patio's mirror image gets the same verdicts" (blocks: [Block; 4], gardener: Chair) {
+  set_time_limit(120s)
+  (found, flipped) =
+    (survey(built_from(blocks), gardener), survey(mirror(built_from(blocks)), gardener))
+  expect found.plan.cells().all(it => found.at(it) == flipped.at(cell(26 - it.column, it.row)))
+}
+
+// The door is in the middle of these plans, so it stays where it is.
+fn mirror(plan: Plan) -> Plan {
+  Plan { ..plan, grid: plan.grid.map(line => line.reversed()) }
+}
+
+test "a new wall never opens up ground or soil" (blocks: [Block; 3], wall: Block, gardener: Chair) {
+  set_time_limit(120s)
+  before = survey(built_from(blocks), gardener)
+  after = survey(built_from(blocks + [Block { ..wall, ground: :wall }]), gardener)
+  for it in after.plan.cells() {
+    expect before.at(it).is_visited() or not after.at(it).is_visited()
+    expect before.at(it) == :reachable or after.at(it) != :reachable
+  }
+}
