@@ -49,7 +49,7 @@ test "the largest patio can be surveyed and painted" {
   tab.click(css(".tools button", text: "Bed"))
   drag(tab, (0, 100), (119, 119))
 
-  // With her seat 35 cm from the bed, she reaches 5 of its 20 rows. In the fifth, her oval goes 34 cm
-  // ahead of her seat, which stops 55 cm from the fence. So she misses 2 cells at each end.
+  // With her seat 35 cm from the bed, she reaches 5 of its 20 rows. In the fifth, her oval goes 34
+  // cm ahead of her seat, which stops 55 cm from the fence. So she misses 2 cells at each end.
   expect text_of(tab, "#usable") == "5.96 m²"
 }

@@ -160,3 +160,11 @@ test "typing a number in a field doesn't change the tool" {
   tab.type("Chair width", "72")
   expect text_of(tab, ".tools [aria-pressed=true]") == "Bed"
 }
+
+test "painting goes on when the browser's storage is full" {
+  tab = ready_to_paint()
+  tab.set_storage_full(true)
+  drag(tab, (0, 20), (4, 21))
+  drag(tab, (10, 20), (12, 20))
+  expect text_of(tab, "#usable") == "0.13 m²"
+}

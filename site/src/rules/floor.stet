@@ -208,3 +208,12 @@ pub proof fn stays_on_plan(plan: Plan, chair: Chair, pose: Pose) {
   spec center = cell_by(pose, Neighbor { right: 0, down: 0 })
   prove stands_on(chair, pose.heading, pose.offset_to(center))
 }
+
+// She can't skip over a step that's right outside the door.
+pub proof fn crosses_the_threshold(plan: Plan, chair: Chair, pose: Pose, cell: Cell) {
+  require is_at_door(plan, chair, pose) and is_clear(plan, chair, pose)
+  require cell.row == 0 and 2 * pose.offset_to(cell).x.abs() < chair.width + cell_size
+  claim chair.rolls_on(plan.at(cell))
+
+  prove stands_on(chair, pose.heading, pose.offset_to(cell))
+}

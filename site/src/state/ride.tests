@@ -1,5 +1,6 @@
 import test_tabs { BrowserTab, css, wait }
 import ../rules/chair { Chair }
+import ../rules/examples { Example }
 import ../visitor { alley_garden, drag, drawn, open_with, point, settle, text_of }
 
 with test_tabs
@@ -61,4 +62,12 @@ test "the line under the plan describes the cell that's pointed at" {
   expect text_of(tab, ".readout") == "1.3 m across, 3.0 m out · Bed, 60 cm high · in reach"
   point(tab, 9, 35)
   expect text_of(tab, ".readout") == "0.9 m across, 3.5 m out · Paving · needs reversing"
+}
+
+test "a route that has to reverse says so, and draws that part apart" {
+  // Her seat only gets beside the corner of this bed by shunting to and fro.
+  tab = open_with(Example.courtyard.plan())
+  send_to(tab, 6, 44)
+  expect text_of(tab, "#outcome").ends_with("ride, some of it in reverse.")
+  expect drawn(tab, "reversing") != ""
 }
