@@ -168,3 +168,11 @@ test "painting goes on when the browser's storage is full" {
   drag(tab, (10, 20), (12, 20))
   expect text_of(tab, "#usable") == "0.13 m²"
 }
+
+test "a right click paints nothing" {
+  tab = ready_to_paint()
+  tab.right_click(css("#plan"))
+  expect tab.is_disabled("Undo")
+  tab.click(css("#plan"))
+  expect tab.is_enabled("Undo")
+}

@@ -78,3 +78,12 @@ test "another tab's change shows in the form" {
   settle()
   expect first.value("Lowest soil") == "25"
 }
+
+test "the diagram is drawn to her measurements" {
+  tab = open_with(alley_garden())
+  type_in(tab, "Chair width", "70")
+  type_in(tab, "Front reach", "20")
+  expect tab.attribute(css(".diagram .arms-length"), "d") == "M0 -90A75 90 0 0 1 0 90z"
+  expect tab.count(css(".diagram .footprint[width='110'][height='70']")) == 1
+  expect tab.attribute(css(".diagram .turning"), "r") == "75"
+}

@@ -2,6 +2,7 @@ import test_tabs { css }
 import ../rules/chair { Chair }
 import ../rules/examples { fill }
 import ../rules/plan { Plan }
+import ../rules/sketches { covered_in }
 import ../visitor { alley_garden, drawn, open_with, text_of }
 
 with test_tabs
@@ -63,4 +64,18 @@ test "the page says when the chair can't get out, or can't turn" {
   cramped = open_with(alley_garden(), gardener: Chair { turning_space: 210 })
   expect text_of(cramped, ".alert")
     == "There's nowhere to turn on the spot. Clear a circle 210 cm across."
+}
+
+test "a path between two turning places is shaded to roll through, and each place has its circle" {
+  var yards = covered_in(:wall, 20, 50)
+  fill(edit yards, :paving, 2, 0, 15, 15)
+  fill(edit yards, :paving, 6, 15, 7, 15)
+  fill(edit yards, :paving, 2, 30, 15, 15)
+  tab = open_with(yards)
+  expect drawn(tab, "accessible").contains("M60 220H130v10H60z")
+  expect drawn(tab, "turning").contains("M20 70H170v10H20z")
+    and not drawn(tab, "turning").contains(" 220H")
+  expect tab.count(css(".turning-circle circle[r='75']")) == 2
+  expect tab.count(css(".turning-circle[transform='translate(95 75)']")) == 1
+  expect tab.count(css("g[transform^='translate(95 225)'] > .marker.pin-tight")) == 1
 }

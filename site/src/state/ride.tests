@@ -71,3 +71,12 @@ test "a route that has to reverse says so, and draws that part apart" {
   expect text_of(tab, "#outcome").ends_with("ride, some of it in reverse.")
   expect drawn(tab, "reversing") != ""
 }
+
+test "a route is dropped when the chair changes" {
+  tab = open_with(alley_garden())
+  send_to(tab, 9, 38)
+  expect tab.count(css(".target")) == 1
+  tab.type("Chair width slider", "80")
+  wait(3s)
+  expect tab.count(css(".target")) == 0 and rider(tab) == "translate(95 55) rotate(90)"
+}
