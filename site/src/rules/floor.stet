@@ -104,10 +104,6 @@ fn stencil(chair: Chair, circle: TurningSpace, pose: Pose, move: Move) -> Stenci
 
   var neighbors = List<Neighbor>()
   for down in -window..window + 1 {
-    invariant every other: Neighbor {
-      neighbors.has(other) == (other.down < down and enters(chair, circle, pose, move, other))
-    }
-
     for right in -window..window + 1 {
       invariant every other: Neighbor {
         neighbors.has(other)
@@ -214,6 +210,4 @@ pub proof fn crosses_the_threshold(plan: Plan, chair: Chair, pose: Pose, cell: C
   require is_at_door(plan, chair, pose) and is_clear(plan, chair, pose)
   require cell.row == 0 and 2 * pose.offset_to(cell).x.abs() < chair.width + cell_size
   claim chair.rolls_on(plan.at(cell))
-
-  prove stands_on(chair, pose.heading, pose.offset_to(cell))
 }

@@ -77,5 +77,5 @@ pub fn is_in_circle(diameter: Int, cell: Offset) -> Bool {
 pub proof fn counts_the_whole_chair(chair: Chair, heading: Heading, point: Offset, cell: Offset) {
   require (point.x - cell.x).abs() <= half_cell and (point.y - cell.y).abs() <= half_cell
   require is_under(chair, heading, point)
-  claim stands_on(chair, heading, cell) by { cases heading }
+  claim stands_on(chair, heading, cell)
 }

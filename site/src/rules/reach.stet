@@ -71,9 +71,6 @@ pub proof fn never_overstretches(chair: Chair, heading: Heading, point: Offset) 
   spec aside = 2 * facing.aside(point)
   spec squared = facing.x * facing.x + facing.y * facing.y
   oval_fits_circle(ahead * ahead, aside * aside, long * long, wide * wide, most * most, squared)
-  prove ahead * ahead + aside * aside == 4 * (point.x * point.x + point.y * point.y) * squared
-  prove squared > 0
-  prove 4 * (point.x * point.x + point.y * point.y) <= most * most
 }
 
 // Each argument is a square.
@@ -81,10 +78,4 @@ proof fn oval_fits_circle(ahead: Int, aside: Int, long: Int, wide: Int, most: In
   require ahead >= 0 and aside >= 0 and 0 < long <= most and 0 < wide <= most
   require ahead * wide + aside * long <= long * wide * scale
   claim ahead + aside <= most * scale
-
-  if long <= wide {
-    prove (ahead + aside) * long <= wide * scale * long
-  } else {
-    prove (ahead + aside) * wide <= long * scale * wide
-  }
 }

@@ -54,8 +54,6 @@ pub fn Search.new(floor: Floor) -> Search {
   var search = Search { floor, stops: [], positions }
   starts = floor.starts()
   for i, pose in starts {
-    invariant identical(search.floor, floor)
-    invariant every stop in search.stops { not stop.move.is_reversing() }
     invariant every done in starts[..i] { search.has(done) }
 
     if not search.has(pose) { search.add(Stop { pose, move: :roll, previous: none }) }
@@ -115,7 +113,7 @@ pub fn Search.spread(edit self, may_reverse: Bool) {
 
   var done = 0
   while done < @stops.size {
-    invariant 0 <= done <= @stops.size and @extends(old self, may_reverse)
+    // The stops before `done` have had all their moves tried, and the rest are the queue.
     invariant every i in 0..done {
       every move: Move {
         if may_reverse or not move.is_reversing() { @has_tried(@stops[i].pose, move) }
@@ -136,7 +134,6 @@ fn Search.branch(edit self, from: Size, may_reverse: Bool) {
 
   pose = copy @stops[from].pose
   for i, move in Move.all {
-    invariant @extends(old self, may_reverse)
     invariant every tried: Move {
       if Int(tried) < i and (may_reverse or not tried.is_reversing()) { @has_tried(pose, tried) }
     }

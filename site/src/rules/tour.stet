@@ -85,7 +85,6 @@ pub fn Tour.route_to(self, pose: Pose) -> List<Step>? {
   var at: Size = try @search.position(pose)
   var steps: List<Step> = [Step { pose, move: @search.stops[at].move }]
   while @search.stops[at].previous is some(previous) {
-    invariant at < @search.stops.size and steps.size > 0 and steps[steps.size - 1].pose == pose
     invariant steps[0] == Step { pose: @search.stops[at].pose, move: @search.stops[at].move }
     invariant if @has_forward(pose) { at < @forward_count and never_reverses(steps) }
     invariant every step in steps { is_clear(@search.floor.plan, @search.floor.chair, step.pose) }

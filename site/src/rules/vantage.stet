@@ -1,6 +1,5 @@
 // Looks outward from a cell for the nearest pose that puts the chair on it, or her hand in it.
 import ./chair { Chair }
-import ./floor { stays_on_plan }
 import ./footprint { is_under }
 import ./plan { Cell, Plan }
 import ./pose { Pose, heading_count, lattice_size }
@@ -35,10 +34,7 @@ pub fn Vantages.new(take tour: Tour) -> Vantages {
 
   floor = tour.search.floor
   var visited = List.filled(2 * floor.plan.rows, List.filled(2 * floor.plan.columns, false))
-  for stop in tour.search.stops {
-    proof stays_on_plan(floor.plan, floor.chair, stop.pose)
-    visited[stop.pose.y][stop.pose.x] = true
-  }
+  for stop in tour.search.stops { visited[stop.pose.y][stop.pose.x] = true }
 
   Vantages { tour, visited }
 }
