@@ -58,8 +58,8 @@ and the reach described above, and not about a real chair.
 
 - **Rule 1.** Every position that the search finds has a route from the door, and each cell that
   the chair stands on or sweeps along that route is allowed ground. The search misses no position
-  that has such a route. A cell is judged accessible just when it's allowed ground, and its center
-  is under the chair in one of those positions.
+  that has such a route. A cell is judged one that she gets to just when it's allowed ground, and its
+  center is under the chair in one of those positions.
 - A cell counts as stood on if any point of it is under the chair. Steps, beds, furniture and walls
   are never allowed, and the chair can't skip the row of cells just outside the door.
 - **Rule 2.** Soil is judged reachable just when it's in her height range, and in her oval from one
@@ -73,6 +73,7 @@ and the reach described above, and not about a real chair.
 
 - That the cells counted for a move are all those that a moving rectangle passes over. A test plays
   out generated moves with trigonometry.
+- That the chair's whole width has to fit the door.
 - The shape of her oval, and which cells lie in her arm's way.
 - That a way back to the door is a way out played backward, which dead ends rely on.
 - Finding the turning spaces and the pinch points, choosing which patches to list, and grouping
@@ -91,4 +92,4 @@ and the reach described above, and not about a real chair.
 
 It uses Stet's look, data_table, undo, uploads, icons, dialog, menus, toasts, tooltips, shortcuts
 and range_slider. It leaves out extra/zoomable, since that pans by dragging, and here a drag paints.
-The browser's own pinch zoom still works on the plan.
+The browser's own pinch zoom is left on for the plan.

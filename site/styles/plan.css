@@ -1,9 +1,22 @@
-/* The drawing has to fill its element for the pointer to line up, so its height is limited by way of its width. */
-.board { width: min(100%, max(100dvh - 17.5rem, 22rem) * var(--shape)); margin-inline: auto }
-#plan { display: block; width: 100%; user-select: none }
+/* The drawing has to fill its element for the pointer to line up, so its height is limited by way
+   of its width. */
+.board {
+  position: relative;
+  width: min(100%, max(100dvh - 17.5rem, 22rem) * var(--shape));
+  margin-inline: auto;
+}
+#plan {
+  display: block;
+  width: 100%;
+  overflow: visible;
+  cursor: crosshair;
+  touch-action: pinch-zoom;
+  user-select: none;
+}
 #plan text { text-anchor: middle; dominant-baseline: central }
 .textures { position: absolute; width: 0; height: 0 }
 
+/* The ground */
 .paving { fill: url(#paving) }
 .gravel { fill: url(#gravel) }
 .lawn { fill: url(#lawn) }
@@ -16,18 +29,21 @@
 .furniture-edge { stroke: #5b4d73; stroke-width: 2; stroke-linecap: round }
 .bed-frame { stroke: #a9773f; stroke-width: 4; stroke-linecap: round }
 
+/* What's around the patio */
 .fence { fill: none; stroke: #6b6660; stroke-width: 4 }
 .house { fill: light-dark(#e4dccd, #35322d) }
 .door rect { fill: #24618c }
 .door text { fill: white; font-weight: 600 }
 .scale { fill: var(--muted-foreground) }
 
+/* The shading */
 .turning { fill: #7cc0ea; opacity: .62 }
 .accessible { fill: #b6e2fb; opacity: .6 }
 .dead-end { fill: url(#dead-end) }
 .cut-off { fill: url(#cut-off) }
 .out-of-reach { fill: url(#out-of-reach) }
 
+/* Plants */
 .seedlings { fill: none; stroke: #8cc455; stroke-width: 3.5; stroke-linecap: round }
 .leaves { stroke: var(--leaf); stroke-width: 6; stroke-linecap: round }
 .leaves-1 { stroke: #8cc455 }
@@ -38,7 +54,15 @@
 .bloom-2 { stroke: #fff6ec }
 .bloom-3 { stroke: #d9a7f0 }
 
-.turning-circle { fill: none; stroke: #24618c; stroke-width: 2.2; stroke-linecap: round; stroke-linejoin: round; opacity: .6 }
+/* Markers */
+.turning-circle {
+  fill: none;
+  stroke: #24618c;
+  stroke-width: 2.2;
+  stroke-linecap: round;
+  stroke-linejoin: round;
+  opacity: .6;
+}
 .turning-circle circle { stroke-dasharray: 2 7 }
 
 .pin-blocked { --pin: #c0281a }
@@ -52,6 +76,7 @@
 .marker circle { fill: var(--pin); stroke: white; stroke-width: 2 }
 .marker text { fill: white; font-size: 13px; font-weight: 700 }
 
+/* The gardener in her chair */
 .figure path { fill: none; stroke-linecap: round; stroke-linejoin: round }
 .figure .footprint { fill: #fff9; stroke: var(--ink); stroke-opacity: .35; stroke-width: 1 }
 .figure .frame { stroke: #7b8794; stroke-width: 3 }
@@ -65,26 +90,45 @@
 .figure .crown { fill: #e8c87e; stroke: #2f7046; stroke-width: 2 }
 .arms-length { fill: #d8f5a859; stroke: #3f9152; stroke-width: 2; stroke-dasharray: 5 4 }
 
-#plan { overflow: visible; cursor: crosshair; touch-action: pinch-zoom }
+/* Painting */
 .door { cursor: ew-resize }
 .cursor { fill: none; stroke: var(--ink); filter: drop-shadow(0 0 1px white) }
 .tag rect { fill: var(--ink); opacity: .88 }
 .tag text { fill: white; font-size: 13px; font-weight: 600 }
 
+/* A ride */
 #plan.riding { cursor: pointer; touch-action: manipulation }
 .route { fill: none; stroke: #17496e; stroke-linecap: round }
 .route.reversing { stroke: #c25400 }
 #rider { filter: drop-shadow(1px 2px 2px #0005) }
-.target { fill: none; stroke-width: 3.5; stroke-linecap: round; filter: drop-shadow(0 0 1.5px black) }
+.target {
+  fill: none;
+  stroke-width: 3.5;
+  stroke-linecap: round;
+  filter: drop-shadow(0 0 1.5px black);
+}
 .target circle { stroke: white }
 .target path { stroke: #c0281a; stroke-width: 4.5 }
 .target:has(path) { filter: drop-shadow(0 0 1.5px white) }
 
-.board { position: relative }
+/* The keyboard */
 #plan:focus:not(:focus-visible) { outline: none }
-#plan-keys { display: none; position: absolute; inset: auto 0 0; width: fit-content; margin: 0 auto; padding: .15rem .6rem; border-radius: .4rem; background: var(--ink); color: white; font-size: .8rem; pointer-events: none }
+#plan-keys {
+  display: none;
+  position: absolute;
+  inset: auto 0 0;
+  width: fit-content;
+  margin: 0 auto;
+  padding: .15rem .6rem;
+  border-radius: .4rem;
+  background: var(--ink);
+  color: white;
+  font-size: .8rem;
+  pointer-events: none;
+}
 #plan:focus-visible + #plan-keys { display: block }
 
+/* The beds' labels */
 .bed-label rect { fill: #fffaf0; stroke: #a9773f }
 .bed-label text { fill: var(--ink); font-size: 11.5px }
 .bed-label tspan { font-weight: 700 }
