@@ -1,6 +1,7 @@
 import test_tabs { BrowserTab, css, wait }
 import ../rules/chair { Chair }
 import ../rules/examples { Example }
+import ../rules/sketches { lawn_with_square }
 import ../visitor { alley_garden, drag, drawn, open_with, point, settle, text_of }
 
 with test_tabs
@@ -79,4 +80,24 @@ test "a route is dropped when the chair changes" {
   tab.type("Chair width slider", "80")
   wait(3s)
   expect tab.count(css(".target")) == 0 and rider(tab) == "translate(95 55) rotate(90)"
+}
+
+test "the chair follows a path that's brushed on a gentle slant" {
+  tab = open_with(lawn_with_square(100, 50))
+  tab.click("Paving")
+  tab.click("Brush")
+  tab.type("Brush width", "9")
+  drag(tab, (11, 11), (71, 27))
+  expect tab.texts(css(".findings b")) == ["Dead end"]
+
+  tab.click("Try a spot")
+  send_to(tab, 66, 26)
+  expect text_of(tab, "#outcome").starts_with("You can get here after")
+  expect text_of(tab, "#outcome").ends_with("ride. You'd have to reverse to get back.")
+  expect text_of(tab, ".readout") == "6.6 m across, 2.6 m out · Paving · needs reversing"
+
+  tab.click(css(".tools button", text: "Bed"))
+  tab.click("Rectangle")
+  drag(tab, (60, 31), (63, 32))
+  expect text_of(tab, "#usable") == "0.08 m²" and text_of(tab, "#share").starts_with("100%")
 }
