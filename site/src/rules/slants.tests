@@ -1,10 +1,13 @@
 // Straight paths and gaps that don't run along the grid.
-import ./chair { Chair }
+import math { tau }
+import ./chair { Chair, Width }
 import ./examples { fill }
+import ./floor { Floor }
 import ./plan { Cell, Plan }
 import ./shapes
 import ./sketches { cell, covered_in, lawn_with_square }
 import ./survey { survey, visit }
+import ./tour { Tour }
 import ./verdict { Tally }
 
 // One stroke of paving from the middle of the square.
@@ -65,4 +68,95 @@ test "one cell of steps in its middle stops her, and so does a 60 cm brush" {
   fill(edit stepped, :steps, 41, 19, 1, 1)
   expect survey(stepped, Chair {}).at(cell(66, 26)) == :cut_off
   expect survey(brushed_to(cell(71, 27), brush_cells: 6), Chair {}).at(cell(66, 26)) == :cut_off
+}
+
+// A straight path on the largest patio, with `clear` cm between the corners of lawn on its two
+// sides. It runs `degrees` clockwise from the right, and is `nudge` cm to one side of the middle.
+data Sketch { degrees: F64, nudge: F64, clear: F64 }
+
+const path_length = 850.0
+
+fn Sketch.slant(self) -> (F64, F64) {
+  ((@degrees * tau / 360.0).cos(), (@degrees * tau / 360.0).sin())
+}
+
+// The cell that's so far along the path's center line, and so far to its right.
+fn Sketch.cell_at(self, along: F64, aside: F64) -> Cell {
+  (cos, sin) = @slant()
+  x = 600.0 + (along - 350.0) * cos - (aside + @nudge) * sin
+  y = 600.0 + (along - 350.0) * sin + (aside + @nudge) * cos
+  cell((x / 10.0).to_int_clamped(0, 119), (y / 10.0).to_int_clamped(0, 119))
+}
+
+// It begins in a paved square, where she can line up. She gets there by the far side of the patio.
+fn Sketch.plan(self) -> Plan {
+  var plan = covered_in(:lawn, 120, 120)
+  (cos, sin) = @slant()
+  for it in plan.cells() {
+    (x, y) = (F64(it.column * 10 - 595), F64(it.row * 10 - 595))
+    nearest_corner = (y * cos - x * sin - @nudge).abs() - 5.0 * (cos.abs() + sin.abs())
+    if 0.0 <= x * cos + y * sin + 350.0 <= path_length and nearest_corner < @clear / 2.0 {
+      plan.paint([it], :paving)
+    }
+  }
+
+  start = @cell_at(0.0, 0.0)
+  side = if cos >= 0.0 { 0 } else { 107 }
+  plan.place_door(side + 1, 11)
+  fill(edit plan, :paving, side, 0, 13, start.row)
+  plan.paint(
+    shapes.rectangle(cell(side, start.row - 6), cell(start.column, start.row + 6)),
+    :paving,
+  )
+  fill(edit plan, :paving, side, start.row - 6, 13, 13)
+  fill(edit plan, :paving, start.column - 12, start.row - 12, 25, 25)
+  plan
+}
+
+type Quarter = Int where 0 <= it < 4
+type Degree = Int where 0 <= it < 90
+type Tenth = Int where 0 <= it < 10
+type Millimeters = Int where 0 <= it < 100
+data Slant { quarter: Quarter, degree: Degree, tenth: Tenth, nudge: Millimeters }
+
+fn Slant.sketch(self, clear: Int) -> Sketch {
+  degrees = F64(@quarter * 90 + @degree) + F64(@tenth) / 10.0
+  Sketch { degrees, nudge: F64(@nudge) / 10.0, clear: F64(clear) }
+}
+
+test "a straight path with 85 cm clear serves her from end to end, at any slant" (
+  slant: Slant,
+  spot: Tenth,
+) {
+  set_time_limit(240s)
+  path = slant.sketch(85)
+  var plan = path.plan()
+  plan.paint([path.cell_at(750.0, 65.0), path.cell_at(750.0, -65.0)], :bed(70))
+  found = survey(plan, Chair {})
+  for along in 0..=820 by 10 { expect found.at(path.cell_at(F64(along), 0.0)).is_visited() }
+  expect found.cut_offs == [] and found.pinches.all(pinch => pinch.squeeze == :tight)
+  expect found.soil == Tally { reachable: 2 }
+  expect rolls_forward_to(plan, path.cell_at(820.0 - 70.0 * F64(spot), 0.0))
+}
+
+// Two thin walls cross the patio. Their tips are so many cells apart, across and down.
+fn gets_between_tips(across: Int, down: Int, width: Width) -> Bool {
+  var plan = Plan(26, 38)
+  plan.place_door(7, 12)
+  fill(edit plan, :wall, 0, 14, 8, 1)
+  fill(edit plan, :wall, 8 + across, 15 + down, 20, 1)
+  nimble = Chair { width, length: 70, turning_space: 90 }
+  Tour(Floor(plan, nimble)).search.stops.any(stop => stop.pose.y > 2 * (16 + down))
+}
+
+test "a gap that's narrower than the chair never lets it through, at any slant" {
+  set_time_limit(120s)
+  for across in 0..10 {
+    for down in 0..10 {
+      gap = F64(10 * across).hypot(F64(10 * down)).floor().to_int_clamped(0, 200)
+      if Width.of(gap + 1) is some(width) { expect not gets_between_tips(across, down, width) }
+    }
+  }
+
+  expect gets_between_tips(7, 0, 70) and gets_between_tips(5, 5, 65)
 }
