@@ -35,7 +35,7 @@ pub fn sweeps(chair: Chair, circle: Int, heading: Heading, move: Move, cell: Off
 }
 
 // Two convex shapes are apart if their shadows on some line are. The lines worth trying are the
-// chair's two axes and the cell's two.
+// chair's two axes, the cell's two, and the one across its way if it's edging over.
 fn rolls_over(chair: Chair, facing: Direction, shift: Offset, cell: Offset) -> Bool {
   (length, width) = (chair.length * facing.length, chair.width * facing.length)
   (x, y) = (facing.x.abs(), facing.y.abs())
@@ -45,6 +45,15 @@ fn rolls_over(chair: Chair, facing: Direction, shift: Offset, cell: Offset) -> B
     and scale * gap(facing.aside(cell), cell_shadow, facing.aside(shift)) < width
     and scale * squared * gap(cell.x, half_cell, shift.x) < length * x + width * y
     and scale * squared * gap(cell.y, half_cell, shift.y) < length * y + width * x
+    and (facing.aside(shift) == 0 or is_in_lane(chair, facing, shift, cell))
+}
+
+// A chair that's edging over keeps to a lane, which is as wide as it looks from where it's going.
+fn is_in_lane(chair: Chair, facing: Direction, shift: Offset, cell: Offset) -> Bool {
+  lane = chair.length * facing.aside(shift).abs() + chair.width * facing.ahead(shift).abs()
+  cell_shadow = half_cell * (shift.x.abs() + shift.y.abs())
+  clearance = (cell.y * shift.x - cell.x * shift.y).abs() - cell_shadow
+  scale * (facing.x * facing.x + facing.y * facing.y) * clearance < lane * facing.length
 }
 
 // Along one line, how far a cell's shadow is from the chair's center as that goes from 0 to

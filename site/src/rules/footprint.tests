@@ -69,6 +69,16 @@ test "edging over goes to the chair's own left or right" {
   expect start.after(:turn_left) == Pose { x: 20, y: 20, heading: 15 }
 }
 
+test "edging over doesn't count the corners that it cuts" {
+  // It goes 25 cm ahead and 5 cm to the right, so its front left corner runs from (50, -32) to
+  // (75, -27), and its back right corner from (-50, 32) to (-25, 37).
+  small = Chair { width: 64, length: 100 }
+  expect sweeps(small, 150, 0, :edge_right, Offset { x: 55, y: -35 })
+  expect not sweeps(small, 150, 0, :edge_right, Offset { x: 65, y: -35 })
+  expect sweeps(small, 150, 0, :edge_right, Offset { x: -35, y: 40 })
+  expect not sweeps(small, 150, 0, :edge_right, Offset { x: -45, y: 40 })
+}
+
 fn is_touched(any_chair: Chair, circle: Int, from: Pose, move: Move, cell: Cell) -> Bool {
   offset = from.offset_to(cell)
   sweeps(any_chair, circle, from.heading, move, offset)
