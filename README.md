@@ -34,8 +34,9 @@ is kept in the browser, and can be saved as a file or printed.
 The brief leaves the rest open, and these are the choices made here.
 
 - **Moving.** The chair is a rectangle. It comes straight out of the door, so it needs its own
-  length clear outside. Its center keeps to a 5 cm lattice, and it faces one of 16 ways. It rolls
-  forward or back, edges sideways by one lattice step as it rolls, or turns about its center. A
+  length clear outside. Its center keeps to a 5 cm lattice, and it faces one of 32 ways. It rolls
+  forward or back, or turns about its center. It can also edge sideways by up to 5 cm while it rolls
+  at least five times as far, on a stretch of ground that's at least as long as the chair is wide. A
   straight gap of exactly its width lets it through. On the slant it may need a little more.
 - **Turning.** A full turn takes her whole turning circle, and part of a turn takes part of it. The
   circle is never less than the chair's diagonal.

@@ -26,12 +26,25 @@ pub fn sweeps(chair: Chair, circle: Int, heading: Heading, move: Move, cell: Off
   if move.turn == 0 {
     (x, y) = move.shift(heading)
     shift = Offset { x: x * lattice_size, y: y * lattice_size }
-    return rolls_over(chair, direction(heading), shift, cell)
+    facing = direction(heading)
+    return rolls_over(
+      if move.lean == 0 { chair } else { edging(chair, facing, shift) },
+      facing,
+      shift,
+      cell,
+    )
   }
 
   next = turned(heading, move.turn)
   swings_over(chair, circle, direction(heading), direction(next), cell)
     or stands_on(chair, next, cell)
+}
+
+// Edging over takes a stretch of ground that's at least as long as the chair is wide. Otherwise a
+// short, wide chair could shuffle sideways through a gap that's narrower than it is.
+fn edging(chair: Chair, facing: Direction, shift: Offset) -> Chair {
+  run = 1000 * facing.ahead(shift).abs() / facing.length
+  Chair { ..chair, length: max(chair.length, chair.width - run) }
 }
 
 // Two convex shapes are apart if their shadows on some line are. The lines worth trying are the

@@ -12,7 +12,7 @@ fn nearby_cells() -> List<Offset> {
 test "a chair that fills its cells exactly overlaps no others" {
   small = Chair { width: 60, length: 100 }
   expect nearby_cells().count(cell => stands_on(small, 0, cell)) == 60
-  expect nearby_cells().count(cell => stands_on(Chair { ..small, width: 61 }, 4, cell)) == 80
+  expect nearby_cells().count(cell => stands_on(Chair { ..small, width: 61 }, 8, cell)) == 80
 }
 
 test "a full turn sweeps the turning circle, and nothing else" {
@@ -66,7 +66,19 @@ test "edging over goes to the chair's own left or right" {
   start = Pose { x: 20, y: 20, heading: 0 }
   expect start.after(:edge_left) == Pose { x: 25, y: 19, heading: 0 }
   expect start.after(:back_left) == Pose { x: 15, y: 19, heading: 0 }
-  expect start.after(:turn_left) == Pose { x: 20, y: 20, heading: 15 }
+  expect start.after(:turn_left) == Pose { x: 20, y: 20, heading: 31 }
+}
+
+test "the chair edges by at most 5 cm, and rolls at least five times as far" {
+  heading = Heading(each(0..heading_count))
+  facing = direction(heading)
+  for move in Move.all {
+    (x, y) = move.shift(heading)
+    (ahead, aside) = (facing.ahead(Offset { x, y }), facing.aside(Offset { x, y }))
+    expect 1000 * aside.abs() <= facing.length and 5 * aside.abs() <= ahead.abs()
+    expect ahead.clamp(-1, 1) == move.strides.clamp(-1, 1)
+    expect aside.clamp(-1, 1) == move.lean * move.strides
+  }
 }
 
 test "edging over doesn't count the corners that it cuts" {

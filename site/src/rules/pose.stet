@@ -5,12 +5,14 @@ import ./plan { Cell, Coordinate, cell_size }
 // the middle of any straight gap, whether that's an odd or an even number of cells wide.
 pub const lattice_size = 5
 
-pub const heading_count = 16
+// A chair that's askew to a path takes up more of its width, so the headings have to lie close
+// together. No slant is much over 7 degrees from one of these.
+pub const heading_count = 32
 
 // Heading 0 faces right, and they go clockwise on the plan.
 pub type Heading = Int where 0 <= it < heading_count
 
-pub const away_from_house: Heading = 4
+pub const away_from_house: Heading = 8
 
 // `x` and `y` are lattice steps from the plan's top left corner.
 pub data Pose { x: Coordinate, y: Coordinate, heading: Heading }
@@ -22,27 +24,48 @@ pub data Offset { x: Distance, y: Distance }
 
 // The shortest lattice step along a heading. With these in place of sines and cosines, all the
 // geometry is exact. `length` is in thousandths, and is rounded up.
-pub data Direction { x: Component, y: Component, length: Thousandths }
-pub type Component = Int where -2 <= it <= 2
-pub type Thousandths = Int where 1000 <= it <= 2237
+//
+// `left` and `right` are the steps by which the chair edges over while it faces this way. Each
+// meets or crosses the one that comes toward it from the next heading. So she can follow any slant,
+// by rolling and edging in turn.
+pub data Direction { x: Component, y: Component, length: Thousandths, left: Stride, right: Stride }
+pub type Stride = (Int, Int)
+pub type Component = Int where -4 <= it <= 4
+pub type Thousandths = Int where 1000 <= it <= 4124
 
 const directions = [
-  Direction { x: 1, y: 0, length: 1000 },
-  Direction { x: 2, y: 1, length: 2237 },
-  Direction { x: 1, y: 1, length: 1415 },
-  Direction { x: 1, y: 2, length: 2237 },
-  Direction { x: 0, y: 1, length: 1000 },
-  Direction { x: -1, y: 2, length: 2237 },
-  Direction { x: -1, y: 1, length: 1415 },
-  Direction { x: -2, y: 1, length: 2237 },
-  Direction { x: -1, y: 0, length: 1000 },
-  Direction { x: -2, y: -1, length: 2237 },
-  Direction { x: -1, y: -1, length: 1415 },
-  Direction { x: -1, y: -2, length: 2237 },
-  Direction { x: 0, y: -1, length: 1000 },
-  Direction { x: 1, y: -2, length: 2237 },
-  Direction { x: 1, y: -1, length: 1415 },
-  Direction { x: 2, y: -1, length: 2237 },
+  Direction { x: 1, y: 0, length: 1000, left: (5, -1), right: (5, 1) },
+  Direction { x: 4, y: 1, length: 4124, left: (8, 1), right: (5, 2) },
+  Direction { x: 2, y: 1, length: 2237, left: (3, 1), right: (5, 3) },
+  Direction { x: 3, y: 2, length: 3606, left: (5, 3), right: (5, 4) },
+  Direction { x: 1, y: 1, length: 1415, left: (5, 4), right: (4, 5) },
+  Direction { x: 2, y: 3, length: 3606, left: (4, 5), right: (3, 5) },
+  Direction { x: 1, y: 2, length: 2237, left: (3, 5), right: (1, 3) },
+  Direction { x: 1, y: 4, length: 4124, left: (2, 5), right: (1, 8) },
+  Direction { x: 0, y: 1, length: 1000, left: (1, 5), right: (-1, 5) },
+  Direction { x: -1, y: 4, length: 4124, left: (-1, 8), right: (-2, 5) },
+  Direction { x: -1, y: 2, length: 2237, left: (-1, 3), right: (-3, 5) },
+  Direction { x: -2, y: 3, length: 3606, left: (-3, 5), right: (-4, 5) },
+  Direction { x: -1, y: 1, length: 1415, left: (-4, 5), right: (-5, 4) },
+  Direction { x: -3, y: 2, length: 3606, left: (-5, 4), right: (-5, 3) },
+  Direction { x: -2, y: 1, length: 2237, left: (-5, 3), right: (-3, 1) },
+  Direction { x: -4, y: 1, length: 4124, left: (-5, 2), right: (-8, 1) },
+  Direction { x: -1, y: 0, length: 1000, left: (-5, 1), right: (-5, -1) },
+  Direction { x: -4, y: -1, length: 4124, left: (-8, -1), right: (-5, -2) },
+  Direction { x: -2, y: -1, length: 2237, left: (-3, -1), right: (-5, -3) },
+  Direction { x: -3, y: -2, length: 3606, left: (-5, -3), right: (-5, -4) },
+  Direction { x: -1, y: -1, length: 1415, left: (-5, -4), right: (-4, -5) },
+  Direction { x: -2, y: -3, length: 3606, left: (-4, -5), right: (-3, -5) },
+  Direction { x: -1, y: -2, length: 2237, left: (-3, -5), right: (-1, -3) },
+  Direction { x: -1, y: -4, length: 4124, left: (-2, -5), right: (-1, -8) },
+  Direction { x: 0, y: -1, length: 1000, left: (-1, -5), right: (1, -5) },
+  Direction { x: 1, y: -4, length: 4124, left: (1, -8), right: (2, -5) },
+  Direction { x: 1, y: -2, length: 2237, left: (1, -3), right: (3, -5) },
+  Direction { x: 2, y: -3, length: 3606, left: (3, -5), right: (4, -5) },
+  Direction { x: 1, y: -1, length: 1415, left: (4, -5), right: (5, -4) },
+  Direction { x: 3, y: -2, length: 3606, left: (5, -4), right: (5, -3) },
+  Direction { x: 2, y: -1, length: 2237, left: (5, -3), right: (3, -1) },
+  Direction { x: 4, y: -1, length: 4124, left: (5, -2), right: (8, -1) },
 ]
 
 pub fn direction(heading: Heading) -> Direction { directions[heading] }
@@ -57,19 +80,19 @@ pub fn turned(heading: Heading, notches: Int) -> Heading {
   (heading + notches).floor_mod(heading_count)
 }
 
-// A move rolls up to `strides` lattice steps, of which the last leans toward a neighboring heading
-// if the chair is edging over to one side. Or else it turns by one notch on the spot.
+// A move rolls up to `strides` of its heading's steps, which are the left or right ones if it has a
+// `lean`. Or else it turns by one notch on the spot.
 pub table Move | strides: Int | lean: Int | turn: Int {
   roll         | 9            | 0         | 0
   inch         | 1            | 0         | 0
   turn_left    | 0            | 0         | -1
   turn_right   | 0            | 0         | 1
-  edge_left    | 4            | -1        | 0
-  edge_right   | 4            | 1         | 0
+  edge_left    | 1            | -1        | 0
+  edge_right   | 1            | 1         | 0
   roll_back    | -9           | 0         | 0
   inch_back    | -1           | 0         | 0
-  back_left    | -4           | 1         | 0
-  back_right   | -4           | -1        | 0
+  back_left    | -1           | 1         | 0
+  back_right   | -1           | -1        | 0
 }
 
 pub fn Move.is_reversing(self) -> Bool { @strides < 0 }
@@ -79,15 +102,18 @@ const longest_roll = 9000
 
 // How far this move takes the chair's center, in lattice steps.
 pub fn Move.shift(self, heading: Heading) -> (Int, Int) {
-  straight = direction(heading)
-  leaning = direction(turned(heading, @lean))
+  facing = direction(heading)
+  (x, y) = match @lean {
+    -1 => facing.left
+    1 => facing.right
+    else => (facing.x, facing.y)
+  }
 
   // A slanting step is longer, so fewer are taken. Otherwise the route with the fewest moves would
   // be a zigzag.
-  most = longest_roll / straight.length
-  last = @strides.clamp(-1, 1)
-  others = @strides.clamp(-most, most) - last
-  (others * straight.x + last * leaning.x, others * straight.y + last * leaning.y)
+  most = longest_roll / facing.length
+  strides = @strides.clamp(-most, most)
+  (strides * x, strides * y)
 }
 
 // It's none only far beyond the edge of any plan.

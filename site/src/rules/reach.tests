@@ -17,14 +17,14 @@ test "she reaches to the front and to each side, but not behind her seat" {
 }
 
 test "her reach turns with the chair" {
-  expect is_near(4, 0, 80) and not is_near(4, 0, 81) and is_near(4, 90, 0)
-  expect is_near(2, 56, 56) and not is_near(2, 57, 57)
+  expect is_near(8, 0, 80) and not is_near(8, 0, 81) and is_near(8, 90, 0)
+  expect is_near(4, 56, 56) and not is_near(4, 57, 57)
 }
 
 fn reaches_past(ground: Ground) -> Bool {
   var plan = Plan(20, 20)
   fill(edit plan, ground, 10, 0, 1, 20)
-  reaches(plan, gardener, Pose { x: 13, y: 21, heading: 4 }, cell(12, 10))
+  reaches(plan, gardener, Pose { x: 13, y: 21, heading: 8 }, cell(12, 10))
 }
 
 test "she reaches over low things, but not through walls, furniture or a bed that's too high" {
@@ -36,5 +36,5 @@ test "she reaches over low things, but not through walls, furniture or a bed tha
 test "her arm doesn't slip between cells that meet at a corner" {
   var plan = Plan(20, 20)
   plan.paint([cell(10, 9), cell(9, 10)], :wall)
-  expect not is_arm_free(plan, gardener, Pose { x: 15, y: 15, heading: 2 }, cell(11, 11))
+  expect not is_arm_free(plan, gardener, Pose { x: 15, y: 15, heading: 4 }, cell(11, 11))
 }

@@ -160,3 +160,7 @@ test "a gap that's narrower than the chair never lets it through, at any slant" 
 
   expect gets_between_tips(7, 0, 70) and gets_between_tips(5, 5, 65)
 }
+
+test "a chair that's wider than it's long can't shuffle sideways through a narrower gap" {
+  expect not gets_between_tips(9, 4, 99) and not gets_between_tips(4, 9, 100)
+}

@@ -62,7 +62,7 @@ test "a doorway that's blocked leads nowhere" {
 }
 
 test "a route takes no more moves than it needs" {
-  steps = tour_of(Plan(20, 20)).route_to(Pose { x: 19, y: 29, heading: 4 }) else panic("no route")
+  steps = tour_of(Plan(20, 20)).route_to(Pose { x: 19, y: 29, heading: 8 }) else panic("no route")
 
   // It goes 18 lattice steps, and no move goes more than 9.
   expect steps.size == 1 + 2 and steps[0].pose.y == 11

@@ -43,7 +43,7 @@ fn Placement.toward(self, other: Placement, part: F64) -> Placement {
 }
 
 const centimeters_a_second = 220.0
-const seconds_a_turn = 0.09
+const seconds_a_turn = 0.045
 
 // Where the chair is after this long, or none once it has arrived.
 pub fn Trip.placement_after(self, seconds: F64) -> Placement? {

@@ -13,7 +13,7 @@ fn on_path() -> Vantages {
 test "the nearest pose is the one alongside the soil" {
   vantages = on_path()
   expect vantages.nearest(Errand { goal: :reach, cell: cell(15, 10) })
-    == Pose { x: 13, y: 21, heading: 4 }
+    == Pose { x: 13, y: 21, heading: 8 }
   expect vantages.nearest(Errand { goal: :reach, cell: cell(16, 10) }) is none
 }
 
