@@ -139,6 +139,11 @@ test "a straight path with 85 cm clear serves her from end to end, at any slant"
   expect rolls_forward_to(plan, path.cell_at(820.0 - 70.0 * F64(spot), 0.0))
 }
 
+test "Try a spot doesn't reverse to the far end of a path that she can roll along" {
+  path = Sketch { degrees: 30.6, nudge: 0.2, clear: 85.0 }
+  expect rolls_forward_to(path.plan(), path.cell_at(820.0, 0.0))
+}
+
 // Two thin walls cross the patio. Their tips are so many cells apart, across and down.
 fn gets_between_tips(across: Int, down: Int, width: Width) -> Bool {
   var plan = Plan(26, 38)

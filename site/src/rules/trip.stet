@@ -2,7 +2,7 @@
 import math { tau }
 import ./plan { Cell }
 import ./pose { Pose, direction, lattice_size }
-import ./tour { Step, is_route }
+import ./tour { Step, is_route, never_reverses }
 import ./vantage { Errand, Goal, Vantages, serves }
 
 pub data Trip { steps: List<Step> } where steps.size > 0
@@ -14,6 +14,13 @@ pub fn plan_trip(vantages: Vantages, goal: Goal, cell: Cell) -> Trip? {
   claim if result is some(trip) {
     is_route(vantages.tour.search.floor, trip.steps)
       and serves(vantages.tour, Errand { goal, cell }, trip.steps[trip.steps.size - 1].pose)
+  }
+
+  // If she could get there by rolling forward, then the trip does.
+  claim every pose: Pose {
+    if serves(vantages.tour, Errand { goal, cell }, pose) and vantages.tour.has_forward(pose) {
+      result is some(trip) and never_reverses(trip.steps)
+    }
   }
 
   end = vantages.nearest(Errand { goal, cell, is_round_trip: true })
