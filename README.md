@@ -69,6 +69,7 @@ and the reach described above, and not about a real chair.
 - **Rule 3.** Reachable and unreachable cells add up to all the soil on the patio, and to all the
   cells of each bed.
 - A trip that's planned for **Try a spot** is such a route, and ends over the spot or in reach of it.
+  It doesn't reverse if she could get there by rolling forward.
 
 ## What's only tested
 

@@ -61,6 +61,7 @@ test "she reaches a bed beside it" {
   var plan = brushed_to(cell(71, 27))
   fill(edit plan, :bed(70), 60, 31, 4, 2)
   expect survey(plan, Chair {}).soil == Tally { reachable: 8 }
+  expect rolls_forward_to(plan, cell(62, 31))
 }
 
 test "one cell of steps in its middle stops her, and so does a 60 cm brush" {

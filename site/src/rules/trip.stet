@@ -23,7 +23,8 @@ pub fn plan_trip(vantages: Vantages, goal: Goal, cell: Cell) -> Trip? {
     }
   }
 
-  end = vantages.nearest(Errand { goal, cell, is_round_trip: true })
+  end = vantages.nearest(Errand { goal, cell, way: :round_trip })
+    else vantages.nearest(Errand { goal, cell, way: :forward })
     else try vantages.nearest(Errand { goal, cell })
   Trip { steps: try vantages.tour.route_to(end) }
 }

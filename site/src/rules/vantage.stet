@@ -8,16 +8,25 @@ import ./tour { Tour }
 
 pub type Goal = cover | reach
 
-// With `is_round_trip`, only poses that need no reversing will do, either there or back.
-pub data Errand { goal: Goal, cell: Cell, is_round_trip: Bool = false }
+// She gets there `somehow`, or with no reversing on the way there, or with none there or back.
+pub type Way = somehow | forward | round_trip
+
+pub data Errand { goal: Goal, cell: Cell, way: Way = :somehow }
+
+fn Way.leads_to(self, tour: Tour, pose: Pose) -> Bool {
+  match self {
+    :somehow => tour.has(pose)
+    :forward => tour.has_forward(pose)
+    :round_trip => tour.is_on_round_trip(pose)
+  }
+}
 
 pub spec fn serves(tour: Tour, errand: Errand, pose: Pose) -> Bool {
   floor = tour.search.floor
-  (if errand.is_round_trip { tour.is_on_round_trip(pose) } else { tour.has(pose) })
-    and match errand.goal {
-      :cover => is_under(floor.chair, pose.heading, pose.offset_to(errand.cell))
-      :reach => reaches(floor.plan, floor.chair, pose, errand.cell)
-    }
+  errand.way.leads_to(tour, pose) and match errand.goal {
+    :cover => is_under(floor.chair, pose.heading, pose.offset_to(errand.cell))
+    :reach => reaches(floor.plan, floor.chair, pose, errand.cell)
+  }
 }
 
 // `visited` marks each point of the lattice that the chair's center gets to, whichever way it
@@ -133,5 +142,5 @@ fn is_placed_for(tour: Tour, errand: Errand, pose: Pose) -> Bool {
     :reach => is_at_arms_length(chair, pose.heading, offset)
   }
 
-  is_near and (not errand.is_round_trip or tour.is_on_round_trip(pose))
+  is_near and errand.way.leads_to(tour, pose)
 }

@@ -20,5 +20,5 @@ test "the nearest pose is the one alongside the soil" {
 test "a path with nowhere to turn has no round trip" {
   vantages = on_path()
   expect vantages.nearest(Errand { goal: :cover, cell: cell(3, 19) }) is not none
-  expect vantages.nearest(Errand { goal: :cover, cell: cell(6, 5), is_round_trip: true }) is none
+  expect vantages.nearest(Errand { goal: :cover, cell: cell(6, 5), way: :round_trip }) is none
 }

@@ -29,7 +29,7 @@ pub spec fn is_right(tour: Tour, cell: Cell, can_turn: Bool, verdict: Verdict) -
   chair = tour.search.floor.chair
   (lowest, highest) = (chair.heights.lowest, chair.heights.highest)
   is_covered = is_possible(tour, Errand { goal: :cover, cell })
-  is_passed = is_possible(tour, Errand { goal: :cover, cell, is_round_trip: true })
+  is_passed = is_possible(tour, Errand { goal: :cover, cell, way: :round_trip })
   is_reached = is_possible(tour, Errand { goal: :reach, cell })
   match verdict {
     :obstacle => ground is not :bed(_) and not chair.rolls_on(ground)
@@ -63,7 +63,7 @@ pub fn judge(vantages: Vantages, cell: Cell, can_turn: Bool) -> Verdict {
   if not floor.is_open(cell) { return :obstacle }
   if vantages.nearest(Errand { goal: :cover, cell }) is none { return :cut_off }
   if can_turn { return :turning }
-  round_trip = vantages.nearest(Errand { goal: :cover, cell, is_round_trip: true })
+  round_trip = vantages.nearest(Errand { goal: :cover, cell, way: :round_trip })
   if round_trip is none { :dead_end } else { :accessible }
 }
 

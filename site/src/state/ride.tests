@@ -68,9 +68,14 @@ test "the line under the plan describes the cell that's pointed at" {
 test "a route that has to reverse says so, and draws that part apart" {
   // Her seat only gets beside the corner of this bed by shunting to and fro.
   tab = open_with(Example.courtyard.plan())
-  send_to(tab, 6, 44)
+  send_to(tab, 5, 44)
   expect text_of(tab, "#outcome").ends_with("ride, some of it in reverse.")
   expect drawn(tab, "reversing") != ""
+
+  // Shunting would get her nearer to the next cell too, but she can reach that one without it.
+  send_to(tab, 6, 44)
+  expect text_of(tab, "#outcome").ends_with("ride. You'd have to reverse to get back.")
+  expect drawn(tab, "reversing") == ""
 }
 
 test "a route is dropped when the chair changes" {
