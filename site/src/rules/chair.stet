@@ -37,6 +37,9 @@ pub fn Chair.rolls_on(self, ground: Ground) -> Bool {
   }
 }
 
+// A little over its diagonal, to keep searches around it small.
+pub fn Chair.span(self) -> Int { max(@length, @width) + min(@length, @width) / 2 }
+
 // No chair turns in less than its own diagonal, whatever turning space was entered.
 pub fn Chair.turning_circle(self) -> TurningSpace {
   claim result >= @turning_space and result * result >= @width * @width + @length * @length

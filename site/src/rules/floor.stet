@@ -1,7 +1,10 @@
 // Where one chair may stand and move on one plan. The spec functions give the rule, and a `Floor`
 // is proved to answer just as they do, only quickly.
 import ./chair { Chair, TurningSpace }
-import ./footprint { is_in_circle, stands_on, sweeps }
+import ./footprint {
+  extent, is_in_circle, rolls_within_span, stands_on, stays_in_extent, sweeps,
+  sweeps_where_it_lands,
+}
 import ./plan { Cell, Plan, cell_size }
 import ./pose { Heading, Move, Offset, Pose, away_from_house, heading_count, lattice_size }
 
@@ -53,7 +56,14 @@ pub type Floor {
   pub readonly chair: Chair,
   pub readonly circle: TurningSpace,
   stencils: List<List<Stencil>>,
+  // Whether the chair rolls on each of the plan's cells.
+  open: List<Bool>,
 }
+  claim every cell: Cell {
+    if @plan.has(cell) {
+      @open.get(@plan.position(cell)) == @chair.rolls_on(@plan.at(cell))
+    }
+  }
   claim @circle >= @chair.turning_space
   claim @stencils.size == stance_count
   claim every stance in 0..stance_count {
@@ -77,7 +87,8 @@ pub fn Floor.new(plan: Plan, chair: Chair) -> Floor {
     stencils.push(Move.all.map(move => stencil(chair, circle, pose_of(stance), move)))
   }
 
-  Floor { plan, chair, circle, stencils }
+  open = plan.cells().map(cell => chair.rolls_on(plan.at(cell)))
+  Floor { plan, chair, circle, stencils, open }
 }
 
 fn stance_of(pose: Pose) -> Stance {
@@ -103,8 +114,15 @@ fn stencil(chair: Chair, circle: TurningSpace, pose: Pose, move: Move) -> Stenci
   }
 
   var neighbors = List<Neighbor>()
-  for down in -window..window + 1 {
-    for right in -window..window + 1 {
+  span = (extent(chair, circle, pose.heading, move) + lattice_size) / cell_size
+  prove every other: Neighbor {
+    if enters(chair, circle, pose, move, other) { max(other.right.abs(), other.down.abs()) <= span }
+  } by {
+    stays_in_extent(chair, circle, pose.heading, move, pose.offset_to(cell_by(pose, other)))
+  }
+
+  for down in -span..span + 1 {
+    for right in -span..span + 1 {
       invariant every other: Neighbor {
         neighbors.has(other)
           == ((other.down < down or other.down == down and other.right < right)
@@ -119,13 +137,33 @@ fn stencil(chair: Chair, circle: TurningSpace, pose: Pose, move: Move) -> Stenci
   neighbors
 }
 
-pub fn Floor.is_open(self, cell: Cell) -> Bool { @chair.rolls_on(@plan.at(cell)) }
+pub fn Floor.is_open(self, cell: Cell) -> Bool {
+  claim result == @chair.rolls_on(@plan.at(cell))
+
+  @plan.has(cell) and @open[@plan.position(cell)]
+}
 
 pub fn Floor.fits(self, pose: Pose) -> Bool {
   claim result == is_clear(@plan, @chair, pose)
 
+  prove every cell: Cell {
+    if stands_on(@chair, pose.heading, pose.offset_to(cell)) {
+      cell_by(pose, neighbor_at(pose, cell)) == cell
+    }
+  } by {
+    rolls_within_span(@chair, pose.heading, Offset { x: 0, y: 0 }, pose.offset_to(cell))
+  }
+
   for down in -window..window + 1 {
     for right in -window..window + 1 {
+      invariant every other: Cell {
+        near = neighbor_at(pose, other)
+        if (near.down < down or near.down == down and near.right < right)
+            and stands_on(@chair, pose.heading, pose.offset_to(other)) {
+          @chair.rolls_on(@plan.at(other))
+        }
+      }
+
       cell = cell_by(pose, Neighbor { right, down })
       if stands_on(@chair, pose.heading, pose.offset_to(cell)) and not @is_open(cell) {
         return false
@@ -194,6 +232,21 @@ pub fn Floor.starts(self) -> List<Pose> {
 pub proof fn lands_clear(floor: Floor, pose: Pose, move: Move, next: Pose) {
   require is_clear_move(floor, pose, move) and pose.after(move) == next
   claim is_clear(floor.plan, floor.chair, next)
+
+  prove every cell: Cell {
+    if stands_on(floor.chair, next.heading, next.offset_to(cell)) {
+      sweeps(floor.chair, floor.circle, pose.heading, move, pose.offset_to(cell))
+    }
+  } by {
+    sweeps_where_it_lands(
+      floor.chair,
+      floor.circle,
+      pose.heading,
+      move,
+      pose.offset_to(cell),
+      next.offset_to(cell),
+    )
+  }
 }
 
 // A chair that's clear has its center on the plan.

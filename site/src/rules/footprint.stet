@@ -5,6 +5,8 @@ import ./chair { Chair }
 import ./plan { cell_size }
 import ./pose { Direction, Heading, Move, Offset, direction, lattice_size, turned }
 
+part proofs/footprint
+
 const half_cell = cell_size / 2
 
 // This halves a size, and undoes the thousandths in a direction's length.
@@ -24,13 +26,10 @@ pub fn stands_on(chair: Chair, heading: Heading, cell: Offset) -> Bool {
 // Whether the chair overlaps the cell at any time in a move. `circle` is its turning circle.
 pub fn sweeps(chair: Chair, circle: Int, heading: Heading, move: Move, cell: Offset) -> Bool {
   if move.turn == 0 {
-    (x, y) = move.shift(heading)
-    shift = Offset { x: x * lattice_size, y: y * lattice_size }
-    facing = direction(heading)
     return rolls_over(
-      if move.lean == 0 { chair } else { edging(chair, facing, shift) },
-      facing,
-      shift,
+      outline(chair, heading, move),
+      direction(heading),
+      travel(heading, move),
       cell,
     )
   }
@@ -40,16 +39,30 @@ pub fn sweeps(chair: Chair, circle: Int, heading: Heading, move: Move, cell: Off
     or stands_on(chair, next, cell)
 }
 
+// No cell that a move sweeps is further than this from where it begins, across or down.
+pub fn extent(chair: Chair, circle: Int, heading: Heading, move: Move) -> Int {
+  shift = travel(heading, move)
+  across = max(circle, outline(chair, heading, move).span())
+  across / 2 + max(shift.x.abs(), shift.y.abs()) + half_cell
+}
+
+fn travel(heading: Heading, move: Move) -> Offset {
+  (x, y) = move.shift(heading)
+  Offset { x: x * lattice_size, y: y * lattice_size }
+}
+
 // Edging over takes a stretch of ground that's at least as long as the chair is wide. Otherwise a
 // short, wide chair could shuffle sideways through a gap that's narrower than it is.
-fn edging(chair: Chair, facing: Direction, shift: Offset) -> Chair {
-  run = 1000 * facing.ahead(shift).abs() / facing.length
+fn outline(chair: Chair, heading: Heading, move: Move) -> Chair {
+  if move.lean == 0 { return chair }
+  facing = direction(heading)
+  run = 1000 * facing.ahead(travel(heading, move)).abs() / facing.length
   Chair { ..chair, length: max(chair.length, chair.width - run) }
 }
 
 // Two convex shapes are apart if their shadows on some line are. The lines worth trying are the
 // chair's two axes, the cell's two, and the one across its way if it's edging over.
-fn rolls_over(chair: Chair, facing: Direction, shift: Offset, cell: Offset) -> Bool {
+inline fn rolls_over(chair: Chair, facing: Direction, shift: Offset, cell: Offset) -> Bool {
   (length, width) = (chair.length * facing.length, chair.width * facing.length)
   (x, y) = (facing.x.abs(), facing.y.abs())
   cell_shadow = half_cell * (x + y)

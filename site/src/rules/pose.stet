@@ -102,6 +102,8 @@ const longest_roll = 9000
 
 // How far this move takes the chair's center, in lattice steps.
 pub fn Move.shift(self, heading: Heading) -> (Int, Int) {
+  claim result.0.abs() <= 9 and result.1.abs() <= 9
+
   facing = direction(heading)
   (x, y) = match @lean {
     -1 => facing.left

@@ -1,5 +1,6 @@
 // A breadth-first search of the chair's poses. Whatever it has found so far has a way back to the
 // door, since each stop names an earlier one from which a clear move leads to it.
+import bitset { BitSet }
 import ./floor { Floor, is_at_door, is_clear, is_clear_move, lands_clear, stays_on_plan }
 import ./plan { most_cells }
 import ./pose { Move, Pose, heading_count }
@@ -14,7 +15,10 @@ pub type Search {
   pub readonly stops: List<Stop>,
   // For each pose on the plan, its position in `stops`, or -1.
   positions: List<i32>,
+  // The slots of `positions` that are filled. It's small enough to stay in the processor's cache.
+  filled: BitSet,
 }
+  claim every at, i in @positions { @filled.has(at) == (i != -1) }
   claim @positions.size == 2 * @floor.plan.rows * lattice_span * heading_count
   claim every i, stop in @stops {
     is_on_lattice(@floor, stop.pose) and @positions[slot(stop.pose)] == i
@@ -51,7 +55,7 @@ pub fn Search.new(floor: Floor) -> Search {
   }
 
   positions = List.filled(2 * floor.plan.rows * lattice_span * heading_count, i32(-1))
-  var search = Search { floor, stops: [], positions }
+  var search = Search { floor, stops: [], positions, filled: BitSet() }
   starts = floor.starts()
   for i, pose in starts {
     invariant every done in starts[..i] { search.has(done) }
@@ -71,7 +75,11 @@ pub fn Search.position(self, pose: Pose) -> Size? {
   if is_on_lattice(@floor, pose) { Size.of(@positions[slot(pose)]) } else { none }
 }
 
-pub fn Search.has(self, pose: Pose) -> Bool { @position(pose) is not none }
+pub fn Search.has(self, pose: Pose) -> Bool {
+  claim result == (@position(pose) is not none)
+
+  is_on_lattice(@floor, pose) and @filled.has(slot(pose))
+}
 
 fn Search.add(edit self, stop: Stop) {
   proved require not @has(stop.pose) and is_clear(@floor.plan, @floor.chair, stop.pose)
@@ -81,6 +89,7 @@ fn Search.add(edit self, stop: Stop) {
 
   proof stays_on_plan(@floor.plan, @floor.chair, stop.pose)
   @positions[slot(stop.pose)] = i32(@stops.size)
+  @filled.add(slot(stop.pose))
   @stops.push(stop)
 }
 
@@ -102,8 +111,11 @@ pub spec fn Search.extends(self, before: Search, may_reverse: Bool) -> Bool {
       or every i in before.stops.size..@stops.size { not @stops[i].move.is_reversing() })
 }
 
-// Makes moves from every stop, including the new ones, until none leads anywhere new.
-pub fn Search.spread(edit self, may_reverse: Bool) {
+// Makes moves from every stop, including the new ones, until none leads anywhere new. The first
+// `rolled_from` stops have had their forward moves tried already.
+pub fn Search.spread(edit self, may_reverse: Bool, rolled_from: Size) {
+  proved require rolled_from <= @stops.size
+  proved require every i in 0..rolled_from { @has_tried_all(@stops[i].pose, false) }
   claim @extends(old self, may_reverse)
   claim every stop in @stops {
     every move: Move {
@@ -114,31 +126,36 @@ pub fn Search.spread(edit self, may_reverse: Bool) {
   var done = 0
   while done < @stops.size {
     // The stops before `done` have had all their moves tried, and the rest are the queue.
+    invariant every i in 0..max(done, rolled_from) { @has_tried_all(@stops[i].pose, false) }
     invariant every i in 0..done {
-      every move: Move {
-        if may_reverse or not move.is_reversing() { @has_tried(@stops[i].pose, move) }
-      }
+      if may_reverse { @has_tried_all(@stops[i].pose, true) }
     }
 
-    @branch(done, may_reverse)
+    if done >= rolled_from { @branch(done, false) }
+    if may_reverse { @branch(done, true) }
     done += 1
   }
 }
 
-fn Search.branch(edit self, from: Size, may_reverse: Bool) {
-  proved require from < @stops.size
-  claim @extends(old self, may_reverse)
-  claim every move: Move {
-    if may_reverse or not move.is_reversing() { @has_tried(@stops[from].pose, move) }
+pub spec fn Search.has_tried_all(self, pose: Pose, in_reverse: Bool) -> Bool {
+  every move: Move {
+    if move.is_reversing() == in_reverse { @has_tried(pose, move) }
   }
+}
+
+// Tries either the forward moves from one stop, or the reversing ones.
+fn Search.branch(edit self, from: Size, in_reverse: Bool) {
+  proved require from < @stops.size
+  claim @extends(old self, in_reverse)
+  claim @has_tried_all(@stops[from].pose, in_reverse)
 
   pose = copy @stops[from].pose
   for i, move in Move.all {
     invariant every tried: Move {
-      if Int(tried) < i and (may_reverse or not tried.is_reversing()) { @has_tried(pose, tried) }
+      if Int(tried) < i and tried.is_reversing() == in_reverse { @has_tried(pose, tried) }
     }
 
-    if move.is_reversing() and not may_reverse { continue }
+    if move.is_reversing() != in_reverse { continue }
     next = pose.after(move) else continue
     if not @has(next) and @floor.allows(pose, move) {
       proof lands_clear(@floor, pose, move, next)

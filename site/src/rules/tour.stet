@@ -53,10 +53,10 @@ pub fn Tour.new(floor: Floor) -> Tour {
   claim result.search.floor == floor
 
   var search = Search(floor)
-  search.spread(false)
+  search.spread(false, 0)
   forward_count = search.stops.size
   spec forward = search
-  search.spread(true)
+  search.spread(true, forward_count)
   prove every pose: Pose {
     if forward.has(pose) { is_among_first(search, forward_count, pose) }
   }

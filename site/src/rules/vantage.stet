@@ -53,7 +53,7 @@ pub fn Vantages.visits(self, x: Int, y: Int) -> Bool { is_marked(@visited, x, y)
 // No pose that serves a goal is more than this many lattice steps from its cell.
 fn search_radius(chair: Chair, goal: Goal) -> Int {
   span = match goal {
-    :cover => chair.length + chair.width
+    :cover => chair.span()
     :reach => max(chair.length + 2 * chair.front_reach, chair.width + 2 * chair.side_reach)
   }
 

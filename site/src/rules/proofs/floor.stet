@@ -13,17 +13,6 @@ proof fn shares_offsets(pose: Pose, neighbor: Neighbor) {
   claim model.offset_to(cell_by(model, neighbor)) == pose.offset_to(cell_by(pose, neighbor))
 }
 
-proof fn stays_in_window(
-  chair: Chair,
-  circle: TurningSpace,
-  heading: Heading,
-  move: Move,
-  offset: Offset,
-) {
-  require sweeps(chair, circle, heading, move, offset)
-  claim offset.x.abs() <= window * cell_size and offset.y.abs() <= window * cell_size
-}
-
 proof fn only_entered_cells_matter(floor: Floor, pose: Pose, move: Move) {
   require is_clear(floor.plan, floor.chair, pose)
   require every neighbor: Neighbor {
@@ -39,7 +28,7 @@ proof fn only_entered_cells_matter(floor: Floor, pose: Pose, move: Move) {
       floor.is_open(cell)
     }
   } by {
-    stays_in_window(floor.chair, floor.circle, pose.heading, move, pose.offset_to(cell))
+    stays_in_extent(floor.chair, floor.circle, pose.heading, move, pose.offset_to(cell))
     prove cell_by(pose, neighbor_at(pose, cell)) == cell
   }
 }
