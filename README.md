@@ -63,6 +63,9 @@ and the reach described above, and not about a real chair.
   center is under the chair in one of those positions.
 - A cell counts as stood on if any point of it is under the chair. Steps, beds, furniture and walls
   are never allowed, and the chair can't skip the row of cells just outside the door.
+- **Straight paths.** The 65 by 110 cm chair has a heading that faces along any slant. Whenever it
+  faces along a path with 85 cm clear, with all four corners on it, it has a forward move that passes
+  over the path's cells alone, and leaves it further along and still lined up.
 - **Rule 2.** Soil is judged reachable just when it's in her height range, and in her oval from one
   of those positions with nothing in the way. Nothing in that oval is further from her seat than
   the longer of her two reaches goes.
@@ -87,7 +90,7 @@ and the reach described above, and not about a real chair.
 
 | In site/src | |
 |-|-|
-| rules/ | Plain functions, with the claims. Read `footprint`, `floor`, `tour`, `reach` and `verdict` for the rules. `survey` gathers the answers, and runs as Wasm in a worker |
+| rules/ | Plain functions, with the claims. Read `footprint`, `floor`, `tour`, `reach` and `verdict` for the rules, and `straight` for why the moves are enough. `survey` gathers the answers, and runs as Wasm in a worker |
 | state/ | The page's vars: the saved design, the stroke under way, the latest survey and the ride |
 | drawing/, board.stet | The plan, in SVG |
 | panels/, words.stet | The forms and results around it |
