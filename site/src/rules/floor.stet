@@ -181,8 +181,6 @@ pub fn Floor.allows(self, pose: Pose, move: Move) -> Bool {
   cells = @stencils[stance_of(pose)][Int(move)]
   prove every neighbor: Neighbor {
     cells.has(neighbor) == enters(@chair, @circle, pose, move, neighbor)
-  } by {
-    shares_offsets(pose, neighbor)
   }
 
   for neighbor in cells {

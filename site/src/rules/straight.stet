@@ -10,7 +10,8 @@ part proofs/straight
 // The chair that the page starts with.
 const usual = Chair { width: 65, length: 110 }
 
-// A path runs along `way`. It's the points whose distance `across` that is from `left` to `right`.
+// A path runs along `way`. It's the points whose distance `across` that way is from `left` to
+// `right`.
 pub data Strip { way: Offset, left: Int, right: Int }
 
 // How far a point is to the right of a line along `way`, times the length of `way`.
@@ -100,7 +101,6 @@ pub proof fn is_never_stopped(path: Strip, pose: Pose, circle: Int) {
   spec heading = pose.heading
   spec edge = edge_toward(heading, path.way)
   leaves_room_to_edge(path, heading)
-  drifts_both_ways(heading, path.way)
   spec middle = across(path.way, pose.center())
   spec inched = middle + drift(heading, :inch, path.way)
   spec edged = middle + drift(heading, edge, path.way)
@@ -113,6 +113,8 @@ pub proof fn is_never_stopped(path: Strip, pose: Pose, circle: Int) {
     inched,
     edged,
   )
+
+  // She inches on if that keeps her on the path, and otherwise edges over.
   if fits(path, heading, inched) {
     follows(path, pose, :inch, circle)
   } else {

@@ -7,12 +7,6 @@ spec fn neighbor_at(pose: Pose, cell: Cell) -> Neighbor {
   }
 }
 
-proof fn shares_offsets(pose: Pose, neighbor: Neighbor) {
-  spec model = pose_of(stance_of(pose))
-  claim model.heading == pose.heading
-  claim model.offset_to(cell_by(model, neighbor)) == pose.offset_to(cell_by(pose, neighbor))
-}
-
 proof fn only_entered_cells_matter(floor: Floor, pose: Pose, move: Move) {
   require is_clear(floor.plan, floor.chair, pose)
   require every neighbor: Neighbor {

@@ -22,7 +22,7 @@ pub proof fn stays_in_extent(
 pub proof fn rolls_within_span(chair: Chair, heading: Heading, shift: Offset, cell: Offset) {
   require rolls_over(chair, direction(heading), shift, cell)
   claim cell.x.abs() <= chair.span() / 2 + shift.x.abs() + half_cell by { cases heading }
-  claim cell.y.abs() <= chair.span() / 2 + shift.y.abs() + half_cell by { cases heading }
+  claim cell.y.abs() <= chair.span() / 2 + shift.y.abs() + half_cell
 }
 
 // `before` and `after` are the offsets of one cell from the two ends of a move.

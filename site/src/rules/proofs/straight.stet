@@ -13,15 +13,6 @@ spec fn fits(path: Strip, heading: Heading, middle: Int) -> Bool {
   scale(heading) * min(middle - path.left, path.right - middle) >= chair_shadow(heading, path.way)
 }
 
-proof fn drifts_both_ways(heading: Heading, way: Offset) {
-  require faces(heading, way)
-
-  spec inch = drift(heading, :inch, way)
-  spec edge = drift(heading, edge_toward(heading, way), way)
-  claim inch <= 0 <= edge or edge <= 0 <= inch by { cases heading }
-  claim scale(heading) > 0 by { cases heading }
-}
-
 proof fn leaves_room_to_edge(path: Strip, heading: Heading) {
   require path.is_as_wide_as(85) and faces(heading, path.way)
 
@@ -38,7 +29,6 @@ proof fn leaves_room_to_edge(path: Strip, heading: Heading) {
       facing.y,
       facing.length,
     )
-    cases heading
   }
 }
 
@@ -50,10 +40,11 @@ proof fn is_no_shorter_than_its_shadow(width: Int, a: Int, b: Int, x: Int, y: In
 
   spec ahead = a * x + b * y
   spec aside = a * y - b * x
+
+  // So `ahead` is at most the product of the two lengths.
   prove (a * a + b * b) * (x * x + y * y) == ahead * ahead + aside * aside
   prove (width * width) * (length * length)
     >= (85 * 85 * (a * a + b * b)) * (1_000_000 * (x * x + y * y))
-  prove (width * length) * (width * length) >= (85_000 * ahead) * (85_000 * ahead)
   has_larger_root(width * length, 85_000 * ahead)
 }
 
@@ -94,8 +85,6 @@ proof fn follows(path: Strip, pose: Pose, move: Move, circle: Int) {
   prove pose.after(move) == next
   prove across(path.way, next.center())
     == across(path.way, pose.center()) + drift(pose.heading, move, path.way)
-  prove along(path.way, next.center())
-    == along(path.way, pose.center()) + lattice_size * along(path.way, stride)
   prove every cell: Offset {
     if sweeps(usual, circle, pose.heading, move, cell) { path.overlaps(pose, cell) }
   } by {
@@ -135,9 +124,9 @@ proof fn goes_on(heading: Heading, move: Move, way: Offset) {
   require faces(heading, way) and move is :inch | :edge_left | :edge_right
 
   spec stride = step(heading, move)
-  claim move.shift(heading) == (stride.x, stride.y) by { cases heading }
-  claim along(way, stride) > 0 by { cases heading }
-  claim scale(heading) > 0 by { cases heading }
+  claim move.shift(heading) == (stride.x, stride.y)
+  claim along(way, stride) > 0
+  claim scale(heading) > 0
 }
 
 // How far to one side of a line along `way` a swept cell's center can be, times `scale`.
@@ -169,7 +158,6 @@ proof fn sweeps_within(
   spec p = edge.lean * across(way, leaning)
   spec q = edge.lean * across(straight, way)
   spec whole = edge.lean * across(straight, leaning)
-  prove whole * across(way, cell) == p * across(straight, cell) + q * across(leaning, cell)
   blend(
     p,
     q,
@@ -202,9 +190,7 @@ proof fn sweeps_within_its_steps(
     cases heading
   }
 
-  claim scale(heading) * (side * across(leaning, cell)) < limit(heading, move, leaning, side) by {
-    cases heading
-  }
+  claim scale(heading) * (side * across(leaning, cell)) < limit(heading, move, leaning, side)
 }
 
 proof fn limits_blend(heading: Heading, move: Move, way: Offset, side: Int) {
@@ -217,11 +203,9 @@ proof fn limits_blend(heading: Heading, move: Move, way: Offset, side: Int) {
   spec p = edge.lean * across(way, leaning)
   spec q = edge.lean * across(straight, way)
   spec whole = edge.lean * across(straight, leaning)
-  claim p >= 0 and q >= 0 and p + q > 0 and whole > 0 by { cases heading }
+  claim p >= 0 and q >= 0 and p + q > 0 and whole > 0
   claim p * limit(heading, move, straight, side) + q * limit(heading, move, leaning, side)
-      == whole * limit(heading, move, way, side) by {
-    cases heading
-  }
+    == whole * limit(heading, move, way, side)
 }
 
 proof fn blend(
