@@ -37,7 +37,17 @@ The brief leaves the rest open, and these are the choices made here.
   length clear outside. Its center keeps to a 5 cm lattice, and it faces one of 32 ways. It rolls
   forward or back, or turns about its center. It can also edge sideways by up to 5 cm while it rolls
   at least five times as far, on a stretch of ground that's at least as long as the chair is wide. A
-  straight gap of exactly its width lets it through. On the slant it may need a little more.
+  straight gap of exactly its width lets it through.
+- **Slanting paths** take more room, since the chair can be about 7 degrees askew to them. Once she's
+  lined up, she can roll forward along any straight path that's as wide as this table says, measured
+  square across and clear of every corner. At the worst slant, a centimeter less can stop her.
+
+  | Chair | Clear width | To spare |
+  |-|-|-|
+  | 65 by 110 cm, which the page starts with | 77 cm | 12 cm |
+  | 65 by 160 cm, the longest | 82 cm | 17 cm |
+  | 160 cm long, of any width | its width plus 19 cm | 19 cm at most |
+
 - **Turning.** A full turn takes her whole turning circle, and part of a turn takes part of it. The
   circle is never less than the chair's diagonal.
 - **Reversing.** Ground outside a turning space needs reversing unless she can roll forward onto
@@ -78,7 +88,12 @@ and the reach described above, and not about a real chair.
 
 - That the cells counted for a move are all those that a moving rectangle passes over. A test plays
   out generated moves with trigonometry.
-- That the chair's whole width has to fit the door.
+- That the chair's whole width has to fit the door, and that a gap narrower than the chair never
+  lets it through, at any slant.
+- The limits in the table of slanting paths, on generated paths and at the worst slants that a
+  search found. Only 85 cm, for the 65 by 110 cm chair, is proved.
+- That she can line up with a slanting path from a paved square, and that the shading, the trouble
+  spots, the soil and **Try a spot** then agree.
 - The shape of her oval, and which cells lie in her arm's way.
 - That a way back to the door is a way out played backward, which dead ends rely on.
 - Finding the turning spaces and the pinch points, choosing which patches to list, and grouping

@@ -1,9 +1,10 @@
 // Straight paths and gaps that don't run along the grid.
 import math { tau }
-import ./chair { Chair, Width }
+import ./chair { Chair, Length, Width }
 import ./examples { fill }
 import ./floor { Floor }
 import ./plan { Cell, Plan }
+import ./pose { center_of }
 import ./shapes
 import ./sketches { cell, covered_in, lawn_with_square }
 import ./survey { survey, visit }
@@ -102,14 +103,13 @@ fn Sketch.plan(self) -> Plan {
   }
 
   start = @cell_at(0.0, 0.0)
-  side = if cos >= 0.0 { 0 } else { 107 }
-  plan.place_door(side + 1, 11)
-  fill(edit plan, :paving, side, 0, 13, start.row)
+  side = if cos >= 0.0 { 0 } else { 100 }
+  plan.place_door(side + 4, 11)
+  fill(edit plan, :paving, side, 0, 20, start.row + 10)
   plan.paint(
-    shapes.rectangle(cell(side, start.row - 6), cell(start.column, start.row + 6)),
+    shapes.rectangle(cell(side, start.row - 9), cell(start.column, start.row + 9)),
     :paving,
   )
-  fill(edit plan, :paving, side, start.row - 6, 13, 13)
   fill(edit plan, :paving, start.column - 12, start.row - 12, 25, 25)
   plan
 }
@@ -138,6 +138,59 @@ test "a straight path with 85 cm clear serves her from end to end, at any slant"
   expect found.cut_offs == [] and found.pinches.all(pinch => pinch.squeeze == :tight)
   expect found.soil == Tally { reachable: 2 }
   expect rolls_forward_to(plan, path.cell_at(820.0 - 70.0 * F64(spot), 0.0))
+}
+
+// The chair's center rolls forward to within 130 cm of the path's end.
+fn is_followed(path: Sketch, gardener: Chair) -> Bool {
+  tour = Tour(Floor(path.plan(), gardener))
+  end = center_of(path.cell_at(path_length, 0.0))
+  tour.search.stops.any(
+    stop => stop.pose.center().is_within(130, end) and tour.has_forward(stop.pose)
+  )
+}
+
+// These are the limits that README.md gives.
+table Limit  | width: Width | length: Length | clear: Int {
+  usual      | 65           | 110            | 77
+  longest    | 65           | 160            | 82
+  worst_long | 51           | 160            | 70
+}
+
+fn Limit.chair(self) -> Chair { Chair { width: @width, length: @length } }
+
+test "a path that's as wide as the limit can be followed, at any slant" (
+  slant: Slant,
+  limit: Limit,
+) {
+  set_time_limit(240s)
+  expect is_followed(slant.sketch(limit.clear), limit.chair())
+}
+
+test "the longest chair needs 19 cm to spare, whatever its width" (slant: Slant, width: Width) {
+  set_time_limit(240s)
+  expect is_followed(slant.sketch(width + 19), Chair { width, length: 160 })
+}
+
+// A path with just this much clear, whose left side touches the lawn's corners.
+fn sloping(across: Int, down: Int, clear: Int) -> Sketch {
+  degrees = F64(down).atan2(F64(across)) * 360.0 / tau
+  Sketch { degrees, nudge: F64(clear) / 2.0 + 0.001, clear: F64(clear) }
+}
+
+// They were found by trying every slope of up to 50 cells across.
+test "on the hardest slopes the limit is enough, and a centimeter less isn't" {
+  (limit, across, down) =
+    each((Limit.usual, 7, 1), (Limit.usual, 22, 3), (Limit.longest, 8, 1), (Limit.worst_long, 8, 1))
+  expect is_followed(sloping(across, down, limit.clear), limit.chair())
+  expect not is_followed(sloping(across, down, limit.clear - 1), limit.chair())
+}
+
+test "the 90 cm brush makes a path that she can follow, at any slant" {
+  set_time_limit(120s)
+  end = cell(71, each(11..=71))
+  var plan = lawn_with_square(80, 80)
+  plan.paint(shapes.brushed(cell(11, 11), end, 9), :paving)
+  expect rolls_forward_to(plan, end)
 }
 
 test "Try a spot doesn't reverse to the far end of a path that she can roll along" {
