@@ -28,6 +28,8 @@ pub Chair is Json
 
 pub fn Chair.rolls_on(self, ground: Ground) -> Bool {
   claim if ground is :steps | :furniture | :wall | :bed(_) { not result }
+  claim result
+    == (ground == :paving or ground == :gravel and @crosses_gravel or ground == :lawn and @crosses_lawn)
 
   match ground {
     :paving => true
@@ -41,8 +43,12 @@ pub fn Chair.rolls_on(self, ground: Ground) -> Bool {
 pub fn Chair.span(self) -> Int { max(@length, @width) + min(@length, @width) / 2 }
 
 // No chair turns in less than its own diagonal, whatever turning space was entered.
+pub spec fn Chair.turns_within(self, diameter: Int) -> Bool {
+  diameter >= @turning_space and diameter * diameter >= @width * @width + @length * @length
+}
+
 pub fn Chair.turning_circle(self) -> TurningSpace {
-  claim result >= @turning_space and result * result >= @width * @width + @length * @length
+  claim @turns_within(result) and not @turns_within(result - 1)
 
   var diameter: TurningSpace = @turning_space
   while diameter * diameter < @width * @width + @length * @length { diameter += 1 }

@@ -64,7 +64,8 @@ pub type Floor {
       @open.get(@plan.position(cell)) == @chair.rolls_on(@plan.at(cell))
     }
   }
-  claim @circle >= @chair.turning_space
+  // A turn has room for the chair's corners, and asks for no more than she needs.
+  claim @chair.turns_within(@circle) and not @chair.turns_within(@circle - 1)
   claim @stencils.size == stance_count
   claim every stance in 0..stance_count {
     are_stencils(@stencils[stance], @chair, @circle, pose_of(stance))

@@ -11,6 +11,16 @@ test "one cell of steps under a corner of the chair is enough to stop it" {
   expect floor.fits(Pose { ..parked, y: 21 }) and not floor.fits(Pose { ..parked, y: 22 })
 }
 
+test "a post that a corner would hit in mid-turn stops it, however small her turning space" {
+  // The front left corner goes from 69 to 74 cm right of the center, and clips the post on its way.
+  var plan = Plan(30, 30)
+  fill(edit plan, :wall, 22, 12, 1, 1)
+  floor = Floor(plan, Chair { width: 90, length: 120, turning_space: 90 })
+  before = Pose { x: 30, y: 30, heading: 1 }
+  expect floor.fits(before) and floor.fits(Pose { ..before, heading: 2 })
+  expect not floor.allows(before, :turn_right)
+}
+
 test "gravel and lawn are open only to a chair that can cross them" {
   var plan = Plan(30, 30)
   fill(edit plan, :gravel, 15, 10, 1, 1)

@@ -41,6 +41,13 @@ test "turning around takes the whole turning space" {
   expect can_turn_around(tour_of(yard(14), chair: Chair { turning_space: 140 }))
 }
 
+test "a turning space that's less than the chair's diagonal doesn't let its corners through" {
+  // Its diagonal is 150 cm.
+  boxy = Chair { width: 90, length: 120, turning_space: 100 }
+  expect can_turn_around(tour_of(yard(15), chair: boxy))
+  expect not can_turn_around(tour_of(yard(14), chair: boxy))
+}
+
 // A path from the door that turns left after 2 m.
 fn corner(cells: Int) -> Plan {
   var plan = covered_in(:wall, 40, 30)
