@@ -71,8 +71,11 @@ and the reach described above, and not about a real chair.
   the chair stands on or sweeps along that route is allowed ground. The search misses no position
   that has such a route. A cell is judged one that she gets to just when it's allowed ground, and its
   center is under the chair in one of those positions.
-- A cell counts as stood on if any point of it is under the chair. Steps, beds, furniture and walls
-  are never allowed, and the chair can't skip the row of cells just outside the door.
+- No part of the chair, taken as an exact rectangle, is over a cell that isn't allowed at any moment
+  of such a move, even in the middle of a turn. The turning circle is the least whole number of
+  centimeters that holds both her turning space and the chair's diagonal.
+- The allowed surfaces are just those of rule 1, and the chair can't skip the row of cells outside
+  the door.
 - **Straight paths.** The 65 by 110 cm chair has a heading that faces along any slant. Whenever it
   faces along a path with 85 cm clear, with all four corners on it, it has a forward move that passes
   over the path's cells alone, and leaves it further along and still lined up.
@@ -86,8 +89,7 @@ and the reach described above, and not about a real chair.
 
 ## What's only tested
 
-- That the cells counted for a move are all those that a moving rectangle passes over. A test plays
-  out generated moves with trigonometry.
+- That a move isn't charged for more ground than it needs.
 - That the chair's whole width has to fit the door, and that a gap narrower than the chair never
   lets it through, at any slant.
 - The limits in the table of slanting paths, on generated paths and at the worst slants that a

@@ -29,7 +29,9 @@ pub Chair is Json
 pub fn Chair.rolls_on(self, ground: Ground) -> Bool {
   claim if ground is :steps | :furniture | :wall | :bed(_) { not result }
   claim result
-    == (ground == :paving or ground == :gravel and @crosses_gravel or ground == :lawn and @crosses_lawn)
+    == (ground == :paving
+      or ground == :gravel and @crosses_gravel
+      or ground == :lawn and @crosses_lawn)
 
   match ground {
     :paving => true

@@ -2,9 +2,10 @@
 // is proved to answer just as they do, only quickly.
 import ./chair { Chair, TurningSpace }
 import ./footprint {
-  extent, is_in_circle, rolls_within_span, stands_on, stays_in_extent, sweeps,
-  sweeps_where_it_lands,
+  counts_the_moving_chair, extent, is_in_circle, rolls_within_span, stands_on, stays_in_extent,
+  sweeps, sweeps_where_it_lands,
 }
+import ./motion { Speck }
 import ./plan { Cell, Plan, cell_size }
 import ./pose { Heading, Move, Offset, Pose, away_from_house, heading_count, lattice_size }
 
@@ -225,6 +226,22 @@ pub fn Floor.starts(self) -> List<Pose> {
   }
 
   poses
+}
+
+// No part of the chair is ever over ground that it can't roll on, even in the middle of a turn.
+pub proof fn keeps_off_obstacles(floor: Floor, pose: Pose, move: Move, speck: Speck, cell: Cell) {
+  require is_clear_move(floor, pose, move)
+  require speck.is_under(floor.chair, pose.heading, move) and speck.is_in(pose.offset_to(cell))
+  claim floor.chair.rolls_on(floor.plan.at(cell))
+
+  counts_the_moving_chair(
+    floor.chair,
+    floor.circle,
+    pose.heading,
+    move,
+    speck,
+    pose.offset_to(cell),
+  )
 }
 
 // A move that's clear ends in a pose that's clear.

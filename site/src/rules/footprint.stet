@@ -1,11 +1,14 @@
 // Which cells the chair overlaps as it stands, rolls and turns. A cell is given by the offset of
 // its center from the chair's. It counts if the chair overlaps any part of it, but not if the two
 // only touch, so a chair fits a gap of exactly its own width.
-import ./chair { Chair }
+import ./chair { Chair, TurningSpace }
+import ./motion { Speck, Vector, blend, cross, dot, is_in_rectangle, way_of }
 import ./plan { cell_size }
 import ./pose { Direction, Heading, Move, Offset, direction, lattice_size, turned }
 
 part proofs/footprint
+part proofs/rolling
+part proofs/turning
 
 const half_cell = cell_size / 2
 
@@ -113,4 +116,25 @@ pub proof fn counts_the_whole_chair(chair: Chair, heading: Heading, point: Offse
   require (point.x - cell.x).abs() <= half_cell and (point.y - cell.y).abs() <= half_cell
   require is_under(chair, heading, point)
   claim stands_on(chair, heading, cell)
+}
+
+// If any point of a cell is under the chair at any moment of a move, that cell counts.
+pub proof fn counts_the_moving_chair(
+  chair: Chair,
+  circle: TurningSpace,
+  heading: Heading,
+  move: Move,
+  speck: Speck,
+  cell: Offset,
+) {
+  require chair.turns_within(circle) and speck.is_in(cell) and speck.is_under(chair, heading, move)
+  claim sweeps(chair, circle, heading, move, cell)
+
+  if move.turn == 0 {
+    spec longer = outline(chair, heading, move)
+    is_under_a_longer_chair(chair, longer, heading, move, speck)
+    counts_a_rolling_chair(longer, heading, move, speck, cell)
+  } else {
+    counts_a_turning_chair(chair, circle, heading, move, speck, cell)
+  }
 }
