@@ -81,7 +81,10 @@ and the reach described above, and not about a real chair.
   over the path's cells alone, and leaves it further along and still lined up.
 - **Rule 2.** Soil is judged reachable just when it's in her height range, and in her oval from one
   of those positions with nothing in the way. Nothing in that oval is further from her seat than
-  the longer of her two reaches goes.
+  the longer of her two reaches goes, or behind it. Straight ahead and to the side it goes just as
+  far as she said, and in between, at least as far as the shorter reach.
+- Her arm is blocked just when the line from her seat to the soil's center touches a wall, furniture
+  or a bed that's above her range. A bed that's too low never blocks it.
 - **Rule 3.** Reachable and unreachable cells add up to all the soil on the patio, and to all the
   cells of each bed.
 - A trip that's planned for **Try a spot** is such a route, and ends over the spot or in reach of it.
@@ -96,7 +99,7 @@ and the reach described above, and not about a real chair.
   search found. Only 85 cm, for the 65 by 110 cm chair, is proved.
 - That she can line up with a slanting path from a paved square, and that the shading, the trouble
   spots, the soil and **Try a spot** then agree.
-- The shape of her oval, and which cells lie in her arm's way.
+- The curve of her oval, between the front and the side.
 - That a way back to the door is a way out played backward, which dead ends rely on.
 - Finding the turning spaces and the pinch points, choosing which patches to list, and grouping
   soil into beds.

@@ -1,7 +1,10 @@
 // Which soil she can reach, and from where.
 import ./chair { Chair }
+import ./motion { Speck, Vector }
 import ./plan { Cell, Ground, Plan, cell_size }
 import ./pose { Heading, Offset, Pose, direction }
+
+part proofs/reach
 
 // Her arms cover half an oval in front of her seat, which is the chair's center. It goes past the
 // footrests by her front reach, and past each wheel by her side reach.
@@ -15,6 +18,10 @@ pub fn is_at_arms_length(chair: Chair, heading: Heading, point: Offset) -> Bool 
 }
 
 pub fn blocks_her_arm(chair: Chair, ground: Ground) -> Bool {
+  // Only what stands higher than she can work is in her way, so she reaches over a low bed.
+  claim if ground is :bed(height) { result == (height > chair.heights.highest) }
+  claim if ground is not :bed(_) { result == (ground is :wall | :furniture) }
+
   match ground {
     :wall | :furniture => true
     :bed(height) => height > chair.heights.highest
@@ -73,9 +80,70 @@ pub proof fn never_overstretches(chair: Chair, heading: Heading, point: Offset) 
   oval_fits_circle(ahead * ahead, aside * aside, long * long, wide * wide, most * most, squared)
 }
 
-// Each argument is a square.
-proof fn oval_fits_circle(ahead: Int, aside: Int, long: Int, wide: Int, most: Int, scale: Int) {
-  require ahead >= 0 and aside >= 0 and 0 < long <= most and 0 < wide <= most
-  require ahead * wide + aside * long <= long * wide * scale
-  claim ahead + aside <= most * scale
+// Straight ahead and straight to the side, she reaches just as far as she said. She reaches nothing
+// that's behind her seat.
+pub proof fn reaches_as_far_as_she_said(chair: Chair, heading: Heading, point: Offset) {
+  spec facing = direction(heading)
+  spec (ahead, aside) = (facing.ahead(point), facing.aside(point))
+  spec is_near = is_at_arms_length(chair, heading, point)
+  claim if ahead < 0 { not is_near }
+  claim if ahead >= 0 and aside == 0 {
+    is_near == is_past_by(point, chair.length, chair.front_reach)
+  }
+
+  claim if ahead == 0 { is_near == is_past_by(point, chair.width, chair.side_reach) }
+
+  // In between, she reaches at least as far as the shorter of the two goes.
+  claim if ahead >= 0
+      and is_past_by(point, chair.length, chair.front_reach)
+      and is_past_by(point, chair.width, chair.side_reach) {
+    is_near
+  }
+
+  spec long = chair.length + 2 * chair.front_reach
+  spec wide = chair.width + 2 * chair.side_reach
+  spec squared = facing.x * facing.x + facing.y * facing.y
+  spec distance = 4 * (point.x * point.x + point.y * point.y)
+  prove squared > 0 by { cases heading }
+  oval_meets_circles(
+    4 * ahead * ahead,
+    4 * aside * aside,
+    long * long,
+    wide * wide,
+    distance,
+    squared,
+  )
+}
+
+// The point is at most `reach` past the edge of something that's `size` across.
+spec fn is_past_by(point: Offset, size: Int, reach: Int) -> Bool {
+  4 * (point.x * point.x + point.y * point.y) <= (size + 2 * reach) * (size + 2 * reach)
+}
+
+// Her hand is in the other cell when it's `done / parts` of the way from her seat to the target.
+spec fn is_touched(target: Offset, other: Offset, done: Int, parts: Int) -> Bool {
+  hand = Speck { point: Vector { x: done * target.x, y: done * target.y }, done, parts }
+  0 <= done <= parts and parts > 0 and hand.is_in(other)
+}
+
+// A cell is in her arm's way if her hand ever touches it.
+pub proof fn counts_all_that_she_touches(target: Offset, other: Offset, done: Int, parts: Int) {
+  require is_touched(target, other, done, parts)
+  claim crosses(target, other)
+
+  stays_between_ends(target.x, other.x, done, parts)
+  stays_between_ends(target.y, other.y, done, parts)
+  stays_on_line(target, other, done, parts)
+}
+
+// No other cell is.
+pub proof fn counts_only_what_she_touches(target: Offset, other: Offset) {
+  require crosses(target, other)
+
+  claim any done: Int {
+    any parts: Int { is_touched(target, other, done, parts) }
+  }
+
+  spec (done, parts) = first_touch(target, other)
+  prove is_touched(target, other, done, parts)
 }

@@ -29,8 +29,13 @@ fn reaches_past(ground: Ground) -> Bool {
 
 test "she reaches over low things, but not through walls, furniture or a bed that's too high" {
   expect gardener.heights == HeightRange { lowest: 40, highest: 100 }
+  expect reaches_past(:paving) and reaches_past(:lawn)
   expect reaches_past(:steps) and reaches_past(:gravel) and reaches_past(:bed(100))
   expect not reaches_past(:wall) and not reaches_past(:furniture) and not reaches_past(:bed(101))
+}
+
+test "she reaches over a bed that's too low for her to work" {
+  expect reaches_past(:bed(each(0, 39, 40)))
 }
 
 test "her arm doesn't slip between cells that meet at a corner" {

@@ -41,6 +41,14 @@ test "she can't reach through a fence" {
   expect survey(plan, Chair { width: 70 }).soil == Tally { too_far: 72 }
 }
 
+test "she tends a raised bed across a border that's too low for her" {
+  var plan = path_and_bed(60)
+  fill(edit plan, :bed(10), 10, 0, 2, 20)
+
+  // She reaches 6 columns, and the border has 2 of them.
+  expect survey(plan, Chair { width: 70 }).soil == Tally { reachable: 32, too_far: 32, too_low: 40 }
+}
+
 test "beds that touch are separate if their heights differ" {
   var plan = path_and_bed(60)
   fill(edit plan, :bed(20), 10, 14, 3, 2)
