@@ -87,8 +87,10 @@ and the reach described above, and not about a real chair.
   or a bed that's above her range. A bed that's too low never blocks it.
 - **Rule 3.** Reachable and unreachable cells add up to all the soil on the patio, and to all the
   cells of each bed.
-- A trip that's planned for **Try a spot** is such a route, and ends over the spot or in reach of it.
-  It doesn't reverse if she could get there by rolling forward.
+- **Try a spot** gives a trip to just those cells that the survey says she can get to or reach, even
+  if it takes reversing, and never to soil outside her height range. The trip is such a route, and
+  ends over the spot or in reach of it. It reverses only if she can't get there by rolling forward,
+  and it's called a round trip just when there is one.
 
 ## What's only tested
 

@@ -8,8 +8,8 @@ import ./regions { Region, regions }
 import ./tour { Tour }
 import ./trip { Trip, plan_trip }
 import ./turning { turning }
-import ./vantage { Vantages }
-import ./verdict { Tally, Verdict, is_right, judge }
+import ./vantage { Errand, Goal, Vantages, is_possible }
+import ./verdict { Tally, Verdict, has_one_verdict, is_right, judge }
 
 // A bed is a patch of soil that's all at one height.
 pub data Bed { height: Height, region: Region, tally: Tally }
@@ -68,6 +68,26 @@ export fn survey(plan: Plan, chair: Chair) -> Survey {
 pub data Visit { cell: Cell, verdict: Verdict, trip: Trip?, is_round_trip: Bool }
 
 export fn visit(plan: Plan, chair: Chair, cell: Cell) -> Visit {
+  spec goal = if plan.at(cell) is :bed(_) { Goal.reach } else { :cover }
+  claim result.cell == cell
+  claim if plan.has(cell) {
+    is_right(Tour(Floor(plan, chair)), cell, false, result.verdict)
+  } else {
+    result.verdict == :obstacle
+  }
+
+  claim (result.trip is not none) == (result.verdict == :reachable or result.verdict.is_visited())
+  claim if result.trip is some(trip) { trip.is_best(Tour(Floor(plan, chair)), goal, cell) }
+  claim result.is_round_trip
+    == (result.trip is not none
+      and is_possible(Tour(Floor(plan, chair)), Errand { goal, cell, way: :round_trip }))
+
+  // She's never sent to soil that she can't work, or onto ground that she can't cross.
+  claim if result.trip is not none {
+    chair.rolls_on(plan.at(cell))
+      or plan.at(cell) is :bed(height) and chair.heights.lowest <= height <= chair.heights.highest
+  }
+
   if not plan.has(cell) {
     return Visit { cell, verdict: :obstacle, trip: none, is_round_trip: false }
   }
@@ -86,6 +106,21 @@ export fn visit(plan: Plan, chair: Chair, cell: Cell) -> Visit {
     trip,
     is_round_trip: trip is some(found) and vantages.tour.is_on_round_trip(found.end()),
   }
+}
+
+// Try a spot takes her to just those cells that the shading says she can get to or reach.
+pub proof fn agrees_with_the_shading(plan: Plan, chair: Chair, cell: Cell) {
+  require plan.has(cell) and survey(plan, chair) returns _ and visit(plan, chair, cell) returns _
+
+  spec (shown, tried) = (survey(plan, chair).at(cell), visit(plan, chair, cell))
+  claim (tried.trip is not none) == (shown == :reachable or shown.is_visited())
+  claim shown == :turning or tried.verdict == shown
+  claim if shown is :accessible | :dead_end { tried.is_round_trip == (shown == :accessible) }
+
+  spec tour = Tour(Floor(plan, chair))
+  prove is_right(tour, cell, shown == :turning, shown)
+  prove is_right(tour, cell, false, tried.verdict)
+  has_one_verdict(tour, cell, shown, tried.verdict)
 }
 
 pub fn Survey.at(self, cell: Cell) -> Verdict { verdict_at(@plan, @verdicts, cell) }

@@ -135,3 +135,28 @@ test "a new wall never opens up ground or soil" (blocks: [Block; 3], wall: Block
     expect before.at(it) == :reachable or after.at(it) != :reachable
   }
 }
+
+test "Try a spot sends her only to soil that's in her height range" {
+  // The cell is right beside her wheel, so nothing but its height could put it out of reach.
+  for (height, verdict) in [
+    (39, Verdict.too_low),
+    (40, :reachable),
+    (100, :reachable),
+    (101, :too_high),
+  ] {
+    tried = visit(path_and_bed(height), Chair { width: 70 }, cell(10, 10))
+    expect tried.verdict == verdict and (tried.trip is not none) == (verdict == :reachable)
+  }
+}
+
+test "Try a spot turns down a cell that's off the plan" {
+  expect visit(Plan(20, 20), Chair {}, cell(20, 5))
+    == Visit { cell: cell(20, 5), verdict: :obstacle, trip: none, is_round_trip: false }
+}
+
+test "Try a spot backs her into a corner that she can't roll forward to" {
+  // She has no room to turn in the yard, and the corner is behind her as she comes out.
+  tried = visit(yard_and_alley(), Chair { turning_space: 240 }, cell(1, 1))
+  expect tried.verdict == :dead_end and not tried.is_round_trip
+  expect tried.trip is some(trip) and trip.reverses()
+}

@@ -2,31 +2,37 @@
 import math { tau }
 import ./plan { Cell }
 import ./pose { Pose, direction, lattice_size }
-import ./tour { Step, is_route, never_reverses }
-import ./vantage { Errand, Goal, Vantages, serves }
+import ./tour { Step, Tour, finds_every_route, is_route, never_reverses }
+import ./vantage { Errand, Goal, Vantages, is_possible, serves }
 
 pub data Trip { steps: List<Step> } where steps.size > 0
+
+// It's a route that serves the goal, and asks her to reverse only if she has to, there or back.
+pub spec fn Trip.is_best(self, tour: Tour, goal: Goal, cell: Cell) -> Bool {
+  is_route(tour.search.floor, @steps)
+    and @end() == @steps[@steps.size - 1].pose
+    and serves(tour, Errand { goal, cell }, @end())
+    and never_reverses(@steps) == is_possible(tour, Errand { goal, cell, way: :forward })
+    and tour.is_on_round_trip(@end()) == is_possible(tour, Errand { goal, cell, way: :round_trip })
+}
 
 // It ends with the chair's center as near to the cell as it can get, but does without reversing if
 // it can. It doesn't ask how high the soil is.
 pub fn plan_trip(vantages: Vantages, goal: Goal, cell: Cell) -> Trip? {
   proved require vantages.tour.search.floor.plan.has(cell)
-  claim if result is some(trip) {
-    is_route(vantages.tour.search.floor, trip.steps)
-      and serves(vantages.tour, Errand { goal, cell }, trip.steps[trip.steps.size - 1].pose)
-  }
-
-  // If she could get there by rolling forward, then the trip does.
-  claim every pose: Pose {
-    if serves(vantages.tour, Errand { goal, cell }, pose) and vantages.tour.has_forward(pose) {
-      result is some(trip) and never_reverses(trip.steps)
-    }
-  }
+  claim (result is not none) == is_possible(vantages.tour, Errand { goal, cell })
+  claim if result is some(trip) { trip.is_best(vantages.tour, goal, cell) }
 
   end = vantages.nearest(Errand { goal, cell, way: :round_trip })
     else vantages.nearest(Errand { goal, cell, way: :forward })
     else try vantages.nearest(Errand { goal, cell })
-  Trip { steps: try vantages.tour.route_to(end) }
+  steps = try vantages.tour.route_to(end)
+  proof finds_every_route(vantages.tour, steps)
+  prove if never_reverses(steps) {
+    serves(vantages.tour, Errand { goal, cell, way: :forward }, end)
+  }
+
+  Trip { steps }
 }
 
 // Where the chair is drawn, which may be between two poses. The angle is clockwise from the right.
@@ -73,7 +79,11 @@ pub fn Trip.placement_after(self, seconds: F64) -> Placement? {
 
 pub fn Trip.end(self) -> Pose { @steps[@steps.size - 1].pose }
 
-pub fn Trip.reverses(self) -> Bool { @steps.any(step => step.move.is_reversing()) }
+pub fn Trip.reverses(self) -> Bool {
+  claim result == not never_reverses(@steps)
+
+  @steps.any(step => step.move.is_reversing())
+}
 
 // How far the chair's center travels, in centimeters.
 pub fn Trip.length(self) -> Int {

@@ -29,6 +29,10 @@ pub spec fn serves(tour: Tour, errand: Errand, pose: Pose) -> Bool {
   }
 }
 
+pub spec fn is_possible(tour: Tour, errand: Errand) -> Bool {
+  any pose: Pose { serves(tour, errand, pose) }
+}
+
 // `visited` marks each point of the lattice that the chair's center gets to, whichever way it
 // faces.
 pub type Vantages { pub readonly tour: Tour, visited: List<List<Bool>> }

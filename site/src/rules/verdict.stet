@@ -1,8 +1,7 @@
 // What the page says of each cell, and the totals of its soil.
 import ./plan { Cell }
-import ./pose { Pose }
 import ./tour { Tour }
-import ./vantage { Errand, Vantages, serves }
+import ./vantage { Errand, Vantages, is_possible }
 
 pub type Verdict =
   | obstacle
@@ -19,10 +18,6 @@ pub type Verdict =
 
 pub fn Verdict.is_soil(self) -> Bool { self is :reachable | :too_far | :too_low | :too_high }
 pub fn Verdict.is_visited(self) -> Bool { self is :turning | :accessible | :dead_end }
-
-spec fn is_possible(tour: Tour, errand: Errand) -> Bool {
-  any pose: Pose { serves(tour, errand, pose) }
-}
 
 pub spec fn is_right(tour: Tour, cell: Cell, can_turn: Bool, verdict: Verdict) -> Bool {
   ground = tour.search.floor.plan.at(cell)
@@ -42,6 +37,12 @@ pub spec fn is_right(tour: Tour, cell: Cell, can_turn: Bool, verdict: Verdict) -
     :too_low => ground is :bed(height) and height < lowest
     :too_high => ground is :bed(height) and height > highest
   }
+}
+
+// The rules leave no choice, apart from whether a cell that she gets to is in a turning space.
+pub proof fn has_one_verdict(tour: Tour, cell: Cell, shown: Verdict, other: Verdict) {
+  require is_right(tour, cell, shown == :turning, shown) and is_right(tour, cell, false, other)
+  claim if shown == :turning { other is :accessible | :dead_end } else { other == shown }
 }
 
 // `can_turn` says whether the cell is in one of her turning spaces.
