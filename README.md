@@ -76,6 +76,9 @@ and the reach described above, and not about a real chair.
   centimeters that holds both her turning space and the chair's diagonal.
 - The allowed surfaces are just those of rule 1, and the chair can't skip the row of cells outside
   the door.
+- **Dead ends.** A position is on a round trip just when she can roll forward to it, and forward
+  from it until she faces the door. Outside a turning space, a cell that she gets to is shaded as
+  needing reversing just when no such position covers it.
 - **Straight paths.** The 65 by 110 cm chair has a heading that faces along any slant. Whenever it
   faces along a path with 85 cm clear, with all four corners on it, it has a forward move that passes
   over the path's cells alone, and leaves it further along and still lined up.
@@ -102,7 +105,6 @@ and the reach described above, and not about a real chair.
 - That she can line up with a slanting path from a paved square, and that the shading, the trouble
   spots, the soil and **Try a spot** then agree.
 - The curve of her oval, between the front and the side.
-- That a way back to the door is a way out played backward, which dead ends rely on.
 - Finding the turning spaces and the pinch points, choosing which patches to list, and grouping
   soil into beds.
 - Everything that's drawn or worded, and the painting, undoing and saving. Page tests read back the

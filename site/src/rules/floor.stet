@@ -2,12 +2,14 @@
 // is proved to answer just as they do, only quickly.
 import ./chair { Chair, TurningSpace }
 import ./footprint {
-  counts_the_moving_chair, extent, is_in_circle, rolls_within_span, stands_on, stays_in_extent,
-  sweeps, sweeps_where_it_lands,
+  counts_the_moving_chair, extent, is_in_circle, retraces_no_new_ground, rolls_within_span,
+  stands_on, stands_the_same_turned_around, stays_in_extent, sweeps, sweeps_where_it_lands,
 }
 import ./motion { Speck }
 import ./plan { Cell, Plan, cell_size }
-import ./pose { Heading, Move, Offset, Pose, away_from_house, heading_count, lattice_size }
+import ./pose {
+  Heading, Move, Offset, Pose, away_from_house, heading_count, lattice_size, shifts_back,
+}
 
 part proofs/floor
 
@@ -261,6 +263,45 @@ pub proof fn lands_clear(floor: Floor, pose: Pose, move: Move, next: Pose) {
       move,
       pose.offset_to(cell),
       next.offset_to(cell),
+    )
+  }
+}
+
+pub proof fn is_clear_turned_around(plan: Plan, chair: Chair, pose: Pose) {
+  require is_clear(plan, chair, pose)
+  claim is_clear(plan, chair, pose.turned_around())
+
+  prove every cell: Cell {
+    if stands_on(chair, pose.turned_around().heading, pose.offset_to(cell)) {
+      chair.rolls_on(plan.at(cell))
+    }
+  } by {
+    stands_the_same_turned_around(chair, pose.heading, pose.offset_to(cell))
+  }
+}
+
+// A move that's clear can be played backward, with the chair turned around.
+pub proof fn can_retrace(floor: Floor, pose: Pose, move: Move, next: Pose) {
+  require is_clear(floor.plan, floor.chair, pose)
+  require is_clear_move(floor, pose, move) and pose.after(move) == next
+
+  spec back = next.turned_around()
+  claim back.after(move.retraced()) == pose.turned_around()
+  claim is_clear_move(floor, back, move.retraced())
+
+  shifts_back(pose.heading, move)
+  prove every cell: Cell {
+    if sweeps(floor.chair, floor.circle, back.heading, move.retraced(), back.offset_to(cell)) {
+      floor.chair.rolls_on(floor.plan.at(cell))
+    }
+  } by {
+    retraces_no_new_ground(
+      floor.chair,
+      floor.circle,
+      pose.heading,
+      move,
+      pose.offset_to(cell),
+      back.offset_to(cell),
     )
   }
 }

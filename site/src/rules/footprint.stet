@@ -4,9 +4,12 @@
 import ./chair { Chair, TurningSpace }
 import ./motion { Speck, Vector, blend, cross, dot, is_in_rectangle, way_of }
 import ./plan { cell_size }
-import ./pose { Direction, Heading, Move, Offset, direction, lattice_size, turned }
+import ./pose {
+  Direction, Heading, Move, Offset, direction, heading_count, lattice_size, shifts_back, turned,
+}
 
 part proofs/footprint
+part proofs/retracing
 part proofs/rolling
 part proofs/turning
 

@@ -132,6 +132,24 @@ pub fn Pose.turned_around(self) -> Pose {
   Pose { ..self, heading: turned(@heading, heading_count / 2) }
 }
 
+// The move that takes her back over the same ground, once the chair has been turned around.
+pub spec fn Move.retraced(self) -> Move {
+  match self {
+    :turn_left => :turn_right
+    :turn_right => :turn_left
+    else => self
+  }
+}
+
+pub proof fn shifts_back(heading: Heading, move: Move) {
+  spec back = turned(turned(heading, move.turn), heading_count / 2)
+  claim move.retraced().shift(back) == (-move.shift(heading).0, -move.shift(heading).1) by {
+    cases heading
+  }
+
+  claim turned(back, move.retraced().turn) == turned(heading, heading_count / 2)
+}
+
 // The chair's center, from the plan's top left corner.
 pub fn Pose.center(self) -> Offset { Offset { x: @x * lattice_size, y: @y * lattice_size } }
 

@@ -1,7 +1,9 @@
 // Every pose that the chair can get to from the door, and a route to each.
-import ./floor { Floor, is_at_door, is_clear, is_clear_move }
+import ./floor { Floor, can_retrace, is_at_door, is_clear, is_clear_move, is_clear_turned_around }
 import ./pose { Move, Pose }
 import ./search { Search }
+
+part proofs/tour
 
 // `move` is the one that ends in `pose`.
 pub data Step { pose: Pose, move: Move }
@@ -107,4 +109,44 @@ pub proof fn finds_every_route(tour: Tour, steps: [Step]) {
   claim if never_reverses(steps) { tour.has_forward(steps[steps.size - 1].pose) }
 
   if steps.size > 1 { finds_every_route(tour, steps[..steps.size - 1]) }
+}
+
+// From this pose she can come to face the door, in so many moves at most, and with no reversing.
+pub spec fn rolls_home(floor: Floor, pose: Pose, moves: Int) -> Bool {
+  decreases max(moves, 0)
+
+  if not is_clear(floor.plan, floor.chair, pose) { return false }
+  if is_at_door(floor.plan, floor.chair, pose.turned_around()) { return true }
+  moves > 0 and any move: Move {
+    not move.is_reversing()
+      and is_clear_move(floor, pose, move)
+      and pose.after(move) is some(next)
+      and rolls_home(floor, next, moves - 1)
+  }
+}
+
+// Wherever she's told that she can get back without reversing, she can.
+pub proof fn has_a_way_home(tour: Tour, pose: Pose) {
+  require tour.is_on_round_trip(pose)
+  claim tour.has_forward(pose) and rolls_home(tour.search.floor, pose, tour.search.stops.size)
+
+  if tour.search.position(pose.turned_around()) is some(at) {
+    retraces_the_way_out(tour, at, tour.search.stops.size)
+    prove tour.search.stops[at].pose.turned_around() == pose
+  }
+}
+
+// And wherever she can, the tour knows it.
+pub proof fn finds_every_way_home(tour: Tour, pose: Pose, moves: Int) {
+  require tour.has_forward(pose) and rolls_home(tour.search.floor, pose, moves)
+  claim tour.is_on_round_trip(pose)
+
+  plays_home_backward(tour, pose, moves)
+}
+
+// One more forward move that's clear leads to a pose that she can roll forward to.
+pub proof fn goes_on_forward(tour: Tour, pose: Pose, move: Move, next: Pose) {
+  require tour.has_forward(pose) and not move.is_reversing()
+  require is_clear_move(tour.search.floor, pose, move) and pose.after(move) == next
+  claim tour.has_forward(next)
 }
