@@ -23,11 +23,22 @@ pub fn is_under(chair: Chair, heading: Heading, point: Offset) -> Bool {
   facing = direction(heading)
   scale * facing.ahead(point).abs() < chair.length * facing.length
     and scale * facing.aside(point).abs() < chair.width * facing.length
+    and is_within_corners(chair, point.x, point.y)
 }
 
 pub fn stands_on(chair: Chair, heading: Heading, cell: Offset) -> Bool {
   rolls_over(chair, direction(heading), Offset { x: 0, y: 0 }, cell)
+    and is_within_corners(chair, to_edge(cell.x), to_edge(cell.y))
 }
+
+// A direction's length is rounded up, which makes a slanting chair a hair too big. This trims its
+// corners, which could otherwise poke out of a turning circle that just fits them.
+fn is_within_corners(chair: Chair, x: Int, y: Int) -> Bool {
+  4 * (x * x + y * y) < chair.length * chair.length + chair.width * chair.width
+}
+
+// Across or down, how far it is to the nearest point of a cell whose center is this far off.
+fn to_edge(center: Int) -> Int { max(center.abs() - half_cell, 0) }
 
 // Whether the chair overlaps the cell at any time in a move. `circle` is its turning circle.
 pub fn sweeps(chair: Chair, circle: Int, heading: Heading, move: Move, cell: Offset) -> Bool {
@@ -109,8 +120,7 @@ fn side_of_strip(chair: Chair, facing: Direction, cell: Offset) -> Int {
 }
 
 pub fn is_in_circle(diameter: Int, cell: Offset) -> Bool {
-  x = max(cell.x.abs() - half_cell, 0)
-  y = max(cell.y.abs() - half_cell, 0)
+  (x, y) = (to_edge(cell.x), to_edge(cell.y))
   4 * (x * x + y * y) < diameter * diameter
 }
 
@@ -119,6 +129,38 @@ pub proof fn counts_the_whole_chair(chair: Chair, heading: Heading, point: Offse
   require (point.x - cell.x).abs() <= half_cell and (point.y - cell.y).abs() <= half_cell
   require is_under(chair, heading, point)
   claim stands_on(chair, heading, cell)
+
+  product_grows(to_edge(cell.x), to_edge(cell.x), point.x.abs(), point.x.abs())
+  product_grows(to_edge(cell.y), to_edge(cell.y), point.y.abs(), point.y.abs())
+}
+
+// No point of the exact rectangle is left out.
+pub proof fn is_under_all_of_it(chair: Chair, heading: Heading, point: Offset) {
+  spec (way, inside) = (way_of(heading), Vector { x: point.x, y: point.y })
+
+  require is_in_rectangle(chair.length, chair.width, way, inside)
+
+  claim is_under(chair, heading, point)
+
+  spec root = direction(heading).length
+  prove root * root >= 1_000_000 * dot(way, way) by { cases heading }
+  is_under_root(dot(way, inside), chair.length, dot(way, way), root)
+  is_under_root(cross(way, inside), chair.width, dot(way, way), root)
+  is_within_diagonal(chair.length, chair.width, way, inside)
+}
+
+// A turn takes no ground outside the turning circle.
+pub proof fn turns_in_its_circle(
+  chair: Chair,
+  circle: TurningSpace,
+  heading: Heading,
+  move: Move,
+  cell: Offset,
+) {
+  require chair.turns_within(circle)
+    and move.turn != 0
+    and sweeps(chair, circle, heading, move, cell)
+  claim is_in_circle(circle, cell)
 }
 
 // If any point of a cell is under the chair at any moment of a move, that cell counts.

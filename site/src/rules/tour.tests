@@ -48,6 +48,14 @@ test "a turning space that's less than the chair's diagonal doesn't let its corn
   expect not can_turn_around(tour_of(yard(14), chair: boxy))
 }
 
+test "a chair whose diagonal only just fits its turning circle can turn in that circle" {
+  // The first one's diagonal is exactly 170 cm, and the second's is 139.98.
+  (cells, width, length) = each((17, 80, 150), (14, 63, 125))
+  var plan = yard(cells)
+  plan.place_door(2, cells)
+  expect can_turn_around(tour_of(plan, chair: Chair { width, length, turning_space: 90 }))
+}
+
 // A path from the door that turns left after 2 m.
 fn corner(cells: Int) -> Plan {
   var plan = covered_in(:wall, 40, 30)
