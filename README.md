@@ -76,6 +76,9 @@ and the reach described above, and not about a real chair.
   centimeters that holds both her turning space and the chair's diagonal.
 - The allowed surfaces are just those of rule 1, and the chair can't skip the row of cells outside
   the door.
+- **Turning.** A cell is shaded as room to turn just when she gets to it, and its center is inside a
+  turning circle that's clear, and whose center she gets to. There she can come to face any way.
+  Each circle that the survey lists is such a one, and it lists at least one if there are any.
 - **Dead ends.** A position is on a round trip just when she can roll forward to it, and forward
   from it until she faces the door. Outside a turning space, a cell that she gets to is shaded as
   needing reversing just when no such position covers it.
@@ -105,7 +108,7 @@ and the reach described above, and not about a real chair.
 - That she can line up with a slanting path from a paved square, and that the shading, the trouble
   spots, the soil and **Try a spot** then agree.
 - The curve of her oval, between the front and the side.
-- Finding the turning spaces and the pinch points, choosing which patches to list, and grouping
+- Finding the pinch points, choosing which patches to list, and grouping
   soil into beds.
 - Everything that's drawn or worded, and the painting, undoing and saving. Page tests read back the
   figures, the lists and the shading.

@@ -3,10 +3,11 @@
 import ./chair { Chair, TurningSpace }
 import ./footprint {
   counts_the_moving_chair, extent, is_in_circle, retraces_no_new_ground, rolls_within_span,
-  stands_on, stands_the_same_turned_around, stays_in_extent, sweeps, sweeps_where_it_lands,
+  stands_on, stands_the_same_turned_around, stays_in_circle, stays_in_extent, turns_in_its_circle,
+  sweeps, sweeps_where_it_lands,
 }
 import ./motion { Speck }
-import ./plan { Cell, Plan, cell_size }
+import ./plan { Cell, Plan, cell_size, longest_side }
 import ./pose {
   Heading, Move, Offset, Pose, away_from_house, heading_count, lattice_size, shifts_back,
 }
@@ -26,6 +27,13 @@ pub spec fn is_clear_move(floor: Floor, pose: Pose, move: Move) -> Bool {
     if sweeps(floor.chair, floor.circle, pose.heading, move, pose.offset_to(cell)) {
       floor.chair.rolls_on(floor.plan.at(cell))
     }
+  }
+}
+
+// A circle lies wholly on such ground. Its center is measured from the plan's corner.
+pub spec fn is_clear_circle(floor: Floor, center: Offset, diameter: Int) -> Bool {
+  every cell: Cell {
+    if is_in_circle(diameter, center.offset_to(cell)) { floor.chair.rolls_on(floor.plan.at(cell)) }
   }
 }
 
@@ -196,12 +204,31 @@ pub fn Floor.allows(self, pose: Pose, move: Move) -> Bool {
   true
 }
 
-// Whether a circle lies wholly on open ground. Its center is measured from the plan's corner.
 pub fn Floor.has_room(self, center: Offset, diameter: Int) -> Bool {
+  require 0 <= center.x <= longest_side
+    and 0 <= center.y <= longest_side
+    and 0 < diameter <= longest_side
+  claim result == is_clear_circle(self, center, diameter)
+
   (column, row) = (center.x.floor_div(cell_size), center.y.floor_div(cell_size))
   span = diameter / (2 * cell_size) + 1
+  prove every other: Cell {
+    if is_in_circle(diameter, center.offset_to(other)) {
+      (other.column - column).abs() <= span and (other.row - row).abs() <= span
+    }
+  } by {
+    stays_in_circle(diameter, center.offset_to(other))
+  }
+
   for y in row - span..row + span + 1 {
     for x in column - span..column + span + 1 {
+      invariant every other: Cell {
+        if (other.row < y or other.row == y and other.column < x)
+            and is_in_circle(diameter, center.offset_to(other)) {
+          @chair.rolls_on(@plan.at(other))
+        }
+      }
+
       cell = Cell { column: x, row: y }
       if not @is_open(cell) and is_in_circle(diameter, center.offset_to(cell)) { return false }
     }
@@ -303,6 +330,20 @@ pub proof fn can_retrace(floor: Floor, pose: Pose, move: Move, next: Pose) {
       pose.offset_to(cell),
       back.offset_to(cell),
     )
+  }
+}
+
+// Where her turning circle is clear, so is every turn.
+pub proof fn has_room_to_turn(floor: Floor, pose: Pose, move: Move) {
+  require is_clear_circle(floor, pose.center(), floor.circle) and move.turn != 0
+  claim is_clear_move(floor, pose, move)
+
+  prove every cell: Cell {
+    if sweeps(floor.chair, floor.circle, pose.heading, move, pose.offset_to(cell)) {
+      floor.chair.rolls_on(floor.plan.at(cell))
+    }
+  } by {
+    turns_in_its_circle(floor.chair, floor.circle, pose.heading, move, pose.offset_to(cell))
   }
 }
 

@@ -6,6 +6,7 @@ pub const cell_size = 10
 
 pub const fewest_cells = 20
 pub const most_cells = 120
+pub const longest_side = most_cells * cell_size
 pub const tallest_bed = 150
 
 pub type CellCount = Int where fewest_cells <= it <= most_cells

@@ -10,6 +10,7 @@ pub fn regions<K: Equal + Copy>(cells: [Cell], key_of: fn(Cell) -> K) -> List<Re
     every cell in region.cells { cells.has(cell) }
   }
 
+  claim result.is_empty() == cells.is_empty()
   claim result.sum(region => region.cells.size) == Set.of(cells).size
 
   var left = Set.of(cells), found = List<Region>()
@@ -61,6 +62,8 @@ fn beside(cell: Cell) -> [Cell; 4] {
 
 // The region's own cell that's nearest to its middle, where a label can go even if it's L-shaped.
 pub fn Region.middle(self) -> Cell {
+  claim @cells.has(result)
+
   count = @cells.size
   (columns, rows) = (@cells.sum(cell => cell.column), @cells.sum(cell => cell.row))
   @cells.min_by(cell => (cell.column * count - columns).pow(2) + (cell.row * count - rows).pow(2))

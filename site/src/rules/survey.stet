@@ -7,7 +7,7 @@ import ./pose { Offset, Pose, center_of }
 import ./regions { Region, regions }
 import ./tour { Tour }
 import ./trip { Trip, plan_trip }
-import ./turning { turning }
+import ./turning { is_in_turning_space, is_turning_place, turning }
 import ./vantage { Errand, Goal, Vantages, is_possible }
 import ./verdict { Tally, Verdict, has_one_verdict, is_right, judge }
 
@@ -32,11 +32,18 @@ pub data Survey {
 export fn survey(plan: Plan, chair: Chair) -> Survey {
   claim result.plan == plan and result.chair == chair
 
-  // Every cell's verdict follows the rules. Which cells are in a turning space is only tested.
+  // Every cell's verdict follows the rules.
   claim every cell: Cell {
     if plan.has(cell) {
-      is_right(Tour(Floor(plan, chair)), cell, result.at(cell) == :turning, result.at(cell))
+      tour = Tour(Floor(plan, chair))
+      is_right(tour, cell, is_in_turning_space(tour, cell), result.at(cell))
     }
+  }
+
+  // She can turn in each circle that's drawn, and one is drawn if she can turn anywhere.
+  claim every place in result.turning_places { is_turning_place(Tour(Floor(plan, chair)), place) }
+  claim every center: Offset {
+    if is_turning_place(Tour(Floor(plan, chair)), center) { not result.turning_places.is_empty() }
   }
 
   // The reachable and the unreachable soil add up, on the whole patio and in each bed.
@@ -118,9 +125,9 @@ pub proof fn agrees_with_the_shading(plan: Plan, chair: Chair, cell: Cell) {
   claim if shown is :accessible | :dead_end { tried.is_round_trip == (shown == :accessible) }
 
   spec tour = Tour(Floor(plan, chair))
-  prove is_right(tour, cell, shown == :turning, shown)
+  prove is_right(tour, cell, is_in_turning_space(tour, cell), shown)
   prove is_right(tour, cell, false, tried.verdict)
-  has_one_verdict(tour, cell, shown, tried.verdict)
+  has_one_verdict(tour, cell, is_in_turning_space(tour, cell), shown, tried.verdict)
 }
 
 pub fn Survey.at(self, cell: Cell) -> Verdict { verdict_at(@plan, @verdicts, cell) }
@@ -133,7 +140,7 @@ fn judge_all(vantages: Vantages, turning_cells: Set<Cell>) -> List<Verdict> {
   spec cells = vantages.tour.search.floor.plan.cells()
   claim result.size == cells.size
   claim every i, cell in cells {
-    is_right(vantages.tour, cell, result[i] == :turning, result[i])
+    is_right(vantages.tour, cell, turning_cells.has(cell), result[i])
   }
 
   claim result.count(verdict => verdict.is_soil())

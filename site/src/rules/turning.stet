@@ -1,40 +1,149 @@
 // The places where she can turn right around.
-import ./plan { Cell, cell_size }
-import ./pose { Offset, lattice_size }
+import ./floor { has_room_to_turn, is_clear_circle, stays_on_plan }
+import ./plan { Cell, Plan, cell_size }
+import ./pose { Heading, Offset, Pose, center_of, heading_count, lattice_size, turned }
 import ./regions { regions }
+import ./tour { Tour, goes_on_forward }
 import ./vantage { Vantages }
+
+// The chair's center gets to this point, and her turning circle is clear around it.
+pub spec fn is_turning_place(tour: Tour, center: Offset) -> Bool {
+  (any stop in tour.search.stops { stop.pose.center() == center })
+    and is_clear_circle(tour.search.floor, center, tour.search.floor.circle)
+}
+
+pub spec fn is_in_turning_space(tour: Tour, cell: Cell) -> Bool {
+  any center: Offset {
+    is_turning_place(tour, center)
+      and center_of(cell).is_within(tour.search.floor.circle / 2, center)
+  }
+}
 
 // `cells` have their centers inside a turning circle that fits, and that she can get to. `places`
 // has one such circle's center from the middle of each separate patch of them.
 pub data Turning { cells: Set<Cell>, places: List<Offset> }
 
 pub fn turning(vantages: Vantages) -> Turning {
+  spec tour = vantages.tour
+  claim every cell: Cell {
+    if tour.search.floor.plan.has(cell) {
+      result.cells.has(cell) == is_in_turning_space(tour, cell)
+    }
+  }
+
+  claim every place in result.places { is_turning_place(tour, place) }
+  claim every center: Offset {
+    if is_turning_place(tour, center) { not result.places.is_empty() }
+  }
+
   floor = vantages.tour.search.floor
+  centers = turning_places(vantages)
   var by_cell = Map<Cell, Offset>()
   var marks = List.filled(floor.plan.rows, List.filled(floor.plan.columns, false))
-  for y in 0..2 * floor.plan.rows {
-    for x in 0..2 * floor.plan.columns {
-      center = Offset { x: x * lattice_size, y: y * lattice_size }
-      if vantages.visits(x, y) and floor.has_room(center, floor.circle) {
-        by_cell[Cell { column: x / 2, row: y / 2 }] = center
-        mark_circle(edit marks, center, floor.circle)
+  for i, center in centers {
+    invariant marks.size == floor.plan.rows
+      and every line in marks { line.size == floor.plan.columns }
+    invariant every cell: Cell {
+      if floor.plan.has(cell) {
+        marks[cell.row][cell.column]
+          == any done in centers[..i] { center_of(cell).is_within(floor.circle / 2, done) }
       }
     }
+
+    invariant every _, place in by_cell { centers.has(place) }
+    invariant i == 0 or by_cell.size > 0
+
+    by_cell[Cell { column: center.x / cell_size, row: center.y / cell_size }] = center
+    mark_circle(edit marks, floor.plan, center, floor.circle / 2)
   }
 
   Turning {
     cells: Set.of(floor.plan.cells().filter(cell => marks[cell.row][cell.column])),
-    places: regions(by_cell.keys(), _ => true).filter_map(region => by_cell.get(region.middle())),
+    places: regions(by_cell.keys(), _ => true)
+      .map(region => by_cell.get(region.middle()) else panic("it's one of the keys")),
   }
 }
 
+fn turning_places(vantages: Vantages) -> List<Offset> {
+  claim every center: Offset {
+    result.has(center) == is_turning_place(vantages.tour, center)
+  }
+
+  floor = vantages.tour.search.floor
+  prove every stop in vantages.tour.search.stops {
+    0 <= stop.pose.x < 2 * floor.plan.columns and 0 <= stop.pose.y < 2 * floor.plan.rows
+  } by {
+    stays_on_plan(floor.plan, floor.chair, stop.pose)
+  }
+
+  var centers = List<Offset>()
+  for y in 0..2 * floor.plan.rows {
+    for x in 0..2 * floor.plan.columns {
+      invariant every other: Offset {
+        centers.has(other)
+          == ((other.y < y * lattice_size
+              or other.y == y * lattice_size and other.x < x * lattice_size)
+            and is_turning_place(vantages.tour, other))
+      }
+
+      center = Offset { x: x * lattice_size, y: y * lattice_size }
+      if vantages.visits(x, y) and floor.has_room(center, floor.circle) { centers.push(center) }
+    }
+  }
+
+  centers
+}
+
 // The circle has to lie on the plan.
-fn mark_circle(edit marks: List<List<Bool>>, center: Offset, diameter: Int) {
-  radius = diameter / 2
+fn mark_circle(edit marks: List<List<Bool>>, plan: Plan, center: Offset, radius: Int) {
+  proved require marks.size == plan.rows and every line in marks { line.size == plan.columns }
+  proved require radius > 0
+  claim marks.size == plan.rows and every line in marks { line.size == plan.columns }
+  claim every cell: Cell {
+    if plan.has(cell) {
+      marks[cell.row][cell.column]
+        == ((old marks)[cell.row][cell.column] or center_of(cell).is_within(radius, center))
+    }
+  }
+
+  prove every cell: Cell {
+    if center_of(cell).is_within(radius, center) {
+      (center_of(cell).x - center.x).abs() < radius
+        and (center_of(cell).y - center.y).abs() < radius
+    }
+  }
+
   for row in (center.y - radius) / cell_size..(center.y + radius).ceil_div(cell_size) {
     for column in (center.x - radius) / cell_size..(center.x + radius).ceil_div(cell_size) {
-      offset = center.offset_to(Cell { column, row })
-      if offset.x * offset.x + offset.y * offset.y < radius * radius { marks[row][column] = true }
+      invariant marks.size == plan.rows and every line in marks { line.size == plan.columns }
+      invariant every cell: Cell {
+        if plan.has(cell) {
+          marks[cell.row][cell.column]
+            == ((old marks)[cell.row][cell.column]
+              or (cell.row < row or cell.row == row and cell.column < column)
+                and center_of(cell).is_within(radius, center))
+        }
+      }
+
+      if center_of(Cell { column, row }).is_within(radius, center) { marks[row][column] = true }
     }
+  }
+}
+
+// At a turning place she can come to face any way, with no more reversing than it took to get
+// there.
+pub proof fn faces_any_way(tour: Tour, pose: Pose, heading: Heading) {
+  require tour.has(pose)
+    and is_clear_circle(tour.search.floor, pose.center(), tour.search.floor.circle)
+  decreases (heading - pose.heading).floor_mod(heading_count)
+  claim tour.has(Pose { ..pose, heading })
+  claim if tour.has_forward(pose) { tour.has_forward(Pose { ..pose, heading }) }
+
+  if heading != pose.heading {
+    spec next = Pose { ..pose, heading: turned(pose.heading, 1) }
+    has_room_to_turn(tour.search.floor, pose, :turn_right)
+    prove pose.after(:turn_right) == next
+    if tour.has_forward(pose) { goes_on_forward(tour, pose, :turn_right, next) }
+    faces_any_way(tour, next, heading)
   }
 }

@@ -37,6 +37,13 @@ pub spec fn is_possible(tour: Tour, errand: Errand) -> Bool {
 // faces.
 pub type Vantages { pub readonly tour: Tour, visited: List<List<Bool>> }
   claim every stop in @tour.search.stops { is_marked(@visited, stop.pose.x, stop.pose.y) }
+  claim every y, line in @visited {
+    every x, is_visited in line {
+      if is_visited {
+        any stop in @tour.search.stops { stop.pose.x == x and stop.pose.y == y }
+      }
+    }
+  }
 
 fn is_marked(marks: [List<Bool>], x: Int, y: Int) -> Bool {
   0 <= y < marks.size and 0 <= x < marks[y].size and marks[y][x]
@@ -52,7 +59,11 @@ pub fn Vantages.new(take tour: Tour) -> Vantages {
   Vantages { tour, visited }
 }
 
-pub fn Vantages.visits(self, x: Int, y: Int) -> Bool { is_marked(@visited, x, y) }
+pub fn Vantages.visits(self, x: Int, y: Int) -> Bool {
+  claim result == any stop in @tour.search.stops { stop.pose.x == x and stop.pose.y == y }
+
+  is_marked(@visited, x, y)
+}
 
 // No pose that serves a goal is more than this many lattice steps from its cell.
 fn search_radius(chair: Chair, goal: Goal) -> Int {

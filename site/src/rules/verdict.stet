@@ -40,8 +40,14 @@ pub spec fn is_right(tour: Tour, cell: Cell, can_turn: Bool, verdict: Verdict) -
 }
 
 // The rules leave no choice, apart from whether a cell that she gets to is in a turning space.
-pub proof fn has_one_verdict(tour: Tour, cell: Cell, shown: Verdict, other: Verdict) {
-  require is_right(tour, cell, shown == :turning, shown) and is_right(tour, cell, false, other)
+pub proof fn has_one_verdict(
+  tour: Tour,
+  cell: Cell,
+  can_turn: Bool,
+  shown: Verdict,
+  other: Verdict,
+) {
+  require is_right(tour, cell, can_turn, shown) and is_right(tour, cell, false, other)
   claim if shown == :turning { other is :accessible | :dead_end } else { other == shown }
 }
 
