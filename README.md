@@ -82,9 +82,12 @@ and the reach described above, and not about a real chair.
 - **Dead ends.** A position is on a round trip just when she can roll forward to it, and forward
   from it until she faces the door. Outside a turning space, a cell that she gets to is shaded as
   needing reversing just when no such position covers it.
-- **Straight paths.** The 65 by 110 cm chair has a heading that faces along any slant. Whenever it
-  faces along a path with 85 cm clear, with all four corners on it, it has a forward move that passes
-  over the path's cells alone, and leaves it further along and still lined up.
+- **Straight paths,** for the 65 by 110 cm chair. Take a path that's painted with 85 cm clear, at any
+  slant and on any plan. Say that she gets to a turning place on it, whose center is at least 40 cm
+  from each side. Then the survey says that she gets to each cell further along whose center is
+  within 55 cm of both sides, if the path goes on for 60 cm past that cell. **Try a spot** takes her
+  there, and doesn't reverse unless it took that to get to the turning place. On a wider path, this
+  holds for any 85 cm strip of it.
 - **Rule 2.** Soil is judged reachable just when it's in her height range, and in her oval from one
   of those positions with nothing in the way. Nothing in that oval is further from her seat than
   the longer of her two reaches goes, or behind it. Straight ahead and to the side it goes just as
@@ -105,8 +108,8 @@ and the reach described above, and not about a real chair.
   lets it through, at any slant.
 - The limits in the table of slanting paths, on generated paths and at the worst slants that a
   search found. Only 85 cm, for the 65 by 110 cm chair, is proved.
-- That she can line up with a slanting path from a paved square, and that the shading, the trouble
-  spots, the soil and **Try a spot** then agree.
+- That she can get from the door to such a path's turning place, and which trouble spots and soil
+  the survey finds along the path.
 - The curve of her oval, between the front and the side.
 - Finding the pinch points, choosing which patches to list, and grouping
   soil into beds.

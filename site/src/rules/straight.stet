@@ -1,10 +1,17 @@
-// Proves that the chair's moves are enough to follow a straight path, whatever its slant. Nothing
-// here is run.
+// Proves that the chair's moves are enough to follow a straight path, whatever its slant, and that
+// the survey says so of any such path that's painted. Nothing here is run.
 import ./chair { Chair }
-import ./footprint { sweeps }
-import ./plan { cell_size }
-import ./pose { Heading, Move, Offset, Pose, direction, heading_count, lattice_size }
+import ./floor { Floor, is_clear, is_clear_circle, is_clear_move, stays_on_plan }
+import ./footprint { counts_the_whole_chair, is_under, is_under_all_of_it, sweeps }
+import ./plan { Cell, Plan, cell_size }
+import ./pose { Heading, Move, Offset, Pose, center_of, direction, heading_count, lattice_size }
+import ./survey { survey, visit }
+import ./tour { Tour, goes_on_forward }
+import ./turning { faces_any_way, is_in_turning_space }
+import ./vantage { Errand, is_possible, serves }
+import ./verdict { is_right }
 
+part proofs/following
 part proofs/straight
 
 // The chair that the page starts with.
@@ -120,4 +127,85 @@ pub proof fn is_never_stopped(path: Strip, pose: Pose, circle: Int) {
   } else {
     follows(path, pose, edge, circle)
   }
+}
+
+// These compare a distance that's measured like `across` or `along` with one in centimeters.
+spec fn Strip.is_at_most(self, distance: Int, centimeters: Int) -> Bool {
+  distance <= 0 or distance * distance <= centimeters * centimeters * along(@way, @way)
+}
+
+spec fn Strip.is_at_least(self, distance: Int, centimeters: Int) -> Bool {
+  distance > 0 and distance * distance >= centimeters * centimeters * along(@way, @way)
+}
+
+// A point is at least 40 cm from each side of the path, so the chair fits there.
+spec fn Strip.has_in_middle(self, point: Offset) -> Bool {
+  @is_at_least(across(@way, point) - @left, 40) and @is_at_least(@right - across(@way, point), 40)
+}
+
+// A point is at most 55 cm from each side. That's the middle 25 cm of a path that's 85 cm wide.
+spec fn Strip.has_near_middle(self, point: Offset) -> Bool {
+  @is_at_most(across(@way, point) - @left, 55) and @is_at_most(@right - across(@way, point), 55)
+}
+
+// The chair may roll on each cell that the path overlaps, from 70 cm before `from` to 60 cm past
+// `to`. Anything at all may be painted elsewhere.
+spec fn Strip.is_paved(self, floor: Floor, from: Offset, to: Offset) -> Bool {
+  every cell: Cell {
+    center = center_of(cell)
+    if @left - cell_shadow(@way) < across(@way, center) < @right + cell_shadow(@way)
+        and @is_at_most(along(@way, from) - along(@way, center), 70)
+        and @is_at_most(along(@way, center) - along(@way, to), 60) {
+      floor.chair.rolls_on(floor.plan.at(cell))
+    }
+  }
+}
+
+// A painted path with 85 cm clear leads from a turning place at `start` to the spot.
+spec fn Strip.leads_to(self, floor: Floor, start: Pose, spot: Cell) -> Bool {
+  (@way.x != 0 or @way.y != 0)
+    and @is_as_wide_as(85)
+    and @has_in_middle(start.center())
+    and is_clear_circle(floor, start.center(), floor.circle)
+    and @has_near_middle(center_of(spot))
+    and along(@way, start.center()) <= along(@way, center_of(spot))
+    and @is_paved(floor, start.center(), center_of(spot))
+}
+
+// If she gets to the start of such a path, the survey says that she gets to the spot, and Try a
+// spot takes her there. It doesn't reverse, unless it took that to get to the start.
+pub proof fn serves_a_painted_path(plan: Plan, chair: Chair, path: Strip, start: Pose, spot: Cell) {
+  require survey(plan, chair) returns _ and visit(plan, chair, spot) returns _
+
+  spec tour = Tour(Floor(plan, chair))
+
+  require chair.width == usual.width and chair.length == usual.length
+  require tour.has(start) and path.leads_to(Floor(plan, chair), start, spot)
+
+  claim survey(plan, chair).at(spot).is_visited()
+  claim visit(plan, chair, spot).trip is some(trip)
+    and not (tour.has_forward(start) and trip.reverses())
+
+  lines_up_and_follows(tour, path, start, spot)
+  prove plan.has(spot)
+  prove is_right(tour, spot, is_in_turning_space(tour, spot), survey(plan, chair).at(spot))
+  prove is_right(tour, spot, false, visit(plan, chair, spot).verdict)
+}
+
+// Those conditions can be met. Here's a path that slopes 3 in 4, and a plan on which nothing else
+// has to be paved but the turning place.
+pub proof fn has_an_example(floor: Floor) {
+  spec path = Strip { way: Offset { x: 4, y: 3 }, left: -115, right: 310 }
+  spec start = Pose { x: 20, y: 20, heading: 0 }
+
+  require floor.circle == 150
+  require every cell: Cell {
+    (column, row) = (cell.column, cell.row)
+    if 2 <= column < 18 and 2 <= row < 18
+        or 0 <= column < 100 and 0 <= row < 80 and -15 <= 4 * row - 3 * column <= 33 {
+      floor.chair.rolls_on(floor.plan.at(cell))
+    }
+  }
+
+  claim path.leads_to(floor, start, Cell { column: 80, row: 62 })
 }

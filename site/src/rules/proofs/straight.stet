@@ -23,6 +23,7 @@ proof fn leaves_room_to_edge(path: Strip, heading: Heading) {
     spec facing = direction(heading)
     is_no_shorter_than_its_shadow(
       path.right - path.left,
+      85,
       path.way.x,
       path.way.y,
       facing.x,
@@ -33,10 +34,18 @@ proof fn leaves_room_to_edge(path: Strip, heading: Heading) {
 }
 
 // (a, b) is the path's way, and (x, y) is the chair's.
-proof fn is_no_shorter_than_its_shadow(width: Int, a: Int, b: Int, x: Int, y: Int, length: Int) {
-  require width > 0 and width * width >= 85 * 85 * (a * a + b * b)
+proof fn is_no_shorter_than_its_shadow(
+  width: Int,
+  least: Int,
+  a: Int,
+  b: Int,
+  x: Int,
+  y: Int,
+  length: Int,
+) {
+  require width > 0 and width * width >= least * least * (a * a + b * b)
   require length > 0 and length * length >= 1_000_000 * (x * x + y * y)
-  claim width * length >= 85_000 * (a * x + b * y)
+  claim width * length >= 1000 * least * (a * x + b * y)
 
   spec ahead = a * x + b * y
   spec aside = a * y - b * x
@@ -44,8 +53,8 @@ proof fn is_no_shorter_than_its_shadow(width: Int, a: Int, b: Int, x: Int, y: In
   // So `ahead` is at most the product of the two lengths.
   prove (a * a + b * b) * (x * x + y * y) == ahead * ahead + aside * aside
   prove (width * width) * (length * length)
-    >= (85 * 85 * (a * a + b * b)) * (1_000_000 * (x * x + y * y))
-  has_larger_root(width * length, 85_000 * ahead)
+    >= (least * least * (a * a + b * b)) * (1_000_000 * (x * x + y * y))
+  has_larger_root(width * length, 1000 * least * ahead)
 }
 
 proof fn has_larger_root(a: Int, b: Int) {
