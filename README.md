@@ -56,7 +56,8 @@ The brief leaves the rest open, and these are the choices made here.
 - **Reaching.** Her arms cover half an oval ahead of the chair's center, at any height in her
   range. Walls, furniture and beds above that range block them.
 - **Pinch points** are gaps that she can get to, from 40 cm wide up to, but not including, the
-  chair's width plus 20 cm.
+  chair's width plus 20 cm. A gap whose middle is under 60 cm from a marked one isn't marked too.
+  The door is marked first, and then the rest from the narrowest.
 - **A bed** is a patch of soil at one height, whose cells are joined side to side.
 
 It knows nothing of slopes, thresholds, knee room under a bed, or a chair that pivots on its rear
@@ -96,6 +97,10 @@ and the reach described above, and not about a real chair.
   or a bed that's above her range. A bed that's too low never blocks it.
 - **Rule 3.** Reachable and unreachable cells add up to all the soil on the patio, and to all the
   cells of each bed.
+- **Pinch points.** Each is within the widths above, and is called too narrow just when it's
+  narrower than the chair. No two are under 60 cm apart. Each gap that's found, and that she's found
+  to get to, is marked, or is under 60 cm from the marked door or a marked gap that's no wider.
+  Finding those gaps is only tested.
 - **Try a spot** gives a trip to just those cells that the survey says she can get to or reach, even
   if it takes reversing, and never to soil outside her height range. The trip is such a route, and
   ends over the spot or in reach of it. It reverses only if she can't get there by rolling forward,
@@ -111,8 +116,9 @@ and the reach described above, and not about a real chair.
 - That she can get from the door to such a path's turning place, and which trouble spots and soil
   the survey finds along the path.
 - The curve of her oval, between the front and the side.
-- Finding the pinch points, choosing which patches to list, and grouping
-  soil into beds.
+- Finding and measuring the gaps, whether she gets to one, and whether it's tight or awkward. The
+  gaps are compared with the distance between two generated blocks.
+- Choosing which patches to list, and grouping soil into beds.
 - Everything that's drawn or worded, and the painting, undoing and saving. Page tests read back the
   figures, the lists and the shading.
 

@@ -1,6 +1,6 @@
 // Finds the places where open ground narrows between two obstacles. All points here are in
 // centimeters from the plan's top left corner.
-import ./floor { Floor }
+import ./floor { Floor, is_clear_circle }
 import ./plan { Cell, cell_size }
 import ./pose { Offset }
 
@@ -23,6 +23,10 @@ pub fn Gap.middle(self) -> Offset {
 // The gaps that are narrower than `limit`. Each is the narrowest place nearby, in that a circle as
 // wide as the gap fits in it.
 pub fn gaps(floor: Floor, limit: Int) -> List<Gap> {
+  claim every gap in result {
+    40 <= gap.width() < limit and is_clear_circle(floor, gap.middle(), gap.width())
+  }
+
   (passages(floor, :across) + passages(floor, :down) + between_corners(floor, limit)).filter(
     gap => narrowest <= gap.width() < limit and floor.has_room(gap.middle(), gap.width())
   )

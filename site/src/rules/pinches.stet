@@ -17,6 +17,22 @@ const spacing = 60
 
 // The door comes first, and then the rest from the narrowest.
 pub fn pinches(vantages: Vantages) -> List<Pinch> {
+  // The claims write out README.md's numbers, so that a change to a constant is noticed.
+  spec chair = vantages.tour.search.floor.chair
+  claim every pinch in result { is_rightly_marked(vantages, pinch) }
+
+  // Each gap that she gets to is marked, or else one that's less than 60 cm from it. That one is
+  // the door, or is no wider.
+  claim every gap in gaps(vantages.tour.search.floor, chair.width + 20) {
+    if is_approached(vantages, gap) {
+      any pinch in result { stands_for(pinch, gap) }
+    }
+  }
+
+  claim every i, pinch in result {
+    every other in result[..i] { not other.gap.middle().is_within(60, pinch.gap.middle()) }
+  }
+
   floor = vantages.tour.search.floor
   limit = floor.chair.width + elbow_room
   var found = List<Pinch>()
@@ -26,7 +42,19 @@ pub fn pinches(vantages: Vantages) -> List<Pinch> {
     found.push(Pinch { gap: door, squeeze, is_door: true })
   }
 
-  for gap in gaps(floor, limit).sorted_by(gap => gap.width()) {
+  narrowest_first = gaps(floor, limit).sorted_by(gap => gap.width())
+  for at, gap in narrowest_first {
+    invariant every pinch in found { is_rightly_marked(vantages, pinch) }
+    invariant every pinch in found {
+      pinch.is_door or every later in narrowest_first[at..] { pinch.gap.width() <= later.width() }
+    }
+
+    invariant every done in narrowest_first[..at] {
+      if is_approached(vantages, done) {
+        any pinch in found { stands_for(pinch, done) }
+      }
+    }
+
     if found.any(pinch => pinch.gap.middle().is_within(spacing, gap.middle())) { continue }
     if is_approached(vantages, gap) {
       found.push(Pinch { gap, squeeze: squeeze_at(vantages, gap) })
@@ -34,6 +62,18 @@ pub fn pinches(vantages: Vantages) -> List<Pinch> {
   }
 
   found
+}
+
+spec fn is_rightly_marked(vantages: Vantages, pinch: Pinch) -> Bool {
+  (width, chair) = (pinch.gap.width(), vantages.tour.search.floor.chair)
+  width < chair.width + 20
+    and (pinch.is_door or width >= 40 and is_approached(vantages, pinch.gap))
+    and (pinch.squeeze == :too_narrow) == (width < chair.width)
+}
+
+spec fn stands_for(pinch: Pinch, gap: Gap) -> Bool {
+  pinch.gap.middle().is_within(60, gap.middle())
+    and (pinch.is_door or pinch.gap.width() <= gap.width())
 }
 
 fn doorway(plan: Plan) -> Gap {
@@ -60,6 +100,8 @@ fn is_approached(vantages: Vantages, gap: Gap) -> Bool {
 }
 
 fn squeeze_at(vantages: Vantages, gap: Gap) -> Squeeze {
+  claim (result == :too_narrow) == (gap.width() < vantages.tour.search.floor.chair.width)
+
   if gap.width() < vantages.tour.search.floor.chair.width { return :too_narrow }
 
   // The chair is in the gap if its center is in the circle that spans it.

@@ -21,6 +21,7 @@ fn passage(cells: Int) -> Plan {
 
 test "a passage is marked once, in its middle, if it's too narrow or tight" {
   expect found_in(passage(3)) == []
+  expect found_in(passage(4)) == [(:too_narrow, 40, 120, 250)]
   expect found_in(passage(6)) == [(:too_narrow, 60, 130, 250)]
   expect found_in(passage(7), gardener: Chair { width: 70 }) == [(:tight, 70, 135, 250)]
   expect found_in(passage(8)) == [(:tight, 80, 140, 250)]
@@ -61,4 +62,35 @@ test "a side path is awkward if she can't turn into it" {
 test "the door can be a pinch point" {
   expect found_in(Plan(30, 30), gardener: Chair { width: 75 }) == [(:tight, 90, 145, 0)]
   expect found_in(Plan(30, 30), gardener: Chair { width: 91 }) == [(:too_narrow, 90, 145, 0)]
+}
+
+test "a gap in a thin fence is marked, whichever way the fence runs" {
+  thickness = each(1, 2, 3, 4)
+  var along_house = Plan(50, 50)
+  fill(edit along_house, :wall, 0, 20, 50, thickness)
+  fill(edit along_house, :paving, 30, 20, 6, thickness)
+  expect found_in(along_house) == [(:too_narrow, 60, 330, 200 + 5 * thickness)]
+
+  var out_from_house = Plan(60, 50)
+  fill(edit out_from_house, :wall, 40, 0, thickness, 50)
+  fill(edit out_from_house, :paving, 40, 30, thickness, 6)
+  expect found_in(out_from_house) == [(:too_narrow, 60, 400 + 5 * thickness, 330)]
+}
+
+// A fence with two gaps in it, whose middles are 45 cm apart plus the post between them.
+fn two_gaps(post_cells: Int) -> Plan {
+  var plan = Plan(40, 40)
+  fill(edit plan, :wall, 0, 20, 40, 1)
+  fill(edit plan, :paving, 10, 20, 5, 1)
+  fill(edit plan, :paving, 15 + post_cells, 20, 4, 1)
+  plan
+}
+
+test "gaps whose middles are under 60 cm apart are one pinch point, which is the narrowest" {
+  expect found_in(two_gaps(1)) == [(:too_narrow, 40, 180, 205)]
+  expect found_in(two_gaps(2)) == [(:too_narrow, 40, 190, 205), (:too_narrow, 50, 125, 205)]
+
+  var just_apart = two_gaps(1)
+  fill(edit just_apart, :paving, 20, 20, 1, 1)
+  expect found_in(just_apart) == [(:too_narrow, 50, 125, 205), (:too_narrow, 50, 185, 205)]
 }
