@@ -96,7 +96,9 @@ and the reach described above, and not about a real chair.
 - Her arm is blocked just when the line from her seat to the soil's center touches a wall, furniture
   or a bed that's above her range. A bed that's too low never blocks it.
 - **Rule 3.** Reachable and unreachable cells add up to all the soil on the patio, and to all the
-  cells of each bed.
+  cells of each bed. Each cell of soil is in just one bed. A bed is one patch at one height, and
+  touches no other of that height. The totals that are too far, too low and too high count just
+  those cells.
 - **Pinch points.** Each is within the widths above, and is called too narrow just when it's
   narrower than the chair. No two are under 60 cm apart. Each gap that's found, and that she's found
   to get to, is marked, or is under 60 cm from the marked door or a marked gap that's no wider.
@@ -118,7 +120,7 @@ and the reach described above, and not about a real chair.
 - The curve of her oval, between the front and the side.
 - Finding and measuring the gaps, whether she gets to one, and whether it's tight or awkward. The
   gaps are compared with the distance between two generated blocks.
-- Choosing which patches to list, and grouping soil into beds.
+- Choosing which patches to list.
 - Everything that's drawn or worded, and the painting, undoing and saving. Page tests read back the
   figures, the lists and the shading.
 

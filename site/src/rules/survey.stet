@@ -4,7 +4,7 @@ import ./floor { Floor }
 import ./pinches { Pinch, pinches }
 import ./plan { Cell, Ground, Height, Plan, cell_size }
 import ./pose { Offset, Pose, center_of }
-import ./regions { Region, regions }
+import ./regions { Region, are_beside, is_one_patch, regions }
 import ./tour { Tour }
 import ./trip { Trip, plan_trip }
 import ./turning { is_in_turning_space, is_turning_place, turning }
@@ -47,10 +47,11 @@ export fn survey(plan: Plan, chair: Chair) -> Survey {
   }
 
   // The reachable and the unreachable soil add up, on the whole patio and in each bed.
-  claim result.soil.reachable == result.verdicts.count(verdict => verdict == :reachable)
+  claim result.soil.is_count_of(result.verdicts)
   claim result.soil.reachable + result.soil.unreachable()
     == plan.cells().count(cell => plan.at(cell) is :bed(_))
   claim every bed in result.beds { adds_up(bed, plan, result.verdicts) }
+  claim are_all_the_beds(result.beds, plan)
 
   vantages = Vantages(Tour(Floor(plan, chair)))
   starts = vantages.tour.search.floor.starts()
@@ -156,6 +157,28 @@ spec fn adds_up(bed: Bed, plan: Plan, verdicts: [Verdict]) -> Bool {
     and bed.tally.reachable + bed.tally.unreachable() == bed.region.cells.size
 }
 
+// Each cell of soil is in just one bed. A bed is all at one height, and goes as far as that does.
+spec fn are_all_the_beds(beds: [Bed], plan: Plan) -> Bool {
+  (every cell: Cell {
+    if plan.at(cell) is :bed(_) {
+      any bed in beds { bed.region.cells.has(cell) }
+    }
+  })
+    and (every bed in beds {
+      is_one_patch(bed.region.cells)
+        and every cell in bed.region.cells { plan.at(cell) == :bed(bed.height) }
+    })
+    and every j, later in beds {
+      every bed in beds[..j] {
+        every a in bed.region.cells {
+          every b in later.region.cells {
+            a != b and not (are_beside(a, b) and bed.height == later.height)
+          }
+        }
+      }
+    }
+}
+
 fn beds(plan: Plan, verdicts: [Verdict]) -> List<Bed> {
   proved require verdicts.size == plan.columns * plan.rows
   proved require every cell: Cell {
@@ -163,6 +186,7 @@ fn beds(plan: Plan, verdicts: [Verdict]) -> List<Bed> {
   }
 
   claim every bed in result { adds_up(bed, plan, verdicts) }
+  claim are_all_the_beds(result, plan)
 
   soil = plan.cells().filter(cell => plan.at(cell) is :bed(_))
   regions(soil, cell => plan.at(cell)).map(region => bed_of(region, plan, verdicts))
@@ -172,6 +196,7 @@ fn bed_of(region: Region, plan: Plan, verdicts: [Verdict]) -> Bed {
   proved require verdicts.size == plan.columns * plan.rows
   proved require every cell in region.cells { verdict_at(plan, verdicts, cell).is_soil() }
   claim result.region == region and adds_up(result, plan, verdicts)
+  claim plan.at(region.cells[0]) == :bed(result.height)
 
   :bed(height) = plan.at(region.cells[0]) else panic("these regions are all soil")
   Bed {

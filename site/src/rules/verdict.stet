@@ -77,8 +77,15 @@ pub fn judge(vantages: Vantages, cell: Cell, can_turn: Bool) -> Verdict {
 // Numbers of cells of soil.
 pub data Tally { reachable: Int = 0, too_far: Int = 0, too_low: Int = 0, too_high: Int = 0 }
 
+pub spec fn Tally.is_count_of(self, verdicts: [Verdict]) -> Bool {
+  @reachable == verdicts.count(verdict => verdict == :reachable)
+    and @too_far == verdicts.count(verdict => verdict == :too_far)
+    and @too_low == verdicts.count(verdict => verdict == :too_low)
+    and @too_high == verdicts.count(verdict => verdict == :too_high)
+}
+
 pub fn Tally.of(verdicts: [Verdict]) -> Tally {
-  claim result.reachable == verdicts.count(verdict => verdict == :reachable)
+  claim result.is_count_of(verdicts)
   claim result.reachable + result.unreachable() == verdicts.count(verdict => verdict.is_soil())
 
   Tally {
