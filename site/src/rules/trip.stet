@@ -17,9 +17,15 @@ pub spec fn Trip.is_best(self, tour: Tour, goal: Goal, cell: Cell) -> Bool {
 }
 
 // It ends with the chair's center as near to the cell as it can get, but does without reversing if
-// it can. It doesn't ask how high the soil is.
+// it can.
 pub fn plan_trip(vantages: Vantages, goal: Goal, cell: Cell) -> Trip? {
-  proved require vantages.tour.search.floor.plan.has(cell)
+  spec floor = vantages.tour.search.floor
+  proved require floor.plan.has(cell)
+
+  // It doesn't ask how high the soil is, so each caller has to.
+  proved require goal == :cover
+    or floor.plan.at(cell) is :bed(height)
+      and floor.chair.heights.lowest <= height <= floor.chair.heights.highest
   claim (result is not none) == is_possible(vantages.tour, Errand { goal, cell })
   claim if result is some(trip) { trip.is_best(vantages.tour, goal, cell) }
 
