@@ -91,6 +91,13 @@ test "edging over doesn't count the corners that it cuts" {
   expect not sweeps(small, 150, 0, :edge_right, Offset { x: -45, y: 40 })
 }
 
+test "edging over takes a stretch that's as long as the chair is wide, and no longer" {
+  // It rolls 25 cm, so it's taken to be 75 cm long, and its back is 37.5 cm behind its center.
+  stubby = Chair { width: 100, length: 70 }
+  expect sweeps(stubby, 150, 0, :edge_right, Offset { x: -42, y: 0 })
+  expect not sweeps(stubby, 150, 0, :edge_right, Offset { x: -43, y: 0 })
+}
+
 fn is_touched(any_chair: Chair, circle: Int, from: Pose, move: Move, cell: Cell) -> Bool {
   offset = from.offset_to(cell)
   sweeps(any_chair, circle, from.heading, move, offset)

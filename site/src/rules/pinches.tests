@@ -94,3 +94,53 @@ test "gaps whose middles are under 60 cm apart are one pinch point, which is the
   fill(edit just_apart, :paving, 20, 20, 1, 1)
   expect found_in(just_apart) == [(:too_narrow, 50, 125, 205), (:too_narrow, 50, 185, 205)]
 }
+
+// A path as wide as the chair. She gets to 200 cm from the house, and her seat to 145 cm. A slot
+// that's too narrow for her goes on from there.
+fn path_and_slot() -> Plan {
+  var plan = covered_in(:wall, 20, 40)
+  plan.place_door(2, 9)
+  fill(edit plan, :paving, 3, 0, 7, 20)
+  fill(edit plan, :paving, 4, 20, 5, 20)
+  plan
+}
+
+fn vantages_on(plan: Plan) -> Vantages { Vantages(Tour(Floor(plan, Chair { width: 70 }))) }
+
+fn across_path(y: Int, depth: Int = 0) -> Gap {
+  Gap { from: Offset { x: 25, y }, to: Offset { x: 105, y }, depth }
+}
+
+test "she gets to a gap if she comes within half a meter of its mouth" {
+  vantages = vantages_on(path_and_slot())
+  expect is_approached(vantages, across_path(245)) and not is_approached(vantages, across_path(250))
+  expect is_approached(vantages, across_path(295, depth: 100))
+  expect not is_approached(vantages, across_path(300, depth: 100))
+}
+
+test "she doesn't get to a gap that's behind a step, however near it is" {
+  var plan = path_and_slot()
+  fill(edit plan, :steps, 4, 20, 5, 1)
+  expect not is_approached(vantages_on(plan), across_path(220))
+}
+
+test "the way to a slanting gap is square to it" {
+  var plan = path_and_slot()
+  plan.paint(shapes.line(cell(10, 20), cell(12, 22)), :paving)
+  vantages = vantages_on(plan)
+  expect is_approached(vantages, Gap {
+    from: Offset { x: 105, y: 245 },
+    to: Offset { x: 145, y: 205 },
+  })
+
+  expect not is_approached(vantages, Gap {
+    from: Offset { x: 105, y: 205 },
+    to: Offset { x: 145, y: 245 },
+  })
+}
+
+test "a gap that's wide enough is awkward unless her seat gets into the circle that spans it" {
+  vantages = vantages_on(path_and_slot())
+  expect squeeze_at(vantages, across_path(184)) == :tight
+  expect squeeze_at(vantages, across_path(185)) == :awkward
+}

@@ -90,6 +90,15 @@ test "paving behind steps is listed as cut off" {
   expect survey(plan, Chair {}).cut_offs.map(region => region.cells.size) == [300]
 }
 
+test "paving that's cut off is listed only if it's as wide as the chair" {
+  // A circle is centered on a cell's corner in the one, and on a cell's middle in the other.
+  cells = each(6, 7)
+  var plan = covered_in(:lawn, 20, 20)
+  fill(edit plan, :paving, 5, 10, cells, cells)
+  expect survey(plan, Chair { width: 10 * cells }).cut_offs.size == 1
+  expect survey(plan, Chair { width: 10 * cells + 1 }).cut_offs == []
+}
+
 type Spot = Int where 0 <= it < 26
 type Extent = Int where 1 <= it <= 12
 data Block { ground: Ground, column: Spot, row: Spot, width: Extent, depth: Extent }
