@@ -76,7 +76,7 @@ and the reach described above, and not about a real chair.
   of such a move, even in the middle of a turn. The turning circle is the least whole number of
   centimeters that holds both her turning space and the chair's diagonal.
 - The allowed surfaces are just those of rule 1, and the chair can't skip the row of cells outside
-  the door.
+  the door. Its whole width has to fit the door.
 - **Turning.** A cell is shaded as room to turn just when she gets to it, and its center is inside a
   turning circle that's clear, and whose center she gets to. There she can come to face any way.
   Each circle that the survey lists is such a one, and it lists at least one if there are any.
@@ -107,12 +107,13 @@ and the reach described above, and not about a real chair.
   if it takes reversing, and never to soil outside her height range. The trip is such a route, and
   ends over the spot or in reach of it. It reverses only if she can't get there by rolling forward,
   and it's called a round trip just when there is one.
+- Painting cells changes just those cells. Resizing keeps all the ground that still fits, and the
+  door's width, and paves the rest.
 
 ## What's only tested
 
 - That a move isn't charged for more ground than it needs.
-- That the chair's whole width has to fit the door, and that a gap narrower than the chair never
-  lets it through, at any slant.
+- That a gap narrower than the chair never lets it through, at any slant.
 - The limits in the table of slanting paths, on generated paths and at the worst slants that a
   search found. Only 85 cm, for the 65 by 110 cm chair, is proved.
 - That she can get from the door to such a path's turning place, and which trouble spots and soil

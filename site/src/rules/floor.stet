@@ -6,7 +6,7 @@ import ./footprint {
   stands_on, stands_the_same_turned_around, stays_in_circle, stays_in_extent, turns_in_its_circle,
   sweeps, sweeps_where_it_lands,
 }
-import ./motion { Speck }
+import ./motion { Speck, squares_keep_order }
 import ./plan { Cell, Plan, cell_size, longest_side }
 import ./pose {
   Heading, Move, Offset, Pose, away_from_house, heading_count, lattice_size, shifts_back,
@@ -354,6 +354,24 @@ pub proof fn stays_on_plan(plan: Plan, chair: Chair, pose: Pose) {
 
   spec center = cell_by(pose, Neighbor { right: 0, down: 0 })
   prove stands_on(chair, pose.heading, pose.offset_to(center))
+}
+
+// As she comes out, all of the chair is between the door's two sides.
+pub proof fn fits_the_door(plan: Plan, chair: Chair, pose: Pose, speck: Speck) {
+  require is_at_door(plan, chair, pose) and speck.is_under(chair, pose.heading, :inch)
+
+  spec x = speck.parts * pose.center().x + speck.point.x
+  claim speck.parts * plan.door.column * cell_size < x
+  claim x < speck.parts * (plan.door.column + plan.door.cells) * cell_size
+
+  prove speck.parts > 0
+  squares_keep_order(2 * speck.point.x.abs(), speck.parts * chair.width)
+  mul_monotonic(chair.width, 2 * (pose.center().x - plan.door.column * cell_size), speck.parts)
+  mul_monotonic(
+    chair.width,
+    2 * ((plan.door.column + plan.door.cells) * cell_size - pose.center().x),
+    speck.parts,
+  )
 }
 
 // She can't skip over a step that's right outside the door.

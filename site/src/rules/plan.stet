@@ -72,15 +72,35 @@ pub fn Plan.paint(edit self, cells: [Cell], ground: Ground) {
 
 // Puts the door as near to `column` as the wall allows.
 pub fn Plan.place_door(edit self, column: Int, cells: DoorCells) {
+  claim identical(self, Plan { ..old self, door: @door }) and @door.cells == cells
+  claim if 0 <= column <= @columns - cells { @door.column == column }
+
   @door = Door { column: column.clamp(0, @columns - cells), cells }
 }
 
 // The top left corner stays where it is, and any new ground is paved.
 pub fn Plan.resized(self, columns: CellCount, rows: CellCount) -> Plan {
+  claim result.columns == columns and result.rows == rows and result.door.cells == @door.cells
+  claim if @door.column + @door.cells <= columns { result.door == @door }
+  claim every cell: Cell {
+    if result.has(cell) {
+      result.at(cell) == if @has(cell) { @at(cell) } else { :paving }
+    }
+  }
+
   var resized = Plan(columns, rows)
   resized.place_door(@door.column, @door.cells)
   for row in 0..min(rows, @rows) {
-    for column in 0..min(columns, @columns) { resized.grid[row][column] = @grid[row][column] }
+    for column in 0..min(columns, @columns) {
+      invariant every cell: Cell {
+        is_copied = @has(cell) and (cell.row < row or cell.row == row and cell.column < column)
+        if resized.has(cell) {
+          resized.at(cell) == if is_copied { @at(cell) } else { :paving }
+        }
+      }
+
+      resized.grid[row][column] = @grid[row][column]
+    }
   }
 
   resized
