@@ -79,3 +79,42 @@ test "a path between two turning places is shaded to roll through, and each plac
   expect tab.count(css(".turning-circle[transform='translate(95 75)']")) == 1
   expect tab.count(css("g[transform^='translate(95 225)'] > .marker.pin-tight")) == 1
 }
+
+test "plants grow in just the soil that she reaches, and all the rest is marked" {
+  // She reaches 5 columns of the bed's 8 rows, from 130 cm across. A flower takes 2 by 2 cells.
+  tab = open_with(alley_garden())
+  flowers = [0, 1, 2, 3].map(kind => drawn(tab, "bloom-{kind}")).join("")
+  expect flowers.split('M').list()[1..].sorted() == [
+    "140 280h0", "140 300h0", "140 320h0", "140 340h0", "160 280h0", "160 300h0", "160 320h0",
+    "160 340h0",
+  ]
+  expect drawn(tab, "seedlings")
+    == List.filled_by(8, row => "M173 {274 + 10 * row}l2 2l2-2").join("")
+
+  // These are a row each of the soil that's too far, too low and too high.
+  for row in ["M180 270H230v10H180z", "M30 280H60v10H30z", "M30 330H60v10H30z"] {
+    expect drawn(tab, "out-of-reach").contains(row)
+  }
+}
+
+test "a gap that she can't line up with is marked as one that stops her" {
+  var side_path = covered_in(:wall, 30, 40)
+  fill(edit side_path, :paving, 10, 0, 9, 40)
+  fill(edit side_path, :paving, 19, 20, 11, 7)
+  tab = open_with(side_path)
+  expect tab.texts(css(".findings small"))[0] == "Wide enough, but you can't line up with it."
+  expect text_of(tab, ".marker.pin-blocked") == "1" and tab.count(css(".pin-tight")) == 0
+}
+
+test "the circle that's drawn or asked for has room for the chair's corners" {
+  // Its diagonal is 150 cm.
+  boxy = Chair { width: 90, length: 120, turning_space: 100 }
+  roomy = open_with(Plan(30, 30), gardener: boxy)
+  expect roomy.attribute(css(".turning-circle circle"), "r") == "75"
+  roomy.close()
+
+  var narrow = covered_in(:wall, 30, 30)
+  fill(edit narrow, :paving, 8, 0, 14, 30)
+  expect text_of(open_with(narrow, gardener: boxy), ".alert")
+    == "There's nowhere to turn on the spot. Clear a circle 150 cm across."
+}

@@ -63,6 +63,18 @@ test "the line under the plan describes the cell that's pointed at" {
   expect text_of(tab, ".readout") == "1.3 m across, 3.0 m out · Bed, 60 cm high · in reach"
   point(tab, 9, 35)
   expect text_of(tab, ".readout") == "0.9 m across, 3.5 m out · Paving · needs reversing"
+
+  for (column, row, ending) in [
+    (9, 10, "Paving · room to turn"),
+    (26, 46, "Paving · can't get there"),
+    (26, 10, "Lawn · in the way"),
+    (22, 30, "Bed, 60 cm high · too far to reach"),
+    (4, 29, "Bed, 10 cm high · too low"),
+    (4, 33, "Bed, 130 cm high · too high"),
+  ] {
+    point(tab, column, row)
+    expect text_of(tab, ".readout").ends_with(ending)
+  }
 }
 
 test "a route that has to reverse says so, and draws that part apart" {
