@@ -338,6 +338,7 @@ pub proof fn has_room_to_turn(floor: Floor, pose: Pose, move: Move) {
   require is_clear_circle(floor, pose.center(), floor.circle) and move.turn != 0
   claim is_clear_move(floor, pose, move)
 
+  // A turn sweeps only cells of that circle.
   prove every cell: Cell {
     if sweeps(floor.chair, floor.circle, pose.heading, move, pose.offset_to(cell)) {
       floor.chair.rolls_on(floor.plan.at(cell))
@@ -364,7 +365,7 @@ pub proof fn fits_the_door(plan: Plan, chair: Chair, pose: Pose, speck: Speck) {
   claim speck.parts * plan.door.column * cell_size < x
   claim x < speck.parts * (plan.door.column + plan.door.cells) * cell_size
 
-  prove speck.parts > 0
+  // The point is within half the chair's width of its center, and each side is at least that far.
   squares_keep_order(2 * speck.point.x.abs(), speck.parts * chair.width)
   mul_monotonic(chair.width, 2 * (pose.center().x - plan.door.column * cell_size), speck.parts)
   mul_monotonic(

@@ -143,7 +143,6 @@ pub proof fn is_under_all_of_it(chair: Chair, heading: Heading, point: Offset) {
   claim is_under(chair, heading, point)
 
   spec root = direction(heading).length
-  prove root * root >= 1_000_000 * dot(way, way) by { cases heading }
   is_under_root(dot(way, inside), chair.length, dot(way, way), root)
   is_under_root(cross(way, inside), chair.width, dot(way, way), root)
   is_within_diagonal(chair.length, chair.width, way, inside)

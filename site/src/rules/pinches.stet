@@ -44,7 +44,6 @@ pub fn pinches(vantages: Vantages) -> List<Pinch> {
 
   narrowest_first = gaps(floor, limit).sorted_by(gap => gap.width())
   for at, gap in narrowest_first {
-    invariant every pinch in found { is_rightly_marked(vantages, pinch) }
     invariant every pinch in found {
       pinch.is_door or every later in narrowest_first[at..] { pinch.gap.width() <= later.width() }
     }

@@ -143,9 +143,7 @@ pub spec fn Move.retraced(self) -> Move {
 
 pub proof fn shifts_back(heading: Heading, move: Move) {
   spec back = turned(turned(heading, move.turn), heading_count / 2)
-  claim move.retraced().shift(back) == (-move.shift(heading).0, -move.shift(heading).1) by {
-    cases heading
-  }
+  claim move.retraced().shift(back) == (-move.shift(heading).0, -move.shift(heading).1)
 
   claim turned(back, move.retraced().turn) == turned(heading, heading_count / 2)
 }

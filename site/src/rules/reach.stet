@@ -104,7 +104,6 @@ pub proof fn reaches_as_far_as_she_said(chair: Chair, heading: Heading, point: O
   spec wide = chair.width + 2 * chair.side_reach
   spec squared = facing.x * facing.x + facing.y * facing.y
   spec distance = 4 * (point.x * point.x + point.y * point.y)
-  prove squared > 0 by { cases heading }
   oval_meets_circles(
     4 * ahead * ahead,
     4 * aside * aside,
@@ -131,6 +130,7 @@ pub proof fn counts_all_that_she_touches(target: Offset, other: Offset, done: In
   require is_touched(target, other, done, parts)
   claim crosses(target, other)
 
+  // These are the three parts of `crosses`.
   stays_between_ends(target.x, other.x, done, parts)
   stays_between_ends(target.y, other.y, done, parts)
   stays_on_line(target, other, done, parts)

@@ -2,11 +2,11 @@
 // the survey says so of any such path that's painted. Nothing here is run.
 import ./chair { Chair }
 import ./floor { Floor, is_clear, is_clear_circle, is_clear_move, stays_on_plan }
-import ./footprint { counts_the_whole_chair, is_under, is_under_all_of_it, sweeps }
+import ./footprint { counts_the_whole_chair, is_under, sweeps }
 import ./plan { Cell, Plan, cell_size }
 import ./pose { Heading, Move, Offset, Pose, center_of, direction, heading_count, lattice_size }
 import ./survey { survey, visit }
-import ./tour { Tour, goes_on_forward }
+import ./tour { Tour }
 import ./turning { faces_any_way, is_in_turning_space }
 import ./vantage { Errand, is_possible, serves }
 import ./verdict { is_right }

@@ -126,6 +126,8 @@ pub proof fn agrees_with_the_shading(plan: Plan, chair: Chair, cell: Cell) {
   claim if shown is :accessible | :dead_end { tried.is_round_trip == (shown == :accessible) }
 
   spec tour = Tour(Floor(plan, chair))
+
+  // Both follow the same rules.
   prove is_right(tour, cell, is_in_turning_space(tour, cell), shown)
   prove is_right(tour, cell, false, tried.verdict)
   has_one_verdict(tour, cell, is_in_turning_space(tour, cell), shown, tried.verdict)

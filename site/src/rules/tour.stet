@@ -132,7 +132,6 @@ pub proof fn has_a_way_home(tour: Tour, pose: Pose) {
 
   if tour.search.position(pose.turned_around()) is some(at) {
     retraces_the_way_out(tour, at, tour.search.stops.size)
-    prove tour.search.stops[at].pose.turned_around() == pose
   }
 }
 
@@ -142,11 +141,4 @@ pub proof fn finds_every_way_home(tour: Tour, pose: Pose, moves: Int) {
   claim tour.is_on_round_trip(pose)
 
   plays_home_backward(tour, pose, moves)
-}
-
-// One more forward move that's clear leads to a pose that she can roll forward to.
-pub proof fn goes_on_forward(tour: Tour, pose: Pose, move: Move, next: Pose) {
-  require tour.has_forward(pose) and not move.is_reversing()
-  require is_clear_move(tour.search.floor, pose, move) and pose.after(move) == next
-  claim tour.has_forward(next)
 }

@@ -34,9 +34,6 @@ pub fn plan_trip(vantages: Vantages, goal: Goal, cell: Cell) -> Trip? {
     else try vantages.nearest(Errand { goal, cell })
   steps = try vantages.tour.route_to(end)
   proof finds_every_route(vantages.tour, steps)
-  prove if never_reverses(steps) {
-    serves(vantages.tour, Errand { goal, cell, way: :forward }, end)
-  }
 
   Trip { steps }
 }

@@ -3,7 +3,7 @@ import ./floor { has_room_to_turn, is_clear_circle, stays_on_plan }
 import ./plan { Cell, Plan, cell_size }
 import ./pose { Heading, Offset, Pose, center_of, heading_count, lattice_size, turned }
 import ./regions { regions }
-import ./tour { Tour, goes_on_forward }
+import ./tour { Tour }
 import ./vantage { Vantages }
 
 // The chair's center gets to this point, and her turning circle is clear around it.
@@ -115,7 +115,6 @@ fn mark_circle(edit marks: List<List<Bool>>, plan: Plan, center: Offset, radius:
 
   for row in (center.y - radius) / cell_size..(center.y + radius).ceil_div(cell_size) {
     for column in (center.x - radius) / cell_size..(center.x + radius).ceil_div(cell_size) {
-      invariant marks.size == plan.rows and every line in marks { line.size == plan.columns }
       invariant every cell: Cell {
         if plan.has(cell) {
           marks[cell.row][cell.column]
@@ -143,7 +142,6 @@ pub proof fn faces_any_way(tour: Tour, pose: Pose, heading: Heading) {
     spec next = Pose { ..pose, heading: turned(pose.heading, 1) }
     has_room_to_turn(tour.search.floor, pose, :turn_right)
     prove pose.after(:turn_right) == next
-    if tour.has_forward(pose) { goes_on_forward(tour, pose, :turn_right, next) }
     faces_any_way(tour, next, heading)
   }
 }

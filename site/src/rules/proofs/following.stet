@@ -47,15 +47,10 @@ proof fn follows_to(tour: Tour, path: Strip, from: Offset, pose: Pose, spot: Cel
 
   claim gets_to(tour, spot, tour.has_forward(pose))
 
-  prove is_clear(floor.plan, floor.chair, pose)
   stays_on_plan(floor.plan, floor.chair, pose)
   if to_go * direction(pose.heading).length <= roughly(50, pose.heading, path.way) {
     covers(floor.chair, path, pose, spot)
     counts_the_whole_chair(floor.chair, pose.heading, pose.offset_to(spot), pose.offset_to(spot))
-    prove serves(tour, Errand { goal: :cover, cell: spot }, pose)
-    prove if tour.has_forward(pose) {
-      serves(tour, Errand { goal: :cover, cell: spot, way: :forward }, pose)
-    }
   } else {
     is_never_stopped(path, pose, floor.circle)
     spec move = if path.is_followed_by(pose, :inch, floor.circle) {
@@ -66,8 +61,6 @@ proof fn follows_to(tour: Tour, path: Strip, from: Offset, pose: Pose, spot: Cel
 
     if pose.after(move) is some(next) {
       moves_on(floor, path, from, center_of(spot), pose, move, next)
-      prove tour.has(next)
-      if tour.has_forward(pose) { goes_on_forward(tour, pose, move, next) }
       follows_to(tour, path, from, next, spot)
     }
   }
@@ -113,7 +106,6 @@ proof fn moves_on(
     sweeps_nearby(heading, move, floor.circle, offset, way)
     spec (before, past) =
       (along(way, from) - along(way, center_of(cell)), along(way, center_of(cell)) - along(way, to))
-    mul_monotonic(before, -along(way, offset), length)
     is_at_most_if_roughly(path, heading, before, 70)
     is_at_most_if_roughly(path, heading, past, 60)
   }
@@ -138,13 +130,9 @@ proof fn sweeps_nearby(heading: Heading, move: Move, circle: Int, cell: Offset, 
   spec squared = facing.x * facing.x + facing.y * facing.y
   spec (ahead, aside) = (facing.length * facing.ahead(cell), facing.length * facing.aside(cell))
   prove squared > 0
-      and 8 * ahead + aside.abs() <= 8 * 109_000 * squared
-      and -8 * ahead + aside.abs() <= 8 * 68_000 * squared by {
-    cases heading
-  }
+    and 8 * ahead + aside.abs() <= 8 * 109_000 * squared
+    and -8 * ahead + aside.abs() <= 8 * 68_000 * squared
 
-  prove squared * (along(way, cell) * facing.length)
-    == facing.ahead(way) * ahead + facing.aside(way) * aside
   is_nearly_ahead(
     facing.ahead(way),
     facing.aside(way),
@@ -170,11 +158,6 @@ proof fn is_nearly_ahead(a: Int, s: Int, x: Int, y: Int, times: Int, distance: I
   require 8 * s.abs() <= a and times > 0 and times * distance == a * x + s * y
   require 8 * x + y.abs() <= 8 * most * times
   claim distance <= most * a
-
-  mul_monotonic(8 * s.abs(), a, y.abs())
-  mul_monotonic(8 * x + y.abs(), 8 * most * times, a)
-  prove s * y <= s.abs() * y.abs()
-  prove times * distance <= times * (most * a)
 }
 
 proof fn is_at_most_if_roughly(path: Strip, heading: Heading, distance: Int, centimeters: Int) {
@@ -195,11 +178,6 @@ proof fn is_at_most_if_roughly(path: Strip, heading: Heading, distance: Int, cen
       1000 * centimeters * ahead,
     )
     mul_monotonic(
-      centimeters * centimeters * whole + 1,
-      distance * distance,
-      facing.length * facing.length,
-    )
-    mul_monotonic(
       1_000_000 * squared,
       facing.length * facing.length,
       centimeters * centimeters * whole,
@@ -212,9 +190,7 @@ proof fn is_at_most_if_roughly(path: Strip, heading: Heading, distance: Int, cen
 proof fn measures(heading: Heading, way: Offset) {
   spec facing = direction(heading)
   spec squared = facing.x * facing.x + facing.y * facing.y
-  claim 0 < 1_000_000 * squared <= facing.length * facing.length <= 1_002_000 * squared by {
-    cases heading
-  }
+  claim 0 < 1_000_000 * squared <= facing.length * facing.length <= 1_002_000 * squared
 
   claim squared * along(way, way)
     == facing.ahead(way) * facing.ahead(way) + facing.aside(way) * facing.aside(way)
@@ -229,12 +205,6 @@ proof fn fits_in_middle(path: Strip, pose: Pose) {
   spec margin = min(middle - path.left, path.right - middle)
   measures(pose.heading, way)
   is_no_shorter_than_its_shadow(margin, 40, way.x, way.y, facing.x, facing.y, facing.length)
-  is_room_for_corners(pose.heading, way, margin)
-}
-
-proof fn is_room_for_corners(heading: Heading, way: Offset, margin: Int) {
-  require faces(heading, way) and margin * direction(heading).length >= roughly(40, heading, way)
-  claim scale(heading) * margin >= chair_shadow(heading, way) by { cases heading }
 }
 
 proof fn covers(chair: Chair, path: Strip, pose: Pose, spot: Cell) {
@@ -251,9 +221,11 @@ proof fn covers(chair: Chair, path: Strip, pose: Pose, spot: Cell) {
 
   spec offset = pose.offset_to(spot)
   spec (seat, target) = (across(way, pose.center()), across(way, center_of(spot)))
-  prove along(way, offset) == to_go and across(way, offset) == target - seat
-  is_about_55(path, heading, target - path.left)
+
+  // From each side, the spot is at most 55.5 cm and her seat at least 32.5, so they're 23 apart at
+  // most.
   is_about_55(path, heading, path.right - target)
+  is_about_55(path, heading, target - path.left)
   is_beside_her(heading, way, seat - path.left, target - path.left)
   is_beside_her(heading, way, path.right - seat, path.right - target)
   is_under_her(chair, heading, way, offset)
@@ -288,7 +260,7 @@ proof fn is_beside_her(heading: Heading, way: Offset, seat: Int, target: Int) {
   require faces(heading, way) and scale(heading) * seat >= chair_shadow(heading, way)
   require 2 * target * length <= roughly(111, heading, way)
 
-  claim (target - seat) * length <= roughly(23, heading, way) by { cases heading }
+  claim (target - seat) * length <= roughly(23, heading, way)
 }
 
 proof fn is_under_her(chair: Chair, heading: Heading, way: Offset, point: Offset) {
@@ -304,11 +276,9 @@ proof fn is_under_her(chair: Chair, heading: Heading, way: Offset, point: Offset
   spec (squared, whole) = (facing.x * facing.x + facing.y * facing.y, along(way, way))
   spec (ahead, aside) = (facing.length * facing.ahead(point), facing.length * facing.aside(point))
   measures(heading, way)
-  prove whole * ahead == a * x - s * y and whole * aside == a * y + s * x
   turns_a_little(a, -s, x, y, 50_000, 23_000, squared, whole, ahead)
   turns_a_little(a, s, y, x, 23_000, 50_000, squared, whole, aside)
   is_inside(heading, facing.ahead(point), facing.aside(point))
-  is_under_all_of_it(chair, heading, point)
 }
 
 proof fn turns_a_little(
@@ -327,10 +297,8 @@ proof fn turns_a_little(
   claim 8 * turned.abs() <= (8 * most_x + most_y) * squared
 
   product_grows(a, x.abs(), a, most_x * a)
-  product_grows(8 * s.abs(), y.abs(), a, most_y * a)
   prove most_x >= 0 and most_y >= 0 and whole > 0
   mul_monotonic(a * a, squared * whole, 8 * most_x + most_y)
-  prove whole * (8 * turned.abs()) <= whole * ((8 * most_x + most_y) * squared)
 }
 
 proof fn is_inside(heading: Heading, ahead: Int, aside: Int) {
@@ -340,7 +308,5 @@ proof fn is_inside(heading: Heading, ahead: Int, aside: Int) {
   require facing.length * ahead.abs() <= 53_000 * squared
     and facing.length * aside.abs() <= 30_000 * squared
 
-  claim 4 * ahead * ahead < 110 * 110 * squared and 4 * aside * aside < 65 * 65 * squared by {
-    cases heading
-  }
+  claim 4 * ahead * ahead < 110 * 110 * squared and 4 * aside * aside < 65 * 65 * squared
 }

@@ -57,6 +57,7 @@ proof fn stands_in_lane(chair: Chair, heading: Heading, move: Move, cell: Offset
   spec facing = direction(heading)
   claim is_in_lane(chair, facing, travel(heading, move), cell)
 
+  // Taking each move and heading by itself keeps this within the prover's ordinary search.
   match move {
     :edge_left => prove is_in_lane(chair, facing, travel(heading, :edge_left), cell) by {
       cases heading

@@ -29,8 +29,6 @@ proof fn stays_between_ends(target: Int, other: Int, done: Int, parts: Int) {
   require 0 <= done <= parts and parts > 0
   require 2 * (done * target - parts * other).abs() <= parts * cell_size
   claim min(target, 0) - cell_size / 2 <= other <= max(target, 0) + cell_size / 2
-
-  prove parts * min(target, 0) <= done * target <= parts * max(target, 0)
 }
 
 proof fn stays_on_line(target: Offset, other: Offset, done: Int, parts: Int) {
@@ -41,7 +39,6 @@ proof fn stays_on_line(target: Offset, other: Offset, done: Int, parts: Int) {
   spec (x, y) = (parts * other.x - done * target.x, parts * other.y - done * target.y)
   product_grows(target.x.abs(), y.abs(), target.x.abs(), parts * (cell_size / 2))
   product_grows(target.y.abs(), x.abs(), target.y.abs(), parts * (cell_size / 2))
-  prove parts * (target.x * other.y - target.y * other.x) == target.x * y - target.y * x
 }
 
 // Her hand is in a cell once it has got to both the cell's column and its row.

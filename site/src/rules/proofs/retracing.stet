@@ -2,9 +2,7 @@ part of footprint
 
 proof fn faces_back(heading: Heading) {
   spec (ahead, back) = (direction(heading), direction(turned(heading, heading_count / 2)))
-  claim back.x == -ahead.x and back.y == -ahead.y and back.length == ahead.length by {
-    cases heading
-  }
+  claim back.x == -ahead.x and back.y == -ahead.y and back.length == ahead.length
 }
 
 proof fn rolls_back_over(
@@ -41,19 +39,13 @@ proof fn swings_back_over(
 
   faces_back(from)
   faces_back(to)
-  prove side_of_strip(chair, direction(back_to), cell)
-    == -side_of_strip(chair, direction(from), cell)
-  prove side_of_strip(chair, direction(back_from), cell)
-    == -side_of_strip(chair, direction(to), cell)
 }
 
 pub proof fn stands_the_same_turned_around(chair: Chair, heading: Heading, cell: Offset) {
   spec back = turned(heading, heading_count / 2)
   claim stands_on(chair, back, cell) == stands_on(chair, heading, cell)
 
-  spec still = Offset { x: 0, y: 0 }
   faces_back(heading)
-  rolls_back_over(chair, direction(heading), direction(back), still, still, cell, cell)
 }
 
 // `before` and `after` are the offsets of one cell from the two ends of a move.
@@ -76,7 +68,6 @@ pub proof fn retraces_no_new_ground(
   shifts_back(heading, move)
   if move.turn == 0 {
     faces_back(heading)
-    prove outline(chair, back, move) == outline(chair, heading, move)
     rolls_back_over(
       outline(chair, heading, move),
       direction(heading),

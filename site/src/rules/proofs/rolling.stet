@@ -48,7 +48,6 @@ proof fn is_under_a_longer_chair(
 
   spec (short, long) = (speck.parts * chair.length, speck.parts * longer.length)
   product_grows(short, short, long, long)
-  mul_monotonic(short * short, long * long, dot(way_of(heading), way_of(heading)))
 }
 
 // `root` is at least the square root of `squared`, in thousandths.
@@ -57,7 +56,6 @@ proof fn is_under_root(shadow: Int, size: Int, squared: Int, root: Int) {
   require 4 * shadow * shadow < size * size * squared
   claim scale * shadow.abs() < size * root
 
-  mul_monotonic(1_000_000 * squared, root * root, size * size)
   product_grows(size * root, size * root, scale * shadow.abs(), scale * shadow.abs())
 }
 
@@ -96,7 +94,6 @@ proof fn shadows_meet(
 
   weighs_at_most(line.x, off.x, half_cell * speck.parts)
   weighs_at_most(line.y, off.y, half_cell * speck.parts)
-  prove (dot(line, inside) + speck.done * run - speck.parts * center).abs() <= speck.parts * radius
   gap_is_at_most(dot(line, inside), speck.done, speck.parts, center, radius, run)
 
   // It's in the chair's too.
@@ -126,22 +123,15 @@ proof fn weighs_at_most(weight: Int, value: Int, most: Int) {
 proof fn weigh_less(p: Int, x: Int, most_x: Int, q: Int, y: Int, most_y: Int) {
   require (p != 0 or q != 0) and x.abs() < most_x and y.abs() < most_y
   claim (p * x + q * y).abs() < p.abs() * most_x + q.abs() * most_y
-
-  weighs_at_most(p, x, most_x - 1)
-  weighs_at_most(q, y, most_y - 1)
 }
 
 proof fn gap_is_at_most(shadow: Int, done: Int, parts: Int, center: Int, radius: Int, run: Int) {
   require 0 <= done <= parts and (shadow + done * run - parts * center).abs() <= parts * radius
   claim parts * (max(center - max(run, 0), min(run, 0) - center) - radius) <= shadow.abs()
-
-  prove parts * min(run, 0) <= done * run <= parts * max(run, 0)
 }
 
 proof fn cancels(parts: Int, times: Int, apart: Int, shadow: Int, half: Int) {
   require parts > 0 and times > 0 and parts * apart <= shadow.abs()
   require (times * shadow).abs() < parts * half
   claim times * apart < half
-
-  mul_monotonic(parts * apart, shadow.abs(), times)
 }

@@ -41,3 +41,10 @@ proof fn plays_home_backward(tour: Tour, pose: Pose, moves: Int) {
     }
   }
 }
+
+// One more forward move that's clear leads to a pose that she can roll forward to.
+proof fn goes_on_forward(tour: Tour, pose: Pose, move: Move, next: Pose) {
+  require tour.has_forward(pose) and not move.is_reversing()
+  require is_clear_move(tour.search.floor, pose, move) and pose.after(move) == next
+  claim tour.has_forward(next)
+}

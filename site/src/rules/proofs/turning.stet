@@ -18,14 +18,7 @@ proof fn counts_a_turning_chair(
 
   spec way = blend(way_of(heading), speck.parts - speck.done, way_of(next), speck.done)
   prove move.shift(heading) == (0, 0)
-  prove is_in_rectangle(speck.parts * chair.length, speck.parts * chair.width, way, speck.point)
-  prove speck.parts > 0
   is_within_diagonal(speck.parts * chair.length, speck.parts * chair.width, way, speck.point)
-  mul_monotonic(
-    chair.length * chair.length + chair.width * chair.width,
-    circle * circle,
-    speck.parts * speck.parts,
-  )
   touches_circle(circle, speck, cell)
 
   spec root =
@@ -35,6 +28,7 @@ proof fn counts_a_turning_chair(
 
   spec side = side_of_strip(chair, direction(heading), cell)
   if side != 0 and side == side_of_strip(chair, direction(next), cell) {
+    // The point would be off the track at both ends of the turn, and so all through it.
     is_off_track(chair, heading, speck, cell)
     is_off_track(chair, next, speck, cell)
     blend_is_off_track(
@@ -59,8 +53,6 @@ proof fn is_within_diagonal(length: Int, width: Int, way: Vector, point: Vector)
 
   prove dot(way, way) * dot(point, point)
     == dot(way, point) * dot(way, point) + cross(way, point) * cross(way, point)
-
-  stays_less(dot(way, way), 4 * dot(point, point), length * length + width * width)
 }
 
 proof fn stays_less(times: Int, a: Int, b: Int) {
@@ -75,8 +67,6 @@ proof fn touches_circle(circle: TurningSpace, speck: Speck, cell: Offset) {
 
   spec x = max(cell.x.abs() - half_cell, 0)
   spec y = max(cell.y.abs() - half_cell, 0)
-  prove 0 <= speck.parts * x <= speck.point.x.abs()
-  prove 0 <= speck.parts * y <= speck.point.y.abs()
   product_grows(speck.parts * x, speck.parts * x, speck.point.x.abs(), speck.point.x.abs())
   product_grows(speck.parts * y, speck.parts * y, speck.point.y.abs(), speck.point.y.abs())
   stays_less(speck.parts * speck.parts, 4 * (x * x + y * y), circle * circle)
@@ -89,9 +79,6 @@ proof fn blend_is_no_longer(from: Heading, to: Heading, p: Int, q: Int) {
   spec way = blend(way_of(from), p, way_of(to), q)
   claim p * a + q * b > 0 and (p * a + q * b) * (p * a + q * b) >= 1_000_000 * dot(way, way)
 
-  prove a * a >= 1_000_000 * dot(way_of(from), way_of(from)) by { cases from }
-  prove b * b >= 1_000_000 * dot(way_of(to), way_of(to)) by { cases to }
-  prove a * b >= 1_000_000 * dot(way_of(from), way_of(to)) by { cases from, to }
   mul_monotonic(1_000_000 * dot(way_of(from), way_of(from)), a * a, p * p)
   mul_monotonic(1_000_000 * dot(way_of(to), way_of(to)), b * b, q * q)
   mul_monotonic(1_000_000 * dot(way_of(from), way_of(to)), a * b, p * q)
@@ -120,7 +107,4 @@ proof fn blend_is_off_track(p: Int, q: Int, side: Int, x: Int, y: Int, width: In
   require p >= 0 and q >= 0 and (side == 1 or side == -1)
   require scale * side * x >= width * a and scale * side * y >= width * b
   claim scale * (p * x + q * y).abs() >= width * (p * a + q * b)
-
-  mul_monotonic(width * a, scale * side * x, p)
-  mul_monotonic(width * b, scale * side * y, q)
 }
