@@ -77,28 +77,29 @@ and the reach described above, and not about a real chair.
   centimeters that holds both her turning space and the chair's diagonal.
 - The allowed surfaces are just those of rule 1, and the chair can't skip the row of cells outside
   the door. Its whole width has to fit the door.
-- **Turning.** A cell is shaded as room to turn just when she gets to it, and its center is inside a
-  turning circle that's clear, and whose center she gets to. There she can come to face any way.
-  Each circle that the survey lists is such a one, and it lists at least one if there are any.
+- **Turning.** A cell is judged to have room to turn just when she gets to it, and its center is inside a
+  turning circle that's clear, and whose center she gets to. The radius is rounded down to a
+  centimeter for that. At such a circle's center she can come to face any way. Each circle that the
+  survey lists is one of these, and it lists at least one if there are any.
 - **Dead ends.** A position is on a round trip just when she can roll forward to it, and forward
-  from it until she faces the door. Outside a turning space, a cell that she gets to is shaded as
-  needing reversing just when no such position covers it.
+  from it until she faces the door. Outside a turning space, a cell that she gets to is judged to
+  need reversing just when no such position covers it.
 - **Straight paths,** for the 65 by 110 cm chair. Take a path that's painted with 85 cm clear, at any
   slant and on any plan. Say that she gets to a turning place on it, whose center is at least 40 cm
   from each side. Then the survey says that she gets to each cell further along whose center is
-  within 55 cm of both sides, if the path goes on for 60 cm past that cell. **Try a spot** takes her
-  there, and doesn't reverse unless it took that to get to the turning place. On a wider path, this
-  holds for any 85 cm strip of it.
+  within 55 cm of both sides, if the path runs from 70 cm before the turning place's center to 60 cm
+  past that cell's. **Try a spot** takes her there, and doesn't reverse unless it took that to get
+  to the turning place. On a wider path, this holds for any 85 cm strip of it.
 - **Rule 2.** Soil is judged reachable just when it's in her height range, and in her oval from one
-  of those positions with nothing in the way. Nothing in that oval is further from her seat than
-  the longer of her two reaches goes, or behind it. Straight ahead and to the side it goes just as
+  of those positions with nothing in the way. Nothing in that oval is behind her seat, or further
+  from it than the longer of her two reaches goes. Straight ahead and to the side it goes just as
   far as she said, and in between, at least as far as the shorter reach.
 - Her arm is blocked just when the line from her seat to the soil's center touches a wall, furniture
   or a bed that's above her range. A bed that's too low never blocks it.
 - **Rule 3.** Reachable and unreachable cells add up to all the soil on the patio, and to all the
   cells of each bed. Each cell of soil is in just one bed. A bed is one patch at one height, and
-  touches no other of that height. The totals that are too far, too low and too high count just
-  those cells.
+  touches no other of that height. The patio's totals of soil that's too far, too low and too high
+  count just those cells.
 - **Pinch points.** Each is within the widths above, and is called too narrow just when it's
   narrower than the chair. No two are under 60 cm apart. Each gap that's found, and that she's found
   to get to, is marked, or is under 60 cm from the marked door or a marked gap that's no wider.
@@ -112,7 +113,10 @@ and the reach described above, and not about a real chair.
 
 ## What's only tested
 
-- That a move isn't charged for more ground than it needs.
+- That the survey and **Try a spot** always give an answer. Indexes and sums that aren't proved safe
+  are checked as the code runs.
+- That a roll or part of a turn isn't charged for more ground than it needs, and the limits on
+  edging.
 - That a gap narrower than the chair never lets it through, at any slant.
 - The limits in the table of slanting paths, on generated paths and at the worst slants that a
   search found. Only 85 cm, for the 65 by 110 cm chair, is proved.
@@ -121,15 +125,17 @@ and the reach described above, and not about a real chair.
 - The curve of her oval, between the front and the side.
 - Finding and measuring the gaps, whether she gets to one, and whether it's tight or awkward. The
   gaps are compared with the distance between two generated blocks.
-- Choosing which patches to list.
-- Everything that's drawn or worded, and the painting, undoing and saving. Page tests read back the
-  figures, the lists and the shading.
+- That a narrow door is marked, and which dead ends and cut-off patches are listed.
+- Which cells a stroke covers, undoing and saving, and that the page surveys the plan and the chair
+  that are on the screen.
+- Everything that's drawn or worded. Page tests read back the figures, the lists, the shading and
+  the plants.
 
 ## The code
 
 | In site/src | |
 |-|-|
-| rules/ | Plain functions, with the claims. Read `footprint`, `floor`, `tour`, `reach` and `verdict` for the rules, and `straight` for why the moves are enough. `survey` gathers the answers, and runs as Wasm in a worker |
+| rules/ | Plain functions, with the claims. Read `footprint`, `floor`, `tour`, `reach` and `verdict` for the rules, `motion` for the exact chair that they're held to, and `straight` for why the moves are enough. `survey` gathers the answers, and runs as Wasm in a worker |
 | state/ | The page's vars: the saved design, the stroke under way, the latest survey and the ride |
 | drawing/, board.stet | The plan, in SVG |
 | panels/, words.stet | The forms and results around it |

@@ -53,6 +53,9 @@ export fn survey(plan: Plan, chair: Chair) -> Survey {
   claim every bed in result.beds { adds_up(bed, plan, result.verdicts) }
   claim are_all_the_beds(result.beds, plan)
 
+  // So the claims of `pinches` hold of what's shown.
+  claim result.pinches == pinches(Vantages(Tour(Floor(plan, chair))))
+
   vantages = Vantages(Tour(Floor(plan, chair)))
   starts = vantages.tour.search.floor.starts()
   spaces = turning(vantages)
