@@ -144,3 +144,26 @@ test "a gap that's wide enough is awkward unless her seat gets into the circle t
   expect squeeze_at(vantages, across_path(184)) == :tight
   expect squeeze_at(vantages, across_path(185)) == :awkward
 }
+
+// A path runs from the door along the left side, with a fence on its right. Beyond the gate in that
+// fence, it's all paved.
+fn side_gate(path_cells: Int, gate_cells: Int, fence_cells: Int = 1) -> Plan {
+  var plan = Plan(40, 40)
+  plan.place_door(0, path_cells.clamp(6, 20))
+  fill(edit plan, :wall, path_cells, 0, fence_cells, 40)
+  fill(edit plan, :paving, path_cells, 20, fence_cells, gate_cells)
+  plan
+}
+
+test "a gate that she can't turn into isn't called tight, however near her seat gets to it" {
+  expect found_in(side_gate(9, 8)) == [(:awkward, 80, 95, 240)]
+  expect found_in(side_gate(11, 8)) == [(:awkward, 80, 115, 240)]
+  expect found_in(side_gate(12, 8)) == [(:tight, 80, 125, 240)]
+}
+
+test "a bay that she rolls straight into is tight, though her seat stays outside it" {
+  var plan = Plan(30, 40)
+  fill(edit plan, :wall, 0, 25, 30, 15)
+  fill(edit plan, :paving, 10, 25, 7, 8)
+  expect found_in(plan, gardener: Chair { length: 160 }) == [(:tight, 70, 135, 290)]
+}
