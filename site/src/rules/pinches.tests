@@ -148,7 +148,7 @@ test "a gap that's wide enough is awkward unless her seat gets into the circle t
 // A path runs from the door along the left side, with a fence on its right. Beyond the gate in that
 // fence, it's all paved.
 fn side_gate(path_cells: Int, gate_cells: Int, fence_cells: Int = 1) -> Plan {
-  var plan = Plan(40, 40)
+  var plan = Plan(45, 40)
   plan.place_door(0, path_cells.clamp(6, 20))
   fill(edit plan, :wall, path_cells, 0, fence_cells, 40)
   fill(edit plan, :paving, path_cells, 20, fence_cells, gate_cells)
@@ -166,4 +166,27 @@ test "a bay that she rolls straight into is tight, though her seat stays outside
   fill(edit plan, :wall, 0, 25, 30, 15)
   fill(edit plan, :paving, 10, 25, 7, 8)
   expect found_in(plan, gardener: Chair { length: 160 }) == [(:tight, 70, 135, 290)]
+}
+
+type PathCells = Int where 5 <= it <= 15
+type FenceCells = Int where 1 <= it <= 12
+
+test "a gate to open ground is tight just when she gets through it" (
+  path_cells: PathCells,
+  fence_cells: FenceCells,
+  gardener: Chair,
+) {
+  set_time_limit(120s)
+
+  // These are the two widths that are enough, with under 20 cm to spare.
+  least = gardener.width.ceil_div(10)
+  for gate_cells in [least, least + 1] {
+    plan = side_gate(max(path_cells, least), gate_cells, fence_cells: fence_cells)
+    vantages = Vantages(Tour(Floor(plan, gardener)))
+    gets_through = vantages.tour.search.stops.any(stop => stop.pose.center().x > 360)
+    gate = gaps(vantages.tour.search.floor, gardener.width + elbow_room)
+        .first_where(gap => gap.from.y == 200 and gap.from.x == gap.to.x)
+      else panic("no gate")
+    expect squeeze_at(vantages, gate) == if gets_through { :tight } else { :awkward }
+  }
 }
