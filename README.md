@@ -57,7 +57,9 @@ The brief leaves the rest open, and these are the choices made here.
   range. Walls, furniture and beds above that range block them.
 - **Pinch points** are gaps that she can get to, from 40 cm wide up to, but not including, the
   chair's width plus 20 cm. A gap whose middle is under 60 cm from a marked one isn't marked too.
-  The door is marked first, and then the rest from the narrowest.
+  The door is marked first, and then the rest from the narrowest. A gap that's wide enough is
+  **tight** if she can get the chair over its middle, lined up to roll on through. Otherwise it
+  stops her.
 - **A bed** is a patch of soil at one height, whose cells are joined side to side.
 
 It knows nothing of slopes, thresholds, knee room under a bed, or a chair that pivots on its rear
@@ -124,7 +126,8 @@ and the reach described above, and not about a real chair.
   the survey finds along the path.
 - The curve of her oval, between the front and the side.
 - Finding and measuring the gaps, whether she gets to one, and whether it's tight or awkward. The
-  gaps are compared with the distance between two generated blocks.
+  gaps are compared with the distance between two generated blocks, and a generated gate is tight
+  just when she gets through it.
 - That a narrow door is marked, and which dead ends and cut-off patches are listed.
 - Which cells a stroke covers, undoing and saving, and that the page surveys the plan and the chair
   that are on the screen.

@@ -20,6 +20,16 @@ pub fn Gap.middle(self) -> Offset {
   Offset { x: (@from.x + @to.x) / 2, y: (@from.y + @to.y) / 2 }
 }
 
+// The same line, this far along the way that leads through the gap.
+pub fn Gap.moved(self, distance: Int) -> Gap {
+  right = distance * (@to.y - @from.y) / @width()
+  down = distance * (@from.x - @to.x) / @width()
+  Gap {
+    from: Offset { x: @from.x + right, y: @from.y + down },
+    to: Offset { x: @to.x + right, y: @to.y + down },
+  }
+}
+
 // The gaps that are narrower than `limit`. Each is the narrowest place nearby, in that a circle as
 // wide as the gap fits in it.
 pub fn gaps(floor: Floor, limit: Int) -> List<Gap> {

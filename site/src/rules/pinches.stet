@@ -1,7 +1,9 @@
 // The gaps that matter to one chair: those that she can get to, and that stop her or nearly do.
+import ./chair { Chair }
+import ./footprint { is_under }
 import ./gaps { Gap, gaps }
 import ./plan { Cell, Plan, cell_size }
-import ./pose { Offset, lattice_size }
+import ./pose { Offset, Pose, direction, heading_count, lattice_size }
 import ./vantage { Errand, Vantages }
 
 // A gap is tight unless it leaves 10 cm on each side, for her hands on the wheels.
@@ -84,12 +86,10 @@ fn doorway(plan: Plan) -> Gap {
 
 // Whether she gets to within half a meter of either mouth of the gap, over open ground.
 fn is_approached(vantages: Vantages, gap: Gap) -> Bool {
-  middle = gap.middle()
   for side in [-1, 1] {
     for distance in 0..=gap.depth / 2 + 50 by lattice_size {
-      x = middle.x + side * distance * (gap.to.y - gap.from.y) / gap.width()
-      y = middle.y - side * distance * (gap.to.x - gap.from.x) / gap.width()
-      cell = Cell { column: x.floor_div(cell_size), row: y.floor_div(cell_size) }
+      point = gap.moved(side * distance).middle()
+      cell = Cell { column: point.x.floor_div(cell_size), row: point.y.floor_div(cell_size) }
       if not vantages.tour.search.floor.is_open(cell) { break }
       if vantages.nearest(Errand { goal: :cover, cell }) is not none { return true }
     }
@@ -102,16 +102,37 @@ fn squeeze_at(vantages: Vantages, gap: Gap) -> Squeeze {
   claim (result == :too_narrow) == (gap.width() < vantages.tour.search.floor.chair.width)
 
   if gap.width() < vantages.tour.search.floor.chair.width { return :too_narrow }
+  if can_line_up(vantages, gap) { :tight } else { :awkward }
+}
 
-  // The chair is in the gap if its center is in the circle that spans it.
-  middle = gap.middle()
-  radius = gap.width() / 2
+// She gets the chair over the gap's middle, with her track leading through both of its mouths.
+fn can_line_up(vantages: Vantages, gap: Gap) -> Bool {
+  chair = vantages.tour.search.floor.chair
+  (middle, radius) = (gap.middle(), chair.span() / 2)
+  mouths = [gap.moved(-gap.depth / 2), gap.moved(gap.depth / 2)]
   for y in (middle.y - radius) / lattice_size..=(middle.y + radius) / lattice_size {
     for x in (middle.x - radius) / lattice_size..=(middle.x + radius) / lattice_size {
-      center = Offset { x: x * lattice_size, y: y * lattice_size }
-      if vantages.visits(x, y) and center.is_within(radius, middle) { return :tight }
+      if not vantages.visits(x, y) { continue }
+      for heading in 0..heading_count {
+        pose = Pose { x, y, heading }
+        if vantages.tour.has(pose)
+            and is_under(chair, heading, pose.offset_to_point(middle))
+            and mouths.all(mouth => track_leads_through(chair, pose, mouth)) {
+          return true
+        }
+      }
     }
   }
 
-  :awkward
+  false
+}
+
+// One end of the gap is to the left of the chair's track, and the other is to the right.
+fn track_leads_through(chair: Chair, pose: Pose, gap: Gap) -> Bool {
+  facing = direction(pose.heading)
+  a = facing.aside(pose.offset_to_point(gap.from))
+  b = facing.aside(pose.offset_to_point(gap.to))
+  nearer = min(a.abs(), b.abs())
+  a * b < 0
+    and 4 * nearer * nearer >= chair.width.pow(2) * (facing.x * facing.x + facing.y * facing.y)
 }

@@ -139,10 +139,10 @@ test "the way to a slanting gap is square to it" {
   })
 }
 
-test "a gap that's wide enough is awkward unless her seat gets into the circle that spans it" {
+test "a gap that's wide enough is awkward unless the chair gets over its middle" {
   vantages = vantages_on(path_and_slot())
-  expect squeeze_at(vantages, across_path(184)) == :tight
-  expect squeeze_at(vantages, across_path(185)) == :awkward
+  expect squeeze_at(vantages, across_path(199)) == :tight
+  expect squeeze_at(vantages, across_path(200)) == :awkward
 }
 
 // A path runs from the door along the left side, with a fence on its right. Beyond the gate in that

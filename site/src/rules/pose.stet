@@ -154,6 +154,11 @@ pub fn Pose.center(self) -> Offset { Offset { x: @x * lattice_size, y: @y * latt
 // Where a cell's center lies, from the chair's center.
 pub fn Pose.offset_to(self, cell: Cell) -> Offset { @center().offset_to(cell) }
 
+// Where any point of the plan lies, from the chair's center.
+pub fn Pose.offset_to_point(self, point: Offset) -> Offset {
+  Offset { x: point.x - @center().x, y: point.y - @center().y }
+}
+
 pub fn Offset.offset_to(self, cell: Cell) -> Offset {
   Offset {
     x: cell.column * cell_size + cell_size / 2 - @x,
