@@ -190,3 +190,10 @@ test "a gate to open ground is tight just when she gets through it" (
     expect squeeze_at(vantages, gate) == if gets_through { :tight } else { :awkward }
   }
 }
+
+test "a gap that stops her is marked, even right beside a door that's tight" {
+  var plan = Plan(40, 40)
+  plan.place_door(10, 8)
+  fill(edit plan, :wall, 18, 6, 1, 34)
+  expect found_in(plan) == [(:tight, 80, 140, 0), (:too_narrow, 60, 185, 30)]
+}
