@@ -31,6 +31,13 @@ pub fn pinches(vantages: Vantages) -> List<Pinch> {
     }
   }
 
+  // A gap that stops her is never passed off as one that she gets through.
+  claim every gap in gaps(vantages.tour.search.floor, chair.width + 20) {
+    if is_approached(vantages, gap) and squeeze_at(vantages, gap) != :tight {
+      any pinch in result { stands_for(pinch, gap) and pinch.squeeze != :tight }
+    }
+  }
+
   claim every i, pinch in result {
     every other in result[..i] { not other.gap.middle().is_within(60, pinch.gap.middle()) }
   }
