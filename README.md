@@ -56,10 +56,10 @@ The brief leaves the rest open, and these are the choices made here.
 - **Reaching.** Her arms cover half an oval ahead of the chair's center, at any height in her
   range. Walls, furniture and beds above that range block them.
 - **Pinch points** are gaps that she can get to, from 40 cm wide up to, but not including, the
-  chair's width plus 20 cm. A gap whose middle is under 60 cm from a marked one isn't marked too.
-  The door is marked first, and then the rest from the narrowest. A gap that's wide enough is
-  **tight** if she can get the chair over its middle, lined up to roll on through. Otherwise it
-  stops her.
+  chair's width plus 20 cm. One is **tight** if she can get the chair over its middle, lined up to
+  roll on through, and otherwise it stops her. The door is marked first, and then the rest from the
+  narrowest. A gap whose middle is under 60 cm from a marked one isn't marked too, unless it stops
+  her and the marked one is only tight.
 - **A bed** is a patch of soil at one height, whose cells are joined side to side.
 
 It knows nothing of slopes, thresholds, knee room under a bed, or a chair that pivots on its rear
@@ -103,9 +103,10 @@ and the reach described above, and not about a real chair.
   touches no other of that height. The patio's totals of soil that's too far, too low and too high
   count just those cells.
 - **Pinch points.** Each is within the widths above, and is called too narrow just when it's
-  narrower than the chair. No two are under 60 cm apart. Each gap that's found, and that she's found
-  to get to, is marked, or is under 60 cm from the marked door or a marked gap that's no wider.
-  Finding those gaps is only tested.
+  narrower than the chair. Two are under 60 cm apart only if the first is tight and the second stops
+  her. Each gap that's found, and that she's found to get to, is marked, or is under 60 cm from the
+  marked door or a marked gap that's no wider. If it's found to stop her, that marker isn't a tight
+  one. Finding those gaps, and telling which of the wide enough ones stop her, are only tested.
 - **Try a spot** gives a trip to just those cells that the survey says she can get to or reach, even
   if it takes reversing, and never to soil outside her height range. The trip is such a route, and
   ends over the spot or in reach of it. It reverses only if she can't get there by rolling forward,

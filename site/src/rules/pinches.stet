@@ -14,8 +14,11 @@ pub type Squeeze = too_narrow | awkward | tight
 
 pub data Pinch { gap: Gap, squeeze: Squeeze, is_door: Bool = false }
 
-// Gaps whose middles are closer than this are one pinch point.
+// Gaps whose middles are closer than this are one pinch point, unless that would hide one that
+// stops her behind one that's only tight.
 const spacing = 60
+
+fn Pinch.is_near(self, gap: Gap) -> Bool { @gap.middle().is_within(spacing, gap.middle()) }
 
 // The door comes first, and then the rest from the narrowest.
 pub fn pinches(vantages: Vantages) -> List<Pinch> {
@@ -39,7 +42,11 @@ pub fn pinches(vantages: Vantages) -> List<Pinch> {
   }
 
   claim every i, pinch in result {
-    every other in result[..i] { not other.gap.middle().is_within(60, pinch.gap.middle()) }
+    every other in result[..i] {
+      if other.gap.middle().is_within(60, pinch.gap.middle()) {
+        other.squeeze == :tight and pinch.squeeze != :tight
+      }
+    }
   }
 
   floor = vantages.tour.search.floor
@@ -63,9 +70,17 @@ pub fn pinches(vantages: Vantages) -> List<Pinch> {
       }
     }
 
-    if found.any(pinch => pinch.gap.middle().is_within(spacing, gap.middle())) { continue }
-    if is_approached(vantages, gap) {
-      found.push(Pinch { gap, squeeze: squeeze_at(vantages, gap) })
+    invariant every done in narrowest_first[..at] {
+      if is_approached(vantages, done) and squeeze_at(vantages, done) != :tight {
+        any pinch in found { stands_for(pinch, done) and pinch.squeeze != :tight }
+      }
+    }
+
+    if found.any(pinch => pinch.is_near(gap) and pinch.squeeze != :tight) { continue }
+    if not is_approached(vantages, gap) { continue }
+    squeeze = squeeze_at(vantages, gap)
+    if squeeze != :tight or not found.any(pinch => pinch.is_near(gap)) {
+      found.push(Pinch { gap, squeeze })
     }
   }
 
