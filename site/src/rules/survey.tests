@@ -77,6 +77,17 @@ test "a narrow path is a dead end, until there's room to turn at its end" {
   expect survey(plan, Chair {}).at(cell(9, 35)) == :accessible
 }
 
+test "a turning space that she can only get in and out of by reversing is a dead end" {
+  // The bed is so near the door that she has to shunt to get to the open ground on either side.
+  var plan = Plan(35, 20)
+  fill(edit plan, :bed(60), 16, 14, 3, 6)
+  expect not visit(plan, Chair {}, cell(7, 7)).is_round_trip
+
+  found = survey(plan, Chair {})
+  expect found.at(cell(7, 7)) == :dead_end and found.dead_ends.size == 1
+  expect found.turning_places.size == 2
+}
+
 test "an alley is listed as a dead end, and the corners of an open patio aren't" {
   dead_ends = survey(yard_and_alley(), Chair {}).dead_ends
   expect dead_ends.size == 1 and dead_ends[0].cells.has(cell(9, 39))
