@@ -1,6 +1,6 @@
 // All that the page shows about one plan and one chair. This module runs as Wasm, in a worker.
 import ./chair { Chair }
-import ./floor { Floor }
+import ./floor { Floor, is_clear_circle }
 import ./pinches { Pinch, pinches }
 import ./plan { Cell, Ground, Height, Plan, cell_size }
 import ./pose { Offset, Pose, center_of }
@@ -134,6 +134,22 @@ pub proof fn agrees_with_the_shading(plan: Plan, chair: Chair, cell: Cell) {
   prove is_right(tour, cell, is_in_turning_space(tour, cell), shown)
   prove is_right(tour, cell, false, tried.verdict)
   has_one_verdict(tour, cell, is_in_turning_space(tour, cell), shown, tried.verdict)
+}
+
+// Room to turn is never shaded over a dead end. She can roll to the middle of such a space and home
+// again, with no reversing.
+pub proof fn hides_no_dead_end(plan: Plan, chair: Chair, cell: Cell) {
+  require plan.has(cell) and survey(plan, chair) returns _
+
+  spec (shown, tour) = (survey(plan, chair).at(cell), Tour(Floor(plan, chair)))
+  claim (shown == :turning)
+    == (shown.is_visited() and any pose: Pose {
+      tour.is_on_round_trip(pose)
+        and is_clear_circle(tour.search.floor, pose.center(), tour.search.floor.circle)
+        and center_of(cell).is_within(tour.search.floor.circle / 2, pose.center())
+    })
+
+  prove is_right(tour, cell, is_in_turning_space(tour, cell), shown)
 }
 
 pub fn Survey.at(self, cell: Cell) -> Verdict { verdict_at(@plan, @verdicts, cell) }
