@@ -50,9 +50,10 @@ The brief leaves the rest open, and these are the choices made here.
 
 - **Turning.** A full turn takes her whole turning circle, and part of a turn takes part of it. The
   circle is never less than the chair's diagonal.
-- **Reversing.** Ground outside a turning space needs reversing unless she can roll forward onto
-  it, and on from there to the door. That's true of most corners, which are shaded. A patch is
-  listed as a dead end only if her seat goes into it.
+- **Reversing.** Ground needs reversing unless she can roll forward onto it, or to the middle of a
+  turning circle that holds it, and on from there to the door. That's true of most corners, which
+  are shaded. A turning circle that it takes reversing to get to is drawn, but is shaded as part of
+  a dead end. A patch is listed as a dead end only if her seat goes into it.
 - **Reaching.** Her arms cover half an oval ahead of the chair's center, at any height in her
   range. Walls, furniture and beds above that range block them.
 - **Pinch points** are gaps that she can get to, from 40 cm wide up to, but not including, the
@@ -79,13 +80,13 @@ and the reach described above, and not about a real chair.
   centimeters that holds both her turning space and the chair's diagonal.
 - The allowed surfaces are just those of rule 1, and the chair can't skip the row of cells outside
   the door. Its whole width has to fit the door.
-- **Turning.** A cell is judged to have room to turn just when she gets to it, and its center is inside a
-  turning circle that's clear, and whose center she gets to. The radius is rounded down to a
-  centimeter for that. At such a circle's center she can come to face any way. Each circle that the
-  survey lists is one of these, and it lists at least one if there are any.
+- **Turning.** A cell is judged to have room to turn just when she gets to it, and its center is
+  inside a turning circle that's clear, and whose center is on a round trip. The radius is rounded
+  down to a centimeter for that. Each circle that the survey lists is clear, and she gets to its
+  center, where she can come to face any way. It lists at least one if there are any.
 - **Dead ends.** A position is on a round trip just when she can roll forward to it, and forward
-  from it until she faces the door. Outside a turning space, a cell that she gets to is judged to
-  need reversing just when no such position covers it.
+  from it until she faces the door. A cell that she gets to is judged to need reversing just when
+  no such position covers it, and it isn't judged to have room to turn.
 - **Straight paths,** for the 65 by 110 cm chair. Take a path that's painted with 85 cm clear, at any
   slant and on any plan. Say that she gets to a turning place on it, whose center is at least 40 cm
   from each side. Then the survey says that she gets to each cell further along whose center is

@@ -7,7 +7,7 @@ import ./pose { Offset, Pose, center_of }
 import ./regions { Region, are_beside, is_one_patch, regions }
 import ./tour { Tour }
 import ./trip { Trip, plan_trip }
-import ./turning { is_in_turning_space, is_turning_place, turning }
+import ./turning { is_in_turning_space, is_turning_place, needs_no_reversing, turning }
 import ./vantage { Errand, Goal, Vantages, is_possible }
 import ./verdict { Tally, Verdict, has_one_verdict, is_right, judge }
 
@@ -150,6 +150,7 @@ pub proof fn hides_no_dead_end(plan: Plan, chair: Chair, cell: Cell) {
     })
 
   prove is_right(tour, cell, is_in_turning_space(tour, cell), shown)
+  needs_no_reversing(tour, cell)
 }
 
 pub fn Survey.at(self, cell: Cell) -> Verdict { verdict_at(@plan, @verdicts, cell) }

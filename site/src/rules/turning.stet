@@ -12,15 +12,23 @@ pub spec fn is_turning_place(tour: Tour, center: Offset) -> Bool {
     and is_clear_circle(tour.search.floor, center, tour.search.floor.circle)
 }
 
+// She can face any way at a turning place, so one heading tells whether she rolls forward to it.
+fn is_rolled_to(tour: Tour, place: Offset) -> Bool {
+  tour.has_forward(Pose { x: place.x / lattice_size, y: place.y / lattice_size, heading: 0 })
+}
+
+// A turning place that it takes reversing to get to is part of a dead end, so it doesn't count.
 pub spec fn is_in_turning_space(tour: Tour, cell: Cell) -> Bool {
   any center: Offset {
     is_turning_place(tour, center)
+      and is_rolled_to(tour, center)
       and center_of(cell).is_within(tour.search.floor.circle / 2, center)
   }
 }
 
-// `cells` have their centers inside a turning circle that fits, and that she can get to. `places`
-// has one such circle's center from the middle of each separate patch of them.
+// `cells` have their centers inside a turning circle that fits, and that she can roll forward to.
+// `places` has a center from the middle of each separate patch of the circles that she gets to at
+// all.
 pub data Turning { cells: Set<Cell>, places: List<Offset> }
 
 pub fn turning(vantages: Vantages) -> Turning {
@@ -45,8 +53,9 @@ pub fn turning(vantages: Vantages) -> Turning {
       and every line in marks { line.size == floor.plan.columns }
     invariant every cell: Cell {
       if floor.plan.has(cell) {
-        marks[cell.row][cell.column]
-          == any done in centers[..i] { center_of(cell).is_within(floor.circle / 2, done) }
+        marks[cell.row][cell.column] == any done in centers[..i] {
+          is_rolled_to(tour, done) and center_of(cell).is_within(floor.circle / 2, done)
+        }
       }
     }
 
@@ -54,7 +63,9 @@ pub fn turning(vantages: Vantages) -> Turning {
     invariant i == 0 or by_cell.size > 0
 
     by_cell[Cell { column: center.x / cell_size, row: center.y / cell_size }] = center
-    mark_circle(edit marks, floor.plan, center, floor.circle / 2)
+    if is_rolled_to(vantages.tour, center) {
+      mark_circle(edit marks, floor.plan, center, floor.circle / 2)
+    }
   }
 
   Turning {
@@ -143,5 +154,28 @@ pub proof fn faces_any_way(tour: Tour, pose: Pose, heading: Heading) {
     has_room_to_turn(tour.search.floor, pose, :turn_right)
     prove pose.after(:turn_right) == next
     faces_any_way(tour, next, heading)
+  }
+}
+
+// She rolls forward to the middle of a turning space, and home again.
+pub proof fn needs_no_reversing(tour: Tour, cell: Cell) {
+  spec floor = tour.search.floor
+  claim is_in_turning_space(tour, cell) == any pose: Pose {
+    tour.is_on_round_trip(pose)
+      and is_clear_circle(floor, pose.center(), floor.circle)
+      and center_of(cell).is_within(floor.circle / 2, pose.center())
+  }
+
+  prove every pose: Pose {
+    if tour.has_forward(pose) and is_clear_circle(floor, pose.center(), floor.circle) {
+      tour.is_on_round_trip(pose)
+        and is_turning_place(tour, pose.center())
+        and is_rolled_to(tour, pose.center())
+    }
+  } by {
+    if tour.has_forward(pose) and is_clear_circle(floor, pose.center(), floor.circle) {
+      faces_any_way(tour, pose, 0)
+      faces_any_way(tour, pose, pose.turned_around().heading)
+    }
   }
 }
