@@ -1,5 +1,6 @@
 import ./chair { HeightRange }
 import ./examples { fill }
+import ./shapes
 import ./sketches { cell, covered_in }
 
 // A path as wide as the chair runs 2 m from the door, with a bed 1 m deep along its right side.
@@ -94,6 +95,12 @@ test "an alley is listed as a dead end, and the corners of an open patio aren't"
   expect survey(Plan(40, 40), Chair {}).dead_ends == []
 }
 
+test "a dead end is listed whichever side of the patio it's on" {
+  var plan = Plan(27, 26)
+  fill(edit plan, :bed(60), 0, 12, 4, 4)
+  expect survey(each(mirror(plan), plan), Chair { width: 60 }).dead_ends.size == 1
+}
+
 test "paving behind steps is listed as cut off" {
   var plan = Plan(30, 40)
   expect survey(plan, Chair {}).cut_offs == []
@@ -108,6 +115,22 @@ test "paving that's cut off is listed only if it's as wide as the chair" {
   fill(edit plan, :paving, 5, 10, cells, cells)
   expect survey(plan, Chair { width: 10 * cells }).cut_offs.size == 1
   expect survey(plan, Chair { width: 10 * cells + 1 }).cut_offs == []
+}
+
+test "an oval of paving that's cut off is listed, if it's as wide as the chair" {
+  // The only circle that fits is centered on the side of a cell.
+  var plan = covered_in(:lawn, 20, 30)
+  plan.paint(shapes.oval(cell(3, 15), cell(10, 23)), :paving)
+  expect survey(plan, Chair { width: 75 }).cut_offs.size == 1
+}
+
+test "a gap that's just half a meter from her is marked, whichever side of her it's on" {
+  var plan = covered_in(:wall, 41, 20)
+  fill(edit plan, :paving, 16, 0, 9, 20)
+  fill(edit plan, :paving, 11, 14, 5, 6)
+  fill(edit plan, :paving, 0, 15, 11, 4)
+  expect survey(each(plan, mirror(plan)), Chair { width: 90 }).pinches
+    .any(pinch => pinch.gap.width() == 40)
 }
 
 type Spot = Int where 0 <= it < 26
