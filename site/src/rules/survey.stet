@@ -53,6 +53,9 @@ export fn survey(plan: Plan, chair: Chair) -> Survey {
   claim every bed in result.beds { adds_up(bed, plan, result.verdicts) }
   claim are_all_the_beds(result.beds, plan)
 
+  // A dead end is listed just when her seat gets onto it.
+  claim are_the_dead_ends(result.dead_ends, Tour(Floor(plan, chair)), result.verdicts)
+
   // So the claims of `pinches` hold of what's shown.
   claim result.pinches == pinches(Vantages(Tour(Floor(plan, chair))))
 
@@ -69,7 +72,7 @@ export fn survey(plan: Plan, chair: Chair) -> Survey {
     pinches: pinches(vantages),
     turning_places: spaces.places,
     doorstep: starts.get(starts.size / 2),
-    dead_ends: patches(plan, verdicts, :dead_end).filter(region => holds_chair(vantages, region)),
+    dead_ends: dead_ends(vantages, verdicts),
     cut_offs: patches(plan, verdicts, :cut_off)
       .filter(region => is_roomy(vantages.tour.search.floor, region)),
   }
@@ -232,9 +235,41 @@ fn patches(plan: Plan, verdicts: [Verdict], verdict: Verdict) -> List<Region> {
   regions(plan.cells().filter(cell => verdict_at(plan, verdicts, cell) == verdict), _ => true)
 }
 
+// The chair's center gets onto the cell, if only onto its edge.
+spec fn is_sat_on(tour: Tour, cell: Cell) -> Bool {
+  any stop in tour.search.stops {
+    offset = stop.pose.offset_to(cell)
+    2 * offset.x.abs() <= cell_size and 2 * offset.y.abs() <= cell_size
+  }
+}
+
+spec fn are_the_dead_ends(listed: [Region], tour: Tour, verdicts: [Verdict]) -> Bool {
+  plan = tour.search.floor.plan
+  (every cell: Cell {
+    if verdict_at(plan, verdicts, cell) == :dead_end and is_sat_on(tour, cell) {
+      any region in listed { region.cells.has(cell) }
+    }
+  })
+    and every region in listed {
+      (every cell in region.cells { verdict_at(plan, verdicts, cell) == :dead_end })
+        and any cell in region.cells { is_sat_on(tour, cell) }
+    }
+}
+
+fn dead_ends(vantages: Vantages, verdicts: [Verdict]) -> List<Region> {
+  spec plan = vantages.tour.search.floor.plan
+  proved require verdicts.size == plan.columns * plan.rows
+  claim are_the_dead_ends(result, vantages.tour, verdicts)
+
+  patches(vantages.tour.search.floor.plan, verdicts, :dead_end)
+    .filter(region => holds_chair(vantages, region))
+}
+
 // She has to back out of every corner that her toes go into. It's only worth calling a dead end if
 // her seat goes in too.
 fn holds_chair(vantages: Vantages, region: Region) -> Bool {
+  claim result == any cell in region.cells { is_sat_on(vantages.tour, cell) }
+
   region.cells.any(
     cell => vantages.visits(2 * cell.column, 2 * cell.row)
       or vantages.visits(2 * cell.column + 1, 2 * cell.row + 1)

@@ -157,12 +157,25 @@ test "the beds share out all of the soil" (blocks: [Block; 6], gardener: Chair) 
   }
 }
 
-test "a patio's mirror image gets the same verdicts" (blocks: [Block; 4], gardener: Chair) {
+test "a patio's mirror image gets the same verdicts and trouble spots" (
+  blocks: [Block; 4],
+  gardener: Chair,
+) {
   set_time_limit(120s)
   (found, flipped) =
     (survey(built_from(blocks), gardener), survey(mirror(built_from(blocks)), gardener))
   expect found.plan.cells().all(it => found.at(it) == flipped.at(cell(26 - it.column, it.row)))
+  expect sizes(found.dead_ends) == sizes(flipped.dead_ends)
+  expect sizes(found.cut_offs) == sizes(flipped.cut_offs)
+
+  // Of two equal gaps that are close together, either may be the one that's marked.
+  for pinch in found.pinches {
+    place = Offset { ..pinch.gap.middle(), x: 270 - pinch.gap.middle().x }
+    expect flipped.pinches.any(other => other.gap.middle().is_within(60, place))
+  }
 }
+
+fn sizes(listed: [Region]) -> List<Int> { listed.map(region => Int(region.cells.size)).sorted() }
 
 // The door is in the middle of these plans, so it stays where it is.
 fn mirror(plan: Plan) -> Plan {
