@@ -53,7 +53,8 @@ The brief leaves the rest open, and these are the choices made here.
 - **Reversing.** Ground needs reversing unless she can roll forward onto it, or to the middle of a
   turning circle that holds it, and on from there to the door. That's true of most corners, which
   are shaded. A turning circle that it takes reversing to get to is drawn, but is shaded as part of
-  a dead end. A patch is listed as a dead end only if her seat goes into it.
+  a dead end. A patch is listed as a dead end if her seat gets onto it, even onto its edge.
+- **Cut off** ground is listed if a circle as wide as the chair fits around some point of it.
 - **Reaching.** Her arms cover half an oval ahead of the chair's center, at any height in her
   range. Walls, furniture and beds above that range block them.
 - **Pinch points** are gaps that she can get to, from 40 cm wide up to, but not including, the
@@ -86,7 +87,8 @@ and the reach described above, and not about a real chair.
   center, where she can come to face any way. It lists at least one if there are any.
 - **Dead ends.** A position is on a round trip just when she can roll forward to it, and forward
   from it until she faces the door. A cell that she gets to is judged to need reversing just when
-  no such position covers it, and it isn't judged to have room to turn.
+  no such position covers it, and it isn't judged to have room to turn. Each such cell that her seat
+  gets onto is in a listed dead end, and each listed one has such a cell.
 - **Straight paths,** for the 65 by 110 cm chair. Take a path that's painted with 85 cm clear, at any
   slant and on any plan. Say that she gets to a turning place on it, whose center is at least 40 cm
   from each side. Then the survey says that she gets to each cell further along whose center is
@@ -130,7 +132,8 @@ and the reach described above, and not about a real chair.
 - Finding and measuring the gaps, whether she gets to one, and whether it's tight or awkward. The
   gaps are compared with the distance between two generated blocks, and a generated gate is tight
   just when she gets through it.
-- That a narrow door is marked, and which dead ends and cut-off patches are listed.
+- That a narrow door is marked, which cut-off patches are listed, and that a patio's mirror image
+  gets the same trouble spots.
 - Which cells a stroke covers, undoing and saving, and that the page surveys the plan and the chair
   that are on the screen.
 - Everything that's drawn or worded. Page tests read back the figures, the lists, the shading and

@@ -111,9 +111,11 @@ fn is_approached(vantages: Vantages, gap: Gap) -> Bool {
   for side in [-1, 1] {
     for distance in 0..=gap.depth / 2 + 50 by lattice_size {
       point = gap.moved(side * distance).middle()
-      cell = Cell { column: point.x.floor_div(cell_size), row: point.y.floor_div(cell_size) }
-      if not vantages.tour.search.floor.is_open(cell) { break }
-      if vantages.nearest(Errand { goal: :cover, cell }) is not none { return true }
+      cells = point.cells().filter(cell => vantages.tour.search.floor.is_open(cell))
+      if cells.is_empty() { break }
+      if cells.any(cell => vantages.nearest(Errand { goal: :cover, cell }) is not none) {
+        return true
+      }
     }
   }
 

@@ -113,9 +113,9 @@ fn across_path(y: Int, depth: Int = 0) -> Gap {
 
 test "she gets to a gap if she comes within half a meter of its mouth" {
   vantages = vantages_on(path_and_slot())
-  expect is_approached(vantages, across_path(245)) and not is_approached(vantages, across_path(250))
-  expect is_approached(vantages, across_path(295, depth: 100))
-  expect not is_approached(vantages, across_path(300, depth: 100))
+  expect is_approached(vantages, across_path(250)) and not is_approached(vantages, across_path(251))
+  expect is_approached(vantages, across_path(300, depth: 100))
+  expect not is_approached(vantages, across_path(301, depth: 100))
 }
 
 test "she doesn't get to a gap that's behind a step, however near it is" {

@@ -1,5 +1,6 @@
 // Where the chair is and which way it faces, and the moves that take it from one pose to the next.
 import ./plan { Cell, Coordinate, cell_size }
+import ./shapes
 
 // The chair's center keeps to a lattice that's twice as fine as the cells. So it can line up with
 // the middle of any straight gap, whether that's an odd or an even number of cells wide.
@@ -168,6 +169,26 @@ pub fn Offset.offset_to(self, cell: Cell) -> Offset {
 
 // A cell's center, from the plan's top left corner.
 pub fn center_of(cell: Cell) -> Offset { Offset { x: 0, y: 0 }.offset_to(cell) }
+
+// A point on the line between two cells is on both of them. Otherwise a patio and its mirror image
+// would get different answers.
+pub fn Offset.cells(self) -> List<Cell> {
+  shapes.rectangle(
+    Cell { column: (@x - 1).floor_div(cell_size), row: (@y - 1).floor_div(cell_size) },
+    Cell { column: @x.floor_div(cell_size), row: @y.floor_div(cell_size) },
+  )
+}
+
+// Whether any point of the lattice that's on a cell, or on its edge, passes a test.
+pub fn any_point_on(cell: Cell, passes: fn(Int, Int) -> Bool) -> Bool {
+  for y in 2 * cell.row..2 * cell.row + 3 {
+    for x in 2 * cell.column..2 * cell.column + 3 {
+      if passes(x, y) { return true }
+    }
+  }
+
+  false
+}
 
 pub fn Offset.is_within(self, distance: Int, other: Offset) -> Bool {
   (@x - other.x).pow(2) + (@y - other.y).pow(2) < distance * distance

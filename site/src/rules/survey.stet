@@ -3,7 +3,7 @@ import ./chair { Chair }
 import ./floor { Floor, is_clear_circle }
 import ./pinches { Pinch, pinches }
 import ./plan { Cell, Ground, Height, Plan, cell_size }
-import ./pose { Offset, Pose, center_of }
+import ./pose { Offset, Pose, any_point_on, center_of, lattice_size }
 import ./regions { Region, are_beside, is_one_patch, regions }
 import ./tour { Tour }
 import ./trip { Trip, plan_trip }
@@ -270,16 +270,12 @@ fn dead_ends(vantages: Vantages, verdicts: [Verdict]) -> List<Region> {
 fn holds_chair(vantages: Vantages, region: Region) -> Bool {
   claim result == any cell in region.cells { is_sat_on(vantages.tour, cell) }
 
-  region.cells.any(
-    cell => vantages.visits(2 * cell.column, 2 * cell.row)
-      or vantages.visits(2 * cell.column + 1, 2 * cell.row + 1)
-  )
+  region.cells.any(cell => any_point_on(cell, (x, y) => vantages.visits(x, y)))
 }
 
 // In the same way, a strip that's narrower than the chair isn't worth calling cut off.
 fn is_roomy(floor: Floor, region: Region) -> Bool {
-  region.cells.any(cell => {
-    corner = Offset { x: cell.column * cell_size, y: cell.row * cell_size }
-    floor.has_room(corner, floor.chair.width) or floor.has_room(center_of(cell), floor.chair.width)
-  })
+  region.cells.any(cell => any_point_on(cell, (x, y) => {
+    floor.has_room(Offset { x: x * lattice_size, y: y * lattice_size }, floor.chair.width)
+  }))
 }
