@@ -5,10 +5,11 @@ import ../visitor { drag, drawn, open_with, settle }
 
 with test_tabs
 
-// Another tab paints a lawn and widens the chair, while this one is frozen and doesn't hear of it.
+// Another tab adds a meter with a lawn on it, and widens the chair. This one is frozen, and doesn't
+// hear of it.
 fn miss_another_tabs_work(tab: BrowserTab) {
-  var theirs = Plan(30, 30)
-  fill(edit theirs, :lawn, 0, 25, 5, 1)
+  var theirs = Plan(30, 40)
+  fill(edit theirs, :lawn, 0, 35, 5, 1)
   tab.store(:local, "plan", json.encode(theirs), is_heard: false)
   tab.store(:local, "chair", json.encode(Chair { width: 80 }), is_heard: false)
 }
@@ -19,5 +20,53 @@ test "a stroke in a tab that was frozen doesn't erase what another tab has paint
   miss_another_tabs_work(tab)
   drag(tab, (2, 20), (4, 20))
   tab.reload()
-  expect drawn(tab, "wall") == "M20 200H50v10H20z" and drawn(tab, "lawn") == "M0 250H50v10H0z"
+  expect drawn(tab, "wall") == "M20 200H50v10H20z" and drawn(tab, "lawn") == "M0 350H50v10H0z"
+}
+
+type Control = stroke | door | size | undo | redo | measure | heights | gravel | lawn
+
+fn Control.use_in(self, tab: BrowserTab) {
+  match self {
+    :stroke => drag(tab, (2, 10), (4, 10))
+    :door => drag(tab, (12, -1), (5, -1))
+    :size => {
+      tab.click("Size and door")
+      tab.type("Along the house", "40")
+      tab.click("Apply")
+    }
+    :undo => tab.click("Undo")
+    :redo => tab.click("Redo")
+    :measure => tab.type("Side reach slider", "25")
+    :heights => tab.type("Lowest soil", "10")
+    :gravel => tab.click("I can cross gravel")
+    :lawn => tab.click("I can cross lawn")
+  }
+}
+
+test "no control there erases the other tab's plan or chair" {
+  set_time_limit(120s)
+  control = each(Control.all)
+  tab = open_with(Plan(30, 30))
+
+  // This leaves a step to undo, and one to redo.
+  tab.click("Wall")
+  drag(tab, (2, 20), (4, 20))
+  drag(tab, (2, 22), (4, 22))
+  tab.click("Undo")
+
+  miss_another_tabs_work(tab)
+  control.use_in(tab)
+  tab.reload()
+  expect drawn(tab, "lawn") == "M0 350H50v10H0z" and tab.value("Chair width") == "80"
+}
+
+test "Undo there takes back her own stroke, and goes no further" {
+  tab = open_with(Plan(30, 30))
+  tab.click("Wall")
+  drag(tab, (2, 20), (4, 20))
+  miss_another_tabs_work(tab)
+  drag(tab, (2, 10), (4, 10))
+  tab.click("Undo")
+  expect drawn(tab, "wall") == "" and drawn(tab, "lawn") == "M0 350H50v10H0z"
+  expect tab.is_disabled("Undo")
 }
