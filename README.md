@@ -134,8 +134,8 @@ and the reach described above, and not about a real chair.
   just when she gets through it.
 - That a narrow door is marked, which cut-off patches are listed, and that a patio's mirror image
   gets the same trouble spots.
-- Which cells a stroke covers, undoing and saving, and that the page surveys the plan and the chair
-  that are on the screen.
+- Which cells a stroke covers, undoing and saving, that one tab doesn't erase another's work, and
+  that the page surveys the plan and the chair that are on the screen.
 - Everything that's drawn or worded. Page tests read back the figures, the lists, the shading and
   the plants.
 

@@ -31,16 +31,13 @@ fn enter(measure: Measure, centimeters: Int) {
     return
   }
 
-  var changed = copy design.wheelchair
-  match measure {
-    :width => changed.width = centimeters
-    :length => changed.length = centimeters
-    :turning_space => changed.turning_space = centimeters
-    :front_reach => changed.front_reach = centimeters
-    :side_reach => changed.side_reach = centimeters
-  }
-
-  design.set_chair(changed)
+  design.change_chair(mine => match measure {
+    :width => mine.width = centimeters
+    :length => mine.length = centimeters
+    :turning_space => mine.turning_space = centimeters
+    :front_reach => mine.front_reach = centimeters
+    :side_reach => mine.side_reach = centimeters
+  })
 }
 
 pub view ChairForm() {
@@ -64,7 +61,7 @@ pub view ChairForm() {
           type="checkbox"
           role="switch"
           checked={@mine.crosses_gravel}
-          on.change={design.set_chair(Chair { ..@mine, crosses_gravel: checked })}
+          on.change={design.change_chair(it => it.crosses_gravel = checked)}
         />
         "I can cross gravel"
       </label>
@@ -73,7 +70,7 @@ pub view ChairForm() {
           type="checkbox"
           role="switch"
           checked={@mine.crosses_lawn}
-          on.change={design.set_chair(Chair { ..@mine, crosses_lawn: checked })}
+          on.change={design.change_chair(it => it.crosses_lawn = checked)}
         />
         "I can cross lawn"
       </label>
@@ -116,7 +113,7 @@ view HeightsField(saved: HeightRange) {
 
   fn save() {
     heights = HeightRange { lowest: @range.low, highest: @range.high }
-    design.set_chair(Chair { ..design.wheelchair, heights })
+    design.change_chair(it => it.heights = heights)
   }
 
   <div class="heights">

@@ -73,7 +73,8 @@ view PlanButtons() {
     view label() {
       <Icon name={icons.ruler}/><span class="caption">"Size and door"</span>
     }
-    <SizeForm/>
+    layout = design.layout
+    <SizeForm key={(layout.columns, layout.rows, layout.door.column, layout.door.cells)}/>
   </menus.Popover>
   <uploads.FileButton
     class="ghost"

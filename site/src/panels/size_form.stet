@@ -1,6 +1,6 @@
 // The patio's size, and its door's width and place.
 import widgets/menus
-import ../rules/plan { CellCount, DoorCells, cell_size, fewest_cells, most_cells }
+import ../rules/plan { CellCount, Door, DoorCells, cell_size, fewest_cells, most_cells }
 import ../state/design
 import ../state/painting
 import ../words
@@ -10,14 +10,16 @@ pub view SizeForm() {
   var columns: CellCount = design.layout.columns
   var rows: CellCount = design.layout.rows
   var door_cells: DoorCells = design.layout.door.cells
-  var door_column: Int = design.layout.door.column
+  var door_column: Size = design.layout.door.column
 
   live furthest_column = @columns - @door_cells
 
+  // A size that's out of date would crop what another tab has added.
+  task catch_up { design.catch_up() }
+
   fn apply() {
-    var resized = design.layout.resized(@columns, @rows)
-    resized.place_door(@door_column, @door_cells)
-    painting.replace_plan(resized)
+    painting.abandon()
+    design.resize(@columns, @rows, Door { column: @door_column, cells: @door_cells })
     menus.close_popover()
   }
 

@@ -2,8 +2,9 @@
 import storage
 import extra/undo
 import ../rules/chair { Chair }
+import ../rules/edits { Edit }
 import ../rules/examples { Example }
-import ../rules/plan { Plan }
+import ../rules/plan { CellCount, Door, Plan }
 
 var history = undo.History<Plan>.new(max_steps: 100)
 
@@ -17,23 +18,49 @@ pub live layout: Plan = @saved_plan.value
 pub live wheelchair: Chair = @saved_chair.value
 pub live is_first_visit = @saved_plan.found is none
 
-pub fn set_chair(changed: Chair) { @saved_chair.set(changed) }
+// A tab that has been frozen may not have heard what another has saved. So each change here is made
+// to what's saved now, and not to what's on the screen.
+pub fn catch_up() {
+  @saved_plan.read_again()
+  @saved_chair.read_again()
+}
+
+pub fn change_chair(make_change: pure fn(edit Chair)) { @saved_chair.change(make_change) }
 
 pub live can_undo = @history.can_undo()
 pub live can_redo = @history.can_redo()
 
-pub fn set_plan(changed: Plan) {
+pub fn apply(change: Edit) {
+  catch_up()
+  save_step(change.applied_to(@layout))
+}
+
+pub fn resize(columns: CellCount, rows: CellCount, door: Door) {
+  catch_up()
+  var resized = @layout.resized(columns, rows)
+  resized.place_door(door.column, door.cells)
+  save_step(resized)
+}
+
+pub fn replace_plan(replacement: Plan) {
+  catch_up()
+  save_step(replacement)
+}
+
+fn save_step(changed: Plan) {
   if changed == @layout { return }
   @history.record(@layout)
   @saved_plan.set(changed)
 }
 
 pub fn undo_edit() {
+  catch_up()
   var restored = copy @layout
   if @history.undo(edit restored) { @saved_plan.set(restored) }
 }
 
 pub fn redo_edit() {
+  catch_up()
   var restored = copy @layout
   if @history.redo(edit restored) { @saved_plan.set(restored) }
 }

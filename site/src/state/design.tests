@@ -70,3 +70,16 @@ test "Undo there takes back her own stroke, and goes no further" {
   expect drawn(tab, "wall") == "" and drawn(tab, "lawn") == "M0 350H50v10H0z"
   expect tab.is_disabled("Undo")
 }
+
+test "changes that couldn't be saved aren't dropped for what was saved before them" {
+  tab = open_with(Plan(30, 30))
+  tab.set_storage_full(true)
+  tab.click("Wall")
+  for control in [Control.stroke, :measure, :gravel, :door, :undo, :redo, :size] {
+    control.use_in(tab)
+  }
+
+  expect drawn(tab, "wall") == "M20 100H50v10H20z"
+  expect tab.attribute(css(".door"), "transform") == "translate(30 0)"
+  expect tab.value("Side reach") == "25" and tab.is_checked("I can cross gravel")
+}

@@ -78,16 +78,14 @@ pub fn drag_to(cell: Cell) {
 }
 
 pub fn finish() {
-  if @under_way is none { return }
-  design.set_plan(@shown)
-  @under_way = none
+  if @under_way.take() is some(change) { design.apply(change) }
 }
 
 pub fn abandon() { @under_way = none }
 
 pub fn replace_plan(replacement: Plan) {
   abandon()
-  design.set_plan(replacement)
+  design.replace_plan(replacement)
 }
 
 // In the middle of an edit, Undo takes back just that.

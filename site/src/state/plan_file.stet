@@ -35,6 +35,6 @@ pub action open(file: File) {
         "This patio was planned for another chair.",
         "Use that chair",
       ) {
-    design.set_chair(opened.chair)
+    design.change_chair(it => it = opened.chair)
   }
 }
