@@ -1,10 +1,17 @@
 import json
-import test_tabs { css, open_blank_tab, open_tab }
+import test_tabs { BrowserTab, css, open_blank_tab, open_tab, wait }
 import ../rules/chair { Chair }
 import ../rules/plan { Plan }
+import ../state/plan_file { PlanFile }
 import ../visitor { alley_garden, drawn, open_with, settle, text_of }
 
 with test_tabs
+
+fn open_file(tab: BrowserTab, file: PlanFile) {
+  tab.add_file("patio.json", "application/json", json.encode(file).bytes)
+  tab.type(css("input[type=file]"), "patio.json")
+  settle()
+}
 
 test "an example replaces the plan but not her chair, and Undo brings her own plan back" {
   tab = open_with(alley_garden(), gardener: Chair { width: 70 })
@@ -16,6 +23,31 @@ test "an example replaces the plan but not her chair, and Undo brings her own pl
   tab.click("Undo")
   settle()
   expect text_of(tab, "#usable") == "0.48 m²"
+}
+
+test "picking an example or opening a file doesn't by itself lose her patio" {
+  tab = open_with(alley_garden())
+  if each(true, false) {
+    tab.click("Start from…")
+    tab.click("Empty patio")
+  } else {
+    open_file(tab, PlanFile { plan: Plan(20, 20), chair: Chair {} })
+  }
+
+  tab.reload()
+  settle()
+  expect text_of(tab, "#usable") == "0.40 m²"
+}
+
+test "she can have her own measurements back after trying a file's chair" {
+  tab = open_with(alley_garden(), gardener: Chair { width: 70, side_reach: 40 })
+  open_file(tab, PlanFile { plan: alley_garden(), chair: Chair { width: 60 } })
+  tab.click("Use that chair")
+  wait(10m)
+  expect tab.value("Chair width") == "60"
+
+  tab.click("Bring mine back")
+  expect tab.value("Chair width") == "70" and tab.value("Side reach") == "40"
 }
 
 test "a new size is used only once it's applied" {
