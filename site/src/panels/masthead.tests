@@ -2,6 +2,7 @@ import json
 import test_tabs { BrowserTab, css, open_blank_tab, open_tab, wait }
 import ../rules/chair { Chair }
 import ../rules/plan { Plan }
+import ../rules/sketches { cell }
 import ../state/plan_file { PlanFile }
 import ../visitor { alley_garden, drawn, open_with, settle, text_of }
 
@@ -37,6 +38,37 @@ test "picking an example or opening a file doesn't by itself lose her patio" {
   tab.reload()
   settle()
   expect text_of(tab, "#usable") == "0.40 m²"
+}
+
+type Work = nothing | painted | moved_door | resized
+
+fn Work.done_to(self, take plan: Plan) -> Plan {
+  match self {
+    :nothing => {}
+    :painted => plan.paint([cell(1, 1)], :steps)
+    :moved_door => plan.place_door(0, plan.door.cells)
+    :resized => plan = plan.resized(plan.columns, plan.rows + 1)
+  }
+
+  plan
+}
+
+test "she's asked before a patio is replaced, just when she has done any work on it" {
+  set_time_limit(120s)
+  (work, start, is_from_file) = (each(Work.all), each(Example.all), each(false, true))
+  hers = work.done_to(start.plan())
+  other: Example = if start == :empty { :side_yard } else { :empty }
+  tab = open_with(hers)
+  if is_from_file {
+    open_file(tab, PlanFile { plan: other.plan(), chair: Chair {} })
+  } else {
+    tab.click("Start from…")
+    tab.click(other.title)
+  }
+
+  expect tab.is_visible("Replace your patio?") == (work != :nothing)
+  kept = if work == :nothing { other.plan() } else { hers }
+  expect json.try_decode<Plan>(tab.stored(:local, "plan") else "") == kept
 }
 
 test "she can have her own measurements back after trying a file's chair" {
