@@ -22,7 +22,9 @@ this one has been tried only in Chromium.
 4. With **Try a spot**, pick any place or any soil. The chair rides there, or the page says why not.
 
 The keyboard works on the plan too: the arrows move, and Enter starts and ends a stroke. Your work
-is kept in the browser, and can be saved as a file or printed.
+is kept in the browser, and can be saved as a file or printed. The browser keeps one patio, so the
+page asks before an example or a file replaces one that you've worked on. Undo lasts until you leave
+the page, or until another tab changes the patio.
 
 ## The rules
 
@@ -134,8 +136,9 @@ and the reach described above, and not about a real chair.
   just when she gets through it.
 - That a narrow door is marked, which cut-off patches are listed, and that a patio's mirror image
   gets the same trouble spots.
-- Which cells a stroke covers, undoing and saving, that one tab doesn't erase another's work, and
-  that the page surveys the plan and the chair that are on the screen.
+- Which cells a stroke covers, undoing and saving, that she's asked before her patio is replaced,
+  that one tab doesn't erase another's work, and that the page surveys the plan and the chair that
+  are on the screen.
 - Everything that's drawn or worded. Page tests read back the figures, the lists, the shading and
   the plants.
 

@@ -1,4 +1,5 @@
 import site
+import widgets/dialog
 import widgets/toasts
 import widgets/tooltips
 import ./board { Board }
@@ -26,6 +27,7 @@ view Page() {
     </main>
     <ground.Textures/>
     <shading.Textures/>
+    <dialog.ConfirmDialog/>
     <toasts.ToastList/>
     <tooltips.Tooltips/>
   </div>

@@ -55,9 +55,10 @@ pub view Masthead() {
   </header>
 }
 
-fn start_from(example: Example) {
-  painting.replace_plan(example.plan())
-  spread.introduce()
+action start_from(example: Example) {
+  skip if running
+
+  if await painting.replace_plan(example.plan()) { spread.introduce() }
 }
 
 view PlanButtons() {

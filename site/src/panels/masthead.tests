@@ -18,6 +18,7 @@ test "an example replaces the plan but not her chair, and Undo brings her own pl
   tab = open_with(alley_garden(), gardener: Chair { width: 70 })
   tab.click("Start from…")
   tab.click("Empty patio")
+  tab.click("Replace")
   settle()
   expect tab.is_visible("Paint a bed to start growing.") and tab.value("Chair width") == "70"
 
@@ -38,6 +39,20 @@ test "picking an example or opening a file doesn't by itself lose her patio" {
   tab.reload()
   settle()
   expect text_of(tab, "#usable") == "0.40 m²"
+}
+
+test "if she keeps her patio, the file changes nothing and its chair isn't offered" {
+  tab = open_with(alley_garden())
+  open_file(tab, PlanFile { plan: Plan(20, 20), chair: Chair { width: 60 } })
+  tab.click("Cancel")
+  settle()
+  expect text_of(tab, "#usable") == "0.40 m²" and tab.is_disabled("Undo")
+  expect not tab.is_visible("Use that chair")
+
+  open_file(tab, PlanFile { plan: Plan(20, 20), chair: Chair { width: 60 } })
+  tab.click("Replace")
+  settle()
+  expect text_of(tab, "#usable") == "0.00 m²" and tab.is_visible("Use that chair")
 }
 
 type Work = nothing | painted | moved_door | resized

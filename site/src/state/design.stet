@@ -1,6 +1,7 @@
 // The plan and the chair, which are saved in the browser.
 import storage
 import extra/undo
+import widgets/dialog
 import ../rules/chair { Chair }
 import ../rules/edits { Edit }
 import ../rules/examples { Example }
@@ -42,9 +43,24 @@ pub fn resize(columns: CellCount, rows: CellCount, door: Door) {
   save_step(resized)
 }
 
-pub fn replace_plan(replacement: Plan) {
+// An example can always be had again, but any other patio may be her only copy. Returns false if
+// she'd rather keep it.
+pub fn replace_plan(replacement: Plan) -> Bool {
+  catch_up()
+  is_lost = @layout != replacement and Example.all.all(example => example.plan() != @layout)
+  if is_lost and not await agrees_to_replace() { return false }
   catch_up()
   save_step(replacement)
+  true
+}
+
+fn agrees_to_replace() -> Bool {
+  await dialog.confirm(
+    "Replace your patio?",
+    detail: "Undo brings it back only until you leave this page. To keep it, cancel and press Save.",
+    accept: "Replace",
+    is_destructive: true,
+  )
 }
 
 fn save_step(changed: Plan) {

@@ -83,9 +83,9 @@ pub fn finish() {
 
 pub fn abandon() { @under_way = none }
 
-pub fn replace_plan(replacement: Plan) {
+pub fn replace_plan(replacement: Plan) -> Bool {
   abandon()
-  design.replace_plan(replacement)
+  await design.replace_plan(replacement)
 }
 
 // In the middle of an edit, Undo takes back just that.

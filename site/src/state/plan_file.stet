@@ -27,14 +27,26 @@ pub action open(file: File) {
     return
   }
 
-  painting.replace_plan(opened.plan)
+  if await painting.replace_plan(opened.plan) and opened.chair != design.wheelchair {
+    await offer(opened.chair)
+  }
+}
 
-  // The file may be from a friend or a builder, so its chair doesn't replace hers unasked.
-  if opened.chair != design.wheelchair
-      and await toasts.show_with_button(
-        "This patio was planned for another chair.",
-        "Use that chair",
-      ) {
-    design.change_chair(it => it = opened.chair)
+// The file may be from a friend or a builder, so its chair doesn't replace hers unasked. Undo only
+// covers the plan, so the way back to her own stays on the screen.
+fn offer(theirs: Chair) {
+  if not await toasts.show_with_button(
+    "This patio was planned for another chair.",
+    "Use that chair",
+  ) {
+    return
+  }
+
+  design.catch_up()
+  hers = copy design.wheelchair
+  design.change_chair(it => it = theirs)
+  notice = "That chair has replaced your measurements."
+  if await toasts.show_with_button(notice, "Bring mine back", duration: 0s) {
+    design.change_chair(it => it = hers)
   }
 }
