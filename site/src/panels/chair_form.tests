@@ -1,4 +1,4 @@
-import test_tabs { BrowserTab, css, open_tab }
+import test_tabs { BrowserTab, css, open_tab, role, wait }
 import ../visitor { alley_garden, open_with, settle, text_of }
 
 with test_tabs
@@ -86,4 +86,13 @@ test "the diagram is drawn to her measurements" {
   expect tab.attribute(css(".diagram .arms-length"), "d") == "M0 -90A75 90 0 0 1 0 90z"
   expect tab.count(css(".diagram .footprint[width='110'][height='70']")) == 1
   expect tab.attribute(css(".diagram .turning"), "r") == "75"
+}
+
+test "a field's hint shows when the keyboard gets to it" {
+  tab = open_with(alley_garden())
+  tab.focus("How it works")
+  tab.press("tab")
+  wait(1s)
+  expect tab.is_focused("Chair width")
+  expect tab.texts(role(:tooltip)) == ["Across the wheels, with the hand rims"]
 }
