@@ -1,6 +1,6 @@
-import test_tabs { css, open_tab, wait }
+import test_tabs { css, open_tab, role, wait }
 import ./rules/plan { Plan }
-import ./visitor { drag, open_with, text_of }
+import ./visitor { alley_garden, drag, open_with, text_of }
 
 with test_tabs
 
@@ -52,4 +52,21 @@ test "the largest patio can be surveyed and painted" {
   // With her seat 35 cm from the bed, she reaches 5 of its 20 rows. In the fifth, her oval goes 34
   // cm ahead of her seat, which stops 55 cm from the fence. So she misses 2 cells at each end.
   expect text_of(tab, "#usable") == "5.96 m²"
+}
+
+test "Tab alone brings up every tip that the pointer can" {
+  set_time_limit(120s)
+  tab = open_with(alley_garden())
+  tab.click(css(".tools button", text: each("Try a spot", "Bed")))
+
+  // This goes right round the page. A button that's disabled is left out, since it does nothing.
+  var unseen = "[data-tip]:not(:disabled)"
+  expect tab.count(css(unseen)) > 5
+  for _ in 0..60 {
+    tab.press("tab")
+    wait(500ms)
+    for tip in tab.texts(role(:tooltip)) { unseen.add(":not([data-tip=\"{tip}\"])") }
+  }
+
+  expect tab.texts(css(unseen)) == []
 }
