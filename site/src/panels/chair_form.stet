@@ -80,10 +80,12 @@ pub view ChairForm() {
 
 view MeasureField(measure: Measure, centimeters: Int) {
   <div class="measure">
+    // The label's tip is for the pointer, and the field's is for the keyboard's focus.
     <label data-tip={measure.hint}>
       <span>{measure.label}</span>
       <input
         inputmode="numeric"
+        data-tip={measure.hint}
         aria-description="{measure.hint}, in centimeters"
         value={centimeters}
         on.change={enter(measure, value)}
