@@ -176,3 +176,15 @@ test "a right click paints nothing" {
   tab.click(css("#plan"))
   expect tab.is_enabled("Undo")
 }
+
+test "the cursor isn't left outside a patio that has been made smaller" {
+  tab = open_with(Plan(60, 60))
+  tab.press_in(css("#plan"), "shift+right")
+  expect text_of(tab, ".readout") == "3.5 m across, 3.0 m out · Paving · room to turn"
+
+  tab.press_in("Size and door", "enter")
+  tab.type("Along the house", "20")
+  tab.press_in("Apply", "enter")
+  settle()
+  expect text_of(tab, ".readout") == "" and tab.count(css(".cursor")) == 0
+}
