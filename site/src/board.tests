@@ -1,5 +1,6 @@
+import json
 import test_tabs { BrowserTab, css, open_tab }
-import ./rules/plan { Plan }
+import ./rules/plan { CellCount, Plan }
 import ./visitor { drag, drawn, open_with, point, settle, text_of }
 
 with test_tabs
@@ -187,4 +188,17 @@ test "the cursor isn't left outside a patio that has been made smaller" {
   tab.press_in("Apply", "enter")
   settle()
   expect text_of(tab, ".readout") == "" and tab.count(css(".cursor")) == 0
+}
+
+test "the cursor shows just while its cell is on the patio, whatever size that becomes" {
+  tab = open_with(Plan(40, 40))
+  tab.press_in(css("#plan"), "right")
+
+  // It's in column 21 and row 20.
+  (columns, rows) = (CellCount(each(21, 22)), CellCount(each(20, 21)))
+  tab.store(:local, "plan", json.encode(Plan(columns, rows)))
+  settle()
+  is_on_patio = columns > 21 and rows > 20
+  expect (tab.count(css(".cursor")) == 1) == is_on_patio
+  expect text_of(tab, ".readout").starts_with("2.1 m across, 2.0 m out · Paving") == is_on_patio
 }
