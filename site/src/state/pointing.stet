@@ -5,8 +5,10 @@ import ./ride
 import ../drawing/surround { Frame }
 import ../rules/plan { Cell, cell_size }
 
-// The cell that's pointed at.
-pub var cursor: Cell? = none
+var pointed_at: Cell? = none
+
+// The cell that's pointed at, unless the patio has shrunk from under it.
+pub live cursor: Cell? = if @pointed_at is some(cell) and design.layout.has(cell) { cell } else { none }
 
 // The pointer that's down, so that a second finger doesn't take over its stroke.
 var held_by: Int? = none
@@ -36,7 +38,7 @@ pub fn press(event: PointerEvent) {
   cell = nearest_cell(event)
   door = design.layout.door
   is_on_house = position(event).1 < 0.0
-  (@cursor, @held_by) = (cell, event.id)
+  (@pointed_at, @held_by) = (cell, event.id)
   if is_on_house and door.column <= cell.column < door.column + door.cells {
     painting.grab_door(cell)
   } else {
@@ -47,7 +49,7 @@ pub fn press(event: PointerEvent) {
 pub fn move(event: PointerEvent) {
   if is_another_pointer(event) or @is_keying_stroke { return }
   cell = nearest_cell(event)
-  @cursor = cell
+  @pointed_at = cell
   if @held_by is not none { painting.drag_to(cell) }
 }
 
@@ -68,7 +70,7 @@ pub fn cancel(event: PointerEvent) {
 }
 
 pub fn leave() {
-  if painting.under_way is none { @cursor = none }
+  if painting.under_way is none { @pointed_at = none }
 }
 
 // The arrows move the cursor. Enter or Space sends the chair, or starts a stroke and then ends it.
@@ -90,7 +92,7 @@ pub fn hear(event: KeyEvent) {
 // The cursor starts in the middle, and is brought back if the patio has shrunk from under it.
 fn moved_cursor(right: Int, down: Int) -> Cell {
   layout = design.layout
-  from = @cursor else Cell { column: layout.columns / 2, row: layout.rows / 2 }
+  from = @pointed_at else Cell { column: layout.columns / 2, row: layout.rows / 2 }
   Cell {
     column: (from.column + right).clamp(0, layout.columns - 1),
     row: (from.row + down).clamp(0, layout.rows - 1),
@@ -99,13 +101,13 @@ fn moved_cursor(right: Int, down: Int) -> Cell {
 
 fn nudge(right: Int, down: Int) {
   cell = moved_cursor(right, down)
-  @cursor = cell
+  @pointed_at = cell
   painting.drag_to(cell)
 }
 
 fn act() {
   cell = moved_cursor(0, 0)
-  @cursor = cell
+  @pointed_at = cell
   if painting.under_way is not none {
     painting.finish()
   } else if painting.tool == :ride {
