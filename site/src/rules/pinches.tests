@@ -168,6 +168,11 @@ test "a bay that she rolls straight into is tight, though her seat stays outside
   expect found_in(plan, gardener: Chair { length: 160 }) == [(:tight, 70, 135, 290)]
 }
 
+test "a deep gate that she edges through askew is tight, though she's never square to it" {
+  stubby = Chair { width: 81, length: 70, turning_space: 221 }
+  expect found_in(side_gate(12, 10, fence_cells: 12), gardener: stubby) == [(:tight, 100, 180, 250)]
+}
+
 type PathCells = Int where 5 <= it <= 15
 type FenceCells = Int where 1 <= it <= 12
 
