@@ -60,10 +60,10 @@ The brief leaves the rest open, and these are the choices made here.
 - **Reaching.** Her arms cover half an oval ahead of the chair's center, at any height in her
   range. Walls, furniture and beds above that range block them.
 - **Pinch points** are gaps that she can get to, from 40 cm wide up to, but not including, the
-  chair's width plus 20 cm. One is **tight** if she can get the chair over its middle, lined up to
-  roll on through, and otherwise it stops her. The door is marked first, and then the rest from the
-  narrowest. A gap whose middle is under 60 cm from a marked one isn't marked too, unless it stops
-  her and the marked one is only tight.
+  chair's width plus 20 cm. One is **tight** if her seat gets through it, or the chair gets over its
+  middle lined up to roll on. Otherwise it stops her. The door is marked first, and then the rest
+  from the narrowest. A gap whose middle is under 60 cm from a marked one isn't marked too, unless
+  it stops her and the marked one is only tight.
 - **A bed** is a patch of soil at one height, whose cells are joined side to side.
 
 It knows nothing of slopes, thresholds, knee room under a bed, or a chair that pivots on its rear

@@ -20,6 +20,11 @@ pub fn Gap.middle(self) -> Offset {
   Offset { x: (@from.x + @to.x) / 2, y: (@from.y + @to.y) / 2 }
 }
 
+// It's -1 on one side of the gap's line, 1 on the other, and 0 on the line itself.
+pub fn Gap.side_of(self, point: Offset) -> Int {
+  ((@to.x - @from.x) * (point.y - @from.y) - (@to.y - @from.y) * (point.x - @from.x)).clamp(-1, 1)
+}
+
 // The same line, this far along the way that leads through the gap.
 pub fn Gap.moved(self, distance: Int) -> Gap {
   right = distance * (@to.y - @from.y) / @width()

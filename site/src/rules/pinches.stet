@@ -3,7 +3,8 @@ import ./chair { Chair }
 import ./footprint { is_under }
 import ./gaps { Gap, gaps }
 import ./plan { Cell, Plan, cell_size }
-import ./pose { Offset, Pose, direction, heading_count, lattice_size }
+import ./pose { Move, Offset, Pose, direction, heading_count, lattice_size }
+import ./tour { Tour }
 import ./vantage { Errand, Vantages }
 
 // A gap is tight unless it leaves 10 cm on each side, for her hands on the wheels.
@@ -126,11 +127,12 @@ fn squeeze_at(vantages: Vantages, gap: Gap) -> Squeeze {
   claim (result == :too_narrow) == (gap.width() < vantages.tour.search.floor.chair.width)
 
   if gap.width() < vantages.tour.search.floor.chair.width { return :too_narrow }
-  if can_line_up(vantages, gap) { :tight } else { :awkward }
+  if gets_into(vantages, gap) { :tight } else { :awkward }
 }
 
-// She gets the chair over the gap's middle, with her track leading through both of its mouths.
-fn can_line_up(vantages: Vantages, gap: Gap) -> Bool {
+// She gets the chair over the gap's middle. From there her seat goes through, or else she's lined
+// up with both of its mouths, so that it's only what lies beyond that stops her.
+fn gets_into(vantages: Vantages, gap: Gap) -> Bool {
   chair = vantages.tour.search.floor.chair
   (middle, radius) = (gap.middle(), chair.span() / 2)
   mouths = [gap.moved(-gap.depth / 2), gap.moved(gap.depth / 2)]
@@ -141,11 +143,25 @@ fn can_line_up(vantages: Vantages, gap: Gap) -> Bool {
         pose = Pose { x, y, heading }
         if vantages.tour.has(pose)
             and is_under(chair, heading, pose.offset_to_point(middle))
-            and mouths.all(mouth => track_leads_through(chair, pose, mouth)) {
+            and (mouths.all(mouth => track_leads_through(chair, pose, mouth))
+              or moves_through(vantages.tour, pose, gap)) {
           return true
         }
       }
     }
+  }
+
+  false
+}
+
+// One move from this pose takes her seat to the gap's line, or across it.
+fn moves_through(tour: Tour, pose: Pose, gap: Gap) -> Bool {
+  proved require tour.has(pose)
+
+  for move in Move.all {
+    next = pose.after(move) else continue
+    is_across = gap.side_of(next.center()) != gap.side_of(pose.center())
+    if is_across and tour.search.floor.allows(pose, move) { return true }
   }
 
   false

@@ -8,7 +8,11 @@ import ../rules/plan { Cell, cell_size }
 var pointed_at: Cell? = none
 
 // The cell that's pointed at, unless the patio has shrunk from under it.
-pub live cursor: Cell? = if @pointed_at is some(cell) and design.layout.has(cell) { cell } else { none }
+pub live cursor: Cell? = if @pointed_at is some(cell) and design.layout.has(cell) {
+  cell
+} else {
+  none
+}
 
 // The pointer that's down, so that a second finger doesn't take over its stroke.
 var held_by: Int? = none
