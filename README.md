@@ -12,6 +12,26 @@ this one has been tried only in Chromium.
     stet prove          # proves the claims
     stet release        # writes the site to site/dist
 
+## Questions for the owner
+
+The brief doesn't settle these. Each says what the page does today, and what it could do instead.
+
+1. **Should a taller bed block her arm from a lower one behind it?** She's counted as reaching over
+   a 100 cm bed and down to 40 cm soil, since both are in her range. Blocking that would count less
+   soil, and is the safer choice.
+2. **Should a corner that's too tight be a pinch point?** Only gaps are marked. Where two 90 cm
+   paths meet, the 65 by 110 cm chair can't turn, and the far path is just listed as cut off.
+3. **Should the chair pivot on its rear axle?** It turns about its center, and reaches from there.
+   Many chairs swing their toes wider than that, so a corner that passes here may not on the ground.
+4. **Should an oval of paving or soil take every cell that it touches?** It takes those whose
+   centers are inside. So a paved oval of 150 cm doesn't hold the 150 cm circle that the page asks
+   her to clear, though one of 160 cm does, and a round planter's rim can stick out past its cells.
+5. **Are the limits wide enough?** A chair is 50 to 100 cm wide and 70 to 160 cm long, in whole
+   centimeters. The door goes in steps of 10 cm, so a 76 cm one has to be entered as 70 or 80.
+6. **Should the browser keep more?** It keeps one patio and one chair, and no Undo after a reload. A
+   browser that's killed can lose the last minute. If what's stored can't be read, the page opens on
+   the courtyard and the usual chair, without saying so.
+
 ## Using it
 
 1. Enter the chair's size, its turning space, and how far and how high you can reach.
