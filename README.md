@@ -12,26 +12,6 @@ this one has been tried only in Chromium.
     stet prove          # proves the claims
     stet release        # writes the site to site/dist
 
-## Questions for the owner
-
-The brief doesn't settle these. Each says what the page does today, and what it could do instead.
-
-1. **Should a taller bed block her arm from a lower one behind it?** She's counted as reaching over
-   a 100 cm bed and down to 40 cm soil, since both are in her range. Blocking that would count less
-   soil, and is the safer choice.
-2. **Should a corner that's too tight be a pinch point?** Only gaps are marked. Where two 90 cm
-   paths meet, the 65 by 110 cm chair can't turn, and the far path is just listed as cut off.
-3. **Should the chair pivot on its rear axle?** It turns about its center, and reaches from there.
-   Many chairs swing their toes wider than that, so a corner that passes here may not on the ground.
-4. **Should an oval of paving or soil take every cell that it touches?** It takes those whose
-   centers are inside. So a paved oval of 150 cm doesn't hold the 150 cm circle that the page asks
-   her to clear, though one of 160 cm does, and a round planter's rim can stick out past its cells.
-5. **Are the limits wide enough?** A chair is 50 to 100 cm wide and 70 to 160 cm long, in whole
-   centimeters. The door goes in steps of 10 cm, so a 76 cm one has to be entered as 70 or 80.
-6. **Should the browser keep more?** It keeps one patio and one chair, and no Undo after a reload. A
-   browser that's killed can lose the last minute. If what's stored can't be read, the page opens on
-   the courtyard and the usual chair, without saying so.
-
 ## Using it
 
 1. Enter the chair's size, its turning space, and how far and how high you can reach.
@@ -45,6 +25,9 @@ The keyboard works on the plan too: the arrows move, and Enter starts and ends a
 is kept in the browser, and can be saved as a file or printed. The browser keeps one patio, so the
 page asks before an example or a file replaces one that you've worked on. Undo lasts until you leave
 the page, or until another tab changes the patio.
+
+If the stored chair can't be read, the page uses the usual one, and for the patio it uses the example
+courtyard. A notice says so for each, until you dismiss it or change that thing.
 
 ## The rules
 
@@ -71,23 +54,41 @@ The brief leaves the rest open, and these are the choices made here.
   | 160 cm long, of any width | its width plus 19 cm | 19 cm at most |
 
 - **Turning.** A full turn takes her whole turning circle, and part of a turn takes part of it. The
-  circle is never less than the chair's diagonal.
+  circle is never less than the chair's diagonal. If there's nowhere to turn, the page names the
+  smallest round oval of paving that holds the circle.
 - **Reversing.** Ground needs reversing unless she can roll forward onto it, or to the middle of a
   turning circle that holds it, and on from there to the door. That's true of most corners, which
   are shaded. A turning circle that it takes reversing to get to is drawn, but is shaded as part of
   a dead end. A patch is listed as a dead end if her seat gets onto it, even onto its edge.
 - **Cut off** ground is listed if a circle as wide as the chair fits around some point of it.
 - **Reaching.** Her arms cover half an oval ahead of the chair's center, at any height in her
-  range. Walls, furniture and beds above that range block them.
+  range. Walls, furniture and beds above that range block them. A bed also blocks them from any soil
+  that's more than 20 cm lower than it, which she may still reach from another side. Blocked soil
+  counts as too far to reach.
 - **Pinch points** are gaps that she can get to, from 40 cm wide up to, but not including, the
   chair's width plus 20 cm. One is **tight** if her seat gets through it, or the chair gets over its
   middle lined up to roll on. Otherwise it stops her. The door is marked first, and then the rest
   from the narrowest. A gap whose middle is under 60 cm from a marked one isn't marked too, unless
   it stops her and the marked one is only tight.
+- **A corner is too tight** if a circle as wide as the chair can slide over allowed ground, from
+  somewhere that her seat gets to, until its center is on a listed cut-off patch. That patch gets
+  one red marker, where the circle comes in. It gets none if a gap that she can't line up with is
+  marked on the patch, or under 60 cm from any part of the patch. Corners are listed after the pinch
+  points, and before the dead ends.
 - **A bed** is a patch of soil at one height, whose cells are joined side to side.
 
-It knows nothing of slopes, thresholds, knee room under a bed, or a chair that pivots on its rear
-axle. So try a tight layout on the ground before building it.
+## Limits
+
+- **The chair turns about its center,** and she reaches from there. Many chairs pivot on the rear
+  axle and swing their toes wider, so a corner that passes here may not on the ground. Nor does the
+  page know of slopes, thresholds or knee room under a bed. So try a tight layout before building it.
+- **A chair** is 50 to 100 cm wide and 70 to 160 cm long, in whole centimeters. A patio is 2 to 12 m
+  each way.
+- **The door** goes in steps of 10 cm. Round its width down, so enter a 76 cm door as 70.
+- **An oval** takes the cells whose centers are inside it. So a paved one has to be wider than the
+  circle that it's to hold, and a round planter's rim can stick out past its cells.
+- **The browser keeps** one patio and one chair, and no Undo after a reload. A browser that's killed
+  can lose the last minute.
 
 ## What's proved
 
