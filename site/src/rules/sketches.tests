@@ -1,6 +1,6 @@
 // Helpers for drawing small plans in tests.
 import ./examples { fill }
-import ./plan { Cell, CellCount, Ground, Plan }
+import ./plan { Cell, CellCount, Ground, Height, Plan }
 
 pub fn cell(column: Int, row: Int) -> Cell { Cell { column, row } }
 
@@ -15,5 +15,13 @@ pub fn lawn_with_square(columns: CellCount, rows: CellCount) -> Plan {
   var plan = covered_in(:lawn, columns, rows)
   plan.place_door(5, 9)
   fill(edit plan, :paving, 0, 0, 22, 22)
+  plan
+}
+
+// Two beds run `columns` from the left of a paved patio. The near one is from 250 to 270 cm out,
+// and the far one goes on to 330 cm.
+pub fn with_two_beds(take plan: Plan, columns: Int, near: Height, far: Height) -> Plan {
+  fill(edit plan, :bed(near), 0, 25, columns, 2)
+  fill(edit plan, :bed(far), 0, 27, columns, 6)
   plan
 }

@@ -1,7 +1,7 @@
 import ./chair { HeightRange }
 import ./examples { fill }
 import ./shapes
-import ./sketches { cell, covered_in }
+import ./sketches { cell, covered_in, with_two_beds }
 
 // A path as wide as the chair runs 2 m from the door, with a bed 1 m deep along its right side.
 fn path_and_bed(height: Height) -> Plan {
@@ -48,6 +48,25 @@ test "she tends a raised bed across a border that's too low for her" {
 
   // She reaches 6 columns, and the border has 2 of them.
   expect survey(plan, Chair { width: 70 }).soil == Tally { reachable: 32, too_far: 32, too_low: 40 }
+}
+
+fn reached_in_each_bed(plan: Plan) -> List<Int> {
+  survey(plan, Chair {}).beds.map(bed => bed.tally.reachable)
+}
+
+test "she doesn't reach down behind a bed that's more than 20 cm taller" {
+  plan = with_two_beds(Plan(40, 40), 40, each(100, 65, 61), 40)
+  expect survey(plan, Chair {}).soil == Tally { reachable: 80, too_far: 240 }
+  expect reached_in_each_bed(plan) == [80, 0]
+}
+
+test "she reaches over a bed that's just 20 cm taller, or is lower" {
+  expect reached_in_each_bed(with_two_beds(Plan(40, 40), 40, 60, 40)) == [80, 116]
+  expect reached_in_each_bed(with_two_beds(Plan(40, 40), 40, 40, 100)) == [80, 116]
+}
+
+test "she reaches soil that's behind a taller bed from its other side" {
+  expect reached_in_each_bed(with_two_beds(Plan(50, 55), 30, 100, 40)) == [60, 153]
 }
 
 test "beds that touch are separate if their heights differ" {

@@ -1,7 +1,8 @@
 import test_tabs { BrowserTab, css, wait }
 import ../rules/chair { Chair }
 import ../rules/examples { Example }
-import ../rules/sketches { lawn_with_square }
+import ../rules/plan { Plan }
+import ../rules/sketches { lawn_with_square, with_two_beds }
 import ../visitor { alley_garden, drag, drawn, open_with, point, settle, text_of }
 
 with test_tabs
@@ -40,6 +41,28 @@ test "a spot that she can't get to says why" {
     send_to(tab, column, row)
     expect text_of(tab, "#outcome") == reason and tab.count(css(".route")) == 0
   }
+}
+
+test "soil behind a taller bed is out of reach, wherever the page shows it" {
+  tab = open_with(with_two_beds(Plan(40, 40), 40, 100, 40))
+  expect text_of(tab, "#usable") == "0.80 m²" and text_of(tab, "#share") == "25% of 3.20 m² of soil"
+  expect text_of(tab, "#unreachable dd") == "2.40 m² | 0.00 m² | 0.00 m²"
+  expect tab.texts(css(".beds tbody tr")) == [
+    "A 100 cm 0.80 m² 0.80 m² 0.00 m² 100% All in reach",
+    "B 40 cm 2.40 m² 0.00 m² 2.40 m² 0% You can't get close enough",
+  ]
+  expect drawn(tab, "out-of-reach")
+    == List.filled_by(6, row => "M0 {270 + 10 * row}H400v10H0z").join("")
+
+  // The one row of flowers is in the near bed.
+  flowers = [0, 1, 2, 3].map(kind => drawn(tab, "bloom-{kind}")).join("").split('M').list()[1..]
+  expect flowers.size == 20 and flowers.all(flower => flower.ends_with(" 260h0"))
+  expect drawn(tab, "seedlings") == ""
+
+  send_to(tab, 20, 28)
+  expect text_of(tab, "#outcome")
+    == "This soil is too far from anywhere that your chair can go, or something is in the way."
+  expect tab.count(css(".route")) == 0
 }
 
 test "a second pick takes over from the first, and a change to the plan clears the route" {
