@@ -147,3 +147,21 @@ pub proof fn counts_only_what_she_touches(target: Offset, other: Offset) {
   spec (done, parts) = first_touch(target, other)
   prove is_touched(target, other, done, parts)
 }
+
+// On its way to soil that she reaches, her hand is never over a bed that's more than 20 cm above
+// it.
+pub proof fn never_reaches_down_behind_a_bed(
+  plan: Plan,
+  chair: Chair,
+  pose: Pose,
+  cell: Cell,
+  other: Cell,
+  done: Int,
+  parts: Int,
+) {
+  require reaches(plan, chair, pose, cell)
+  require is_touched(pose.offset_to(cell), pose.offset_to(other), done, parts)
+  claim if plan.at(cell) is :bed(soil) and plan.at(other) is :bed(height) { height - soil <= 20 }
+
+  counts_all_that_she_touches(pose.offset_to(cell), pose.offset_to(other), done, parts)
+}
