@@ -33,7 +33,8 @@ courtyard. A notice says so for each, until you dismiss it or change that thing.
 
 1. **A place is accessible only if the whole chair can get there from the door over allowed
    surfaces.** Paving is allowed, and so are gravel and lawn if she says that she can cross them.
-2. **Soil is reachable only from an accessible position, and within her height range.**
+2. **Soil is reachable only from an accessible position, within her height range, and never across a
+   bed that's more than 20 cm above it.**
 3. **Reachable and unreachable cells sum to the whole bed.**
 
 The brief leaves the rest open, and these are the choices made here.
@@ -122,8 +123,8 @@ and the reach described above, and not about a real chair.
   of those positions with nothing in the way. Nothing in that oval is behind her seat, or further
   from it than the longer of her two reaches goes. Straight ahead and to the side it goes just as
   far as she said, and in between, at least as far as the shorter reach.
-- Her arm is blocked just when the line from her seat to the soil's center touches a wall, furniture
-  or a bed that's above her range. A bed that's too low never blocks it.
+- Her arm is blocked just when the line from her seat to the soil's center touches a wall, furniture,
+  a bed that's above her range, or a bed that's more than 20 cm above that soil.
 - **Rule 3.** Reachable and unreachable cells add up to all the soil on the patio, and to all the
   cells of each bed. Each cell of soil is in just one bed. A bed is one patch at one height, and
   touches no other of that height. The patio's totals of soil that's too far, too low and too high

@@ -24,6 +24,7 @@ test "the help opens and closes" {
   tab = open_tab("/")
   tab.click("How it works")
   expect tab.has_text(css("dialog"), "only if the whole chair gets to it")
+  expect tab.has_text(css("dialog"), "any soil that's more than 20 cm lower than it")
   tab.click("Close")
   expect tab.count(css("dialog")) == 0
 }

@@ -72,7 +72,8 @@ pub fn outcome(visit: Visit, ground: Ground, gardener: Chair) -> Text {
 
 fn refusal(verdict: Verdict, ground: Ground, gardener: Chair) -> Text {
   match (verdict, ground) {
-    (:too_far, _) => "This soil is too far from anywhere that your chair can go."
+    (:too_far, _) =>
+      "This soil is too far from anywhere that your chair can go, or something is in the way."
     (:cut_off, _) => "Your whole chair can't get here from the door."
     (_, :bed(height)) => "This soil is {height} cm high, and you can work from {gardener.heights.lowest} to {gardener.heights.highest} cm."
     (_, :steps) => "Your chair can't go on these steps."

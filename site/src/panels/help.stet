@@ -3,6 +3,7 @@ import widgets/dialog
 import widgets/shortcuts
 import ../commands
 import ../rules/pinches { elbow_room }
+import ../rules/reach { deepest_drop }
 
 pub view Help(on.close) {
   <dialog.Dialog class="help" aria-labelledby="help-heading" on.close={on.close()}>
@@ -24,7 +25,9 @@ pub view Help(on.close) {
     <h3>"Reaching the soil"</h3>
     <p>
       "Soil counts if it's in your height range, and within the half oval ahead of your seat from "
-      "somewhere that the chair can go. You can't reach through a wall, furniture or a bed that's too high."
+      "somewhere that the chair can go. You can't reach through a wall, furniture or a bed that's too high. "
+      "A bed also blocks your arm from any soil that's more than {deepest_drop} cm lower than it, though "
+      "you may still reach that soil from another side."
     </p>
     <p class="alert">
       "This is a sketch. It doesn't know about slopes, doorsteps or just how your chair steers, so "

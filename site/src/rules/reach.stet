@@ -17,14 +17,21 @@ pub fn is_at_arms_length(chair: Chair, heading: Heading, point: Offset) -> Bool 
     and ahead * ahead + aside * aside <= limit * limit * (facing.x * facing.x + facing.y * facing.y)
 }
 
-pub fn blocks_her_arm(chair: Chair, ground: Ground) -> Bool {
-  // Only what stands higher than she can work is in her way, so she reaches over a low bed.
-  claim if ground is :bed(height) { result == (height > chair.heights.highest) }
+// She can reach over a bed, and down this far to the soil behind it.
+pub const deepest_drop = 20
+
+// Whether `ground` is in her way as she reaches for `target`.
+pub fn blocks_her_arm(chair: Chair, ground: Ground, target: Ground) -> Bool {
+  claim if ground is :bed(height) {
+    result == (height > chair.heights.highest or target is :bed(soil) and height - soil > 20)
+  }
+
   claim if ground is not :bed(_) { result == (ground is :wall | :furniture) }
 
   match ground {
     :wall | :furniture => true
-    :bed(height) => height > chair.heights.highest
+    :bed(height) =>
+      height > chair.heights.highest or target is :bed(soil) and height > soil + deepest_drop
     :paving | :gravel | :lawn | :steps => false
   }
 }
@@ -41,7 +48,7 @@ fn crosses(target: Offset, other: Offset) -> Bool {
 pub fn is_arm_free(plan: Plan, chair: Chair, pose: Pose, cell: Cell) -> Bool {
   claim result == every other: Cell {
     not (crosses(pose.offset_to(cell), pose.offset_to(other))
-      and blocks_her_arm(chair, plan.at(other)))
+      and blocks_her_arm(chair, plan.at(other), plan.at(cell)))
   }
 
   target = pose.offset_to(cell)
@@ -49,7 +56,8 @@ pub fn is_arm_free(plan: Plan, chair: Chair, pose: Pose, cell: Cell) -> Bool {
   for y in min(row - 1, cell.row)..max(row, cell.row) + 1 {
     for x in min(column - 1, cell.column)..max(column, cell.column) + 1 {
       other = Cell { column: x, row: y }
-      if crosses(target, pose.offset_to(other)) and blocks_her_arm(chair, plan.at(other)) {
+      if crosses(target, pose.offset_to(other))
+          and blocks_her_arm(chair, plan.at(other), plan.at(cell)) {
         return false
       }
     }

@@ -32,7 +32,11 @@ test "the chair waits at the door, and rolls to the soil that's picked" {
 test "a spot that she can't get to says why" {
   tab = open_with(alley_garden())
   for (column, row, reason) in [
-    (22, 30, "This soil is too far from anywhere that your chair can go."),
+    (
+      22,
+      30,
+      "This soil is too far from anywhere that your chair can go, or something is in the way.",
+    ),
     (4, 29, "This soil is 10 cm high, and you can work from 40 to 100 cm."),
     (4, 33, "This soil is 130 cm high, and you can work from 40 to 100 cm."),
     (26, 46, "Your whole chair can't get here from the door."),
