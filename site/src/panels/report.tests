@@ -1,8 +1,8 @@
 import test_tabs { css }
 import ../rules/chair { Chair }
-import ../rules/examples { fill }
+import ../rules/examples { Example, fill }
 import ../rules/plan { Plan }
-import ../rules/sketches { covered_in }
+import ../rules/sketches { bent_path, covered_in, side_gate }
 import ../visitor { alley_garden, drawn, open_with, text_of }
 
 with test_tabs
@@ -117,4 +117,63 @@ test "the circle that's drawn or asked for has room for the chair's corners" {
   fill(edit narrow, :paving, 8, 0, 14, 30)
   expect text_of(open_with(narrow, gardener: boxy), ".alert")
     == "There's nowhere to turn on the spot. Clear a circle 150 cm across."
+}
+
+test "a corner that stops her has a red marker, where the far path begins" {
+  tab = open_with(bent_path(9))
+  expect tab.texts(css(".findings b")) == ["Corner too tight", "Dead end", "Cut off"]
+  expect tab.texts(css(".findings small")) == [
+    "Wide enough, but you can't turn into it.",
+    "You'd have to reverse, in or out.",
+    "3.49 m² that you can't get to.",
+  ]
+  expect text_of(tab, ".marker.pin-blocked") == "1"
+
+  moved = tab.attribute(css("g:has(> .marker.pin-blocked)"), "transform") else panic("no marker")
+  [x, y] = moved
+      .replace("translate(", "")
+      .replace(")", "")
+      .words()
+      .list()
+      .filter_map(it => it.to_int())
+    else panic("no place")
+  expect (x - 100).pow(2) + (y - 245).pow(2) <= 50 * 50
+}
+
+test "a corner that she gets round has no marker" {
+  expect open_with(bent_path(10)).texts(css(".findings b")) == ["Dead end"]
+}
+
+fn junction() -> Plan {
+  var plan = covered_in(:wall, 40, 50)
+  fill(edit plan, :paving, 15, 0, 9, 30)
+  fill(edit plan, :paving, 5, 30, 30, 9)
+  plan
+}
+
+test "each arm of a junction has its own corner" {
+  tab = open_with(junction())
+  expect tab.texts(css(".findings b"))
+    == ["Corner too tight", "Corner too tight", "Dead end", "Cut off", "Cut off"]
+  expect tab.texts(css(".findings small"))[3..]
+    == ["0.79 m² that you can't get to.", "0.88 m² that you can't get to."]
+}
+
+test "corners are listed after the pinch points" {
+  var plan = bent_path(9)
+  plan.place_door(1, 8)
+  expect open_with(plan).texts(css(".findings b"))
+    == ["Door, 80 cm", "Corner too tight", "Dead end", "Cut off"]
+}
+
+test "ground behind steps, or behind a gate that's marked already, gets no corner" {
+  courtyard = open_with(Example.courtyard.plan())
+  expect courtyard.texts(css(".findings b"))
+    == ["Pinch point, 60 cm", "Pinch point, 80 cm", "Dead end", "Dead end", "Cut off"]
+  expect text_of(courtyard, "#usable") == "6.98 m²"
+  courtyard.close()
+
+  gated = open_with(side_gate(9, 8))
+  expect gated.texts(css(".findings b")) == ["Pinch point, 80 cm", "Dead end", "Cut off"]
+  expect gated.texts(css(".findings small"))[0] == "Wide enough, but you can't line up with it."
 }

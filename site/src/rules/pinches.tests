@@ -2,7 +2,7 @@ import ./chair { Chair }
 import ./floor { Floor }
 import ./shapes
 import ./examples { fill }
-import ./sketches { cell, covered_in }
+import ./sketches { cell, covered_in, side_gate }
 import ./tour { Tour }
 
 // Each pinch point's squeeze, width and middle.
@@ -143,16 +143,6 @@ test "a gap that's wide enough is awkward unless the chair gets over its middle"
   vantages = vantages_on(path_and_slot())
   expect squeeze_at(vantages, across_path(199)) == :tight
   expect squeeze_at(vantages, across_path(200)) == :awkward
-}
-
-// A path runs from the door along the left side, with a fence on its right. Beyond the gate in that
-// fence, it's all paved.
-fn side_gate(path_cells: Int, gate_cells: Int, fence_cells: Int = 1) -> Plan {
-  var plan = Plan(45, 40)
-  plan.place_door(0, path_cells.clamp(6, 20))
-  fill(edit plan, :wall, path_cells, 0, fence_cells, 40)
-  fill(edit plan, :paving, path_cells, 20, fence_cells, gate_cells)
-  plan
 }
 
 test "a gate that she can't turn into isn't called tight, however near her seat gets to it" {

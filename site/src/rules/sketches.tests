@@ -1,6 +1,6 @@
 // Helpers for drawing small plans in tests.
 import ./examples { fill }
-import ./plan { Cell, CellCount, Ground, Height, Plan }
+import ./plan { Cell, CellCount, DoorCells, Ground, Height, Plan }
 
 pub fn cell(column: Int, row: Int) -> Cell { Cell { column, row } }
 
@@ -23,5 +23,25 @@ pub fn lawn_with_square(columns: CellCount, rows: CellCount) -> Plan {
 pub fn with_two_beds(take plan: Plan, columns: Int, near: Height, far: Height) -> Plan {
   fill(edit plan, :bed(near), 0, 25, columns, 2)
   fill(edit plan, :bed(far), 0, 27, columns, 6)
+  plan
+}
+
+// A walled path runs out from the door, and turns right 2 m from the house. It's `cells` wide, and so
+// is the door.
+pub fn bent_path(cells: DoorCells) -> Plan {
+  var plan = covered_in(:wall, 50, 40)
+  plan.place_door(1, cells)
+  fill(edit plan, :paving, 1, 0, cells, 20)
+  fill(edit plan, :paving, 1, 20, 49, cells)
+  plan
+}
+
+// A path runs from the door along the left side, with a fence on its right. Beyond the gate in that
+// fence, it's all paved.
+pub fn side_gate(path_cells: Int, gate_cells: Int, fence_cells: Int = 1) -> Plan {
+  var plan = Plan(45, 40)
+  plan.place_door(0, path_cells.clamp(6, 20))
+  fill(edit plan, :wall, path_cells, 0, fence_cells, 40)
+  fill(edit plan, :paving, path_cells, 20, fence_cells, gate_cells)
   plan
 }
