@@ -75,7 +75,8 @@ The brief leaves the rest open, and these are the choices made here.
   somewhere that her seat gets to, until its center is on a listed cut-off patch. That patch gets
   one red marker, where the circle comes in. It gets none if a gap that she can't line up with is
   marked on the patch, or under 60 cm from any part of the patch. Corners are listed after the pinch
-  points, and before the dead ends.
+  points, and before the dead ends. The circle keeps to the chair's lattice and its 32 ways, so a
+  slanting gap can stop it with under a centimeter to spare.
 - **A bed** is a patch of soil at one height, whose cells are joined side to side.
 
 ## Limits

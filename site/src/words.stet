@@ -88,6 +88,15 @@ pub data Finding { kind: Kind, title: Text, detail: Text, place: Offset }
 
 pub fn findings(found: Survey) -> List<Finding> {
   var listed = found.pinches.map(pinch => pinch_finding(pinch, found.chair.width))
+  for place in found.corners {
+    listed.push(Finding {
+      kind: :blocked,
+      title: "Corner too tight",
+      detail: "Wide enough, but you can't turn into it.",
+      place,
+    })
+  }
+
   for region in found.dead_ends {
     place = free_place(region, listed)
     listed.push(Finding {

@@ -26,8 +26,8 @@ pub fn with_two_beds(take plan: Plan, columns: Int, near: Height, far: Height) -
   plan
 }
 
-// A walled path runs out from the door, and turns right 2 m from the house. It's `cells` wide, and so
-// is the door.
+// A walled path runs out from the door, and turns right 2 m from the house. It's `cells` wide, and
+// so is the door.
 pub fn bent_path(cells: DoorCells) -> Plan {
   var plan = covered_in(:wall, 50, 40)
   plan.place_door(1, cells)

@@ -1,5 +1,6 @@
 // All that the page shows about one plan and one chair. This module runs as Wasm, in a worker.
 import ./chair { Chair }
+import ./corners { corners }
 import ./floor { Floor, is_clear_circle }
 import ./pinches { Pinch, pinches }
 import ./plan { Cell, Ground, Height, Plan, cell_size }
@@ -22,6 +23,8 @@ pub data Survey {
   soil: Tally,
   beds: List<Bed>,
   pinches: List<Pinch>,
+  // The ways into cut-off patches that are wide enough, but that she can't turn into.
+  corners: List<Offset>,
   turning_places: List<Offset>,
   dead_ends: List<Region>,
   cut_offs: List<Region>,
@@ -63,18 +66,21 @@ export fn survey(plan: Plan, chair: Chair) -> Survey {
   starts = vantages.tour.search.floor.starts()
   spaces = turning(vantages)
   verdicts = judge_all(vantages, spaces.cells)
+  marked = pinches(vantages)
+  cut_offs =
+    patches(plan, verdicts, :cut_off).filter(region => is_roomy(vantages.tour.search.floor, region))
   Survey {
     plan,
     chair,
     verdicts,
     soil: Tally.of(verdicts),
     beds: beds(plan, verdicts),
-    pinches: pinches(vantages),
+    pinches: marked,
+    corners: corners(vantages, cut_offs, marked),
     turning_places: spaces.places,
     doorstep: starts.get(starts.size / 2),
     dead_ends: dead_ends(vantages, verdicts),
-    cut_offs: patches(plan, verdicts, :cut_off)
-      .filter(region => is_roomy(vantages.tour.search.floor, region)),
+    cut_offs,
   }
 }
 

@@ -1,0 +1,73 @@
+// Where a circle as wide as the chair can slide to. It has no length to swing round, so it goes
+// wherever the ground is wide enough. Its center keeps to the same lattice as the chair's.
+import ./floor { Floor, is_clear_circle }
+import ./plan { cell_size }
+import ./pose { Heading, Offset, direction, heading_count, lattice_size }
+
+// The next point of the lattice along a heading.
+fn step_from(point: Offset, heading: Heading) -> Offset {
+  facing = direction(heading)
+  Offset { x: point.x + facing.x * lattice_size, y: point.y + facing.y * lattice_size }
+}
+
+// The circle, which is clear at `from`, stays clear all through one step.
+fn can_slide(floor: Floor, from: Offset, heading: Heading) -> Bool {
+  claim if result {
+    is_clear_circle(floor, step_from(from, heading), floor.chair.width)
+  }
+
+  floor.has_room(step_from(from, heading), floor.chair.width)
+    and not clips_corner(floor, from, heading)
+}
+
+// If the circle is clear at both ends of a step, only an obstacle's corner can get between them.
+fn clips_corner(floor: Floor, from: Offset, heading: Heading) -> Bool {
+  (facing, to, width) = (direction(heading), step_from(from, heading), floor.chair.width)
+  squared = facing.x * facing.x + facing.y * facing.y
+  (left, right) = (min(from.x, to.x) - width / 2, max(from.x, to.x) + width / 2)
+  (top, bottom) = (min(from.y, to.y) - width / 2, max(from.y, to.y) + width / 2)
+  for row in top / cell_size..=bottom / cell_size {
+    for column in left / cell_size..=right / cell_size {
+      corner = Offset { x: column * cell_size, y: row * cell_size }
+      offset = Offset { x: corner.x - from.x, y: corner.y - from.y }
+      if 0 < facing.ahead(offset) < lattice_size * squared
+          and 4 * facing.aside(offset).pow(2) < width * width * squared
+          and not corner.cells().all(cell => floor.is_open(cell)) {
+        return true
+      }
+    }
+  }
+
+  false
+}
+
+// The points that the circle's center gets to, in the order that it gets to them. It has to be
+// clear at each start.
+pub fn slide(floor: Floor, starts: [Offset]) -> Set<Offset> {
+  var points = Set.of(starts)
+
+  // Steps across and down are the shortest, so it takes a slanting one only when those run out.
+  var straight = 0, slanting = 0
+  while slanting < points.size {
+    if straight < points.size {
+      branch(edit points, floor, copy points.key_at(straight), false)
+      straight += 1
+    } else {
+      branch(edit points, floor, copy points.key_at(slanting), true)
+      slanting += 1
+    }
+  }
+
+  points
+}
+
+// Tries either the slanting steps from one point, or the others.
+fn branch(edit points: Set<Offset>, floor: Floor, from: Offset, on_slant: Bool) {
+  for heading in 0..heading_count {
+    if is_slanting(heading) != on_slant { continue }
+    to = step_from(from, heading)
+    if not points.has(to) and can_slide(floor, from, heading) { points.add(to) }
+  }
+}
+
+fn is_slanting(heading: Heading) -> Bool { heading % (heading_count / 4) != 0 }
