@@ -2,8 +2,8 @@ import test_tabs { css }
 import ../rules/chair { Chair }
 import ../rules/examples { Example, fill }
 import ../rules/plan { Plan }
-import ../rules/sketches { bent_path, covered_in, side_gate }
-import ../visitor { alley_garden, drawn, open_with, text_of }
+import ../rules/sketches { bent_path, covered_in, lawn_with_path, side_gate }
+import ../visitor { alley_garden, drag, drawn, open_with, text_of }
 
 with test_tabs
 
@@ -176,4 +176,22 @@ test "ground behind steps, or behind a gate that's marked already, gets no corne
   gated = open_with(side_gate(9, 8))
   expect gated.texts(css(".findings b")) == ["Pinch point, 80 cm", "Dead end", "Cut off"]
   expect gated.texts(css(".findings small"))[0] == "Wide enough, but you can't line up with it."
+}
+
+test "the oval that the page asks for gives her somewhere to turn, and a smaller one doesn't" {
+  set_time_limit(120s)
+  (circle, oval) = each((140, 160), (150, 160), (180, 190), (200, 220))
+  tab = open_with(lawn_with_path(), gardener: Chair { turning_space: circle })
+  expect text_of(tab, ".alert")
+    == "There's nowhere to turn on the spot. Clear a circle {circle} cm across. "
+      + "On this grid, that takes an oval of {oval} cm."
+
+  tab.click("Paving")
+  tab.click("Oval")
+  for cells in [oval / 10 - 1, oval / 10] {
+    left = 14 - cells / 2
+    drag(tab, (left, 15), (left + cells - 1, 15 + cells - 1))
+    expect tab.count(css(".alert")) == if 10 * cells == oval { 0 } else { 1 }
+    tab.click("Undo")
+  }
 }

@@ -45,3 +45,10 @@ pub fn side_gate(path_cells: Int, gate_cells: Int, fence_cells: Int = 1) -> Plan
   fill(edit plan, :paving, path_cells, 20, fence_cells, gate_cells)
   plan
 }
+
+// A lawn with a 90 cm path, which runs 2 m straight out from the door. Its middle is in column 14.
+pub fn lawn_with_path() -> Plan {
+  var plan = covered_in(:lawn, 30, 45)
+  fill(edit plan, :paving, 10, 0, 9, 20)
+  plan
+}
