@@ -1,9 +1,11 @@
-import test_tabs { css }
+import json
+import test_tabs { BrowserTab, css }
 import ../rules/chair { Chair }
 import ../rules/examples { Example, fill }
 import ../rules/plan { Plan }
-import ../rules/sketches { bent_path, covered_in, lawn_with_path, side_gate }
-import ../visitor { alley_garden, drag, drawn, open_with, text_of }
+import ../rules/shapes
+import ../rules/sketches { bent_path, cell, covered_in, lawn_with_path, side_gate }
+import ../visitor { alley_garden, drag, drawn, open_with, settle, text_of }
 
 with test_tabs
 
@@ -194,4 +196,35 @@ test "the oval that the page asks for gives her somewhere to turn, and a smaller
     expect tab.count(css(".alert")) == if 10 * cells == oval { 0 } else { 1 }
     tab.click("Undo")
   }
+}
+
+// Each size that the page's advice gives, in the cells that it takes.
+fn advised_cells(tab: BrowserTab) -> List<Int> {
+  text_of(tab, ".alert").words().list().filter_map(word => word.to_int()).map(it => it.ceil_div(10))
+}
+
+fn show(tab: BrowserTab, plan: Plan) {
+  tab.store(:local, "plan", json.encode(plan))
+  settle()
+}
+
+test "doing just what the page advises gets any chair out, and lets it turn" (gardener: Chair) {
+  set_time_limit(120s)
+  var plan = covered_in(:wall, 30, 45)
+  tab = open_with(plan, gardener: gardener)
+  [door, depth] = advised_cells(tab) else panic("she isn't told how to get out")
+  plan.place_door(10, door.clamp(6, 20))
+  fill(edit plan, :paving, 10, 0, door, depth)
+  show(tab, plan)
+  expect text_of(tab, ".alert").starts_with("There's nowhere to turn")
+
+  // The oval goes at the end of that path, which is widened if it would be off center.
+  oval = advised_cells(tab).last() else panic("she isn't told how to make room")
+  width = door + (oval - door) % 2
+  left = 10 - (oval - width) / 2
+  plan.place_door(10, width.clamp(6, 20))
+  fill(edit plan, :paving, 10, 0, width, 20)
+  plan.paint(shapes.oval(cell(left, 15), cell(left + oval - 1, 15 + oval - 1)), :paving)
+  show(tab, plan)
+  expect text_of(tab, ".alert") == ""
 }
