@@ -1,6 +1,7 @@
 // The totals, and the list of things to mend.
 import icons { Icon }
 import ../rules/survey { Survey }
+import ../rules/turning { smallest_oval }
 import ../rules/verdict { Tally }
 import ../state/results
 import ../words
@@ -66,8 +67,10 @@ view Travel(found: Survey) {
         "with {found.chair.length} cm of clear ground outside."
       </p>
     } else if found.turning_places.is_empty() {
+      circle = found.chair.turning_circle()
       <p class="alert warning">
-        "There's nowhere to turn on the spot. Clear a circle {found.chair.turning_circle()} cm across."
+        "There's nowhere to turn on the spot. Clear a circle {circle} cm across. "
+        "On this grid, that takes an oval of {smallest_oval(circle)} cm."
       </p>
     }
     if not results.findings.is_empty() {

@@ -65,7 +65,8 @@ test "the page says when the chair can't get out, or can't turn" {
 
   cramped = open_with(alley_garden(), gardener: Chair { turning_space: 210 })
   expect text_of(cramped, ".alert")
-    == "There's nowhere to turn on the spot. Clear a circle 210 cm across."
+    == "There's nowhere to turn on the spot. Clear a circle 210 cm across. "
+      + "On this grid, that takes an oval of 230 cm."
 }
 
 test "a path between two turning places is shaded to roll through, and each place has its circle" {
@@ -118,7 +119,8 @@ test "the circle that's drawn or asked for has room for the chair's corners" {
   var narrow = covered_in(:wall, 30, 30)
   fill(edit narrow, :paving, 8, 0, 14, 30)
   expect text_of(open_with(narrow, gardener: boxy), ".alert")
-    == "There's nowhere to turn on the spot. Clear a circle 150 cm across."
+    == "There's nowhere to turn on the spot. Clear a circle 150 cm across. "
+      + "On this grid, that takes an oval of 160 cm."
 }
 
 test "a corner that stops her has a red marker, where the far path begins" {

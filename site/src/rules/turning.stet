@@ -1,8 +1,11 @@
 // The places where she can turn right around.
+import ./chair { TurningSpace }
 import ./floor { has_room_to_turn, is_clear_circle, stays_on_plan }
+import ./footprint { is_in_circle }
 import ./plan { Cell, Plan, cell_size }
 import ./pose { Heading, Offset, Pose, center_of, heading_count, lattice_size, turned }
 import ./regions { regions }
+import ./shapes
 import ./tour { Tour }
 import ./vantage { Vantages }
 
@@ -138,6 +141,22 @@ fn mark_circle(edit marks: List<List<Bool>>, plan: Plan, center: Offset, radius:
       if center_of(Cell { column, row }).is_within(radius, center) { marks[row][column] = true }
     }
   }
+}
+
+// How wide the smallest round oval of paving is that holds a turning circle. An oval takes only the
+// cells whose centers are inside it, and the circle needs every cell that it overlaps.
+pub fn smallest_oval(circle: TurningSpace) -> Int {
+  var cells = circle.ceil_div(cell_size)
+  while not oval_holds(cells, circle) { cells += 1 }
+  cells * cell_size
+}
+
+fn oval_holds(cells: Int, circle: TurningSpace) -> Bool {
+  (first, last) = (Cell { column: 0, row: 0 }, Cell { column: cells - 1, row: cells - 1 })
+  middle = Offset { x: cells * cell_size / 2, y: cells * cell_size / 2 }
+  paved = Set.of(shapes.oval(first, last))
+  shapes.rectangle(first, last)
+    .all(cell => paved.has(cell) or not is_in_circle(circle, middle.offset_to(cell)))
 }
 
 // At a turning place she can come to face any way, with no more reversing than it took to get

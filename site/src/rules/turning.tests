@@ -1,6 +1,7 @@
 import ./chair { Chair }
 import ./floor { Floor }
 import ./plan { Plan }
+import ./pose { any_point_on }
 import ./examples { fill }
 import ./sketches { cell, covered_in }
 import ./tour { Tour }
@@ -21,4 +22,22 @@ test "a turning place needs the whole circle, and a way to get there" {
 
   fill(edit plan, :gravel, 2, 7, 1, 1)
   expect turning_in(plan).places.map(place => (place.x, place.y / 100)) == [(95, 3)]
+}
+
+// Whether a circle fits anywhere on an oval of paving that's this wide.
+fn has_room_on_oval(oval: Int, circle: Int) -> Bool {
+  var plan = covered_in(:lawn, 26, 26)
+  plan.paint(shapes.oval(cell(0, 0), cell(oval / 10 - 1, oval / 10 - 1)), :paving)
+  floor = Floor(plan, Chair {})
+  plan.cells()
+    .any(it => any_point_on(it, (x, y) => floor.has_room(Offset { x: 5 * x, y: 5 * y }, circle)))
+}
+
+test "the oval that's named holds the circle, and no smaller one does, even off center" {
+  set_time_limit(120s)
+  circle = each(90..=240)
+  expect has_room_on_oval(smallest_oval(circle), circle)
+  for smaller in circle / 10..smallest_oval(circle) / 10 {
+    expect not has_room_on_oval(10 * smaller, circle)
+  }
 }
