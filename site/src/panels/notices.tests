@@ -1,0 +1,48 @@
+import json
+import test_tabs { BrowserTab, css, open_blank_tab, wait }
+import ../rules/chair { Chair }
+import ../visitor { alley_garden, drawn, settle, text_of }
+
+with test_tabs
+
+const about_chair =
+  "Your saved measurements couldn't be read, so these are the usual ones. Please check them."
+
+const about_patio = "Your saved patio couldn't be read, so this is the example courtyard."
+
+fn open_stored(plan: Text?, chair: Text?) -> BrowserTab {
+  tab = open_blank_tab()
+  if plan is some(text) { tab.store(:local, "plan", text) }
+  if chair is some(text) { tab.store(:local, "chair", text) }
+  tab.visit("/")
+  settle()
+  tab
+}
+
+// Whether the notice about her patio shows, and whether the one about her chair does.
+fn notices_in(tab: BrowserTab) -> (Bool, Bool) {
+  (tab.is_visible(about_patio), tab.is_visible(about_chair))
+}
+
+fn shows_courtyard(tab: BrowserTab) -> Bool { drawn(tab, "gravel").starts_with("M480 220") }
+
+test "she's told that her chair couldn't be read, until she enters a width" {
+  tab = open_stored(json.encode(alley_garden()), `{"width":5}`)
+  expect text_of(tab, "#usable") == "0.40 m²" and tab.value("Chair width") == "65"
+  expect notices_in(tab) == (false, true)
+  wait(1m)
+  expect notices_in(tab) == (false, true)
+
+  tab.type("Chair width", "70")
+  tab.press("enter")
+  settle()
+  expect notices_in(tab) == (false, false)
+}
+
+test "she's told that her patio couldn't be read, and her chair is still used" {
+  tab = open_stored(json.encode(alley_garden())[..500], json.encode(Chair { width: 70 }))
+  expect shows_courtyard(tab) and tab.value("Chair width") == "70"
+  expect notices_in(tab) == (true, false)
+}
+
+test "a first visit has no notice" { expect notices_in(open_stored(none, none)) == (false, false) }
