@@ -1,7 +1,7 @@
 import json
 import test_tabs { BrowserTab, css, open_blank_tab, wait }
 import ../rules/chair { Chair }
-import ../visitor { alley_garden, drawn, settle, text_of }
+import ../visitor { alley_garden, drag, drawn, settle, text_of }
 
 with test_tabs
 
@@ -46,3 +46,45 @@ test "she's told that her patio couldn't be read, and her chair is still used" {
 }
 
 test "a first visit has no notice" { expect notices_in(open_stored(none, none)) == (false, false) }
+
+type Stored = nothing | good | empty | cut_short | out_of_range | other_type
+
+fn Stored.text(self, good: Str) -> Text? {
+  match self {
+    :nothing => none
+    :good => good
+    :empty => ""
+    :cut_short => good[..good.size - 1]
+    :out_of_range => good.replace(`"width":70`, `"width":5`).replace(`"rows":50`, `"rows":5`)
+    :other_type => "[]"
+  }
+}
+
+fn Stored.is_damaged(self) -> Bool { self is not :nothing | :good }
+
+test "whatever is stored, she gets her own patio and chair, or is told which she hasn't got" {
+  set_time_limit(120s)
+  (plan, chair) = (each(Stored.all), each(Stored.all))
+  tab = open_stored(
+    plan.text(json.encode(alley_garden())),
+    chair.text(json.encode(Chair { width: 70 })),
+  )
+  expect shows_courtyard(tab) == (plan != :good)
+  expect tab.value("Chair width") == if chair == :good { "70" } else { "65" }
+  expect notices_in(tab) == (plan.is_damaged(), chair.is_damaged())
+}
+
+test "a change takes away just its own notice, even if it can't be saved" {
+  set_time_limit(120s)
+  tab = open_stored("\{", "\{")
+  tab.set_storage_full(each(false, true))
+  if each(false, true) {
+    tab.click("I can cross lawn")
+    settle()
+    expect notices_in(tab) == (true, false)
+  } else {
+    tab.click("Wall")
+    drag(tab, (10, 20), (12, 20))
+    expect notices_in(tab) == (false, true)
+  }
+}
