@@ -2,6 +2,7 @@
 import storage
 import extra/undo
 import widgets/dialog
+import widgets/toasts
 import ../rules/chair { Chair }
 import ../rules/edits { Edit }
 import ../rules/examples { Example }
@@ -18,6 +19,24 @@ live saved_chair = storage.slot("chair", Chair {})
 pub live layout: Plan = @saved_plan.value
 pub live wheelchair: Chair = @saved_chair.value
 pub live is_first_visit = @saved_plan.found is none
+
+// A change that couldn't be saved leaves the unreadable text in place, so these look at `found` too.
+task warn_of_unread_plan {
+  run while @saved_plan.is_unreadable and @saved_plan.found is none
+
+  await warn("Your saved patio couldn't be read, so this is the example courtyard.")
+}
+
+task warn_of_unread_chair {
+  run while @saved_chair.is_unreadable and @saved_chair.found is none
+
+  await warn("Your saved measurements couldn't be read, so these are the usual ones. Please check them.")
+}
+
+// A toast with a button goes when its task is stopped, which a plain one wouldn't.
+fn warn(notice: Str) {
+  _ = await toasts.show_with_button(notice, "OK", kind: :warning, duration: 0s)
+}
 
 // A tab that has been frozen may not have heard what another has saved. So each change here is made
 // to what's saved now, and not to what's on the screen.

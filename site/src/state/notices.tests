@@ -88,3 +88,31 @@ test "a change takes away just its own notice, even if it can't be saved" {
     expect notices_in(tab) == (false, true)
   }
 }
+
+test "a notice that she dismisses stays away until a reload, and what's stored is left alone" {
+  tab = open_stored("\{", none)
+  tab.click(each("OK", "Dismiss"))
+
+  // Each of these reads what's stored again.
+  tab.click("Size and door")
+  tab.press("escape")
+  tab.click("I can cross lawn")
+  wait(1m)
+  expect notices_in(tab) == (false, false) and tab.stored(:local, "plan") == "\{"
+
+  tab.reload()
+  settle()
+  expect notices_in(tab) == (true, false)
+}
+
+test "a width that's turned down leaves the notice, and another tab's change takes it away" {
+  tab = open_stored(none, "\{")
+  tab.type("Chair width", "5")
+  tab.press("enter")
+  wait(1m)
+  expect notices_in(tab) == (false, true)
+
+  tab.store(:local, "chair", json.encode(Chair { width: 70 }))
+  settle()
+  expect notices_in(tab) == (false, false) and tab.value("Chair width") == "70"
+}
