@@ -20,7 +20,8 @@ pub live layout: Plan = @saved_plan.value
 pub live wheelchair: Chair = @saved_chair.value
 pub live is_first_visit = @saved_plan.found is none
 
-// A change that couldn't be saved leaves the unreadable text in place, so these look at `found` too.
+// A change that couldn't be saved leaves the unreadable text in place, so these look at `found`
+// too.
 task warn_of_unread_plan {
   run while @saved_plan.is_unreadable and @saved_plan.found is none
 
@@ -30,7 +31,9 @@ task warn_of_unread_plan {
 task warn_of_unread_chair {
   run while @saved_chair.is_unreadable and @saved_chair.found is none
 
-  await warn("Your saved measurements couldn't be read, so these are the usual ones. Please check them.")
+  await warn(
+    "Your saved measurements couldn't be read, so these are the usual ones. Please check them."
+  )
 }
 
 // A toast with a button goes when its task is stopped, which a plain one wouldn't.
