@@ -135,6 +135,11 @@ and the reach described above, and not about a real chair.
   her. Each gap that's found, and that she's found to get to, is marked, or is under 60 cm from the
   marked door or a marked gap that's no wider. If it's found to stop her, that marker isn't a tight
   one. Finding those gaps, and telling which of the wide enough ones stop her, are only tested.
+- **Corners.** The circle starts from each place that her seat gets to and that it fits. It gets to
+  just the points that a chain of allowed steps leads to, and it's on allowed ground at each. A listed
+  cut-off patch gets a marker just when one of those points is on it, and no gap that she can't line
+  up with is marked under 60 cm from it. There's one marker for each such patch, at such a point.
+  Which steps are allowed, and that the marker is where the circle comes in, are only tested.
 - **Try a spot** gives a trip to just those cells that the survey says she can get to or reach, even
   if it takes reversing, and never to soil outside her height range. The trip is such a route, and
   ends over the spot or in reach of it. It reverses only if she can't get there by rolling forward,
@@ -157,11 +162,15 @@ and the reach described above, and not about a real chair.
 - Finding and measuring the gaps, whether she gets to one, and whether it's tight or awkward. The
   gaps are compared with the distance between two generated blocks, and a generated gate is tight
   just when she gets through it.
+- That the sliding circle never passes through a gap that's narrower than it is, and does pass one
+  with a centimeter to spare. The corners on generated paths are compared with a slow model.
+- That the oval which the page names is the smallest that holds the circle, which is tried for every
+  turning circle, and that following the page's advice works.
 - That a narrow door is marked, which cut-off patches are listed, and that a patio's mirror image
   gets the same trouble spots.
 - Which cells a stroke covers, undoing and saving, that she's asked before her patio is replaced,
-  that one tab doesn't erase another's work, and that the page surveys the plan and the chair that
-  are on the screen.
+  that one tab doesn't erase another's work, that she's told when what's stored can't be read, and
+  that the page surveys the plan and the chair that are on the screen.
 - Everything that's drawn or worded. Page tests read back the figures, the lists, the shading and
   the plants.
 
@@ -169,7 +178,7 @@ and the reach described above, and not about a real chair.
 
 | In site/src | |
 |-|-|
-| rules/ | Plain functions, with the claims. Read `footprint`, `floor`, `tour`, `reach` and `verdict` for the rules, `motion` for the exact chair that they're held to, and `straight` for why the moves are enough. `survey` gathers the answers, and runs as Wasm in a worker |
+| rules/ | Plain functions, with the claims. Read `footprint`, `floor`, `tour`, `reach` and `verdict` for the rules, `motion` for the exact chair that they're held to, and `straight` for why the moves are enough. `pinches` and `corners` find what stops her. `survey` gathers the answers, and runs as Wasm in a worker |
 | state/ | The page's vars: the saved design, the stroke under way, the latest survey and the ride |
 | drawing/, board.stet | The plan, in SVG |
 | panels/, words.stet | The forms and results around it |

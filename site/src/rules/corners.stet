@@ -1,10 +1,12 @@
 // The corners that stop her: the way on is wide enough for the chair, but she can't turn into it.
+import ./floor { is_clear_circle, stays_on_plan }
 import ./footprint { is_in_circle }
 import ./pinches { Pinch }
 import ./plan { Cell }
 import ./pose { Offset, lattice_size }
 import ./regions { Region }
 import ./sliding { slide }
+import ./tour { Tour }
 import ./vantage { Vantages }
 
 // An awkward gap that's marked closer than this to a patch already says why that's cut off.
@@ -12,23 +14,79 @@ const nearby = 60
 
 // Where a circle as wide as the chair first comes onto each of these patches, if it does.
 pub fn corners(vantages: Vantages, cut_offs: [Region], pinches: [Pinch]) -> List<Offset> {
+  spec slid_to = slide(vantages.tour.search.floor, seats(vantages))
+  claim result.size == cut_offs.count(patch => needs_corner(slid_to, pinches, patch))
+  claim every patch in cut_offs {
+    if needs_corner(slid_to, pinches, patch) {
+      any corner in result { is_on(corner, patch) }
+    }
+  }
+
+  claim every corner in result {
+    slid_to.has(corner) and any patch in cut_offs {
+      needs_corner(slid_to, pinches, patch) and is_on(corner, patch)
+    }
+  }
+
   unexplained = cut_offs.filter(patch => not pinches.any(pinch => explains(pinch, patch)))
   if unexplained.is_empty() { return [] }
   slid = slide(vantages.tour.search.floor, seats(vantages))
   unexplained.filter_map(patch => way_in(slid, patch))
 }
 
+spec fn needs_corner(slid: Set<Offset>, pinches: [Pinch], patch: Region) -> Bool {
+  (any point in slid { is_on(point, patch) }) and not pinches.any(pinch => explains(pinch, patch))
+}
+
+spec fn is_on(point: Offset, patch: Region) -> Bool {
+  point.x % 5 == 0 and point.y % 5 == 0 and any cell in patch.cells {
+    10 * cell.column <= point.x <= 10 * cell.column + 10
+      and 10 * cell.row <= point.y <= 10 * cell.row + 10
+  }
+}
+
+// From a point to the nearest part of a cell.
+spec fn squared_distance(point: Offset, cell: Cell) -> Int {
+  x = max(0, max(10 * cell.column - point.x, point.x - 10 * cell.column - 10))
+  y = max(0, max(10 * cell.row - point.y, point.y - 10 * cell.row - 10))
+  x * x + y * y
+}
+
 fn explains(pinch: Pinch, patch: Region) -> Bool {
+  claim result
+    == (pinch.squeeze == :awkward
+      and any cell in patch.cells { squared_distance(pinch.gap.middle(), cell) < 60 * 60 })
+
   pinch.squeeze == :awkward
     and patch.cells.any(cell => is_in_circle(2 * nearby, pinch.gap.middle().offset_to(cell)))
 }
 
+spec fn is_seat(tour: Tour, point: Offset) -> Bool {
+  (any stop in tour.search.stops { stop.pose.center() == point })
+    and is_clear_circle(tour.search.floor, point, tour.search.floor.chair.width)
+}
+
 // Where her seat gets to, and the circle fits. It may not, if the chair is wider than it's long.
 fn seats(vantages: Vantages) -> List<Offset> {
+  claim every point: Offset { result.has(point) == is_seat(vantages.tour, point) }
+
   floor = vantages.tour.search.floor
+  prove every stop in vantages.tour.search.stops {
+    0 <= stop.pose.x < 2 * floor.plan.columns and 0 <= stop.pose.y < 2 * floor.plan.rows
+  } by {
+    stays_on_plan(floor.plan, floor.chair, stop.pose)
+  }
+
   var points = List<Offset>()
   for y in 0..2 * floor.plan.rows {
     for x in 0..2 * floor.plan.columns {
+      invariant every other: Offset {
+        points.has(other)
+          == ((other.y < y * lattice_size
+              or other.y == y * lattice_size and other.x < x * lattice_size)
+            and is_seat(vantages.tour, other))
+      }
+
       point = Offset { x: x * lattice_size, y: y * lattice_size }
       if vantages.visits(x, y) and floor.has_room(point, floor.chair.width) { points.push(point) }
     }
@@ -38,6 +96,9 @@ fn seats(vantages: Vantages) -> List<Offset> {
 }
 
 fn way_in(slid: Set<Offset>, patch: Region) -> Offset? {
+  claim (result is none) == every point in slid { not is_on(point, patch) }
+  claim if result is some(point) { slid.has(point) and is_on(point, patch) }
+
   slid.key_at(try patch.cells.flat_map(points_on).filter_map(point => slid.position(point)).min())
 }
 

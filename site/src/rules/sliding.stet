@@ -41,14 +41,48 @@ fn clips_corner(floor: Floor, from: Offset, heading: Heading) -> Bool {
   false
 }
 
-// The points that the circle's center gets to, in the order that it gets to them. It has to be
-// clear at each start.
+// Each point is a start, or is one step on from an earlier point.
+spec fn leads_back(floor: Floor, starts: [Offset], points: [Offset]) -> Bool {
+  every i, point in points {
+    is_clear_circle(floor, point, floor.chair.width)
+      and (starts.has(point) or any earlier in points[..i] {
+        any heading: Heading {
+          step_from(earlier, heading) == point and can_slide(floor, earlier, heading)
+        }
+      })
+  }
+}
+
+spec fn has_tried(points: Set<Offset>, floor: Floor, from: Offset, on_slant: Bool) -> Bool {
+  every heading: Heading {
+    if is_slanting(heading) == on_slant and can_slide(floor, from, heading) {
+      points.has(step_from(from, heading))
+    }
+  }
+}
+
+// The points that the circle's center gets to, in the order that it gets to them.
 pub fn slide(floor: Floor, starts: [Offset]) -> Set<Offset> {
+  proved require every start in starts { is_clear_circle(floor, start, floor.chair.width) }
+  claim leads_back(floor, starts, result.keys())
+  claim every start in starts { result.has(start) }
+  claim every point in result {
+    every heading: Heading {
+      if can_slide(floor, point, heading) { result.has(step_from(point, heading)) }
+    }
+  }
+
   var points = Set.of(starts)
 
   // Steps across and down are the shortest, so it takes a slanting one only when those run out.
   var straight = 0, slanting = 0
   while slanting < points.size {
+    invariant 0 <= slanting <= straight <= points.size
+    invariant leads_back(floor, starts, points.keys())
+    invariant every start in starts { points.has(start) }
+    invariant every i in 0..straight { has_tried(points, floor, points.key_at(i), false) }
+    invariant every i in 0..slanting { has_tried(points, floor, points.key_at(i), true) }
+
     if straight < points.size {
       branch(edit points, floor, copy points.key_at(straight), false)
       straight += 1
@@ -63,6 +97,16 @@ pub fn slide(floor: Floor, starts: [Offset]) -> Set<Offset> {
 
 // Tries either the slanting steps from one point, or the others.
 fn branch(edit points: Set<Offset>, floor: Floor, from: Offset, on_slant: Bool) {
+  claim has_tried(points, floor, from, on_slant)
+  claim points.size >= old points.size
+  claim every i in 0..old points.size { points.key_at(i) == (old points).key_at(i) }
+  claim every point in old points { points.has(point) }
+  claim every i in old points.size..points.size {
+    is_clear_circle(floor, points.key_at(i), floor.chair.width) and any heading: Heading {
+      step_from(from, heading) == points.key_at(i) and can_slide(floor, from, heading)
+    }
+  }
+
   for heading in 0..heading_count {
     if is_slanting(heading) != on_slant { continue }
     to = step_from(from, heading)

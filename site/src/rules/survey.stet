@@ -59,8 +59,10 @@ export fn survey(plan: Plan, chair: Chair) -> Survey {
   // A dead end is listed just when her seat gets onto it.
   claim are_the_dead_ends(result.dead_ends, Tour(Floor(plan, chair)), result.verdicts)
 
-  // So the claims of `pinches` hold of what's shown.
+  // So the claims of `pinches` and `corners` hold of what's shown.
   claim result.pinches == pinches(Vantages(Tour(Floor(plan, chair))))
+  claim result.corners
+    == corners(Vantages(Tour(Floor(plan, chair))), result.cut_offs, result.pinches)
 
   vantages = Vantages(Tour(Floor(plan, chair)))
   starts = vantages.tour.search.floor.starts()
