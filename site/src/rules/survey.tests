@@ -192,6 +192,11 @@ test "a patio's mirror image gets the same verdicts and trouble spots" (
     place = Offset { ..pinch.gap.middle(), x: 270 - pinch.gap.middle().x }
     expect flipped.pinches.any(other => other.gap.middle().is_within(60, place))
   }
+
+  // That choice can decide whether an awkward gap is near enough to stand in for a corner.
+  if (found.pinches + flipped.pinches).all(pinch => pinch.squeeze != :awkward) {
+    expect found.corners.size == flipped.corners.size
+  }
 }
 
 fn sizes(listed: [Region]) -> List<Int> { listed.map(region => Int(region.cells.size)).sorted() }
