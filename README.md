@@ -16,7 +16,8 @@ this one has been tried only in Chromium.
 
 1. Enter the chair's size, its turning space, and how far and how high you can reach.
 2. Choose a surface or a bed, and drag on the plan. Each cell is 10 cm square. Drag the door to
-   move it, and set the patio's size, from 2 to 12 m each way, under **Size and door**.
+   move it. Under **Size and door**, set the patio's size, from 2 to 12 m each way, and how the door
+   opens.
 3. Read the usable growing area, the numbered trouble spots and the table of beds. They follow you
    as you paint.
 4. With **Try a spot**, pick any place or any soil. The chair rides there, or the page says why not.
@@ -32,18 +33,44 @@ courtyard. A notice says so for each, until you dismiss it or change that thing.
 ## The rules
 
 1. **A place is accessible only if the whole chair can get there from the door over allowed
-   surfaces.** Paving is allowed, and so are gravel and lawn if she says that she can cross them.
+   surfaces.** Paving and the doorway are allowed, and so are gravel and lawn if she says that she
+   can cross them.
 2. **Soil is reachable only from an accessible position, within her height range, and never across a
    bed that's more than 20 cm above it.**
 3. **Reachable and unreachable cells sum to the whole bed.**
+4. **No part of her chair or arm ever passes through the house's wall or an open leaf, and nothing is
+   accessible or reachable through a door that can't open.**
+5. **With "Slides or opens in", the doorway only adds to what she gets to and reaches.** She loses
+   nothing that she'd have by coming right out before she steers.
 
 The brief leaves the rest open, and these are the choices made here.
 
-- **Moving.** The chair is a rectangle. It comes straight out of the door, so it needs its own
-  length clear outside. Its center keeps to a 5 cm lattice, and it faces one of 32 ways. It rolls
-  forward or back, or turns about its center. It can also edge sideways by up to 5 cm while it rolls
-  at least five times as far, on a stretch of ground that's at least as long as the chair is wide. A
-  straight gap of exactly its width lets it through.
+- **The doorway** is level floor behind the door, as wide as the door, with wall at each side. It's
+  as deep as the chair is long, rounded up to 10 cm. She starts wholly in it, facing straight out,
+  anywhere that she fits, and a round trip ends wholly in it, facing in. She moves there as on paving,
+  and a turning circle may take in part of it. She can reach soil from there, but the house's wall
+  blocks her arm. Rides are measured from there. It isn't patio, so it's never painted, shaded,
+  counted in an area or listed as a trouble spot.
+- **The door** slides or opens in, or else opens out: hinged left, hinged right, or as a pair. Left
+  and right are as on the plan. A single leaf is as long as the door is wide, and each of a pair is
+  half that, rounded up to 10 cm. The choice is saved with the patio, can be undone, and stays when
+  she moves the door or resizes the patio. The examples, and patios from before there was a choice,
+  have "Slides or opens in".
+- **An open leaf** stands square to the house. It takes the 10 cm strip just beside the opening, on
+  its hinge's side, as far out as it's long, and takes nothing beyond the patio's edge. It counts as
+  a wall for her chair, her arm and the trouble spots. What's painted under it is kept. Soil there
+  stays in its bed, and is too far, unless it's too low or too high. On other ground there, **Try a
+  spot** says "The open door stands here." The leaf takes its strip even while the door can't open.
+- **A leaf swings** through a quarter circle in front of the opening, centered on the opening's outer
+  corner on that side. If that overlaps any part of a bed, furniture or a wall, the door can't open,
+  and she gets to nothing and reaches nothing. Only touching is fine.
+- **One alert** is shown, the first that applies: the door is narrower than the chair; it can't open;
+  no position has her whole chair on the patio; there's nowhere to turn. With the third, what she gets
+  to or reaches part way out still counts.
+- **Moving.** The chair is a rectangle. Its center keeps to a 5 cm lattice, and it faces one of 32
+  ways. It rolls forward or back, or turns about its center. It can also edge sideways by up to 5 cm
+  while it rolls at least five times as far, on a stretch of ground that's at least as long as the
+  chair is wide. A straight gap of exactly its width lets it through.
 - **Slanting paths** take more room, since the chair can be about 7 degrees askew to them. Once she's
   lined up, she can roll forward along any straight path that's as wide as this table says, measured
   square across and clear of every corner. At the worst slant, a centimeter less can stop her.
@@ -58,7 +85,7 @@ The brief leaves the rest open, and these are the choices made here.
   circle is never less than the chair's diagonal. If there's nowhere to turn, the page names the
   smallest round oval of paving that holds the circle.
 - **Reversing.** Ground needs reversing unless she can roll forward onto it, or to the middle of a
-  turning circle that holds it, and on from there to the door. That's true of most corners, which
+  turning circle that holds it, and on from there into the doorway. That's true of most corners, which
   are shaded. A turning circle that it takes reversing to get to is drawn, but is shaded as part of
   a dead end. A patch is listed as a dead end if her seat gets onto it, even onto its edge.
 - **Cut off** ground is listed if a circle as wide as the chair fits around some point of it.
@@ -70,7 +97,8 @@ The brief leaves the rest open, and these are the choices made here.
   chair's width plus 20 cm. One is **tight** if her seat gets through it, or the chair gets over its
   middle lined up to roll on. Otherwise it stops her. The door is marked first, and then the rest
   from the narrowest. A gap whose middle is under 60 cm from a marked one isn't marked too, unless
-  it stops her and the marked one is only tight.
+  it stops her and the marked one is only tight. Gaps are measured to the door's sides, and never to
+  its opening.
 - **A corner is too tight** if a circle as wide as the chair can slide over allowed ground, from
   somewhere that her seat gets to, until its center is on a listed cut-off patch. That patch gets
   one red marker, where the circle comes in. It gets none if a gap that she can't line up with is
