@@ -17,7 +17,7 @@ import ./rules/plan { cell_size }
 
 pub view Board() {
   live shown = painting.shown
-  live frame = Frame.around(@shown)
+  live frame = Frame.around(@shown, design.wheelchair)
 
   <div class="board" style.--shape={@frame.width / @frame.height}>
     <svg
@@ -44,7 +44,7 @@ pub view Board() {
         if spread.shaded is some(found) { <shading.Soil found={found}/> }
         <ground.BedFrames plan={@shown}/>
       </svg>
-      <Surround plan={@shown}/>
+      <Surround plan={@shown} gardener={design.wheelchair}/>
       if results.latest is some(found) and spread.is_over {
         <markers.TurningCircles found={found} unit={@frame.unit}/>
         <markers.BedLabels found={found} unit={@frame.unit}/>

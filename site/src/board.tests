@@ -1,5 +1,6 @@
 import json
 import test_tabs { BrowserTab, css, open_tab }
+import ./rules/chair { Chair, Length }
 import ./rules/plan { CellCount, Plan }
 import ./visitor { drag, drawn, open_with, point, settle, text_of }
 
@@ -129,6 +130,22 @@ test "the door slides along the house" {
   drag(tab, (4, -1), (40, -1))
   expect tab.attribute(css(".door"), "transform") == "translate(210 0)"
   expect tab.count(css("#plan path.soil")) == 0
+}
+
+test "the doorway is drawn as wide as the door, and as deep as the chair is long, rounded up" {
+  (length, depth) = each((70, 70), (101, 110), (110, 110), (111, 120), (160, 160))
+  tab = open_with(Plan(30, 30), gardener: Chair { length: Length(length) })
+  expect ["y", "width", "height"].map(name => tab.attribute(css(".doorway"), name) else "")
+    == ["{-depth}", "90", "{depth}"]
+
+  // A drag from the back of it moves the door, and paints nothing.
+  tab.click("Bed")
+  drag(tab, (12, -depth / 10), (5, -3))
+  expect tab.attribute(css(".door"), "transform") == "translate(30 0)"
+  expect tab.count(css("#plan path.soil")) == 0
+
+  drag(tab, (2, 20), (3, 20))
+  expect drawn(tab, "soil") == "M20 200H40v10H20z"
 }
 
 fn press_each(tab: BrowserTab, keys: Str) {

@@ -32,7 +32,10 @@
 /* What's around the patio */
 .fence { fill: none; stroke: #6b6660; stroke-width: 4 }
 .house { fill: light-dark(#e4dccd, #35322d) }
-.door rect { fill: #24618c }
+.doorway-sides { fill: #6b6660 }
+.doorway { fill: #f6e7cb }
+.threshold { stroke: #24618c }
+.door-label { fill: #24618c }
 .door text { fill: white; font-weight: 600 }
 .scale { fill: var(--muted-foreground) }
 
@@ -100,7 +103,7 @@
 #plan.riding { cursor: pointer; touch-action: manipulation }
 .route { fill: none; stroke: #17496e; stroke-linecap: round }
 .route.reversing { stroke: #c25400 }
-#rider { filter: drop-shadow(1px 2px 2px #0005) }
+#rider { filter: drop-shadow(1px 2px 2px #0005); pointer-events: none }
 .target {
   fill: none;
   stroke-width: 3.5;

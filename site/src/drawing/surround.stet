@@ -1,24 +1,27 @@
-// Draws what's around the patio: the house with its door, the fence, and a scale in meters.
+// Draws what's around the patio: the house with its doorway, the fence, and a scale in meters.
+import ../rules/chair { Chair }
+import ../rules/doorway { doorway_rows }
 import ../rules/plan { Cell, Plan, cell_size }
 
 // The part of the world that the drawing shows, in centimeters. Labels and margins are measured in
 // `unit`s, so that they look the same size on a small patio as on a large one.
 pub data Frame { left: F64, top: F64, width: F64, height: F64, unit: F64 }
 
-pub fn Frame.around(plan: Plan) -> Frame {
-  (width, depth) = (F64(plan.columns * cell_size), F64(plan.rows * cell_size))
+pub fn Frame.around(plan: Plan, gardener: Chair) -> Frame {
+  indoors = F64(doorway_rows(gardener) * cell_size)
+  (width, depth) = (F64(plan.columns * cell_size), indoors + F64(plan.rows * cell_size))
   unit = max(width, depth * 1.3) / 700.0
   Frame {
     left: -26.0 * unit,
-    top: -44.0 * unit,
+    top: -indoors - 24.0 * unit,
     width: width + 38.0 * unit,
-    height: depth + 72.0 * unit,
+    height: depth + 52.0 * unit,
     unit,
   }
 }
 
-pub view Surround(plan: Plan) {
-  live frame = Frame.around(plan)
+pub view Surround(plan: Plan, gardener: Chair) {
+  live frame = Frame.around(plan, gardener)
   live unit = @frame.unit
   live width = plan.columns * cell_size
   live depth = plan.rows * cell_size
@@ -27,20 +30,29 @@ pub view Surround(plan: Plan) {
   <rect class="house" x="-4" y={@frame.top} width={@width + 8} height={-@frame.top}/>
   <rect class="wall" x="-4" y={-10.0 * @unit} width={@width + 8} height={10.0 * @unit}/>
   <g class="door" transform="translate({plan.door.column * cell_size} 0)">
-    <rect
-      y={-34.0 * @unit}
+    <Doorway
       width={plan.door.cells * cell_size}
-      height={34.0 * @unit}
-      rx={3.0 * @unit}
+      depth={doorway_rows(gardener) * cell_size}
+      unit={@unit}
     />
-    <text x={plan.door.cells * cell_size / 2} y={-17.0 * @unit} font-size={13.0 * @unit}>
-      "Door"
-    </text>
   </g>
   <g class="scale" font-size={11.0 * @unit}>
     for meter in 1..=@width / 100 {
       <text x={meter * 100} y={F64(@depth) + 17.0 * @unit}>"{meter} m"</text>
     }
     for meter in 1..=@depth / 100 { <text x={-15.0 * @unit} y={meter * 100}>"{meter}"</text> }
+  </g>
+}
+
+// Its label is at the back, where the waiting chair doesn't hide it.
+view Doorway(width: Int, depth: Int, unit: F64) {
+  live side = 5.0 * unit
+
+  <path class="doorway-sides" d="M0 0H{-@side}V{-depth}H{F64(width) + @side}V0z"/>
+  <rect class="doorway" y={-depth} width={width} height={depth}/>
+  <path class="threshold" d="M0 {-1.5 * unit}H{width}" stroke-width={3.0 * unit}/>
+  <g transform="translate(0 {-depth})">
+    <path class="door-label" d="M{-@side} 0V{-20.0 * unit}H{F64(width) + @side}V0z"/>
+    <text x={width / 2} y={-10.0 * unit} font-size={13.0 * unit}>"Door"</text>
   </g>
 }

@@ -23,7 +23,7 @@ fn is_another_pointer(event: PointerEvent) -> Bool { @held_by is some(id) and id
 
 // Centimeters from the plan's top left corner.
 fn position(event: PointerEvent) -> (F64, F64) {
-  frame = Frame.around(design.layout)
+  frame = Frame.around(design.layout, design.wheelchair)
   scale = frame.width / event.width
   (frame.left + event.x * scale, frame.top + event.y * scale)
 }
