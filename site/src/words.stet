@@ -26,7 +26,7 @@ pub fn bed_name(position: Int) -> Text {
 pub fn note(bed: Tally) -> Str {
   if bed.too_low > 0 { return "Too low for you" }
   if bed.too_high > 0 { return "Too high for you" }
-  if bed.reachable == 0 { return "You can't get close enough" }
+  if bed.reachable == 0 { return "Too far, or something is in the way" }
   if bed.too_far > 0 { "Part of it is too far" } else { "All in reach" }
 }
 

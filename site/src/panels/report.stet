@@ -61,24 +61,31 @@ view Travel(found: Survey) {
         value={words.area(found.verdicts.count(verdict => verdict == :turning))}
       />
     </dl>
-    if @visited == 0 {
-      <p class="alert danger">
-        "Your chair can't get out. It needs a door at least {found.chair.width} cm wide, "
-        "with {found.chair.length} cm of clear ground outside."
-      </p>
-    } else if found.turning_places.is_empty() {
+    <Alert found={found}/>
+    if not results.findings.is_empty() {
+      <Findings/>
+    } else if found.way_out == :clear {
+      <p class="all-clear"><Icon name={icons.circle_check}/>"No pinch points or dead ends."</p>
+    }
+  </section>
+}
+
+view Alert(found: Survey) {
+  match found.way_out {
+    :door_too_narrow => <p class="alert danger">
+      "Your chair can't get out. It needs a door at least {found.chair.width} cm wide."
+    </p>
+    :no_room => <p class="alert danger">
+      "Your chair can't get all the way out. It needs more clear ground outside the door."
+    </p>
+    :clear => if found.turning_places.is_empty() {
       circle = found.chair.turning_circle()
       <p class="alert warning">
         "There's nowhere to turn on the spot. Clear a circle {circle} cm across. "
         "On this grid, that takes an oval of {smallest_oval(circle)} cm."
       </p>
     }
-    if not results.findings.is_empty() {
-      <Findings/>
-    } else if @visited > 0 {
-      <p class="all-clear"><Icon name={icons.circle_check}/>"No pinch points or dead ends."</p>
-    }
-  </section>
+  }
 }
 
 view Findings() {

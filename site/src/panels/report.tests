@@ -58,10 +58,16 @@ test "the page says when the chair can't get out, or can't turn" {
   var blocked = Plan(30, 30)
   fill(edit blocked, :steps, 0, 3, 30, 2)
   stuck = open_with(blocked)
-  expect stuck.has_text(css(".alert"), "Your chair can't get out.")
+  expect text_of(stuck, ".alert")
+    == "Your chair can't get all the way out. It needs more clear ground outside the door."
   expect text_of(stuck, "#travel div")
     == "Ground you can get to 0.00 m² | With room to turn 0.00 m²"
   stuck.close()
+
+  too_wide = open_with(blocked, gardener: Chair { width: 91 })
+  expect text_of(too_wide, ".alert")
+    == "Your chair can't get out. It needs a door at least 91 cm wide."
+  too_wide.close()
 
   cramped = open_with(alley_garden(), gardener: Chair { turning_space: 210 })
   expect text_of(cramped, ".alert")
@@ -213,10 +219,21 @@ fn show(tab: BrowserTab, plan: Plan) {
 test "doing just what the page advises gets any chair out, and lets it turn" (gardener: Chair) {
   set_time_limit(120s)
   var plan = covered_in(:wall, 30, 45)
+  plan.place_door(10, 6)
   tab = open_with(plan, gardener: gardener)
-  [door, depth] = advised_cells(tab) else panic("she isn't told how to get out")
+
+  // No door is narrower than 60 cm, so only a wider chair is told what it needs.
+  door = if gardener.width <= 60 {
+    gardener.width.ceil_div(10)
+  } else {
+    advised_cells(tab).first() else panic("she isn't told how wide a door she needs")
+  }
+
   plan.place_door(10, door.clamp(6, 20))
-  fill(edit plan, :paving, 10, 0, door, depth)
+  show(tab, plan)
+  expect text_of(tab, ".alert").ends_with("It needs more clear ground outside the door.")
+
+  fill(edit plan, :paving, 10, 0, door, gardener.length.ceil_div(10))
   show(tab, plan)
   expect text_of(tab, ".alert").starts_with("There's nowhere to turn")
 

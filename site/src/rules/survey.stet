@@ -11,6 +11,7 @@ import ./trip { Trip, plan_trip }
 import ./turning { is_in_turning_space, is_turning_place, needs_no_reversing, turning }
 import ./vantage { Errand, Goal, Vantages, is_possible }
 import ./verdict { Tally, Verdict, has_one_verdict, is_right, judge }
+import ./way_out { WayOut, way_out }
 
 // A bed is a patch of soil that's all at one height.
 pub data Bed { height: Height, region: Region, tally: Tally }
@@ -19,6 +20,7 @@ pub data Bed { height: Height, region: Region, tally: Tally }
 pub data Survey {
   plan: Plan,
   chair: Chair,
+  way_out: WayOut,
   verdicts: List<Verdict>,
   soil: Tally,
   beds: List<Bed>,
@@ -59,7 +61,8 @@ export fn survey(plan: Plan, chair: Chair) -> Survey {
   // A dead end is listed just when her seat gets onto it.
   claim are_the_dead_ends(result.dead_ends, Tour(Floor(plan, chair)), result.verdicts)
 
-  // So the claims of `pinches` and `corners` hold of what's shown.
+  // So the claims of `way_out`, `pinches` and `corners` hold of what's shown.
+  claim result.way_out == way_out(Tour(Floor(plan, chair)))
   claim result.pinches == pinches(Vantages(Tour(Floor(plan, chair))))
   claim result.corners
     == corners(Vantages(Tour(Floor(plan, chair))), result.cut_offs, result.pinches)
@@ -74,6 +77,7 @@ export fn survey(plan: Plan, chair: Chair) -> Survey {
   Survey {
     plan,
     chair,
+    way_out: way_out(vantages.tour),
     verdicts,
     soil: Tally.of(verdicts),
     beds: beds(plan, verdicts),

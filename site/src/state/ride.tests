@@ -53,7 +53,7 @@ test "soil behind a taller bed is out of reach, wherever the page shows it" {
   expect text_of(tab, "#unreachable dd") == "2.40 m² | 0.00 m² | 0.00 m²"
   expect tab.texts(css(".beds tbody tr")) == [
     "A 100 cm 0.80 m² 0.80 m² 0.00 m² 100% All in reach",
-    "B 40 cm 2.40 m² 0.00 m² 2.40 m² 0% You can't get close enough",
+    "B 40 cm 2.40 m² 0.00 m² 2.40 m² 0% Too far, or something is in the way",
   ]
   expect drawn(tab, "out-of-reach")
     == List.filled_by(6, row => "M0 {270 + 10 * row}H400v10H0z").join("")
