@@ -31,6 +31,13 @@ pub fn drag(tab: BrowserTab, from: (Int, Int), to: (Int, Int)) {
   settle()
 }
 
+pub fn send_to(tab: BrowserTab, column: Int, row: Int) {
+  point(tab, column, row)
+  tab.pointer_down()
+  tab.pointer_up()
+  settle()
+}
+
 pub fn text_of(tab: BrowserTab, selector: Str) -> Text { tab.texts(css(selector)).join(" | ") }
 
 // The path of one of the plan's layers.

@@ -60,8 +60,10 @@ test "the page says when the chair can't get out, or can't turn" {
   stuck = open_with(blocked)
   expect text_of(stuck, ".alert")
     == "Your chair can't get all the way out. It needs more clear ground outside the door."
+
+  // Her toes get onto the 3 rows before the steps, for the width of the door.
   expect text_of(stuck, "#travel div")
-    == "Ground you can get to 0.00 m² | With room to turn 0.00 m²"
+    == "Ground you can get to 0.27 m² | With room to turn 0.00 m²"
   stuck.close()
 
   too_wide = open_with(blocked, gardener: Chair { width: 91 })

@@ -1,4 +1,5 @@
 // The corners that stop her: the way on is wide enough for the chair, but she can't turn into it.
+import ./doorway { rearmost }
 import ./floor { is_clear_circle, stays_on_plan }
 import ./footprint { is_in_circle }
 import ./pinches { Pinch }
@@ -72,13 +73,13 @@ fn seats(vantages: Vantages) -> List<Offset> {
 
   floor = vantages.tour.search.floor
   prove every stop in vantages.tour.search.stops {
-    0 <= stop.pose.x < 2 * floor.plan.columns and 0 <= stop.pose.y < 2 * floor.plan.rows
+    0 <= stop.pose.x < 2 * floor.plan.columns and rearmost <= stop.pose.y < 2 * floor.plan.rows
   } by {
     stays_on_plan(floor.plan, floor.chair, stop.pose)
   }
 
   var points = List<Offset>()
-  for y in 0..2 * floor.plan.rows {
+  for y in rearmost..2 * floor.plan.rows {
     for x in 0..2 * floor.plan.columns {
       invariant every other: Offset {
         points.has(other)

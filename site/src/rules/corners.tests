@@ -42,11 +42,16 @@ fn is_under_patch(point: Offset, patch: Region) -> Bool {
   patch.cells.any(it => apart(point, it) == 0)
 }
 
+fn is_floor(plan: Plan, gardener: Chair, place: Cell) -> Bool {
+  if place.row >= 0 { return gardener.rolls_on(plan.at(place)) }
+  0 <= place.column - plan.door.column < plan.door.cells and -10 * (place.row + 1) < gardener.length
+}
+
 // A slow model of where a circle gets to from her seat, going `step` cm across or down at a time.
 fn model_slide(plan: Plan, gardener: Chair, diameter: Int, step: Int) -> Set<Offset> {
-  obstacles = shapes.rectangle(cell(-1, -1), cell(plan.columns, plan.rows))
-    .filter(it => not gardener.rolls_on(plan.at(it)))
-    .filter(it => shapes.brushed(it, it, 3).any(other => gardener.rolls_on(plan.at(other))))
+  obstacles = shapes.rectangle(cell(-1, -17), cell(plan.columns, plan.rows))
+    .filter(it => not is_floor(plan, gardener, it))
+    .filter(it => shapes.brushed(it, it, 3).any(other => is_floor(plan, gardener, other)))
   var slid = Set<Offset>(), tried = Set<Offset>()
   var left = Tour(Floor(plan, gardener)).search.stops.map(stop => stop.pose.center())
   while left.pop() is some(point) {

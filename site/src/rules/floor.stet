@@ -1,6 +1,7 @@
 // Where one chair may stand and move on one plan. The spec functions give the rule, and a `Floor`
 // is proved to answer just as they do, only quickly.
 import ./chair { Chair, TurningSpace }
+import ./doorway { doorway_rows, is_in_doorway, met_at, rearmost }
 import ./footprint {
   counts_the_moving_chair, extent, is_in_circle, retraces_no_new_ground, rolls_within_span,
   stands_on, stands_the_same_turned_around, stays_in_circle, stays_in_extent, turns_in_its_circle,
@@ -14,10 +15,16 @@ import ./pose {
 
 part proofs/floor
 
+pub spec fn Floor.is_allowed(self, cell: Cell) -> Bool {
+  @chair.rolls_on(met_at(@plan, @chair, cell))
+}
+
 // The whole chair is on ground that it may roll on.
 pub spec fn is_clear(plan: Plan, chair: Chair, pose: Pose) -> Bool {
   every cell: Cell {
-    if stands_on(chair, pose.heading, pose.offset_to(cell)) { chair.rolls_on(plan.at(cell)) }
+    if stands_on(chair, pose.heading, pose.offset_to(cell)) {
+      chair.rolls_on(met_at(plan, chair, cell))
+    }
   }
 }
 
@@ -25,7 +32,7 @@ pub spec fn is_clear(plan: Plan, chair: Chair, pose: Pose) -> Bool {
 pub spec fn is_clear_move(floor: Floor, pose: Pose, move: Move) -> Bool {
   every cell: Cell {
     if sweeps(floor.chair, floor.circle, pose.heading, move, pose.offset_to(cell)) {
-      floor.chair.rolls_on(floor.plan.at(cell))
+      floor.is_allowed(cell)
     }
   }
 }
@@ -33,16 +40,16 @@ pub spec fn is_clear_move(floor: Floor, pose: Pose, move: Move) -> Bool {
 // A circle lies wholly on such ground. Its center is measured from the plan's corner.
 pub spec fn is_clear_circle(floor: Floor, center: Offset, diameter: Int) -> Bool {
   every cell: Cell {
-    if is_in_circle(diameter, center.offset_to(cell)) { floor.chair.rolls_on(floor.plan.at(cell)) }
+    if is_in_circle(diameter, center.offset_to(cell)) { floor.is_allowed(cell) }
   }
 }
 
-// The chair has just come straight out of the door, and its whole width fitted through.
+// The chair is wholly in the doorway, and faces straight out.
 pub fn is_at_door(plan: Plan, chair: Chair, pose: Pose) -> Bool {
   (left, right) = (plan.door.column * cell_size, (plan.door.column + plan.door.cells) * cell_size)
   center = pose.x * lattice_size
   pose.heading == away_from_house
-    and pose.y == chair.length.ceil_div(2 * lattice_size)
+    and pose.y == -doorway_rows(chair)
     and 2 * (center - left) >= chair.width
     and 2 * (right - center) >= chair.width
 }
@@ -72,7 +79,7 @@ pub type Floor {
 }
   claim every cell: Cell {
     if @plan.has(cell) {
-      @open.get(@plan.position(cell)) == @chair.rolls_on(@plan.at(cell))
+      @open.get(@plan.position(cell)) == @chair.rolls_on(met_at(@plan, @chair, cell))
     }
   }
   // A turn has room for the chair's corners, and asks for no more than she needs.
@@ -99,7 +106,7 @@ pub fn Floor.new(plan: Plan, chair: Chair) -> Floor {
     stencils.push(Move.all.map(move => stencil(chair, circle, pose_of(stance), move)))
   }
 
-  open = plan.cells().map(cell => chair.rolls_on(plan.at(cell)))
+  open = plan.cells().map(cell => chair.rolls_on(met_at(plan, chair, cell)))
   Floor { plan, chair, circle, stencils, open }
 }
 
@@ -150,9 +157,9 @@ fn stencil(chair: Chair, circle: TurningSpace, pose: Pose, move: Move) -> Stenci
 }
 
 pub fn Floor.is_open(self, cell: Cell) -> Bool {
-  claim result == @chair.rolls_on(@plan.at(cell))
+  claim result == @is_allowed(cell)
 
-  @plan.has(cell) and @open[@plan.position(cell)]
+  if @plan.has(cell) { @open[@plan.position(cell)] } else { is_in_doorway(@plan, @chair, cell) }
 }
 
 pub fn Floor.fits(self, pose: Pose) -> Bool {
@@ -172,7 +179,7 @@ pub fn Floor.fits(self, pose: Pose) -> Bool {
         near = neighbor_at(pose, other)
         if (near.down < down or near.down == down and near.right < right)
             and stands_on(@chair, pose.heading, pose.offset_to(other)) {
-          @chair.rolls_on(@plan.at(other))
+          @is_allowed(other)
         }
       }
 
@@ -206,7 +213,7 @@ pub fn Floor.allows(self, pose: Pose, move: Move) -> Bool {
 
 pub fn Floor.has_room(self, center: Offset, diameter: Int) -> Bool {
   require 0 <= center.x <= longest_side
-    and 0 <= center.y <= longest_side
+    and rearmost * lattice_size <= center.y <= longest_side
     and 0 < diameter <= longest_side
   claim result == is_clear_circle(self, center, diameter)
 
@@ -225,7 +232,7 @@ pub fn Floor.has_room(self, center: Offset, diameter: Int) -> Bool {
       invariant every other: Cell {
         if (other.row < y or other.row == y and other.column < x)
             and is_in_circle(diameter, center.offset_to(other)) {
-          @chair.rolls_on(@plan.at(other))
+          @is_allowed(other)
         }
       }
 
@@ -237,7 +244,7 @@ pub fn Floor.has_room(self, center: Offset, diameter: Int) -> Bool {
   true
 }
 
-// Every pose in which the chair can come out of the door.
+// Every pose that she can start from.
 pub fn Floor.starts(self) -> List<Pose> {
   claim every pose: Pose {
     result.has(pose) == (is_at_door(@plan, @chair, pose) and is_clear(@plan, @chair, pose))
@@ -250,7 +257,7 @@ pub fn Floor.starts(self) -> List<Pose> {
         == (other.x < x and is_at_door(@plan, @chair, other) and is_clear(@plan, @chair, other))
     }
 
-    pose = Pose { x, y: @chair.length.ceil_div(2 * lattice_size), heading: away_from_house }
+    pose = Pose { x, y: -doorway_rows(@chair), heading: away_from_house }
     if is_at_door(@plan, @chair, pose) and @fits(pose) { poses.push(pose) }
   }
 
@@ -261,7 +268,7 @@ pub fn Floor.starts(self) -> List<Pose> {
 pub proof fn keeps_off_obstacles(floor: Floor, pose: Pose, move: Move, speck: Speck, cell: Cell) {
   require is_clear_move(floor, pose, move)
   require speck.is_under(floor.chair, pose.heading, move) and speck.is_in(pose.offset_to(cell))
-  claim floor.chair.rolls_on(floor.plan.at(cell))
+  claim floor.is_allowed(cell)
 
   counts_the_moving_chair(
     floor.chair,
@@ -300,7 +307,7 @@ pub proof fn is_clear_turned_around(plan: Plan, chair: Chair, pose: Pose) {
 
   prove every cell: Cell {
     if stands_on(chair, pose.turned_around().heading, pose.offset_to(cell)) {
-      chair.rolls_on(plan.at(cell))
+      chair.rolls_on(met_at(plan, chair, cell))
     }
   } by {
     stands_the_same_turned_around(chair, pose.heading, pose.offset_to(cell))
@@ -319,7 +326,7 @@ pub proof fn can_retrace(floor: Floor, pose: Pose, move: Move, next: Pose) {
   shifts_back(pose.heading, move)
   prove every cell: Cell {
     if sweeps(floor.chair, floor.circle, back.heading, move.retraced(), back.offset_to(cell)) {
-      floor.chair.rolls_on(floor.plan.at(cell))
+      floor.is_allowed(cell)
     }
   } by {
     retraces_no_new_ground(
@@ -341,23 +348,23 @@ pub proof fn has_room_to_turn(floor: Floor, pose: Pose, move: Move) {
   // A turn sweeps only cells of that circle.
   prove every cell: Cell {
     if sweeps(floor.chair, floor.circle, pose.heading, move, pose.offset_to(cell)) {
-      floor.chair.rolls_on(floor.plan.at(cell))
+      floor.is_allowed(cell)
     }
   } by {
     turns_in_its_circle(floor.chair, floor.circle, pose.heading, move, pose.offset_to(cell))
   }
 }
 
-// A chair that's clear has its center on the plan.
+// A chair that's clear has its center on the plan, or in the doorway.
 pub proof fn stays_on_plan(plan: Plan, chair: Chair, pose: Pose) {
   require is_clear(plan, chair, pose)
-  claim 0 <= pose.x < 2 * plan.columns and 0 <= pose.y < 2 * plan.rows
+  claim 0 <= pose.x < 2 * plan.columns and rearmost <= pose.y < 2 * plan.rows
 
   spec center = cell_by(pose, Neighbor { right: 0, down: 0 })
   prove stands_on(chair, pose.heading, pose.offset_to(center))
 }
 
-// As she comes out, all of the chair is between the door's two sides.
+// As she starts, all of the chair is between the door's two sides.
 pub proof fn fits_the_door(plan: Plan, chair: Chair, pose: Pose, speck: Speck) {
   require is_at_door(plan, chair, pose) and speck.is_under(chair, pose.heading, :inch)
 
@@ -377,7 +384,8 @@ pub proof fn fits_the_door(plan: Plan, chair: Chair, pose: Pose, speck: Speck) {
 
 // She can't skip over a step that's right outside the door.
 pub proof fn crosses_the_threshold(plan: Plan, chair: Chair, pose: Pose, cell: Cell) {
-  require is_at_door(plan, chair, pose) and is_clear(plan, chair, pose)
+  require pose.heading == away_from_house and is_clear(plan, chair, pose)
+  require 2 * pose.offset_to(cell).y.abs() < chair.length + cell_size
   require cell.row == 0 and 2 * pose.offset_to(cell).x.abs() < chair.width + cell_size
   claim chair.rolls_on(plan.at(cell))
 }

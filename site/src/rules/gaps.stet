@@ -83,13 +83,14 @@ fn passages(floor: Floor, axis: Axis) -> List<Gap> {
   found
 }
 
-// Each run is its first cell, and the one after its last.
+// Each run is its first cell, and the one after its last. One that goes on into the doorway has no
+// obstacle at that end, so it's left out.
 fn open_runs(floor: Floor, axis: Axis, line: Int) -> List<(Int, Int)> {
   count = if axis == :across { floor.plan.columns } else { floor.plan.rows }
   var runs = List<(Int, Int)>(), start = 0
   for along in 0..=count {
     if floor.is_open(axis.cell(line, along)) { continue }
-    if start < along { runs.push((start, along)) }
+    if start < along and not floor.is_open(axis.cell(line, start - 1)) { runs.push((start, along)) }
     start = along + 1
   }
 
@@ -116,7 +117,9 @@ fn between_corners(floor: Floor, limit: Int) -> List<Gap> {
 
 // The corners that jut out one way, where `right` and `down` are each 1 or -1.
 fn corners(floor: Floor, right: Int, down: Int) -> List<Offset> {
-  floor.plan.cells()
+  door = floor.plan.door
+  door_sides = [door.column - 1, door.column + door.cells].map(column => Cell { column, row: -1 })
+  (door_sides + floor.plan.cells())
     .filter(
       cell => not floor.is_open(cell)
         and floor.is_open(Cell { ..cell, column: cell.column + right })

@@ -46,9 +46,27 @@ test "so do two posts, wherever the second one is" {
   }
 }
 
+fn ends_of_gaps(plan: Plan, gardener: Chair = Chair {}) -> List<(Int, Int, Int, Int)> {
+  gaps(Floor(plan, gardener), 120).map(gap => (gap.from.x, gap.from.y, gap.to.x, gap.to.y))
+}
+
 test "a post has a gap between it and each side of the patio" {
   var plan = Plan(20, 20)
+  plan.place_door(14, 6)
   fill(edit plan, :wall, 8, 6, 1, 1)
-  expect gaps(Floor(plan, Chair {}), 120).map(gap => (gap.from.x, gap.from.y, gap.to.x, gap.to.y))
-    == [(0, 65, 80, 65), (90, 65, 200, 65), (85, 0, 85, 60)]
+  expect ends_of_gaps(plan) == [(0, 65, 80, 65), (90, 65, 200, 65), (85, 0, 85, 60)]
+}
+
+test "a post in front of the door has a gap to each of its sides, and none to its opening" {
+  var plan = Plan(20, 20)  // Its door is from 50 to 140 cm along the wall.
+  fill(edit plan, :wall, 8, 6, 1, 1)
+  expect ends_of_gaps(plan)
+    == [(0, 65, 80, 65), (90, 65, 200, 65), (140, 0, 90, 60), (50, 0, 80, 60)]
+}
+
+test "nor is a gap measured to the back of the doorway, however short the chair is" {
+  var plan = Plan(50, 30)
+  plan.place_door(15, 20)
+  fill(edit plan, :wall, 0, 2, 50, 1)
+  expect ends_of_gaps(plan, gardener: Chair { length: 70 }) == []
 }

@@ -53,7 +53,7 @@ pub fn pinches(vantages: Vantages) -> List<Pinch> {
   floor = vantages.tour.search.floor
   limit = floor.chair.width + elbow_room
   var found = List<Pinch>()
-  door = doorway(floor.plan)
+  door = across_door(floor.plan)
   if door.width() < limit {
     squeeze: Squeeze = if door.width() < floor.chair.width { :too_narrow } else { :tight }
     found.push(Pinch { gap: door, squeeze, is_door: true })
@@ -100,7 +100,7 @@ spec fn stands_for(pinch: Pinch, gap: Gap) -> Bool {
     and (pinch.is_door or pinch.gap.width() <= gap.width())
 }
 
-fn doorway(plan: Plan) -> Gap {
+fn across_door(plan: Plan) -> Gap {
   Gap {
     from: Offset { x: plan.door.column * cell_size, y: 0 },
     to: Offset { x: (plan.door.column + plan.door.cells) * cell_size, y: 0 },

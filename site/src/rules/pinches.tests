@@ -192,3 +192,18 @@ test "a gap that stops her is marked, even right beside a door that's tight" {
   fill(edit plan, :wall, 18, 6, 1, 34)
   expect found_in(plan) == [(:tight, 80, 140, 0), (:too_narrow, 60, 185, 30)]
 }
+
+test "a gap that keeps her in the doorway is marked" {
+  var plan = Plan(40, 40)
+  plan.place_door(15, 9)
+  fill(edit plan, :bed(70), 13, 0, 4, 3)
+  fill(edit plan, :bed(70), 22, 0, 4, 3)
+  expect found_in(plan) == [(:too_narrow, 50, 195, 15)]
+}
+
+test "a gap between the door's side and a bed's corner is marked" {
+  var plan = Plan(40, 40)
+  plan.place_door(15, 9)
+  fill(edit plan, :bed(70), 18, 4, 22, 10)
+  expect found_in(plan).has((:too_narrow, 50, 165, 20))
+}

@@ -1,5 +1,6 @@
 // Which soil she can reach, and from where.
 import ./chair { Chair }
+import ./doorway { met_at }
 import ./motion { Speck, Vector }
 import ./plan { Cell, Ground, Plan, cell_size }
 import ./pose { Heading, Offset, Pose, direction }
@@ -48,7 +49,7 @@ fn crosses(target: Offset, other: Offset) -> Bool {
 pub fn is_arm_free(plan: Plan, chair: Chair, pose: Pose, cell: Cell) -> Bool {
   claim result == every other: Cell {
     not (crosses(pose.offset_to(cell), pose.offset_to(other))
-      and blocks_her_arm(chair, plan.at(other), plan.at(cell)))
+      and blocks_her_arm(chair, met_at(plan, chair, other), plan.at(cell)))
   }
 
   target = pose.offset_to(cell)
@@ -57,7 +58,7 @@ pub fn is_arm_free(plan: Plan, chair: Chair, pose: Pose, cell: Cell) -> Bool {
     for x in min(column - 1, cell.column)..max(column, cell.column) + 1 {
       other = Cell { column: x, row: y }
       if crosses(target, pose.offset_to(other))
-          and blocks_her_arm(chair, plan.at(other), plan.at(cell)) {
+          and blocks_her_arm(chair, met_at(plan, chair, other), plan.at(cell)) {
         return false
       }
     }

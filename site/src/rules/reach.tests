@@ -43,3 +43,11 @@ test "her arm doesn't slip between cells that meet at a corner" {
   plan.paint([cell(10, 9), cell(9, 10)], :wall)
   expect not is_arm_free(plan, gardener, Pose { x: 15, y: 15, heading: 4 }, cell(11, 11))
 }
+
+test "she reaches out of the doorway, but not through the house's wall" {
+  // The door is from 50 to 140 cm along the wall, and her seat is 20 cm inside it.
+  (plan, seated) = (Plan(20, 20), Pose { x: 19, y: -4, heading: 8 })
+  expect reaches(plan, gardener, seated, cell(14, 0))
+  expect is_at_arms_length(gardener, 8, seated.offset_to(cell(15, 0)))
+  expect not reaches(plan, gardener, seated, cell(15, 0))
+}

@@ -1,6 +1,7 @@
 // A breadth-first search of the chair's poses. Whatever it has found so far has a way back to the
 // door, since each stop names an earlier one from which a clear move leads to it.
 import bitset { BitSet }
+import ./doorway { rearmost }
 import ./floor { Floor, is_at_door, is_clear, is_clear_move, lands_clear, stays_on_plan }
 import ./plan { most_cells }
 import ./pose { Move, Pose, heading_count }
@@ -13,13 +14,13 @@ const lattice_span = 2 * most_cells
 pub type Search {
   pub readonly floor: Floor,
   pub readonly stops: List<Stop>,
-  // For each pose on the plan, its position in `stops`, or -1.
+  // For each pose on the plan or behind it, its position in `stops`, or -1.
   positions: List<i32>,
   // The slots of `positions` that are filled. It's small enough to stay in the processor's cache.
   filled: BitSet,
 }
   claim every at, i in @positions { @filled.has(at) == (i != -1) }
-  claim @positions.size == 2 * @floor.plan.rows * lattice_span * heading_count
+  claim @positions.size == (2 * @floor.plan.rows - rearmost) * lattice_span * heading_count
   claim every i, stop in @stops {
     is_on_lattice(@floor, stop.pose) and @positions[slot(stop.pose)] == i
   }
@@ -37,11 +38,11 @@ pub spec fn follows(floor: Floor, earlier: [Stop], stop: Stop) -> Bool {
 }
 
 fn is_on_lattice(floor: Floor, pose: Pose) -> Bool {
-  0 <= pose.x < lattice_span and 0 <= pose.y < 2 * floor.plan.rows
+  0 <= pose.x < lattice_span and rearmost <= pose.y < 2 * floor.plan.rows
 }
 
 fn slot(pose: Pose) -> Int {
-  (pose.y * lattice_span + pose.x) * heading_count + pose.heading
+  ((pose.y - rearmost) * lattice_span + pose.x) * heading_count + pose.heading
 }
 
 // It begins with the poses at the door.
@@ -54,7 +55,7 @@ pub fn Search.new(floor: Floor) -> Search {
     }
   }
 
-  positions = List.filled(2 * floor.plan.rows * lattice_span * heading_count, i32(-1))
+  positions = List.filled((2 * floor.plan.rows - rearmost) * lattice_span * heading_count, i32(-1))
   var search = Search { floor, stops: [], positions, filled: BitSet() }
   starts = floor.starts()
   for i, pose in starts {

@@ -52,3 +52,12 @@ pub fn lawn_with_path() -> Plan {
   fill(edit plan, :paving, 10, 0, 9, 20)
   plan
 }
+
+// A patio that's 5 m across and 2 m out, with its door from 200 cm across. A bed takes its whole
+// width, from `bed_row` on.
+pub fn terrace(bed_row: Int, door_cells: DoorCells = 9) -> Plan {
+  var plan = Plan(50, 20)
+  plan.place_door(20, door_cells)
+  fill(edit plan, :bed(70), 0, bed_row, 50, 20 - bed_row)
+  plan
+}

@@ -30,7 +30,7 @@ pub data Survey {
   turning_places: List<Offset>,
   dead_ends: List<Region>,
   cut_offs: List<Region>,
-  // Where the chair waits, unless it can't get out of the door.
+  // Where the chair waits in the doorway, unless it can't get through the door.
   doorstep: Pose?,
 }
 

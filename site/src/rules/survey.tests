@@ -98,8 +98,10 @@ test "a narrow path is a dead end, until there's room to turn at its end" {
 }
 
 test "a turning space that she can only get in and out of by reversing is a dead end" {
-  // The bed is so near the door that she has to shunt to get to the open ground on either side.
+  // The door is too narrow to steer in, and the bed is so near it that she has to shunt to get to
+  // the open ground on either side.
   var plan = Plan(35, 20)
+  plan.place_door(14, 7)
   fill(edit plan, :bed(60), 16, 14, 3, 6)
   expect not visit(plan, Chair {}, cell(7, 7)).is_round_trip
 

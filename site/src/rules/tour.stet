@@ -111,7 +111,8 @@ pub proof fn finds_every_route(tour: Tour, steps: [Step]) {
   if steps.size > 1 { finds_every_route(tour, steps[..steps.size - 1]) }
 }
 
-// From this pose she can come to face the door, in so many moves at most, and with no reversing.
+// From this pose she can get into the doorway, facing in, in so many moves at most, and with no
+// reversing.
 pub spec fn rolls_home(floor: Floor, pose: Pose, moves: Int) -> Bool {
   decreases max(moves, 0)
 

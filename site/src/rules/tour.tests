@@ -73,14 +73,17 @@ test "a path that's wide enough to roll along can be too narrow at a corner" {
 test "a doorway that's blocked leads nowhere" {
   var plan = Plan(20, 20)
   fill(edit plan, :steps, 0, 0, 20, 1)
-  expect tour_of(plan).search.stops.is_empty()
+
+  // She can only sit in the doorway, in each of the five places that she fits.
+  expect tour_of(plan).search.stops.map(stop => stop.pose)
+    == [17, 18, 19, 20, 21].map(x => Pose { x, y: -11, heading: 8 })
 }
 
 test "a route takes no more moves than it needs" {
-  steps = tour_of(Plan(20, 20)).route_to(Pose { x: 19, y: 29, heading: 8 }) else panic("no route")
+  steps = tour_of(Plan(20, 20)).route_to(Pose { x: 19, y: 25, heading: 8 }) else panic("no route")
 
-  // It goes 18 lattice steps, and no move goes more than 9.
-  expect steps.size == 1 + 2 and steps[0].pose.y == 11
+  // It goes 36 lattice steps, and no move goes more than 9.
+  expect steps.size == 1 + 4 and steps[0].pose.y == -11
 }
 
 test "a route across open paving doesn't zigzag" {

@@ -1,5 +1,6 @@
 // The places where she can turn right around.
 import ./chair { TurningSpace }
+import ./doorway { rearmost }
 import ./floor { has_room_to_turn, is_clear_circle, stays_on_plan }
 import ./footprint { is_in_circle }
 import ./plan { Cell, Plan, cell_size }
@@ -65,7 +66,7 @@ pub fn turning(vantages: Vantages) -> Turning {
     invariant every _, place in by_cell { centers.has(place) }
     invariant i == 0 or by_cell.size > 0
 
-    by_cell[Cell { column: center.x / cell_size, row: center.y / cell_size }] = center
+    by_cell[Cell { column: center.x / cell_size, row: center.y.floor_div(cell_size) }] = center
     if is_rolled_to(vantages.tour, center) {
       mark_circle(edit marks, floor.plan, center, floor.circle / 2)
     }
@@ -85,13 +86,13 @@ fn turning_places(vantages: Vantages) -> List<Offset> {
 
   floor = vantages.tour.search.floor
   prove every stop in vantages.tour.search.stops {
-    0 <= stop.pose.x < 2 * floor.plan.columns and 0 <= stop.pose.y < 2 * floor.plan.rows
+    0 <= stop.pose.x < 2 * floor.plan.columns and rearmost <= stop.pose.y < 2 * floor.plan.rows
   } by {
     stays_on_plan(floor.plan, floor.chair, stop.pose)
   }
 
   var centers = List<Offset>()
-  for y in 0..2 * floor.plan.rows {
+  for y in rearmost..2 * floor.plan.rows {
     for x in 0..2 * floor.plan.columns {
       invariant every other: Offset {
         centers.has(other)
@@ -108,7 +109,7 @@ fn turning_places(vantages: Vantages) -> List<Offset> {
   centers
 }
 
-// The circle has to lie on the plan.
+// The circle has to lie on the plan, apart from what's in the doorway.
 fn mark_circle(edit marks: List<List<Bool>>, plan: Plan, center: Offset, radius: Int) {
   proved require marks.size == plan.rows and every line in marks { line.size == plan.columns }
   proved require radius > 0
@@ -127,7 +128,7 @@ fn mark_circle(edit marks: List<List<Bool>>, plan: Plan, center: Offset, radius:
     }
   }
 
-  for row in (center.y - radius) / cell_size..(center.y + radius).ceil_div(cell_size) {
+  for row in max(center.y - radius, 0) / cell_size..(center.y + radius).ceil_div(cell_size) {
     for column in (center.x - radius) / cell_size..(center.x + radius).ceil_div(cell_size) {
       invariant every cell: Cell {
         if plan.has(cell) {

@@ -13,8 +13,10 @@ test "a turning place needs the whole circle, and a way to get there" {
   fill(edit plan, :paving, 2, 0, 15, 15)
   fill(edit plan, :paving, 2, 30, 15, 15)
   only = turning_in(plan)
-  expect only.places == [Offset { x: 95, y: 75 }]
-  expect only.cells.size == 177  // A circle 15 cells across has an area of 176.7.
+
+  // The circle can go 15 cm into the doorway, so its center is from 60 to 75 cm out.
+  expect only.places == [Offset { x: 95, y: 65 }]
+  expect only.cells.size == 191
   expect only.cells.has(cell(2, 7)) and not only.cells.has(cell(2, 0))
 
   fill(edit plan, :paving, 6, 15, 7, 15)
@@ -22,6 +24,24 @@ test "a turning place needs the whole circle, and a way to get there" {
 
   fill(edit plan, :gravel, 2, 7, 1, 1)
   expect turning_in(plan).places.map(place => (place.x, place.y / 100)) == [(95, 3)]
+}
+
+test "one circle has the cells whose centers are inside it" {
+  var plan = covered_in(:wall, 20, 50)
+  fill(edit plan, :paving, 7, 0, 5, 30)
+  fill(edit plan, :paving, 2, 30, 15, 15)
+  only = turning(Vantages(Tour(Floor(plan, Chair { width: 50 }))))
+  expect only.places == [Offset { x: 95, y: 375 }]
+  expect only.cells.size == 177  // A circle 15 cells across has an area of 176.7.
+}
+
+test "a circle's center may be in the doorway, and only the patio's cells count" {
+  var plan = covered_in(:wall, 20, 20)
+  plan.place_door(2, 15)
+  fill(edit plan, :paving, 2, 0, 15, 4)
+  only = turning_in(plan)
+  expect only.places == [Offset { x: 95, y: -35 }]
+  expect only.cells.size == 13 + 11 + 9 + 5
 }
 
 // Whether a circle fits anywhere on an oval of paving that's this wide.

@@ -1,5 +1,6 @@
 // Looks outward from a cell for the nearest pose that puts the chair on it, or her hand in it.
 import ./chair { Chair }
+import ./doorway { is_in_doorway, rearmost }
 import ./footprint { is_under }
 import ./plan { Cell, Plan }
 import ./pose { Pose, heading_count, lattice_size }
@@ -34,13 +35,15 @@ pub spec fn is_possible(tour: Tour, errand: Errand) -> Bool {
 }
 
 // `visited` marks each point of the lattice that the chair's center gets to, whichever way it
-// faces.
+// faces. Its first line is the `rearmost`.
 pub type Vantages { pub readonly tour: Tour, visited: List<List<Bool>> }
-  claim every stop in @tour.search.stops { is_marked(@visited, stop.pose.x, stop.pose.y) }
+  claim every stop in @tour.search.stops {
+    is_marked(@visited, stop.pose.x, stop.pose.y - rearmost)
+  }
   claim every y, line in @visited {
     every x, is_visited in line {
       if is_visited {
-        any stop in @tour.search.stops { stop.pose.x == x and stop.pose.y == y }
+        any stop in @tour.search.stops { stop.pose.x == x and stop.pose.y - rearmost == y }
       }
     }
   }
@@ -53,8 +56,9 @@ pub fn Vantages.new(take tour: Tour) -> Vantages {
   claim identical(result.tour, old tour)
 
   floor = tour.search.floor
-  var visited = List.filled(2 * floor.plan.rows, List.filled(2 * floor.plan.columns, false))
-  for stop in tour.search.stops { visited[stop.pose.y][stop.pose.x] = true }
+  var visited =
+    List.filled(2 * floor.plan.rows - rearmost, List.filled(2 * floor.plan.columns, false))
+  for stop in tour.search.stops { visited[stop.pose.y - rearmost][stop.pose.x] = true }
 
   Vantages { tour, visited }
 }
@@ -62,7 +66,7 @@ pub fn Vantages.new(take tour: Tour) -> Vantages {
 pub fn Vantages.visits(self, x: Int, y: Int) -> Bool {
   claim result == any stop in @tour.search.stops { stop.pose.x == x and stop.pose.y == y }
 
-  is_marked(@visited, x, y)
+  is_marked(@visited, x, y - rearmost)
 }
 
 // No pose that serves a goal is more than this many lattice steps from its cell.
@@ -76,7 +80,8 @@ fn search_radius(chair: Chair, goal: Goal) -> Int {
 }
 
 pub fn Vantages.nearest(self, errand: Errand) -> Pose? {
-  proved require @tour.search.floor.plan.has(errand.cell)
+  spec floor = @tour.search.floor
+  proved require floor.plan.has(errand.cell) or is_in_doorway(floor.plan, floor.chair, errand.cell)
   claim if result is some(pose) { serves(@tour, errand, pose) }
   claim if result is none {
     every pose: Pose { not serves(@tour, errand, pose) }

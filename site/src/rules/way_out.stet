@@ -1,5 +1,9 @@
 // Whether she gets out of the house, and if not, why.
-import ./plan { cell_size }
+import ./doorway { doorway_rows }
+import ./floor { Floor }
+import ./footprint { stands_on }
+import ./plan { Cell, cell_size }
+import ./pose { Pose }
 import ./tour { Tour }
 
 // With `no_room`, no position has her whole chair on the patio.
@@ -9,5 +13,17 @@ pub type WayOut = door_too_narrow | no_room | clear
 pub fn way_out(tour: Tour) -> WayOut {
   floor = tour.search.floor
   if floor.plan.door.cells * cell_size < floor.chair.width { return :door_too_narrow }
-  if tour.search.stops.is_empty() { :no_room } else { :clear }
+  if tour.search.stops.any(stop => is_outdoors(floor, stop.pose)) { :clear } else { :no_room }
+}
+
+// No part of the chair is in the doorway.
+fn is_outdoors(floor: Floor, pose: Pose) -> Bool {
+  door = floor.plan.door
+  for row in reverse -doorway_rows(floor.chair)..0 {
+    for column in door.column..door.column + door.cells {
+      if stands_on(floor.chair, pose.heading, pose.offset_to(Cell { column, row })) { return false }
+    }
+  }
+
+  true
 }

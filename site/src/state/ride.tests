@@ -3,29 +3,22 @@ import ../rules/chair { Chair }
 import ../rules/examples { Example }
 import ../rules/plan { Plan }
 import ../rules/sketches { lawn_with_square, with_two_beds }
-import ../visitor { alley_garden, drag, drawn, open_with, point, settle, text_of }
+import ../visitor { alley_garden, drag, drawn, open_with, point, send_to, text_of }
 
 with test_tabs
 
-fn send_to(tab: BrowserTab, column: Int, row: Int) {
-  point(tab, column, row)
-  tab.pointer_down()
-  tab.pointer_up()
-  settle()
-}
-
 fn rider(tab: BrowserTab) -> Text { tab.attribute(css("#rider"), "transform") else "" }
 
-test "the chair waits at the door, and rolls to the soil that's picked" {
+test "the chair waits in the doorway, and rolls to the soil that's picked" {
   tab = open_with(alley_garden(), gardener: Chair { width: 70 })
-  expect rider(tab) == "translate(95 55) rotate(90)"
+  expect rider(tab) == "translate(95 -55) rotate(90)"
 
   send_to(tab, 18, 30)
   expect rider(tab) != "translate(95 305) rotate(90)"
   wait(2s)
   expect rider(tab) == "translate(95 305) rotate(90)"
   expect text_of(tab, "#outcome")
-    == "You can reach this soil after a 2.5 m ride. You'd have to reverse to get back."
+    == "You can reach this soil after a 3.6 m ride. You'd have to reverse to get back."
   expect drawn(tab, "reversing") == "" and tab.count(css("#plan .arms-length")) == 1
 }
 
@@ -76,12 +69,12 @@ test "a second pick takes over from the first, and a change to the plan clears t
   wait(3s)
   expect rider(tab) == "translate(95 105) rotate(90)"
   expect text_of(tab, "#outcome")
-    == "You can get here after a 0.5 m ride, and back, with no reversing."
+    == "You can get here after a 1.6 m ride, and back, with no reversing."
 
   tab.click("Wall")
   drag(tab, (0, 18), (3, 18))
   tab.click("Try a spot")
-  expect tab.count(css(".route")) == 0 and rider(tab) == "translate(95 55) rotate(90)"
+  expect tab.count(css(".route")) == 0 and rider(tab) == "translate(95 -55) rotate(90)"
 }
 
 test "the line under the plan describes the cell that's pointed at" {
@@ -123,7 +116,7 @@ test "a route is dropped when the chair changes" {
   expect tab.count(css(".target")) == 1
   tab.type("Chair width slider", "80")
   wait(3s)
-  expect tab.count(css(".target")) == 0 and rider(tab) == "translate(95 55) rotate(90)"
+  expect tab.count(css(".target")) == 0 and rider(tab) == "translate(95 -55) rotate(90)"
 }
 
 test "the chair follows a path that's brushed on a gentle slant" {
