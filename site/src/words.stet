@@ -1,7 +1,7 @@
 // How the page words its figures and findings.
 import ./rules/chair { Chair }
 import ./rules/pinches { Pinch }
-import ./rules/plan { Cell, Ground, cell_size }
+import ./rules/plan { Cell, Ground, Opening, cell_size }
 import ./rules/pose { Offset, center_of }
 import ./rules/regions { Region }
 import ./rules/survey { Survey, Visit }
@@ -38,6 +38,13 @@ table ground_name(ground: Ground) -> Text {
   :furniture   => "Furniture"
   :wall        => "Wall"
   :bed(height) => "Bed, {height} cm high"
+}
+
+pub table opening_name(opening: Opening) -> Str {
+  :slides       => "Slides or opens in"
+  :hinged_left  => "Opens out, hinged left"
+  :hinged_right => "Opens out, hinged right"
+  :pair         => "A pair that opens out"
 }
 
 table verdict_name(verdict: Verdict) -> Str {

@@ -168,6 +168,9 @@
 .size-form { display: grid; gap: .7rem }
 .setting p { display: flex; justify-content: space-between; margin: 0; font-size: .9rem }
 .setting input { width: 100% }
+.openings { display: grid; gap: .35rem; margin: 0; padding: 0; border: 0; font-size: .9rem }
+.openings legend { margin-bottom: .35rem; padding: 0; font: inherit }
+.openings label { font-size: inherit }
 
 /* Help */
 .help { width: min(38rem, 100% - 2rem); max-width: none }

@@ -1,9 +1,10 @@
 // What the page says about getting out of the door.
-import test_tabs { BrowserTab, css }
-import ../rules/examples { fill }
+import json
+import test_tabs { BrowserTab, css, open_blank_tab }
+import ../rules/examples { Example, fill }
 import ../rules/plan { Plan }
 import ../rules/sketches { terrace }
-import ../visitor { open_with, send_to, text_of }
+import ../visitor { drag, open_with, send_to, settle, text_of }
 
 with test_tabs
 
@@ -62,4 +63,78 @@ test "steps right across the door keep her in the doorway, which isn't a dead en
   tab = open_with(plan)
   expect areas(tab).0 == "0.00 m²" and text_of(tab, ".alert") == no_room
   expect listed(tab) == ["Cut off"]
+}
+
+const choices: List<Text> = [
+  "Slides or opens in",
+  "Opens out, hinged left",
+  "Opens out, hinged right",
+  "A pair that opens out",
+]
+
+fn choose(tab: BrowserTab, choice: Str) {
+  tab.click("Size and door")
+  tab.click(choice)
+  tab.click("Apply")
+  settle()
+}
+
+fn chosen(tab: BrowserTab) -> Text {
+  tab.click("Size and door")
+  checked = choices.filter(choice => tab.is_checked(choice))
+  tab.press("escape")
+  checked.join(" | ")
+}
+
+test "the choice can be undone, and stays when she moves the door, resizes or reloads" {
+  set_time_limit(120s)
+  choice = each(choices[1..])
+  tab = open_with(Plan(30, 30))
+  choose(tab, choice)
+  tab.click("Undo")
+  expect chosen(tab) == "Slides or opens in" and tab.is_disabled("Undo")
+
+  tab.click("Redo")
+  drag(tab, (12, -1), (22, -1))
+  expect tab.attribute(css(".door"), "transform") == "translate(200 0)" and chosen(tab) == choice
+
+  tab.click("Size and door")
+  tab.type("Along the house", "20")
+  tab.click("Apply")
+  tab.reload()
+  expect tab.attribute(css(".door"), "transform") == "translate(110 0)" and chosen(tab) == choice
+}
+
+test "the form follows a choice that's made in another tab" {
+  var plan = Plan(30, 30)
+  tab = open_with(plan)
+  plan.door.opening = :pair
+  tab.store(:local, "plan", json.encode(plan), is_heard: false)
+  tab.click("Size and door")
+  tab.type("Along the house", "40")
+  tab.click("Apply")
+  expect chosen(tab) == "A pair that opens out"
+}
+
+fn open_file(tab: BrowserTab, body: [u8]) {
+  tab.add_file("patio.json", "application/json", body)
+  tab.type(css("input[type=file]"), "patio.json")
+  settle()
+}
+
+test "the courtyard is as it was, also if it was stored or saved before there was a choice" {
+  grid = json.encode(Example.courtyard.plan().grid)
+  before = `{"columns":72,"rows":52,"door":{"column":12,"cells":9},"grid":` + grid + `}`
+  (is_stored, is_from_file) = each((false, false), (true, false), (false, true))
+  tab = open_blank_tab()
+  if is_stored { tab.store(:local, "plan", before) }
+  if is_from_file { tab.store(:local, "plan", json.encode(Example.empty.plan())) }
+  tab.visit("/")
+  settle()
+  if is_from_file { open_file(tab, (`{"chair":{},"plan":` + before + `}`).bytes) }
+
+  expect chosen(tab) == "Slides or opens in" and not tab.screen().contains("couldn't be read")
+  expect areas(tab) == ("17.56 m²", "6.98 m²")
+  expect listed(tab)
+    == ["Pinch point, 60 cm", "Pinch point, 80 cm", "Dead end", "Dead end", "Cut off"]
 }

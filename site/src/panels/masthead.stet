@@ -75,7 +75,7 @@ view PlanButtons() {
       <Icon name={icons.ruler}/><span class="caption">"Size and door"</span>
     }
     layout = design.layout
-    <SizeForm key={(layout.columns, layout.rows, layout.door.column, layout.door.cells)}/>
+    <SizeForm key={(layout.columns, layout.rows, layout.door)}/>
   </menus.Popover>
   <uploads.FileButton
     class="ghost"

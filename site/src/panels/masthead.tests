@@ -55,13 +55,14 @@ test "if she keeps her patio, the file changes nothing and its chair isn't offer
   expect text_of(tab, "#usable") == "0.00 m²" and tab.is_visible("Use that chair")
 }
 
-type Work = nothing | painted | moved_door | resized
+type Work = nothing | painted | moved_door | rehung_door | resized
 
 fn Work.done_to(self, take plan: Plan) -> Plan {
   match self {
     :nothing => {}
     :painted => plan.paint([cell(1, 1)], :steps)
     :moved_door => plan.place_door(0, plan.door.cells)
+    :rehung_door => plan.door.opening = :pair
     :resized => plan = plan.resized(plan.columns, plan.rows + 1)
   }
 

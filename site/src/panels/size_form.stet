@@ -1,6 +1,6 @@
-// The patio's size, and its door's width and place.
+// The patio's size, and its door's width, place and way of opening.
 import widgets/menus
-import ../rules/plan { CellCount, Door, DoorCells, cell_size, fewest_cells, most_cells }
+import ../rules/plan { CellCount, Door, DoorCells, Opening, cell_size, fewest_cells, most_cells }
 import ../state/design
 import ../state/painting
 import ../words
@@ -11,6 +11,7 @@ pub view SizeForm() {
   var rows: CellCount = design.layout.rows
   var door_cells: DoorCells = design.layout.door.cells
   var door_column: Size = design.layout.door.column
+  var opening = design.layout.door.opening
 
   live furthest_column = @columns - @door_cells
 
@@ -19,7 +20,12 @@ pub view SizeForm() {
 
   fn apply() {
     painting.abandon()
-    design.resize(@columns, @rows, Door { column: @door_column, cells: @door_cells })
+    design.resize(@columns, @rows, Door {
+      column: @door_column,
+      cells: @door_cells,
+      opening: @opening,
+    })
+
     menus.close_popover()
   }
 
@@ -63,6 +69,20 @@ pub view SizeForm() {
         value={edit @door_column}
       />
     </Setting>
+    <fieldset class="openings">
+      <legend>"How the door opens"</legend>
+      for choice in Opening.all {
+        <label>
+          <input
+            type="radio"
+            name="opening"
+            checked={@opening == choice}
+            on.change={@opening = choice}
+          />
+          {words.opening_name(choice)}
+        </label>
+      }
+    </fieldset>
     if @columns < design.layout.columns or @rows < design.layout.rows {
       <small class="muted">"What's beyond the new edge is removed. Undo brings it back."</small>
     }

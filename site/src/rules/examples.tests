@@ -11,3 +11,5 @@ test "the courtyard has one of each problem, and the reworked one has none" {
   expect after.soil.unreachable() == 0 and after.soil.reachable > before.soil.reachable
   expect after.pinches.is_empty() and after.dead_ends.is_empty() and after.cut_offs.is_empty()
 }
+
+test "each example's door slides" { expect each(Example.all).plan().door.opening == :slides }

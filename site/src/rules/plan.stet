@@ -21,8 +21,13 @@ pub type Coordinate = Int where -1000 <= it <= 1000
 
 pub data Cell { column: Coordinate, row: Coordinate }
 
+// A door that opens in is no more in her way than one that slides. The others open out, and left
+// and right are as on the plan.
+pub type Opening = slides | hinged_left | hinged_right | pair
+pub Opening is Json
+
 // The door takes up `cells` columns of the house's wall, starting at `column`.
-pub data Door { column: Size, cells: DoorCells }
+pub data Door { column: Size, cells: DoorCells, opening: Opening = :slides }
 pub Door is Json
 
 // Its fields are public so that it can be copied to Wasm, where the survey runs.
@@ -74,14 +79,16 @@ pub fn Plan.paint(edit self, cells: [Cell], ground: Ground) {
 pub fn Plan.place_door(edit self, column: Int, cells: DoorCells) {
   claim identical(self, Plan { ..old self, door: @door }) and @door.cells == cells
   claim if 0 <= column <= @columns - cells { @door.column == column }
+  claim @door.opening == old @door.opening
 
-  @door = Door { column: column.clamp(0, @columns - cells), cells }
+  @door = Door { ..@door, column: column.clamp(0, @columns - cells), cells }
 }
 
 // The top left corner stays where it is, and any new ground is paved.
 pub fn Plan.resized(self, columns: CellCount, rows: CellCount) -> Plan {
   claim result.columns == columns and result.rows == rows and result.door.cells == @door.cells
   claim if @door.column + @door.cells <= columns { result.door == @door }
+  claim result.door.opening == @door.opening
   claim every cell: Cell {
     if result.has(cell) {
       result.at(cell) == if @has(cell) { @at(cell) } else { :paving }
@@ -90,6 +97,7 @@ pub fn Plan.resized(self, columns: CellCount, rows: CellCount) -> Plan {
 
   var resized = Plan(columns, rows)
   resized.place_door(@door.column, @door.cells)
+  resized.door.opening = @door.opening
   for row in 0..min(rows, @rows) {
     for column in 0..min(columns, @columns) {
       invariant every cell: Cell {

@@ -62,6 +62,7 @@ pub fn resize(columns: CellCount, rows: CellCount, door: Door) {
   catch_up()
   var resized = @layout.resized(columns, rows)
   resized.place_door(door.column, door.cells)
+  resized.door.opening = door.opening
   save_step(resized)
 }
 
