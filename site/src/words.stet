@@ -1,7 +1,8 @@
 // How the page words its figures and findings.
 import ./rules/chair { Chair }
+import ./rules/leaves { is_under_leaf }
 import ./rules/pinches { Pinch }
-import ./rules/plan { Cell, Ground, Opening, cell_size }
+import ./rules/plan { Cell, Ground, Opening, Plan, cell_size }
 import ./rules/pose { Offset, center_of }
 import ./rules/regions { Region }
 import ./rules/survey { Survey, Visit }
@@ -61,12 +62,12 @@ table verdict_name(verdict: Verdict) -> Str {
 
 pub fn describe(found: Survey, cell: Cell) -> Text {
   place = "{meters(cell.column * cell_size)} across, {meters(cell.row * cell_size)} out"
-  "{place} · {ground_name(found.plan.at(cell))} · {verdict_name(found.at(cell))}"
+  cover = if is_under_leaf(found.plan, cell) { ", under the open door" } else { "" }
+  "{place} · {ground_name(found.plan.at(cell))}{cover} · {verdict_name(found.at(cell))}"
 }
 
-// `ground` is that of the cell that was picked.
-pub fn outcome(visit: Visit, ground: Ground, gardener: Chair) -> Text {
-  trip = visit.trip else return refusal(visit.verdict, ground, gardener)
+pub fn outcome(visit: Visit, plan: Plan, gardener: Chair) -> Text {
+  trip = visit.trip else return refusal(visit, plan, gardener)
   success = if visit.verdict == :reachable { "You can reach this soil" } else { "You can get here" }
   ride = "{success} after a {meters(trip.length())} ride"
   if visit.is_round_trip { return "{ride}, and back, with no reversing." }
@@ -77,12 +78,14 @@ pub fn outcome(visit: Visit, ground: Ground, gardener: Chair) -> Text {
   }
 }
 
-fn refusal(verdict: Verdict, ground: Ground, gardener: Chair) -> Text {
-  match (verdict, ground) {
+fn refusal(visit: Visit, plan: Plan, gardener: Chair) -> Text {
+  ground = plan.at(visit.cell)
+  match (visit.verdict, ground) {
     (:too_far, _) =>
       "This soil is too far from anywhere that your chair can go, or something is in the way."
     (:cut_off, _) => "Your whole chair can't get here from the door."
     (_, :bed(height)) => "This soil is {height} cm high, and you can work from {gardener.heights.lowest} to {gardener.heights.highest} cm."
+    _ if is_under_leaf(plan, visit.cell) => "The open door stands here."
     (_, :steps) => "Your chair can't go on these steps."
     else => "Your chair can't go on this {ground_name(ground).lower_ascii()}."
   }

@@ -1,10 +1,10 @@
 // What the page says about getting out of the door.
 import json
-import test_tabs { BrowserTab, css, open_blank_tab }
+import test_tabs { BrowserTab, css, open_blank_tab, open_tab, wait }
 import ../rules/examples { Example, fill }
-import ../rules/plan { Plan }
+import ../rules/plan { Ground, Opening, Plan }
 import ../rules/sketches { terrace }
-import ../visitor { drag, open_with, send_to, settle, text_of }
+import ../visitor { drag, drawn, open_with, send_to, settle, text_of }
 
 with test_tabs
 
@@ -137,4 +137,80 @@ test "the courtyard is as it was, also if it was stored or saved before there wa
   expect areas(tab) == ("17.56 m²", "6.98 m²")
   expect listed(tab)
     == ["Pinch point, 60 cm", "Pinch point, 80 cm", "Dead end", "Dead end", "Cut off"]
+}
+
+fn hung(take plan: Plan, opening: Opening) -> Plan {
+  plan.door.opening = opening
+  plan
+}
+
+test "an open leaf can shut her out of one side of a terrace, or of both" {
+  (choice, ground, usable) = each(
+    ("Slides or opens in", "7.50 m²", "2.46 m²"),
+    ("Opens out, hinged left", "4.53 m²", "1.51 m²"),
+    ("Opens out, hinged right", "4.38 m²", "1.46 m²"),
+    ("A pair that opens out", "1.63 m²", "0.33 m²"),
+  )
+
+  tab = open_with(terrace(15))
+  choose(tab, choice)
+  expect areas(tab).0 == ground and areas(tab).1 == usable
+}
+
+test "a leaf counts as a wall for the trouble spots, and Try a spot says that it stands there" {
+  tab = open_with(hung(terrace(15), :hinged_left))
+  expect listed(tab) == ["Pinch point, 60 cm", "Cut off"]
+  expect tab.texts(css(".findings small"))[1] == "2.88 m² that you can't get to."
+  expect tab.attribute(css("#plan .gap"), "d") == "M195 90L195 150"
+
+  send_to(tab, 19, 4)
+  expect text_of(tab, "#outcome") == "The open door stands here."
+  expect text_of(tab, ".readout").ends_with("Paving, under the open door · in the way")
+}
+
+test "under a leaf, soil says why it's out of reach, and any other ground names the door" {
+  var plan = hung(terrace(15), :hinged_left)
+  for row, ground in [Ground.bed(70), :bed(10), :bed(130), :steps, :furniture, :lawn] {
+    fill(edit plan, ground, 19, row, 1, 1)
+  }
+
+  tab = open_with(plan)
+  for row, start in [
+    "This soil is too far", "This soil is 10 cm", "This soil is 130 cm", "The open door",
+    "The open door", "The open door",
+  ] {
+    send_to(tab, 19, row)
+    expect text_of(tab, "#outcome").starts_with(start)
+  }
+}
+
+// A patio that's 5 m across and 4 m out, with its door from 200 to 290 cm across.
+fn yard() -> Plan {
+  var plan = Plan(50, 40)
+  plan.place_door(20, 9)
+  plan
+}
+
+test "soil under a leaf or behind it stays in its bed, after a reload and in a file too" {
+  var plan = yard()
+  fill(edit plan, :bed(70), 0, 0, 20, 6)
+  tab = open_with(plan)
+  expect text_of(tab, "#usable") == "1.03 m²"
+  choose(tab, "Opens out, hinged left")
+  tab.click("Undo")
+  settle()
+  expect text_of(tab, "#usable") == "1.03 m²"
+
+  choose(tab, "Opens out, hinged left")
+  tab.reload()
+  tab.click("Save")
+  away = open_tab("/", browser: "laptop")
+  open_file(away, tab.downloads()[0].body)
+  wait(2s)  // On a first visit, the shading takes a moment to spread.
+  for shown in [tab, away] {
+    expect text_of(shown, ".beds tbody tr")
+      == "A 70 cm 1.20 m² 0.91 m² 0.29 m² 75% Part of it is too far"
+    expect text_of(shown, "#unreachable dd") == "0.29 m² | 0.00 m² | 0.00 m²"
+    expect drawn(shown, "out-of-reach").contains("M190 30H200v10H190z")
+  }
 }

@@ -34,7 +34,7 @@ pub view Toolbar() {
 view Outcome() {
   <p id="outcome" role="status">
     if ride.visit is some(visit) {
-      {words.outcome(visit, design.layout.at(visit.cell), design.wheelchair)}
+      {words.outcome(visit, design.layout, design.wheelchair)}
     } else {
       "Pick a spot to send the chair there, or choose something above to paint."
     }

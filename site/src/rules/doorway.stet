@@ -1,5 +1,6 @@
-// The floor behind the door, where she starts. It isn't part of the patio.
+// The floor behind the door, where she starts, which isn't part of the patio.
 import ./chair { Chair }
+import ./leaves { is_under_leaf }
 import ./plan { Cell, Ground, Plan, cell_size }
 
 pub const most_doorway_rows = 16
@@ -22,5 +23,6 @@ pub fn is_in_doorway(plan: Plan, chair: Chair, cell: Cell) -> Bool {
 
 // What her chair and her arm meet at a cell. `Plan.at` only gives what's painted.
 pub fn met_at(plan: Plan, chair: Chair, cell: Cell) -> Ground {
-  if is_in_doorway(plan, chair, cell) { :paving } else { plan.at(cell) }
+  if is_in_doorway(plan, chair, cell) { return :paving }
+  if is_under_leaf(plan, cell) { :wall } else { plan.at(cell) }
 }

@@ -1,6 +1,7 @@
 // Finds the places where open ground narrows between two obstacles. All points here are in
 // centimeters from the plan's top left corner.
 import ./floor { Floor, is_clear_circle }
+import ./leaves { DoorSide, column_beside }
 import ./plan { Cell, cell_size }
 import ./pose { Offset }
 
@@ -117,8 +118,8 @@ fn between_corners(floor: Floor, limit: Int) -> List<Gap> {
 
 // The corners that jut out one way, where `right` and `down` are each 1 or -1.
 fn corners(floor: Floor, right: Int, down: Int) -> List<Offset> {
-  door = floor.plan.door
-  door_sides = [door.column - 1, door.column + door.cells].map(column => Cell { column, row: -1 })
+  door_sides =
+    DoorSide.all.map(side => Cell { column: column_beside(floor.plan.door, side), row: -1 })
   (door_sides + floor.plan.cells())
     .filter(
       cell => not floor.is_open(cell)

@@ -23,15 +23,16 @@ pub spec fn is_right(tour: Tour, cell: Cell, can_turn: Bool, verdict: Verdict) -
   ground = tour.search.floor.plan.at(cell)
   chair = tour.search.floor.chair
   (lowest, highest) = (chair.heights.lowest, chair.heights.highest)
+  is_allowed = tour.search.floor.is_allowed(cell)
   is_covered = is_possible(tour, Errand { goal: :cover, cell })
   is_passed = is_possible(tour, Errand { goal: :cover, cell, way: :round_trip })
   is_reached = is_possible(tour, Errand { goal: :reach, cell })
   match verdict {
-    :obstacle => ground is not :bed(_) and not chair.rolls_on(ground)
-    :turning => chair.rolls_on(ground) and is_covered and can_turn
-    :accessible => chair.rolls_on(ground) and is_covered and not can_turn and is_passed
-    :dead_end => chair.rolls_on(ground) and is_covered and not can_turn and not is_passed
-    :cut_off => chair.rolls_on(ground) and not is_covered
+    :obstacle => ground is not :bed(_) and not is_allowed
+    :turning => is_allowed and is_covered and can_turn
+    :accessible => is_allowed and is_covered and not can_turn and is_passed
+    :dead_end => is_allowed and is_covered and not can_turn and not is_passed
+    :cut_off => is_allowed and not is_covered
     :reachable => ground is :bed(height) and lowest <= height <= highest and is_reached
     :too_far => ground is :bed(height) and lowest <= height <= highest and not is_reached
     :too_low => ground is :bed(height) and height < lowest
