@@ -10,6 +10,8 @@ with test_tabs
 
 const no_room = "Your chair can't get all the way out. It needs more clear ground outside the door."
 
+const cant_open = "The door can't open. Keep its swing clear of beds, furniture and walls."
+
 // The ground that she gets to, and the usable area.
 fn areas(tab: BrowserTab) -> (Text, Text) {
   (tab.texts(css("#travel dd"))[0], text_of(tab, "#usable"))
@@ -213,4 +215,38 @@ test "soil under a leaf or behind it stays in its bed, after a reload and in a f
     expect text_of(shown, "#unreachable dd") == "0.29 m² | 0.00 m² | 0.00 m²"
     expect drawn(shown, "out-of-reach").contains("M190 30H200v10H190z")
   }
+}
+
+test "furniture in a leaf's swing keeps the door shut, and furniture just beyond it doesn't" {
+  (column, opening, ground) = each(
+    (26, Opening.slides, "19.99 m²"),
+    (26, Opening.hinged_left, "0.00 m²"),
+    (27, Opening.hinged_left, "19.90 m²"),
+    (27, Opening.hinged_right, "0.00 m²"),
+  )
+
+  var plan = hung(yard(), opening)
+  fill(edit plan, :furniture, column, 6, 1, 1)
+  tab = open_with(plan)
+  expect areas(tab).0 == ground
+  expect text_of(tab, ".alert") == if ground == "0.00 m²" { cant_open } else { "" }
+}
+
+test "she reaches nothing through a door that can't open" {
+  tab = open_with(hung(terrace(8), :hinged_left))
+  expect text_of(tab, ".alert") == cant_open and areas(tab) == ("0.00 m²", "0.00 m²")
+  expect text_of(tab, ".beds tbody tr").ends_with("Too far, or something is in the way")
+
+  send_to(tab, 24, 8)
+  expect text_of(tab, "#outcome").starts_with("This soil is too far")
+  expect tab.count(css(".route, #rider")) == 0
+}
+
+test "a bed that only touches the swing lets the door open" {
+  expect text_of(open_with(hung(terrace(9), :hinged_left)), ".alert") == no_room
+}
+
+test "a door that's too narrow gets the alert about its width, even if it can't open" {
+  tab = open_with(hung(terrace(each(8, 5), door_cells: 6), :hinged_left))
+  expect text_of(tab, ".alert") == "Your chair can't get out. It needs a door at least 65 cm wide."
 }

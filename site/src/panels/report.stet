@@ -75,6 +75,9 @@ view Alert(found: Survey) {
     :door_too_narrow => <p class="alert danger">
       "Your chair can't get out. It needs a door at least {found.chair.width} cm wide."
     </p>
+    :door_blocked => <p class="alert danger">
+      "The door can't open. Keep its swing clear of beds, furniture and walls."
+    </p>
     :no_room => <p class="alert danger">
       "Your chair can't get all the way out. It needs more clear ground outside the door."
     </p>

@@ -7,6 +7,7 @@ import ./footprint {
   stands_on, stands_the_same_turned_around, stays_in_circle, stays_in_extent, turns_in_its_circle,
   sweeps, sweeps_where_it_lands,
 }
+import ./leaves { can_open }
 import ./motion { Speck, squares_keep_order }
 import ./plan { Cell, Plan, cell_size, longest_side }
 import ./pose {
@@ -44,7 +45,7 @@ pub spec fn is_clear_circle(floor: Floor, center: Offset, diameter: Int) -> Bool
   }
 }
 
-// The chair is wholly in the doorway, and faces straight out.
+// The chair is wholly in the doorway, and faces straight out of a door that opens.
 pub fn is_at_door(plan: Plan, chair: Chair, pose: Pose) -> Bool {
   (left, right) = (plan.door.column * cell_size, (plan.door.column + plan.door.cells) * cell_size)
   center = pose.x * lattice_size
@@ -52,6 +53,7 @@ pub fn is_at_door(plan: Plan, chair: Chair, pose: Pose) -> Bool {
     and pose.y == -doorway_rows(chair)
     and 2 * (center - left) >= chair.width
     and 2 * (right - center) >= chair.width
+    and can_open(plan)
 }
 
 // No part of the chair gets further than this many cells from where its center began a move.

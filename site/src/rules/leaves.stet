@@ -1,5 +1,7 @@
-// The leaves of a door that opens out, and where they stand when it's open.
+// The leaves of a door that opens out, where they stand when it's open, and whether it can be.
+import ./footprint { is_in_circle }
 import ./plan { Cell, Door, Plan, cell_size }
+import ./pose { Offset }
 
 // These are as on the plan.
 pub type DoorSide = left | right
@@ -30,4 +32,29 @@ pub fn is_under_leaf(plan: Plan, cell: Cell) -> Bool {
     and has_leaf(door, side)
     and cell.row < leaf_cells(door)
     and plan.has(cell)
+}
+
+// The opening's outer corner on one side.
+pub fn hinge(door: Door, side: DoorSide) -> Offset {
+  Offset { x: (door.column + if side == :left { 0 } else { door.cells }) * cell_size, y: 0 }
+}
+
+pub fn can_open(plan: Plan) -> Bool {
+  DoorSide.all.all(side => not has_leaf(plan.door, side) or swings_freely(plan, side))
+}
+
+// No leaf is longer than the door is wide, so its quarter circle keeps to the opening's columns.
+fn swings_freely(plan: Plan, side: DoorSide) -> Bool {
+  door = plan.door
+  for row in 0..leaf_cells(door) {
+    for column in door.column..door.column + door.cells {
+      cell = Cell { column, row }
+      if plan.at(cell) is :bed(_) | :furniture | :wall
+          and is_in_circle(2 * leaf_cells(door) * cell_size, hinge(door, side).offset_to(cell)) {
+        return false
+      }
+    }
+  }
+
+  true
 }

@@ -2,17 +2,19 @@
 import ./doorway { doorway_rows }
 import ./floor { Floor }
 import ./footprint { stands_on }
+import ./leaves { can_open }
 import ./plan { Cell, cell_size }
 import ./pose { Pose }
 import ./tour { Tour }
 
 // With `no_room`, no position has her whole chair on the patio.
-pub type WayOut = door_too_narrow | no_room | clear
+pub type WayOut = door_too_narrow | door_blocked | no_room | clear
 
 // It gives the first thing that stops her.
 pub fn way_out(tour: Tour) -> WayOut {
   floor = tour.search.floor
   if floor.plan.door.cells * cell_size < floor.chair.width { return :door_too_narrow }
+  if not can_open(floor.plan) { return :door_blocked }
   if tour.search.stops.any(stop => is_outdoors(floor, stop.pose)) { :clear } else { :no_room }
 }
 
