@@ -25,6 +25,8 @@ test "the help opens and closes" {
   tab.click("How it works")
   expect tab.has_text(css("dialog"), "only if the whole chair gets to it")
   expect tab.has_text(css("dialog"), "any soil that's more than 20 cm lower than it")
+  expect tab.has_text(css("dialog"), "as deep as your chair is long, rounded up to 10 cm")
+  expect tab.has_text(css("dialog"), "the door can't open, and you get to nothing")
   tab.click("Close")
   expect tab.count(css("dialog")) == 0
 }

@@ -3,6 +3,7 @@ import ./drawing/cursor
 import ./drawing/ground
 import ./drawing/surround { Frame, Surround }
 import ./drawing/markers
+import ./drawing/open_door
 import ./drawing/rider
 import ./drawing/shading
 import ./rules/trip { Placement }
@@ -45,6 +46,7 @@ pub view Board() {
         <ground.BedFrames plan={@shown}/>
       </svg>
       <Surround plan={@shown} gardener={design.wheelchair}/>
+      <open_door.Leaves plan={@shown} unit={@frame.unit}/>
       if results.latest is some(found) and spread.is_over {
         <markers.TurningCircles found={found} unit={@frame.unit}/>
         <markers.BedLabels found={found} unit={@frame.unit}/>

@@ -37,6 +37,10 @@
 .threshold { stroke: #24618c }
 .door-label { fill: #24618c }
 .door text { fill: white; font-weight: 600 }
+.open-door { fill: #24618c; stroke: #24618c }
+.open-door.blocked { fill: #c0281a; stroke: #c0281a }
+.swing { fill-opacity: .12; stroke-dasharray: 5 4 }
+.leaf { fill-opacity: .8 }
 .scale { fill: var(--muted-foreground) }
 
 /* The shading */

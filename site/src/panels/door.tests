@@ -250,3 +250,21 @@ test "a door that's too narrow gets the alert about its width, even if it can't 
   tab = open_with(hung(terrace(each(8, 5), door_cells: 6), :hinged_left))
   expect text_of(tab, ".alert") == "Your chair can't get out. It needs a door at least 65 cm wide."
 }
+
+test "each leaf is drawn with its swing, and they're marked if the door can't open" {
+  tab = open_with(terrace(8))
+  expect tab.count(css(".leaf, .swing")) == 0
+
+  choose(tab, "Opens out, hinged left")
+  expect drawn(tab, "swing") == "M200 0H290A90 90 0 0 1 200 90z"
+  expect tab.count(css(".blocked .leaf[x='190'][width='10'][height='90']")) == 1
+
+  choose(tab, "Opens out, hinged right")
+  expect drawn(tab, "swing") == "M290 0H200A90 90 0 0 0 290 90z"
+  expect tab.count(css(".blocked .leaf[x='290'][width='10'][height='90']")) == 1
+
+  choose(tab, "A pair that opens out")
+  expect tab.count(css(".leaf[height='50']")) == 2 and tab.count(css(".open-door.blocked")) == 0
+  expect tab.count(css(".swing[d='M200 0H250A50 50 0 0 1 200 50z']")) == 1
+  expect tab.count(css(".swing[d='M290 0H240A50 50 0 0 0 290 50z']")) == 1
+}

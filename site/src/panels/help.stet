@@ -13,14 +13,39 @@ pub view Help(on.close) {
       "Use an oval for a planter, paint paving to erase, and drag the door to move it. "
       "A bed's label gives its name and its height."
     </p>
+    <h3>"The doorway and the door"</h3>
+    <p>
+      "Behind the door is level floor, as wide as the door, with wall at each side. It's as deep as "
+      "your chair is long, rounded up to 10 cm. You start wholly in it, facing straight out, and a "
+      "round trip ends wholly in it, facing in. You can steer, turn and reverse there as on paving, "
+      "and reach soil from there, though not through the house's wall. Rides are measured from "
+      "there, but it isn't patio, so it's never painted, shaded, counted or listed as a trouble spot."
+    </p>
+    <p>
+      "Choose how the door opens under Size and door, where left and right are as on the plan. "
+      "A single leaf is as long as the door is wide, and each of a pair is half that, rounded up to "
+      "10 cm. An open leaf stands square to the house, on the 10 cm strip beside its hinge, and "
+      "counts as a wall. What's painted under it is kept, but soil there is out of reach."
+    </p>
+    <p>
+      "Each leaf swings through a quarter circle in front of the opening. If that overlaps any part "
+      "of a bed, furniture or a wall, the door can't open, and you get to nothing and reach nothing. "
+      "Only touching is fine."
+    </p>
+    <p>
+      "You see one alert, the first that applies: the door is too narrow, it can't open, your chair "
+      "can't get all the way out, or there's nowhere to turn. What you get to or reach part way out "
+      "still counts."
+    </p>
     <h3>"Getting around"</h3>
     <p>
-      "The page rolls your chair out of the door and tries every way on from there. A place counts "
+      "The page rolls your chair out of the doorway and tries every way on from there. A place counts "
       "only if the whole chair gets to it, with no part over steps, beds, furniture or walls. "
       "Turning right around takes your whole turning space, and turning a corner takes part of it."
     </p>
     <p>
-      "A gap is a pinch point if it leaves less than {elbow_room} cm for your hands, both sides together."
+      "A gap is a pinch point if it leaves less than {elbow_room} cm for your hands, both sides together. "
+      "Gaps are measured to the door's sides, and never to its opening."
     </p>
     <h3>"Reaching the soil"</h3>
     <p>
