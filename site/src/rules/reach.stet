@@ -56,6 +56,13 @@ pub fn is_arm_free(plan: Plan, chair: Chair, pose: Pose, cell: Cell) -> Bool {
   (column, row) = (pose.x.floor_div(2), pose.y.floor_div(2))
   for y in min(row - 1, cell.row)..max(row, cell.row) + 1 {
     for x in min(column - 1, cell.column)..max(column, cell.column) + 1 {
+      invariant every done: Cell {
+        if (done.row < y or done.row == y and done.column < x)
+            and crosses(target, pose.offset_to(done)) {
+          not blocks_her_arm(chair, met_at(plan, chair, done), plan.at(cell))
+        }
+      }
+
       other = Cell { column: x, row: y }
       if crosses(target, pose.offset_to(other))
           and blocks_her_arm(chair, met_at(plan, chair, other), plan.at(cell)) {

@@ -1,6 +1,7 @@
 // Proves that the chair's moves are enough to follow a straight path, whatever its slant, and that
 // the survey says so of any such path that's painted. Nothing here is run.
 import ./chair { Chair }
+import ./doorway { rearmost }
 import ./floor { Floor, is_clear, is_clear_circle, is_clear_move, stays_on_plan }
 import ./footprint { counts_the_whole_chair, is_under, sweeps }
 import ./plan { Cell, Plan, cell_size }
@@ -100,7 +101,7 @@ spec fn Strip.is_followed_by(self, pose: Pose, move: Move, circle: Int) -> Bool 
 
 // Once she's lined up with a path that has 85 cm clear, she always has a way on.
 pub proof fn is_never_stopped(path: Strip, pose: Pose, circle: Int) {
-  require 0 <= pose.x <= 240 and 0 <= pose.y <= 240
+  require 0 <= pose.x <= 240 and rearmost <= pose.y <= 240
   require path.is_as_wide_as(85) and path.is_lined_up(pose)
   claim path.is_followed_by(pose, :inch, circle)
     or path.is_followed_by(pose, edge_toward(pose.heading, path.way), circle)
@@ -156,7 +157,7 @@ spec fn Strip.is_paved(self, floor: Floor, from: Offset, to: Offset) -> Bool {
     if @left - cell_shadow(@way) < across(@way, center) < @right + cell_shadow(@way)
         and @is_at_most(along(@way, from) - along(@way, center), 70)
         and @is_at_most(along(@way, center) - along(@way, to), 60) {
-      floor.chair.rolls_on(floor.plan.at(cell))
+      floor.is_allowed(cell)
     }
   }
 }
@@ -167,6 +168,7 @@ spec fn Strip.leads_to(self, floor: Floor, start: Pose, spot: Cell) -> Bool {
     and @is_as_wide_as(85)
     and @has_in_middle(start.center())
     and is_clear_circle(floor, start.center(), floor.circle)
+    and floor.plan.has(spot)
     and @has_near_middle(center_of(spot))
     and along(@way, start.center()) <= along(@way, center_of(spot))
     and @is_paved(floor, start.center(), center_of(spot))
@@ -187,7 +189,6 @@ pub proof fn serves_a_painted_path(plan: Plan, chair: Chair, path: Strip, start:
     and not (tour.has_forward(start) and trip.reverses())
 
   lines_up_and_follows(tour, path, start, spot)
-  prove plan.has(spot)
   prove is_right(tour, spot, is_in_turning_space(tour, spot), survey(plan, chair).at(spot))
   prove is_right(tour, spot, false, visit(plan, chair, spot).verdict)
 }
@@ -203,7 +204,7 @@ pub proof fn has_an_example(floor: Floor) {
     (column, row) = (cell.column, cell.row)
     if 2 <= column < 18 and 2 <= row < 18
         or 0 <= column < 100 and 0 <= row < 80 and -15 <= 4 * row - 3 * column <= 33 {
-      floor.chair.rolls_on(floor.plan.at(cell))
+      floor.is_allowed(cell)
     }
   }
 

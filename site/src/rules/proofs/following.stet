@@ -10,7 +10,7 @@ spec fn roughly(centimeters: Int, heading: Heading, way: Offset) -> Int {
 }
 
 spec fn gets_to(tour: Tour, spot: Cell, is_forward: Bool) -> Bool {
-  tour.search.floor.chair.rolls_on(tour.search.floor.plan.at(spot))
+  tour.search.floor.is_allowed(spot)
     and is_possible(tour, Errand { goal: :cover, cell: spot })
     and (not is_forward or is_possible(tour, Errand { goal: :cover, cell: spot, way: :forward }))
 }
@@ -80,7 +80,7 @@ proof fn moves_on(
   spec length = direction(heading).length
 
   require floor.chair.width == usual.width and floor.chair.length == usual.length
-  require 0 <= pose.x <= 240 and 0 <= pose.y <= 240 and faces(heading, way)
+  require 0 <= pose.x <= 240 and rearmost <= pose.y <= 240 and faces(heading, way)
   require (move is :inch | :edge_left | :edge_right) and pose.after(move) == next
   require path.is_followed_by(pose, move, floor.circle) and path.is_paved(floor, from, to)
   require along(way, from) <= along(way, pose.center())
@@ -95,7 +95,7 @@ proof fn moves_on(
   is_a_short_move(heading, move, way)
   prove every cell: Cell {
     if sweeps(floor.chair, floor.circle, heading, move, pose.offset_to(cell)) {
-      floor.chair.rolls_on(floor.plan.at(cell))
+      floor.is_allowed(cell)
     }
   } by {
     spec offset = pose.offset_to(cell)
@@ -213,7 +213,7 @@ proof fn covers(chair: Chair, path: Strip, pose: Pose, spot: Cell) {
   spec to_go = along(way, center_of(spot)) - along(way, pose.center())
 
   require chair.width == usual.width and chair.length == usual.length
-  require 0 <= pose.x <= 240 and 0 <= pose.y <= 240
+  require 0 <= pose.x <= 240 and rearmost <= pose.y <= 240
   require path.is_lined_up(pose) and path.has_near_middle(center_of(spot))
   require 0 <= to_go and to_go * facing.length <= roughly(50, heading, way)
 

@@ -79,7 +79,7 @@ proof fn one_of_two_fits(
 }
 
 proof fn follows(path: Strip, pose: Pose, move: Move, circle: Int) {
-  require 0 <= pose.x <= 240 and 0 <= pose.y <= 240 and path.is_lined_up(pose)
+  require 0 <= pose.x <= 240 and rearmost <= pose.y <= 240 and path.is_lined_up(pose)
   require move == :inch or move == edge_toward(pose.heading, path.way)
   require fits(
     path,
