@@ -23,6 +23,13 @@ pub fn is_in_doorway(plan: Plan, chair: Chair, cell: Cell) -> Bool {
 
 // What her chair and her arm meet at a cell. `Plan.at` only gives what's painted.
 pub fn met_at(plan: Plan, chair: Chair, cell: Cell) -> Ground {
+  spec is_behind_door = 0 <= cell.column - plan.door.column < plan.door.cells
+  claim if cell.row < 0 {
+    result == if is_behind_door and -10 * (cell.row + 1) < chair.length { :paving } else { :wall }
+  } else {
+    result == if is_under_leaf(plan, cell) { :wall } else { plan.at(cell) }
+  }
+
   if is_in_doorway(plan, chair, cell) { return :paving }
   if is_under_leaf(plan, cell) { :wall } else { plan.at(cell) }
 }

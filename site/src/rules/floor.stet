@@ -47,6 +47,15 @@ pub spec fn is_clear_circle(floor: Floor, center: Offset, diameter: Int) -> Bool
 
 // The chair is wholly in the doorway, and faces straight out of a door that opens.
 pub fn is_at_door(plan: Plan, chair: Chair, pose: Pose) -> Bool {
+  // These are twice the distances to the chair's center, so that halves are exact.
+  spec across = 2 * (pose.center().x - 10 * plan.door.column)
+  spec indoors = -2 * pose.center().y
+  claim result
+    == (can_open(plan)
+      and pose.heading == away_from_house
+      and chair.width <= across <= 20 * plan.door.cells - chair.width
+      and chair.length <= indoors <= 20 * doorway_rows(chair) - chair.length)
+
   (left, right) = (plan.door.column * cell_size, (plan.door.column + plan.door.cells) * cell_size)
   center = pose.x * lattice_size
   pose.heading == away_from_house
@@ -382,6 +391,12 @@ pub proof fn fits_the_door(plan: Plan, chair: Chair, pose: Pose, speck: Speck) {
     2 * ((plan.door.column + plan.door.cells) * cell_size - pose.center().x),
     speck.parts,
   )
+}
+
+// Nothing that's painted keeps her from starting anywhere in the doorway that she fits.
+pub proof fn fits_the_doorway(plan: Plan, chair: Chair, pose: Pose) {
+  require is_at_door(plan, chair, pose)
+  claim is_clear(plan, chair, pose)
 }
 
 // She can't skip over a step that's right outside the door.

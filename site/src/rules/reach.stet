@@ -136,7 +136,7 @@ spec fn is_past_by(point: Offset, size: Int, reach: Int) -> Bool {
 }
 
 // Her hand is in the other cell when it's `done / parts` of the way from her seat to the target.
-spec fn is_touched(target: Offset, other: Offset, done: Int, parts: Int) -> Bool {
+pub spec fn is_touched(target: Offset, other: Offset, done: Int, parts: Int) -> Bool {
   hand = Speck { point: Vector { x: done * target.x, y: done * target.y }, done, parts }
   0 <= done <= parts and parts > 0 and hand.is_in(other)
 }
