@@ -39,7 +39,7 @@ pub fn blocks_her_arm(chair: Chair, ground: Ground, target: Ground) -> Bool {
 
 // Whether the line from her seat to a cell's center touches another cell, if only at a corner.
 // So she can't reach between the cells of a wall that's painted on the slant.
-fn crosses(target: Offset, other: Offset) -> Bool {
+pub fn crosses(target: Offset, other: Offset) -> Bool {
   half = cell_size / 2
   min(target.x, 0) - half <= other.x <= max(target.x, 0) + half
     and min(target.y, 0) - half <= other.y <= max(target.y, 0) + half
