@@ -30,6 +30,9 @@ pub fn met_at(plan: Plan, chair: Chair, cell: Cell) -> Ground {
     result == if is_under_leaf(plan, cell) { :wall } else { plan.at(cell) }
   }
 
-  if is_in_doorway(plan, chair, cell) { return :paving }
+  if not plan.has(cell) {
+    return if is_in_doorway(plan, chair, cell) { :paving } else { :wall }
+  }
+
   if is_under_leaf(plan, cell) { :wall } else { plan.at(cell) }
 }

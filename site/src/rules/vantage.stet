@@ -126,7 +126,9 @@ proof fn is_within_radius(tour: Tour, errand: Errand, pose: Pose) {
 }
 
 // Of the headings that serve the errand at one point, this gives the one that's quickest to get to.
-fn Vantages.pose_at(self, x: Int, y: Int, errand: Errand) -> Pose? {
+// It's inline because she doesn't get to most of the points, and a call costs more than finding
+// that.
+inline fn Vantages.pose_at(self, x: Int, y: Int, errand: Errand) -> Pose? {
   claim if result is some(pose) { serves(@tour, errand, pose) }
   claim if result is none {
     every pose: Pose {
