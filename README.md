@@ -47,10 +47,10 @@ The brief leaves the rest open, and these are the choices made here.
 
 - **The doorway** is level floor behind the door, as wide as the door, with wall at each side. It's
   as deep as the chair is long, rounded up to 10 cm. She starts wholly in it, facing straight out,
-  anywhere that she fits, and a round trip ends wholly in it, facing in. She moves there as on paving,
-  and a turning circle may take in part of it. She can reach soil from there, but the house's wall
-  blocks her arm. Rides are measured from there. It isn't patio, so it's never painted, shaded,
-  counted in an area or listed as a trouble spot.
+  anywhere that she fits, and a round trip ends wholly in it, facing in. She moves there as on
+  paving, and a turning circle may take in part of it. She can reach soil from there, but the
+  house's wall blocks her arm. Rides are measured from there. It isn't patio, so it's never painted,
+  shaded, counted in an area or listed as a trouble spot.
 - **The door** slides or opens in, or else opens out: hinged left, hinged right, or as a pair. Left
   and right are as on the plan. A single leaf is as long as the door is wide, and each of a pair is
   half that, rounded up to 10 cm. The choice is saved with the patio, can be undone, and stays when
@@ -61,12 +61,12 @@ The brief leaves the rest open, and these are the choices made here.
   a wall for her chair, her arm and the trouble spots. What's painted under it is kept. Soil there
   stays in its bed, and is too far, unless it's too low or too high. On other ground there, **Try a
   spot** says "The open door stands here." The leaf takes its strip even while the door can't open.
-- **A leaf swings** through a quarter circle in front of the opening, centered on the opening's outer
-  corner on that side. If that overlaps any part of a bed, furniture or a wall, the door can't open,
-  and she gets to nothing and reaches nothing. Only touching is fine.
-- **One alert** is shown, the first that applies: the door is narrower than the chair; it can't open;
-  no position has her whole chair on the patio; there's nowhere to turn. With the third, what she gets
-  to or reaches part way out still counts.
+- **A leaf swings** through a quarter circle in front of the opening, centered on the opening's
+  outer corner on that side. If that overlaps any part of a bed, furniture or a wall, the door can't
+  open, and she gets to nothing and reaches nothing. Only touching is fine.
+- **One alert** is shown, the first that applies: the door is narrower than the chair; it can't
+  open; no position has her whole chair on the patio; there's nowhere to turn. With the third, what
+  she gets to or reaches part way out still counts.
 - **Moving.** The chair is a rectangle. Its center keeps to a 5 cm lattice, and it faces one of 32
   ways. It rolls forward or back, or turns about its center. It can also edge sideways by up to 5 cm
   while it rolls at least five times as far, on a stretch of ground that's at least as long as the
@@ -85,10 +85,11 @@ The brief leaves the rest open, and these are the choices made here.
   circle is never less than the chair's diagonal. If there's nowhere to turn, the page names the
   smallest round oval of paving that holds the circle.
 - **Reversing.** Ground needs reversing unless she can roll forward onto it, or to the middle of a
-  turning circle that holds it, and on from there into the doorway. That's true of most corners, which
-  are shaded. A turning circle that it takes reversing to get to is drawn, but is shaded as part of
-  a dead end. A patch is listed as a dead end if her seat gets onto it, even onto its edge.
-- **Cut off** ground is listed if a circle as wide as the chair fits around some point of it.
+  turning circle that holds it, and on from there into the doorway. That's true of most corners,
+  which are shaded. A turning circle that it takes reversing to get to is drawn, but is shaded as
+  part of a dead end. A patch is listed as a dead end if her seat gets onto it, even onto its edge.
+- **Cut off** ground is listed if a circle as wide as the chair fits around some point of it. That
+  circle may take in part of the doorway.
 - **Reaching.** Her arms cover half an oval ahead of the chair's center, at any height in her
   range. Walls, furniture and beds above that range block them. A bed also blocks them from any soil
   that's more than 20 cm lower than it, which she may still reach from another side. Blocked soil
@@ -115,6 +116,8 @@ The brief leaves the rest open, and these are the choices made here.
 - **A chair** is 50 to 100 cm wide and 70 to 160 cm long, in whole centimeters. A patio is 2 to 12 m
   each way.
 - **The door** goes in steps of 10 cm. Round its width down, so enter a 76 cm door as 70.
+- **The doorway** stands in for the room behind the door. A real room may give her more space to
+  steer in, and a door that opens in may give her less.
 - **An oval** takes the cells whose centers are inside it. So a paved one has to be wider than the
   circle that it's to hold, and a round planter's rim can stick out past its cells.
 - **The browser keeps** one patio and one chair, and no Undo after a reload. A browser that's killed
@@ -132,28 +135,42 @@ and the reach described above, and not about a real chair.
 - No part of the chair, taken as an exact rectangle, is over a cell that isn't allowed at any moment
   of such a move, even in the middle of a turn. The turning circle is the least whole number of
   centimeters that holds both her turning space and the chair's diagonal.
-- The allowed surfaces are just those of rule 1, and the chair can't skip the row of cells outside
-  the door. Its whole width has to fit the door.
+- The allowed surfaces are just those of rule 1, apart from what's under an open leaf. The doorway
+  has the size given above, and the rest of the house is wall. A route starts from just those
+  positions that are wholly in the doorway and face straight out, if the door can open. The chair
+  can't skip the row of cells outside the door as it rolls straight out.
+- **Rule 4.** No part of that exact rectangle, at any moment of a route, is in the house's wall or
+  an open leaf, and nor is the line from her seat to anything that she reaches. A leaf takes just
+  the strip given above, and nothing under it is judged to be got to or reached. The door is judged
+  unable to open just when a cell of a bed, furniture or a wall has its nearest corner inside a
+  leaf's quarter circle. Then, or if the door is narrower than the chair, neither the survey nor
+  **Try a spot** lets her get to or reach anything.
+- **Rule 5.** With "Slides or opens in", take any route that starts with the chair just outside the
+  door, and keeps to the patio. The survey says that she gets to each allowed cell whose center it
+  ends over, and reaches all the soil that she'd reach from there if the door were wall.
+- **Alerts.** The survey gives the first of the first three that applies, and none of them if she
+  gets her whole chair onto the patio.
 - **Turning.** A cell is judged to have room to turn just when she gets to it, and its center is
   inside a turning circle that's clear, and whose center is on a round trip. The radius is rounded
   down to a centimeter for that. Each circle that the survey lists is clear, and she gets to its
   center, where she can come to face any way. It lists at least one if there are any.
 - **Dead ends.** A position is on a round trip just when she can roll forward to it, and forward
-  from it until she faces the door. A cell that she gets to is judged to need reversing just when
-  no such position covers it, and it isn't judged to have room to turn. Each such cell that her seat
-  gets onto is in a listed dead end, and each listed one has such a cell.
-- **Straight paths,** for the 65 by 110 cm chair. Take a path that's painted with 85 cm clear, at any
-  slant and on any plan. Say that she gets to a turning place on it, whose center is at least 40 cm
-  from each side. Then the survey says that she gets to each cell further along whose center is
-  within 55 cm of both sides, if the path runs from 70 cm before the turning place's center to 60 cm
-  past that cell's. **Try a spot** takes her there, and doesn't reverse unless it took that to get
-  to the turning place. On a wider path, this holds for any 85 cm strip of it.
+  from it until she's wholly in the doorway, facing in. A cell that she gets to is judged to need
+  reversing just when no such position covers it, and it isn't judged to have room to turn. Each
+  such cell that her seat gets onto is in a listed dead end, and each listed one has such a cell.
+- **Straight paths,** for the 65 by 110 cm chair. Take a path that's painted with 85 cm clear, at
+  any slant and on any plan. Say that she gets to a turning place on it, whose center is at least 40
+  cm from each side. Then the survey says that she gets to each cell of the patio further along
+  whose center is within 55 cm of both sides, if the path runs from 70 cm before the turning place's
+  center to 60 cm past that cell's, with no open leaf on it. **Try a spot** takes her there, and
+  doesn't reverse unless it took that to get to the turning place. On a wider path, this holds for
+  any 85 cm strip of it.
 - **Rule 2.** Soil is judged reachable just when it's in her height range, and in her oval from one
   of those positions with nothing in the way. Nothing in that oval is behind her seat, or further
   from it than the longer of her two reaches goes. Straight ahead and to the side it goes just as
   far as she said, and in between, at least as far as the shorter reach.
-- Her arm is blocked just when the line from her seat to the soil's center touches a wall, furniture,
-  a bed that's above her range, or a bed that's more than 20 cm above that soil.
+- Her arm is blocked just when the line from her seat to the soil's center touches a wall, an open
+  leaf, furniture, a bed that's above her range, or a bed that's more than 20 cm above that soil.
 - **Rule 3.** Reachable and unreachable cells add up to all the soil on the patio, and to all the
   cells of each bed. Each cell of soil is in just one bed. A bed is one patch at one height, and
   touches no other of that height. The patio's totals of soil that's too far, too low and too high
@@ -173,7 +190,7 @@ and the reach described above, and not about a real chair.
   ends over the spot or in reach of it. It reverses only if she can't get there by rolling forward,
   and it's called a round trip just when there is one.
 - Painting cells changes just those cells. Resizing keeps all the ground that still fits, and the
-  door's width, and paves the rest.
+  door's width, and paves the rest. Resizing and moving the door both keep how it opens.
 
 ## What's only tested
 
@@ -194,11 +211,15 @@ and the reach described above, and not about a real chair.
   with a centimeter to spare. The corners on generated paths are compared with a slow model.
 - That the oval which the page names is the smallest that holds the circle, which is tried for every
   turning circle, and that following the page's advice works.
-- That a narrow door is marked, which cut-off patches are listed, and that a patio's mirror image
-  gets the same trouble spots.
-- Which cells a stroke covers, undoing and saving, that she's asked before her patio is replaced,
-  that one tab doesn't erase another's work, that she's told when what's stored can't be read, and
-  that the page surveys the plan and the chair that are on the screen.
+- That no gap is measured to the door's opening, that no marker is in the doorway, and that a leaf
+  makes the same trouble spots as a wall. The swing is also compared with a leaf that's turned a
+  little at a time.
+- That a narrow door is marked, and only once, which cut-off patches are listed, and that a patio's
+  mirror image gets the same trouble spots.
+- Which cells a stroke covers, undoing and saving, that an old patio opens with a door that slides,
+  that she's asked before her patio is replaced, that one tab doesn't erase another's work, that
+  she's told when what's stored can't be read, and that the page surveys the plan and the chair that
+  are on the screen.
 - Everything that's drawn or worded. Page tests read back the figures, the lists, the shading and
   the plants.
 
@@ -206,7 +227,7 @@ and the reach described above, and not about a real chair.
 
 | In site/src | |
 |-|-|
-| rules/ | Plain functions, with the claims. Read `footprint`, `floor`, `tour`, `reach` and `verdict` for the rules, `motion` for the exact chair that they're held to, and `straight` for why the moves are enough. `pinches` and `corners` find what stops her. `survey` gathers the answers, and runs as Wasm in a worker |
+| rules/ | Plain functions, with the claims. Read `footprint`, `floor`, `tour`, `reach` and `verdict` for the rules, `motion` for the exact chair that they're held to, and `straight` for why the moves are enough. `doorway` and `leaves` say what she meets at the door, and `house` and `coming_out` prove rules 4 and 5. `pinches`, `corners` and `way_out` find what stops her. `survey` gathers the answers, and runs as Wasm in a worker |
 | state/ | The page's vars: the saved design, the stroke under way, the latest survey and the ride |
 | drawing/, board.stet | The plan, in SVG |
 | panels/, words.stet | The forms and results around it |
