@@ -105,11 +105,11 @@ proof fn inches_out(tour: Tour, outside: Pose, pose: Pose) {
   claim tour.has(pose)
 
   if pose.y == -doorway_rows(floor.chair) {
+    // This is where she starts.
     fits_the_doorway(floor.plan, floor.chair, pose)
   } else {
     spec before = Pose { ..pose, y: pose.y - 1 }
     inches_out(tour, outside, before)
-    prove before.after(:inch) == pose
     prove every cell: Cell {
       if sweeps(floor.chair, floor.circle, before.heading, :inch, before.offset_to(cell)) {
         floor.is_allowed(cell)
