@@ -83,6 +83,7 @@ pub fn slide(floor: Floor, starts: [Offset]) -> Set<Offset> {
     invariant every i in 0..straight { has_tried(points, floor, points.key_at(i), false) }
     invariant every i in 0..slanting { has_tried(points, floor, points.key_at(i), true) }
 
+    spec before = points
     if straight < points.size {
       branch(edit points, floor, copy points.key_at(straight), false)
       straight += 1
@@ -90,6 +91,9 @@ pub fn slide(floor: Floor, starts: [Offset]) -> Set<Offset> {
       branch(edit points, floor, copy points.key_at(slanting), true)
       slanting += 1
     }
+
+    // The earlier points keep their places, and so their ways back.
+    prove every i in 0..before.size { points.keys()[..i] == before.keys()[..i] }
   }
 
   points
