@@ -14,7 +14,8 @@ this one has been tried only in Chromium.
 
 ## Using it
 
-1. Enter the chair's size, its turning space, and how far and how high you can reach.
+1. Enter the chair's size, its turning space, and how far and how high you can reach. Type them as
+   you took them, such as 66.5, 660 mm or 26 in.
 2. Choose a surface or a bed, and drag on the plan. Each cell is 10 cm square. Drag the door to
    move it. Under **Size and door**, set the patio's size, from 2 to 12 m each way, and how the door
    opens.
@@ -42,9 +43,30 @@ courtyard. A notice says so for each, until you dismiss it or change that thing.
    accessible or reachable through a door that can't open.**
 5. **With "Slides or opens in", the doorway only adds to what she gets to and reaches.** She loses
    nothing that she'd have by coming right out before she steers.
+6. **A whole number of centimeters is kept as it's typed, a refused entry changes nothing, and the
+   fields show the measurements that are kept,** also after a reload or opening a file.
 
 The brief leaves the rest open, and these are the choices made here.
 
+- **A measurement** is a number, with up to two decimals after a point or a comma. That mark needs a
+  digit on each side. A unit may follow: cm, mm, in or ", which may be curly, as a phone types it.
+  No unit means cm, and an inch is 2.54 cm. Capitals, and spaces around the number or the unit,
+  don't matter.
+- **Rounding.** The page keeps a whole number of centimeters that's less than 1 cm from what she
+  typed, and the field then shows that. It rounds to the safe side: up for the chair's width, its
+  length, its turning space and the lowest soil, and down for her reaches and the highest soil. So
+  a 70.1 cm chair isn't sent through a 70 cm gap.
+- **Soil height** has two such fields, Lowest soil and Highest soil, each from 0 to 150 cm. Its
+  slider follows them, so it goes in steps of 1 cm. Moving one handle leaves the other height alone.
+- **A refused entry** gets the first of these notices that applies, and its field goes back to what
+  it had.
+  1. Any other form, or nothing: "Type a number, such as 66.5 or 26 in."
+  2. What she typed is outside the field's limits, however slightly: "Chair width can be from 50 to
+     100 cm.", with that field's name and limits.
+  3. The kept heights would cross: "The lowest soil can't be above the highest." Equal is fine.
+- **A press more than 10 cm inside the house** paints nothing, even if she drags on from there to the
+  patio. A press on the doorway drags the door, and a stroke that runs on over the house stops at
+  the patio's edge.
 - **The doorway** is level floor behind the door, as wide as the door, with wall at each side. It's
   as deep as the chair is long, rounded up to 10 cm. She starts wholly in it, facing straight out,
   anywhere that she fits, and a round trip ends wholly in it, facing in. She moves there as on
