@@ -105,7 +105,7 @@
   font-size: inherit;
 }
 .measure label input {
-  width: 3.4rem;
+  width: 5.2rem;
   min-height: 0;
   height: 1.85rem;
   padding: 0 .45rem;

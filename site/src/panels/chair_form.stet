@@ -3,41 +3,29 @@ import widgets/range_slider { Range }
 import widgets/toasts
 import ../drawing/wheelchair { Diagram }
 import ../rules/chair { Chair, HeightRange }
+import ../rules/measures { Measure, Refusal }
 import ../rules/plan { tallest_bed }
 import ../state/design
 
-// The limits are those of the chair's own types.
-table Measure   | label: Str      | least: Int | most: Int | hint: Str {
-  width         | "Chair width"   | 50         | 100       | "Across the wheels, with the hand rims"
-  length        | "Chair length"  | 70         | 160       | "From the back of the wheels to your toes"
-  turning_space | "Turning space" | 90         | 240       | "Across the circle that you turn around in"
-  front_reach   | "Front reach"   | 0          | 100       | "How far past your toes you can work"
-  side_reach    | "Side reach"    | 0          | 100       | "How far past a wheel you can work"
+table hint(measure: Measure) -> Str {
+  :width         => "Across the wheels, with the hand rims"
+  :length        => "From the back of the wheels to your toes"
+  :turning_space => "Across the circle that you turn around in"
+  :front_reach   => "How far past your toes you can work"
+  :side_reach    => "How far past a wheel you can work"
 }
 
-fn Measure.of(self, measured: Chair) -> Int {
-  match self {
-    :width => measured.width
-    :length => measured.length
-    :turning_space => measured.turning_space
-    :front_reach => measured.front_reach
-    :side_reach => measured.side_reach
+fn notice(measure: Measure, refusal: Refusal) -> Text {
+  match refusal {
+    :unreadable => "Type a number, such as 66.5 or 26 in."
+    :outside_limits => "{measure.label} can be from {measure.least} to {measure.most} cm."
   }
 }
 
-fn enter(measure: Measure, centimeters: Int) {
-  if not measure.least <= centimeters <= measure.most {
-    toasts.show("{measure.label} can be from {measure.least} to {measure.most} cm.", kind: :warning)
-    return
+fn enter(measure: Measure, typed: Str) {
+  design.change_chair(mine => measure.enter(edit mine, typed)) catch refusal {
+    toasts.show(notice(measure, refusal), kind: :warning)
   }
-
-  design.change_chair(mine => match measure {
-    :width => mine.width = centimeters
-    :length => mine.length = centimeters
-    :turning_space => mine.turning_space = centimeters
-    :front_reach => mine.front_reach = centimeters
-    :side_reach => mine.side_reach = centimeters
-  })
 }
 
 pub view ChairForm() {
@@ -81,13 +69,17 @@ pub view ChairForm() {
 view MeasureField(measure: Measure, centimeters: Int) {
   <div class="measure">
     // The label's tip is for the pointer, and the field's is for the keyboard's focus.
-    <label data-tip={measure.hint}>
+    <label data-tip={hint(measure)}>
       <span>{measure.label}</span>
+      // A phone's number pad has no letters for a unit, so this takes the whole keyboard.
       <input
-        inputmode="numeric"
-        data-tip={measure.hint}
-        aria-description="{measure.hint}, in centimeters"
-        value={centimeters}
+        autocapitalize="off"
+        autocorrect="off"
+        spellcheck="false"
+        enterkeyhint="done"
+        data-tip={hint(measure)}
+        aria-description="{hint(measure)}, in centimeters unless you add mm or in"
+        value="{centimeters}"
         on.change={enter(measure, value)}
       />
     </label>
@@ -98,7 +90,7 @@ view MeasureField(measure: Measure, centimeters: Int) {
       min={measure.least}
       max={measure.most}
       value={centimeters}
-      on.input={enter(measure, value)}
+      on.input={enter(measure, "{value}")}
     />
   </div>
 }

@@ -1,4 +1,6 @@
 import test_tabs { BrowserTab, css, open_tab, role, wait }
+import ../rules/examples { Example, fill }
+import ../rules/plan { Plan }
 import ../visitor { alley_garden, open_with, settle, text_of }
 
 with test_tabs
@@ -95,4 +97,106 @@ test "a field's hint shows when the keyboard gets to it" {
   wait(1s)
   expect tab.is_focused("Chair width")
   expect tab.texts(role(:tooltip)) == ["Across the wheels, with the hand rims"]
+}
+
+const type_a_number = "Type a number, such as 66.5 or 26 in."
+
+fn open_courtyard() -> BrowserTab { open_with(Example.courtyard.plan()) }
+
+fn fields_in(tab: BrowserTab) -> Text {
+  Measure.all.map(measure => tab.value(measure.label)).join(" ")
+}
+
+test "a field takes decimals and units, and then shows the whole number that's kept" {
+  set_time_limit(120s)
+  tab = open_courtyard()
+  for (typed, shown) in [
+    ("66.8", "67"), ("66,75 cm", "67"), (" 668MM ", "67"), ("66.9cm", "67"), ("25.5 in", "65"),
+    (`27.5"`, "70"), ("72", "72"), ("71.9", "72"),
+  ] {
+    type_in(tab, "Chair width", typed)
+    expect tab.value("Chair width") == shown and tab.value("Chair width slider") == shown
+    expect not tab.is_visible(type_a_number)
+  }
+}
+
+fn expect_leaflets_chair(tab: BrowserTab) {
+  settle()
+  expect fields_in(tab) == "66 107 127 30 53"
+  expect text_of(tab, "#usable") == "6.91 m²" and tab.texts(css("#travel dd"))[0] == "17.57 m²"
+  expect tab.texts(css(".findings b"))[0] == "Pinch point, 60 cm"
+  expect tab.texts(css(".findings small"))[0] == "6 cm too narrow for your chair."
+}
+
+test "the measurements from her leaflet last through a reload, and a file" {
+  set_time_limit(120s)
+  home = open_courtyard()
+  for i, typed in ["660 mm", "42 in", "50 in", "12 in", "21 in"] {
+    type_in(home, Measure.all[i].label, typed)
+  }
+
+  expect_leaflets_chair(home)
+  home.reload()
+  expect_leaflets_chair(home)
+
+  home.click("Save")
+  saved = home.downloads()[0]
+  away = open_tab("/", browser: "laptop")
+  away.add_file(saved.name, "application/json", saved.body)
+  away.type(css("input[type=file]"), saved.name)
+  settle()
+  away.click("Use that chair")
+  expect_leaflets_chair(away)
+}
+
+test "a chair that's any wider than a gap isn't sent through it" {
+  var walled = Plan(30, 50)
+  walled.place_door(10, 9)
+  fill(edit walled, :wall, 0, 20, 30, 10)
+  fill(edit walled, :paving, 10, 20, 7, 10)
+  (typed, ground, detail) = each(
+    ("27.5 in", "12.70 m²", "Tight, with 0 cm to spare."),
+    ("70.8", "6.15 m²", "1 cm too narrow for your chair."),
+    ("70.01", "6.15 m²", "1 cm too narrow for your chair."),
+  )
+  tab = open_with(walled)
+  type_in(tab, "Chair width", typed)
+  expect tab.texts(css("#travel dd"))[0] == ground
+  expect tab.texts(css(".findings li div")).has("Pinch point, 70 cm {detail}")
+}
+
+// Sees the notice come and go, so that the last entry's can't pass for this one's.
+fn expect_refusal(tab: BrowserTab, field: Str, typed: Str, told: Str) {
+  before = (fields_in(tab), tab.stored(:local, "chair"))
+  type_in(tab, field, typed)
+  expect tab.is_visible(told)
+  expect (fields_in(tab), tab.stored(:local, "chair")) == before
+  wait(10s)
+  expect not tab.is_visible(told)
+}
+
+test "a refused entry gets its notice, and changes nothing" {
+  set_time_limit(120s)
+  tab = open_courtyard()
+  for typed in ["wide", "", "-66", "66.555", "1e2", "2 ft", "25 1/2 in", "66 cm cm"] {
+    expect_refusal(tab, "Chair width", typed, type_a_number)
+  }
+
+  for typed in ["40 in", "19 in", "49.9", "100.01", "99999999999999999999"] {
+    expect_refusal(tab, "Chair width", typed, "Chair width can be from 50 to 100 cm.")
+  }
+
+  expect tab.value("Chair width") == "65" and text_of(tab, "#usable") == "6.98 m²"
+  type_in(tab, "Chair width", "500 mm")
+  expect tab.value("Chair width") == "50"
+  type_in(tab, "Chair width", "100.00")
+  expect tab.value("Chair width") == "100"
+}
+
+test "no field asks a phone for a keyboard without letters" {
+  tab = open_with(alley_garden())
+  for measure in Measure.all {
+    expect tab.attribute(measure.label, "inputmode") is none
+    expect tab.attribute(measure.label, "type") is none
+  }
 }

@@ -48,7 +48,8 @@ pub fn catch_up() {
   @saved_chair.read_again()
 }
 
-pub fn change_chair(make_change: pure fn(edit Chair)) { @saved_chair.change(make_change) }
+// A change that fails saves nothing.
+pub fn change_chair<E>(make_change: pure fn(edit Chair) fails E) fails E { @saved_chair.change(make_change) }
 
 pub live can_undo = @history.can_undo()
 pub live can_redo = @history.can_redo()

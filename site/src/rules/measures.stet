@@ -1,0 +1,39 @@
+// The measurements that she can type, and what the page keeps of each entry.
+import ./chair { Chair }
+import ./lengths { Microns, centimeter }
+
+// The limits are those of the chair's own types. Each measurement is rounded the way that can't
+// make her chair seem smaller, or her reach longer.
+pub table Measure | label: Str      | least: Int | most: Int | rounds_up: Bool {
+  width           | "Chair width"   | 50         | 100       | true
+  length          | "Chair length"  | 70         | 160       | true
+  turning_space   | "Turning space" | 90         | 240       | true
+  front_reach     | "Front reach"   | 0          | 100       | false
+  side_reach      | "Side reach"    | 0          | 100       | false
+}
+
+pub type Refusal = unreadable | outside_limits
+
+pub fn Measure.of(self, measured: Chair) -> Int {
+  match self {
+    :width => measured.width
+    :length => measured.length
+    :turning_space => measured.turning_space
+    :front_reach => measured.front_reach
+    :side_reach => measured.side_reach
+  }
+}
+
+pub fn Measure.enter(self, edit mine: Chair, typed: Str) {
+  exact = lengths.read(typed) else fail Refusal.unreadable
+  if not @least * centimeter <= exact <= @most * centimeter { fail Refusal.outside_limits }
+
+  kept = if @rounds_up { Int(exact).ceil_div(centimeter) } else { Int(exact) / centimeter }
+  match self {
+    :width => mine.width = kept
+    :length => mine.length = kept
+    :turning_space => mine.turning_space = kept
+    :front_reach => mine.front_reach = kept
+    :side_reach => mine.side_reach = kept
+  }
+}
