@@ -114,7 +114,8 @@
 .measure > span { color: var(--muted-foreground) }
 .measure input[type=range] { grid-column: 1 / -1; width: 100%; margin: 0 }
 .heights p { display: flex; justify-content: space-between; margin-bottom: .2rem; font-size: .9rem }
-.heights span:first-child { font-weight: 500 }
+.heights p span:first-child { font-weight: 500 }
+.heights .measure { margin-bottom: .3rem }
 .surfaces { display: grid; gap: .45rem; margin-top: .25rem }
 
 /* The tools */

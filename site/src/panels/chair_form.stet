@@ -13,12 +13,15 @@ table hint(measure: Measure) -> Str {
   :turning_space => "Across the circle that you turn around in"
   :front_reach   => "How far past your toes you can work"
   :side_reach    => "How far past a wheel you can work"
+  :lowest_soil   => "The lowest that you can work, above the ground"
+  :highest_soil  => "The highest that you can work, above the ground"
 }
 
 fn notice(measure: Measure, refusal: Refusal) -> Text {
   match refusal {
     :unreadable => "Type a number, such as 66.5 or 26 in."
     :outside_limits => "{measure.label} can be from {measure.least} to {measure.most} cm."
+    :heights_cross => "The lowest soil can't be above the highest."
   }
 }
 
@@ -35,7 +38,8 @@ pub view ChairForm() {
     <h2 id="chair-heading">"Your chair and reach"</h2>
     <Diagram measured={@mine}/>
     for measure in Measure.all {
-      <MeasureField measure={measure} centimeters={measure.of(@mine)}/>
+      if measure is :lowest_soil | :highest_soil { continue }
+      <FieldAndSlider measure={measure} centimeters={measure.of(@mine)}/>
       if measure == :turning_space and @mine.turning_circle() > @mine.turning_space {
         <small class="warning" id="turning-note">
           "A chair this size needs {@mine.turning_circle()} cm, so the plan uses that."
@@ -66,24 +70,28 @@ pub view ChairForm() {
   </aside>
 }
 
-view MeasureField(measure: Measure, centimeters: Int) {
+view Field(measure: Measure, centimeters: Int) {
+  // The label's tip is for the pointer, and the field's is for the keyboard's focus.
+  <label data-tip={hint(measure)}>
+    <span>{measure.label}</span>
+    // A phone's number pad has no letters for a unit, so this takes the whole keyboard.
+    <input
+      autocapitalize="off"
+      autocorrect="off"
+      spellcheck="false"
+      enterkeyhint="done"
+      data-tip={hint(measure)}
+      aria-description="{hint(measure)}, in centimeters unless you add mm or in"
+      value="{centimeters}"
+      on.change={enter(measure, value)}
+    />
+  </label>
+  <span aria-hidden="true">"cm"</span>
+}
+
+view FieldAndSlider(measure: Measure, centimeters: Int) {
   <div class="measure">
-    // The label's tip is for the pointer, and the field's is for the keyboard's focus.
-    <label data-tip={hint(measure)}>
-      <span>{measure.label}</span>
-      // A phone's number pad has no letters for a unit, so this takes the whole keyboard.
-      <input
-        autocapitalize="off"
-        autocorrect="off"
-        spellcheck="false"
-        enterkeyhint="done"
-        data-tip={hint(measure)}
-        aria-description="{hint(measure)}, in centimeters unless you add mm or in"
-        value="{centimeters}"
-        on.change={enter(measure, value)}
-      />
-    </label>
-    <span aria-hidden="true">"cm"</span>
+    <Field measure={measure} centimeters={centimeters}/>
     <input
       type="range"
       aria-label="{measure.label} slider"
@@ -95,32 +103,41 @@ view MeasureField(measure: Measure, centimeters: Int) {
   </div>
 }
 
-view HeightsField(saved: HeightRange) {
-  var range = Range { low: saved.lowest, high: saved.highest }
+fn handles_at(heights: HeightRange) -> Range {
+  Range { low: heights.lowest, high: heights.highest }
+}
 
-  // The slider needs a var of its own, which has to follow a file that's opened, or another tab.
+view HeightsField(saved: HeightRange) {
+  var range = handles_at(saved)
+
+  // The slider needs a var of its own, which has to follow the fields, a file or another tab.
   task follow_saved {
     restart on saved
 
-    @range = Range { low: saved.lowest, high: saved.highest }
+    @range = handles_at(saved)
   }
 
+  // Only the handle that moved is saved, since another tab may have changed the other height
+  // unheard. That can also get the move refused, and then the handle goes back.
   fn save() {
-    heights = HeightRange { lowest: @range.low, highest: @range.high }
-    design.change_chair(it => it.heights = heights)
+    (before, moved) = (design.wheelchair.heights, @range)
+    if moved.low != before.lowest { enter(:lowest_soil, "{moved.low}") }
+    if moved.high != before.highest { enter(:highest_soil, "{moved.high}") }
+    @range = handles_at(design.wheelchair.heights)
   }
 
   <div class="heights">
     <p>
       <span>"Soil height"</span><span id="heights">"{saved.lowest} to {saved.highest} cm"</span>
     </p>
+    <div class="measure"><Field measure={:lowest_soil} centimeters={saved.lowest}/></div>
+    <div class="measure"><Field measure={:highest_soil} centimeters={saved.highest}/></div>
     <range_slider.Slider
       aria-label="Soil height that you can work at"
-      low_label="Lowest soil"
-      high_label="Highest soil"
+      low_label="Lowest soil slider"
+      high_label="Highest soil slider"
       min={0}
       max={tallest_bed}
-      step={5}
       value={edit @range}
       on.input={save()}
     />

@@ -1,3 +1,4 @@
+import json
 import test_tabs { BrowserTab, css, open_tab, role, wait }
 import ../rules/examples { Example, fill }
 import ../rules/plan { Plan }
@@ -23,6 +24,7 @@ test "the growing area follows her measurements" {
 
 test "each field sets its own measurement, from one end of its range to the other" {
   tab = open_with(alley_garden())
+  type_in(tab, "Highest soil", "150")
   for measure in Measure.all {
     for centimeters in [measure.most, measure.least] {
       type_in(tab, measure.label, "{centimeters}")
@@ -31,7 +33,8 @@ test "each field sets its own measurement, from one end of its range to the othe
   }
 
   tab.reload()
-  expect Measure.all.map(measure => tab.value(measure.label)) == ["50", "70", "90", "0", "0"]
+  expect Measure.all.map(measure => tab.value(measure.label))
+    == ["50", "70", "90", "0", "0", "0", "0"]
 }
 
 test "a measurement that's out of range or isn't a number is turned down" {
@@ -46,12 +49,12 @@ test "a measurement that's out of range or isn't a number is turned down" {
 
 test "a wider range of heights takes in the low bed and the high one" {
   tab = open_with(alley_garden())
-  tab.type("Lowest soil", "10")
+  tab.type("Lowest soil slider", "10")
   settle()
   expect text_of(tab, "#heights") == "10 to 100 cm"
   expect text_of(tab, "#unreachable dd") == "0.40 m² | 0.00 m² | 0.06 m²"
 
-  tab.type("Highest soil", "130")
+  tab.type("Highest soil slider", "130")
   settle()
   expect text_of(tab, "#usable") == "0.58 m²"
 }
@@ -76,9 +79,9 @@ test "a turning space that's less than the chair's diagonal is pointed out" {
 test "another tab's change shows in the form" {
   first = open_with(alley_garden())
   second = open_tab("/")
-  second.type("Lowest soil", "25")
+  second.type("Lowest soil slider", "25")
   settle()
-  expect first.value("Lowest soil") == "25"
+  expect first.value("Lowest soil slider") == "25" and first.value("Lowest soil") == "25"
 }
 
 test "the diagram is drawn to her measurements" {
@@ -100,6 +103,7 @@ test "a field's hint shows when the keyboard gets to it" {
 }
 
 const type_a_number = "Type a number, such as 66.5 or 26 in."
+const heights_cross = "The lowest soil can't be above the highest."
 
 fn open_courtyard() -> BrowserTab { open_with(Example.courtyard.plan()) }
 
@@ -120,9 +124,21 @@ test "a field takes decimals and units, and then shows the whole number that's k
   }
 }
 
+// Saves a file, opens it in another browser, and takes its chair.
+fn open_elsewhere(home: BrowserTab) -> BrowserTab {
+  home.click("Save")
+  saved = home.downloads()[0]
+  away = open_tab("/", browser: "laptop")
+  away.add_file(saved.name, "application/json", saved.body)
+  away.type(css("input[type=file]"), saved.name)
+  settle()
+  away.click("Use that chair")
+  away
+}
+
 fn expect_leaflets_chair(tab: BrowserTab) {
   settle()
-  expect fields_in(tab) == "66 107 127 30 53"
+  expect fields_in(tab) == "66 107 127 30 53 40 100"
   expect text_of(tab, "#usable") == "6.91 m²" and tab.texts(css("#travel dd"))[0] == "17.57 m²"
   expect tab.texts(css(".findings b"))[0] == "Pinch point, 60 cm"
   expect tab.texts(css(".findings small"))[0] == "6 cm too narrow for your chair."
@@ -138,15 +154,7 @@ test "the measurements from her leaflet last through a reload, and a file" {
   expect_leaflets_chair(home)
   home.reload()
   expect_leaflets_chair(home)
-
-  home.click("Save")
-  saved = home.downloads()[0]
-  away = open_tab("/", browser: "laptop")
-  away.add_file(saved.name, "application/json", saved.body)
-  away.type(css("input[type=file]"), saved.name)
-  settle()
-  away.click("Use that chair")
-  expect_leaflets_chair(away)
+  expect_leaflets_chair(open_elsewhere(home))
 }
 
 test "a chair that's any wider than a gap isn't sent through it" {
@@ -199,4 +207,70 @@ test "no field asks a phone for a keyboard without letters" {
     expect tab.attribute(measure.label, "inputmode") is none
     expect tab.attribute(measure.label, "type") is none
   }
+}
+
+// What the two fields show, and then where the two handles are.
+fn heights_in(tab: BrowserTab) -> Text {
+  ["Lowest soil", "Highest soil", "Lowest soil slider", "Highest soil slider"]
+    .map(name => tab.value(name))
+    .join(" ")
+}
+
+test "she can type her soil heights, and the slider follows them" {
+  set_time_limit(120s)
+  tab = open_courtyard()
+  type_in(tab, "Lowest soil", "22 in")
+  expect heights_in(tab) == "56 100 56 100" and text_of(tab, "#usable") == "4.82 m²"
+  expect tab.texts(css("#unreachable dd"))[1] == "6.44 m²"
+
+  type_in(tab, "Highest soil", "50 in")
+  expect heights_in(tab) == "56 127 56 127" and text_of(tab, "#usable") == "5.11 m²"
+  expect tab.texts(css("#unreachable dd"))[2] == "0.00 m²"
+
+  tab.type("Lowest soil slider", "40")
+  settle()
+  expect heights_in(tab) == "40 127 40 127" and text_of(tab, "#usable") == "7.27 m²"
+}
+
+test "typed heights last through the upper handle's move, a reload and a file" {
+  set_time_limit(120s)
+  home = open_courtyard()
+  type_in(home, "Lowest soil", "56")
+  home.type("Highest soil slider", "128")
+  home.reload()
+  expect heights_in(home) == "56 128 56 128"
+  expect heights_in(open_elsewhere(home)) == "56 128 56 128"
+}
+
+test "heights that would cross are refused, and equal ones are kept" {
+  tab = open_courtyard()
+  expect_refusal(tab, "Lowest soil", "101", heights_cross)
+  expect_refusal(tab, "Highest soil", "39", heights_cross)
+  expect_refusal(tab, "Lowest soil", "151", "Lowest soil can be from 0 to 150 cm.")
+  expect_refusal(tab, "Highest soil", "150.01", "Highest soil can be from 0 to 150 cm.")
+  expect_refusal(tab, "Lowest soil", "151.555", type_a_number)
+  expect heights_in(tab) == "40 100 40 100"
+
+  type_in(tab, "Lowest soil", "100")
+  expect heights_in(tab) == "100 100 100 100"
+}
+
+// This tab is frozen, and doesn't hear that another has changed the highest soil from 100 to 62.
+fn open_out_of_date() -> BrowserTab {
+  tab = open_with(alley_garden())
+  theirs = Chair { heights: HeightRange { lowest: 40, highest: 62 } }
+  tab.store(:local, "chair", json.encode(theirs), is_heard: false)
+  tab
+}
+
+test "changing one height leaves the other as another tab saved it" {
+  tab = open_out_of_date()
+  type_in(tab, each("Lowest soil", "Lowest soil slider"), "30")
+  expect heights_in(tab) == "30 62 30 62"
+}
+
+test "a height can't cross the one that another tab saved" {
+  tab = open_out_of_date()
+  type_in(tab, each("Lowest soil", "Lowest soil slider"), "80")
+  expect tab.is_visible(heights_cross) and heights_in(tab) == "40 62 40 62"
 }

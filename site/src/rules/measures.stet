@@ -1,18 +1,21 @@
 // The measurements that she can type, and what the page keeps of each entry.
 import ./chair { Chair }
-import ./lengths { Microns, centimeter }
+import ./lengths { centimeter }
+import ./plan { tallest_bed }
 
 // The limits are those of the chair's own types. Each measurement is rounded the way that can't
-// make her chair seem smaller, or her reach longer.
-pub table Measure | label: Str      | least: Int | most: Int | rounds_up: Bool {
-  width           | "Chair width"   | 50         | 100       | true
-  length          | "Chair length"  | 70         | 160       | true
-  turning_space   | "Turning space" | 90         | 240       | true
-  front_reach     | "Front reach"   | 0          | 100       | false
-  side_reach      | "Side reach"    | 0          | 100       | false
+// make her chair seem smaller, her reach longer or her range of heights wider.
+pub table Measure | label: Str      | least: Int | most: Int   | rounds_up: Bool {
+  width           | "Chair width"   | 50         | 100         | true
+  length          | "Chair length"  | 70         | 160         | true
+  turning_space   | "Turning space" | 90         | 240         | true
+  front_reach     | "Front reach"   | 0          | 100         | false
+  side_reach      | "Side reach"    | 0          | 100         | false
+  lowest_soil     | "Lowest soil"   | 0          | tallest_bed | true
+  highest_soil    | "Highest soil"  | 0          | tallest_bed | false
 }
 
-pub type Refusal = unreadable | outside_limits
+pub type Refusal = unreadable | outside_limits | heights_cross
 
 pub fn Measure.of(self, measured: Chair) -> Int {
   match self {
@@ -21,6 +24,8 @@ pub fn Measure.of(self, measured: Chair) -> Int {
     :turning_space => measured.turning_space
     :front_reach => measured.front_reach
     :side_reach => measured.side_reach
+    :lowest_soil => measured.heights.lowest
+    :highest_soil => measured.heights.highest
   }
 }
 
@@ -35,5 +40,8 @@ pub fn Measure.enter(self, edit mine: Chair, typed: Str) {
     :turning_space => mine.turning_space = kept
     :front_reach => mine.front_reach = kept
     :side_reach => mine.side_reach = kept
+    :lowest_soil if kept <= mine.heights.highest => mine.heights.lowest = kept
+    :highest_soil if kept >= mine.heights.lowest => mine.heights.highest = kept
+    :lowest_soil | :highest_soil => fail Refusal.heights_cross
   }
 }

@@ -1,5 +1,7 @@
+import ./chair { HeightRange }
+
 fn kept_of(measure: Measure, typed: Str) -> Int {
-  var mine = Chair {}
+  var mine = Chair { heights: HeightRange { lowest: 0, highest: 150 } }
   measure.enter(edit mine, typed)
   measure.of(mine)
 }
@@ -12,6 +14,8 @@ test kept_of {
   :turning_space, "50 in" => 127
   :front_reach, "30.99"   => 30
   :side_reach, "22 in"    => 55
+  :lowest_soil, "55.1"    => 56
+  :highest_soil, "119.9"  => 119
 }
 
 test "the limits are for what's typed, and not for what it would round to" {
@@ -22,4 +26,15 @@ test "the limits are for what's typed, and not for what it would round to" {
   if measure.least > 0 {
     expect kept_of(measure, "{measure.least - 1}9.99 mm") fails Refusal.outside_limits
   }
+}
+
+test "the heights can meet, and can't cross" {
+  var mine = Chair {}
+  expect Measure.lowest_soil.enter(edit mine, "100.01") fails Refusal.heights_cross
+  expect Measure.highest_soil.enter(edit mine, "39.99") fails Refusal.heights_cross
+  expect mine == Chair {}
+
+  Measure.lowest_soil.enter(edit mine, "99.01")
+  Measure.highest_soil.enter(edit mine, "100.99")
+  expect mine.heights == HeightRange { lowest: 100, highest: 100 }
 }

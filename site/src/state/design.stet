@@ -49,7 +49,9 @@ pub fn catch_up() {
 }
 
 // A change that fails saves nothing.
-pub fn change_chair<E>(make_change: pure fn(edit Chair) fails E) fails E { @saved_chair.change(make_change) }
+pub fn change_chair<E>(make_change: pure fn(edit Chair) fails E) fails E {
+  @saved_chair.change(make_change)
+}
 
 pub live can_undo = @history.can_undo()
 pub live can_redo = @history.can_redo()

@@ -23,7 +23,7 @@ test "a stroke in a tab that was frozen doesn't erase what another tab has paint
   expect drawn(tab, "wall") == "M20 200H50v10H20z" and drawn(tab, "lawn") == "M0 350H50v10H0z"
 }
 
-type Control = stroke | door | size | undo | redo | measure | heights | gravel | lawn
+type Control = stroke | door | size | undo | redo | measure | heights | typed | gravel | lawn
 
 fn Control.use_in(self, tab: BrowserTab) {
   match self {
@@ -37,7 +37,11 @@ fn Control.use_in(self, tab: BrowserTab) {
     :undo => tab.click("Undo")
     :redo => tab.click("Redo")
     :measure => tab.type("Side reach slider", "25")
-    :heights => tab.type("Lowest soil", "10")
+    :heights => tab.type("Lowest soil slider", "10")
+    :typed => {
+      tab.type("Highest soil", "50 in")
+      tab.press("enter")
+    }
     :gravel => tab.click("I can cross gravel")
     :lawn => tab.click("I can cross lawn")
   }
