@@ -148,6 +148,44 @@ test "the doorway is drawn as wide as the door, and as deep as the chair is long
   expect drawn(tab, "soil") == "M20 200H40v10H20z"
 }
 
+// A paved patio, 5 m across and 4 m out, with the door at 200 to 290 and the wall tool in hand.
+fn ready_to_wall() -> BrowserTab {
+  var paved = Plan(50, 40)
+  paved.place_door(20, 9)
+  tab = open_with(paved)
+  tab.click("Wall")
+  tab
+}
+
+test "a press deep in the house paints nothing, and a stroke can still run on over it" {
+  tab = ready_to_wall()
+  drag(tab, (5, -8), (5, -8))
+  drag(tab, (5, -8), (5, 2))
+  expect tab.texts(css("#travel dd"))[0] == "20.00 m²" and tab.is_disabled("Undo")
+
+  drag(tab, (5, 2), (5, -8))
+  expect drawn(tab, "wall") == "M50 0H60v10H50zM50 10H60v10H50zM50 20H60v10H50z"
+}
+
+test "a press paints the first row from up to 10 cm inside the house" {
+  tab = ready_to_wall()
+  tab.click(each("Rectangle", "Brush"))
+  for (y, paints) in [(-11.0, false), (-9.0, true)] {
+    tab.point_at(css("#plan"), 55.0, y)
+    tab.pointer_down()
+    tab.pointer_up()
+    expect tab.is_enabled("Undo") == paints
+  }
+}
+
+test "a press deep in the house doesn't finish the keyboard's stroke" {
+  tab = ready_to_wall()
+  tab.press_in(css("#plan"), "enter")
+  expect drawn(tab, "wall") == "M250 200H260v10H250z"
+  drag(tab, (5, -8), (5, -8))
+  expect drawn(tab, "wall") == "" and tab.is_disabled("Undo")
+}
+
 fn press_each(tab: BrowserTab, keys: Str) {
   for key in keys.words() { tab.press(key) }
   settle()

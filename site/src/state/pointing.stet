@@ -5,6 +5,9 @@ import ./ride
 import ../drawing/surround { Frame }
 import ../rules/plan { Cell, cell_size }
 
+// A press up to this many centimeters inside the house is taken to be meant for the first row.
+const slack_at_house = 10.0
+
 var pointed_at: Cell? = none
 
 // The cell that's pointed at, unless the patio has shrunk from under it.
@@ -41,10 +44,13 @@ pub fn press(event: PointerEvent) {
   if event.button != 0 or is_another_pointer(event) { return }
   cell = nearest_cell(event)
   door = design.layout.door
-  is_on_house = position(event).1 < 0.0
+  indoors = -position(event).1
   (@pointed_at, @held_by) = (cell, event.id)
-  if is_on_house and door.column <= cell.column < door.column + door.cells {
+  if indoors > 0.0 and door.column <= cell.column < door.column + door.cells {
     painting.grab_door(cell)
+  } else if indoors > slack_at_house {
+    // Otherwise the pointer would go on to finish a stroke that the keyboard began.
+    painting.abandon()
   } else {
     painting.begin_stroke(cell)
   }
