@@ -2,6 +2,7 @@ import json
 import test_tabs { BrowserTab, css, open_tab }
 import ./rules/chair { Chair, Length }
 import ./rules/plan { CellCount, Plan }
+import ./rules/sketches { covered_in }
 import ./visitor { drag, drawn, open_with, point, settle, text_of }
 
 with test_tabs
@@ -146,6 +147,22 @@ test "the doorway is drawn as wide as the door, and as deep as the chair is long
 
   drag(tab, (2, 20), (3, 20))
   expect drawn(tab, "soil") == "M20 200H40v10H20z"
+}
+
+test "the doorway's label holds its word, and stays on the drawing" {
+  set_time_limit(120s)
+  var narrow = covered_in(:lawn, 20, CellCount(each(20, 120)))
+  (column, cells) = each((0, 6), (14, 6), (0, 20))
+  narrow.place_door(column, cells)
+  tab = open_with(narrow)
+  expect text_of(tab, ".doorway-label") == "Doorway"
+
+  boxes =
+    ["#plan", ".doorway-label rect", ".doorway-label text"].map(it => tab.bounding_box(css(it)))
+  for i in 1..boxes.size {
+    (outer, inner) = (boxes[i - 1], boxes[i])
+    expect outer.x < inner.x and inner.x + inner.width < outer.x + outer.width
+  }
 }
 
 // A paved patio, 5 m across and 4 m out, with the door at 200 to 290 and the wall tool in hand.

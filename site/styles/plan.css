@@ -35,8 +35,8 @@
 .doorway-sides { fill: #6b6660 }
 .doorway { fill: #f6e7cb }
 .threshold { stroke: #24618c }
-.door-label { fill: #24618c }
-.door text { fill: white; font-weight: 600 }
+.doorway-label { fill: #24618c; pointer-events: none }
+.doorway-label text { fill: white; font-weight: 600 }
 .open-door { fill: #24618c; stroke: #24618c }
 .open-door.blocked { fill: #c0281a; stroke: #c0281a }
 .swing { fill-opacity: .12; stroke-dasharray: 5 4 }

@@ -36,6 +36,7 @@ pub view Surround(plan: Plan, gardener: Chair) {
       unit={@unit}
     />
   </g>
+  <DoorwayLabel plan={plan} depth={doorway_rows(gardener) * cell_size} unit={@unit}/>
   <g class="scale" font-size={11.0 * @unit}>
     for meter in 1..=@width / 100 {
       <text x={meter * 100} y={F64(@depth) + 17.0 * @unit}>"{meter} m"</text>
@@ -44,15 +45,26 @@ pub view Surround(plan: Plan, gardener: Chair) {
   </g>
 }
 
-// Its label is at the back, where the waiting chair doesn't hide it.
 view Doorway(width: Int, depth: Int, unit: F64) {
   live side = 5.0 * unit
 
-  <path class="doorway-sides" d="M0 0H{-@side}V{-depth}H{F64(width) + @side}V0z"/>
+  // This runs on under the label, which drags the door too.
+  <path class="doorway-sides" d="M0 0H{-@side}V{F64(-depth) - 19.0 * unit}H{F64(width) + @side}V0z"/>
   <rect class="doorway" y={-depth} width={width} height={depth}/>
   <path class="threshold" d="M0 {-1.5 * unit}H{width}" stroke-width={3.0 * unit}/>
-  <g transform="translate(0 {-depth})">
-    <path class="door-label" d="M{-@side} 0V{-20.0 * unit}H{F64(width) + @side}V0z"/>
-    <text x={width / 2} y={-10.0 * unit} font-size={13.0 * unit}>"Door"</text>
+}
+
+// It's at the back, where the waiting chair doesn't hide it. On a large patio the word is wider than
+// the doorway, so the label overhangs it, though never past the end of the house.
+view DoorwayLabel(plan: Plan, depth: Int, unit: F64) {
+  live side = 5.0 * unit
+  live opening = F64(plan.door.cells * cell_size)
+  live width = max(@opening + 2.0 * @side, 72.0 * unit)
+  live centered = F64(plan.door.column * cell_size) + (@opening - @width) / 2.0
+  live left = max(-@side, min(@centered, F64(plan.columns * cell_size) + @side - @width))
+
+  <g class="doorway-label" transform="translate({@left} {-depth})">
+    <rect y={-20.0 * unit} width={@width} height={20.0 * unit}/>
+    <text x={@width / 2.0} y={-10.0 * unit} font-size={13.0 * unit}>"Doorway"</text>
   </g>
 }
