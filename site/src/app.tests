@@ -27,6 +27,8 @@ test "the help opens and closes" {
   expect tab.has_text(css("dialog"), "any soil that's more than 20 cm lower than it")
   expect tab.has_text(css("dialog"), "as deep as your chair is long, rounded up to 10 cm")
   expect tab.has_text(css("dialog"), "the door can't open, and you get to nothing")
+  expect tab.has_text(css("dialog"), `cm, mm, in or ". No unit means cm, and an inch is 2.54 cm.`)
+  expect tab.has_text(css("dialog"), "It rounds to the safe side")
   tab.click("Close")
   expect tab.count(css("dialog")) == 0
 }

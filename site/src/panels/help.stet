@@ -3,6 +3,7 @@ import widgets/dialog
 import widgets/shortcuts
 import ../commands
 import ../rules/pinches { elbow_room }
+import ../rules/plan { tallest_bed }
 import ../rules/reach { deepest_drop }
 
 pub view Help(on.close) {
@@ -11,7 +12,27 @@ pub view Help(on.close) {
     <p>
       "Enter your chair's size and your reach, and then paint your patio. Each cell is 10 cm square. "
       "Use an oval for a planter, paint paving to erase, and drag the door to move it. "
+      "A press more than 10 cm inside the house paints nothing. "
       "A bed's label gives its name and its height."
+    </p>
+    <h3>"Your measurements"</h3>
+    <p>
+      "Type a number, with up to two decimals after a point or a comma. A unit may follow: cm, mm, "
+      "in or \". No unit means cm, and an inch is 2.54 cm. Capitals, and spaces around the number "
+      "or the unit, don't matter."
+    </p>
+    <p>
+      "The page keeps a whole number of centimeters, less than 1 cm from what you typed, and the "
+      "field then shows that. It rounds to the safe side: up for your chair's size, its turning "
+      "space and the lowest soil, and down for your reach and the highest soil. Each soil height "
+      "can be from 0 to {tallest_bed} cm. Their slider follows them, and moving one handle leaves the "
+      "other height alone."
+    </p>
+    <p>
+      "An entry is refused if it's empty or has any other form, if it's outside the field's limits, "
+      "however slightly, or if the lowest soil would be above the highest once it's rounded. Equal "
+      "heights are fine. A notice gives the first reason that applies, and the field goes back to "
+      "what it had."
     </p>
     <h3>"The doorway and the door"</h3>
     <p>
