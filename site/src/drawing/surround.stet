@@ -49,13 +49,16 @@ view Doorway(width: Int, depth: Int, unit: F64) {
   live side = 5.0 * unit
 
   // This runs on under the label, which drags the door too.
-  <path class="doorway-sides" d="M0 0H{-@side}V{F64(-depth) - 19.0 * unit}H{F64(width) + @side}V0z"/>
+  <path
+    class="doorway-sides"
+    d="M0 0H{-@side}V{F64(-depth) - 19.0 * unit}H{F64(width) + @side}V0z"
+  />
   <rect class="doorway" y={-depth} width={width} height={depth}/>
   <path class="threshold" d="M0 {-1.5 * unit}H{width}" stroke-width={3.0 * unit}/>
 }
 
-// It's at the back, where the waiting chair doesn't hide it. On a large patio the word is wider than
-// the doorway, so the label overhangs it, though never past the end of the house.
+// It's at the back, where the waiting chair doesn't hide it. On a large patio the word is wider
+// than the doorway, so the label overhangs it, though never past the end of the house.
 view DoorwayLabel(plan: Plan, depth: Int, unit: F64) {
   live side = 5.0 * unit
   live opening = F64(plan.door.cells * cell_size)

@@ -41,3 +41,7 @@ fn hundredths_in(decimals: [u8]) -> Int? {
     else => none
   }
 }
+
+pub proof fn reads_whole_centimeters(whole: Size) {
+  claim read("{whole}") is some(microns) and microns == whole * centimeter
+}
