@@ -137,6 +137,8 @@ The brief leaves the rest open, and these are the choices made here.
   page know of slopes, thresholds or knee room under a bed. So try a tight layout before building it.
 - **A chair** is 50 to 100 cm wide and 70 to 160 cm long, in whole centimeters. A patio is 2 to 12 m
   each way.
+- **Reach** is measured from the edge of the chair that's kept. Rounding its size up moves that edge
+  out by less than half a centimeter.
 - **The door** goes in steps of 10 cm. Round its width down, so enter a 76 cm door as 70.
 - **The doorway** stands in for the room behind the door. A real room may give her more space to
   steer in, and a door that opens in may give her less.
@@ -170,6 +172,11 @@ and the reach described above, and not about a real chair.
 - **Rule 5.** With "Slides or opens in", take any route that starts with the chair just outside the
   door, and keeps to the patio. The survey says that she gets to each allowed cell whose center it
   ends over, and reaches all the soil that she'd reach from there if the door were wall.
+- **Rule 6, and rounding.** A whole number in plain digits reads as that many centimeters. An entry
+  is refused just when one of the three reasons applies, and for the first of them. The chair is
+  then unchanged. Otherwise just that one measurement changes, to a whole number that's less than 1
+  cm from the length that was read, and on its safe side. Reading decimals and units, and what the
+  fields show, are only tested.
 - **Alerts.** The survey gives the first of the first three that applies, and none of them if she
   gets her whole chair onto the patio.
 - **Turning.** A cell is judged to have room to turn just when she gets to it, and its center is
@@ -218,6 +225,11 @@ and the reach described above, and not about a real chair.
 
 - That the survey and **Try a spot** always give an answer. Indexes and sums that aren't proved safe
   are checked as the code runs.
+- Which forms of entry read, and as what length, on generated spellings. That the fields and sliders
+  show what's kept, that a refusal saves nothing, and that one handle leaves the other height alone,
+  even if another tab has changed it. The fields ask for a keyboard with letters, but haven't been
+  tried on a real phone.
+- That a press deep in the house paints nothing.
 - That a roll or part of a turn isn't charged for more ground than it needs, and the limits on
   edging.
 - That a gap narrower than the chair never lets it through, at any slant.
@@ -249,7 +261,7 @@ and the reach described above, and not about a real chair.
 
 | In site/src | |
 |-|-|
-| rules/ | Plain functions, with the claims. Read `footprint`, `floor`, `tour`, `reach` and `verdict` for the rules, `motion` for the exact chair that they're held to, and `straight` for why the moves are enough. `doorway` and `leaves` say what she meets at the door, and `house` and `coming_out` prove rules 4 and 5. `pinches`, `corners` and `way_out` find what stops her. `survey` gathers the answers, and runs as Wasm in a worker |
+| rules/ | Plain functions, with the claims. Read `footprint`, `floor`, `tour`, `reach` and `verdict` for the rules, `motion` for the exact chair that they're held to, and `straight` for why the moves are enough. `doorway` and `leaves` say what she meets at the door, and `house` and `coming_out` prove rules 4 and 5. `pinches`, `corners` and `way_out` find what stops her. `lengths` reads what she types, and `measures` rounds or refuses it. `survey` gathers the answers, and runs as Wasm in a worker |
 | state/ | The page's vars: the saved design, the stroke under way, the latest survey and the ride |
 | drawing/, board.stet | The plan, in SVG |
 | panels/, words.stet | The forms and results around it |
