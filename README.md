@@ -149,77 +149,82 @@ The brief leaves the rest open, and these are the choices made here.
 
 ## What's proved
 
-These hold for every plan and chair, whenever the code returns an answer. They're about the moves
-and the reach described above, and not about a real chair.
+The proofs are about the *survey*, which is the code that works out the shading, the totals and the
+trouble spots, and about the rides of **Try a spot**. They hold for every patio and chair, whenever
+that code gives an answer. They cover the moves and the reach described above, and not a real chair.
+The page around that code is only tested: its fields and buttons, what it saves, and what it draws
+and says.
 
-- **Rule 1.** Every position that the search finds has a route from the door, and each cell that
-  the chair stands on or sweeps along that route is allowed ground. The search misses no position
-  that has such a route. A cell is judged one that she gets to just when it's allowed ground, and its
-  center is under the chair in one of those positions.
-- No part of the chair, taken as an exact rectangle, is over a cell that isn't allowed at any moment
-  of such a move, even in the middle of a turn. The turning circle is the least whole number of
-  centimeters that holds both her turning space and the chair's diagonal.
-- The allowed surfaces are just those of rule 1, apart from what's under an open leaf. The doorway
-  has the size given above, and the rest of the house is wall. A route starts from just those
-  positions that are wholly in the doorway and face straight out, if the door can open. The chair
-  can't skip the row of cells outside the door as it rolls straight out.
-- **Rule 4.** No part of that exact rectangle, at any moment of a route, is in the house's wall or
-  an open leaf, and nor is the line from her seat to anything that she reaches. A leaf takes just
-  the strip given above, and nothing under it is judged to be got to or reached. The door is judged
-  unable to open just when a cell of a bed, furniture or a wall has its nearest corner inside a
-  leaf's quarter circle. Then, or if the door is narrower than the chair, neither the survey nor
-  **Try a spot** lets her get to or reach anything.
-- **Rule 5.** With "Slides or opens in", take any route that starts with the chair just outside the
-  door, and keeps to the patio. The survey says that she gets to each allowed cell whose center it
-  ends over, and reaches all the soil that she'd reach from there if the door were wall.
-- **Rule 6, and rounding.** A whole number in plain digits reads as that many centimeters. An entry
-  is refused just when one of the three reasons applies, and for the first of them. The chair is
-  then unchanged. Otherwise just that one measurement changes, to a whole number that's less than 1
-  cm from the length that was read, and on its safe side. Reading decimals and units, and what the
-  fields show, are only tested.
-- **Alerts.** The survey gives the first of the first three that applies, and none of them if she
-  gets her whole chair onto the patio.
-- **Turning.** A cell is judged to have room to turn just when she gets to it, and its center is
-  inside a turning circle that's clear, and whose center is on a round trip. The radius is rounded
-  down to a centimeter for that. Each circle that the survey lists is clear, and she gets to its
-  center, where she can come to face any way. It lists at least one if there are any.
-- **Dead ends.** A position is on a round trip just when she can roll forward to it, and forward
-  from it until she's wholly in the doorway, facing in. A cell that she gets to is judged to need
-  reversing just when no such position covers it, and it isn't judged to have room to turn. Each
-  such cell that her seat gets onto is in a listed dead end, and each listed one has such a cell.
-- **Straight paths,** for the 65 by 110 cm chair. Take a path that's painted with 85 cm clear, at
-  any slant and on any plan. Say that she gets to a turning place on it, whose center is at least 40
-  cm from each side. Then the survey says that she gets to each cell of the patio further along
-  whose center is within 55 cm of both sides, if the path runs from 70 cm before the turning place's
-  center to 60 cm past that cell's, with no open leaf on it. **Try a spot** takes her there, and
-  doesn't reverse unless it took that to get to the turning place. On a wider path, this holds for
-  any 85 cm strip of it.
-- **Rule 2.** Soil is judged reachable just when it's in her height range, and in her oval from one
-  of those positions with nothing in the way. Nothing in that oval is behind her seat, or further
-  from it than the longer of her two reaches goes. Straight ahead and to the side it goes just as
-  far as she said, and in between, at least as far as the shorter reach.
-- Her arm is blocked just when the line from her seat to the soil's center touches a wall, an open
-  leaf, furniture, a bed that's above her range, or a bed that's more than 20 cm above that soil.
-- **Rule 3.** Reachable and unreachable cells add up to all the soil on the patio, and to all the
-  cells of each bed. Each cell of soil is in just one bed. A bed is one patch at one height, and
-  touches no other of that height. The patio's totals of soil that's too far, too low and too high
-  count just those cells.
-- **Pinch points.** Each is within the widths above, and is called too narrow just when it's
-  narrower than the chair. Two are under 60 cm apart only if the first is tight and the second stops
-  her. Each gap that's found, and that she's found to get to, is marked, or is under 60 cm from the
-  marked door or a marked gap that's no wider. If it's found to stop her, that marker isn't a tight
-  one. Finding those gaps, and telling which of the wide enough ones stop her, are only tested.
-- **Corners.** The circle starts from each place that her seat gets to and that it fits. It gets to
-  just the points that a chain of allowed steps leads to, and it's on allowed ground at each. A listed
-  cut-off patch gets a marker just when one of those points is on it, and no gap that she can't line
-  up with is marked under 60 cm from it. There's one marker for each such patch, at such a point.
-  Which steps are allowed, and that the marker is where the circle comes in, are only tested.
-- **Try a spot** gives a trip to just those cells that the survey says she can get to or reach, even
-  if it takes reversing, and never to soil outside her height range. The trip is such a route, and
-  ends over the spot or in reach of it. It reverses only if she can't get there by rolling forward,
-  and it's called a round trip just when there is one.
-- Painting cells changes just those cells. Resizing keeps all the ground that still fits, and the
-  door's width, and paves the rest. Resizing and moving the door both keep how it opens.
+A *position* is where the chair stands and which way it faces. A *route* is a chain of moves from the
+doorway, with the whole chair on allowed ground all the way. The shading goes by each cell's center:
+that's what has to be under the chair, inside a turning circle, or in reach.
+
+- **Where she gets to (rule 1).** She gets to a cell just when it's allowed ground, and some route
+  ends with the chair over it. No route is missed. No part of the chair is ever over ground that
+  isn't allowed, even in the middle of a turn, so she can't skip a step that's right outside the
+  door. The allowed surfaces are just those of rule 1, apart from what's under an open leaf.
+- **What she reaches (rule 2).** Soil is reachable just when it's in her height range, and is in her
+  half oval at the end of some route, with nothing blocking her arm.
+  - The oval goes just as far as her reach, straight ahead and to the side. In between, it goes at
+    least as far from her seat as the shorter of those, and no further than the longer. None of it is
+    behind her seat.
+  - Her arm is blocked just when the line from her seat to the soil touches a wall, an open leaf,
+    furniture, a bed that's above her range, or a bed that's more than 20 cm above that soil.
+- **The totals (rule 3).** Reachable and unreachable cells add up to the whole of each bed, and to
+  all the soil on the patio. The patio's totals of soil that's too far, too low and too high count
+  just those cells. Each cell of soil is in just one bed, which is a whole patch at one height.
+- **The door (rule 4).** No part of her chair or arm is ever in the house's wall or an open leaf, and
+  she gets to and reaches nothing under a leaf. If the door can't open, or is narrower than the
+  chair, she gets to nothing and reaches nothing. The doorway, where she can start in it, the strip
+  that a leaf takes, and what stops its swing are all just as described above.
+- **The doorway only adds (rule 5).** With "Slides or opens in", she gets to and reaches all that she
+  would by coming right out before she steers, and then keeping to the patio.
+- **Typed measurements (rule 6, in part).** A whole number in plain digits reads as that many
+  centimeters. Which other text counts as a number, and as what length, is only tested.
+  - A length that has been read is refused just when it's outside the field's limits, or else would
+    make the heights cross. Any refusal leaves the chair as it was.
+  - Otherwise just that one measurement changes, to a whole number that's less than 1 cm away, rounded
+    up or down as described above. That doesn't make every result safer: rounding the chair's size up
+    moves her reach out too, which can add to the usable area.
+- **Alerts.** Of the alerts for a door that's too narrow, a door that can't open, and no room to get
+  all the way out, the survey gives the first that applies. It gives none of them if she gets her
+  whole chair onto the patio.
+- **Turning.** Her turning circle is her turning space or the chair's diagonal, whichever is more,
+  rounded up to a centimeter. A cell that she gets to has room to turn just when it's inside a clear
+  circle, whose middle she can roll to and come home from without reversing. The radius is rounded
+  down to a centimeter for that. She can get to each circle that's listed, and turn there to face any
+  way. If she can get to any clear circle, at least one is listed.
+- **Dead ends.** A *round trip* goes out, and back into the doorway facing in, with no reversing. A
+  cell that she gets to needs reversing just when no position on a round trip covers it, and it has no
+  room to turn. Each such cell that her seat gets onto is in a listed dead end, and each listed dead
+  end has such a cell.
+- **Straight paths,** for the 65 by 110 cm chair. At any slant, she can roll forward along a straight
+  path that has 85 cm clear, with no open leaf on it. The survey says so, and **Try a spot** takes her
+  along it, within these limits:
+  - She has to get to a clear turning circle first, whose center is on the path and at least 40 cm
+    from each side. The ride reverses only if it took that to get there.
+  - She then gets to each cell further along whose center is within 55 cm of both sides. The path has
+    to run from 70 cm before the circle's center to 60 cm past the cell's.
+  - On a wider path, this holds for any 85 cm strip of it.
+- **Pinch points, in part.** Finding and measuring the gaps, and whether she gets to one, are only
+  tested. So is whether a wide enough gap is tight or stops her. Given those answers:
+  - Each pinch point is from 40 cm wide to under the chair's width plus 20 cm. It's called too narrow
+    just when it's narrower than the chair.
+  - Each gap that she gets to is marked, or is under 60 cm from the marked door or from a marked gap
+    that's no wider. If the gap stops her, that marker isn't a tight one.
+  - Two markers are under 60 cm apart only if the first is tight and the second stops her.
+- **Tight corners, in part.** A listed cut-off patch gets one marker just when a circle as wide as the
+  chair can slide onto it from somewhere that her seat gets to, and no gap that she can't line up with
+  is marked under 60 cm from it. The marker is on the patch, at a point that the circle gets to. The
+  circle is on allowed ground after each step of its slide. Which steps it may take, and that the
+  marker is where it comes in, are only tested.
+- **Try a spot** gives a ride to just those cells that the survey says she can get to or reach, so
+  never to soil outside her height range. The ride is a route, and ends over the spot or in reach of
+  it. It reverses only if she can't get there by rolling forward, and it's called a round trip just
+  when there is one.
+- **Editing.** Painting cells changes just those cells. Resizing keeps all the ground that still
+  fits, and paves the rest. Dragging the door keeps how it opens. That **Size and door** keeps the
+  door's width and how it opens, unless she changes them, is only tested.
 
 ## What's only tested
 
