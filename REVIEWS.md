@@ -62,3 +62,58 @@ Each was seen, and may be just what you want.
   Tight, with 15 cm to spare."
 - **Should a bed's height go in steps of 1 cm, as her soil heights now do?** It goes in fives, so a
   38 cm bed that's too low for the usual chair may be entered as 40, and counted.
+
+## 2027-01-09, at 627337b
+
+The code is as it was for the review above, so its bugs and questions still stand.
+
+**Tried, in Chromium, on the release build:** scrolling, pinch zoom and dragging the door by finger;
+small screens; Size and door's sliders; Ctrl+Z in a field and behind a dialog; two real tabs, and Back;
+16 damaged or odd files; full storage; going offline; sorting and paging 40 beds; printing on A4; 20
+alleys up to the width of her turning space; and six 12 by 12 m patios, the slowest of which took 1.1 s.
+
+**The proved rules:** I compared what the page draws for 600 generated patios with a separate model of
+where she gets to, where she has to reverse and what she reaches. Eleven differed, by 5 cells at most,
+and none did once the model took a slanting chair to be a hair too big, as footprint.stet says it is.
+Her seat never crossed a gap that's marked as stopping her. I found no wrong survey and no panic.
+
+### Bugs
+
+Both were seen on Chromium's emulated touch screen, 390 by 800, and not on a real phone.
+
+1. **Scrolling the page with a finger can overwrite her measurements.**
+   - Input: the example courtyard, with a 70 cm chair. She swipes straight down to scroll back to the
+     plan. Her finger happens to land on Chair width's slider, a tenth of the way along, well clear of
+     its handle. On a phone the six sliders run right across the screen, between the results and the
+     table of beds.
+   - Right: the page scrolls, and the width stays 70, as it does when the swipe starts on a label. She
+     moved no handle, and every answer rests on that number.
+   - Seen: the page scrolls, and the width becomes 54. The 60 cm gap goes from "10 cm too narrow for
+     your chair" to "Tight, with 6 cm to spare." There's no notice, Undo doesn't cover it, and it lasts
+     through a reload. The same swipe on Side reach's slider changed 55 to 92, and the usable area from
+     7.54 to 9.25 m². On the soil slider, it changed Highest soil from 100 to 71.
+
+2. **A finger can't drag the door while Try a spot is chosen, which is how the page opens.**
+   - Input: open the page, put a finger on the doorway, and drag it 1 m to the right.
+   - Right: the door moves from 120 to 220 across. README.md and How it works say to drag the door to
+     move it, and name no tool. It does move with a mouse, or by finger once Wall is chosen.
+   - Seen: the door stays at 120, and nothing says why. Tablet sizes do the same.
+
+### For the owner to decide
+
+Each was seen, and may be just what you want.
+
+- **Should Undo cover her measurements?** She paints a wall, clicks Side reach's slider by mistake, and
+  presses Ctrl+Z. The wall goes, and the wrong reach stays. In Chair width, Ctrl+Z after entering
+  "26 in" shows "6765", which is then refused.
+- **Should soil beyond steps count as in reach?** Steps have no height, so her arm passes over them.
+  With steps 20 cm deep right across the patio, 1.46 of the 2.00 m² of a 70 cm bed behind them counts,
+  though they may lead down to it.
+- **Should a press outside the fence paint?** A click 15 cm to the left of the patio, where the scale
+  is, puts a wall on the nearest cell. One that far inside the house paints nothing.
+- **Should she be able to tell which small pot is which?** Three pots of 20 by 20 cm are A, B and C in
+  the table. They have no labels on the plan, and the line under it doesn't name them.
+- **Should the whole "Doorway" label drag the door?** On a 12 by 12 m patio with a 60 cm door, it's
+  three times as wide as the doorway, and a drag from its end does nothing.
+- **Does "no server" mean that the page should open from a folder?** Opening the released index.html
+  gives only "This page doesn't run from a file. Put it on a web server."
