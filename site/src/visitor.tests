@@ -3,11 +3,17 @@ import json
 import test_tabs { BrowserTab, css, open_blank_tab, wait }
 import ./rules/chair { Chair }
 import ./rules/examples { fill }
+import ./rules/measures { Measure }
 import ./rules/plan { Plan }
 import ./rules/sketches { covered_in }
 
-pub fn open_with(layout: Plan, gardener: Chair = Chair {}) -> BrowserTab {
+pub fn open_with(layout: Plan, gardener: Chair = Chair {}, on_phone: Bool = false) -> BrowserTab {
   tab = open_blank_tab()
+  if on_phone {
+    tab.add_touch_screen()
+    tab.resize(390, 800)
+  }
+
   tab.store(:local, "plan", json.encode(layout))
   tab.store(:local, "chair", json.encode(gardener))
   tab.visit("/")
@@ -36,6 +42,40 @@ pub fn send_to(tab: BrowserTab, column: Int, row: Int) {
   tab.pointer_down()
   tab.pointer_up()
   settle()
+}
+
+// Scrolls the target as near as it goes to the middle of the window.
+pub fn bring_into_view(tab: BrowserTab, target: Str) {
+  tab.hover(target)
+  tab.scroll_by(target, 0.0, tab.bounding_box(target).y - 400.0)
+}
+
+// Drags a finger from a point of the target, and returns whether that scrolled the page.
+pub fn swipe(tab: BrowserTab, target: Str, from: (F64, F64), by: (F64, F64)) -> ignorable Bool {
+  bring_into_view(tab, target)
+  tab.finger_down(target, from.0, from.1)
+  top = tab.bounding_box(css("h1")).y
+  tab.finger_move(target, from.0 + by.0, from.1 + by.1)
+  has_scrolled = tab.bounding_box(css("h1")).y != top
+  tab.finger_up()
+  settle()
+  has_scrolled
+}
+
+const soil_slider = "Soil height that you can work at"
+
+// The slider that sets a measurement, and how many pixels along it the handle is for that value.
+// Handles are 16 pixels wide, and the soil slider's point at their values with their inner edges.
+pub fn handle_for(tab: BrowserTab, measure: Measure, centimeters: Int) -> (Text, F64) {
+  (slider, start, unused) = match measure {
+    :lowest_soil => ("{soil_slider}", 8.0, 32.0)
+    :highest_soil => ("{soil_slider}", 24.0, 32.0)
+    else => ("{measure.label} slider", 8.0, 16.0)
+  }
+
+  target = css("[aria-label='{slider}']")
+  share = F64(centimeters - measure.least) / F64(measure.most - measure.least)
+  (target, start + share * (tab.bounding_box(target).width - unused))
 }
 
 pub fn text_of(tab: BrowserTab, selector: Str) -> Text { tab.texts(css(selector)).join(" | ") }
