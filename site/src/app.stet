@@ -13,10 +13,13 @@ import ./panels/masthead { Masthead }
 import ./panels/report { Report }
 import ./panels/toolbar { Toolbar }
 import ./state/results
+import ./touch
 
 const config = site.Config { base: "./", wasm: ["site/src/rules/survey"] }
 
 view Page() {
+  task guard_sliders { touch.guard_sliders() }
+
   <div class="app" on.keydown={commands.hear(event)}>
     <Masthead/>
     <main>
