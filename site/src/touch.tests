@@ -3,7 +3,7 @@ import ./rules/chair { Chair }
 import ./rules/examples { Example }
 import ./rules/measures { Measure }
 import ./rules/plan { Plan }
-import ./visitor { bring_into_view, handle_for, open_with, settle, swipe, text_of }
+import ./visitor { bring_into_view, fields_in, handle_for, open_with, settle, swipe, text_of }
 
 with test_tabs
 
@@ -18,7 +18,7 @@ test "a swipe down from a slider scrolls the page, and leaves her measurements a
   ] {
     (slider, x) = handle_for(tab, measure, place)
     expect swipe(tab, slider, (x, 12.0), (0.0, 200.0))
-    expect Measure.all.map(it => tab.value(it.label)).join(" ") == "70 110 150 30 55 40 100"
+    expect fields_in(tab) == "70 110 150 30 55 40 100"
   }
 
   for _ in 0..2 {

@@ -78,6 +78,17 @@ pub fn handle_for(tab: BrowserTab, measure: Measure, centimeters: Int) -> (Text,
   (target, start + share * (tab.bounding_box(target).width - unused))
 }
 
+// Drags a measurement's handle with a finger, from where it is.
+pub fn slide(tab: BrowserTab, measure: Measure, to: Int) {
+  from = tab.value("{measure.label} slider").to_int() else panic("a slider holds a number")
+  (slider, start) = handle_for(tab, measure, from)
+  swipe(tab, slider, (start, 12.0), (handle_for(tab, measure, to).1 - start, 0.0))
+}
+
+pub fn fields_in(tab: BrowserTab) -> Text {
+  Measure.all.map(measure => tab.value(measure.label)).join(" ")
+}
+
 pub fn text_of(tab: BrowserTab, selector: Str) -> Text { tab.texts(css(selector)).join(" | ") }
 
 // The path of one of the plan's layers.

@@ -2,7 +2,7 @@ import json
 import test_tabs { BrowserTab, css, open_tab, role, wait }
 import ../rules/examples { Example, fill }
 import ../rules/plan { Plan }
-import ../visitor { alley_garden, open_with, settle, text_of }
+import ../visitor { alley_garden, fields_in, open_with, settle, text_of }
 
 with test_tabs
 
@@ -106,10 +106,6 @@ const type_a_number = "Type a number, such as 66.5 or 26 in."
 const heights_cross = "The lowest soil can't be above the highest."
 
 fn open_courtyard() -> BrowserTab { open_with(Example.courtyard.plan()) }
-
-fn fields_in(tab: BrowserTab) -> Text {
-  Measure.all.map(measure => tab.value(measure.label)).join(" ")
-}
 
 test "a field takes decimals and units, and then shows the whole number that's kept" {
   set_time_limit(120s)
