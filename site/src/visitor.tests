@@ -6,6 +6,7 @@ import ./rules/examples { fill }
 import ./rules/measures { Measure }
 import ./rules/plan { Plan }
 import ./rules/sketches { covered_in }
+import ./state/plan_file { PlanFile }
 
 pub fn open_with(layout: Plan, gardener: Chair = Chair {}, on_phone: Bool = false) -> BrowserTab {
   tab = open_blank_tab()
@@ -19,6 +20,12 @@ pub fn open_with(layout: Plan, gardener: Chair = Chair {}, on_phone: Bool = fals
   tab.visit("/")
   settle()
   tab
+}
+
+pub fn open_file(tab: BrowserTab, file: PlanFile) {
+  tab.add_file("patio.json", "application/json", json.encode(file).bytes)
+  tab.type(css("input[type=file]"), "patio.json")
+  settle()
 }
 
 // Waits for the survey.

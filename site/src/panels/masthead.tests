@@ -1,18 +1,12 @@
 import json
-import test_tabs { BrowserTab, css, open_blank_tab, open_tab, wait }
+import test_tabs { css, open_blank_tab, open_tab, wait }
 import ../rules/chair { Chair }
 import ../rules/plan { Plan }
 import ../rules/sketches { cell }
 import ../state/plan_file { PlanFile }
-import ../visitor { alley_garden, drawn, open_with, settle, text_of }
+import ../visitor { alley_garden, drawn, open_file, open_with, settle, text_of }
 
 with test_tabs
-
-fn open_file(tab: BrowserTab, file: PlanFile) {
-  tab.add_file("patio.json", "application/json", json.encode(file).bytes)
-  tab.type(css("input[type=file]"), "patio.json")
-  settle()
-}
 
 test "an example replaces the plan but not her chair, and Undo brings her own plan back" {
   tab = open_with(alley_garden(), gardener: Chair { width: 70 })

@@ -1,6 +1,11 @@
-import test_tabs { BrowserTab }
+import json
+import test_tabs { BrowserTab, wait }
+import ./plan_file { PlanFile }
+import ../rules/chair { Chair }
 import ../rules/examples { Example }
-import ../visitor { fields_in, open_with, settle, slide, text_of }
+import ../rules/measures { Measure }
+import ../rules/plan { Plan }
+import ../visitor { fields_in, open_file, open_with, settle, slide, text_of }
 
 with test_tabs
 
@@ -22,11 +27,54 @@ test "a width that's dragged by finger stays, even if she had half typed another
   expect tab.value("Chair width") == "80" and text_of(tab, "#usable") == "5.91 m²"
 }
 
-test "so does a soil height" {
+test "a soil height that's dragged by finger stays too" {
   tab = open_phone()
   tab.type("Highest soil", "90")
   slide(tab, :highest_soil, 124)
   tab.tap("Lowest soil")
   settle()
   expect fields_in(tab) == "65 110 150 30 55 40 124" and text_of(tab, "#usable") == "7.27 m²"
+}
+
+// The fields show just these measurements, they're what's saved, and moving on changes nothing.
+fn expect_kept(tab: BrowserTab, kept: Chair) {
+  for _ in 0..2 {
+    expect fields_in(tab) == Measure.all.map(measure => "{measure.of(kept)}").join(" ")
+    expect json.try_decode<Chair>(tab.stored(:local, "chair") else "") == kept
+    tab.press("tab")
+    settle()
+  }
+}
+
+test "whatever is half typed, a finger's drag takes or refuses it, and then sets its own slider" {
+  set_time_limit(240s)
+  tab = open_with(Plan(30, 30), on_phone: true)
+  dragged = each(Measure.all)
+  to = dragged.of(Chair {}) + 20
+  for (field, typed) in [(dragged, "90"), (dragged, "wide"), (Measure.front_reach, "5 in")] {
+    tab.store(:local, "chair", json.encode(Chair {}))
+    tab.reload()
+    tab.type(field.label, typed)
+    slide(tab, dragged, to)
+    expect tab.is_visible("Type a number, such as 66.5 or 26 in.") == (typed == "wide")
+
+    var kept = Chair { front_reach: if typed == "5 in" { 12 } else { 30 } }
+    dragged.enter(edit kept, "{to}")
+    expect_kept(tab, kept)
+  }
+}
+
+test "nothing that's half typed outlasts a file's chair, or the return of her own" {
+  set_time_limit(120s)
+  by_finger = each(false, true)
+  tab = open_with(Plan(30, 30), on_phone: by_finger)
+  open_file(tab, PlanFile { plan: Plan(30, 30), chair: Chair { width: 80 } })
+
+  // What she types before she takes the file's chair is part of her own.
+  for (typed, button, width) in [("60", "Use that chair", 80), ("90", "Bring mine back", 60)] {
+    tab.type("Chair width", typed)
+    if by_finger { tab.tap(button) } else { tab.click(button) }
+    wait(1s)
+    expect_kept(tab, Chair { width })
+  }
 }
