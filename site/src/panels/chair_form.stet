@@ -1,11 +1,11 @@
 // Where she enters her chair's measurements and her reach.
 import widgets/range_slider { Range }
-import widgets/toasts
 import ../drawing/wheelchair { Diagram }
 import ../rules/chair { Chair, HeightRange }
-import ../rules/measures { Measure, Refusal }
+import ../rules/measures { Measure }
 import ../rules/plan { tallest_bed }
 import ../state/design
+import ../state/typing
 
 table hint(measure: Measure) -> Str {
   :width         => "Across the wheels, with the hand rims"
@@ -15,20 +15,6 @@ table hint(measure: Measure) -> Str {
   :side_reach    => "How far past a wheel you can work"
   :lowest_soil   => "The lowest that you can work, above the ground"
   :highest_soil  => "The highest that you can work, above the ground"
-}
-
-fn notice(measure: Measure, refusal: Refusal) -> Text {
-  match refusal {
-    :unreadable => "Type a number, such as 66.5 or 26 in."
-    :outside_limits => "{measure.label} can be from {measure.least} to {measure.most} cm."
-    :heights_cross => "The lowest soil can't be above the highest."
-  }
-}
-
-fn enter(measure: Measure, typed: Str) {
-  design.change_chair(mine => measure.enter(edit mine, typed)) catch refusal {
-    toasts.show(notice(measure, refusal), kind: :warning)
-  }
 }
 
 pub view ChairForm() {
@@ -82,8 +68,10 @@ view Field(measure: Measure, centimeters: Int) {
       enterkeyhint="done"
       data-tip={hint(measure)}
       aria-description="{hint(measure)}, in centimeters unless you add mm or in"
-      value="{centimeters}"
-      on.change={enter(measure, value)}
+      value={typing.typed_in(measure) else "{centimeters}"}
+      on.input={typing.change(measure, value)}
+      on.keydown={if event.key == "Enter" { typing.finish() }}
+      on.blur={typing.finish()}
     />
   </label>
   <span aria-hidden="true">"cm"</span>
@@ -98,7 +86,7 @@ view FieldAndSlider(measure: Measure, centimeters: Int) {
       min={measure.least}
       max={measure.most}
       value={centimeters}
-      on.input={enter(measure, "{value}")}
+      on.input={typing.set_by_slider(measure, value)}
     />
   </div>
 }
@@ -121,8 +109,8 @@ view HeightsField(saved: HeightRange) {
   // unheard. That can also get the move refused, and then the handle goes back.
   fn save() {
     (before, moved) = (design.wheelchair.heights, @range)
-    if moved.low != before.lowest { enter(:lowest_soil, "{moved.low}") }
-    if moved.high != before.highest { enter(:highest_soil, "{moved.high}") }
+    if moved.low != before.lowest { typing.set_by_slider(:lowest_soil, moved.low) }
+    if moved.high != before.highest { typing.set_by_slider(:highest_soil, moved.high) }
     @range = handles_at(design.wheelchair.heights)
   }
 

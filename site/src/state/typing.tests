@@ -3,7 +3,6 @@ import test_tabs { BrowserTab, wait }
 import ./plan_file { PlanFile }
 import ../rules/chair { Chair }
 import ../rules/examples { Example }
-import ../rules/measures { Measure }
 import ../rules/plan { Plan }
 import ../visitor { fields_in, open_file, open_with, settle, slide, text_of }
 
