@@ -1,4 +1,5 @@
-import test_tabs { BrowserTab, css, role, wait }
+import test_tabs { BrowserTab, css, wait }
+import ../rules/chair { Width }
 import ../rules/examples { Example }
 import ../visitor { fields_in, open_file, open_with, settle, text_of }
 
@@ -8,8 +9,8 @@ fn open_with_her_chair() -> BrowserTab {
   open_with(Example.courtyard.plan(), gardener: Chair { width: 70, side_reach: 40 })
 }
 
-fn try_chair(tab: BrowserTab, theirs: Chair) {
-  open_file(tab, PlanFile { plan: Example.courtyard.plan(), chair: theirs })
+fn try_chair(tab: BrowserTab, theirs: Chair, plan: Plan = Example.courtyard.plan()) {
+  open_file(tab, PlanFile { plan, chair: theirs })
   press(tab, "Use that chair")
 }
 
@@ -47,4 +48,46 @@ test "once she has dismissed the notice, the chair that's kept counts as hers" {
   try_chair(tab, Chair { width: 80 })
   press(tab, "Bring mine back")
   expect fields_in(tab) == "60 110 150 30 55 40 100"
+}
+
+type Step = try_file(Width) | type_width(Width) | switch_lawn | bring_back | dismiss | reload
+type Steps = List<Step> where it.size <= 8
+
+test "whatever she does, there's at most one way back, and it gives her own chair" (steps: Steps) {
+  set_time_limit(120s)
+
+  // Hers is the chair on the screen, except that it's set aside while she's trying other people's.
+  var shown = Chair { width: 70, side_reach: 40 }
+  var set_aside: Chair? = none
+  tab = open_with(Plan(20, 20), gardener: shown)
+  for step in [Step.try_file(60)] + steps + [Step.try_file(80), :bring_back] {
+    match step {
+      :try_file(width) => if shown != (Chair { width }) {
+        try_chair(tab, Chair { width }, plan: Plan(20, 20))
+        if set_aside is none { set_aside = shown }
+        shown = Chair { width }
+      }
+      :type_width(width) => {
+        tab.type("Chair width", "{width}")
+        tab.press("enter")
+        shown.width = width
+      }
+      :switch_lawn => {
+        press(tab, "I can cross lawn")
+        shown.crosses_lawn = not shown.crosses_lawn
+      }
+      :bring_back => if set_aside.take() is some(hers) {
+        press(tab, "Bring mine back")
+        shown = hers
+      }
+      :dismiss => if set_aside.take() is not none { press(tab, "Dismiss") }
+      :reload => {
+        tab.reload()
+        set_aside = none
+      }
+    }
+
+    expect ways_back(tab) == if set_aside is none { 0 } else { 1 }
+    expect json.try_decode<Chair>(tab.stored(:local, "chair") else "") == shown
+  }
 }
