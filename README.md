@@ -68,6 +68,10 @@ The brief leaves the rest open, and these are the choices made here.
   2. What she typed is outside the field's limits, however slightly: "Chair width can be from 50 to
      100 cm.", with that field's name and limits.
   3. The kept heights would cross: "The lowest soil can't be above the highest." Equal is fine.
+- **A file's chair** is offered, and replaces hers only if she presses "Use that chair". One notice
+  then offers "Bring mine back", however many files' chairs she tries. That gives all that she had
+  before the first of them, even if she has changed a measurement since. Once she has pressed or
+  dismissed it, the chair that's kept counts as hers.
 - **A press more than 10 cm inside the house** paints nothing, even if she drags on from there to the
   patio. A press on the doorway drags the door, and a stroke that runs on over the house stops at
   the patio's edge.

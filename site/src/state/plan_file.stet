@@ -32,8 +32,7 @@ pub action open(file: File) {
   }
 }
 
-// The file may be from a friend or a builder, so its chair doesn't replace hers unasked. Undo only
-// covers the plan, so the way back to her own stays on the screen.
+// The file may be from a friend or a builder, so its chair doesn't replace hers unasked.
 fn offer(theirs: Chair) {
   if not await toasts.show_with_button(
     "This patio was planned for another chair.",
@@ -43,8 +42,15 @@ fn offer(theirs: Chair) {
   }
 
   design.catch_up()
-  hers = copy design.wheelchair
+  offer_way_back(design.wheelchair)
   design.change_chair(it => it = theirs)
+}
+
+// Undo only covers the plan, so the way back to her own chair stays on the screen. While it's
+// there, the chair that's kept isn't hers, and so a later call is skipped.
+action offer_way_back(hers: Chair) {
+  skip if running
+
   notice = "That chair has replaced your measurements."
   if await toasts.show_with_button(notice, "Bring mine back", duration: 0s) {
     design.change_chair(it => it = hers)
