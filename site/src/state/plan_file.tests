@@ -1,3 +1,4 @@
+import random
 import test_tabs { BrowserTab, css, wait }
 import ../rules/chair { Width }
 import ../rules/examples { Example }
@@ -50,24 +51,26 @@ test "once she has dismissed the notice, the chair that's kept counts as hers" {
   expect fields_in(tab) == "60 110 150 30 55 40 100"
 }
 
-type Step = try_file(Width) | type_width(Width) | switch_lawn | bring_back | dismiss | reload
-type Steps = List<Step> where it.size <= 8
+type Step = try_file | type_width | switch_lawn | bring_back | dismiss | reload
 
-test "whatever she does, there's at most one way back, and it gives her own chair" (steps: Steps) {
+test "whatever she does, there's at most one way back, and it gives her own chair" {
   set_time_limit(120s)
+  var dice = random.new(each(0..8))
 
   // Hers is the chair on the screen, except that it's set aside while she's trying other people's.
   var shown = Chair { width: 70, side_reach: 40 }
   var set_aside: Chair? = none
   tab = open_with(Plan(20, 20), gardener: shown)
-  for step in [Step.try_file(60)] + steps + [Step.try_file(80), :bring_back] {
+  for _ in 0..30 {
+    step: Step = if dice.below(3) == 0 { :try_file } else { Step.all[dice.below(Step.all.size)] }
+    width = Width(50 + dice.below(51))
     match step {
-      :try_file(width) => if shown != (Chair { width }) {
+      :try_file => if shown != (Chair { width }) {
         try_chair(tab, Chair { width }, plan: Plan(20, 20))
         if set_aside is none { set_aside = shown }
         shown = Chair { width }
       }
-      :type_width(width) => {
+      :type_width => {
         tab.type("Chair width", "{width}")
         tab.press("enter")
         shown.width = width
