@@ -1,10 +1,10 @@
 import json
-import test_tabs { BrowserTab, wait }
+import test_tabs { BrowserTab, css, wait }
 import ./plan_file { PlanFile }
 import ../rules/chair { Chair }
 import ../rules/examples { Example }
 import ../rules/plan { Plan }
-import ../visitor { fields_in, open_file, open_with, settle, slide, text_of }
+import ../visitor { drawn, fields_in, open_file, open_with, point, settle, slide, text_of }
 
 with test_tabs
 
@@ -76,4 +76,42 @@ test "nothing that's half typed outlasts a file's chair, or the return of her ow
     wait(1s)
     expect_kept(tab, Chair { width })
   }
+}
+
+// A paved patio, 5 m across and 4 m out, with the door at 200 to 290.
+fn paved() -> Plan {
+  var patio = Plan(50, 40)
+  patio.place_door(20, 9)
+  patio
+}
+
+test "a click that ends an entry acts on the cell that was pointed at" {
+  set_time_limit(120s)
+  (typed, kept) = each(("160", "160"), ("48 in", "122"))
+  tool = each("Wall", "Try a spot")
+  tab = open_with(paved())
+  tab.click(tool)
+  tab.type("Chair length", typed)
+  point(tab, 8, 9)
+  expect text_of(tab, ".readout").starts_with("0.8 m across, 0.9 m out")
+
+  tab.pointer_down()
+  tab.pointer_up()
+  settle()
+  expect tab.value("Chair length") == kept and tab.value("Chair length slider") == kept
+  if tool == "Wall" {
+    expect drawn(tab, "wall") == "M80 90H90v10H80z"
+  } else {
+    expect (tab.attribute(css(".target"), "transform") else "").starts_with("translate(85 95)")
+  }
+}
+
+test "a click that ends an entry turns on the switch that was pointed at" {
+  tab = open_with(Example.courtyard.plan())
+  tab.type("Turning space", "120")
+  tab.point_at("I can cross lawn", 10.0, 10.0)
+  tab.pointer_down()
+  tab.pointer_up()
+  expect_kept(tab, Chair { turning_space: 120, crosses_lawn: true })
+  expect tab.is_checked("I can cross lawn")
 }
