@@ -1,10 +1,12 @@
 import json
 import test_tabs { BrowserTab, css, wait }
 import ./plan_file { PlanFile }
-import ../rules/chair { Chair }
+import ../rules/chair { Chair, HeightRange }
 import ../rules/examples { Example }
 import ../rules/plan { Plan }
-import ../visitor { drawn, fields_in, open_file, open_with, point, settle, slide, text_of }
+import ../visitor {
+  drawn, fields_in, handle_for, open_file, open_with, point, settle, slide, text_of,
+}
 
 with test_tabs
 
@@ -114,4 +116,95 @@ test "a click that ends an entry turns on the switch that was pointed at" {
   tab.pointer_up()
   expect_kept(tab, Chair { turning_space: 120, crosses_lawn: true })
   expect tab.is_checked("I can cross lawn")
+}
+
+type Device = laptop | narrow_window | phone
+
+// A mouse's button stays down for long enough that a survey could come back meanwhile.
+fn Device.press(self, tab: BrowserTab, target: Str, x: F64, y: F64, slide_to: F64? = none) {
+  if self == :phone {
+    tab.finger_down(target, x, y)
+    if slide_to is some(end) { tab.finger_move(target, end, y) }
+    tab.finger_up()
+  } else {
+    tab.point_at(target, x, y)
+    tab.pointer_down()
+    settle()
+    if slide_to is some(end) { tab.point_at(target, end, y) }
+    tab.pointer_up()
+  }
+
+  wait(1s)
+}
+
+type Target = spot | tool | cell | door | lawn | gravel | field | slider | soil_handle | save
+
+// Presses the target, and expects what it should do. `kept` has already taken her entry.
+fn Target.expect_to_act(self, tab: BrowserTab, device: Device, edit kept: Chair) {
+  match self {
+    :spot => {
+      device.press(tab, css("#plan"), 85.0, 95.0)
+      expect (tab.attribute(css(".target"), "transform") else "").starts_with("translate(85 95)")
+    }
+    :tool => {
+      device.press(tab, "Wall", 20.0, 20.0)
+      expect text_of(tab, ".tools [aria-pressed=true]") == "Wall"
+    }
+    :cell => {
+      device.press(tab, css("#plan"), 485.0, 395.0)
+      expect drawn(tab, "wall") == "M480 390H490v10H480z"
+    }
+    :door => {
+      device.press(tab, css("#plan"), 205.0, -15.0, slide_to: 305.0)
+      expect tab.attribute(css(".door"), "transform") == "translate(300 0)"
+    }
+    :lawn => {
+      device.press(tab, "I can cross lawn", 10.0, 10.0)
+      kept.crosses_lawn = true
+    }
+    :gravel => {
+      device.press(tab, css("label", text: "I can cross gravel"), 100.0, 10.0)
+      kept.crosses_gravel = true
+    }
+    :field => {
+      device.press(tab, "Side reach", 20.0, 15.0)
+      expect tab.is_focused("Side reach")
+    }
+    :slider | :soil_handle => {
+      measure: Measure = if self == :slider { :side_reach } else { :highest_soil }
+      (slider, from) = handle_for(tab, measure, measure.of(kept))
+      device.press(tab, slider, from, 12.0, slide_to: handle_for(tab, measure, 80).1)
+      measure.enter(edit kept, "80")
+    }
+    :save => {
+      device.press(tab, "Save", 15.0, 15.0)
+      expect json.decode<PlanFile>(tab.downloads()[0].text()).chair == kept
+    }
+  }
+}
+
+test "whatever she presses, by mouse or by finger, acts as her entry is taken or refused" {
+  set_time_limit(240s)
+  (device, is_refused) = (each(Device.all), each(false, true))
+  tab = open_with(paved(), on_phone: device == :phone)
+  if device == :narrow_window { tab.resize(390, 800) }
+  var kept = Chair {}
+  for target in Target.all {
+    // A length moves the plan, the turning note and the results. A refusal's notice covers things.
+    length = if kept.length == 160 { 70 } else { 160 }
+    tab.type("Chair length", if is_refused { "long" } else { "{length}" })
+    if not is_refused { kept.length = length }
+    target.expect_to_act(tab, device, edit kept)
+    expect tab.is_visible("Type a number, such as 66.5 or 26 in.") == is_refused
+    expect_kept(tab, kept)
+    if is_refused { tab.click("Dismiss") }
+  }
+}
+
+test "a soil handle that she drags is the one she pointed at, though her entry moves it" {
+  tab = open_with(paved(), gardener: Chair { heights: HeightRange { lowest: 60, highest: 70 } })
+  tab.type("Highest soil", "150")
+  (slider, from) = handle_for(tab, :highest_soil, 70)
+  Device.laptop.press(tab, slider, from, 12.0, slide_to: handle_for(tab, :highest_soil, 90).1)
+  expect_kept(tab, Chair { heights: HeightRange { lowest: 60, highest: 90 } })
 }
