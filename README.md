@@ -58,8 +58,10 @@ The brief leaves the rest open, and these are the choices made here.
   a 70.1 cm chair isn't sent through a 70 cm gap.
 - **Soil height** has two such fields, Lowest soil and Highest soil, each from 0 to 150 cm. Its
   slider follows them, so it goes in steps of 1 cm. Moving one handle leaves the other height alone.
-- **An entry ends** when she presses Enter, leaves its field or moves a measurement's slider. It's
-  taken or refused first, and the slider then has the last word.
+- **An entry ends** when she presses Enter, leaves its field, presses the plan or moves a
+  measurement's slider. It's taken or refused first, and the slider then has the last word. Any other
+  press ends it as she lets go, so nothing moves from under her, and the press acts on what she
+  pointed at.
 - **A finger moves a slider** only by dragging it sideways, from its handle or its track. A swipe that
   scrolls, a pinch and a tap all leave it alone.
 - **A refused entry** gets the first of these notices that applies, and its field goes back to what

@@ -71,7 +71,7 @@ view Field(measure: Measure, centimeters: Int) {
       value={typing.typed_in(measure) else "{centimeters}"}
       on.input={typing.change(measure, value)}
       on.keydown={if event.key == "Enter" { typing.finish() }}
-      on.blur={typing.finish()}
+      on.blur={typing.leave()}
     />
   </label>
   <span aria-hidden="true">"cm"</span>

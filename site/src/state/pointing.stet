@@ -2,6 +2,7 @@
 import ./design
 import ./painting
 import ./ride
+import ./typing
 import ../drawing/surround { Frame }
 import ../rules/plan { Cell, cell_size }
 
@@ -66,6 +67,7 @@ pub fn move(event: PointerEvent) {
 pub fn release(event: PointerEvent) {
   if @held_by != event.id { return }
   @held_by = none
+  typing.finish_after_press()
   if painting.under_way is not none {
     painting.finish()
   } else if painting.tool == :ride and position(event).1 >= 0.0 {

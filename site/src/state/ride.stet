@@ -2,6 +2,7 @@
 import worker
 import ./design
 import ./painting
+import ./typing
 import ../rules/chair { Chair }
 import ../rules/plan { Cell, Plan }
 import ../rules/survey { Visit }
@@ -34,6 +35,8 @@ pub live placement: Placement? = if @visit?.trip is some(route) {
 pub action go_to(cell: Cell) {
   restart if running
 
+  // The press that picked the cell may be about to change her chair.
+  await until not typing.finish_after_press.running
   (plan, chair) = (copy painting.shown, copy design.wheelchair)
   answer = await worker.run(() => survey.visit(plan, chair, cell))
   found = answer else survey.visit(plan, chair, cell)

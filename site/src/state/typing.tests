@@ -208,3 +208,22 @@ test "a soil handle that she drags is the one she pointed at, though her entry m
   Device.laptop.press(tab, slider, from, 12.0, slide_to: handle_for(tab, :highest_soil, 90).1)
   expect_kept(tab, Chair { heights: HeightRange { lowest: 60, highest: 90 } })
 }
+
+test "an entry isn't lost if she types in the next field before the button comes up" {
+  tab = open_with(paved())
+  tab.type("Chair width", "70")
+  tab.point_at("Side reach", 20.0, 15.0)
+  tab.pointer_down()
+  tab.type("Side reach", "40")
+  tab.pointer_up()
+  tab.press("enter")
+  expect_kept(tab, Chair { width: 70, side_reach: 40 })
+}
+
+test "a press in the field that she's typing in doesn't end the entry" {
+  tab = open_with(paved())
+  tab.type("Chair width", "7")
+  tab.click("Chair width")
+  wait(1s)
+  expect tab.value("Chair width") == "7" and tab.value("Chair width slider") == "65"
+}
