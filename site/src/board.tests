@@ -1,9 +1,10 @@
 import json
 import test_tabs { BrowserTab, css, open_tab }
 import ./rules/chair { Chair, Length }
+import ./rules/examples { Example }
 import ./rules/plan { CellCount, Plan }
 import ./rules/sketches { covered_in }
-import ./visitor { drag, drawn, open_with, point, settle, text_of }
+import ./visitor { drag, drawn, open_with, point, settle, swipe, text_of }
 
 with test_tabs
 
@@ -131,6 +132,21 @@ test "the door slides along the house" {
   drag(tab, (4, -1), (40, -1))
   expect tab.attribute(css(".door"), "transform") == "translate(210 0)"
   expect tab.count(css("#plan path.soil")) == 0
+}
+
+fn door_in(tab: BrowserTab) -> Text { tab.attribute(css(".door"), "transform") else "" }
+
+test "a finger drags the door while Try a spot is chosen, and scrolls from the patio" {
+  set_time_limit(120s)
+  tab = open_with(Example.courtyard.plan(), on_phone: true)
+  expect not swipe(tab, css("#plan"), (165.0, -55.0), (100.0, 0.0))
+  expect door_in(tab) == "translate(220 0)"
+  tab.tap("Undo")
+  expect door_in(tab) == "translate(120 0)"
+
+  expect swipe(tab, css("#plan"), (200.0, 200.0), (0.0, -200.0))
+  expect door_in(tab) == "translate(120 0)" and tab.is_disabled("Undo")
+  expect tab.count(css(".target")) == 0
 }
 
 test "the doorway is drawn as wide as the door, and as deep as the chair is long, rounded up" {
