@@ -1,10 +1,11 @@
 import json
-import test_tabs { BrowserTab, css, open_tab }
+import test_tabs { BrowserTab, css, open_tab, wait }
 import ./rules/chair { Chair, Length }
 import ./rules/examples { Example }
 import ./rules/plan { CellCount, Plan }
 import ./rules/sketches { covered_in }
-import ./visitor { drag, drawn, open_with, point, settle, swipe, text_of }
+import ./state/painting { Tool }
+import ./visitor { drag, drawn, open_with, point, send_to, settle, swipe, text_of }
 
 with test_tabs
 
@@ -147,6 +148,53 @@ test "a finger drags the door while Try a spot is chosen, and scrolls from the p
   expect swipe(tab, css("#plan"), (200.0, 200.0), (0.0, -200.0))
   expect door_in(tab) == "translate(120 0)" and tab.is_disabled("Undo")
   expect tab.count(css(".target")) == 0
+}
+
+// The door is at 120 to 200 across, which is narrow enough to get a marker on its threshold.
+fn with_narrow_door() -> Plan {
+  var narrow = Plan(50, 40)
+  narrow.place_door(12, 8)
+  narrow
+}
+
+test "with any tool, a finger drags the door from any part of the doorway, whatever is drawn on it" {
+  set_time_limit(120s)
+  tab = open_with(with_narrow_door(), on_phone: true)
+  send_to(tab, 16, 20)
+  tab.tap(css(".tools button", text: each(Tool.all).label))
+  wait(3s)
+
+  // These are two corners, the marker, the chair's route and the label.
+  for from in [(123.0, -3.0), (197.0, -107.0), (160.0, -6.0), (160.0, -40.0), (165.0, -120.0)] {
+    expect not swipe(tab, css("#plan"), from, (100.0, 20.0))
+    expect door_in(tab) == "translate(220 0)"
+    tab.tap("Undo")
+    wait(1s)
+  }
+}
+
+test "with Try a spot, a swipe scrolls from anywhere round the doorway" {
+  set_time_limit(120s)
+  tab = open_with(with_narrow_door(), on_phone: true)
+  for from in [(117.0, -55.0), (203.0, -55.0), (160.0, 6.0), (400.0, -55.0)] {
+    expect swipe(tab, css("#plan"), from, (0.0, -100.0))
+    expect tab.is_disabled("Undo") and tab.count(css(".target")) == 0
+  }
+}
+
+test "two fingers zoom the plan, even if one is on the doorway" {
+  set_time_limit(120s)
+  tab = open_with(with_narrow_door(), on_phone: true)
+  tab.tap(each("Try a spot", "Wall"))
+  tab.finger_down(css("#plan"), 165.0, -55.0)
+  tab.finger_down(css("#plan"), 265.0, 45.0, finger: 2)
+  tab.finger_move(css("#plan"), 465.0, 245.0, finger: 2)
+  tab.finger_move(css("#plan"), 105.0, -55.0)
+  tab.finger_up()
+  tab.finger_up(finger: 2)
+
+  // The browser has taken the gesture over, or else the door would have moved.
+  expect door_in(tab) == "translate(120 0)" and tab.is_disabled("Undo")
 }
 
 test "the doorway is drawn as wide as the door, and as deep as the chair is long, rounded up" {
