@@ -77,6 +77,8 @@ The brief leaves the rest open, and these are the choices made here.
 - **A press more than 10 cm inside the house** paints nothing, even if she drags on from there to the
   patio. A press on the doorway drags the door, and a stroke that runs on over the house stops at
   the patio's edge.
+- **The door can be dragged with any tool,** by mouse or by finger. With **Try a spot**, a swipe
+  anywhere else on the plan scrolls the page.
 - **The doorway** is level floor behind the door, as wide as the door, with wall at each side. It's
   as deep as the chair is long, rounded up to 10 cm. She starts wholly in it, facing straight out,
   anywhere that she fits, and a round trip ends wholly in it, facing in. She moves there as on

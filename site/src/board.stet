@@ -46,19 +46,21 @@ pub view Board() {
         <ground.BedFrames plan={@shown}/>
       </svg>
       <Surround plan={@shown} gardener={design.wheelchair}/>
-      <open_door.Leaves plan={@shown} unit={@frame.unit}/>
-      if results.latest is some(found) and spread.is_over {
-        <markers.TurningCircles found={found} unit={@frame.unit}/>
-        <markers.BedLabels found={found} unit={@frame.unit}/>
-        <markers.Pins
-          found={found}
-          findings={results.findings}
-          pointed_out={results.pointed_out}
-          unit={@frame.unit}
-        />
-      }
-      <Ride unit={@frame.unit}/>
-      <Pointer unit={@frame.unit}/>
+      <g class="overlay">
+        <open_door.Leaves plan={@shown} unit={@frame.unit}/>
+        if results.latest is some(found) and spread.is_over {
+          <markers.TurningCircles found={found} unit={@frame.unit}/>
+          <markers.BedLabels found={found} unit={@frame.unit}/>
+          <markers.Pins
+            found={found}
+            findings={results.findings}
+            pointed_out={results.pointed_out}
+            unit={@frame.unit}
+          />
+        }
+        <Ride unit={@frame.unit}/>
+        <Pointer unit={@frame.unit}/>
+      </g>
     </svg>
     <p id="plan-keys">
       "Arrows move, and Shift goes faster. Enter picks a spot, or starts and ends a stroke."

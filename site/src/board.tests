@@ -165,7 +165,7 @@ test "with any tool, a finger drags the door from any part of the doorway, whate
   wait(3s)
 
   // These are two corners, the marker, the chair's route and the label.
-  for from in [(123.0, -3.0), (197.0, -107.0), (160.0, -6.0), (160.0, -40.0), (165.0, -120.0)] {
+  for from in [(123.0, -3.0), (197.0, -107.0), (165.0, -6.0), (155.0, -40.0), (165.0, -120.0)] {
     expect not swipe(tab, css("#plan"), from, (100.0, 20.0))
     expect door_in(tab) == "translate(220 0)"
     tab.tap("Undo")

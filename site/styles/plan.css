@@ -35,7 +35,7 @@
 .doorway-sides { fill: #6b6660 }
 .doorway { fill: #f6e7cb }
 .threshold { stroke: #24618c }
-.doorway-label { fill: #24618c; pointer-events: none }
+.doorway-label { fill: #24618c }
 .doorway-label text { fill: white; font-weight: 600 }
 .open-door { fill: #24618c; stroke: #24618c }
 .open-door.blocked { fill: #c0281a; stroke: #c0281a }
@@ -98,7 +98,11 @@
 .arms-length { fill: #d8f5a859; stroke: #3f9152; stroke-width: 2; stroke-dasharray: 5 4 }
 
 /* Painting */
-.door { cursor: ew-resize }
+/* The door is dragged with any tool, so a finger on it never scrolls. It's a block because an inline
+   element ignores touch-action, and what's drawn over it or beside it lets presses through. */
+.door { display: block; cursor: ew-resize; touch-action: pinch-zoom }
+.grip { fill: transparent }
+.doorway-sides, .doorway-label, .overlay { pointer-events: none }
 .cursor { fill: none; stroke: var(--ink); filter: drop-shadow(0 0 1px white) }
 .tag rect { fill: var(--ink); opacity: .88 }
 .tag text { fill: white; font-size: 13px; font-weight: 600 }
@@ -107,7 +111,7 @@
 #plan.riding { cursor: pointer; touch-action: manipulation }
 .route { fill: none; stroke: #17496e; stroke-linecap: round }
 .route.reversing { stroke: #c25400 }
-#rider { filter: drop-shadow(1px 2px 2px #0005); pointer-events: none }
+#rider { filter: drop-shadow(1px 2px 2px #0005) }
 .target {
   fill: none;
   stroke-width: 3.5;

@@ -30,6 +30,8 @@ pub view Surround(plan: Plan, gardener: Chair) {
   <rect class="house" x="-4" y={@frame.top} width={@width + 8} height={-@frame.top}/>
   <rect class="wall" x="-4" y={-10.0 * @unit} width={@width + 8} height={10.0 * @unit}/>
   <g class="door" transform="translate({plan.door.column * cell_size} 0)">
+    // The door is dragged from anywhere on this, which takes in its label.
+    <path class="grip" d="M0 0V{@frame.top}H{plan.door.cells * cell_size}V0z"/>
     <Doorway
       width={plan.door.cells * cell_size}
       depth={doorway_rows(gardener) * cell_size}
@@ -48,7 +50,7 @@ pub view Surround(plan: Plan, gardener: Chair) {
 view Doorway(width: Int, depth: Int, unit: F64) {
   live side = 5.0 * unit
 
-  // This runs on under the label, which drags the door too.
+  // This runs on under the label.
   <path
     class="doorway-sides"
     d="M0 0H{-@side}V{F64(-depth) - 19.0 * unit}H{F64(width) + @side}V0z"
