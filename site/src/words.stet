@@ -69,7 +69,7 @@ pub fn describe(found: Survey, cell: Cell) -> Text {
 pub fn outcome(visit: Visit, plan: Plan, gardener: Chair) -> Text {
   trip = visit.trip else return refusal(visit, plan, gardener)
   success = if visit.verdict == :reachable { "You can reach this soil" } else { "You can get here" }
-  ride = "{success} after a {meters(trip.length())} ride"
+  ride = "{success} after a ride of {meters(trip.length())}"
   if visit.is_round_trip { return "{ride}, and back, with no reversing." }
   if trip.reverses() {
     "{ride}, some of it in reverse."

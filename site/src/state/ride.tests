@@ -18,7 +18,7 @@ test "the chair waits in the doorway, and rolls to the soil that's picked" {
   wait(2s)
   expect rider(tab) == "translate(95 305) rotate(90)"
   expect text_of(tab, "#outcome")
-    == "You can reach this soil after a 3.6 m ride. You'd have to reverse to get back."
+    == "You can reach this soil after a ride of 3.6 m. You'd have to reverse to get back."
   expect drawn(tab, "reversing") == "" and tab.count(css("#plan .arms-length")) == 1
 }
 
@@ -80,7 +80,7 @@ test "a second pick takes over from the first, and a change to the plan clears t
   wait(3s)
   expect rider(tab) == "translate(95 105) rotate(90)"
   expect text_of(tab, "#outcome")
-    == "You can get here after a 1.6 m ride, and back, with no reversing."
+    == "You can get here after a ride of 1.6 m, and back, with no reversing."
 
   tab.click("Wall")
   drag(tab, (0, 18), (3, 18))
@@ -112,12 +112,12 @@ test "a route that has to reverse says so, and draws that part apart" {
   // Her seat only gets beside the corner of this bed by shunting to and fro.
   tab = open_with(Example.courtyard.plan())
   send_to(tab, 5, 44)
-  expect text_of(tab, "#outcome").ends_with("ride, some of it in reverse.")
+  expect text_of(tab, "#outcome").ends_with(" m, some of it in reverse.")
   expect drawn(tab, "reversing") != ""
 
   // Shunting would get her nearer to the next cell too, but she can reach that one without it.
   send_to(tab, 6, 44)
-  expect text_of(tab, "#outcome").ends_with("ride. You'd have to reverse to get back.")
+  expect text_of(tab, "#outcome").ends_with(" m. You'd have to reverse to get back.")
   expect drawn(tab, "reversing") == ""
 }
 
@@ -141,7 +141,7 @@ test "the chair follows a path that's brushed on a gentle slant" {
   tab.click("Try a spot")
   send_to(tab, 66, 26)
   expect text_of(tab, "#outcome").starts_with("You can get here after")
-  expect text_of(tab, "#outcome").ends_with("ride. You'd have to reverse to get back.")
+  expect text_of(tab, "#outcome").ends_with(" m. You'd have to reverse to get back.")
   expect text_of(tab, ".readout") == "6.6 m across, 2.6 m out · Paving · needs reversing"
 
   tab.click(css(".tools button", text: "Bed"))
