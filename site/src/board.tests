@@ -338,3 +338,14 @@ test "the cursor shows just while its cell is on the patio, whatever size that b
   expect (tab.count(css(".cursor")) == 1) == is_on_patio
   expect text_of(tab, ".readout").starts_with("2.1 m across, 2.0 m out · Paving") == is_on_patio
 }
+
+test "the door's marker is drawn over the waiting chair" {
+  set_time_limit(120s)
+  var courtyard = Example.courtyard.plan()
+  courtyard.place_door(12, 8)
+  tab = open_with(courtyard)
+  wait(5s)
+  expect tab.texts(css(".findings b"))[0] == "Door, 80 cm"
+  expect tab.bounding_box(css(".marker", text: "1")).overlaps(tab.bounding_box(css("#rider")))
+  expect tab.count(css("#rider ~ g .marker", text: "1")) == 1
+}
