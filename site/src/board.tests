@@ -349,3 +349,12 @@ test "the door's marker is drawn over the waiting chair" {
   expect tab.bounding_box(css(".marker", text: "1")).overlaps(tab.bounding_box(css("#rider")))
   expect tab.count(css("#rider ~ g .marker", text: "1")) == 1
 }
+
+test "nothing but what she points at is drawn over a marker, wherever the chair is" {
+  set_time_limit(120s)
+  tab = open_with(with_narrow_door())
+  if each(false, true) { send_to(tab, 16, 1) }
+  wait(5s)
+  expect tab.count(css(".marker")) == 1 and tab.count(css("#rider")) == 1
+  expect tab.count(css("g:has(> .marker) ~ :not(.target, .cursor)")) == 0
+}
