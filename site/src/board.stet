@@ -51,6 +51,10 @@ pub view Board() {
         if results.latest is some(found) and spread.is_over {
           <markers.TurningCircles found={found} unit={@frame.unit}/>
           <markers.BedLabels found={found} unit={@frame.unit}/>
+        }
+        <Ride unit={@frame.unit}/>
+        // These go over the chair, which would otherwise hide the door's number as it waits.
+        if results.latest is some(found) and spread.is_over {
           <markers.Pins
             found={found}
             findings={results.findings}
@@ -58,7 +62,9 @@ pub view Board() {
             unit={@frame.unit}
           />
         }
-        <Ride unit={@frame.unit}/>
+        if painting.tool == :ride and ride.visit is some(visit) {
+          <rider.Target visit={visit} unit={@frame.unit}/>
+        }
         <Pointer unit={@frame.unit}/>
       </g>
     </svg>
@@ -86,7 +92,6 @@ view Ride(unit: F64) {
         is_reaching={ride.visit?.verdict == :reachable and not ride.is_rolling}
       />
     }
-    if ride.visit is some(visit) { <rider.Target visit={visit} unit={unit}/> }
   }
 }
 
