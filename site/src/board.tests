@@ -259,6 +259,22 @@ test "a press paints the first row from up to 10 cm inside the house" {
   }
 }
 
+// The corner of the cell that's outlined, and the place that the line under the plan gives.
+fn pointed_at(tab: BrowserTab) -> Text {
+  place = text_of(tab, ".readout").cut_text(" · ").0
+  if tab.count(css(".cursor")) == 0 { return place }
+  corner = ["x", "y"].map(name => tab.attribute(css(".cursor"), name) else "")
+  "{corner.join(" ")}: {place}"
+}
+
+test "pointing deep in the house outlines and describes no cell" {
+  tab = ready_to_wall()
+  tab.point_at(css("#plan"), 55.0, -5.0)
+  expect pointed_at(tab) == "50 0: 0.5 m across, 0.0 m out"
+  tab.point_at(css("#plan"), 55.0, -75.0)
+  expect pointed_at(tab) == ""
+}
+
 test "a press deep in the house doesn't finish the keyboard's stroke" {
   tab = ready_to_wall()
   tab.press_in(css("#plan"), "enter")
