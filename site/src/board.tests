@@ -275,6 +275,39 @@ test "pointing deep in the house outlines and describes no cell" {
   expect pointed_at(tab) == ""
 }
 
+test "a cell is outlined and described just where a press would paint it" {
+  set_time_limit(120s)
+  tab = ready_to_wall()
+  for x in [5, 195, 245, 295, 495] {
+    for y in [-125, -75, -11, -9, 5, 395] {
+      // A press on the doorway drags the door.
+      if x == 245 and -10 < y < 0 { continue }
+      tab.point_at(css("#plan"), F64(x), F64(y))
+      before = pointed_at(tab)
+      tab.pointer_down()
+      tab.pointer_up()
+      expect pointed_at(tab) == before and tab.is_enabled("Undo") == (before != "")
+      if before != "" {
+        expect drawn(tab, "wall").starts_with("M{before.cut(':').0}H")
+        tab.press("ctrl+z")
+      }
+    }
+  }
+}
+
+test "a stroke or the door keeps its cell while it's dragged over the house" {
+  tab = ready_to_wall()
+  tab.click("Brush")
+  tab.type("Brush width", "1")
+  (column, row) = each((5, 2), (24, -5))
+  point(tab, column, row)
+  tab.pointer_down()
+  point(tab, 8, -8)
+  expect pointed_at(tab) == "80 0: 0.8 m across, 0.0 m out"
+  tab.pointer_up()
+  expect pointed_at(tab) == "" and tab.is_enabled("Undo")
+}
+
 test "a press deep in the house doesn't finish the keyboard's stroke" {
   tab = ready_to_wall()
   tab.press_in(css("#plan"), "enter")
