@@ -76,7 +76,8 @@ The brief leaves the rest open, and these are the choices made here.
   dismissed it, the chair that's kept counts as hers.
 - **A press more than 10 cm inside the house** paints nothing, even if she drags on from there to the
   patio. A press on the doorway drags the door, and a stroke that runs on over the house stops at
-  the patio's edge.
+  the patio's edge. Pointing that far inside the house outlines and describes no cell, unless a
+  stroke or a drag is under way.
 - **The door can be dragged with any tool,** by mouse or by finger. With **Try a spot**, a swipe
   anywhere else on the plan scrolls the page.
 - **The doorway** is level floor behind the door, as wide as the door, with wall at each side. It's

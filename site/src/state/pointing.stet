@@ -41,17 +41,19 @@ fn nearest_cell(event: PointerEvent) -> Cell {
   }
 }
 
+fn is_deep_in_house(event: PointerEvent) -> Bool { -position(event).1 > slack_at_house }
+
 pub fn press(event: PointerEvent) {
   if event.button != 0 or is_another_pointer(event) { return }
   cell = nearest_cell(event)
   door = design.layout.door
-  indoors = -position(event).1
   (@pointed_at, @held_by) = (cell, event.id)
-  if indoors > 0.0 and door.column <= cell.column < door.column + door.cells {
+  if position(event).1 < 0.0 and door.column <= cell.column < door.column + door.cells {
     painting.grab_door(cell)
-  } else if indoors > slack_at_house {
+  } else if is_deep_in_house(event) {
     // Otherwise the pointer would go on to finish a stroke that the keyboard began.
     painting.abandon()
+    leave()
   } else {
     painting.begin_stroke(cell)
   }
@@ -62,6 +64,7 @@ pub fn move(event: PointerEvent) {
   cell = nearest_cell(event)
   @pointed_at = cell
   if @held_by is not none { painting.drag_to(cell) }
+  if is_deep_in_house(event) { leave() }
 }
 
 pub fn release(event: PointerEvent) {
@@ -73,6 +76,8 @@ pub fn release(event: PointerEvent) {
   } else if painting.tool == :ride and position(event).1 >= 0.0 {
     ride.go_to(nearest_cell(event))
   }
+
+  if is_deep_in_house(event) { leave() }
 }
 
 pub fn cancel(event: PointerEvent) {
@@ -81,6 +86,7 @@ pub fn cancel(event: PointerEvent) {
   painting.abandon()
 }
 
+// The pointer is on no cell, though an edit that's under way keeps its own.
 pub fn leave() {
   if painting.under_way is none { @pointed_at = none }
 }
