@@ -2,6 +2,12 @@
 // page. This holds every slider still until the finger is dragging it sideways.
 import browser
 
+// A finger that has gone fewer pixels than this has no direction yet, and can't have begun a
+// scroll.
+const wobble = 5.0
+
+type Gesture = unsure | sideways | scroll_or_pinch
+
 // A slider that's being held at `value`, and the finger that landed on it.
 data Hold {
   slider: HTMLInputElement,
@@ -9,18 +15,19 @@ data Hold {
   finger: Int,
   x: F64,
   y: F64,
-  may_drag: Bool = true,
+  gesture: Gesture = :unsure,
 }
 
 var holds: List<Hold> = []
 
-// These listeners capture, so that they hear each event before a slider's own handlers do.
+// These listeners capture, so that they hear each event before a slider's own handlers do. A finger
+// that scrolls sends no more pointer events, so only its touch events say when it lifts.
 pub fn guard_sliders() {
   window.on_touchstart(event => land(event), capture: true, passive: true)
-  window.on_touchmove(event => move(event), capture: true, passive: true)
+  window.on_pointermove(event => move(event), capture: true)
+  window.on_pointercancel(_ => rule_out_drags(), capture: true)
   window.on_touchend(event => lift(event), capture: true)
   window.on_touchcancel(event => lift(event), capture: true)
-  window.on_pointercancel(_ => rule_out_drags(), capture: true)
   window.on_input(event => hold_still(event), capture: true)
 }
 
@@ -32,23 +39,33 @@ fn land(event: TouchEvent) {
       slider,
       value: slider.value,
       finger: touch.identifier,
-      x: touch.client_x,
-      y: touch.client_y,
+      x: touch.screen_x,
+      y: touch.screen_y,
     })
   }
 
   if event.touches.size > 1 { rule_out_drags() }
 }
 
-// The browser has begun to scroll, or a second finger has made this a pinch.
-fn rule_out_drags() {
-  for edit hold in @holds { hold.may_drag = false }
+// The browser only says that it's scrolling a little after it has decided to, and it may have
+// decided at any of the moves that one event stands for.
+fn move(event: browser.PointerEvent) {
+  for edit hold in @holds {
+    for to in moves_in(event) {
+      (across, down) = ((to.screen_x - hold.x).abs(), (to.screen_y - hold.y).abs())
+      if hold.gesture == :scroll_or_pinch or max(across, down) < wobble { continue }
+      hold.gesture = if across > down { :sideways } else { :scroll_or_pinch }
+    }
+  }
 }
 
-fn move(event: TouchEvent) {
-  [touch] = event.touches else return
-  (x, y) = (touch.client_x, touch.client_y)
-  @holds.retain(hold => not (hold.may_drag and (x - hold.x).abs() > (y - hold.y).abs()))
+// A browser only lists them for a page that's served securely.
+fn moves_in(event: browser.PointerEvent) -> List<browser.PointerEvent> {
+  event.get_coalesced_events() catch _ { [event] }
+}
+
+fn rule_out_drags() {
+  for edit hold in @holds { hold.gesture = :scroll_or_pinch }
 }
 
 fn lift(event: TouchEvent) {
@@ -56,7 +73,9 @@ fn lift(event: TouchEvent) {
   @holds.retain(hold => down.has(hold.finger))
 }
 
+// Once a slider has moved, the finger may wander as it likes.
 fn hold_still(event: Event) {
+  @holds.retain(hold => hold.gesture != :sideways)
   for hold in @holds {
     if hold.slider.is_same_node(event.target?.as<Node>()) {
       hold.slider.value = hold.value

@@ -77,6 +77,20 @@ test "no swipe that could scroll changes any slider, wherever on it the finger l
   }
 }
 
+test "a swipe that has begun to scroll changes nothing when it curves sideways" {
+  (tab, sliders) = Panel.chair.open()
+  before = state_of(tab, sliders)
+  bring_into_view(tab, "Highest soil slider")
+  tab.finger_down("Highest soil slider", 20.0, 12.0)
+  for (x, y) in [(35.0, -8.0), (57.0, -20.0), (130.0, -32.0)] {
+    tab.finger_move("Highest soil slider", x, y)
+  }
+
+  tab.finger_up()
+  settle()
+  expect state_of(tab, sliders) == before
+}
+
 test "a finger can drag each slider sideways, either way" {
   set_time_limit(120s)
   (tab, sliders) = each(Panel.all).open()
