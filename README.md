@@ -45,6 +45,9 @@ courtyard. A notice says so for each, until you dismiss it or change that thing.
    nothing that she'd have by coming right out before she steers.
 6. **A whole number of centimeters is kept as it's typed, a refused entry changes nothing, and the
    fields show the measurements that are kept,** also after a reload or opening a file.
+7. **A measurement changes only when she sets it, and its field then shows what's kept.**
+8. **"Bring mine back" gives her own chair,** however many files' chairs she has tried.
+9. **A press acts on what she pointed at,** by mouse or by finger.
 
 The brief leaves the rest open, and these are the choices made here.
 
@@ -58,10 +61,9 @@ The brief leaves the rest open, and these are the choices made here.
   a 70.1 cm chair isn't sent through a 70 cm gap.
 - **Soil height** has two such fields, Lowest soil and Highest soil, each from 0 to 150 cm. Its
   slider follows them, so it goes in steps of 1 cm. Moving one handle leaves the other height alone.
-- **An entry ends** when she presses Enter, leaves its field, presses the plan or moves a
-  measurement's slider. It's taken or refused first, and the slider then has the last word. Any other
-  press ends it as she lets go, so nothing moves from under her, and the press acts on what she
-  pointed at.
+- **An entry ends,** and is taken or refused, when she presses Enter, leaves its field, presses the
+  plan or moves a measurement's slider. A slider then has the last word. Any other press ends it as
+  she lets go, so that nothing moves from under her.
 - **A finger moves a slider** only by dragging it sideways, from its handle or its track. A swipe that
   scrolls, a pinch and a tap all leave it alone.
 - **A refused entry** gets the first of these notices that applies, and its field goes back to what
@@ -157,6 +159,13 @@ The brief leaves the rest open, and these are the choices made here.
   steer in, and a door that opens in may give her less.
 - **An oval** takes the cells whose centers are inside it. So a paved one has to be wider than the
   circle that it's to hold, and a round planter's rim can stick out past its cells.
+- **Beds' heights** go in fives.
+- **Steps have no height,** so soil beyond them can count as in reach.
+- **A spot at the rim of "Room to turn"** may still take reversing.
+- **Undo** goes back 100 steps, and doesn't cover measurements.
+- **The offer of a file's chair** lasts 10 seconds, and a reload ends "Bring mine back". That notice
+  belongs to its tab, so another tab takes the chair that's kept for hers.
+- **The page has to be served,** and won't open from a folder.
 - **The browser keeps** one patio and one chair, and no Undo after a reload. A browser that's killed
   can lose the last minute.
 
@@ -247,7 +256,10 @@ that's what has to be under the chair, inside a turning circle, or in reach.
   show what's kept, that a refusal saves nothing, and that one handle leaves the other height alone,
   even if another tab has changed it. The fields ask for a keyboard with letters, but haven't been
   tried on a real phone.
-- That a press deep in the house paints nothing.
+- Rules 7 to 9. Every slider is swiped and dragged by finger, and the door is dragged with every tool.
+  Presses by mouse and by finger are tried while they end an entry. "Bring mine back" is compared
+  with a model, over generated sessions. The fingers are Chromium's emulated ones.
+- That a press deep in the house paints nothing, and that no cell is outlined there.
 - That a roll or part of a turn isn't charged for more ground than it needs, and the limits on
   edging.
 - That a gap narrower than the chair never lets it through, at any slant.
@@ -280,9 +292,10 @@ that's what has to be under the chair, inside a turning circle, or in reach.
 | In site/src | |
 |-|-|
 | rules/ | Plain functions, with the claims. Read `footprint`, `floor`, `tour`, `reach` and `verdict` for the rules, `motion` for the exact chair that they're held to, and `straight` for why the moves are enough. `doorway` and `leaves` say what she meets at the door, and `house` and `coming_out` prove rules 4 and 5. `pinches`, `corners` and `way_out` find what stops her. `lengths` reads what she types, and `measures` rounds or refuses it. `survey` gathers the answers, and runs as Wasm in a worker |
-| state/ | The page's vars: the saved design, the stroke under way, the latest survey and the ride |
+| state/ | The page's vars: the saved design, the entry or stroke under way, the latest survey and the ride |
 | drawing/, board.stet | The plan, in SVG |
 | panels/, words.stet | The forms and results around it |
+| touch.stet | Keeps a finger that's scrolling from moving a slider |
 
 It uses Stet's look, data_table, undo, uploads, icons, dialog, menus, toasts, tooltips, shortcuts
 and range_slider. It leaves out extra/zoomable, since that pans by dragging, and here a drag paints.
