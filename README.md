@@ -162,6 +162,8 @@ The brief leaves the rest open, and these are the choices made here.
 - **Beds' heights** go in fives.
 - **Steps have no height,** so soil beyond them can count as in reach.
 - **A spot at the rim of "Room to turn"** may still take reversing.
+- **A field's hint** can cover its slider, and a click there only closes the hint.
+- **With Try a spot,** a click up to 10 cm inside the house picks nothing, though a cell is outlined.
 - **Undo** goes back 100 steps, and doesn't cover measurements.
 - **The offer of a file's chair** lasts 10 seconds, and a reload ends "Bring mine back". That notice
   belongs to its tab, so another tab takes the chair that's kept for hers.
