@@ -308,6 +308,23 @@ test "a stroke or the door keeps its cell while it's dragged over the house" {
   expect pointed_at(tab) == "" and tab.is_enabled("Undo")
 }
 
+test "a click beside the patio paints the nearest cell" {
+  tab = ready_to_wall()
+  drag(tab, (-2, 20), (-2, 20))
+  expect drawn(tab, "wall") == "M0 200H10v10H0z"
+}
+
+test "Try a spot picks nothing just inside the house, though a cell is outlined there" {
+  tab = ready_to_wall()
+  tab.click("Try a spot")
+  send_to(tab, 5, -1)
+  expect pointed_at(tab) == "50 0: 0.5 m across, 0.0 m out"
+  expect tab.count(css(".target, .route")) == 0
+
+  send_to(tab, 5, 0)
+  expect text_of(tab, "#outcome").starts_with("You can get here")
+}
+
 test "a press deep in the house doesn't finish the keyboard's stroke" {
   tab = ready_to_wall()
   tab.press_in(css("#plan"), "enter")
@@ -329,6 +346,15 @@ test "the keyboard alone can paint a bed, and send the chair to it" {
 
   press_each(tab, "1 space")
   expect text_of(tab, "#outcome").starts_with("You can reach this soil")
+}
+
+test "moving the mouse doesn't disturb the keyboard's stroke" {
+  tab = ready_to_wall()
+  tab.focus(css("#plan"))
+  press_each(tab, "enter right")
+  point(tab, 5, 5)
+  press_each(tab, "right enter")
+  expect drawn(tab, "wall") == "M250 200H280v10H250z" and tab.is_enabled("Undo")
 }
 
 test "the cursor stops at the edge, and a stroke that's left half done is dropped" {

@@ -1,5 +1,7 @@
 import test_tabs { css }
+import ../rules/examples { fill }
 import ../rules/plan { Plan }
+import ../rules/sketches { paved_patio }
 import ../visitor { alley_garden, open_with, text_of }
 
 with test_tabs
@@ -20,4 +22,19 @@ test "each bed has a row whose parts add up, and a label on the plan" {
 test "with no beds, the table says how to add one" {
   tab = open_with(Plan(30, 30))
   expect tab.has_text(css(".beds"), "There are no beds yet.")
+}
+
+test "the table has 25 beds to a page, and the smallest pots have no label on the plan" {
+  var plan = paved_patio()
+  for i in 0..27 {
+    fill(edit plan, :bed(70), 1 + 5 * (i % 9), 24 + 5 * (i / 9), if i is 0 | 26 { 3 } else { 2 }, 2)
+  }
+
+  tab = open_with(plan)
+  expect text_of(tab, "#usable, #share") == "0.47 m² | 41% of 1.12 m² of soil"
+  expect text_of(tab, ".bed-label") == "A 70 | A2 70"
+  expect tab.texts(css(".beds tbody b")).join("") == "ABCDEFGHIJKLMNOPQRSTUVWXY"
+
+  tab.click("Next page")
+  expect text_of(tab, ".beds tbody b") == "Z | A2"
 }

@@ -270,3 +270,18 @@ test "a height can't cross the one that another tab saved" {
   type_in(tab, each("Lowest soil", "Lowest soil slider"), "80")
   expect tab.is_visible(heights_cross) and heights_in(tab) == "40 62 40 62"
 }
+
+test "a click on a hint that covers its slider only closes the hint" {
+  tab = open_with(alley_garden())
+  tab.focus("How it works")
+  tab.press("tab")
+  wait(1s)
+  (tip, slider) = (tab.bounding_box(role(:tooltip)), tab.bounding_box("Chair width slider"))
+  expect tip.overlaps(slider)
+
+  tab.point_at(role(:tooltip), 20.0, slider.y + slider.height / 2.0 - tip.y)
+  tab.pointer_down()
+  tab.pointer_up()
+  wait(1s)
+  expect tab.texts(role(:tooltip)) == [] and tab.value("Chair width") == "65"
+}

@@ -1,10 +1,10 @@
 import json
-import test_tabs { BrowserTab, css }
+import test_tabs { BrowserTab, css, wait }
 import ../rules/chair { Chair }
 import ../rules/examples { Example, fill }
 import ../rules/plan { Plan }
 import ../rules/shapes
-import ../rules/sketches { bent_path, cell, covered_in, lawn_with_path, side_gate }
+import ../rules/sketches { bent_path, cell, covered_in, lawn_with_path, paved_patio, side_gate }
 import ../visitor { alley_garden, drag, drawn, open_with, settle, text_of }
 
 with test_tabs
@@ -248,4 +248,38 @@ test "doing just what the page advises gets any chair out, and lets it turn" (ga
   plan.paint(shapes.oval(cell(left, 15), cell(left + oval - 1, 15 + oval - 1)), :paving)
   show(tab, plan)
   expect text_of(tab, ".alert") == ""
+}
+
+test "the side yard and the reworked courtyard have their own figures" {
+  set_time_limit(120s)
+  (example, soil, travel, titles) = each(
+    (
+      "Narrow side yard",
+      "5.60 m² | 61% of 9.16 m² of soil",
+      "11.09 m² | 4.30 m²",
+      "Pinch point, 80 cm | Dead end",
+    ),
+    (
+      "The same courtyard, reworked",
+      "10.75 m² | 100% of 10.75 m² of soil",
+      "23.96 m² | 19.59 m²",
+      "",
+    ),
+  )
+
+  tab = open_with(Example.courtyard.plan())
+  tab.click("Start from…")
+  tab.click(example)
+  wait(2s)
+  expect text_of(tab, "#usable, #share") == soil and text_of(tab, "#travel dd") == travel
+  expect text_of(tab, ".findings b") == titles
+}
+
+test "she reaches soil across steps, and the ground behind it is cut off" {
+  var plan = paved_patio()
+  fill(edit plan, :steps, 0, 20, 50, 2)
+  fill(edit plan, :bed(70), 0, 22, 50, 4)
+  tab = open_with(plan)
+  expect text_of(tab, "#usable, #share") == "1.46 m² | 73% of 2.00 m² of soil"
+  expect text_of(tab, ".findings li div") == "Cut off 7.00 m² that you can't get to."
 }

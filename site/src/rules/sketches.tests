@@ -61,3 +61,10 @@ pub fn terrace(bed_row: Int, door_cells: DoorCells = 9) -> Plan {
   fill(edit plan, :bed(70), 0, bed_row, 50, 20 - bed_row)
   plan
 }
+
+// A paved patio that's 5 m across and 4 m out, with its door from 200 to 290 cm across.
+pub fn paved_patio() -> Plan {
+  var plan = Plan(50, 40)
+  plan.place_door(20, 9)
+  plan
+}

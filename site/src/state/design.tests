@@ -1,6 +1,7 @@
 import json
 import test_tabs { BrowserTab, css }
 import ../rules/examples { fill }
+import ../rules/sketches { paved_patio }
 import ../visitor { drag, drawn, open_with, settle }
 
 with test_tabs
@@ -86,4 +87,17 @@ test "changes that couldn't be saved aren't dropped for what was saved before th
   expect drawn(tab, "wall") == "M20 100H50v10H20z"
   expect tab.attribute(css(".door"), "transform") == "translate(30 0)"
   expect tab.value("Side reach") == "25" and tab.is_checked("I can cross gravel")
+}
+
+test "Undo goes back 100 steps, and a new stroke ends Redo" {
+  set_time_limit(240s)
+  tab = open_with(paved_patio())
+  tab.click("Wall")
+  for i in 0..101 { drag(tab, (i % 50, 30 + i / 50), (i % 50, 30 + i / 50)) }
+  for _ in 0..100 { tab.click("Undo") }
+  expect tab.is_disabled("Undo") and drawn(tab, "wall") == "M0 300H10v10H0z"
+
+  tab.click("Redo")
+  drag(tab, (5, 5), (5, 5))
+  expect drawn(tab, "wall") == "M50 50H60v10H50zM0 300H20v10H0z" and tab.is_disabled("Redo")
 }

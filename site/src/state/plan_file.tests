@@ -2,6 +2,7 @@ import random
 import test_tabs { BrowserTab, css, wait }
 import ../rules/chair { Width }
 import ../rules/examples { Example }
+import ../rules/sketches { paved_patio }
 import ../visitor { fields_in, open_file, open_with, settle, text_of }
 
 with test_tabs
@@ -93,4 +94,26 @@ test "whatever she does, there's at most one way back, and it gives her own chai
     expect ways_back(tab) == if set_aside is none { 0 } else { 1 }
     expect json.try_decode<Chair>(tab.stored(:local, "chair") else "") == shown
   }
+}
+
+test "the offer of a file's chair goes after 10 seconds, and leaves her own" {
+  tab = open_with(Example.courtyard.plan())
+  open_file(tab, PlanFile { plan: Example.courtyard.plan(), chair: Chair { width: 80 } })
+  wait(8s)
+  expect tab.is_visible("Use that chair")
+  wait(4s)
+  expect not tab.is_visible("Use that chair") and tab.value("Chair width") == "65"
+}
+
+test "a file of 2,000,000 bytes opens, and one that's a byte longer changes nothing" {
+  set_time_limit(120s)
+  (bytes, opens) = each((2_000_000, true), (2_000_001, false))
+  tab = open_with(Example.courtyard.plan())
+  text = json.encode(PlanFile { plan: paved_patio(), chair: Chair {} }).pad_end(bytes)
+  tab.add_file("patio.json", "application/json", text.bytes)
+  tab.type(css("input[type=file]"), "patio.json")
+  settle()
+  expect tab.is_visible("That isn't a patio that was saved from this page.") != opens
+  expect text_of(tab, "#usable") == if opens { "0.00 m²" } else { "6.98 m²" }
+  expect tab.is_enabled("Undo") == opens
 }

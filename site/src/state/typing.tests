@@ -227,3 +227,40 @@ test "a press in the field that she's typing in doesn't end the entry" {
   wait(1s)
   expect tab.value("Chair width") == "7" and tab.value("Chair width slider") == "65"
 }
+
+test "Tab takes or refuses an entry, and a reload drops one that's half typed" {
+  set_time_limit(120s)
+  tab = open_with(Example.courtyard.plan())
+  tab.type("Chair width", "27.5 in")
+  tab.press("tab")
+  settle()
+  expect tab.value("Chair width") == "70" and text_of(tab, "#usable") == "7.54 m²"
+
+  tab.type("Chair length", "2 ft")
+  tab.press("tab")
+  expect tab.value("Chair length") == "110"
+  expect tab.is_visible("Type a number, such as 66.5 or 26 in.")
+
+  tab.type("Side reach", "40")
+  tab.reload()
+  expect tab.value("Side reach") == "55" and tab.value("Chair width") == "70"
+}
+
+test "an entry is taken even if she lets go over a disabled button" {
+  set_time_limit(120s)
+  tab = open_with(Example.courtyard.plan())
+  tab.type("Chair width", "70")
+  tab.point_at(css("h1"), 20.0, 10.0)
+  tab.pointer_down()
+
+  // A test can't aim at a disabled control, so this measures from the title.
+  (title, undo) = (tab.bounding_box(css("h1")), tab.bounding_box("Undo"))
+  tab.point_at(css("h1"), undo.x + 10.0 - title.x, undo.y + 10.0 - title.y)
+  settle()
+  expect text_of(tab, "#usable") == "6.98 m²"
+
+  tab.pointer_up()
+  point(tab, 20, 20)
+  settle()
+  expect text_of(tab, "#usable") == "7.54 m²"
+}
