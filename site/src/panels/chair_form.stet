@@ -70,8 +70,8 @@ view Field(measure: Measure, centimeters: Int) {
       aria-description="{hint(measure)}, in centimeters unless you add mm or in"
       value={typing.typed_in(measure) else "{centimeters}"}
       on.input={typing.change(measure, value)}
-      on.keydown={if event.key == "Enter" { typing.finish() }}
-      on.blur={typing.leave()}
+      on.keydown={if event.key == "Enter" { typing.hear(:enter_key) }}
+      on.blur={typing.hear(:field_left)}
     />
   </label>
   <span aria-hidden="true">"cm"</span>

@@ -70,7 +70,7 @@ pub fn move(event: PointerEvent) {
 pub fn release(event: PointerEvent) {
   if @held_by != event.id { return }
   @held_by = none
-  typing.finish_after_press()
+  typing.hear(:plan_released)
   if painting.under_way is not none {
     painting.finish()
   } else if painting.tool == :ride and position(event).1 >= 0.0 {

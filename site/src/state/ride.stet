@@ -35,9 +35,8 @@ pub live placement: Placement? = if @visit?.trip is some(route) {
 pub action go_to(cell: Cell) {
   restart if running
 
-  // The press that picked the cell may be about to change her chair.
-  await until not typing.finish_after_press.running
-  (plan, chair) = (copy painting.shown, copy design.wheelchair)
+  chair = await typing.settled_chair()
+  plan = copy painting.shown
   answer = await worker.run(() => survey.visit(plan, chair, cell))
   found = answer else survey.visit(plan, chair, cell)
   (@last, @rolling) = (Request { plan, chair, visit: found }, none)
