@@ -25,59 +25,79 @@ live is_keying_stroke = painting.under_way is not none and @held_by is none
 
 fn is_another_pointer(event: PointerEvent) -> Bool { @held_by is some(id) and id != event.id }
 
-// Centimeters from the plan's top left corner.
-fn position(event: PointerEvent) -> (F64, F64) {
-  frame = Frame.around(design.layout, design.wheelchair)
-  scale = frame.width / event.width
-  (frame.left + event.x * scale, frame.top + event.y * scale)
+type Area = outdoors | edge_of_house | deep_in_house
+
+fn area_at(centimeters_out: F64) -> Area {
+  if centimeters_out >= 0.0 { return :outdoors }
+  if centimeters_out >= -slack_at_house { :edge_of_house } else { :deep_in_house }
 }
 
-// A drag that goes past the patio's edge stops at it.
-fn nearest_cell(event: PointerEvent) -> Cell {
-  (x, y) = position(event)
-  Cell {
-    column: (x / F64(cell_size)).floor().to_int_clamped(0, design.layout.columns - 1),
-    row: (y / F64(cell_size)).floor().to_int_clamped(0, design.layout.rows - 1),
+// Where the pointer is. `cell` is the patio's nearest, so a drag past an edge stops at that edge.
+data Spot { area: Area, cell: Cell }
+
+fn Spot.of(event: PointerEvent) -> Spot {
+  frame = Frame.around(design.layout, design.wheelchair)
+  scale = frame.width / event.width
+  (x, y) = (frame.left + event.x * scale, frame.top + event.y * scale)
+  Spot {
+    area: area_at(y),
+    cell: Cell {
+      column: (x / F64(cell_size)).floor().to_int_clamped(0, design.layout.columns - 1),
+      row: (y / F64(cell_size)).floor().to_int_clamped(0, design.layout.rows - 1),
+    },
   }
 }
 
-fn is_deep_in_house(event: PointerEvent) -> Bool { -position(event).1 > slack_at_house }
+fn Spot.is_on_doorway(self) -> Bool {
+  door = design.layout.door
+  @area != :outdoors and door.column <= @cell.column < door.column + door.cells
+}
+
+// Deep in the house the pointer is on no cell, unless it's dragging an edit.
+fn point_at(spot: Spot) {
+  is_on_cell = spot.area != :deep_in_house or painting.under_way is not none
+  @pointed_at = if is_on_cell { spot.cell } else { none }
+}
 
 pub fn press(event: PointerEvent) {
   if event.button != 0 or is_another_pointer(event) { return }
-  cell = nearest_cell(event)
-  door = design.layout.door
-  (@pointed_at, @held_by) = (cell, event.id)
-  if position(event).1 < 0.0 and door.column <= cell.column < door.column + door.cells {
-    painting.grab_door(cell)
-  } else if is_deep_in_house(event) {
+  @held_by = event.id
+  spot = Spot.of(event)
+  if spot.is_on_doorway() {
+    painting.grab_door(spot.cell)
+  } else if spot.area == :deep_in_house {
     // Otherwise the pointer would go on to finish a stroke that the keyboard began.
     painting.abandon()
-    leave()
   } else {
-    painting.begin_stroke(cell)
+    painting.begin_stroke(spot.cell)
   }
+
+  point_at(spot)
 }
 
 pub fn move(event: PointerEvent) {
   if is_another_pointer(event) or @is_keying_stroke { return }
-  cell = nearest_cell(event)
-  @pointed_at = cell
-  if @held_by is not none { painting.drag_to(cell) }
-  if is_deep_in_house(event) { leave() }
+  spot = Spot.of(event)
+  if @held_by is not none { painting.drag_to(spot.cell) }
+  point_at(spot)
 }
 
 pub fn release(event: PointerEvent) {
   if @held_by != event.id { return }
   @held_by = none
   typing.hear(:plan_released)
+  spot = Spot.of(event)
+  finish_or_ride(spot)
+  if spot.area == :deep_in_house { @pointed_at = none }
+}
+
+// The pointer does this as it's let go, and the keyboard at Enter.
+fn finish_or_ride(spot: Spot) {
   if painting.under_way is not none {
     painting.finish()
-  } else if painting.tool == :ride and position(event).1 >= 0.0 {
-    ride.go_to(nearest_cell(event))
+  } else if painting.tool == :ride and spot.area == :outdoors {
+    ride.go_to(spot.cell)
   }
-
-  if is_deep_in_house(event) { leave() }
 }
 
 pub fn cancel(event: PointerEvent) {
@@ -86,7 +106,7 @@ pub fn cancel(event: PointerEvent) {
   painting.abandon()
 }
 
-// The pointer is on no cell, though an edit that's under way keeps its own.
+// The pointer has left the drawing. An edit that's under way keeps its cell.
 pub fn leave() {
   if painting.under_way is none { @pointed_at = none }
 }
@@ -126,12 +146,10 @@ fn nudge(right: Int, down: Int) {
 fn act() {
   cell = moved_cursor(0, 0)
   @pointed_at = cell
-  if painting.under_way is not none {
-    painting.finish()
-  } else if painting.tool == :ride {
-    ride.go_to(cell)
-  } else {
+  if painting.under_way is none and painting.tool != :ride {
     painting.begin_stroke(cell)
+  } else {
+    finish_or_ride(Spot { area: :outdoors, cell })
   }
 }
 
