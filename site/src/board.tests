@@ -3,7 +3,7 @@ import test_tabs { BrowserTab, css, open_tab, wait }
 import ./rules/chair { Chair, Length }
 import ./rules/examples { Example }
 import ./rules/plan { CellCount, Plan }
-import ./rules/sketches { covered_in }
+import ./rules/sketches { covered_in, paved_patio }
 import ./state/painting { Tool }
 import ./visitor { drag, drawn, open_with, point, send_to, settle, swipe, text_of }
 
@@ -152,7 +152,7 @@ test "a finger drags the door while Try a spot is chosen, and scrolls from the p
 
 // The door is at 120 to 200 across, which is narrow enough to get a marker on its threshold.
 fn with_narrow_door() -> Plan {
-  var narrow = Plan(50, 40)
+  var narrow = paved_patio()
   narrow.place_door(12, 8)
   narrow
 }
@@ -229,11 +229,8 @@ test "the doorway's label holds its word, and stays on the drawing" {
   }
 }
 
-// A paved patio, 5 m across and 4 m out, with the door at 200 to 290 and the wall tool in hand.
 fn ready_to_wall() -> BrowserTab {
-  var paved = Plan(50, 40)
-  paved.place_door(20, 9)
-  tab = open_with(paved)
+  tab = open_with(paved_patio())
   tab.click("Wall")
   tab
 }

@@ -3,7 +3,7 @@ import json
 import test_tabs { BrowserTab, css, open_blank_tab, open_tab, wait }
 import ../rules/examples { Example, fill }
 import ../rules/plan { Ground, Opening, Plan }
-import ../rules/sketches { terrace }
+import ../rules/sketches { hung, island_bed, paved_patio, terrace }
 import ../visitor { drag, drawn, open_with, send_to, settle, text_of }
 
 with test_tabs
@@ -34,10 +34,7 @@ test "an 80 cm door is too narrow for that turn, and is marked once" {
 }
 
 test "she goes round an island bed, and back into the doorway" {
-  var plan = Plan(60, 50)
-  plan.place_door(25, 9)
-  fill(edit plan, :bed(70), 12, 12, 36, 26)
-  tab = open_with(plan)
+  tab = open_with(island_bed())
   expect areas(tab) == ("20.64 m²", "5.20 m²")
   expect text_of(tab, "#share").ends_with("9.36 m² of soil") and listed(tab) == []
 
@@ -141,11 +138,6 @@ test "the courtyard is as it was, also if it was stored or saved before there wa
     == ["Pinch point, 60 cm", "Pinch point, 80 cm", "Dead end", "Dead end", "Cut off"]
 }
 
-fn hung(take plan: Plan, opening: Opening) -> Plan {
-  plan.door.opening = opening
-  plan
-}
-
 test "an open leaf can shut her out of one side of a terrace, or of both" {
   (choice, ground, usable) = each(
     ("Slides or opens in", "7.50 m²", "2.46 m²"),
@@ -186,15 +178,8 @@ test "under a leaf, soil says why it's out of reach, and any other ground names 
   }
 }
 
-// A patio that's 5 m across and 4 m out, with its door from 200 to 290 cm across.
-fn yard() -> Plan {
-  var plan = Plan(50, 40)
-  plan.place_door(20, 9)
-  plan
-}
-
 test "soil under a leaf or behind it stays in its bed, after a reload and in a file too" {
-  var plan = yard()
+  var plan = paved_patio()
   fill(edit plan, :bed(70), 0, 0, 20, 6)
   tab = open_with(plan)
   expect text_of(tab, "#usable") == "1.03 m²"
@@ -225,7 +210,7 @@ test "furniture in a leaf's swing keeps the door shut, and furniture just beyond
     (27, Opening.hinged_right, "0.00 m²"),
   )
 
-  var plan = hung(yard(), opening)
+  var plan = hung(paved_patio(), opening)
   fill(edit plan, :furniture, column, 6, 1, 1)
   tab = open_with(plan)
   expect areas(tab).0 == ground

@@ -3,22 +3,21 @@ import ./examples { fill }
 import ./leaves { can_open }
 import ./plan { DoorCells, Opening }
 import ./pose { Offset }
-import ./sketches { cell }
+import ./sketches { Block, cell, mirrored }
 import ./survey { survey, visit }
 import ../words
 
 type Column = Int where 0 <= it < 26
-type Row = Int where 0 <= it < 18
-type Extent = Int where 1 <= it <= 7
-data Block { ground: Ground, column: Column, row: Row, width: Extent, depth: Extent }
 data Clutter { blocks: [Block; 3], door_column: Column, door_cells: DoorCells, opening: Opening }
 
+// This patio is small, so the blocks are scaled down: to rows 0 to 17, and sides of 1 to 7 cells.
 fn Clutter.plan(self) -> Plan {
   var plan = Plan(26, 20)
   plan.place_door(@door_column, @door_cells)
   plan.door.opening = @opening
   for it in @blocks {
-    fill(edit plan, it.ground, it.column, it.row, it.width, it.depth)
+    (width, depth) = ((7 * it.width).ceil_div(12), (7 * it.depth).ceil_div(12))
+    fill(edit plan, it.ground, it.column, 18 * it.row / 26, width, depth)
   }
 
   plan
@@ -78,18 +77,6 @@ test "no trouble spot is in the doorway or measured to its opening, and a door i
       and pinch.gap.from.x == left
       and pinch.gap.to.x == left + width)
   }
-}
-
-fn mirrored(plan: Plan) -> Plan {
-  var flipped = Plan { ..plan, grid: plan.grid.map(line => line.reversed()) }
-  flipped.place_door(plan.columns - plan.door.column - plan.door.cells, plan.door.cells)
-  flipped.door.opening = match plan.door.opening {
-    :hinged_left => :hinged_right
-    :hinged_right => :hinged_left
-    else => plan.door.opening
-  }
-
-  flipped
 }
 
 test "a door that's hinged right is the mirror image of one that's hinged left" (

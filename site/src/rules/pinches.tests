@@ -2,7 +2,7 @@ import ./chair { Chair }
 import ./floor { Floor }
 import ./shapes
 import ./examples { fill }
-import ./sketches { cell, covered_in, side_gate }
+import ./sketches { cell, covered_in, mirrored, side_gate }
 import ./tour { Tour }
 
 // Each pinch point's squeeze, width and middle.
@@ -33,11 +33,7 @@ test "a gap between two corners is measured on the slant" {
   fill(edit plan, :furniture, 10, 20, 10, 5)
   fill(edit plan, :furniture, 23, 29, 10, 5)
   expect found_in(plan) == [(:too_narrow, 50, 215, 270)]
-
-  var mirrored = Plan(50, 50)
-  fill(edit mirrored, :furniture, 30, 20, 10, 5)
-  fill(edit mirrored, :furniture, 17, 29, 10, 5)
-  expect found_in(mirrored) == [(:too_narrow, 50, 285, 270)]
+  expect found_in(mirrored(plan)) == [(:too_narrow, 50, 285, 270)]
 }
 
 test "a round planter near the edge makes one pinch point" {

@@ -1,6 +1,5 @@
 import json
-
-fn cell(column: Int, row: Int) -> Cell { Cell { column, row } }
+import ./sketches { cell }
 
 test "paint changes the given cells, and ignores those off the plan" {
   var plan = Plan(30, 20)

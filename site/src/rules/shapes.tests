@@ -1,4 +1,4 @@
-fn cell(column: Int, row: Int) -> Cell { Cell { column, row } }
+import ./sketches { cell }
 
 expect rectangle(cell(3, 1), cell(2, 0)) == [cell(2, 0), cell(3, 0), cell(2, 1), cell(3, 1)]
 expect line(cell(0, 0), cell(3, -1)) == [cell(0, 0), cell(1, 0), cell(2, -1), cell(3, -1)]

@@ -1,6 +1,6 @@
 // Helpers for drawing small plans in tests.
 import ./examples { fill }
-import ./plan { Cell, CellCount, DoorCells, Ground, Height, Plan }
+import ./plan { Cell, CellCount, DoorCells, Ground, Height, Opening, Plan }
 
 pub fn cell(column: Int, row: Int) -> Cell { Cell { column, row } }
 
@@ -67,4 +67,41 @@ pub fn paved_patio() -> Plan {
   var plan = Plan(50, 40)
   plan.place_door(20, 9)
   plan
+}
+
+// A path 120 cm wide goes right round one bed.
+pub fn island_bed() -> Plan {
+  var plan = Plan(60, 50)
+  plan.place_door(25, 9)
+  fill(edit plan, :bed(70), 12, 12, 36, 26)
+  plan
+}
+
+pub fn hung(take plan: Plan, opening: Opening) -> Plan {
+  plan.door.opening = opening
+  plan
+}
+
+pub fn mirrored(plan: Plan) -> Plan {
+  var flipped = Plan { ..plan, grid: plan.grid.map(line => line.reversed()) }
+  flipped.place_door(plan.columns - plan.door.column - plan.door.cells, plan.door.cells)
+  flipped.door.opening = match plan.door.opening {
+    :hinged_left => :hinged_right
+    :hinged_right => :hinged_left
+    else => plan.door.opening
+  }
+
+  flipped
+}
+
+pub type BlockPlace = Int where 0 <= it < 26
+pub type BlockSide = Int where 1 <= it <= 12
+
+// A rectangle of one ground, for tests to generate.
+pub data Block {
+  ground: Ground,
+  column: BlockPlace,
+  row: BlockPlace,
+  width: BlockSide,
+  depth: BlockSide,
 }

@@ -1,7 +1,7 @@
 import ./chair { HeightRange }
 import ./examples { fill }
 import ./shapes
-import ./sketches { cell, covered_in, with_two_beds }
+import ./sketches { Block, cell, covered_in, mirrored, with_two_beds }
 
 // A path as wide as the chair runs 2 m from the door, with a bed 1 m deep along its right side.
 fn path_and_bed(height: Height) -> Plan {
@@ -119,7 +119,7 @@ test "an alley is listed as a dead end, and the corners of an open patio aren't"
 test "a dead end is listed whichever side of the patio it's on" {
   var plan = Plan(27, 26)
   fill(edit plan, :bed(60), 0, 12, 4, 4)
-  expect survey(each(mirror(plan), plan), Chair { width: 60 }).dead_ends.size == 1
+  expect survey(each(mirrored(plan), plan), Chair { width: 60 }).dead_ends.size == 1
 }
 
 test "paving behind steps is listed as cut off" {
@@ -150,13 +150,9 @@ test "a gap that's just half a meter from her is marked, whichever side of her i
   fill(edit plan, :paving, 16, 0, 9, 20)
   fill(edit plan, :paving, 11, 14, 5, 6)
   fill(edit plan, :paving, 0, 15, 11, 4)
-  expect survey(each(plan, mirror(plan)), Chair { width: 90 }).pinches
+  expect survey(each(plan, mirrored(plan)), Chair { width: 90 }).pinches
     .any(pinch => pinch.gap.width() == 40)
 }
-
-type Spot = Int where 0 <= it < 26
-type Extent = Int where 1 <= it <= 12
-data Block { ground: Ground, column: Spot, row: Spot, width: Extent, depth: Extent }
 
 // The blocks start 1 m from the house, so that the chair can often get out.
 fn built_from(blocks: [Block]) -> Plan {
@@ -184,7 +180,7 @@ test "a patio's mirror image gets the same verdicts and trouble spots" (
 ) {
   set_time_limit(120s)
   (found, flipped) =
-    (survey(built_from(blocks), gardener), survey(mirror(built_from(blocks)), gardener))
+    (survey(built_from(blocks), gardener), survey(mirrored(built_from(blocks)), gardener))
   expect found.plan.cells().all(it => found.at(it) == flipped.at(cell(26 - it.column, it.row)))
   expect sizes(found.dead_ends) == sizes(flipped.dead_ends)
   expect sizes(found.cut_offs) == sizes(flipped.cut_offs)
@@ -202,11 +198,6 @@ test "a patio's mirror image gets the same verdicts and trouble spots" (
 }
 
 fn sizes(listed: [Region]) -> List<Int> { listed.map(region => Int(region.cells.size)).sorted() }
-
-// The door is in the middle of these plans, so it stays where it is.
-fn mirror(plan: Plan) -> Plan {
-  Plan { ..plan, grid: plan.grid.map(line => line.reversed()) }
-}
 
 test "a new wall never opens up ground or soil" (blocks: [Block; 3], wall: Block, gardener: Chair) {
   set_time_limit(120s)

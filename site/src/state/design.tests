@@ -2,7 +2,7 @@ import json
 import test_tabs { BrowserTab, css }
 import ../rules/examples { fill }
 import ../rules/sketches { paved_patio }
-import ../visitor { drag, drawn, open_with, settle }
+import ../visitor { drag, drawn, open_with }
 
 with test_tabs
 

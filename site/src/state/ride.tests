@@ -2,7 +2,7 @@ import test_tabs { BrowserTab, css, wait }
 import ../rules/chair { Chair }
 import ../rules/examples { Example, fill }
 import ../rules/plan { Plan }
-import ../rules/sketches { lawn_with_square, with_two_beds }
+import ../rules/sketches { island_bed, lawn_with_square, with_two_beds }
 import ../visitor { alley_garden, drag, drawn, open_with, point, send_to, text_of }
 
 with test_tabs
@@ -24,10 +24,7 @@ test "the chair waits in the doorway, and rolls to the soil that's picked" {
 
 test "a ride of 8.3 m is worded to suit its length" {
   set_time_limit(120s)
-  var ring = Plan(60, 50)
-  ring.place_door(25, 9)
-  fill(edit ring, :bed(70), 12, 12, 36, 26)
-  tab = open_with(ring)
+  tab = open_with(island_bed())
   send_to(tab, 30, 44)
   expect text_of(tab, "#outcome")
     == "You can get here after a ride of 8.3 m, and back, with no reversing."

@@ -4,6 +4,7 @@ import ./plan_file { PlanFile }
 import ../rules/chair { Chair, HeightRange }
 import ../rules/examples { Example }
 import ../rules/plan { Plan }
+import ../rules/sketches { paved_patio }
 import ../visitor {
   drawn, fields_in, handle_for, open_file, open_with, point, settle, slide, text_of,
 }
@@ -80,18 +81,11 @@ test "nothing that's half typed outlasts a file's chair, or the return of her ow
   }
 }
 
-// A paved patio, 5 m across and 4 m out, with the door at 200 to 290.
-fn paved() -> Plan {
-  var patio = Plan(50, 40)
-  patio.place_door(20, 9)
-  patio
-}
-
 test "a click that ends an entry acts on the cell that was pointed at" {
   set_time_limit(120s)
   (typed, kept) = each(("160", "160"), ("48 in", "122"))
   tool = each("Wall", "Try a spot")
-  tab = open_with(paved())
+  tab = open_with(paved_patio())
   tab.click(tool)
   tab.type("Chair length", typed)
   point(tab, 8, 9)
@@ -186,7 +180,7 @@ fn Target.expect_to_act(self, tab: BrowserTab, device: Device, edit kept: Chair)
 test "whatever she presses, by mouse or by finger, acts as her entry is taken or refused" {
   set_time_limit(240s)
   (device, is_refused) = (each(Device.all), each(false, true))
-  tab = open_with(paved(), on_phone: device == :phone)
+  tab = open_with(paved_patio(), on_phone: device == :phone)
   if device == :narrow_window { tab.resize(390, 800) }
   var kept = Chair {}
   for target in Target.all {
@@ -202,7 +196,10 @@ test "whatever she presses, by mouse or by finger, acts as her entry is taken or
 }
 
 test "a soil handle that she drags is the one she pointed at, though her entry moves it" {
-  tab = open_with(paved(), gardener: Chair { heights: HeightRange { lowest: 60, highest: 70 } })
+  tab = open_with(paved_patio(), gardener: Chair {
+    heights: HeightRange { lowest: 60, highest: 70 },
+  })
+
   tab.type("Highest soil", "150")
   (slider, from) = handle_for(tab, :highest_soil, 70)
   Device.laptop.press(tab, slider, from, 12.0, slide_to: handle_for(tab, :highest_soil, 90).1)
@@ -210,7 +207,7 @@ test "a soil handle that she drags is the one she pointed at, though her entry m
 }
 
 test "an entry isn't lost if she types in the next field before the button comes up" {
-  tab = open_with(paved())
+  tab = open_with(paved_patio())
   tab.type("Chair width", "70")
   tab.point_at("Side reach", 20.0, 15.0)
   tab.pointer_down()
@@ -221,7 +218,7 @@ test "an entry isn't lost if she types in the next field before the button comes
 }
 
 test "a press in the field that she's typing in doesn't end the entry" {
-  tab = open_with(paved())
+  tab = open_with(paved_patio())
   tab.type("Chair width", "7")
   tab.click("Chair width")
   wait(1s)
