@@ -1,13 +1,13 @@
 import test_tabs { css, open_tab, role, wait }
 import ./rules/plan { Plan }
-import ./visitor { alley_garden, drag, open_with, text_of }
+import ./visitor { alley_garden, door_in, drag, open_with, text_of }
 
 with test_tabs
 
 test "the page opens on the courtyard" {
   tab = open_tab("/")
   expect tab.is_visible(css("#plan"))
-  expect tab.attribute(css(".door"), "transform") == "translate(120 0)"
+  expect door_in(tab) == "translate(120 0)"
   expect (tab.attribute(css("#plan .gravel"), "d") else "").starts_with("M480 220H720v10H480z")
 }
 

@@ -5,7 +5,7 @@ import ./rules/examples { Example }
 import ./rules/plan { CellCount, Plan }
 import ./rules/sketches { covered_in, paved_patio }
 import ./state/painting { Tool }
-import ./visitor { drag, drawn, open_with, point, send_to, settle, swipe, text_of }
+import ./visitor { door_in, drag, drawn, listed, open_with, point, send_to, settle, swipe, text_of }
 
 with test_tabs
 
@@ -129,13 +129,11 @@ test "Undo doesn't erase another tab's work" {
 test "the door slides along the house" {
   tab = ready_to_paint()
   drag(tab, (12, -1), (5, 3))
-  expect tab.attribute(css(".door"), "transform") == "translate(30 0)"
+  expect door_in(tab) == "translate(30 0)"
   drag(tab, (4, -1), (40, -1))
-  expect tab.attribute(css(".door"), "transform") == "translate(210 0)"
+  expect door_in(tab) == "translate(210 0)"
   expect tab.count(css("#plan path.soil")) == 0
 }
-
-fn door_in(tab: BrowserTab) -> Text { tab.attribute(css(".door"), "transform") else "" }
 
 test "a finger drags the door while Try a spot is chosen, and scrolls from the patio" {
   set_time_limit(120s)
@@ -206,7 +204,7 @@ test "the doorway is drawn as wide as the door, and as deep as the chair is long
   // A drag from the back of it moves the door, and paints nothing.
   tab.click("Bed")
   drag(tab, (12, -depth / 10), (5, -3))
-  expect tab.attribute(css(".door"), "transform") == "translate(30 0)"
+  expect door_in(tab) == "translate(30 0)"
   expect tab.count(css("#plan path.soil")) == 0
 
   drag(tab, (2, 20), (3, 20))
@@ -417,7 +415,7 @@ test "the door's marker is drawn over the waiting chair" {
   courtyard.place_door(12, 8)
   tab = open_with(courtyard)
   wait(5s)
-  expect tab.texts(css(".findings b"))[0] == "Door, 80 cm"
+  expect listed(tab)[0] == "Door, 80 cm"
   expect tab.bounding_box(css(".marker", text: "1")).overlaps(tab.bounding_box(css("#rider")))
   expect tab.count(css("#rider ~ g .marker", text: "1")) == 1
 }

@@ -1,6 +1,6 @@
 // Helpers for using the page in tests.
 import json
-import test_tabs { BrowserTab, css, open_blank_tab, wait }
+import test_tabs { BrowserTab, css, open_blank_tab, open_tab, wait }
 import ./rules/chair { Chair }
 import ./rules/examples { fill }
 import ./rules/measures { Measure }
@@ -8,28 +8,51 @@ import ./rules/plan { Plan }
 import ./rules/sketches { covered_in }
 import ./state/plan_file { PlanFile }
 
-pub fn open_with(layout: Plan, gardener: Chair = Chair {}, on_phone: Bool = false) -> BrowserTab {
+// Opens the page in a browser that has stored these texts, which needn't be readable.
+pub fn open_stored(layout: Text?, gardener: Text?, on_phone: Bool = false) -> BrowserTab {
   tab = open_blank_tab()
   if on_phone {
     tab.add_touch_screen()
     tab.resize(390, 800)
   }
 
-  tab.store(:local, "plan", json.encode(layout))
-  tab.store(:local, "chair", json.encode(gardener))
+  if layout is some(text) { tab.store(:local, "plan", text) }
+  if gardener is some(text) { tab.store(:local, "chair", text) }
   tab.visit("/")
   settle()
   tab
 }
 
-pub fn open_file(tab: BrowserTab, file: PlanFile) {
-  tab.add_file("patio.json", "application/json", json.encode(file).bytes)
+pub fn open_with(layout: Plan, gardener: Chair = Chair {}, on_phone: Bool = false) -> BrowserTab {
+  open_stored(json.encode(layout), json.encode(gardener), on_phone: on_phone)
+}
+
+pub fn file_of(layout: Plan, gardener: Chair = Chair {}) -> Text {
+  json.encode(PlanFile { plan: layout, chair: gardener })
+}
+
+pub fn open_file(tab: BrowserTab, contents: [u8]) {
+  tab.add_file("patio.json", "application/json", contents)
   tab.type(css("input[type=file]"), "patio.json")
   settle()
 }
 
+// Saves a file, and opens it in another browser.
+pub fn open_elsewhere(home: BrowserTab) -> BrowserTab {
+  home.click("Save")
+  away = open_tab("/", browser: "laptop")
+  open_file(away, home.downloads()[0].body)
+  away
+}
+
 // Waits for the survey.
 pub fn settle() { wait(100ms) }
+
+pub fn type_in(tab: BrowserTab, field: Str, text: Str) {
+  tab.type(field, text)
+  tab.press("enter")
+  settle()
+}
 
 // Moves the pointer to the middle of a cell.
 pub fn point(tab: BrowserTab, column: Int, row: Int) {
@@ -97,6 +120,11 @@ pub fn fields_in(tab: BrowserTab) -> Text {
 }
 
 pub fn text_of(tab: BrowserTab, selector: Str) -> Text { tab.texts(css(selector)).join(" | ") }
+
+// The titles of the trouble spots.
+pub fn listed(tab: BrowserTab) -> List<Text> { tab.texts(css(".findings b")) }
+
+pub fn door_in(tab: BrowserTab) -> Text { tab.attribute(css(".door"), "transform") else "" }
 
 // The path of one of the plan's layers.
 pub fn drawn(tab: BrowserTab, layer: Str) -> Text {

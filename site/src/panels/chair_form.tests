@@ -2,15 +2,11 @@ import json
 import test_tabs { BrowserTab, css, open_tab, role, wait }
 import ../rules/examples { Example, fill }
 import ../rules/plan { Plan }
-import ../visitor { alley_garden, fields_in, open_with, settle, text_of }
+import ../visitor {
+  alley_garden, fields_in, listed, open_elsewhere, open_with, settle, text_of, type_in,
+}
 
 with test_tabs
-
-fn type_in(tab: BrowserTab, field: Str, text: Str) {
-  tab.type(field, text)
-  tab.press("enter")
-  settle()
-}
 
 test "the growing area follows her measurements" {
   tab = open_with(alley_garden())
@@ -120,23 +116,11 @@ test "a field takes decimals and units, and then shows the whole number that's k
   }
 }
 
-// Saves a file, opens it in another browser, and takes its chair.
-fn open_elsewhere(home: BrowserTab) -> BrowserTab {
-  home.click("Save")
-  saved = home.downloads()[0]
-  away = open_tab("/", browser: "laptop")
-  away.add_file(saved.name, "application/json", saved.body)
-  away.type(css("input[type=file]"), saved.name)
-  settle()
-  away.click("Use that chair")
-  away
-}
-
 fn expect_leaflets_chair(tab: BrowserTab) {
   settle()
   expect fields_in(tab) == "66 107 127 30 53 40 100"
   expect text_of(tab, "#usable") == "6.91 m²" and tab.texts(css("#travel dd"))[0] == "17.57 m²"
-  expect tab.texts(css(".findings b"))[0] == "Pinch point, 60 cm"
+  expect listed(tab)[0] == "Pinch point, 60 cm"
   expect tab.texts(css(".findings small"))[0] == "6 cm too narrow for your chair."
 }
 
@@ -150,7 +134,9 @@ test "the measurements from her leaflet last through a reload, and a file" {
   expect_leaflets_chair(home)
   home.reload()
   expect_leaflets_chair(home)
-  expect_leaflets_chair(open_elsewhere(home))
+  away = open_elsewhere(home)
+  away.click("Use that chair")
+  expect_leaflets_chair(away)
 }
 
 test "a chair that's any wider than a gap isn't sent through it" {
@@ -235,7 +221,9 @@ test "typed heights last through the upper handle's move, a reload and a file" {
   home.type("Highest soil slider", "128")
   home.reload()
   expect heights_in(home) == "56 128 56 128"
-  expect heights_in(open_elsewhere(home)) == "56 128 56 128"
+  away = open_elsewhere(home)
+  away.click("Use that chair")
+  expect heights_in(away) == "56 128 56 128"
 }
 
 test "heights that would cross are refused, and equal ones are kept" {

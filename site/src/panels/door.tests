@@ -4,7 +4,10 @@ import test_tabs { BrowserTab, css, open_blank_tab, open_tab, wait }
 import ../rules/examples { Example, fill }
 import ../rules/plan { Ground, Opening, Plan }
 import ../rules/sketches { hung, island_bed, paved_patio, terrace }
-import ../visitor { drag, drawn, open_with, send_to, settle, text_of }
+import ../visitor {
+  door_in, drag, drawn, listed, open_elsewhere, open_file, open_stored, open_with, send_to, settle,
+  text_of,
+}
 
 with test_tabs
 
@@ -16,8 +19,6 @@ const cant_open = "The door can't open. Keep its swing clear of beds, furniture 
 fn areas(tab: BrowserTab) -> (Text, Text) {
   (tab.texts(css("#travel dd"))[0], text_of(tab, "#usable"))
 }
-
-fn listed(tab: BrowserTab) -> List<Text> { tab.texts(css(".findings b")) }
 
 test "she starts turning in the doorway, so she gets all along a terrace 120 cm deep" {
   tab = open_with(terrace(12))
@@ -95,13 +96,13 @@ test "the choice can be undone, and stays when she moves the door, resizes or re
 
   tab.click("Redo")
   drag(tab, (12, -1), (22, -1))
-  expect tab.attribute(css(".door"), "transform") == "translate(200 0)" and chosen(tab) == choice
+  expect door_in(tab) == "translate(200 0)" and chosen(tab) == choice
 
   tab.click("Size and door")
   tab.type("Along the house", "20")
   tab.click("Apply")
   tab.reload()
-  expect tab.attribute(css(".door"), "transform") == "translate(110 0)" and chosen(tab) == choice
+  expect door_in(tab) == "translate(110 0)" and chosen(tab) == choice
 }
 
 test "the form follows a choice that's made in another tab" {
@@ -115,22 +116,15 @@ test "the form follows a choice that's made in another tab" {
   expect chosen(tab) == "A pair that opens out"
 }
 
-fn open_file(tab: BrowserTab, body: [u8]) {
-  tab.add_file("patio.json", "application/json", body)
-  tab.type(css("input[type=file]"), "patio.json")
-  settle()
-}
-
 test "the courtyard is as it was, also if it was stored or saved before there was a choice" {
   grid = json.encode(Example.courtyard.plan().grid)
   before = `{"columns":72,"rows":52,"door":{"column":12,"cells":9},"grid":` + grid + `}`
   (is_stored, is_from_file) = each((false, false), (true, false), (false, true))
-  tab = open_blank_tab()
-  if is_stored { tab.store(:local, "plan", before) }
-  if is_from_file { tab.store(:local, "plan", json.encode(Example.empty.plan())) }
-  tab.visit("/")
-  settle()
-  if is_from_file { open_file(tab, (`{"chair":{},"plan":` + before + `}`).bytes) }
+  var stored: Text? = none
+  if is_stored { stored = before }
+  if is_from_file { stored = json.encode(Example.empty.plan()) }
+  tab = open_stored(stored, none)
+  if is_from_file { open_file(tab, `{"chair":{},"plan":` + before + `}`) }
 
   expect chosen(tab) == "Slides or opens in" and not tab.screen().contains("couldn't be read")
   expect areas(tab) == ("17.56 m²", "6.98 m²")
@@ -190,9 +184,7 @@ test "soil under a leaf or behind it stays in its bed, after a reload and in a f
 
   choose(tab, "Opens out, hinged left")
   tab.reload()
-  tab.click("Save")
-  away = open_tab("/", browser: "laptop")
-  open_file(away, tab.downloads()[0].body)
+  away = open_elsewhere(tab)
   wait(2s)  // On a first visit, the shading takes a moment to spread.
   for shown in [tab, away] {
     expect text_of(shown, ".beds tbody tr")

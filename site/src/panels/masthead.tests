@@ -3,8 +3,10 @@ import test_tabs { css, open_blank_tab, open_tab, wait }
 import ../rules/chair { Chair }
 import ../rules/plan { Plan }
 import ../rules/sketches { cell }
-import ../state/plan_file { PlanFile }
-import ../visitor { alley_garden, drawn, open_file, open_with, settle, text_of }
+import ../visitor {
+  alley_garden, door_in, drawn, file_of, open_elsewhere, open_file, open_stored, open_with, settle,
+  text_of,
+}
 
 with test_tabs
 
@@ -27,7 +29,7 @@ test "picking an example or opening a file doesn't by itself lose her patio" {
     tab.click("Start from…")
     tab.click("Empty patio")
   } else {
-    open_file(tab, PlanFile { plan: Plan(20, 20), chair: Chair {} })
+    open_file(tab, file_of(Plan(20, 20)))
   }
 
   tab.reload()
@@ -37,13 +39,13 @@ test "picking an example or opening a file doesn't by itself lose her patio" {
 
 test "if she keeps her patio, the file changes nothing and its chair isn't offered" {
   tab = open_with(alley_garden())
-  open_file(tab, PlanFile { plan: Plan(20, 20), chair: Chair { width: 60 } })
+  open_file(tab, file_of(Plan(20, 20), gardener: Chair { width: 60 }))
   tab.click("Cancel")
   settle()
   expect text_of(tab, "#usable") == "0.40 m²" and tab.is_disabled("Undo")
   expect not tab.is_visible("Use that chair")
 
-  open_file(tab, PlanFile { plan: Plan(20, 20), chair: Chair { width: 60 } })
+  open_file(tab, file_of(Plan(20, 20), gardener: Chair { width: 60 }))
   tab.click("Replace")
   settle()
   expect text_of(tab, "#usable") == "0.00 m²" and tab.is_visible("Use that chair")
@@ -70,7 +72,7 @@ test "she's asked before a patio is replaced, just when she has done any work on
   other: Example = if start == :empty { :side_yard } else { :empty }
   tab = open_with(hers)
   if is_from_file {
-    open_file(tab, PlanFile { plan: other.plan(), chair: Chair {} })
+    open_file(tab, file_of(other.plan()))
   } else {
     tab.click("Start from…")
     tab.click(other.title)
@@ -83,7 +85,7 @@ test "she's asked before a patio is replaced, just when she has done any work on
 
 test "she can have her own measurements back after trying a file's chair" {
   tab = open_with(alley_garden(), gardener: Chair { width: 70, side_reach: 40 })
-  open_file(tab, PlanFile { plan: alley_garden(), chair: Chair { width: 60 } })
+  open_file(tab, file_of(alley_garden(), gardener: Chair { width: 60 }))
   tab.click("Use that chair")
   wait(10m)
   expect tab.value("Chair width") == "60"
@@ -110,19 +112,13 @@ test "a new size is used only once it's applied" {
 
   // What's left is 7 by 3 cells of one bed, and 3 by 2 of another.
   expect text_of(tab, "#share").ends_with("of 0.27 m² of soil")
-  expect tab.attribute(css(".door"), "transform") == "translate(80 0)"
+  expect door_in(tab) == "translate(80 0)"
   expect tab.attribute(css(".door rect"), "width") == "120"
 }
 
 test "a saved file opens in another browser, and offers its chair" {
   home = open_with(alley_garden(), gardener: Chair { width: 70 })
-  home.click("Save")
-  saved = home.downloads()[0]
-
-  away = open_tab("/", browser: "laptop")
-  away.add_file(saved.name, "application/json", saved.body)
-  away.type(css("input[type=file]"), saved.name)
-  settle()
+  away = open_elsewhere(home)
   expect text_of(away, "#usable") == "0.40 m²" and away.value("Chair width") == "65"
 
   away.click("Use that chair")
@@ -134,17 +130,12 @@ test "a file that isn't a patio changes nothing" {
   tab = open_with(alley_garden())
   damaged =
     `{"chair":{},"plan":` + json.encode(Plan(20, 20)).replace(`"rows":20`, `"rows":25`) + `}`
-  tab.add_file("damaged.json", "application/json", damaged.bytes)
-  tab.type(css("input[type=file]"), "damaged.json")
-  settle()
+  open_file(tab, damaged)
   expect tab.is_visible("That isn't a patio that was saved from this page.")
   expect text_of(tab, "#usable") == "0.40 m²" and tab.is_disabled("Undo")
 }
 
 test "the page opens on the courtyard if what's stored can't be read" {
-  tab = open_blank_tab()
-  tab.store(:local, "plan", "\{")
-  tab.store(:local, "chair", `{"width":5}`)
-  tab.visit("/")
+  tab = open_stored("\{", `{"width":5}`)
   expect drawn(tab, "gravel").starts_with("M480 220") and tab.value("Chair width") == "65"
 }

@@ -5,7 +5,7 @@ import ../rules/examples { Example, fill }
 import ../rules/plan { Plan }
 import ../rules/shapes
 import ../rules/sketches { bent_path, cell, covered_in, lawn_with_path, paved_patio, side_gate }
-import ../visitor { alley_garden, drag, drawn, open_with, settle, text_of }
+import ../visitor { alley_garden, drag, drawn, listed, open_with, settle, text_of }
 
 with test_tabs
 
@@ -21,7 +21,7 @@ test "the totals split the soil by why it can't be reached" {
 
 test "each finding is listed, and has a marker where it is" {
   tab = open_with(alley_garden())
-  expect tab.texts(css(".findings b")) == ["Pinch point, 70 cm", "Dead end", "Cut off"]
+  expect listed(tab) == ["Pinch point, 70 cm", "Dead end", "Cut off"]
   expect tab.texts(css(".findings small")) == [
     "Tight, with 5 cm to spare.",
     "You'd have to reverse, in or out.",
@@ -38,7 +38,7 @@ test "each finding is listed, and has a marker where it is" {
 
 test "a gap that's too narrow says by how much, and the soil beyond it is out of reach" {
   tab = open_with(alley_garden(), gardener: Chair { width: 74, front_reach: 0 })
-  expect tab.texts(css(".findings b"))[..2] == ["Door, 90 cm", "Pinch point, 70 cm"]
+  expect listed(tab)[..2] == ["Door, 90 cm", "Pinch point, 70 cm"]
   expect tab.texts(css(".findings small"))[..2]
     == ["Tight, with 16 cm to spare.", "4 cm too narrow for your chair."]
   expect text_of(tab, "#usable") == "0.00 m²"
@@ -133,7 +133,7 @@ test "the circle that's drawn or asked for has room for the chair's corners" {
 
 test "a corner that stops her has a red marker, where the far path begins" {
   tab = open_with(bent_path(9))
-  expect tab.texts(css(".findings b")) == ["Corner too tight", "Dead end", "Cut off"]
+  expect listed(tab) == ["Corner too tight", "Dead end", "Cut off"]
   expect tab.texts(css(".findings small")) == [
     "Wide enough, but you can't turn into it.",
     "You'd have to reverse, in or out.",
@@ -153,7 +153,7 @@ test "a corner that stops her has a red marker, where the far path begins" {
 }
 
 test "a corner that she gets round has no marker" {
-  expect open_with(bent_path(10)).texts(css(".findings b")) == ["Dead end"]
+  expect listed(open_with(bent_path(10))) == ["Dead end"]
 }
 
 fn junction() -> Plan {
@@ -165,8 +165,7 @@ fn junction() -> Plan {
 
 test "each arm of a junction has its own corner" {
   tab = open_with(junction())
-  expect tab.texts(css(".findings b"))
-    == ["Corner too tight", "Corner too tight", "Dead end", "Cut off", "Cut off"]
+  expect listed(tab) == ["Corner too tight", "Corner too tight", "Dead end", "Cut off", "Cut off"]
   expect tab.texts(css(".findings small"))[3..]
     == ["0.79 m² that you can't get to.", "0.88 m² that you can't get to."]
 }
@@ -174,19 +173,18 @@ test "each arm of a junction has its own corner" {
 test "corners are listed after the pinch points" {
   var plan = bent_path(9)
   plan.place_door(1, 8)
-  expect open_with(plan).texts(css(".findings b"))
-    == ["Door, 80 cm", "Corner too tight", "Dead end", "Cut off"]
+  expect listed(open_with(plan)) == ["Door, 80 cm", "Corner too tight", "Dead end", "Cut off"]
 }
 
 test "ground behind steps, or behind a gate that's marked already, gets no corner" {
   courtyard = open_with(Example.courtyard.plan())
-  expect courtyard.texts(css(".findings b"))
+  expect listed(courtyard)
     == ["Pinch point, 60 cm", "Pinch point, 80 cm", "Dead end", "Dead end", "Cut off"]
   expect text_of(courtyard, "#usable") == "6.98 m²"
   courtyard.close()
 
   gated = open_with(side_gate(9, 8))
-  expect gated.texts(css(".findings b")) == ["Pinch point, 80 cm", "Dead end", "Cut off"]
+  expect listed(gated) == ["Pinch point, 80 cm", "Dead end", "Cut off"]
   expect gated.texts(css(".findings small"))[0] == "Wide enough, but you can't line up with it."
 }
 
@@ -272,7 +270,7 @@ test "the side yard and the reworked courtyard have their own figures" {
   tab.click(example)
   wait(2s)
   expect text_of(tab, "#usable, #share") == soil and text_of(tab, "#travel dd") == travel
-  expect text_of(tab, ".findings b") == titles
+  expect listed(tab).join(" | ") == titles
 }
 
 test "she reaches soil across steps, and the ground behind it is cut off" {

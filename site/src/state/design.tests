@@ -2,7 +2,7 @@ import json
 import test_tabs { BrowserTab, css }
 import ../rules/examples { fill }
 import ../rules/sketches { paved_patio }
-import ../visitor { drag, drawn, open_with }
+import ../visitor { door_in, drag, drawn, open_with, type_in }
 
 with test_tabs
 
@@ -39,10 +39,7 @@ fn Control.use_in(self, tab: BrowserTab) {
     :redo => tab.click("Redo")
     :measure => tab.type("Side reach slider", "25")
     :heights => tab.type("Lowest soil slider", "10")
-    :typed => {
-      tab.type("Highest soil", "50 in")
-      tab.press("enter")
-    }
+    :typed => type_in(tab, "Highest soil", "50 in")
     :gravel => tab.click("I can cross gravel")
     :lawn => tab.click("I can cross lawn")
   }
@@ -85,7 +82,7 @@ test "changes that couldn't be saved aren't dropped for what was saved before th
   }
 
   expect drawn(tab, "wall") == "M20 100H50v10H20z"
-  expect tab.attribute(css(".door"), "transform") == "translate(30 0)"
+  expect door_in(tab) == "translate(30 0)"
   expect tab.value("Side reach") == "25" and tab.is_checked("I can cross gravel")
 }
 

@@ -1,7 +1,7 @@
 import json
 import test_tabs { BrowserTab, css, open_blank_tab, wait }
 import ../rules/chair { Chair }
-import ../visitor { alley_garden, drag, drawn, settle, text_of }
+import ../visitor { alley_garden, drag, drawn, open_stored, settle, text_of, type_in }
 
 with test_tabs
 
@@ -9,15 +9,6 @@ const about_chair =
   "Your saved measurements couldn't be read, so these are the usual ones. Please check them."
 
 const about_patio = "Your saved patio couldn't be read, so this is the example courtyard."
-
-fn open_stored(plan: Text?, chair: Text?) -> BrowserTab {
-  tab = open_blank_tab()
-  if plan is some(text) { tab.store(:local, "plan", text) }
-  if chair is some(text) { tab.store(:local, "chair", text) }
-  tab.visit("/")
-  settle()
-  tab
-}
 
 // Whether the notice about her patio shows, and whether the one about her chair does.
 fn notices_in(tab: BrowserTab) -> (Bool, Bool) {
@@ -33,9 +24,7 @@ test "she's told that her chair couldn't be read, until she enters a width" {
   wait(1m)
   expect notices_in(tab) == (false, true)
 
-  tab.type("Chair width", "70")
-  tab.press("enter")
-  settle()
+  type_in(tab, "Chair width", "70")
   expect notices_in(tab) == (false, false)
 }
 
@@ -107,8 +96,7 @@ test "a notice that she dismisses stays away until a reload, and what's stored i
 
 test "a width that's turned down leaves the notice, and another tab's change takes it away" {
   tab = open_stored(none, "\{")
-  tab.type("Chair width", "5")
-  tab.press("enter")
+  type_in(tab, "Chair width", "5")
   wait(1m)
   expect notices_in(tab) == (false, true)
 

@@ -3,7 +3,7 @@ import test_tabs { BrowserTab, css, wait }
 import ../rules/chair { Width }
 import ../rules/examples { Example }
 import ../rules/sketches { paved_patio }
-import ../visitor { fields_in, open_file, open_with, settle, text_of }
+import ../visitor { fields_in, file_of, open_file, open_with, text_of, type_in }
 
 with test_tabs
 
@@ -12,7 +12,7 @@ fn open_with_her_chair() -> BrowserTab {
 }
 
 fn try_chair(tab: BrowserTab, theirs: Chair, plan: Plan = Example.courtyard.plan()) {
-  open_file(tab, PlanFile { plan, chair: theirs })
+  open_file(tab, file_of(plan, gardener: theirs))
   press(tab, "Use that chair")
 }
 
@@ -30,10 +30,7 @@ test "after two files' chairs, one button brings her own back" {
   expect text_of(tab, "#usable") == "5.77 m²"
   try_chair(tab, Chair { width: 60 })
   expect text_of(tab, "#usable") == "7.58 m²"
-  if each(false, true) {
-    tab.type("Chair width", "62")
-    tab.press("enter")
-  }
+  if each(false, true) { type_in(tab, "Chair width", "62") }
 
   try_chair(tab, Chair { width: 80 })
   expect text_of(tab, "#usable") == "5.91 m²" and ways_back(tab) == 1
@@ -72,8 +69,7 @@ test "whatever she does, there's at most one way back, and it gives her own chai
         shown = Chair { width }
       }
       :type_width => {
-        tab.type("Chair width", "{width}")
-        tab.press("enter")
+        type_in(tab, "Chair width", "{width}")
         shown.width = width
       }
       :switch_lawn => {
@@ -98,7 +94,7 @@ test "whatever she does, there's at most one way back, and it gives her own chai
 
 test "the offer of a file's chair goes after 10 seconds, and leaves her own" {
   tab = open_with(Example.courtyard.plan())
-  open_file(tab, PlanFile { plan: Example.courtyard.plan(), chair: Chair { width: 80 } })
+  open_file(tab, file_of(Example.courtyard.plan(), gardener: Chair { width: 80 }))
   wait(8s)
   expect tab.is_visible("Use that chair")
   wait(4s)
@@ -109,10 +105,7 @@ test "a file of 2,000,000 bytes opens, and one that's a byte longer changes noth
   set_time_limit(120s)
   (bytes, opens) = each((2_000_000, true), (2_000_001, false))
   tab = open_with(Example.courtyard.plan())
-  text = json.encode(PlanFile { plan: paved_patio(), chair: Chair {} }).pad_end(bytes)
-  tab.add_file("patio.json", "application/json", text.bytes)
-  tab.type(css("input[type=file]"), "patio.json")
-  settle()
+  open_file(tab, file_of(paved_patio()).pad_end(bytes))
   expect tab.is_visible("That isn't a patio that was saved from this page.") != opens
   expect text_of(tab, "#usable") == if opens { "0.00 m²" } else { "6.98 m²" }
   expect tab.is_enabled("Undo") == opens

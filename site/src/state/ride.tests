@@ -3,7 +3,7 @@ import ../rules/chair { Chair }
 import ../rules/examples { Example, fill }
 import ../rules/plan { Plan }
 import ../rules/sketches { island_bed, lawn_with_square, with_two_beds }
-import ../visitor { alley_garden, drag, drawn, open_with, point, send_to, text_of }
+import ../visitor { alley_garden, drag, drawn, listed, open_with, point, send_to, text_of }
 
 with test_tabs
 
@@ -133,7 +133,7 @@ test "the chair follows a path that's brushed on a gentle slant" {
   tab.click("Brush")
   tab.type("Brush width", "9")
   drag(tab, (11, 11), (71, 27))
-  expect tab.texts(css(".findings b")) == ["Dead end"]
+  expect listed(tab) == ["Dead end"]
 
   tab.click("Try a spot")
   send_to(tab, 66, 26)

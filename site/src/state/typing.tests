@@ -6,7 +6,8 @@ import ../rules/examples { Example }
 import ../rules/plan { Plan }
 import ../rules/sketches { paved_patio }
 import ../visitor {
-  drawn, fields_in, handle_for, open_file, open_with, point, settle, slide, text_of,
+  door_in, drawn, fields_in, file_of, handle_for, open_file, open_with, point, settle, slide,
+  text_of,
 }
 
 with test_tabs
@@ -70,7 +71,7 @@ test "nothing that's half typed outlasts a file's chair, or the return of her ow
   set_time_limit(120s)
   by_finger = each(false, true)
   tab = open_with(Plan(30, 30), on_phone: by_finger)
-  open_file(tab, PlanFile { plan: Plan(30, 30), chair: Chair { width: 80 } })
+  open_file(tab, file_of(Plan(30, 30), gardener: Chair { width: 80 }))
 
   // What she types before she takes the file's chair is part of her own.
   for (typed, button, width) in [("60", "Use that chair", 80), ("90", "Bring mine back", 60)] {
@@ -150,7 +151,7 @@ fn Target.expect_to_act(self, tab: BrowserTab, device: Device, edit kept: Chair)
     }
     :door => {
       device.press(tab, css("#plan"), 205.0, -15.0, slide_to: 305.0)
-      expect tab.attribute(css(".door"), "transform") == "translate(300 0)"
+      expect door_in(tab) == "translate(300 0)"
     }
     :lawn => {
       device.press(tab, "I can cross lawn", 10.0, 10.0)
