@@ -119,6 +119,13 @@ pub fn fields_in(tab: BrowserTab) -> Text {
   Measure.all.map(measure => tab.value(measure.label)).join(" ")
 }
 
+// What the two soil fields show, and then where the two handles are.
+pub fn heights_in(tab: BrowserTab) -> Text {
+  ["Lowest soil", "Highest soil", "Lowest soil slider", "Highest soil slider"]
+    .map(name => tab.value(name))
+    .join(" ")
+}
+
 pub fn text_of(tab: BrowserTab, selector: Str) -> Text { tab.texts(css(selector)).join(" | ") }
 
 // The titles of the trouble spots.

@@ -2,9 +2,7 @@ import json
 import test_tabs { BrowserTab, css, open_tab, role, wait }
 import ../rules/examples { Example, fill }
 import ../rules/plan { Plan }
-import ../visitor {
-  alley_garden, fields_in, listed, open_elsewhere, open_with, settle, text_of, type_in,
-}
+import ../visitor { alley_garden, fields_in, heights_in, open_with, settle, text_of, type_in }
 
 with test_tabs
 
@@ -116,29 +114,6 @@ test "a field takes decimals and units, and then shows the whole number that's k
   }
 }
 
-fn expect_leaflets_chair(tab: BrowserTab) {
-  settle()
-  expect fields_in(tab) == "66 107 127 30 53 40 100"
-  expect text_of(tab, "#usable") == "6.91 m²" and tab.texts(css("#travel dd"))[0] == "17.57 m²"
-  expect listed(tab)[0] == "Pinch point, 60 cm"
-  expect tab.texts(css(".findings small"))[0] == "6 cm too narrow for your chair."
-}
-
-test "the measurements from her leaflet last through a reload, and a file" {
-  set_time_limit(120s)
-  home = open_courtyard()
-  for i, typed in ["660 mm", "42 in", "50 in", "12 in", "21 in"] {
-    type_in(home, Measure.all[i].label, typed)
-  }
-
-  expect_leaflets_chair(home)
-  home.reload()
-  expect_leaflets_chair(home)
-  away = open_elsewhere(home)
-  away.click("Use that chair")
-  expect_leaflets_chair(away)
-}
-
 test "a chair that's any wider than a gap isn't sent through it" {
   var walled = Plan(30, 50)
   walled.place_door(10, 9)
@@ -191,13 +166,6 @@ test "no field asks a phone for a keyboard without letters" {
   }
 }
 
-// What the two fields show, and then where the two handles are.
-fn heights_in(tab: BrowserTab) -> Text {
-  ["Lowest soil", "Highest soil", "Lowest soil slider", "Highest soil slider"]
-    .map(name => tab.value(name))
-    .join(" ")
-}
-
 test "she can type her soil heights, and the slider follows them" {
   set_time_limit(120s)
   tab = open_courtyard()
@@ -212,18 +180,6 @@ test "she can type her soil heights, and the slider follows them" {
   tab.type("Lowest soil slider", "40")
   settle()
   expect heights_in(tab) == "40 127 40 127" and text_of(tab, "#usable") == "7.27 m²"
-}
-
-test "typed heights last through the upper handle's move, a reload and a file" {
-  set_time_limit(120s)
-  home = open_courtyard()
-  type_in(home, "Lowest soil", "56")
-  home.type("Highest soil slider", "128")
-  home.reload()
-  expect heights_in(home) == "56 128 56 128"
-  away = open_elsewhere(home)
-  away.click("Use that chair")
-  expect heights_in(away) == "56 128 56 128"
 }
 
 test "heights that would cross are refused, and equal ones are kept" {

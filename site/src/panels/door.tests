@@ -1,6 +1,6 @@
 // What the page says about getting out of the door.
 import json
-import test_tabs { BrowserTab, css, open_blank_tab, open_tab, wait }
+import test_tabs { BrowserTab, css, wait }
 import ../rules/examples { Example, fill }
 import ../rules/plan { Ground, Opening, Plan }
 import ../rules/sketches { hung, island_bed, paved_patio, terrace }

@@ -2,10 +2,92 @@ import random
 import test_tabs { BrowserTab, css, wait }
 import ../rules/chair { Width }
 import ../rules/examples { Example }
+import ../rules/measures { Measure }
 import ../rules/sketches { paved_patio }
-import ../visitor { fields_in, file_of, open_file, open_with, text_of, type_in }
+import ../visitor {
+  alley_garden, fields_in, file_of, heights_in, listed, open_elsewhere, open_file, open_with,
+  settle, text_of, type_in,
+}
 
 with test_tabs
+
+test "a saved file opens in another browser, and offers its chair" {
+  home = open_with(alley_garden(), gardener: Chair { width: 70 })
+  away = open_elsewhere(home)
+  expect text_of(away, "#usable") == "0.40 m²" and away.value("Chair width") == "65"
+
+  away.click("Use that chair")
+  settle()
+  expect text_of(away, "#usable") == "0.48 m²"
+}
+
+fn expect_leaflets_chair(tab: BrowserTab) {
+  settle()
+  expect fields_in(tab) == "66 107 127 30 53 40 100"
+  expect text_of(tab, "#usable") == "6.91 m²" and tab.texts(css("#travel dd"))[0] == "17.57 m²"
+  expect listed(tab)[0] == "Pinch point, 60 cm"
+  expect tab.texts(css(".findings small"))[0] == "6 cm too narrow for your chair."
+}
+
+test "the measurements from her leaflet last through a reload, and a file" {
+  set_time_limit(120s)
+  home = open_with(Example.courtyard.plan())
+  for i, typed in ["660 mm", "42 in", "50 in", "12 in", "21 in"] {
+    type_in(home, Measure.all[i].label, typed)
+  }
+
+  expect_leaflets_chair(home)
+  home.reload()
+  expect_leaflets_chair(home)
+  away = open_elsewhere(home)
+  away.click("Use that chair")
+  expect_leaflets_chair(away)
+}
+
+test "typed heights last through the upper handle's move, a reload and a file" {
+  set_time_limit(120s)
+  home = open_with(Example.courtyard.plan())
+  type_in(home, "Lowest soil", "56")
+  home.type("Highest soil slider", "128")
+  home.reload()
+  expect heights_in(home) == "56 128 56 128"
+  away = open_elsewhere(home)
+  away.click("Use that chair")
+  expect heights_in(away) == "56 128 56 128"
+}
+
+test "a file that isn't a patio changes nothing" {
+  tab = open_with(alley_garden())
+  damaged =
+    `{"chair":{},"plan":` + json.encode(Plan(20, 20)).replace(`"rows":20`, `"rows":25`) + `}`
+  open_file(tab, damaged)
+  expect tab.is_visible("That isn't a patio that was saved from this page.")
+  expect text_of(tab, "#usable") == "0.40 m²" and tab.is_disabled("Undo")
+}
+
+test "a file of 2,000,000 bytes opens, and one that's a byte longer changes nothing" {
+  set_time_limit(120s)
+  (bytes, opens) = each((2_000_000, true), (2_000_001, false))
+  tab = open_with(Example.courtyard.plan())
+  open_file(tab, file_of(paved_patio()).pad_end(bytes))
+  expect tab.is_visible("That isn't a patio that was saved from this page.") != opens
+  expect text_of(tab, "#usable") == if opens { "0.00 m²" } else { "6.98 m²" }
+  expect tab.is_enabled("Undo") == opens
+}
+
+test "if she keeps her patio, the file changes nothing and its chair isn't offered" {
+  tab = open_with(alley_garden())
+  open_file(tab, file_of(Plan(20, 20), gardener: Chair { width: 60 }))
+  tab.click("Cancel")
+  settle()
+  expect text_of(tab, "#usable") == "0.40 m²" and tab.is_disabled("Undo")
+  expect not tab.is_visible("Use that chair")
+
+  open_file(tab, file_of(Plan(20, 20), gardener: Chair { width: 60 }))
+  tab.click("Replace")
+  settle()
+  expect text_of(tab, "#usable") == "0.00 m²" and tab.is_visible("Use that chair")
+}
 
 fn open_with_her_chair() -> BrowserTab {
   open_with(Example.courtyard.plan(), gardener: Chair { width: 70, side_reach: 40 })
@@ -23,6 +105,17 @@ fn press(tab: BrowserTab, button: Str) {
 }
 
 fn ways_back(tab: BrowserTab) -> Int { tab.count(css("button", text: "Bring mine back")) }
+
+test "she can have her own measurements back after trying a file's chair" {
+  tab = open_with(alley_garden(), gardener: Chair { width: 70, side_reach: 40 })
+  open_file(tab, file_of(alley_garden(), gardener: Chair { width: 60 }))
+  tab.click("Use that chair")
+  wait(10m)
+  expect tab.value("Chair width") == "60"
+
+  tab.click("Bring mine back")
+  expect tab.value("Chair width") == "70" and tab.value("Side reach") == "40"
+}
 
 test "after two files' chairs, one button brings her own back" {
   set_time_limit(120s)
@@ -99,14 +192,4 @@ test "the offer of a file's chair goes after 10 seconds, and leaves her own" {
   expect tab.is_visible("Use that chair")
   wait(4s)
   expect not tab.is_visible("Use that chair") and tab.value("Chair width") == "65"
-}
-
-test "a file of 2,000,000 bytes opens, and one that's a byte longer changes nothing" {
-  set_time_limit(120s)
-  (bytes, opens) = each((2_000_000, true), (2_000_001, false))
-  tab = open_with(Example.courtyard.plan())
-  open_file(tab, file_of(paved_patio()).pad_end(bytes))
-  expect tab.is_visible("That isn't a patio that was saved from this page.") != opens
-  expect text_of(tab, "#usable") == if opens { "0.00 m²" } else { "6.98 m²" }
-  expect tab.is_enabled("Undo") == opens
 }

@@ -1,6 +1,6 @@
 import test_tabs { BrowserTab, css, wait }
 import ../rules/chair { Chair }
-import ../rules/examples { Example, fill }
+import ../rules/examples { Example }
 import ../rules/plan { Plan }
 import ../rules/sketches { island_bed, lawn_with_square, with_two_beds }
 import ../visitor { alley_garden, drag, drawn, listed, open_with, point, send_to, text_of }
