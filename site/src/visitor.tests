@@ -54,6 +54,27 @@ pub fn type_in(tab: BrowserTab, field: Str, text: Str) {
   settle()
 }
 
+pub const openings: List<Text> = [
+  "Slides or opens in",
+  "Opens out, hinged left",
+  "Opens out, hinged right",
+  "A pair that opens out",
+]
+
+pub fn choose_opening(tab: BrowserTab, choice: Str) {
+  tab.click("Size and door")
+  tab.click(choice)
+  tab.click("Apply")
+  settle()
+}
+
+pub fn opening_in(tab: BrowserTab) -> Text {
+  tab.click("Size and door")
+  checked = openings.filter(choice => tab.is_checked(choice))
+  tab.press("escape")
+  checked.join(" | ")
+}
+
 // Moves the pointer to the middle of a cell.
 pub fn point(tab: BrowserTab, column: Int, row: Int) {
   tab.point_at(css("#plan"), F64(column * 10 + 5), F64(row * 10 + 5))
@@ -127,6 +148,11 @@ pub fn heights_in(tab: BrowserTab) -> Text {
 }
 
 pub fn text_of(tab: BrowserTab, selector: Str) -> Text { tab.texts(css(selector)).join(" | ") }
+
+// The ground that she gets to, and the usable area.
+pub fn areas_in(tab: BrowserTab) -> (Text, Text) {
+  (tab.texts(css("#travel dd"))[0], text_of(tab, "#usable"))
+}
 
 // The titles of the trouble spots.
 pub fn listed(tab: BrowserTab) -> List<Text> { tab.texts(css(".findings b")) }

@@ -2,12 +2,19 @@ import json
 import test_tabs { BrowserTab, css, wait }
 import ../rules/chair { Chair }
 import ../rules/examples { Example, fill }
-import ../rules/plan { Plan }
+import ../rules/plan { Opening, Plan }
 import ../rules/shapes
-import ../rules/sketches { bent_path, cell, covered_in, lawn_with_path, paved_patio, side_gate }
-import ../visitor { alley_garden, drag, drawn, listed, open_with, settle, text_of }
+import ../rules/sketches {
+  bent_path, cell, covered_in, hung, island_bed, lawn_with_path, paved_patio, side_gate, terrace,
+}
+import ../visitor {
+  alley_garden, areas_in, choose_opening, drag, drawn, listed, open_with, send_to, settle, text_of,
+}
 
 with test_tabs
+
+const no_room = "Your chair can't get all the way out. It needs more clear ground outside the door."
+const cant_open = "The door can't open. Keep its swing clear of beds, furniture and walls."
 
 test "the totals split the soil by why it can't be reached" {
   // Her chair fills the alley, and she reaches 6 of the bed's 10 columns.
@@ -58,8 +65,7 @@ test "the page says when the chair can't get out, or can't turn" {
   var blocked = Plan(30, 30)
   fill(edit blocked, :steps, 0, 3, 30, 2)
   stuck = open_with(blocked)
-  expect text_of(stuck, ".alert")
-    == "Your chair can't get all the way out. It needs more clear ground outside the door."
+  expect text_of(stuck, ".alert") == no_room
 
   // Her toes get onto the 3 rows before the steps, for the width of the door.
   expect text_of(stuck, "#travel div")
@@ -280,4 +286,107 @@ test "she reaches soil across steps, and the ground behind it is cut off" {
   tab = open_with(plan)
   expect text_of(tab, "#usable, #share") == "1.46 m² | 73% of 2.00 m² of soil"
   expect text_of(tab, ".findings li div") == "Cut off 7.00 m² that you can't get to."
+}
+
+test "she starts turning in the doorway, so she gets all along a terrace 120 cm deep" {
+  tab = open_with(terrace(12))
+  expect areas_in(tab) == ("6.00 m²", "2.46 m²")
+    and text_of(tab, "#share").ends_with("4.00 m² of soil")
+  expect listed(tab) == ["Dead end"]
+  expect text_of(tab, ".alert").starts_with("There's nowhere to turn")
+}
+
+test "an 80 cm door is too narrow for that turn, and is marked once" {
+  tab = open_with(terrace(12, door_cells: 8))
+  expect areas_in(tab) == ("0.96 m²", "0.30 m²")
+  expect listed(tab).filter(title => title.ends_with(" cm")) == ["Door, 80 cm"]
+}
+
+test "she goes round an island bed, and back into the doorway" {
+  tab = open_with(island_bed())
+  expect areas_in(tab) == ("20.64 m²", "5.20 m²")
+  expect text_of(tab, "#share").ends_with("9.36 m² of soil") and listed(tab) == []
+
+  send_to(tab, 30, 44)
+  expect text_of(tab, "#outcome").ends_with("and back, with no reversing.")
+}
+
+test "what she gets to part way out counts" {
+  tab = open_with(terrace(8))
+  expect text_of(tab, ".alert") == no_room
+  expect areas_in(tab) == ("0.80 m²", "0.33 m²")
+    and text_of(tab, "#share").ends_with("6.00 m² of soil")
+}
+
+test "a turning circle may take in part of a wide doorway" {
+  tab = open_with(terrace(8, door_cells: 18))
+  expect text_of(tab, ".alert") == "" and text_of(tab, "#travel dd") == "4.00 m² | 1.20 m²"
+  expect text_of(tab, "#usable") == "2.46 m²"
+}
+
+test "steps right across the door keep her in the doorway, which isn't a dead end" {
+  var plan = Plan(40, 40)
+  plan.place_door(15, 9)
+  fill(edit plan, :steps, 15, 0, 9, 1)
+  tab = open_with(plan)
+  expect areas_in(tab).0 == "0.00 m²" and text_of(tab, ".alert") == no_room
+  expect listed(tab) == ["Cut off"]
+}
+
+test "an open leaf can shut her out of one side of a terrace, or of both" {
+  (choice, ground, usable) = each(
+    ("Slides or opens in", "7.50 m²", "2.46 m²"),
+    ("Opens out, hinged left", "4.53 m²", "1.51 m²"),
+    ("Opens out, hinged right", "4.38 m²", "1.46 m²"),
+    ("A pair that opens out", "1.63 m²", "0.33 m²"),
+  )
+
+  tab = open_with(terrace(15))
+  choose_opening(tab, choice)
+  expect areas_in(tab).0 == ground and areas_in(tab).1 == usable
+}
+
+test "a leaf counts as a wall for the trouble spots, and Try a spot says that it stands there" {
+  tab = open_with(hung(terrace(15), :hinged_left))
+  expect listed(tab) == ["Pinch point, 60 cm", "Cut off"]
+  expect tab.texts(css(".findings small"))[1] == "2.88 m² that you can't get to."
+  expect tab.attribute(css("#plan .gap"), "d") == "M195 90L195 150"
+
+  send_to(tab, 19, 4)
+  expect text_of(tab, "#outcome") == "The open door stands here."
+  expect text_of(tab, ".readout").ends_with("Paving, under the open door · in the way")
+}
+
+test "furniture in a leaf's swing keeps the door shut, and furniture just beyond it doesn't" {
+  (column, opening, ground) = each(
+    (26, Opening.slides, "19.99 m²"),
+    (26, Opening.hinged_left, "0.00 m²"),
+    (27, Opening.hinged_left, "19.90 m²"),
+    (27, Opening.hinged_right, "0.00 m²"),
+  )
+
+  var plan = hung(paved_patio(), opening)
+  fill(edit plan, :furniture, column, 6, 1, 1)
+  tab = open_with(plan)
+  expect areas_in(tab).0 == ground
+  expect text_of(tab, ".alert") == if ground == "0.00 m²" { cant_open } else { "" }
+}
+
+test "she reaches nothing through a door that can't open" {
+  tab = open_with(hung(terrace(8), :hinged_left))
+  expect text_of(tab, ".alert") == cant_open and areas_in(tab) == ("0.00 m²", "0.00 m²")
+  expect text_of(tab, ".beds tbody tr").ends_with("Too far, or something is in the way")
+
+  send_to(tab, 24, 8)
+  expect text_of(tab, "#outcome").starts_with("This soil is too far")
+  expect tab.count(css(".route, #rider")) == 0
+}
+
+test "a bed that only touches the swing lets the door open" {
+  expect text_of(open_with(hung(terrace(9), :hinged_left)), ".alert") == no_room
+}
+
+test "a door that's too narrow gets the alert about its width, even if it can't open" {
+  tab = open_with(hung(terrace(each(8, 5), door_cells: 6), :hinged_left))
+  expect text_of(tab, ".alert") == "Your chair can't get out. It needs a door at least 65 cm wide."
 }

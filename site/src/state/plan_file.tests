@@ -1,12 +1,12 @@
 import random
 import test_tabs { BrowserTab, css, wait }
 import ../rules/chair { Width }
-import ../rules/examples { Example }
+import ../rules/examples { Example, fill }
 import ../rules/measures { Measure }
 import ../rules/sketches { paved_patio }
 import ../visitor {
-  alley_garden, fields_in, file_of, heights_in, listed, open_elsewhere, open_file, open_with,
-  settle, text_of, type_in,
+  alley_garden, areas_in, choose_opening, drawn, fields_in, file_of, heights_in, listed,
+  open_elsewhere, open_file, open_stored, open_with, opening_in, settle, text_of, type_in,
 }
 
 with test_tabs
@@ -54,6 +54,44 @@ test "typed heights last through the upper handle's move, a reload and a file" {
   away = open_elsewhere(home)
   away.click("Use that chair")
   expect heights_in(away) == "56 128 56 128"
+}
+
+test "soil under a leaf or behind it stays in its bed, after a reload and in a file too" {
+  var plan = paved_patio()
+  fill(edit plan, :bed(70), 0, 0, 20, 6)
+  tab = open_with(plan)
+  expect text_of(tab, "#usable") == "1.03 m²"
+  choose_opening(tab, "Opens out, hinged left")
+  tab.click("Undo")
+  settle()
+  expect text_of(tab, "#usable") == "1.03 m²"
+
+  choose_opening(tab, "Opens out, hinged left")
+  tab.reload()
+  away = open_elsewhere(tab)
+  wait(2s)  // On a first visit, the shading takes a moment to spread.
+  for shown in [tab, away] {
+    expect text_of(shown, ".beds tbody tr")
+      == "A 70 cm 1.20 m² 0.91 m² 0.29 m² 75% Part of it is too far"
+    expect text_of(shown, "#unreachable dd") == "0.29 m² | 0.00 m² | 0.00 m²"
+    expect drawn(shown, "out-of-reach").contains("M190 30H200v10H190z")
+  }
+}
+
+test "the courtyard is as it was, also if it was stored or saved before there was a choice" {
+  grid = json.encode(Example.courtyard.plan().grid)
+  before = `{"columns":72,"rows":52,"door":{"column":12,"cells":9},"grid":` + grid + `}`
+  (is_stored, is_from_file) = each((false, false), (true, false), (false, true))
+  var stored: Text? = none
+  if is_stored { stored = before }
+  if is_from_file { stored = json.encode(Example.empty.plan()) }
+  tab = open_stored(stored, none)
+  if is_from_file { open_file(tab, `{"chair":{},"plan":` + before + `}`) }
+
+  expect opening_in(tab) == "Slides or opens in" and not tab.screen().contains("couldn't be read")
+  expect areas_in(tab) == ("17.56 m²", "6.98 m²")
+  expect listed(tab)
+    == ["Pinch point, 60 cm", "Pinch point, 80 cm", "Dead end", "Dead end", "Cut off"]
 }
 
 test "a file that isn't a patio changes nothing" {

@@ -1,8 +1,8 @@
 import test_tabs { BrowserTab, css, wait }
 import ../rules/chair { Chair }
-import ../rules/examples { Example }
-import ../rules/plan { Plan }
-import ../rules/sketches { island_bed, lawn_with_square, with_two_beds }
+import ../rules/examples { Example, fill }
+import ../rules/plan { Ground, Plan }
+import ../rules/sketches { hung, island_bed, lawn_with_square, terrace, with_two_beds }
 import ../visitor { alley_garden, drag, drawn, listed, open_with, point, send_to, text_of }
 
 with test_tabs
@@ -145,4 +145,20 @@ test "the chair follows a path that's brushed on a gentle slant" {
   tab.click("Rectangle")
   drag(tab, (60, 31), (63, 32))
   expect text_of(tab, "#usable") == "0.08 m²" and text_of(tab, "#share").starts_with("100%")
+}
+
+test "under a leaf, soil says why it's out of reach, and any other ground names the door" {
+  var plan = hung(terrace(15), :hinged_left)
+  for row, ground in [Ground.bed(70), :bed(10), :bed(130), :steps, :furniture, :lawn] {
+    fill(edit plan, ground, 19, row, 1, 1)
+  }
+
+  tab = open_with(plan)
+  for row, start in [
+    "This soil is too far", "This soil is 10 cm", "This soil is 130 cm", "The open door",
+    "The open door", "The open door",
+  ] {
+    send_to(tab, 19, row)
+    expect text_of(tab, "#outcome").starts_with(start)
+  }
 }
