@@ -80,7 +80,7 @@ pub proof fn loses_nothing(plan: Plan, chair: Chair, steps: [Step], cell: Cell) 
 }
 
 proof fn follows_outside(tour: Tour, steps: [Step]) {
-  spec floor = tour.search.floor
+  spec floor = tour.floor()
 
   require floor.plan.door.opening == :slides and is_route_outside(floor, steps)
 
@@ -96,7 +96,7 @@ proof fn follows_outside(tour: Tour, steps: [Step]) {
 
 // She gets to each pose on the straight line from the back of the doorway to `outside`.
 proof fn inches_out(tour: Tour, outside: Pose, pose: Pose) {
-  spec floor = tour.search.floor
+  spec floor = tour.floor()
 
   require floor.plan.door.opening == :slides and is_just_outside(floor, outside)
   require pose == Pose { ..outside, y: pose.y } and -outside.y <= pose.y <= outside.y

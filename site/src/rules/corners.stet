@@ -15,7 +15,7 @@ const nearby = 60
 
 // Where a circle as wide as the chair first comes onto each of these patches, if it does.
 pub fn corners(vantages: Vantages, cut_offs: [Region], pinches: [Pinch]) -> List<Offset> {
-  spec slid_to = slide(vantages.tour.search.floor, seats(vantages))
+  spec slid_to = slide(vantages.floor(), seats(vantages))
   claim result.size == cut_offs.count(patch => needs_corner(slid_to, pinches, patch))
   claim every patch in cut_offs {
     if needs_corner(slid_to, pinches, patch) {
@@ -31,7 +31,7 @@ pub fn corners(vantages: Vantages, cut_offs: [Region], pinches: [Pinch]) -> List
 
   unexplained = cut_offs.filter(patch => not pinches.any(pinch => explains(pinch, patch)))
   if unexplained.is_empty() { return [] }
-  slid = slide(vantages.tour.search.floor, seats(vantages))
+  slid = slide(vantages.floor(), seats(vantages))
   unexplained.filter_map(patch => way_in(slid, patch))
 }
 
@@ -64,14 +64,14 @@ fn explains(pinch: Pinch, patch: Region) -> Bool {
 
 spec fn is_seat(tour: Tour, point: Offset) -> Bool {
   (any stop in tour.search.stops { stop.pose.center() == point })
-    and is_clear_circle(tour.search.floor, point, tour.search.floor.chair.width)
+    and is_clear_circle(tour.floor(), point, tour.floor().chair.width)
 }
 
 // Where her seat gets to, and the circle fits. It may not, if the chair is wider than it's long.
 fn seats(vantages: Vantages) -> List<Offset> {
   claim every point: Offset { result.has(point) == is_seat(vantages.tour, point) }
 
-  floor = vantages.tour.search.floor
+  floor = vantages.floor()
   prove every stop in vantages.tour.search.stops {
     0 <= stop.pose.x < 2 * floor.plan.columns and rearmost <= stop.pose.y < 2 * floor.plan.rows
   } by {

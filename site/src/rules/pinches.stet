@@ -24,19 +24,19 @@ fn Pinch.is_near(self, gap: Gap) -> Bool { @gap.middle().is_within(spacing, gap.
 // The door comes first, and then the rest from the narrowest.
 pub fn pinches(vantages: Vantages) -> List<Pinch> {
   // The claims write out README.md's numbers, so that a change to a constant is noticed.
-  spec chair = vantages.tour.search.floor.chair
+  spec chair = vantages.floor().chair
   claim every pinch in result { is_rightly_marked(vantages, pinch) }
 
   // Each gap that she gets to is marked, or else one that's less than 60 cm from it. That one is
   // the door, or is no wider.
-  claim every gap in gaps(vantages.tour.search.floor, chair.width + 20) {
+  claim every gap in gaps(vantages.floor(), chair.width + 20) {
     if is_approached(vantages, gap) {
       any pinch in result { stands_for(pinch, gap) }
     }
   }
 
   // A gap that stops her is never passed off as one that she gets through.
-  claim every gap in gaps(vantages.tour.search.floor, chair.width + 20) {
+  claim every gap in gaps(vantages.floor(), chair.width + 20) {
     if is_approached(vantages, gap) and squeeze_at(vantages, gap) != :tight {
       any pinch in result { stands_for(pinch, gap) and pinch.squeeze != :tight }
     }
@@ -50,7 +50,7 @@ pub fn pinches(vantages: Vantages) -> List<Pinch> {
     }
   }
 
-  floor = vantages.tour.search.floor
+  floor = vantages.floor()
   limit = floor.chair.width + elbow_room
   var found = List<Pinch>()
   door = across_door(floor.plan)
@@ -89,7 +89,7 @@ pub fn pinches(vantages: Vantages) -> List<Pinch> {
 }
 
 spec fn is_rightly_marked(vantages: Vantages, pinch: Pinch) -> Bool {
-  (width, chair) = (pinch.gap.width(), vantages.tour.search.floor.chair)
+  (width, chair) = (pinch.gap.width(), vantages.floor().chair)
   width < chair.width + 20
     and (pinch.is_door or width >= 40 and is_approached(vantages, pinch.gap))
     and (pinch.squeeze == :too_narrow) == (width < chair.width)
@@ -112,7 +112,7 @@ fn is_approached(vantages: Vantages, gap: Gap) -> Bool {
   for side in [-1, 1] {
     for distance in 0..=gap.depth / 2 + 50 by lattice_size {
       point = gap.moved(side * distance).middle()
-      cells = point.cells().filter(cell => vantages.tour.search.floor.is_open(cell))
+      cells = point.cells().filter(cell => vantages.floor().is_open(cell))
       if cells.is_empty() { break }
       if cells.any(cell => vantages.nearest(Errand { goal: :cover, cell }) is not none) {
         return true
@@ -124,16 +124,16 @@ fn is_approached(vantages: Vantages, gap: Gap) -> Bool {
 }
 
 fn squeeze_at(vantages: Vantages, gap: Gap) -> Squeeze {
-  claim (result == :too_narrow) == (gap.width() < vantages.tour.search.floor.chair.width)
+  claim (result == :too_narrow) == (gap.width() < vantages.floor().chair.width)
 
-  if gap.width() < vantages.tour.search.floor.chair.width { return :too_narrow }
+  if gap.width() < vantages.floor().chair.width { return :too_narrow }
   if gets_into(vantages, gap) { :tight } else { :awkward }
 }
 
 // She gets the chair over the gap's middle. From there her seat goes through, or else she's lined
 // up with both of its mouths, so that it's only what lies beyond that stops her.
 fn gets_into(vantages: Vantages, gap: Gap) -> Bool {
-  chair = vantages.tour.search.floor.chair
+  chair = vantages.floor().chair
   (middle, radius) = (gap.middle(), chair.span() / 2)
   mouths = [gap.moved(-gap.depth / 2), gap.moved(gap.depth / 2)]
   for y in (middle.y - radius) / lattice_size..=(middle.y + radius) / lattice_size {
@@ -161,7 +161,7 @@ fn moves_through(tour: Tour, pose: Pose, gap: Gap) -> Bool {
   for move in Move.all {
     next = pose.after(move) else continue
     is_across = gap.side_of(next.center()) != gap.side_of(pose.center())
-    if is_across and tour.search.floor.allows(pose, move) { return true }
+    if is_across and tour.floor().allows(pose, move) { return true }
   }
 
   false

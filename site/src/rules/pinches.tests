@@ -175,7 +175,7 @@ test "a gate to open ground is tight just when she gets through it" (
     plan = side_gate(max(path_cells, least), gate_cells, fence_cells: fence_cells)
     vantages = Vantages(Tour(Floor(plan, gardener)))
     gets_through = vantages.tour.search.stops.any(stop => stop.pose.center().x > 360)
-    gate = gaps(vantages.tour.search.floor, gardener.width + elbow_room)
+    gate = gaps(vantages.floor(), gardener.width + elbow_room)
         .first_where(gap => gap.from.y == 200 and gap.from.x == gap.to.x)
       else panic("no gate")
     expect squeeze_at(vantages, gate) == if gets_through { :tight } else { :awkward }

@@ -68,12 +68,11 @@ export fn survey(plan: Plan, chair: Chair) -> Survey {
     == corners(Vantages(Tour(Floor(plan, chair))), result.cut_offs, result.pinches)
 
   vantages = Vantages(Tour(Floor(plan, chair)))
-  starts = vantages.tour.search.floor.starts()
+  starts = vantages.floor().starts()
   spaces = turning(vantages)
   verdicts = judge_all(vantages, spaces.cells)
   marked = pinches(vantages)
-  cut_offs =
-    patches(plan, verdicts, :cut_off).filter(region => is_roomy(vantages.tour.search.floor, region))
+  cut_offs = patches(plan, verdicts, :cut_off).filter(region => is_roomy(vantages.floor(), region))
   Survey {
     plan,
     chair,
@@ -160,8 +159,8 @@ pub proof fn hides_no_dead_end(plan: Plan, chair: Chair, cell: Cell) {
   claim (shown == :turning)
     == (shown.is_visited() and any pose: Pose {
       tour.is_on_round_trip(pose)
-        and is_clear_circle(tour.search.floor, pose.center(), tour.search.floor.circle)
-        and center_of(cell).is_within(tour.search.floor.circle / 2, pose.center())
+        and is_clear_circle(tour.floor(), pose.center(), tour.floor().circle)
+        and center_of(cell).is_within(tour.floor().circle / 2, pose.center())
     })
 
   prove is_right(tour, cell, is_in_turning_space(tour, cell), shown)
@@ -175,17 +174,16 @@ fn verdict_at(plan: Plan, verdicts: [Verdict], cell: Cell) -> Verdict {
 }
 
 fn judge_all(vantages: Vantages, turning_cells: Set<Cell>) -> List<Verdict> {
-  spec cells = vantages.tour.search.floor.plan.cells()
+  spec cells = vantages.floor().plan.cells()
   claim result.size == cells.size
   claim every i, cell in cells {
     is_right(vantages.tour, cell, turning_cells.has(cell), result[i])
   }
 
   claim result.count(verdict => verdict.is_soil())
-    == cells.count(cell => vantages.tour.search.floor.plan.at(cell) is :bed(_))
+    == cells.count(cell => vantages.floor().plan.at(cell) is :bed(_))
 
-  vantages.tour.search.floor.plan.cells()
-    .map(cell => judge(vantages, cell, turning_cells.has(cell)))
+  vantages.floor().plan.cells().map(cell => judge(vantages, cell, turning_cells.has(cell)))
 }
 
 spec fn adds_up(bed: Bed, plan: Plan, verdicts: [Verdict]) -> Bool {
@@ -256,7 +254,7 @@ spec fn is_sat_on(tour: Tour, cell: Cell) -> Bool {
 }
 
 spec fn are_the_dead_ends(listed: [Region], tour: Tour, verdicts: [Verdict]) -> Bool {
-  plan = tour.search.floor.plan
+  plan = tour.floor().plan
   (every cell: Cell {
     if verdict_at(plan, verdicts, cell) == :dead_end and is_sat_on(tour, cell) {
       any region in listed { region.cells.has(cell) }
@@ -269,11 +267,11 @@ spec fn are_the_dead_ends(listed: [Region], tour: Tour, verdicts: [Verdict]) -> 
 }
 
 fn dead_ends(vantages: Vantages, verdicts: [Verdict]) -> List<Region> {
-  spec plan = vantages.tour.search.floor.plan
+  spec plan = vantages.floor().plan
   proved require verdicts.size == plan.columns * plan.rows
   claim are_the_dead_ends(result, vantages.tour, verdicts)
 
-  patches(vantages.tour.search.floor.plan, verdicts, :dead_end)
+  patches(vantages.floor().plan, verdicts, :dead_end)
     .filter(region => holds_chair(vantages, region))
 }
 

@@ -66,6 +66,9 @@ pub fn Tour.new(floor: Floor) -> Tour {
   Tour { search, forward_count }
 }
 
+// It's inline because the survey's innermost loops call it.
+pub inline fn Tour.floor(self) -> read Floor { @search.floor }
+
 pub fn Tour.has(self, pose: Pose) -> Bool { @search.has(pose) }
 
 pub fn Tour.has_forward(self, pose: Pose) -> Bool { is_among_first(@search, @forward_count, pose) }
@@ -104,7 +107,7 @@ pub fn Tour.route_to(self, pose: Pose) -> List<Step>? {
 
 // The tour misses nothing: it has the end of any route at all.
 pub proof fn finds_every_route(tour: Tour, steps: [Step]) {
-  require is_route(tour.search.floor, steps)
+  require is_route(tour.floor(), steps)
   claim tour.has(steps[steps.size - 1].pose)
   claim if never_reverses(steps) { tour.has_forward(steps[steps.size - 1].pose) }
 
@@ -129,7 +132,7 @@ pub spec fn rolls_home(floor: Floor, pose: Pose, moves: Int) -> Bool {
 // Wherever she's told that she can get back without reversing, she can.
 pub proof fn has_a_way_home(tour: Tour, pose: Pose) {
   require tour.is_on_round_trip(pose)
-  claim tour.has_forward(pose) and rolls_home(tour.search.floor, pose, tour.search.stops.size)
+  claim tour.has_forward(pose) and rolls_home(tour.floor(), pose, tour.search.stops.size)
 
   if tour.search.position(pose.turned_around()) is some(at) {
     retraces_the_way_out(tour, at, tour.search.stops.size)
@@ -138,7 +141,7 @@ pub proof fn has_a_way_home(tour: Tour, pose: Pose) {
 
 // And wherever she can, the tour knows it.
 pub proof fn finds_every_way_home(tour: Tour, pose: Pose, moves: Int) {
-  require tour.has_forward(pose) and rolls_home(tour.search.floor, pose, moves)
+  require tour.has_forward(pose) and rolls_home(tour.floor(), pose, moves)
   claim tour.is_on_round_trip(pose)
 
   plays_home_backward(tour, pose, moves)

@@ -9,7 +9,7 @@ pub data Trip { steps: List<Step> } where steps.size > 0
 
 // It's a route that serves the goal, and asks her to reverse only if she has to, there or back.
 pub spec fn Trip.is_best(self, tour: Tour, goal: Goal, cell: Cell) -> Bool {
-  is_route(tour.search.floor, @steps)
+  is_route(tour.floor(), @steps)
     and @end() == @steps[@steps.size - 1].pose
     and serves(tour, Errand { goal, cell }, @end())
     and never_reverses(@steps) == is_possible(tour, Errand { goal, cell, way: :forward })
@@ -19,7 +19,7 @@ pub spec fn Trip.is_best(self, tour: Tour, goal: Goal, cell: Cell) -> Bool {
 // It ends with the chair's center as near to the cell as it can get, but does without reversing if
 // it can.
 pub fn plan_trip(vantages: Vantages, goal: Goal, cell: Cell) -> Trip? {
-  spec floor = vantages.tour.search.floor
+  spec floor = vantages.floor()
   proved require floor.plan.has(cell)
 
   // It doesn't ask how high the soil is, so each caller has to.

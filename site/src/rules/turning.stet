@@ -13,7 +13,7 @@ import ./vantage { Vantages }
 // The chair's center gets to this point, and her turning circle is clear around it.
 pub spec fn is_turning_place(tour: Tour, center: Offset) -> Bool {
   (any stop in tour.search.stops { stop.pose.center() == center })
-    and is_clear_circle(tour.search.floor, center, tour.search.floor.circle)
+    and is_clear_circle(tour.floor(), center, tour.floor().circle)
 }
 
 // She can face any way at a turning place, so one heading tells whether she rolls forward to it.
@@ -26,7 +26,7 @@ pub spec fn is_in_turning_space(tour: Tour, cell: Cell) -> Bool {
   any center: Offset {
     is_turning_place(tour, center)
       and is_rolled_to(tour, center)
-      and center_of(cell).is_within(tour.search.floor.circle / 2, center)
+      and center_of(cell).is_within(tour.floor().circle / 2, center)
   }
 }
 
@@ -38,9 +38,7 @@ pub data Turning { cells: Set<Cell>, places: List<Offset> }
 pub fn turning(vantages: Vantages) -> Turning {
   spec tour = vantages.tour
   claim every cell: Cell {
-    if tour.search.floor.plan.has(cell) {
-      result.cells.has(cell) == is_in_turning_space(tour, cell)
-    }
+    if tour.floor().plan.has(cell) { result.cells.has(cell) == is_in_turning_space(tour, cell) }
   }
 
   claim every place in result.places { is_turning_place(tour, place) }
@@ -48,7 +46,7 @@ pub fn turning(vantages: Vantages) -> Turning {
     if is_turning_place(tour, center) { not result.places.is_empty() }
   }
 
-  floor = vantages.tour.search.floor
+  floor = vantages.floor()
   centers = turning_places(vantages)
   var by_cell = Map<Cell, Offset>()
   var marks = List.filled(floor.plan.rows, List.filled(floor.plan.columns, false))
@@ -84,7 +82,7 @@ fn turning_places(vantages: Vantages) -> List<Offset> {
     result.has(center) == is_turning_place(vantages.tour, center)
   }
 
-  floor = vantages.tour.search.floor
+  floor = vantages.floor()
   prove every stop in vantages.tour.search.stops {
     0 <= stop.pose.x < 2 * floor.plan.columns and rearmost <= stop.pose.y < 2 * floor.plan.rows
   } by {
@@ -163,15 +161,14 @@ fn oval_holds(cells: Int, circle: TurningSpace) -> Bool {
 // At a turning place she can come to face any way, with no more reversing than it took to get
 // there.
 pub proof fn faces_any_way(tour: Tour, pose: Pose, heading: Heading) {
-  require tour.has(pose)
-    and is_clear_circle(tour.search.floor, pose.center(), tour.search.floor.circle)
+  require tour.has(pose) and is_clear_circle(tour.floor(), pose.center(), tour.floor().circle)
   decreases (heading - pose.heading).floor_mod(heading_count)
   claim tour.has(Pose { ..pose, heading })
   claim if tour.has_forward(pose) { tour.has_forward(Pose { ..pose, heading }) }
 
   if heading != pose.heading {
     spec next = Pose { ..pose, heading: turned(pose.heading, 1) }
-    has_room_to_turn(tour.search.floor, pose, :turn_right)
+    has_room_to_turn(tour.floor(), pose, :turn_right)
     prove pose.after(:turn_right) == next
     faces_any_way(tour, next, heading)
   }
@@ -179,7 +176,7 @@ pub proof fn faces_any_way(tour: Tour, pose: Pose, heading: Heading) {
 
 // She rolls forward to the middle of a turning space, and home again.
 pub proof fn needs_no_reversing(tour: Tour, cell: Cell) {
-  spec floor = tour.search.floor
+  spec floor = tour.floor()
   claim is_in_turning_space(tour, cell) == any pose: Pose {
     tour.is_on_round_trip(pose)
       and is_clear_circle(floor, pose.center(), floor.circle)

@@ -1,6 +1,7 @@
 // Looks outward from a cell for the nearest pose that puts the chair on it, or her hand in it.
 import ./chair { Chair }
 import ./doorway { is_in_doorway, rearmost }
+import ./floor { Floor }
 import ./footprint { is_under }
 import ./plan { Cell, Plan }
 import ./pose { Pose, heading_count, lattice_size }
@@ -23,7 +24,7 @@ fn Way.leads_to(self, tour: Tour, pose: Pose) -> Bool {
 }
 
 pub spec fn serves(tour: Tour, errand: Errand, pose: Pose) -> Bool {
-  floor = tour.search.floor
+  floor = tour.floor()
   errand.way.leads_to(tour, pose) and match errand.goal {
     :cover => is_under(floor.chair, pose.heading, pose.offset_to(errand.cell))
     :reach => reaches(floor.plan, floor.chair, pose, errand.cell)
@@ -55,13 +56,15 @@ fn is_marked(marks: [List<Bool>], x: Int, y: Int) -> Bool {
 pub fn Vantages.new(take tour: Tour) -> Vantages {
   claim identical(result.tour, old tour)
 
-  floor = tour.search.floor
+  floor = tour.floor()
   var visited =
     List.filled(2 * floor.plan.rows - rearmost, List.filled(2 * floor.plan.columns, false))
   for stop in tour.search.stops { visited[stop.pose.y - rearmost][stop.pose.x] = true }
 
   Vantages { tour, visited }
 }
+
+pub inline fn Vantages.floor(self) -> read Floor { @tour.floor() }
 
 pub fn Vantages.visits(self, x: Int, y: Int) -> Bool {
   claim result == any stop in @tour.search.stops { stop.pose.x == x and stop.pose.y == y }
@@ -80,7 +83,7 @@ fn search_radius(chair: Chair, goal: Goal) -> Int {
 }
 
 pub fn Vantages.nearest(self, errand: Errand) -> Pose? {
-  spec floor = @tour.search.floor
+  spec floor = @floor()
   proved require floor.plan.has(errand.cell) or is_in_doorway(floor.plan, floor.chair, errand.cell)
   claim if result is some(pose) { serves(@tour, errand, pose) }
   claim if result is none {
@@ -88,7 +91,7 @@ pub fn Vantages.nearest(self, errand: Errand) -> Pose? {
   }
 
   (x, y) = (2 * errand.cell.column + 1, 2 * errand.cell.row + 1)
-  for ring in 0..search_radius(@tour.search.floor.chair, errand.goal) + 1 {
+  for ring in 0..search_radius(@floor().chair, errand.goal) + 1 {
     invariant every pose: Pose {
       if (pose.x - x).abs() < ring and (pose.y - y).abs() < ring { not serves(@tour, errand, pose) }
     }
@@ -116,12 +119,12 @@ pub fn Vantages.nearest(self, errand: Errand) -> Pose? {
 }
 
 proof fn is_within_radius(tour: Tour, errand: Errand, pose: Pose) {
-  spec radius = search_radius(tour.search.floor.chair, errand.goal) * lattice_size
+  spec radius = search_radius(tour.floor().chair, errand.goal) * lattice_size
   spec offset = pose.offset_to(errand.cell)
   claim if serves(tour, errand, pose) { offset.x.abs() <= radius and offset.y.abs() <= radius }
 
   if serves(tour, errand, pose) and errand.goal == :reach {
-    never_overstretches(tour.search.floor.chair, pose.heading, offset)
+    never_overstretches(tour.floor().chair, pose.heading, offset)
   }
 }
 
@@ -137,7 +140,7 @@ inline fn Vantages.pose_at(self, x: Int, y: Int, errand: Errand) -> Pose? {
   }
 
   if not @visits(x, y) { return none }
-  floor = @tour.search.floor
+  floor = @floor()
   var best: Pose? = none, earliest = Int.max_value()
   for heading in 0..heading_count {
     pose = Pose { x, y, heading }
@@ -157,7 +160,7 @@ inline fn Vantages.pose_at(self, x: Int, y: Int, errand: Errand) -> Pose? {
 }
 
 fn is_placed_for(tour: Tour, errand: Errand, pose: Pose) -> Bool {
-  chair = tour.search.floor.chair
+  chair = tour.floor().chair
   offset = pose.offset_to(errand.cell)
   is_near = match errand.goal {
     :cover => is_under(chair, pose.heading, offset)

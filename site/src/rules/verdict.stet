@@ -20,10 +20,10 @@ pub fn Verdict.is_soil(self) -> Bool { self is :reachable | :too_far | :too_low 
 pub fn Verdict.is_visited(self) -> Bool { self is :turning | :accessible | :dead_end }
 
 pub spec fn is_right(tour: Tour, cell: Cell, can_turn: Bool, verdict: Verdict) -> Bool {
-  ground = tour.search.floor.plan.at(cell)
-  chair = tour.search.floor.chair
+  ground = tour.floor().plan.at(cell)
+  chair = tour.floor().chair
   (lowest, highest) = (chair.heights.lowest, chair.heights.highest)
-  is_allowed = tour.search.floor.is_allowed(cell)
+  is_allowed = tour.floor().is_allowed(cell)
   is_covered = is_possible(tour, Errand { goal: :cover, cell })
   is_passed = is_possible(tour, Errand { goal: :cover, cell, way: :round_trip })
   is_reached = is_possible(tour, Errand { goal: :reach, cell })
@@ -54,10 +54,10 @@ pub proof fn has_one_verdict(
 
 // `can_turn` says whether the cell is in one of her turning spaces.
 pub fn judge(vantages: Vantages, cell: Cell, can_turn: Bool) -> Verdict {
-  proved require vantages.tour.search.floor.plan.has(cell)
+  proved require vantages.floor().plan.has(cell)
   claim is_right(vantages.tour, cell, can_turn, result)
 
-  floor = vantages.tour.search.floor
+  floor = vantages.floor()
   if floor.plan.at(cell) is :bed(height) {
     if height < floor.chair.heights.lowest { return :too_low }
     if height > floor.chair.heights.highest { return :too_high }

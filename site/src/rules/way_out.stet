@@ -12,9 +12,9 @@ pub type WayOut = door_too_narrow | door_blocked | no_room | clear
 
 // It gives the first thing that stops her.
 pub fn way_out(tour: Tour) -> WayOut {
-  spec plan = tour.search.floor.plan
-  spec is_wide_enough = 10 * plan.door.cells >= tour.search.floor.chair.width
-  spec gets_out = any stop in tour.search.stops { is_on_patio(tour.search.floor, stop.pose) }
+  spec plan = tour.floor().plan
+  spec is_wide_enough = 10 * plan.door.cells >= tour.floor().chair.width
+  spec gets_out = any stop in tour.search.stops { is_on_patio(tour.floor(), stop.pose) }
   claim match result {
     :door_too_narrow => not is_wide_enough
     :door_blocked => is_wide_enough and not can_open(plan)
@@ -22,7 +22,7 @@ pub fn way_out(tour: Tour) -> WayOut {
     :clear => is_wide_enough and can_open(plan) and gets_out
   }
 
-  floor = tour.search.floor
+  floor = tour.floor()
   if floor.plan.door.cells * cell_size < floor.chair.width { return :door_too_narrow }
   if not can_open(floor.plan) { return :door_blocked }
   if tour.search.stops.any(stop => is_outdoors(floor, stop.pose)) { :clear } else { :no_room }

@@ -10,13 +10,13 @@ spec fn roughly(centimeters: Int, heading: Heading, way: Offset) -> Int {
 }
 
 spec fn gets_to(tour: Tour, spot: Cell, is_forward: Bool) -> Bool {
-  tour.search.floor.is_allowed(spot)
+  tour.floor().is_allowed(spot)
     and is_possible(tour, Errand { goal: :cover, cell: spot })
     and (not is_forward or is_possible(tour, Errand { goal: :cover, cell: spot, way: :forward }))
 }
 
 proof fn lines_up_and_follows(tour: Tour, path: Strip, start: Pose, spot: Cell) {
-  spec floor = tour.search.floor
+  spec floor = tour.floor()
 
   require floor.chair.width == usual.width and floor.chair.length == usual.length
   require tour.has(start) and path.leads_to(floor, start, spot)
@@ -35,7 +35,7 @@ proof fn lines_up_and_follows(tour: Tour, path: Strip, start: Pose, spot: Cell) 
 }
 
 proof fn follows_to(tour: Tour, path: Strip, from: Offset, pose: Pose, spot: Cell) {
-  spec floor = tour.search.floor
+  spec floor = tour.floor()
   spec to_go = along(path.way, center_of(spot)) - along(path.way, pose.center())
 
   require floor.chair.width == usual.width and floor.chair.length == usual.length

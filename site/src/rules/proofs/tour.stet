@@ -4,7 +4,7 @@ proof fn retraces_the_way_out(tour: Tour, at: Size, moves: Int) {
   require at < tour.forward_count and at <= moves
   decreases at
 
-  spec (floor, stop) = (tour.search.floor, tour.search.stops[at])
+  spec (floor, stop) = (tour.floor(), tour.search.stops[at])
   claim rolls_home(floor, stop.pose.turned_around(), moves)
 
   is_clear_turned_around(floor.plan, floor.chair, stop.pose)
@@ -17,7 +17,7 @@ proof fn retraces_the_way_out(tour: Tour, at: Size, moves: Int) {
 }
 
 proof fn plays_home_backward(tour: Tour, pose: Pose, moves: Int) {
-  spec floor = tour.search.floor
+  spec floor = tour.floor()
 
   require rolls_home(floor, pose, moves)
   decreases max(moves, 0)
@@ -45,6 +45,6 @@ proof fn plays_home_backward(tour: Tour, pose: Pose, moves: Int) {
 // One more forward move that's clear leads to a pose that she can roll forward to.
 proof fn goes_on_forward(tour: Tour, pose: Pose, move: Move, next: Pose) {
   require tour.has_forward(pose) and not move.is_reversing()
-  require is_clear_move(tour.search.floor, pose, move) and pose.after(move) == next
+  require is_clear_move(tour.floor(), pose, move) and pose.after(move) == next
   claim tour.has_forward(next)
 }
