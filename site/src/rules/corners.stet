@@ -1,13 +1,10 @@
 // The corners that stop her: the way on is wide enough for the chair, but she can't turn into it.
-import ./doorway { rearmost }
-import ./floor { is_clear_circle, stays_on_plan }
 import ./footprint { is_in_circle }
 import ./pinches { Pinch }
 import ./plan { Cell }
-import ./pose { Offset, lattice_size }
+import ./pose { Offset, points_on }
 import ./regions { Region }
 import ./sliding { slide }
-import ./tour { Tour }
 import ./vantage { Vantages }
 
 // An awkward gap that's marked closer than this to a patch already says why that's cut off.
@@ -15,7 +12,7 @@ const nearby = 60
 
 // Where a circle as wide as the chair first comes onto each of these patches, if it does.
 pub fn corners(vantages: Vantages, cut_offs: [Region], pinches: [Pinch]) -> List<Offset> {
-  spec slid_to = slide(vantages.floor(), seats(vantages))
+  spec slid_to = slide(vantages.floor(), vantages.seats_with_room(vantages.floor().chair.width))
   claim result.size == cut_offs.count(patch => needs_corner(slid_to, pinches, patch))
   claim every patch in cut_offs {
     if needs_corner(slid_to, pinches, patch) {
@@ -31,7 +28,10 @@ pub fn corners(vantages: Vantages, cut_offs: [Region], pinches: [Pinch]) -> List
 
   unexplained = cut_offs.filter(patch => not pinches.any(pinch => explains(pinch, patch)))
   if unexplained.is_empty() { return [] }
-  slid = slide(vantages.floor(), seats(vantages))
+
+  // The circle may not fit wherever her seat gets to, if the chair is wider than it's long.
+  floor = vantages.floor()
+  slid = slide(floor, vantages.seats_with_room(floor.chair.width))
   unexplained.filter_map(patch => way_in(slid, patch))
 }
 
@@ -62,51 +62,9 @@ fn explains(pinch: Pinch, patch: Region) -> Bool {
     and patch.cells.any(cell => is_in_circle(2 * nearby, pinch.gap.middle().offset_to(cell)))
 }
 
-spec fn is_seat(tour: Tour, point: Offset) -> Bool {
-  (any stop in tour.search.stops { stop.pose.center() == point })
-    and is_clear_circle(tour.floor(), point, tour.floor().chair.width)
-}
-
-// Where her seat gets to, and the circle fits. It may not, if the chair is wider than it's long.
-fn seats(vantages: Vantages) -> List<Offset> {
-  claim every point: Offset { result.has(point) == is_seat(vantages.tour, point) }
-
-  floor = vantages.floor()
-  prove every stop in vantages.tour.search.stops {
-    0 <= stop.pose.x < 2 * floor.plan.columns and rearmost <= stop.pose.y < 2 * floor.plan.rows
-  } by {
-    stays_on_plan(floor.plan, floor.chair, stop.pose)
-  }
-
-  var points = List<Offset>()
-  for y in rearmost..2 * floor.plan.rows {
-    for x in 0..2 * floor.plan.columns {
-      invariant every other: Offset {
-        points.has(other)
-          == ((other.y < y * lattice_size
-              or other.y == y * lattice_size and other.x < x * lattice_size)
-            and is_seat(vantages.tour, other))
-      }
-
-      point = Offset { x: x * lattice_size, y: y * lattice_size }
-      if vantages.visits(x, y) and floor.has_room(point, floor.chair.width) { points.push(point) }
-    }
-  }
-
-  points
-}
-
 fn way_in(slid: Set<Offset>, patch: Region) -> Offset? {
   claim (result is none) == every point in slid { not is_on(point, patch) }
   claim if result is some(point) { slid.has(point) and is_on(point, patch) }
 
   slid.key_at(try patch.cells.flat_map(points_on).filter_map(point => slid.position(point)).min())
-}
-
-// The points of the lattice that are on a cell, or on its edge.
-fn points_on(cell: Cell) -> List<Offset> {
-  List.filled_by(9, i => Offset {
-    x: (2 * cell.column + i % 3) * lattice_size,
-    y: (2 * cell.row + i / 3) * lattice_size,
-  })
 }

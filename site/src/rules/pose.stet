@@ -179,15 +179,12 @@ pub fn Offset.cells(self) -> List<Cell> {
   )
 }
 
-// Whether any point of the lattice that's on a cell, or on its edge, passes a test.
-pub fn any_point_on(cell: Cell, passes: fn(Int, Int) -> Bool) -> Bool {
-  for y in 2 * cell.row..2 * cell.row + 3 {
-    for x in 2 * cell.column..2 * cell.column + 3 {
-      if passes(x, y) { return true }
-    }
-  }
-
-  false
+// The points of the lattice that are on a cell, or on its edge.
+pub fn points_on(cell: Cell) -> List<Offset> {
+  List.filled_by(9, i => Offset {
+    x: (2 * cell.column + i % 3) * lattice_size,
+    y: (2 * cell.row + i / 3) * lattice_size,
+  })
 }
 
 pub fn Offset.is_within(self, distance: Int, other: Offset) -> Bool {

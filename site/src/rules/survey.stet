@@ -4,7 +4,7 @@ import ./corners { corners }
 import ./floor { Floor, is_clear_circle }
 import ./pinches { Pinch, pinches }
 import ./plan { Cell, Ground, Height, Plan, cell_size }
-import ./pose { Offset, Pose, any_point_on, center_of, lattice_size }
+import ./pose { Offset, Pose, center_of, lattice_size, points_on }
 import ./regions { Region, are_beside, is_one_patch, regions }
 import ./tour { Tour }
 import ./trip { Trip, plan_trip }
@@ -280,12 +280,13 @@ fn dead_ends(vantages: Vantages, verdicts: [Verdict]) -> List<Region> {
 fn holds_chair(vantages: Vantages, region: Region) -> Bool {
   claim result == any cell in region.cells { is_sat_on(vantages.tour, cell) }
 
-  region.cells.any(cell => any_point_on(cell, (x, y) => vantages.visits(x, y)))
+  region.cells.any(
+    cell => points_on(cell)
+      .any(point => vantages.visits(point.x / lattice_size, point.y / lattice_size))
+  )
 }
 
 // In the same way, a strip that's narrower than the chair isn't worth calling cut off.
 fn is_roomy(floor: Floor, region: Region) -> Bool {
-  region.cells.any(cell => any_point_on(cell, (x, y) => {
-    floor.has_room(Offset { x: x * lattice_size, y: y * lattice_size }, floor.chair.width)
-  }))
+  region.cells.any(cell => points_on(cell).any(point => floor.has_room(point, floor.chair.width)))
 }

@@ -1,7 +1,6 @@
 // The places where she can turn right around.
 import ./chair { TurningSpace }
-import ./doorway { rearmost }
-import ./floor { has_room_to_turn, is_clear_circle, stays_on_plan }
+import ./floor { has_room_to_turn, is_clear_circle }
 import ./footprint { is_in_circle }
 import ./plan { Cell, Plan, cell_size }
 import ./pose { Heading, Offset, Pose, center_of, heading_count, lattice_size, turned }
@@ -47,7 +46,7 @@ pub fn turning(vantages: Vantages) -> Turning {
   }
 
   floor = vantages.floor()
-  centers = turning_places(vantages)
+  centers = vantages.seats_with_room(floor.circle)
   var by_cell = Map<Cell, Offset>()
   var marks = List.filled(floor.plan.rows, List.filled(floor.plan.columns, false))
   for i, center in centers {
@@ -75,36 +74,6 @@ pub fn turning(vantages: Vantages) -> Turning {
     places: regions(by_cell.keys(), _ => true)
       .map(region => by_cell.get(region.middle()) else panic("it's one of the keys")),
   }
-}
-
-fn turning_places(vantages: Vantages) -> List<Offset> {
-  claim every center: Offset {
-    result.has(center) == is_turning_place(vantages.tour, center)
-  }
-
-  floor = vantages.floor()
-  prove every stop in vantages.tour.search.stops {
-    0 <= stop.pose.x < 2 * floor.plan.columns and rearmost <= stop.pose.y < 2 * floor.plan.rows
-  } by {
-    stays_on_plan(floor.plan, floor.chair, stop.pose)
-  }
-
-  var centers = List<Offset>()
-  for y in rearmost..2 * floor.plan.rows {
-    for x in 0..2 * floor.plan.columns {
-      invariant every other: Offset {
-        centers.has(other)
-          == ((other.y < y * lattice_size
-              or other.y == y * lattice_size and other.x < x * lattice_size)
-            and is_turning_place(vantages.tour, other))
-      }
-
-      center = Offset { x: x * lattice_size, y: y * lattice_size }
-      if vantages.visits(x, y) and floor.has_room(center, floor.circle) { centers.push(center) }
-    }
-  }
-
-  centers
 }
 
 // The circle has to lie on the plan, apart from what's in the doorway.

@@ -1,7 +1,7 @@
 import ./chair { Chair }
 import ./floor { Floor }
 import ./plan { Plan }
-import ./pose { any_point_on }
+import ./pose { points_on }
 import ./examples { fill }
 import ./sketches { cell, covered_in }
 import ./tour { Tour }
@@ -49,8 +49,7 @@ fn has_room_on_oval(oval: Int, circle: Int) -> Bool {
   var plan = covered_in(:lawn, 26, 26)
   plan.paint(shapes.oval(cell(0, 0), cell(oval / 10 - 1, oval / 10 - 1)), :paving)
   floor = Floor(plan, Chair {})
-  plan.cells()
-    .any(it => any_point_on(it, (x, y) => floor.has_room(Offset { x: 5 * x, y: 5 * y }, circle)))
+  plan.cells().any(it => points_on(it).any(point => floor.has_room(point, circle)))
 }
 
 test "the oval that's named holds the circle, and no smaller one does, even off center" {

@@ -1,10 +1,10 @@
 // Looks outward from a cell for the nearest pose that puts the chair on it, or her hand in it.
 import ./chair { Chair }
 import ./doorway { is_in_doorway, rearmost }
-import ./floor { Floor }
+import ./floor { Floor, is_clear_circle, stays_on_plan }
 import ./footprint { is_under }
 import ./plan { Cell, Plan }
-import ./pose { Pose, heading_count, lattice_size }
+import ./pose { Offset, Pose, heading_count, lattice_size }
 import ./reach { is_arm_free, is_at_arms_length, never_overstretches, reaches }
 import ./tour { Tour }
 
@@ -70,6 +70,42 @@ pub fn Vantages.visits(self, x: Int, y: Int) -> Bool {
   claim result == any stop in @tour.search.stops { stop.pose.x == x and stop.pose.y == y }
 
   is_marked(@visited, x, y - rearmost)
+}
+
+// Her seat gets to the point, and a circle of this diameter is clear around it.
+spec fn is_seat_with_room(tour: Tour, point: Offset, diameter: Int) -> Bool {
+  (any stop in tour.search.stops { stop.pose.center() == point })
+    and is_clear_circle(tour.floor(), point, diameter)
+}
+
+pub fn Vantages.seats_with_room(self, diameter: Int) -> List<Offset> {
+  claim every point: Offset {
+    result.has(point) == is_seat_with_room(@tour, point, diameter)
+  }
+
+  floor = @floor()
+  prove every stop in @tour.search.stops {
+    0 <= stop.pose.x < 2 * floor.plan.columns and rearmost <= stop.pose.y < 2 * floor.plan.rows
+  } by {
+    stays_on_plan(floor.plan, floor.chair, stop.pose)
+  }
+
+  var points = List<Offset>()
+  for y in rearmost..2 * floor.plan.rows {
+    for x in 0..2 * floor.plan.columns {
+      invariant every other: Offset {
+        points.has(other)
+          == ((other.y < y * lattice_size
+              or other.y == y * lattice_size and other.x < x * lattice_size)
+            and is_seat_with_room(@tour, other, diameter))
+      }
+
+      point = Offset { x: x * lattice_size, y: y * lattice_size }
+      if @visits(x, y) and floor.has_room(point, diameter) { points.push(point) }
+    }
+  }
+
+  points
 }
 
 // No pose that serves a goal is more than this many lattice steps from its cell.
