@@ -293,7 +293,7 @@ that's what has to be under the chair, inside a turning circle, or in reach.
 
 | In site/src | |
 |-|-|
-| rules/ | Plain functions, with the claims. Read `footprint`, `floor`, `tour`, `reach` and `verdict` for the rules, `motion` for the exact chair that they're held to, and `straight` for why the moves are enough. `doorway` and `leaves` say what she meets at the door, and `house` and `coming_out` prove rules 4 and 5. `pinches`, `corners` and `way_out` find what stops her. `lengths` reads what she types, and `measures` rounds or refuses it. `survey` gathers the answers, and runs as Wasm in a worker |
+| rules/ | Plain functions, with the claims. Read `footprint`, `floor`, `tour`, `reach` and `verdict` for the rules, `motion` for the exact chair that they're held to, and `straight` for why the moves are enough. `doorway` and `leaves` say what she meets at the door, and `house` and `coming_out` prove rules 4 and 5. `pinches`, `tight_corners` and `way_out` find what stops her. `lengths` reads what she types, and `measures` rounds or refuses it. `survey` gathers the answers, and runs as Wasm in a worker |
 | state/ | The page's vars: the saved design, the entry or stroke under way, the latest survey and the ride |
 | drawing/, board.stet | The plan, in SVG |
 | panels/, words.stet | The forms and results around it |

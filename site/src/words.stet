@@ -98,7 +98,7 @@ pub data Finding { kind: Kind, title: Text, detail: Text, place: Offset }
 
 pub fn findings(found: Survey) -> List<Finding> {
   var listed = found.pinches.map(pinch => pinch_finding(pinch, found.chair.width))
-  for place in found.corners {
+  for place in found.tight_corners {
     listed.push(Finding {
       kind: :blocked,
       title: "Corner too tight",

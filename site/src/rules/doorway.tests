@@ -111,5 +111,5 @@ test "the longest chair turns right round in the widest doorway, though it can't
   fill(edit plan, :wall, 0, 0, 20, 1)
   found = survey(plan, Chair { width: 50, length: 151, turning_space: 90 })
   expect found.way_out == :no_room and found.turning_places.map(it => it.y) == [-80]
-  expect found.dead_ends == [] and found.pinches == [] and found.corners == []
+  expect found.dead_ends == [] and found.pinches == [] and found.tight_corners == []
 }

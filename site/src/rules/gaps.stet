@@ -102,8 +102,8 @@ fn open_runs(floor: Floor, axis: Axis, line: Int) -> List<(Int, Int)> {
 fn between_corners(floor: Floor, limit: Int) -> List<Gap> {
   var found = List<Gap>()
   for side in [-1, 1] {
-    lower_corners = corners(floor, side, 1)
-    upper_corners = corners(floor, -side, -1)
+    lower_corners = obstacle_corners(floor, side, 1)
+    upper_corners = obstacle_corners(floor, -side, -1)
     for from in lower_corners {
       for to in upper_corners {
         if 0 <= (to.x - from.x) * side < limit and 0 <= to.y - from.y < limit {
@@ -116,8 +116,8 @@ fn between_corners(floor: Floor, limit: Int) -> List<Gap> {
   found
 }
 
-// The corners that jut out one way, where `right` and `down` are each 1 or -1.
-fn corners(floor: Floor, right: Int, down: Int) -> List<Offset> {
+// The corners of obstacles that jut out one way, where `right` and `down` are each 1 or -1.
+fn obstacle_corners(floor: Floor, right: Int, down: Int) -> List<Offset> {
   door_sides =
     DoorSide.all.map(side => Cell { column: column_beside(floor.plan.door, side), row: -1 })
   (door_sides + floor.plan.cells())

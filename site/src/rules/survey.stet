@@ -1,11 +1,11 @@
 // All that the page shows about one plan and one chair. This module runs as Wasm, in a worker.
 import ./chair { Chair }
-import ./corners { corners }
 import ./floor { Floor, is_clear_circle }
 import ./pinches { Pinch, pinches }
 import ./plan { Cell, Ground, Height, Plan, cell_size }
 import ./pose { Offset, Pose, center_of, lattice_size, points_on }
 import ./regions { Region, are_beside, is_one_patch, regions }
+import ./tight_corners { tight_corners }
 import ./tour { Tour }
 import ./trip { Trip, plan_trip }
 import ./turning { is_in_turning_space, is_turning_place, needs_no_reversing, turning }
@@ -26,7 +26,7 @@ pub data Survey {
   beds: List<Bed>,
   pinches: List<Pinch>,
   // The ways into cut-off patches that are wide enough, but that she can't turn into.
-  corners: List<Offset>,
+  tight_corners: List<Offset>,
   turning_places: List<Offset>,
   dead_ends: List<Region>,
   cut_offs: List<Region>,
@@ -61,11 +61,11 @@ export fn survey(plan: Plan, chair: Chair) -> Survey {
   // A dead end is listed just when her seat gets onto it.
   claim are_the_dead_ends(result.dead_ends, Tour(Floor(plan, chair)), result.verdicts)
 
-  // So the claims of `way_out`, `pinches` and `corners` hold of what's shown.
+  // So the claims of `way_out`, `pinches` and `tight_corners` hold of what's shown.
   claim result.way_out == way_out(Tour(Floor(plan, chair)))
   claim result.pinches == pinches(Vantages(Tour(Floor(plan, chair))))
-  claim result.corners
-    == corners(Vantages(Tour(Floor(plan, chair))), result.cut_offs, result.pinches)
+  claim result.tight_corners
+    == tight_corners(Vantages(Tour(Floor(plan, chair))), result.cut_offs, result.pinches)
 
   vantages = Vantages(Tour(Floor(plan, chair)))
   starts = vantages.floor().starts()
@@ -81,7 +81,7 @@ export fn survey(plan: Plan, chair: Chair) -> Survey {
     soil: Tally.of(verdicts),
     beds: beds(plan, verdicts),
     pinches: marked,
-    corners: corners(vantages, cut_offs, marked),
+    tight_corners: tight_corners(vantages, cut_offs, marked),
     turning_places: spaces.places,
     doorstep: starts.get(starts.size / 2),
     dead_ends: dead_ends(vantages, verdicts),

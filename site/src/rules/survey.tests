@@ -193,7 +193,7 @@ test "a patio's mirror image gets the same verdicts and trouble spots" (
 
   // That choice can decide whether an awkward gap is near enough to stand in for a corner.
   if (found.pinches + flipped.pinches).all(pinch => pinch.squeeze != :awkward) {
-    expect found.corners.size == flipped.corners.size
+    expect found.tight_corners.size == flipped.tight_corners.size
   }
 }
 

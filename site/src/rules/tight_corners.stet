@@ -11,7 +11,7 @@ import ./vantage { Vantages }
 const nearby = 60
 
 // Where a circle as wide as the chair first comes onto each of these patches, if it does.
-pub fn corners(vantages: Vantages, cut_offs: [Region], pinches: [Pinch]) -> List<Offset> {
+pub fn tight_corners(vantages: Vantages, cut_offs: [Region], pinches: [Pinch]) -> List<Offset> {
   spec slid_to = slide(vantages.floor(), vantages.seats_with_room(vantages.floor().chair.width))
   claim result.size == cut_offs.count(patch => needs_corner(slid_to, pinches, patch))
   claim every patch in cut_offs {

@@ -15,14 +15,14 @@ test "a corner is marked on the edge of the patch, where the circle comes in" {
   // Her toes get 20 cm into the far path here.
   found = survey(bent_path(9), Chair {})
   expect found.at(cell(11, 23)).is_visited() and found.at(cell(12, 23)) == :cut_off
-  expect found.corners == [Offset { x: 120, y: 235 }]
+  expect found.tight_corners == [Offset { x: 120, y: 235 }]
 }
 
 // The far path is cut off, and ends 290 cm from the house. A gap is marked this far beyond that.
 fn corners_with_gap(squeeze: Squeeze, beyond: Int) -> Int {
   gap = Gap { from: Offset { x: 260, y: 290 + beyond }, to: Offset { x: 340, y: 290 + beyond } }
   vantages = Vantages(Tour(Floor(bent_path(9), Chair {})))
-  corners(vantages, survey(bent_path(9), Chair {}).cut_offs, [Pinch { gap, squeeze }]).size
+  tight_corners(vantages, survey(bent_path(9), Chair {}).cut_offs, [Pinch { gap, squeeze }]).size
 }
 
 test "it's left out only for an awkward gap that's on the patch, or under 60 cm from it" {
