@@ -2,7 +2,7 @@
 import fields
 import extra/data_table
 import ./report { ShareBar }
-import ../rules/survey { Bed }
+import ../rules/beds { Bed }
 import ../words
 
 // The areas are numbers of cells.

@@ -1,20 +1,20 @@
 // All that the page shows about one plan and one chair. This module runs as Wasm, in a worker.
+import ./beds { Bed, adds_up, are_all_the_beds, beds }
 import ./chair { Chair }
+import ./cut_offs { cut_offs }
+import ./dead_ends { are_the_dead_ends, dead_ends }
 import ./floor { Floor, is_clear_circle }
 import ./pinches { Pinch, pinches }
-import ./plan { Cell, Ground, Height, Plan, cell_size }
-import ./pose { Offset, Pose, center_of, lattice_size, points_on }
-import ./regions { Region, are_beside, is_one_patch, regions }
+import ./plan { Cell, Plan }
+import ./pose { Offset, Pose, center_of }
+import ./regions { Region }
 import ./tight_corners { tight_corners }
 import ./tour { Tour }
 import ./trip { Trip, plan_trip }
 import ./turning { is_in_turning_space, is_turning_place, needs_no_reversing, turning }
 import ./vantage { Errand, Goal, Vantages, is_possible }
-import ./verdict { Tally, Verdict, has_one_verdict, is_right, judge }
+import ./verdict { Tally, Verdict, has_one_verdict, is_right, judge, verdict_at }
 import ./way_out { WayOut, way_out }
-
-// A bed is a patch of soil that's all at one height.
-pub data Bed { height: Height, region: Region, tally: Tally }
 
 // It keeps the plan and the chair that it's about, since the page's may have changed since.
 pub data Survey {
@@ -72,7 +72,7 @@ export fn survey(plan: Plan, chair: Chair) -> Survey {
   spaces = turning(vantages)
   verdicts = judge_all(vantages, spaces.cells)
   marked = pinches(vantages)
-  cut_offs = patches(plan, verdicts, :cut_off).filter(region => is_roomy(vantages.floor(), region))
+  cut_off = cut_offs(vantages.floor(), verdicts)
   Survey {
     plan,
     chair,
@@ -81,11 +81,11 @@ export fn survey(plan: Plan, chair: Chair) -> Survey {
     soil: Tally.of(verdicts),
     beds: beds(plan, verdicts),
     pinches: marked,
-    tight_corners: tight_corners(vantages, cut_offs, marked),
+    tight_corners: tight_corners(vantages, cut_off, marked),
     turning_places: spaces.places,
     doorstep: starts.get(starts.size / 2),
     dead_ends: dead_ends(vantages, verdicts),
-    cut_offs,
+    cut_offs: cut_off,
   }
 }
 
@@ -169,10 +169,6 @@ pub proof fn hides_no_dead_end(plan: Plan, chair: Chair, cell: Cell) {
 
 pub fn Survey.at(self, cell: Cell) -> Verdict { verdict_at(@plan, @verdicts, cell) }
 
-fn verdict_at(plan: Plan, verdicts: [Verdict], cell: Cell) -> Verdict {
-  if plan.has(cell) { verdicts[plan.position(cell)] } else { :obstacle }
-}
-
 fn judge_all(vantages: Vantages, turning_cells: Set<Cell>) -> List<Verdict> {
   spec cells = vantages.floor().plan.cells()
   claim result.size == cells.size
@@ -184,109 +180,4 @@ fn judge_all(vantages: Vantages, turning_cells: Set<Cell>) -> List<Verdict> {
     == cells.count(cell => vantages.floor().plan.at(cell) is :bed(_))
 
   vantages.floor().plan.cells().map(cell => judge(vantages, cell, turning_cells.has(cell)))
-}
-
-spec fn adds_up(bed: Bed, plan: Plan, verdicts: [Verdict]) -> Bool {
-  bed.tally.reachable
-      == bed.region.cells.count(cell => verdict_at(plan, verdicts, cell) == :reachable)
-    and bed.tally.reachable + bed.tally.unreachable() == bed.region.cells.size
-}
-
-// Each cell of soil is in just one bed. A bed is all at one height, and goes as far as that does.
-spec fn are_all_the_beds(beds: [Bed], plan: Plan) -> Bool {
-  (every cell: Cell {
-    if plan.at(cell) is :bed(_) {
-      any bed in beds { bed.region.cells.has(cell) }
-    }
-  })
-    and (every bed in beds {
-      is_one_patch(bed.region.cells)
-        and every cell in bed.region.cells { plan.at(cell) == :bed(bed.height) }
-    })
-    and every j, later in beds {
-      every bed in beds[..j] {
-        every a in bed.region.cells {
-          every b in later.region.cells {
-            a != b and not (are_beside(a, b) and bed.height == later.height)
-          }
-        }
-      }
-    }
-}
-
-fn beds(plan: Plan, verdicts: [Verdict]) -> List<Bed> {
-  proved require verdicts.size == plan.columns * plan.rows
-  proved require every cell: Cell {
-    if plan.at(cell) is :bed(_) { verdict_at(plan, verdicts, cell).is_soil() }
-  }
-
-  claim every bed in result { adds_up(bed, plan, verdicts) }
-  claim are_all_the_beds(result, plan)
-
-  soil = plan.cells().filter(cell => plan.at(cell) is :bed(_))
-  regions(soil, cell => plan.at(cell)).map(region => bed_of(region, plan, verdicts))
-}
-
-fn bed_of(region: Region, plan: Plan, verdicts: [Verdict]) -> Bed {
-  proved require verdicts.size == plan.columns * plan.rows
-  proved require every cell in region.cells { verdict_at(plan, verdicts, cell).is_soil() }
-  claim result.region == region and adds_up(result, plan, verdicts)
-  claim plan.at(region.cells[0]) == :bed(result.height)
-
-  :bed(height) = plan.at(region.cells[0]) else panic("these regions are all soil")
-  Bed {
-    height,
-    region,
-    tally: Tally.of(region.cells.map(cell => verdict_at(plan, verdicts, cell))),
-  }
-}
-
-fn patches(plan: Plan, verdicts: [Verdict], verdict: Verdict) -> List<Region> {
-  regions(plan.cells().filter(cell => verdict_at(plan, verdicts, cell) == verdict), _ => true)
-}
-
-// The chair's center gets onto the cell, if only onto its edge.
-spec fn is_sat_on(tour: Tour, cell: Cell) -> Bool {
-  any stop in tour.search.stops {
-    offset = stop.pose.offset_to(cell)
-    2 * offset.x.abs() <= cell_size and 2 * offset.y.abs() <= cell_size
-  }
-}
-
-spec fn are_the_dead_ends(listed: [Region], tour: Tour, verdicts: [Verdict]) -> Bool {
-  plan = tour.floor().plan
-  (every cell: Cell {
-    if verdict_at(plan, verdicts, cell) == :dead_end and is_sat_on(tour, cell) {
-      any region in listed { region.cells.has(cell) }
-    }
-  })
-    and every region in listed {
-      (every cell in region.cells { verdict_at(plan, verdicts, cell) == :dead_end })
-        and any cell in region.cells { is_sat_on(tour, cell) }
-    }
-}
-
-fn dead_ends(vantages: Vantages, verdicts: [Verdict]) -> List<Region> {
-  spec plan = vantages.floor().plan
-  proved require verdicts.size == plan.columns * plan.rows
-  claim are_the_dead_ends(result, vantages.tour, verdicts)
-
-  patches(vantages.floor().plan, verdicts, :dead_end)
-    .filter(region => holds_chair(vantages, region))
-}
-
-// She has to back out of every corner that her toes go into. It's only worth calling a dead end if
-// her seat goes in too.
-fn holds_chair(vantages: Vantages, region: Region) -> Bool {
-  claim result == any cell in region.cells { is_sat_on(vantages.tour, cell) }
-
-  region.cells.any(
-    cell => points_on(cell)
-      .any(point => vantages.visits(point.x / lattice_size, point.y / lattice_size))
-  )
-}
-
-// In the same way, a strip that's narrower than the chair isn't worth calling cut off.
-fn is_roomy(floor: Floor, region: Region) -> Bool {
-  region.cells.any(cell => points_on(cell).any(point => floor.has_room(point, floor.chair.width)))
 }

@@ -1,5 +1,6 @@
 import ./chair { HeightRange }
 import ./examples { fill }
+import ./plan { Height }
 import ./shapes
 import ./sketches { Block, cell, covered_in, mirrored, with_two_beds }
 

@@ -1,5 +1,6 @@
 // What the page says of each cell, and the totals of its soil.
-import ./plan { Cell }
+import ./plan { Cell, Plan }
+import ./regions { Region, regions }
 import ./tour { Tour }
 import ./vantage { Errand, Vantages, is_possible }
 
@@ -73,6 +74,27 @@ pub fn judge(vantages: Vantages, cell: Cell, can_turn: Bool) -> Verdict {
   if can_turn { return :turning }
   round_trip = vantages.nearest(Errand { goal: :cover, cell, way: :round_trip })
   if round_trip is none { :dead_end } else { :accessible }
+}
+
+// `verdicts` has one for each of the plan's cells, in order.
+pub fn verdict_at(plan: Plan, verdicts: [Verdict], cell: Cell) -> Verdict {
+  if plan.has(cell) { verdicts[plan.position(cell)] } else { :obstacle }
+}
+
+// The cells that have one verdict, grouped by which are joined side to side.
+pub fn patches(plan: Plan, verdicts: [Verdict], verdict: Verdict) -> List<Region> {
+  proved require verdicts.size == plan.columns * plan.rows
+  claim every cell: Cell {
+    if plan.has(cell) and verdict_at(plan, verdicts, cell) == verdict {
+      any region in result { region.cells.has(cell) }
+    }
+  }
+
+  claim every region in result {
+    every cell in region.cells { verdict_at(plan, verdicts, cell) == verdict }
+  }
+
+  regions(plan.cells().filter(cell => verdict_at(plan, verdicts, cell) == verdict), _ => true)
 }
 
 // Numbers of cells of soil.
