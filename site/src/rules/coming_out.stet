@@ -3,7 +3,7 @@
 // page worked before it had a doorway. Nothing here is run.
 import ./chair { Chair }
 import ./doorway { doorway_rows }
-import ./floor { Floor, fits_the_doorway, is_clear_move }
+import ./floor { Floor, is_clear_move }
 import ./footprint { is_under, stands_on, sweeps }
 import ./plan { Cell, Plan }
 import ./pose { Pose, away_from_house }
@@ -104,10 +104,8 @@ proof fn inches_out(tour: Tour, outside: Pose, pose: Pose) {
 
   claim tour.has(pose)
 
-  if pose.y == -doorway_rows(floor.chair) {
-    // This is where she starts.
-    fits_the_doorway(floor.plan, floor.chair, pose)
-  } else {
+  // She starts at the back of the doorway.
+  if pose.y != -doorway_rows(floor.chair) {
     spec before = Pose { ..pose, y: pose.y - 1 }
     inches_out(tour, outside, before)
     prove every cell: Cell {

@@ -3,16 +3,14 @@
 import ./chair { Chair, TurningSpace }
 import ./doorway { doorway_rows, is_in_doorway, met_at, rearmost }
 import ./footprint {
-  counts_the_moving_chair, extent, is_in_circle, retraces_no_new_ground, rolls_within_span,
-  stands_on, stands_the_same_turned_around, stays_in_circle, stays_in_extent, turns_in_its_circle,
-  sweeps, sweeps_where_it_lands,
+  counts_the_moving_chair, extent, is_in_circle, retraces_no_new_ground, stands_on,
+  stands_the_same_turned_around, stays_in_circle, stays_in_extent, turns_in_its_circle, sweeps,
+  sweeps_where_it_lands,
 }
 import ./leaves { can_open }
 import ./motion { Speck, squares_keep_order }
 import ./plan { Cell, Plan, cell_size, longest_side }
-import ./pose {
-  Heading, Move, Offset, Pose, away_from_house, heading_count, lattice_size, shifts_back,
-}
+import ./pose { Move, Offset, Pose, away_from_house, heading_count, lattice_size, shifts_back }
 
 part proofs/floor
 
@@ -173,37 +171,6 @@ pub fn Floor.is_open(self, cell: Cell) -> Bool {
   if @plan.has(cell) { @open[@plan.position(cell)] } else { is_in_doorway(@plan, @chair, cell) }
 }
 
-pub fn Floor.fits(self, pose: Pose) -> Bool {
-  claim result == is_clear(@plan, @chair, pose)
-
-  prove every cell: Cell {
-    if stands_on(@chair, pose.heading, pose.offset_to(cell)) {
-      cell_by(pose, neighbor_at(pose, cell)) == cell
-    }
-  } by {
-    rolls_within_span(@chair, pose.heading, Offset { x: 0, y: 0 }, pose.offset_to(cell))
-  }
-
-  for down in -window..window + 1 {
-    for right in -window..window + 1 {
-      invariant every other: Cell {
-        near = neighbor_at(pose, other)
-        if (near.down < down or near.down == down and near.right < right)
-            and stands_on(@chair, pose.heading, pose.offset_to(other)) {
-          @is_allowed(other)
-        }
-      }
-
-      cell = cell_by(pose, Neighbor { right, down })
-      if stands_on(@chair, pose.heading, pose.offset_to(cell)) and not @is_open(cell) {
-        return false
-      }
-    }
-  }
-
-  true
-}
-
 pub fn Floor.allows(self, pose: Pose, move: Move) -> Bool {
   proved require is_clear(@plan, @chair, pose)
   claim result == is_clear_move(self, pose, move)
@@ -257,19 +224,21 @@ pub fn Floor.has_room(self, center: Offset, diameter: Int) -> Bool {
 
 // Every pose that she can start from.
 pub fn Floor.starts(self) -> List<Pose> {
-  claim every pose: Pose {
-    result.has(pose) == (is_at_door(@plan, @chair, pose) and is_clear(@plan, @chair, pose))
-  }
+  claim every pose: Pose { result.has(pose) == is_at_door(@plan, @chair, pose) }
+  claim every pose in result { is_clear(@plan, @chair, pose) }
 
   var poses = List<Pose>()
   for x in 0..2 * @plan.columns {
     invariant every other: Pose {
-      poses.has(other)
-        == (other.x < x and is_at_door(@plan, @chair, other) and is_clear(@plan, @chair, other))
+      poses.has(other) == (other.x < x and is_at_door(@plan, @chair, other))
     }
 
     pose = Pose { x, y: -doorway_rows(@chair), heading: away_from_house }
-    if is_at_door(@plan, @chair, pose) and @fits(pose) { poses.push(pose) }
+    if is_at_door(@plan, @chair, pose) { poses.push(pose) }
+  }
+
+  prove every pose in poses { is_clear(@plan, @chair, pose) } by {
+    fits_the_doorway(@plan, @chair, pose)
   }
 
   poses
@@ -397,12 +366,4 @@ pub proof fn fits_the_door(plan: Plan, chair: Chair, pose: Pose, speck: Speck) {
 pub proof fn fits_the_doorway(plan: Plan, chair: Chair, pose: Pose) {
   require is_at_door(plan, chair, pose)
   claim is_clear(plan, chair, pose)
-}
-
-// She can't skip over a step that's right outside the door.
-pub proof fn crosses_the_threshold(plan: Plan, chair: Chair, pose: Pose, cell: Cell) {
-  require pose.heading == away_from_house and is_clear(plan, chair, pose)
-  require 2 * pose.offset_to(cell).y.abs() < chair.length + cell_size
-  require cell.row == 0 and 2 * pose.offset_to(cell).x.abs() < chair.width + cell_size
-  claim chair.rolls_on(plan.at(cell))
 }

@@ -1,7 +1,15 @@
 import ./examples { fill }
+import ./shapes
+import ./sketches { cell }
 
 // A chair 110 cm long, which faces away from the house with its toes 155 cm out.
 const parked = Pose { x: 30, y: 20, heading: away_from_house }
+
+// Whether all that the chair stands on is open. The survey never asks, since it only makes moves.
+fn Floor.fits(self, pose: Pose) -> Bool {
+  shapes.rectangle(cell(-20, -20), cell(@plan.columns + 20, @plan.rows + 20))
+    .all(it => @is_open(it) or not stands_on(@chair, pose.heading, pose.offset_to(it)))
+}
 
 test "one cell of steps under a corner of the chair is enough to stop it" {
   var plan = Plan(30, 30)

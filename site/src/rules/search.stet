@@ -50,9 +50,7 @@ pub fn Search.new(floor: Floor) -> Search {
   claim result.floor == floor
   claim every stop in result.stops { not stop.move.is_reversing() }
   claim every pose: Pose {
-    if is_at_door(floor.plan, floor.chair, pose) and is_clear(floor.plan, floor.chair, pose) {
-      result.has(pose)
-    }
+    if is_at_door(floor.plan, floor.chair, pose) { result.has(pose) }
   }
 
   positions = List.filled((2 * floor.plan.rows - rearmost) * lattice_span * heading_count, i32(-1))

@@ -29,8 +29,7 @@ pub type Tour { pub readonly search: Search, forward_count: Size }
   claim @forward_count <= @search.stops.size
   claim every i in 0..@forward_count { not @search.stops[i].move.is_reversing() }
   claim every pose: Pose {
-    if is_at_door(@search.floor.plan, @search.floor.chair, pose)
-        and is_clear(@search.floor.plan, @search.floor.chair, pose) {
+    if is_at_door(@search.floor.plan, @search.floor.chair, pose) {
       is_among_first(@search, @forward_count, pose)
     }
   }
