@@ -30,6 +30,11 @@ pub Opening is Json
 pub data Door { column: Size, cells: DoorCells, opening: Opening = :slides }
 pub Door is Json
 
+// The same door, as near to `column` as a wall of so many `columns` allows.
+fn Door.moved_to(self, column: Int, columns: CellCount) -> Door {
+  Door { ..self, column: column.clamp(0, columns - @cells) }
+}
+
 // Its fields are public so that it can be copied to Wasm, where the survey runs.
 pub data Plan { columns: CellCount, rows: CellCount, door: Door, grid: List<List<Ground>> }
   where grid.size == rows
@@ -46,7 +51,8 @@ pub fn Plan.new(columns: CellCount, rows: CellCount) -> Plan {
 
 pub fn Plan.has(self, cell: Cell) -> Bool { 0 <= cell.column < @columns and 0 <= cell.row < @rows }
 
-// Whatever lies beyond the patio's edge counts as a wall.
+// What's painted at a cell. Beyond the patio's edge this gives a wall, even in the doorway, which
+// is really floor. For what her chair or arm meets, with the doorway and any leaves, use `met_at`.
 pub fn Plan.at(self, cell: Cell) -> Ground {
   if @has(cell) { @grid[cell.row][cell.column] } else { :wall }
 }
@@ -81,14 +87,15 @@ pub fn Plan.place_door(edit self, column: Int, cells: DoorCells) {
   claim if 0 <= column <= @columns - cells { @door.column == column }
   claim @door.opening == old @door.opening
 
-  @door = Door { ..@door, column: column.clamp(0, @columns - cells), cells }
+  @door = Door { ..@door, cells }.moved_to(column, @columns)
 }
 
-// The top left corner stays where it is, and any new ground is paved.
-pub fn Plan.resized(self, columns: CellCount, rows: CellCount) -> Plan {
-  claim result.columns == columns and result.rows == rows and result.door.cells == @door.cells
-  claim if @door.column + @door.cells <= columns { result.door == @door }
-  claim result.door.opening == @door.opening
+// The top left corner stays where it is, and any new ground is paved. It gets this door, which is
+// moved in if it would overhang.
+pub fn Plan.resized(self, columns: CellCount, rows: CellCount, door: Door) -> Plan {
+  claim result.columns == columns and result.rows == rows and result.door.cells == door.cells
+  claim if door.column + door.cells <= columns { result.door == door }
+  claim result.door.opening == door.opening
   claim every cell: Cell {
     if result.has(cell) {
       result.at(cell) == if @has(cell) { @at(cell) } else { :paving }
@@ -96,8 +103,7 @@ pub fn Plan.resized(self, columns: CellCount, rows: CellCount) -> Plan {
   }
 
   var resized = Plan(columns, rows)
-  resized.place_door(@door.column, @door.cells)
-  resized.door.opening = @door.opening
+  resized.door = door.moved_to(door.column, columns)
   for row in 0..min(rows, @rows) {
     for column in 0..min(columns, @columns) {
       invariant every cell: Cell {

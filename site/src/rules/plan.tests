@@ -12,7 +12,7 @@ test "the door stays in the wall" {
   var plan = Plan(30, 20)
   plan.place_door(28, 9)
   expect plan.door == Door { column: 21, cells: 9 }
-  expect plan.resized(20, 20).door == Door { column: 11, cells: 9 }
+  expect plan.resized(20, 20, plan.door).door == Door { column: 11, cells: 9 }
   plan.place_door(-4, 12)
   expect plan.door == Door { column: 0, cells: 12 }
 }
@@ -20,7 +20,7 @@ test "the door stays in the wall" {
 test "resizing keeps what still fits, and paves the rest" {
   var plan = Plan(30, 20)
   plan.paint([cell(2, 19), cell(25, 1)], :lawn)
-  resized = plan.resized(22, 40)
+  resized = plan.resized(22, 40, plan.door)
   expect resized.cells().size == 880
   expect resized.cells().filter(it => resized.at(it) != :paving) == [cell(2, 19)]
 }

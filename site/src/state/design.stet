@@ -63,10 +63,7 @@ pub fn apply(change: Edit) {
 
 pub fn resize(columns: CellCount, rows: CellCount, door: Door) {
   catch_up()
-  var resized = @layout.resized(columns, rows)
-  resized.place_door(door.column, door.cells)
-  resized.door.opening = door.opening
-  save_step(resized)
+  save_step(@layout.resized(columns, rows, door))
 }
 
 // An example can always be had again, but any other patio may be her only copy. Returns false if

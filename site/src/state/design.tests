@@ -124,7 +124,7 @@ fn Work.done_to(self, take plan: Plan) -> Plan {
     :painted => plan.paint([cell(1, 1)], :steps)
     :moved_door => plan.place_door(0, plan.door.cells)
     :rehung_door => plan.door.opening = :pair
-    :resized => plan = plan.resized(plan.columns, plan.rows + 1)
+    :resized => plan = plan.resized(plan.columns, plan.rows + 1, plan.door)
   }
 
   plan
