@@ -5,18 +5,19 @@ import ../rules/plan { Cell, Plan, cell_size }
 
 // The part of the world that the drawing shows, in centimeters. Labels and margins are measured in
 // `unit`s, so that they look the same size on a small patio as on a large one.
-pub data Frame { left: F64, top: F64, width: F64, height: F64, unit: F64 }
+pub data Frame { left: F64, top: F64, width: F64, height: F64, unit: F64, doorway_depth: Int }
 
 pub fn Frame.around(plan: Plan, gardener: Chair) -> Frame {
-  indoors = F64(doorway_rows(gardener) * cell_size)
-  (width, depth) = (F64(plan.columns * cell_size), indoors + F64(plan.rows * cell_size))
+  doorway_depth = doorway_rows(gardener) * cell_size
+  (width, depth) = (F64(plan.columns * cell_size), F64(doorway_depth + plan.rows * cell_size))
   unit = max(width, depth * 1.3) / 700.0
   Frame {
     left: -26.0 * unit,
-    top: -indoors - 24.0 * unit,
+    top: -F64(doorway_depth) - 24.0 * unit,
     width: width + 38.0 * unit,
     height: depth + 52.0 * unit,
     unit,
+    doorway_depth,
   }
 }
 
@@ -32,13 +33,9 @@ pub view Surround(plan: Plan, gardener: Chair) {
   <g class="door" transform="translate({plan.door.column * cell_size} 0)">
     // The door is dragged from anywhere on this, which takes in its label.
     <path class="grip" d="M0 0V{@frame.top}H{plan.door.cells * cell_size}V0z"/>
-    <Doorway
-      width={plan.door.cells * cell_size}
-      depth={doorway_rows(gardener) * cell_size}
-      unit={@unit}
-    />
+    <Doorway width={plan.door.cells * cell_size} depth={@frame.doorway_depth} unit={@unit}/>
   </g>
-  <DoorwayLabel plan={plan} depth={doorway_rows(gardener) * cell_size} unit={@unit}/>
+  <DoorwayLabel plan={plan} depth={@frame.doorway_depth} unit={@unit}/>
   <g class="scale" font-size={11.0 * @unit}>
     for meter in 1..=@width / 100 {
       <text x={meter * 100} y={F64(@depth) + 17.0 * @unit}>"{meter} m"</text>
