@@ -27,7 +27,6 @@ pub data Chair {
 pub Chair is Json
 
 pub fn Chair.rolls_on(self, ground: Ground) -> Bool {
-  claim if ground is :steps | :furniture | :wall | :bed(_) { not result }
   claim result
     == (ground == :paving
       or ground == :gravel and @crosses_gravel

@@ -74,6 +74,5 @@ proof fn stands_in_lane(chair: Chair, heading: Heading, move: Move, cell: Offset
 
 pub proof fn stays_in_circle(diameter: Int, cell: Offset) {
   require diameter > 0 and is_in_circle(diameter, cell)
-  claim max(cell.x.abs(), cell.y.abs()) <= diameter / 2 + half_cell
   claim 2 * (max(cell.x.abs(), cell.y.abs()) - half_cell) < diameter
 }
