@@ -20,7 +20,8 @@ fn can_slide(floor: Floor, from: Offset, heading: Heading) -> Bool {
     and not clips_corner(floor, from, heading)
 }
 
-// If the circle is clear at both ends of a step, only an obstacle's corner can get between them.
+// A slanting step is up to 21 cm long, so the circle can be clear at both ends and still cut across
+// an obstacle on the way. Only a corner can get between them like that.
 fn clips_corner(floor: Floor, from: Offset, heading: Heading) -> Bool {
   (facing, to, width) = (direction(heading), step_from(from, heading), floor.chair.width)
   squared = facing.x * facing.x + facing.y * facing.y

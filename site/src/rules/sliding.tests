@@ -23,3 +23,19 @@ test "it slides through a gap at any slant with a centimeter to spare, and never
   if Width.of(gap - 1) is some(width) { expect gets_between_tips(right, down, width) }
   if Width.of(gap + 1) is some(width) { expect not gets_between_tips(right, down, width) }
 }
+
+// The post is from 150 to 160 cm, across and out.
+fn floor_with_post(width: Width) -> Floor {
+  var plan = Plan(30, 30)
+  fill(edit plan, :wall, 15, 15, 1, 1)
+  Floor(plan, Chair { width })
+}
+
+test "the circle doesn't cut across a post's corner, though it's clear at both ends of the step" {
+  // Its center is 35 cm from the corner, then 33.95 cm, and at last 36.06 cm.
+  (from, to) = (Offset { x: 160, y: 115 }, Offset { x: 180, y: 120 })
+  floor = floor_with_post(70)
+  expect step_from(from, 1) == to and floor.has_room(from, 70) and floor.has_room(to, 70)
+  expect not can_slide(floor, from, 1)
+  expect not can_slide(floor_with_post(68), from, 1) and can_slide(floor_with_post(67), from, 1)
+}
