@@ -1,7 +1,8 @@
 // The labels on the plan. `unit` is the frame's, which keeps them one size on the screen.
+import ../findings { Finding }
 import ../rules/pose { center_of }
 import ../rules/survey { Survey }
-import ../words { Finding }
+import ../words
 
 pub view TurningCircles(found: Survey, unit: F64) {
   for i, place in found.turning_places key i {

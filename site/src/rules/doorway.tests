@@ -5,7 +5,7 @@ import ./plan { DoorCells, Opening }
 import ./pose { Offset }
 import ./sketches { Block, cell, mirrored }
 import ./survey { survey, visit }
-import ../words
+import ../findings { findings_in }
 
 type Column = Int where 0 <= it < 26
 data Clutter { blocks: [Block; 3], door_column: Column, door_cells: DoorCells, opening: Opening }
@@ -51,7 +51,7 @@ test "an open leaf is just like a wall, except that the soil under it stays in i
 
   expect found.soil.reachable == model.soil.reachable and found.way_out == model.way_out
   expect plan.cells().all(it => found.at(it) == model.at(it) or plan.at(it) is :bed(_))
-  expect words.findings(found) == words.findings(model)
+  expect findings_in(found) == findings_in(model)
 }
 
 test "no trouble spot is in the doorway or measured to its opening, and a door is marked once" (
@@ -61,7 +61,7 @@ test "no trouble spot is in the doorway or measured to its opening, and a door i
   set_time_limit(120s)
   found = survey(clutter.plan(), gardener)
   (left, width) = (10 * found.plan.door.column, 10 * found.plan.door.cells)
-  expect words.findings(found).all(it => it.place.y >= 0)
+  expect findings_in(found).all(it => it.place.y >= 0)
   expect found.pinches.count(it => it.is_door) == if width < gardener.width + 20 { 1 } else { 0 }
   for pinch in found.pinches.filter(it => not it.is_door) {
     // Each end is on an obstacle, which may be a side of the door.

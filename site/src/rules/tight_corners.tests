@@ -9,7 +9,7 @@ import ./shapes
 import ./sketches { bent_path, cell, covered_in }
 import ./survey { survey }
 import ./tour { Tour }
-import ../words
+import ../findings { findings_in }
 
 test "a corner is marked on the edge of the patch, where the circle comes in" {
   // Her toes get 20 cm into the far path here.
@@ -98,7 +98,7 @@ test "a cut-off patch that's wide enough to get onto has one marker that says wh
   set_time_limit(120s)
   plan = winding_path(bends, gardener)
   found = survey(plan, gardener)
-  marked = words.findings(found).filter(it => it.title == "Corner too tight").map(it => it.place)
+  marked = findings_in(found).filter(it => it.title == "Corner too tight").map(it => it.place)
   expect marked.all(place => found.cut_offs.any(patch => is_under_patch(place, patch)))
   for patch in found.cut_offs {
     here = marked.filter(place => is_under_patch(place, patch))

@@ -2,8 +2,8 @@
 import worker
 import ./design
 import ./painting
+import ../findings { Finding, findings_in }
 import ../rules/survey { Survey }
-import ../words { Finding }
 
 // While a new survey is being made, this is still the one before.
 pub var latest: Survey? = none
@@ -17,11 +17,14 @@ task keep_surveying {
     await until not @is_current
     (plan, chair) = (copy painting.shown, copy design.wheelchair)
     found = await worker.run(() => survey.survey(plan, chair))
+
+    // There's no answer if the worker's script couldn't be loaded, as after going offline. The page
+    // then does the survey itself, and stalls meanwhile, which is better than showing nothing.
     @latest = found else survey.survey(plan, chair)
   }
 }
 
-pub live findings: List<Finding> = if @latest is some(found) { words.findings(found) } else { [] }
+pub live findings: List<Finding> = if @latest is some(found) { findings_in(found) } else { [] }
 
 // The position of the finding that the pointer is on, in the list.
 pub var pointed_out: Int? = none

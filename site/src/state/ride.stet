@@ -38,6 +38,8 @@ pub action go_to(cell: Cell) {
   chair = await typing.settled_chair()
   plan = copy painting.shown
   answer = await worker.run(() => survey.visit(plan, chair, cell))
+
+  // There's no answer if the worker's script couldn't be loaded, so then the page finds the ride.
   found = answer else survey.visit(plan, chair, cell)
   (@last, @rolling) = (Request { plan, chair, visit: found }, none)
   if found.trip is some(route) and not Window.matches_media("(prefers-reduced-motion: reduce)") {
