@@ -1,6 +1,6 @@
 import test_tabs { css, open_tab, role, wait }
 import ./rules/plan { Plan }
-import ./visitor { alley_garden, door_in, drag, open_with, text_of }
+import ./visitor { alley_garden, door_in, drag, listed, open_with, send_to, text_of, type_in }
 
 with test_tabs
 
@@ -9,6 +9,30 @@ test "the page opens on the courtyard" {
   expect tab.is_visible(css("#plan"))
   expect door_in(tab) == "translate(120 0)"
   expect (tab.attribute(css("#plan .gravel"), "d") else "").starts_with("M480 220H720v10H480z")
+}
+
+test "the example in README.md runs as it's shown" {
+  set_time_limit(120s)
+  tab = open_tab("/")
+  tab.click("Start from…")
+  tab.click("Empty patio")
+  type_in(tab, "Chair width", "27.5 in")
+  expect tab.value("Chair width") == "70"
+
+  tab.click(css(".tools button", text: "Bed"))
+  drag(tab, (0, 33), (59, 44))
+  expect text_of(tab, "#usable, #share") == "3.46 m² | 48% of 7.20 m² of soil"
+
+  drag(tab, (0, 15), (19, 24))
+  expect text_of(tab, "#usable, #share") == "5.42 m² | 58% of 9.20 m² of soil"
+  expect listed(tab) == ["Pinch point, 80 cm", "Dead end"]
+  expect tab.texts(css(".findings small"))[0] == "Tight, with 10 cm to spare."
+
+  tab.click("Try a spot")
+  send_to(tab, 5, 35)
+  expect text_of(tab, ".readout").starts_with("0.5 m across, 3.5 m out")
+  expect text_of(tab, "#outcome")
+    == "You can reach this soil after a ride of 5.6 m. You'd have to reverse to get back."
 }
 
 test "the survey shades the plan" {
